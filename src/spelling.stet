@@ -1,0 +1,74 @@
+// Takes a written word apart, into the word itself and the punctuation around it.
+
+import unicode
+
+// What the punctuation after a word says about the speech. A semicolon counts as a colon, an
+// ellipsis as a dash, and an exclamation mark as a stop.
+pub type Ending = open | comma | dash | colon | stop | question
+
+pub data Spelling {
+  // The quotation marks and brackets before the word.
+  opening: Text,
+  // The word, with any marks that belong to it, as in "$5", "goin'" and the cut-off "th-". It's
+  // empty if the text was only punctuation, such as "--".
+  core: Text,
+  closing: Text,
+}
+
+pub fn Spelling.new(text: Str) -> Spelling {
+  trimmed = unicode.trim(text)
+  if trimmed.chars.all(c => ending_of(c) != :open) {
+    return Spelling { opening: "", core: "", closing: trimmed }
+  }
+
+  (opening, rest) = unicode.split_prefix_where(trimmed, is_opener)
+  (word, closing) = unicode.split_suffix_where(rest, c => is_closer(c) or ending_of(c) != :open)
+  if word.is_empty() { return Spelling { opening: "", core: trimmed, closing: "" } }
+
+  for mark in ["-", "'", "’"] {
+    if closing.strip_prefix(mark) is some(others) and not closing.starts_with("--") {
+      return Spelling { opening, core: word + mark, closing: others }
+    }
+  }
+
+  Spelling { opening, core: word, closing }
+}
+
+// Returns the form in which words are compared, which ignores case and punctuation.
+pub fn Spelling.key(self) -> Text {
+  word = @core.trim_suffix("-")
+  if word.is_ascii() { word.lower_ascii() } else { unicode.name_key(word).replace("’", "'") }
+}
+
+pub fn Spelling.ending(self) -> Ending {
+  (marks, _) = unicode.split_suffix_where(@closing, is_closer)
+  if marks.ends_with("..") { return :dash }
+  ending_of(marks.chars.last() else return :open)
+}
+
+pub fn Spelling.ends_sentence(self) -> Bool { @ending() is :stop | :question }
+
+// A bracket counts as a quotation mark.
+pub fn Spelling.closes_quote(self) -> Bool { @closing.chars.any(is_closer) }
+
+pub fn Spelling.opens_quote(self) -> Bool { not @opening.is_empty() }
+
+pub fn Spelling.is_cut_off(self) -> Bool { @core.ends_with("-") }
+
+pub fn Spelling.is_only_punctuation(self) -> Bool { @core.is_empty() }
+
+table ending_of(mark: Char) -> Ending {
+  ',' or '，' or '、' or '،'        => :comma
+  '-' or '–' or '—' or '…'          => :dash
+  ':' or ';' or '：' or '；'        => :colon
+  '.' or '!' or '。' or '！' or '।' => :stop
+  '?' or '？' or '؟'                => :question
+  else                              => :open
+}
+
+// Languages disagree on which way a quotation mark faces, so each may stand on either side.
+fn is_quotation_mark(c: Char) -> Bool { c is '"' | '“' | '”' | '„' | '‘' | '«' | '»' }
+
+fn is_opener(c: Char) -> Bool { is_quotation_mark(c) or c is '(' | '[' | '「' | '¿' | '¡' }
+
+fn is_closer(c: Char) -> Bool { is_quotation_mark(c) or c is ')' | ']' | '」' | '\'' | '’' }
