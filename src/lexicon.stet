@@ -1,0 +1,81 @@
+// A Vocabulary, indexed so that words can be looked up by their keys.
+
+import unicode
+import ../tidier { Vocabulary }
+import ./spelling { Spelling }
+
+pub type Lexicon {
+  pub readonly fillers: Phrases,
+  pub readonly corrections: Phrases,
+  pub readonly doubles: Phrases,
+  negations: Set<Text>,
+  numbers: Set<Text>,
+  lead_ins: Set<Text>,
+}
+
+pub type Phrases { by_first_key: Map<Text, List<Phrase>> }
+
+pub data Phrase { keys: List<Text>, is_ambiguous: Bool } where keys.size > 0
+
+pub fn Lexicon.new(vocabulary: Vocabulary) -> Lexicon {
+  ambiguous = Set.of(vocabulary.ambiguous.map(keys_of))
+  Lexicon {
+    fillers: Phrases(vocabulary.fillers, ambiguous),
+    corrections: Phrases(vocabulary.corrections, ambiguous),
+    doubles: Phrases(vocabulary.doubles, ambiguous),
+    negations: Set.of(vocabulary.negations.flat_map(keys_of)),
+    numbers: Set.of(vocabulary.numbers.flat_map(keys_of)),
+    lead_ins: Set.of(vocabulary.lead_ins.flat_map(keys_of)),
+  }
+}
+
+pub fn Lexicon.is_negation(self, key: Str) -> Bool {
+  key.contains("n't") or has_listed_part(key, @negations)
+}
+
+pub fn Lexicon.is_number(self, key: Str) -> Bool {
+  key.chars.any(is_numeral) or has_listed_part(key, @numbers)
+}
+
+pub fn Lexicon.is_lead_in(self, key: Str) -> Bool { @lead_ins.has(key) }
+
+fn Phrases.new(entries: [Text], ambiguous: Set<List<Text>>) -> Phrases {
+  var by_first_key = Map<Text, List<Phrase>>()
+  for entry in entries {
+    keys = keys_of(entry)
+    if keys.first() is some(first) {
+      by_first_key.get_or_insert(first, []).push(Phrase { keys, is_ambiguous: ambiguous.has(keys) })
+    }
+  }
+
+  Phrases { by_first_key }
+}
+
+// Returns the size in words of the longest phrase that begins with `key` and that `fits` accepts,
+// or 0 if there is none.
+pub fn Phrases.longest(self, key: Str, fits: fn(Phrase) -> Bool) -> Size {
+  phrases = @by_first_key.get(key) else return 0
+  var size: Size = 0
+  for phrase in phrases {
+    if phrase.keys.size > size and fits(phrase) { size = phrase.keys.size }
+  }
+
+  size
+}
+
+fn keys_of(entry: Str) -> List<Text> {
+  unicode.words(entry).map(word => Spelling(word).key()).filter(key => not key.is_empty())
+}
+
+// Looking at the parts finds "twenty-one", "no-one" and "nobody's".
+fn has_listed_part(key: Str, listed: Set<Text>) -> Bool {
+  if listed.has(key) { return true }
+  key.chars.any(is_separator)
+    and unicode.split_where(key, is_separator).any(part => listed.has(part))
+}
+
+fn is_separator(c: Char) -> Bool { c.is_space() or unicode.is_punctuation_or_symbol(c) }
+
+fn is_numeral(c: Char) -> Bool {
+  unicode.category(c) is :decimal_number | :letter_number | :other_number
+}

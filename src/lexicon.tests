@@ -1,0 +1,27 @@
+test "negations are found however they are written" {
+  word = each("Not,", "DON’T", "shouldn't've", "dont", "no-one", "nobody's", "'no'", "uh-uh", "no-")
+  expect Lexicon(Vocabulary {}).is_negation(Spelling(word).key())
+}
+
+test "numbers are found however they are written" {
+  word = each("3", "$4.50", "21st", "½", "٣", "Twenty-one,", "fifth", "hundreds", "B12", "two cats")
+  expect Lexicon(Vocabulary {}).is_number(Spelling(word).key())
+}
+
+test "a word that only looks like one is neither" {
+  lexicon = Lexicon(Vocabulary {})
+  key = each("note", "know", "tone", "tennis", "uh-huh", "")
+  expect not lexicon.is_negation(key) and not lexicon.is_number(key)
+}
+
+test "a list that's given replaces the English one" {
+  lexicon = Lexicon(Vocabulary { negations: ["Nicht"], numbers: [] })
+  expect lexicon.is_negation("nicht") and not lexicon.is_negation("not")
+  expect lexicon.is_number("7") and not lexicon.is_number("seven")
+}
+
+test "the longest phrase that fits is chosen, and a blank entry matches nothing" {
+  phrases = Phrases(["or", "Or rather,", "or so I say", " ", "..."], Set())
+  expect phrases.longest("or", phrase => phrase.keys.size < 4) == 2
+  expect phrases.longest(each("rather", ""), _ => true) == 0
+}
