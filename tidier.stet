@@ -5,6 +5,10 @@ pub module
 
 import ./english
 
+// One spoken word, with its punctuation attached, as in "to,". The times are measured from any
+// point that the caller likes, such as the start of the recording.
+pub data Word { text: Text, speaker: Text, start: Duration, end: Duration }
+
 // The words and phrases that tidying has to know. Case and punctuation in an entry are ignored.
 // A list that's left out is English, and one that's given replaces the English one.
 pub data Vocabulary {

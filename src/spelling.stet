@@ -17,9 +17,7 @@ pub data Spelling {
 
 pub fn Spelling.new(text: Str) -> Spelling {
   trimmed = unicode.trim(text)
-  if trimmed.chars.all(c => ending_of(c) != :open) {
-    return Spelling { opening: "", core: "", closing: trimmed }
-  }
+  if is_only_punctuation(trimmed) { return Spelling { opening: "", core: "", closing: trimmed } }
 
   (opening, rest) = unicode.split_prefix_where(trimmed, is_opener)
   (word, closing) = unicode.split_suffix_where(rest, c => is_closer(c) or ending_of(c) != :open)
@@ -55,7 +53,11 @@ pub fn Spelling.opens_quote(self) -> Bool { not @opening.is_empty() }
 
 pub fn Spelling.is_cut_off(self) -> Bool { @core.ends_with("-") }
 
-pub fn Spelling.is_only_punctuation(self) -> Bool { @core.is_empty() }
+pub fn Spelling.has_word(self) -> Bool { not @core.is_empty() }
+
+pub fn is_only_punctuation(text: Str) -> Bool {
+  unicode.trim(text).chars.all(c => ending_of(c) != :open)
+}
 
 table ending_of(mark: Char) -> Ending {
   ',' or '，' or '、' or '،'        => :comma

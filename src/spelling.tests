@@ -15,7 +15,7 @@ test "marks that belong to the word stay in it" {
 }
 
 test "punctuation alone has no word, unless it is a quotation mark or a bracket" {
-  expect Spelling(each("--", ",", "...", "", " ")).is_only_punctuation()
+  expect not Spelling(each("--", ",", "...", "", " ")).has_word()
   expect parts("(") == "|(|"
 }
 

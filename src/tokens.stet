@@ -1,0 +1,88 @@
+// Reads each word of a transcript into a token, which holds what tidying needs to know about it.
+//
+// A turn is a run of words by one speaker. A passage is a part of a turn with no sentence end, long
+// pause, quotation mark or bracket inside it. Words are only ever matched within a passage.
+
+import unicode
+import ../tidier { Word }
+import ./lexicon { Lexicon }
+import ./spelling { Ending, Spelling, is_only_punctuation }
+
+pub data Token {
+  spelling: Spelling,
+  key: Text,
+  ending: Ending,
+  is_negation: Bool,
+  is_number: Bool,
+  is_lead_in: Bool,
+  starts_turn: Bool,
+  starts_passage: Bool,
+}
+
+pub fn read_tokens(words: [Word], lexicon: Lexicon, longest_pause: Duration) -> List<Token> {
+  var tokens = List<Token>()
+  tokens.reserve(words.size)
+  for at, word in words {
+    var spelling = Spelling(word.text)
+    key = spelling.key()
+    if spelling.has_word() { spelling.closing += loose_marks_after(words, at) }
+
+    starts_turn = at == 0 or words[at - 1].speaker != word.speaker
+    starts_passage = starts_turn
+      or is_divided(tokens[at - 1].spelling, spelling)
+      or silence_between(words[at - 1], word) > longest_pause
+
+    tokens.push(Token {
+      ending: spelling.ending(),
+      is_negation: lexicon.is_negation(key),
+      is_number: lexicon.is_number(key),
+      is_lead_in: lexicon.is_lead_in(key),
+      starts_turn,
+      starts_passage,
+      spelling,
+      key,
+    })
+  }
+
+  tokens
+}
+
+// Returns the position just past the passage that begins at `start`.
+pub fn passage_end(tokens: [Token], start: Size) -> Size {
+  require start < tokens.size
+
+  var end = start + 1
+  while end < tokens.size and not tokens[end].starts_passage { end += 1 }
+  end
+}
+
+// Reports whether the word is written in capitals, as "ER" and "US" are.
+pub fn Token.is_in_capitals(self) -> Bool {
+  not @spelling.core.chars.any(unicode.is_lower)
+    and @spelling.core.chars.filter(unicode.is_upper).size > 1
+}
+
+// Some transcripts list punctuation as words of its own. This returns the marks of that kind that
+// follow a word, written as they would be if they were attached to it.
+fn loose_marks_after(words: [Word], at: Size) -> Text {
+  var marks = ""
+  for next in words[at + 1..] {
+    if next.speaker != words[at].speaker or not is_only_punctuation(next.text) { break }
+    mark = unicode.trim(next.text)
+
+    // Without its space, a dash could make the word look cut off.
+    if mark.chars.first() is some('-' | '–' | '—') { marks += " " }
+    marks += mark
+  }
+
+  marks
+}
+
+fn is_divided(first: Spelling, second: Spelling) -> Bool {
+  first.ends_sentence() or first.closes_quote() or second.opens_quote()
+}
+
+// Time may also jump backward, as it does where two recordings were joined.
+fn silence_between(first: Word, second: Word) -> Duration {
+  max(second.start - first.end, first.start - second.end)
+}

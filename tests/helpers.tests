@@ -1,0 +1,20 @@
+import tidier { Word }
+
+// Makes a transcript with a word every 300 ms. In the script, "|" passes the turn between Ann and
+// Bob, and "~" is a minute of silence.
+pub fn spoken(script: Str) -> List<Word> {
+  var words = List<Word>(), is_ann = true, now = 0s
+  for text in script.words() {
+    match text {
+      "|" => is_ann = not is_ann
+      "~" => now += 1m
+      else => {
+        speaker = if is_ann { "Ann" } else { "Bob" }
+        words.push(Word { text, speaker, start: now, end: now + 250ms })
+        now += 300ms
+      }
+    }
+  }
+
+  words
+}
