@@ -4,6 +4,9 @@
 pub module
 
 import ./english
+import ./src/lexicon { Lexicon }
+import ./src/search { find_removals }
+import ./src/tokens { read_tokens }
 
 // One spoken word, with its punctuation attached, as in "to,". The times are measured from any
 // point that the caller likes, such as the start of the recording.
@@ -27,4 +30,81 @@ pub data Vocabulary {
   ambiguous: List<Text> = english.ambiguous,
   // Single words on which a clause seldom ends, such as "the". A pause after one is a hesitation.
   lead_ins: List<Text> = english.lead_ins,
+}
+
+// How far apart a false start and its restart may be.
+pub data Limits {
+  // Words with a longer silence between them aren't matched.
+  longest_pause: Duration = 3s,
+}
+
+// Why a word was deleted.
+pub table Reason | description: Str {
+  filler         | "a filler"
+  punctuation    | "punctuation with no word"
+}
+
+// `index` is the word's position in the transcript. `text` has its repaired punctuation.
+pub data KeptWord { index: Size, text: Text, speaker: Text, start: Duration, end: Duration }
+
+pub data Deletion {
+  // The word's position in the transcript.
+  index: Size,
+  word: Word,
+  reason: Reason,
+  // The position of the word with which the speaker started again. It's none for a filler or
+  // punctuation.
+  restart: Size?,
+  // The position of the word in the restart that repeats this one, if one does. That word may have
+  // been deleted in its turn, if the speaker restarted more than once.
+  repeated_at: Size?,
+}
+
+// Each word of the transcript is in one of these lists, and both are in the transcript's order.
+pub data Tidied { kept: List<KeptWord>, deletions: List<Deletion> }
+
+// Tidies a transcript, whose words are given in the order in which they're to be read.
+export fn tidy(
+  words: [Word],
+  vocabulary: Vocabulary = Vocabulary {},
+  limits: Limits = Limits {},
+) -> Tidied {
+  tokens = read_tokens(words, Lexicon(vocabulary), limits.longest_pause)
+  removals = find_removals(tokens)
+
+  var kept = List<KeptWord>(), deletions = List<Deletion>()
+  for index, word in words {
+    if removals[index] is some(removal) {
+      deletions.push(Deletion {
+        index,
+        word,
+        reason: removal.reason,
+        restart: removal.restart,
+        repeated_at: removal.repeated_at,
+      })
+    } else {
+      text = word.text
+      kept.push(KeptWord { index, text, speaker: word.speaker, start: word.start, end: word.end })
+    }
+  }
+
+  Tidied { kept, deletions }
+}
+
+// Returns the kept words with a line for each turn, as in "Ann: We went to a meeting." A speaker
+// whose name is empty gets no label.
+export fn Tidied.text(self) -> Text {
+  var text = ""
+  for at, word in @kept {
+    if at > 0 and @kept[at - 1].speaker == word.speaker {
+      text += " "
+    } else {
+      if at > 0 { text += "\n" }
+      if not word.speaker.is_empty() { text += "{word.speaker}: " }
+    }
+
+    text += word.text
+  }
+
+  text
 }

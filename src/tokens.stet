@@ -6,6 +6,7 @@
 import unicode
 import ../tidier { Word }
 import ./lexicon { Lexicon }
+import ./phrases
 import ./spelling { Ending, Spelling, is_only_punctuation }
 
 pub data Token {
@@ -17,9 +18,21 @@ pub data Token {
   is_lead_in: Bool,
   starts_turn: Bool,
   starts_passage: Bool,
+  is_filler: Bool = false,
 }
 
 pub fn read_tokens(words: [Word], lexicon: Lexicon, longest_pause: Duration) -> List<Token> {
+  var tokens = read_each_word(words, lexicon, longest_pause), start: Size = 0
+  while start < tokens.size {
+    end = passage_end(tokens, start)
+    phrases.mark_fillers(edit tokens[start..end], lexicon.fillers)
+    start = end
+  }
+
+  tokens
+}
+
+fn read_each_word(words: [Word], lexicon: Lexicon, longest_pause: Duration) -> List<Token> {
   var tokens = List<Token>()
   tokens.reserve(words.size)
   for at, word in words {
@@ -55,6 +68,14 @@ pub fn passage_end(tokens: [Token], start: Size) -> Size {
   while end < tokens.size and not tokens[end].starts_passage { end += 1 }
   end
 }
+
+// Reports whether losing the word would change what the speaker claimed.
+pub fn Token.is_essential(self) -> Bool { @is_negation or @is_number }
+
+pub fn Token.is_noise(self) -> Bool { @is_filler or not @spelling.has_word() }
+
+// Reports whether the transcriber marked any kind of break after the word.
+pub fn Token.is_paused(self) -> Bool { @ending != :open or @spelling.is_cut_off() }
 
 // Reports whether the word is written in capitals, as "ER" and "US" are.
 pub fn Token.is_in_capitals(self) -> Bool {

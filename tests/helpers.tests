@@ -1,4 +1,4 @@
-import tidier { Word }
+import tidier { Vocabulary, Word, tidy }
 
 // Makes a transcript with a word every 300 ms. In the script, "|" passes the turn between Ann and
 // Bob, and "~" is a minute of silence.
@@ -17,4 +17,9 @@ pub fn spoken(script: Str) -> List<Word> {
   }
 
   words
+}
+
+// Returns the kept words of a script on one line, without their speakers.
+pub fn tidied(script: Str, vocabulary: Vocabulary = Vocabulary {}) -> Text {
+  tidy(spoken(script), vocabulary).kept.map(word => word.text).join(" ")
 }

@@ -1,0 +1,51 @@
+import tidier { Deletion, KeptWord, Vocabulary, Word, tidy }
+import ./helpers { spoken, tidied }
+
+test "a filler is deleted with its reason, and the other words keep their speakers and times" {
+  words = spoken("we um left | good")
+  tidy_version = tidy(words)
+  expect tidy_version.kept == [
+    KeptWord { index: 0, text: "we", speaker: "Ann", start: 0ms, end: 250ms },
+    KeptWord { index: 2, text: "left", speaker: "Ann", start: 600ms, end: 850ms },
+    KeptWord { index: 3, text: "good", speaker: "Bob", start: 900ms, end: 1150ms },
+  ]
+
+  expect tidy_version.deletions
+    == [Deletion { index: 1, word: words[1], reason: :filler, restart: none, repeated_at: none }]
+}
+
+test "the text has a line for each turn that has words left" {
+  expect tidy(spoken("We left. | Um. | At noon. | Good.")).text()
+    == "Ann: We left. At noon.\nBob: Good."
+  expect tidy([Word { text: "Hi.", speaker: "", start: 0s, end: 1s }]).text() == "Hi."
+  expect tidy(spoken(each("", "uh, um"))).text() == ""
+}
+
+test "a filler that is also ordinary speech has to be set off" {
+  expect tidy(spoken("It was, you know, like, big.")).deletions.map(word => word.index) == [2, 3, 4]
+
+  script = each(
+    "Do you know him?",
+    "As you know, I do.",
+    "Like cats, I nap.",
+    "Big, you know?",
+    "You know.",
+  )
+  expect tidied(script) == script
+}
+
+test "an acronym or a quoted word isn't a filler" {
+  script = each("She's in the ER now.", "He said “um” a lot.")
+  expect tidied(script) == script
+  expect tidied("SHE IS ER HERE") == "SHE IS HERE"
+}
+
+test "the caller's fillers are used, in any language" {
+  expect tidied("wir Ähm gehen um acht", vocabulary: Vocabulary { fillers: ["ähm"] })
+    == "wir gehen um acht"
+}
+
+test "a negation or a number stays even if it's listed as a filler" {
+  script = "it is not one sec 5"
+  expect tidied(script, vocabulary: Vocabulary { fillers: ["not", "one sec", "5"] }) == script
+}
