@@ -5,6 +5,7 @@ pub module
 
 import ./english
 import ./src/lexicon { Lexicon }
+import ./src/punctuation { repaired }
 import ./src/search { find_removals }
 import ./src/tokens { read_tokens }
 
@@ -83,7 +84,7 @@ export fn tidy(
         repeated_at: removal.repeated_at,
       })
     } else {
-      text = word.text
+      text = repaired(tokens, removals, index)
       kept.push(KeptWord { index, text, speaker: word.speaker, start: word.start, end: word.end })
     }
   }

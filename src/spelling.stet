@@ -55,6 +55,28 @@ pub fn Spelling.is_cut_off(self) -> Bool { @core.ends_with("-") }
 
 pub fn Spelling.has_word(self) -> Bool { not @core.is_empty() }
 
+pub fn Spelling.is_capitalized(self) -> Bool {
+  @core.chars.first() is some(first) and unicode.is_upper(first)
+}
+
+// A word that already has a capital, such as "iPhone", is left as it is.
+pub fn Spelling.capitalize(edit self) {
+  first = @core.chars.first() else return
+  if @core.chars.any(unicode.is_upper) { return }
+  @core = "{unicode.title_char(first)}{@core[first.utf8_size()..]}"
+}
+
+// Drops the commas, dashes and colons after the word, and adds `marks` in their place. A closing
+// quote stays, and so does the period of an abbreviation, which also serves to end a sentence.
+pub fn Spelling.replace_pause(edit self, marks: Str) {
+  var closing = ""
+  for c in @closing.replace("...", "").replace("..", "").chars {
+    if not c.is_space() and ending_of(c) is (:open | :stop | :question) { closing.push_char(c) }
+  }
+
+  @closing = closing + if closing.ends_with(".") { marks.trim_prefix(".") } else { marks }
+}
+
 pub fn is_only_punctuation(text: Str) -> Bool {
   unicode.trim(text).chars.all(c => ending_of(c) != :open)
 }

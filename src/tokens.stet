@@ -69,6 +69,15 @@ pub fn passage_end(tokens: [Token], start: Size) -> Size {
   end
 }
 
+// Reports whether a word is the first of its passage or follows a break in the sentence. Fillers
+// don't count, and nor do the marks around them.
+pub fn starts_clause(tokens: [Token], at: Size) -> Bool {
+  var first = at
+  while not tokens[first].starts_passage and tokens[first - 1].is_noise() { first -= 1 }
+  if tokens[first].starts_passage { return true }
+  tokens[first - 1].ending != :open and not tokens[first..at].any(token => token.is_filler)
+}
+
 // Reports whether losing the word would change what the speaker claimed.
 pub fn Token.is_essential(self) -> Bool { @is_negation or @is_number }
 

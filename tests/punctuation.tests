@@ -1,0 +1,54 @@
+import tidier { tidy }
+import ./helpers { spoken, tidied }
+
+test "the marks that set a filler off go with it" {
+  expect tidied("We bought, uh, a car.") == "We bought a car."
+  expect tidied("We bought— um— a car.") == "We bought a car."
+  expect tidied("We went to... uh, um the shop.") == "We went to the shop."
+  expect tidied("We bought uh, a car.") == "We bought a car."
+  expect tidied("We, uh, bought, uh, a car.") == "We bought a car."
+}
+
+test "a pause that the sentence needs is kept" {
+  expect tidied("Um, well, uh, we left.") == "Well, we left."
+  expect tidied("No uh, thanks.") == "No, thanks."
+  expect tidied("I said no, uh, people left.") == "I said no, people left."
+  expect tidied("If it rains, uh we stay.") == "If it rains, we stay."
+  expect tidied("It was twenty, uh, one of them said.") == "It was twenty, one of them said."
+  expect tidied("Here it is: uh, a map.") == "Here it is: a map."
+}
+
+test "the end of a sentence moves to the last word that's kept" {
+  expect tidied("Did you go, uh? Tell me.") == "Did you go? Tell me."
+  expect tidied("We left, ~ um. Uh? Then we ate.") == "We left. Then we ate."
+  expect tidied("We left. Um? Then we ate.") == "We left. Then we ate."
+  expect tidied("I need, uh: milk.") == "I need: milk."
+  expect tidied("I was going to, uh— | Stop.") == "I was going to— Stop."
+}
+
+test "a capital moves to the first word that's kept" {
+  expect tidied("Um, we left. Uh, élan helped.") == "We left. Élan helped."
+  expect tidied("Um, iPhones broke.") == "iPhones broke."
+  expect tidied("um, we left") == "we left"
+}
+
+test "quotes and brackets stay balanced" {
+  expect tidied("He said, “Um, go home, uh,” and left.") == "He said, “Go home,” and left."
+  expect tidied("It was (uh, mostly, um) fine.") == "It was (mostly) fine."
+  expect tidied("He said “go, uh”, um.") == "He said “go”."
+}
+
+test "an abbreviation keeps its period" {
+  expect tidied("In the U.S., uh, we vote.") == "In the U.S. we vote."
+  expect tidied("In the U.S., uh.") == "In the U.S."
+  expect tidied("In the U.S., uh?") == "In the U.S.?"
+}
+
+test "punctuation never moves to another speaker's word" {
+  expect tidied("we left | Uh? Um, | and ate") == "we left and ate"
+}
+
+test "punctuation that's listed as a word joins the word before it" {
+  expect tidied("We bought , uh , a car -- a red one .") == "We bought a car -- a red one."
+  expect tidy(spoken("Yes .")).deletions.map(deletion => deletion.reason) == [:punctuation]
+}
