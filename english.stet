@@ -10,10 +10,9 @@ pub const corrections: List<Text> =
   list("I mean, sorry, I'm sorry, excuse me, rather, or rather, wait, scratch that, I should say")
 
 pub const doubles: List<Text> = list("""
-  had had, that that, is is, do do, her her, you you, in in, on on, will will, not not, no no,
-  very very, really really, many many, much much, far far, long long, so so, bye bye, ha ha,
-  hear hear, there there, blah blah, uh huh, uh oh, more and more, less and less, over and over,
-  again and again, on and on, face to face, back to back, end to end, so on and so on
+  had had, that that, not not, no no, very very, really really, many many, much much, far far,
+  long long, bye bye, ha ha, hear hear, blah blah, uh huh, uh oh, more and more, less and less,
+  over and over, again and again, on and on, face to face, back to back, end to end, so on and so on
   """)
 
 pub const negations: List<Text> = list("""
@@ -49,5 +48,8 @@ pub const lead_ins: List<Text> = list("""
   must, I'm, I've, I'll, I'd, we're, we've, we'll, you're, you've, you'll, he's, she's, it's,
   they're, they've, they'll, that's, there's, don't, doesn't, didn't, very, really, just, gonna
   """)
+
+pub const hinges: List<Text> =
+  list("it, you, her, this, there, here, in, on, is, was, do, will, can")
 
 fn list(entries: Str) -> List<Text> { entries.split(',').map(entry => copy entry.trim()) }

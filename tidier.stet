@@ -31,10 +31,26 @@ pub data Vocabulary {
   ambiguous: List<Text> = english.ambiguous,
   // Single words on which a clause seldom ends, such as "the". A pause after one is a hesitation.
   lead_ins: List<Text> = english.lead_ins,
+  // Single words that can end one clause and begin the next, as in "I told you you would win".
+  // In the middle of a clause, two of one aren't taken for a stutter.
+  hinges: List<Text> = english.hinges,
 }
 
-// How far apart a false start and its restart may be.
+// How much to remove. Each strength removes all that the one before it does.
+pub type Strength =
+  // Fillers and stutters.
+  | light
+  // Also repeated phrases.
+  | medium
+  // Also repeats that might have been meant.
+  | strong
+
+pub type WordCount = Size where it >= 1
+
+// How far apart an abandoned start and its restart may be.
 pub data Limits {
+  // The most words that one abandoned start may have, not counting fillers.
+  longest_start: WordCount = 12,
   // Words with a longer silence between them aren't matched.
   longest_pause: Duration = 3s,
 }
@@ -42,6 +58,8 @@ pub data Limits {
 // Why a word was deleted.
 pub table Reason | description: Str {
   filler         | "a filler"
+  stutter        | "a word, or the start of one, that was said again"
+  repetition     | "part of a phrase that was said again"
   punctuation    | "punctuation with no word"
 }
 
@@ -67,11 +85,12 @@ pub data Tidied { kept: List<KeptWord>, deletions: List<Deletion> }
 // Tidies a transcript, whose words are given in the order in which they're to be read.
 export fn tidy(
   words: [Word],
+  strength: Strength,
   vocabulary: Vocabulary = Vocabulary {},
   limits: Limits = Limits {},
 ) -> Tidied {
   tokens = read_tokens(words, Lexicon(vocabulary), limits.longest_pause)
-  removals = find_removals(tokens)
+  removals = find_removals(tokens, strength, limits)
 
   var kept = List<KeptWord>(), deletions = List<Deletion>()
   for index, word in words {

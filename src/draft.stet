@@ -34,6 +34,7 @@ pub fn Draft.kept(self) -> List<Size> {
 
 pub fn Removal.is_safe(self, tokens: [Token]) -> Bool {
   token = tokens.get(@index) else return false
+  if token.is_in_double { return false }
   restart = @restart else return @repeated_at is none and not token.is_essential()
   if not (@index < restart < tokens.size) { return false }
   echo = @repeated_at else return not token.is_essential()

@@ -11,6 +11,7 @@ pub type Lexicon {
   negations: Set<Text>,
   numbers: Set<Text>,
   lead_ins: Set<Text>,
+  hinges: Set<Text>,
 }
 
 pub type Phrases { by_first_key: Map<Text, List<Phrase>> }
@@ -26,6 +27,7 @@ pub fn Lexicon.new(vocabulary: Vocabulary) -> Lexicon {
     negations: Set.of(vocabulary.negations.flat_map(keys_of)),
     numbers: Set.of(vocabulary.numbers.flat_map(keys_of)),
     lead_ins: Set.of(vocabulary.lead_ins.flat_map(keys_of)),
+    hinges: Set.of(vocabulary.hinges.flat_map(keys_of)),
   }
 }
 
@@ -38,6 +40,8 @@ pub fn Lexicon.is_number(self, key: Str) -> Bool {
 }
 
 pub fn Lexicon.is_lead_in(self, key: Str) -> Bool { @lead_ins.has(key) }
+
+pub fn Lexicon.is_hinge(self, key: Str) -> Bool { @hinges.has(key) }
 
 fn Phrases.new(entries: [Text], ambiguous: Set<List<Text>>) -> Phrases {
   var by_first_key = Map<Text, List<Phrase>>()

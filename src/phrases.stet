@@ -1,10 +1,17 @@
 // Finds the vocabulary's phrases in a passage.
 
 import unicode
-import ./lexicon { Phrase, Phrases }
+import ./lexicon { Lexicon, Phrase, Phrases }
 import ./tokens { Token }
 
-pub fn mark_fillers(edit passage: [Token], fillers: Phrases) {
+pub fn mark(edit passage: [Token], lexicon: Lexicon) {
+  // A double can hold a filler, as "uh huh" does, or be spread around one, as "had, uh, h- had" is.
+  mark_doubles(edit passage, List.filled_by(passage.size, index => Size(index)), lexicon.doubles)
+  mark_fillers(edit passage, lexicon.fillers)
+  mark_doubles(edit passage, fluent_positions(passage), lexicon.doubles)
+}
+
+fn mark_fillers(edit passage: [Token], fillers: Phrases) {
   has_lower_case = passage.any(token => token.spelling.core.chars.any(unicode.is_lower))
   for at in 0..passage.size {
     size = fillers.longest(passage[at].key, phrase => is_interjected(passage, at, phrase))
@@ -21,13 +28,45 @@ pub fn mark_fillers(edit passage: [Token], fillers: Phrases) {
   }
 }
 
+fn mark_doubles(edit passage: [Token], positions: [Size], doubles: Phrases) {
+  for at, first in positions {
+    size =
+      doubles.longest(passage[first].key, phrase => is_said_whole(passage, positions[at..], phrase))
+    for index in positions[at..at + size] { passage[index].is_in_double = true }
+  }
+}
+
+// The transcriber's hyphen in "that- that" says that it's a stutter and not a double.
+fn is_said_whole(passage: [Token], positions: [Size], phrase: Phrase) -> Bool {
+  if positions.size < phrase.keys.size { return false }
+  for i, key in phrase.keys {
+    token = passage[positions[i]]
+    if token.key != key or token.spelling.is_cut_off() { return false }
+  }
+
+  true
+}
+
+// Returns the positions of the words that are neither noise nor fragments.
+fn fluent_positions(passage: [Token]) -> List<Size> {
+  var fluent = List<Size>()
+  for index, token in reverse passage {
+    is_fragment = token.spelling.is_cut_off()
+      or (fluent.last() is some(next) and token.is_fragment_of(passage[next]))
+
+    if not token.is_noise() and not is_fragment { fluent.push(index) }
+  }
+
+  fluent.reversed()
+}
+
 // Reports whether the phrase is said at this position as an aside, which the sentence can do
 // without.
 fn is_interjected(passage: [Token], at: Size, phrase: Phrase) -> Bool {
   said = passage[at..].first_items(phrase.keys.size)
   if said.size < phrase.keys.size { return false }
   for i, token in said {
-    if token.key != phrase.keys[i] or token.is_essential() { return false }
+    if token.key != phrase.keys[i] or token.is_essential() or token.is_in_double { return false }
     if i > 0 and said[i - 1].ending != :open { return false }
   }
 

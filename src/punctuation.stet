@@ -4,6 +4,9 @@ import ./draft { Removal }
 import ./spelling { Spelling }
 import ./tokens { Token, starts_clause }
 
+// How many words back a reader would still notice an echo.
+const short_phrase_size = 5
+
 // Returns the text of a kept word.
 pub fn repaired(tokens: [Token], removals: [Removal?], at: Size) -> Text {
   var start = at, end = at + 1
@@ -69,10 +72,26 @@ fn needs_pause(tokens: [Token], at: Size, next_at: Size) -> Bool {
   word = tokens[at]
   next = tokens[next_at]
   if word.is_number and next.is_number { return true }  // "twenty, uh, one"
+  if starts_over(tokens, at, next_at) { return true }
   if word.is_lead_in { return false }
 
-  // "I said no, uh, people left" and "Well, uh, we left"
-  word.is_negation or starts_clause(tokens, at)
+  // "I said no, uh, people left", "if you like it, uh, it is yours" and "Well, uh, we left"
+  word.is_negation or word.key == next.key or starts_clause(tokens, at)
+}
+
+// Reports whether the two words after a gap were also said just before it. That's a false start
+// which this strength has left in, as in "we went to, uh, we went home".
+fn starts_over(tokens: [Token], at: Size, next_at: Size) -> Bool {
+  if not continues_turn(tokens, next_at + 1) { return false }
+  for second in reverse max(at - short_phrase_size + 2, 0)..at + 1 {
+    if tokens[second].starts_passage { return false }
+    if tokens[second - 1].key == tokens[next_at].key
+        and tokens[next_at + 1].is_echoed_by(tokens[second]) {
+      return true
+    }
+  }
+
+  false
 }
 
 fn continues_turn(tokens: [Token], at: Size) -> Bool {

@@ -1,26 +1,88 @@
 // Decides what to remove from a transcript, one passage at a time.
 
+import ../tidier { Limits, Strength }
 import ./draft { Draft, Removal }
+import ./repeats
 import ./tokens { Token, passage_end }
 
 // Returns an entry for each token, which is none if that token is kept.
-pub fn find_removals(tokens: [Token]) -> List<Removal?> {
+pub fn find_removals(tokens: [Token], strength: Strength, limits: Limits) -> List<Removal?> {
   var removals = List<Removal?>()
   while removals.size < tokens.size {
     start = removals.size
-    draft = tidy_passage(tokens[start..passage_end(tokens, start)])
+    draft = tidy_passage(tokens[start..passage_end(tokens, start)], strength, limits)
     for entry in draft.removals { removals.push(entry.map(removal => removal.shifted(start))) }
   }
 
   removals
 }
 
-fn tidy_passage(tokens: [Token]) -> Draft {
+// Each strength carries on from where the one before it stops, so it can only remove more.
+fn tidy_passage(tokens: [Token], strength: Strength, limits: Limits) -> Draft {
   var draft = Draft(tokens)
+  remove_noise(edit draft)
+  remove_repeats(edit draft, 1, :light)
+  if strength == :light { return draft }
+
+  remove_repeats(edit draft, limits.longest_start, :medium)
+  if strength == :medium { return draft }
+
+  remove_repeats(edit draft, limits.longest_start, :strong)
+  draft
+}
+
+fn remove_noise(edit draft: Draft) {
+  tokens = draft.tokens
   for index, token in tokens {
     if token.is_filler { _ = draft.remove([Removal { index, reason: :filler }]) }
     if not token.spelling.has_word() { _ = draft.remove([Removal { index, reason: :punctuation }]) }
   }
+}
 
-  draft
+// Short repeats go first, since they can hide a longer one: "we went went to, we went to".
+fn remove_repeats(edit draft: Draft, longest: Size, strength: Strength) {
+  tokens = draft.tokens
+  for size in 1..=min(longest, tokens.size / 2) {
+    sweep(edit draft, (before, after) => {
+      if before.size < size or after.size < size { return [] }
+      repeats.propose(tokens, before.last_items(size), after.first_items(size), strength)
+    })
+  }
+}
+
+// Visits each point between two kept words. `propose` is given the kept words on each side of it,
+// and returns removals for the last few before it, or none. Going from right to left means that a
+// restart has been tidied by the time it's compared with anything.
+fn sweep(edit draft: Draft, propose: fn([Size], [Size]) -> List<Removal>) {
+  // The words before the point are kept[..left], and those after it are kept[right..].
+  var kept = draft.kept(), left = kept.size, right = kept.size
+  while left > 0 {
+    cut = if right < kept.size { propose(kept[..left], kept[right..]) } else { [] }
+    if not cut.is_empty()
+        and repeats_whole_numbers(draft.tokens, kept[left - cut.size..left], kept[right..])
+        and draft.remove(cut) {
+      left -= cut.size
+    } else {
+      left -= 1
+      right -= 1
+      kept[right] = kept[left]
+    }
+  }
+}
+
+// Reports whether the words after a cut go on to give its numbers, in order and in full. "Twenty
+// five" repeats the word "twenty", but it doesn't repeat the number.
+fn repeats_whole_numbers(tokens: [Token], cut: [Size], after: [Size]) -> Bool {
+  lost = numbers_in(tokens, cut)
+  lost == numbers_in(tokens, after.first_items(2 * cut.size + 2)).first_items(lost.size)
+}
+
+// Returns the keys of each run of number words.
+fn numbers_in(tokens: [Token], positions: [Size]) -> List<List<Text>> {
+  var numbers = List<List<Text>>()
+  for run in positions.chunks_by(index => tokens[index].is_number) {
+    if tokens[run[0]].is_number { numbers.push(run.map(index => tokens[index].key)) }
+  }
+
+  numbers
 }

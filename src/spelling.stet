@@ -53,6 +53,8 @@ pub fn Spelling.opens_quote(self) -> Bool { not @opening.is_empty() }
 
 pub fn Spelling.is_cut_off(self) -> Bool { @core.ends_with("-") }
 
+pub fn Spelling.touches_dash(self) -> Bool { @closing.chars.first() is some('-' | '–' | '—') }
+
 pub fn Spelling.has_word(self) -> Bool { not @core.is_empty() }
 
 pub fn Spelling.is_capitalized(self) -> Bool {

@@ -16,16 +16,18 @@ pub data Token {
   is_negation: Bool,
   is_number: Bool,
   is_lead_in: Bool,
+  is_hinge: Bool,
   starts_turn: Bool,
   starts_passage: Bool,
   is_filler: Bool = false,
+  is_in_double: Bool = false,
 }
 
 pub fn read_tokens(words: [Word], lexicon: Lexicon, longest_pause: Duration) -> List<Token> {
   var tokens = read_each_word(words, lexicon, longest_pause), start: Size = 0
   while start < tokens.size {
     end = passage_end(tokens, start)
-    phrases.mark_fillers(edit tokens[start..end], lexicon.fillers)
+    phrases.mark(edit tokens[start..end], lexicon)
     start = end
   }
 
@@ -50,6 +52,7 @@ fn read_each_word(words: [Word], lexicon: Lexicon, longest_pause: Duration) -> L
       is_negation: lexicon.is_negation(key),
       is_number: lexicon.is_number(key),
       is_lead_in: lexicon.is_lead_in(key),
+      is_hinge: lexicon.is_hinge(key),
       starts_turn,
       starts_passage,
       spelling,
@@ -85,6 +88,20 @@ pub fn Token.is_noise(self) -> Bool { @is_filler or not @spelling.has_word() }
 
 // Reports whether the transcriber marked any kind of break after the word.
 pub fn Token.is_paused(self) -> Bool { @ending != :open or @spelling.is_cut_off() }
+
+// Reports whether `later` is this word again, or is the whole of which this is a cut-off start.
+pub fn Token.is_echoed_by(self, later: Token) -> Bool {
+  if @key != later.key { return @is_fragment_of(later) }
+  @is_in_capitals() == later.is_in_capitals()  // "tell us US law"
+}
+
+pub fn Token.is_fragment_of(self, whole: Token) -> Bool {
+  rest = whole.key.strip_prefix(@key) else return false
+  if rest.is_empty() { return false }
+
+  // A dash may be ordinary punctuation, as in "try it— it's good".
+  @spelling.is_cut_off() or (@spelling.touches_dash() and not rest.starts_with("'"))
+}
 
 // Reports whether the word is written in capitals, as "ER" and "US" are.
 pub fn Token.is_in_capitals(self) -> Bool {

@@ -3,7 +3,7 @@ import ./helpers { spoken, tidied }
 
 test "a filler is deleted with its reason, and the other words keep their speakers and times" {
   words = spoken("we um left | good")
-  tidy_version = tidy(words)
+  tidy_version = tidy(words, :light)
   expect tidy_version.kept == [
     KeptWord { index: 0, text: "we", speaker: "Ann", start: 0ms, end: 250ms },
     KeptWord { index: 2, text: "left", speaker: "Ann", start: 600ms, end: 850ms },
@@ -15,14 +15,15 @@ test "a filler is deleted with its reason, and the other words keep their speake
 }
 
 test "the text has a line for each turn that has words left" {
-  expect tidy(spoken("We left. | Um. | At noon. | Good.")).text()
+  expect tidy(spoken("We left. | Um. | At noon. | Good."), :light).text()
     == "Ann: We left. At noon.\nBob: Good."
-  expect tidy([Word { text: "Hi.", speaker: "", start: 0s, end: 1s }]).text() == "Hi."
-  expect tidy(spoken(each("", "uh, um"))).text() == ""
+  expect tidy([Word { text: "Hi.", speaker: "", start: 0s, end: 1s }], :light).text() == "Hi."
+  expect tidy(spoken(each("", "uh, um")), :light).text() == ""
 }
 
 test "a filler that is also ordinary speech has to be set off" {
-  expect tidy(spoken("It was, you know, like, big.")).deletions.map(word => word.index) == [2, 3, 4]
+  expect tidy(spoken("It was, you know, like, big."), :light).deletions.map(word => word.index)
+    == [2, 3, 4]
 
   script = each(
     "Do you know him?",

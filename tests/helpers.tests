@@ -1,4 +1,4 @@
-import tidier { Vocabulary, Word, tidy }
+import tidier { Strength, Vocabulary, Word, tidy }
 
 // Makes a transcript with a word every 300 ms. In the script, "|" passes the turn between Ann and
 // Bob, and "~" is a minute of silence.
@@ -20,6 +20,10 @@ pub fn spoken(script: Str) -> List<Word> {
 }
 
 // Returns the kept words of a script on one line, without their speakers.
-pub fn tidied(script: Str, vocabulary: Vocabulary = Vocabulary {}) -> Text {
-  tidy(spoken(script), vocabulary).kept.map(word => word.text).join(" ")
+pub fn tidied(
+  script: Str,
+  strength: Strength = :medium,
+  vocabulary: Vocabulary = Vocabulary {},
+) -> Text {
+  tidy(spoken(script), strength, vocabulary).kept.map(word => word.text).join(" ")
 }

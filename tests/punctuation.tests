@@ -50,5 +50,5 @@ test "punctuation never moves to another speaker's word" {
 
 test "punctuation that's listed as a word joins the word before it" {
   expect tidied("We bought , uh , a car -- a red one .") == "We bought a car -- a red one."
-  expect tidy(spoken("Yes .")).deletions.map(deletion => deletion.reason) == [:punctuation]
+  expect tidy(spoken("Yes ."), :light).deletions.map(deletion => deletion.reason) == [:punctuation]
 }

@@ -1,0 +1,65 @@
+// Finds where a speaker said the same words twice in a row: "th- the", "the the", "we went, we
+// went".
+
+import ../tidier { Strength }
+import ./draft { Removal }
+import ./tokens { Token, starts_clause }
+
+// Proposes to remove `abandoned` if `restart` says it again. Both hold positions in the passage.
+pub fn propose(
+  passage: [Token],
+  abandoned: [Size],
+  restart: [Size],
+  strength: Strength,
+) -> List<Removal> {
+  require 0 < abandoned.size == restart.size
+
+  for i, index in abandoned {
+    if not passage[index].is_echoed_by(passage[restart[i]]) { return [] }
+  }
+
+  if is_dictation(passage, abandoned) or may_be_meant(passage, abandoned, restart, strength) {
+    return []
+  }
+
+  List.filled_by(abandoned.size, i => Removal {
+    index: abandoned[i],
+    reason: if abandoned.size == 1 { :stutter } else { :repetition },
+    restart: restart[0],
+    repeated_at: if passage[abandoned[i]].key == passage[restart[i]].key {
+      restart[i]
+    } else {
+      none
+    },
+  })
+}
+
+// Codes and sums repeat themselves, as in "five, five, one" and "two by two by four".
+fn is_dictation(passage: [Token], abandoned: [Size]) -> Bool {
+  numbers = abandoned.count(index => passage[index].is_number)
+  last = abandoned[abandoned.size - 1]
+  is_fluent = not passage[last].is_paused() and not passage[last + 1].is_noise()
+  numbers == abandoned.size or (2 * numbers >= abandoned.size and is_fluent)
+}
+
+// Reports whether the first copy may end one clause while the second begins another, as in "if you
+// like it, it is yours" and "when we reached the house, the house was empty".
+fn may_be_meant(passage: [Token], abandoned: [Size], restart: [Size], strength: Strength) -> Bool {
+  last_at = abandoned[abandoned.size - 1]
+  last = passage[last_at]
+  is_fragment = last.spelling.is_cut_off() or last.key != passage[restart[restart.size - 1]].key
+  if is_fragment or is_early_in_clause(passage, abandoned[0]) { return false }
+  if abandoned.size == 1 and last.is_hinge { return true }
+
+  hesitates = last.is_lead_in or last.ending == :dash or is_followed_by_filler(passage, last_at)
+  last.ending != :open and not hesitates and strength != :strong
+}
+
+// Reports whether the word starts its clause, or only one lead-in comes first, as in "and it, it".
+fn is_early_in_clause(passage: [Token], at: Size) -> Bool {
+  starts_clause(passage, at) or (passage[at - 1].is_lead_in and starts_clause(passage, at - 1))
+}
+
+fn is_followed_by_filler(passage: [Token], at: Size) -> Bool {
+  passage[at + 1..].first_where(token => token.spelling.has_word())?.is_filler else false
+}

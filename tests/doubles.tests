@@ -1,0 +1,36 @@
+import tidier { Strength, Vocabulary }
+import ./helpers { tidied }
+
+test "a listed double survives at every strength" {
+  script = each(
+    "She had had enough.",
+    "I know that that is very, very, very bad.",
+    "It grew more and more and more.",
+    "Uh huh, yes.",
+  )
+  expect tidied(script, each(Strength.all)) == script
+}
+
+test "a double survives a stumble in its middle" {
+  script = each(
+    "She had, uh, had enough.",
+    "She had h- had enough.",
+    "She had h— had enough.",
+    "She had— uh— had enough.",
+  )
+  expect tidied(script, :strong) == "She had had enough."
+}
+
+test "a word that was cut off isn't half of a double" {
+  expect tidied("That- that is mine.") == "That is mine."
+}
+
+test "only the doubles that the caller lists survive" {
+  vocabulary = Vocabulary { doubles: ["Bora Bora"] }
+  expect tidied("I had had Bora Bora in mind.", :light, vocabulary) == "I had Bora Bora in mind."
+}
+
+test "a start that holds a double is left whole" {
+  script = "She had had, she had had enough."
+  expect tidied(script, :strong) == script
+}

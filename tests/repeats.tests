@@ -1,0 +1,79 @@
+import tidier { Limits, Strength, tidy }
+import ./helpers { spoken, tidied }
+
+test "stutters go at every strength" {
+  strength = each(Strength.all)
+  expect tidied("I, I, I saw the the dog dog.", strength) == "I saw the dog."
+  expect tidied("The th- th- the, uh, the end.", strength) == "The end."
+  expect tidied("We left yester— yesterday.", strength) == "We left yesterday."
+  expect tidied("And it, it was red.", strength) == "And it was red."
+}
+
+test "a repeated phrase goes from medium up, even with stutters inside it" {
+  script = "We went went to, uh, we we wen- we went to the shop."
+  expect tidied(script, :light) == "We went to, we wen- we went to the shop."
+  expect tidied(script, each(:medium, :strong)) == "We went to the shop."
+}
+
+test "a deletion says where the speaker restarted and which word repeats it" {
+  deletions = tidy(spoken("Hi. | we went, we went h- home"), :medium).deletions
+  expect deletions.map(word => (word.index, word.reason, word.restart, word.repeated_at)) == [
+    (1, :repetition, some(3), some(3)),
+    (2, :repetition, some(3), some(4)),
+    (5, :stutter, some(6), none),
+  ]
+}
+
+test "nothing is matched across speakers, sentences, quotes or a long pause" {
+  script = each(
+    "ready | ready",
+    "we went | yes | we went",
+    "th- | the",
+    "Go. Go.",
+    "say “say”",
+    "okay ~ okay",
+  )
+  expect tidy(spoken(script), :strong).deletions.is_empty()
+}
+
+test "words that only look repeated stay" {
+  script = each(
+    "If you like it, it is yours.",
+    "I told you you would win.",
+    "Tell us US law.",
+    "Try it— it's good.",
+    "The theory of pre- and post-war art.",
+  )
+
+  expect tidied(script, :strong) == script
+}
+
+test "a repeat that could join two clauses goes only at strong" {
+  script = "I want the red, the red one."
+  expect tidied(script, :medium) == script
+  expect tidied(script, :strong) == "I want the red one."
+  expect tidied("I want the red, uh, the red one.", :medium) == "I want the red one."
+}
+
+test "a negation or a number goes when the restart repeats it" {
+  expect tidied("I don't, I don't have two, have two cars.", :strong) == "I don't have two cars."
+}
+
+test "numbers that may be dictated, or that change, stay" {
+  script = each(
+    "Dial five, five, five, one.",
+    "Dial 555- 555- 1212.",
+    "In twenty twenty.",
+    "Two by two by four.",
+    "Six- sixteen.",
+    "It costs twenty, it costs twenty five.",
+  )
+  expect tidied(script, :strong) == script
+}
+
+test "the caller sets how long a start may be" {
+  words = spoken("we all went, we all went home")
+  expect tidy(words, :medium, limits: Limits { longest_start: 2 }).deletions.is_empty()
+  expect tidy(words, :medium, limits: Limits { longest_start: each(3, 1 << 56) }).deletions.size
+    == 3
+}
