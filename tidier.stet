@@ -40,7 +40,7 @@ pub data Vocabulary {
 pub type Strength =
   // Fillers and stutters.
   | light
-  // Also repeated phrases.
+  // Also repeated phrases, and starts that the speaker took back with a correction phrase.
   | medium
   // Also repeats that might have been meant.
   | strong
@@ -56,11 +56,13 @@ pub data Limits {
 }
 
 // Why a word was deleted.
-pub table Reason | description: Str {
-  filler         | "a filler"
-  stutter        | "a word, or the start of one, that was said again"
-  repetition     | "part of a phrase that was said again"
-  punctuation    | "punctuation with no word"
+pub table Reason    | description: Str {
+  filler            | "a filler"
+  stutter           | "a word, or the start of one, that was said again"
+  repetition        | "part of a phrase that was said again"
+  abandoned_start   | "part of a start that the speaker replaced"
+  correction_phrase | "part of the phrase that announced a restart"
+  punctuation       | "punctuation with no word"
 }
 
 // `index` is the word's position in the transcript. `text` has its repaired punctuation.

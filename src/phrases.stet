@@ -8,6 +8,7 @@ pub fn mark(edit passage: [Token], lexicon: Lexicon) {
   // A double can hold a filler, as "uh huh" does, or be spread around one, as "had, uh, h- had" is.
   mark_doubles(edit passage, List.filled_by(passage.size, index => Size(index)), lexicon.doubles)
   mark_fillers(edit passage, lexicon.fillers)
+  mark_corrections(edit passage, lexicon.corrections)
   mark_doubles(edit passage, fluent_positions(passage), lexicon.doubles)
 }
 
@@ -26,6 +27,27 @@ fn mark_fillers(edit passage: [Token], fillers: Phrases) {
   if is_quoted and passage.all(token => token.is_noise()) {
     for edit token in passage { token.is_filler = false }
   }
+}
+
+// A phrase that's listed as a filler too is only a filler where there's nothing before it to
+// correct. Anywhere else it may be all that explains "at three, I mean, at four".
+fn mark_corrections(edit passage: [Token], corrections: Phrases) {
+  first_word = passage.find_where(token => not token.is_noise()) else return
+  for at in first_word + 1..passage.size {
+    size = corrections.longest(passage[at].key, phrase => is_correcting(passage, at, phrase))
+    for edit token in passage[at..at + size] {
+      token.is_correction = true
+      token.is_filler = false
+    }
+  }
+}
+
+// A phrase with a pause only after it is the end of a clause, as in "you know what I mean, you do".
+fn is_correcting(passage: [Token], at: Size, phrase: Phrase) -> Bool {
+  if not is_interjected(passage, at, phrase) { return false }
+  previous = passage[at - 1]
+  last = passage[at + phrase.keys.size - 1]
+  previous.is_paused() or previous.is_filler or previous.is_lead_in or last.ending == :open
 }
 
 fn mark_doubles(edit passage: [Token], positions: [Size], doubles: Phrases) {

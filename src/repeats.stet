@@ -3,7 +3,7 @@
 
 import ../tidier { Strength }
 import ./draft { Removal }
-import ./tokens { Token, starts_clause }
+import ./tokens { Token, is_followed_by_filler, starts_clause }
 
 // Proposes to remove `abandoned` if `restart` says it again. Both hold positions in the passage.
 pub fn propose(
@@ -58,8 +58,4 @@ fn may_be_meant(passage: [Token], abandoned: [Size], restart: [Size], strength: 
 // Reports whether the word starts its clause, or only one lead-in comes first, as in "and it, it".
 fn is_early_in_clause(passage: [Token], at: Size) -> Bool {
   starts_clause(passage, at) or (passage[at - 1].is_lead_in and starts_clause(passage, at - 1))
-}
-
-fn is_followed_by_filler(passage: [Token], at: Size) -> Bool {
-  passage[at + 1..].first_where(token => token.spelling.has_word())?.is_filler else false
 }

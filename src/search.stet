@@ -3,6 +3,7 @@
 import ../tidier { Limits, Strength }
 import ./draft { Draft, Removal }
 import ./repeats
+import ./revisions
 import ./tokens { Token, passage_end }
 
 // Returns an entry for each token, which is none if that token is kept.
@@ -24,10 +25,10 @@ fn tidy_passage(tokens: [Token], strength: Strength, limits: Limits) -> Draft {
   remove_repeats(edit draft, 1, :light)
   if strength == :light { return draft }
 
-  remove_repeats(edit draft, limits.longest_start, :medium)
+  remove_restarts(edit draft, limits.longest_start, :medium)
   if strength == :medium { return draft }
 
-  remove_repeats(edit draft, limits.longest_start, :strong)
+  remove_restarts(edit draft, limits.longest_start, :strong)
   draft
 }
 
@@ -37,6 +38,15 @@ fn remove_noise(edit draft: Draft) {
     if token.is_filler { _ = draft.remove([Removal { index, reason: :filler }]) }
     if not token.spelling.has_word() { _ = draft.remove([Removal { index, reason: :punctuation }]) }
   }
+}
+
+// Removing a revised start can both spoil an exact repeat and uncover one, so those are looked for
+// before and after.
+fn remove_restarts(edit draft: Draft, longest: Size, strength: Strength) {
+  tokens = draft.tokens
+  remove_repeats(edit draft, longest, strength)
+  sweep(edit draft, (before, after) => revisions.propose(tokens, before, after, longest))
+  remove_repeats(edit draft, longest, strength)
 }
 
 // Short repeats go first, since they can hide a longer one: "we went went to, we went to".

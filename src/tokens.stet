@@ -20,6 +20,7 @@ pub data Token {
   starts_turn: Bool,
   starts_passage: Bool,
   is_filler: Bool = false,
+  is_correction: Bool = false,
   is_in_double: Bool = false,
 }
 
@@ -79,6 +80,17 @@ pub fn starts_clause(tokens: [Token], at: Size) -> Bool {
   while not tokens[first].starts_passage and tokens[first - 1].is_noise() { first -= 1 }
   if tokens[first].starts_passage { return true }
   tokens[first - 1].ending != :open and not tokens[first..at].any(token => token.is_filler)
+}
+
+// Reports whether the mark after a word is a break in the sentence, and not just a hesitation.
+pub fn ends_clause(passage: [Token], at: Size) -> Bool {
+  passage[at].ending != :open
+    and not passage[at].is_lead_in
+    and not is_followed_by_filler(passage, at)
+}
+
+pub fn is_followed_by_filler(passage: [Token], at: Size) -> Bool {
+  passage[at + 1..].first_where(token => token.spelling.has_word())?.is_filler else false
 }
 
 // Reports whether losing the word would change what the speaker claimed.

@@ -1,0 +1,83 @@
+import tidier { Vocabulary, tidy }
+import ./helpers { spoken, tidied }
+
+const meeting = "we went to, uh, we went to the, I mean, to a meeting."
+
+test "the spec's example" {
+  expect tidied(meeting, :light) == "we went to, we went to the, I mean, to a meeting."
+  expect tidied(meeting, each(:medium, :strong)) == "we went to a meeting."
+  expect tidy(spoken(meeting), :medium).deletions.map(word => (word.index, word.reason)) == [
+    (0, :repetition),
+    (1, :repetition),
+    (2, :repetition),
+    (3, :filler),
+    (6, :abandoned_start),
+    (7, :abandoned_start),
+    (8, :correction_phrase),
+    (9, :correction_phrase),
+  ]
+}
+
+test "a corrected start goes, with its correction phrase" {
+  expect tidied("Fly to Boston, sorry, to Denver, uh, I mean, to Reno.") == "Fly to Reno."
+  expect tidied("We walked to, I mean, we drove home.") == "We drove home."
+  expect tidied("we went to uh we went to the i mean to a meeting") == "we went to a meeting"
+  expect tidied("We went to a, we went to the, I mean, to a show.") == "We went to a show."
+}
+
+test "the start that fits best is chosen, and not just the nearest or the longest" {
+  expect tidied("We ran to the park to the, I mean, to the lake.")
+    == "We ran to the park to the lake."
+  expect tidied("The cat sat on the rug, I mean, the cat sat on the mat.")
+    == "The cat sat on the mat."
+}
+
+test "a phrase that corrects nothing stays" {
+  script = each(
+    "I love this town, I mean, I grew up here.",
+    "I was sorry I was late.",
+    "That's what I mean, that's the problem.",
+    "It hurts, I mean it.",
+    "I mean, it works.",
+    "On Tuesday, I mean, Wednesday.",
+    "We ate, then, I mean, we ate well.",
+  )
+
+  expect tidied(script, each(:medium, :strong)) == script
+}
+
+test "a correction that drops or changes a negation or a number is left whole" {
+  script = each(
+    "I did not go, I mean, I did go.",
+    "I can't come, I mean, I won't come.",
+    "I don't mind, I mean, I mind, don't you?",
+    "It is not fair not to, I mean, it is not fair to ask.",
+    "Meet at three, I mean, at four.",
+    "We sold 20 cars, I mean, we sold 20 thousand cars.",
+    "It went from two to six, I mean, it went from six to two.",
+  )
+
+  expect tidied(script, :strong) == script
+  expect tidied("At three, uh, I mean, uh, at four.") == "At three, I mean, at four."
+}
+
+test "a correction that repeats a negation or a number is made" {
+  expect tidied("I don't think, I mean, I really don't know.") == "I really don't know."
+  expect tidied("We sold two cars, I mean, we bought two cars.") == "We bought two cars."
+}
+
+test "a correction phrase with a negation in it is never removed" {
+  script = "Fly to Boston, no wait, to Denver."
+  expect tidied(script, :strong, Vocabulary { corrections: ["no wait"] }) == script
+}
+
+test "a phrase in both lists is a filler only where it has nothing to correct" {
+  vocabulary = Vocabulary { fillers: ["I mean"] }
+  expect tidied("I mean, at three, I mean, at four.", :medium, vocabulary)
+    == "At three, I mean, at four."
+}
+
+test "one speaker can't correct another" {
+  script = each("to the, | I mean, to a show", "to the, I mean, | to a show")
+  expect tidy(spoken(script), :strong).deletions.is_empty()
+}
