@@ -42,7 +42,8 @@ pub type Strength =
   | light
   // Also repeated phrases, and starts that the speaker took back with a correction phrase.
   | medium
-  // Also repeats that might have been meant.
+  // Also starts that were broken off with no correction phrase, and repeats that might have been
+  // meant.
   | strong
 
 pub type WordCount = Size where it >= 1

@@ -1,16 +1,32 @@
 // Finds where a speaker broke off and started again in partly different words, as in "to the,
 // I mean, to a meeting". Fluent speech has partial repeats too, so this needs a sign of the break.
 
+import ../tidier { Strength }
 import ./draft { Removal }
-import ./tokens { Token, ends_clause }
+import ./tokens { Token, ends_clause, is_followed_by_filler }
 
 // How many words a restart may add before it has covered the same ground, as "really" does in
 // "I don't, I mean, I really don't".
 const most_added_words = 2
 
+// What shows that the speaker broke off.
+type Sign =
+  // "to Boston, I mean, to Denver"
+  | correction
+  // "I was go- I went" and "we need a— we want help"
+  | cut_off
+  // "we went to the, uh, we went to a show" and "we went there— we went home"
+  | hesitation
+
 // Proposes to remove an abandoned start and any correction phrase from the end of `before`, if
 // `after` is its restart. Both hold positions in the passage.
-pub fn propose(passage: [Token], before: [Size], after: [Size], longest: Size) -> List<Removal> {
+pub fn propose(
+  passage: [Token],
+  before: [Size],
+  after: [Size],
+  longest: Size,
+  strength: Strength,
+) -> List<Removal> {
   require after.size > 0
 
   restart = after[0]
@@ -18,7 +34,8 @@ pub fn propose(passage: [Token], before: [Size], after: [Size], longest: Size) -
   last = before.find_last_where(index => not passage[index].is_correction) else return []
   said = before[..last + 1].last_items(longest)
   correction = before[last + 1..]
-  if correction.is_empty() { return [] }
+  sign = sign_of_break(passage, before[last], not correction.is_empty()) else return []
+  if sign != :correction and strength != :strong { return [] }
 
   var best = List<Removal>()
   for size in 1..=said.size {
@@ -27,21 +44,32 @@ pub fn propose(passage: [Token], before: [Size], after: [Size], longest: Size) -
     if passage[first].is_correction or (size > 1 and ends_clause(passage, first)) { break }
     if not passage[first].is_echoed_by(passage[restart]) { continue }
 
-    cut = align(
-      passage,
-      abandoned,
-      first_clause(passage, after.first_items(size + most_added_words)),
-    )
+    // A word that's just said twice has already been judged as a stutter.
+    if size == 1 and sign != :correction { continue }
 
     // One word can't replace several: "It hurts, I mean it."
-    is_replaced = after.size > 1 or size == 1
-    if is_replaced and is_convincing(passage, cut) and (best.is_empty() or fit(cut) > fit(best)) {
+    replacement = first_clause(passage, after.first_items(size + most_added_words))
+    if size > 1 and replacement.size == 1 { break }
+
+    cut = align(passage, abandoned, replacement)
+    if is_convincing(passage, cut, replacement, sign)
+        and (best.is_empty() or fit(cut) > fit(best)) {
       best = cut
     }
   }
 
   if best.is_empty() { return [] }
   best + correction.map(index => Removal { index, reason: :correction_phrase, restart })
+}
+
+fn sign_of_break(passage: [Token], last_at: Size, is_corrected: Bool) -> Sign? {
+  last = passage[last_at]
+  if is_corrected { return :correction }
+  if last.spelling.is_cut_off() or (last.ending == :dash and last.is_lead_in) { return :cut_off }
+  if last.ending == :dash { return :hesitation }
+
+  is_paused = last.is_paused() or is_followed_by_filler(passage, last_at)
+  if last.is_lead_in and is_paused { :hesitation } else { none }
 }
 
 // Pairs abandoned words with the restart's, in order, and using each at most once.
@@ -61,10 +89,20 @@ fn align(passage: [Token], abandoned: [Size], restart: [Size]) -> List<Removal> 
 }
 
 // The clearer it is that the speaker broke off, the fewer of the words have to come again.
-fn is_convincing(passage: [Token], cut: [Removal]) -> Bool {
+fn is_convincing(passage: [Token], cut: [Removal], replacement: [Size], sign: Sign) -> Bool {
   last = passage[cut[cut.size - 1].index]
   is_unfinished = last.is_lead_in or last.spelling.is_cut_off()
-  (if is_unfinished { 3 } else { 2 }) * repeated_count(cut) >= cut.size
+  match sign {
+    :correction if not is_unfinished => 2 * repeated_count(cut) >= cut.size
+    :correction | :cut_off => 3 * repeated_count(cut) >= cut.size
+    // Only the last word may differ, and one shared word could be chance: "as it is, it works".
+    :hesitation => {
+      echoes = cut[..cut.size - 1].filter_map(removal => removal.repeated_at)
+      echoes.size >= 2
+        and echoes.size == cut.size - 1
+        and echoes == replacement.first_items(echoes.size)
+    }
+  }
 }
 
 // Returns how many more of the words are repeated than aren't.

@@ -45,7 +45,7 @@ fn remove_noise(edit draft: Draft) {
 fn remove_restarts(edit draft: Draft, longest: Size, strength: Strength) {
   tokens = draft.tokens
   remove_repeats(edit draft, longest, strength)
-  sweep(edit draft, (before, after) => revisions.propose(tokens, before, after, longest))
+  sweep(edit draft, (before, after) => revisions.propose(tokens, before, after, longest, strength))
   remove_repeats(edit draft, longest, strength)
 }
 

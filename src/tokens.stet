@@ -104,7 +104,9 @@ pub fn Token.is_paused(self) -> Bool { @ending != :open or @spelling.is_cut_off(
 // Reports whether `later` is this word again, or is the whole of which this is a cut-off start.
 pub fn Token.is_echoed_by(self, later: Token) -> Bool {
   if @key != later.key { return @is_fragment_of(later) }
-  @is_in_capitals() == later.is_in_capitals()  // "tell us US law"
+
+  // "tell us US law" and "you and I, I mean, we"
+  @is_in_capitals() == later.is_in_capitals() and @is_correction == later.is_correction
 }
 
 pub fn Token.is_fragment_of(self, whole: Token) -> Bool {

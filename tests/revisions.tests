@@ -81,3 +81,33 @@ test "one speaker can't correct another" {
   script = each("to the, | I mean, to a show", "to the, I mean, | to a show")
   expect tidy(spoken(script), :strong).deletions.is_empty()
 }
+
+test "a correction phrase doesn't make a stutter of the word before it" {
+  expect tidied("It's for you and I, I mean, us.") == "It's for you and I, I mean, us."
+}
+
+test "a start that's broken off with no correction phrase goes only at strong" {
+  (script, expected) = each(
+    ("I was go- I went home.", "I went home."),
+    ("Well, we need a— we want help.", "Well, we want help."),
+    ("We went to the, we went to a show.", "We went to a show."),
+    ("Did you see -- did you hear it?", "Did you hear it?"),
+  )
+
+  expect tidied(script, :medium) == script
+  expect tidied(script, :strong) == expected
+}
+
+test "fluent speech that partly repeats itself stays at strong" {
+  script = each(
+    "I came, I saw, I conquered.",
+    "We went to the shop and, we went to the bank.",
+    "The plan failed— the money ran out.",
+    "As it is, it works.",
+    "Try it— it is good.",
+    "Of the people, by the people, for the people.",
+  )
+
+  expect tidied(script, :strong) == script
+  expect tidied("At the end of, uh, the day.", :strong) == "At the end of the day."
+}
