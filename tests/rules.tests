@@ -1,0 +1,134 @@
+// Checks the rules in NOTES.md on generated transcripts. The checks know the few words that are
+// generated, and call none of the package's helpers.
+
+import random
+import tidier { Strength, Tidied, Vocabulary, Word, tidy }
+import ./helpers { spoken }
+
+// There are few words, so that they often repeat.
+const sayings: List<Text> = [
+  "we", "We", "go", "the", "th-", "had", "had", "not", "won't", "two", "5", "uh", "Um", "I mean",
+  "you know",
+]
+
+const essential: List<Text> = ["not", "wont", "two", "5"]
+
+const marks: List<Text> = [
+  ",", ",", ",", ",", ".", "?", "—", "...", ":", " --", " ,", " |", " ~", ")", ",”", ".”",
+]
+
+// The speaker often goes back a few words, and then says them again with slips.
+fn rambling(edit rng: random.Rng) -> List<Word> {
+  var said = List<Text>(), script = "", back = 0
+  for _ in 0..rng.below(30) {
+    if rng.below(4) == 0 { back = rng.below(min(said.size, 5) + 1) }
+    saying = if back > 0 and rng.below(4) > 0 {
+      copy said[said.size - back]
+    } else {
+      copy sayings[rng.below(sayings.size)]
+    }
+
+    if rng.below(30) == 0 { script += "“" }
+    script += saying
+    if rng.below(3) == 0 { script += marks[rng.below(marks.size)] }
+    script += " "
+    said.push(saying)
+  }
+
+  spoken(script)
+}
+
+fn letters(text: Str) -> List<u8> {
+  text.lower_ascii().bytes.filter(byte => byte.is_letter() or byte.is_digit())
+}
+
+fn expect_every_word_accounted_for(words: [Word], tidied: Tidied) {
+  kept = tidied.kept.map(word => Int(word.index))
+  deleted = tidied.deletions.map(deletion => Int(deletion.index))
+  expect kept.is_sorted() and deleted.is_sorted()
+  expect (kept + deleted).sorted() == List.filled_by(words.size, index => Int(index))
+
+  for deletion in tidied.deletions { expect deletion.word == words[deletion.index] }
+  for word in tidied.kept {
+    said = words[word.index]
+    expect word.speaker == said.speaker and word.start == said.start and word.end == said.end
+    expect letters(word.text) == letters(said.text)
+  }
+}
+
+fn expect_restarts_to_repeat(words: [Word], tidied: Tidied) {
+  for deletion in tidied.deletions {
+    said = letters(deletion.word.text)
+    if essential.any(word => word.bytes == said) { expect deletion.repeated_at is not none }
+    expect (deletion.restart is none) == (deletion.reason is :filler | :punctuation)
+
+    restart = deletion.restart else continue
+    if deletion.repeated_at is some(echo) { expect letters(words[echo].text) == said }
+    last = deletion.repeated_at else restart
+    expect deletion.index < restart <= last
+    expect words[deletion.index..=last].all(word => word.speaker == deletion.word.speaker)
+  }
+}
+
+fn expect_doubles_to_survive(words: [Word], tidied: Tidied) {
+  for at in 1..words.size {
+    first = words[at - 1]
+    second = words[at]
+    is_together = first.speaker == second.speaker and second.start - first.end < 1s
+    if is_together and first.text is "had" | "had," | "had—" and second.text.starts_with("had") {
+      expect not tidied.deletions.any(deletion => at - 1 <= deletion.index <= at)
+    }
+  }
+}
+
+fn quotes(texts: [Text]) -> List<Char> { texts.join("").chars.filter(c => c is '“' | '”' | ')') }
+
+test "the rules hold for rambling speech" (seed: u64, strength: Strength) {
+  var rng = random.new(seed)
+  for _ in 0..20 {
+    words = rambling(edit rng)
+    tidied = tidy(words, strength)
+    expect_every_word_accounted_for(words, tidied)
+    expect_restarts_to_repeat(words, tidied)
+    expect_doubles_to_survive(words, tidied)
+  }
+}
+
+test "no quotation mark or bracket is lost, added or reordered" (seed: u64, strength: Strength) {
+  var rng = random.new(seed)
+  for _ in 0..20 {
+    words = rambling(edit rng)
+    said = words.map(word => word.text)
+    kept = tidy(words, strength).kept.map(word => word.text)
+    expect (said, quotes(kept)) == (said, quotes(said))
+  }
+}
+
+test "a turn is tidied the same whatever the other speaker says" (seed: u64, strength: Strength) {
+  var rng = random.new(seed)
+  for _ in 0..10 {
+    words = rambling(edit rng)
+    var alone = List<Text>()
+    for turn in words.chunks_by(word => word.speaker == "Ann") {
+      alone += tidy(turn, strength).kept.map(word => word.text)
+    }
+
+    expect tidy(words, strength).kept.map(word => word.text) == alone
+  }
+}
+
+test "a greater strength makes every deletion that a lesser one does" (seed: u64) {
+  var rng = random.new(seed)
+  words = rambling(edit rng)
+  (lesser, greater) = each((Strength.light, Strength.medium), (Strength.medium, Strength.strong))
+  more = tidy(words, greater).deletions
+  expect tidy(words, lesser).deletions.all(deletion => more.has(deletion))
+}
+
+test "any words, times and lists are accepted" (
+  words: List<Word>,
+  strength: Strength,
+  vocabulary: Vocabulary,
+) {
+  expect_every_word_accounted_for(words, tidy(words, strength, vocabulary))
+}
