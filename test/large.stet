@@ -1,0 +1,41 @@
+// Tidies about a day of speech in each of several shapes. Most are one endless sentence, on which
+// work that grew with the square of the length would take minutes.
+
+import tidier { Word, tidy }
+
+const size = 240_000
+
+data WrongCount { shape: Text, kept: Int }
+
+fn main() {
+  check(
+    "We went to, uh, we went to the, I mean, to a meeting. She had had enough of it, um.",
+    size / 20 * 11,
+  )
+  check("the", 1)
+  check("uh,", 0)
+  check("--", 0)
+  check("had", size)
+  check("five,", size)
+  check("I mean,", 4)
+  check("we went,", 2)
+  check("to Boston, sorry, to Denver, sorry,", 3)
+  check("a b c d e f g h i j k l m n o", size)
+  check("to a- to b- to c- to d- to e- to f- to g- to h-", 2)
+}
+
+// Says `shape` over and over, and fails unless the expected number of words is kept.
+fn check(shape: Str, expected: Int) {
+  texts = shape.words().list()
+  words = List.filled_by(size, at => Word {
+    text: texts[at % texts.size],
+    speaker: "Ann",
+    start: 300ms * at,
+    end: 300ms * at + 250ms,
+  })
+
+  started = Clock.monotonic()
+  kept = tidy(words, :strong).kept.size
+  Console.print("{(Clock.monotonic() - started).ms()} ms: {shape}")
+  if kept != expected { fail WrongCount { shape, kept } }
+}
