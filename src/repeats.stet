@@ -18,7 +18,8 @@ pub fn propose(
     if not passage[index].is_echoed_by(passage[restart[i]]) { return [] }
   }
 
-  if is_dictation(passage, abandoned) or may_be_meant(passage, abandoned, restart, strength) {
+  if is_dictation(passage, abandoned, restart)
+      or may_be_meant(passage, abandoned, restart, strength) {
     return []
   }
 
@@ -34,12 +35,22 @@ pub fn propose(
   })
 }
 
-// Codes and sums repeat themselves, as in "five, five, one" and "two by two by four".
-fn is_dictation(passage: [Token], abandoned: [Size]) -> Bool {
-  numbers = abandoned.count(index => passage[index].is_number)
+// Codes and sums repeat themselves, as in "five, five, one", "A N N A" and "two by two by four".
+fn is_dictation(passage: [Token], abandoned: [Size], restart: [Size]) -> Bool {
+  var symbols = 0
+  for i, index in abandoned {
+    // The first copy of a letter may be a capital just because it starts a sentence.
+    if passage[index].is_number or is_spelled_letter(passage[restart[i]]) { symbols += 1 }
+  }
+
   last = abandoned[abandoned.size - 1]
   is_fluent = not passage[last].is_paused() and not passage[last + 1].is_noise()
-  numbers == abandoned.size or (2 * numbers >= abandoned.size and is_fluent)
+  symbols == abandoned.size or (2 * symbols >= abandoned.size and is_fluent)
+}
+
+fn is_spelled_letter(token: Token) -> Bool {
+  if token.key.size != 1 or not token.key[0].is_letter() or token.key == "i" { return false }
+  token.spelling.is_capitalized() or not token.is_lead_in
 }
 
 // Reports whether the first copy may end one clause while the second begins another, as in "if you

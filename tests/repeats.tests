@@ -71,6 +71,12 @@ test "numbers that may be dictated, or that change, stay" {
   expect tidied(script, :strong) == script
 }
 
+test "letters that are spelled out stay" {
+  script = each("It's spelled A N N A.", "it's a n n a", "Flight A, A, 7.", "It's B A N A N A.")
+  expect tidied(script, :strong) == script
+  expect tidied("A, a b- b- bus and a a car.", :light) == "A bus and a car."
+}
+
 test "the caller sets how long a start may be" {
   words = spoken("we all went, we all went home")
   expect tidy(words, :medium, limits: Limits { longest_start: 2 }).deletions.is_empty()
