@@ -2,7 +2,7 @@
 
 import unicode
 import ./lexicon { Lexicon, Phrase, Phrases }
-import ./tokens { Token }
+import ./tokens { Token, follows_pause }
 
 pub fn mark(edit passage: [Token], lexicon: Lexicon) {
   // A double can hold a filler, as "uh huh" does, or be spread around one, as "had, uh, h- had" is.
@@ -98,5 +98,3 @@ fn is_interjected(passage: [Token], at: Size, phrase: Phrase) -> Bool {
   is_closed = said[said.size - 1].ending is not (:open | :question)
   follows_pause(passage, at) and is_closed and said.size < passage.size
 }
-
-fn follows_pause(passage: [Token], at: Size) -> Bool { at == 0 or passage[at - 1].is_paused() }

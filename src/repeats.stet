@@ -3,7 +3,7 @@
 
 import ../tidier { Strength }
 import ./draft { Removal }
-import ./tokens { Token, is_followed_by_filler, starts_clause }
+import ./tokens { Token, follows_pause, is_followed_by_filler }
 
 // Proposes to remove `abandoned` if `restart` says it again. Both hold positions in the passage.
 pub fn propose(
@@ -59,14 +59,16 @@ fn may_be_meant(passage: [Token], abandoned: [Size], restart: [Size], strength: 
   last_at = abandoned[abandoned.size - 1]
   last = passage[last_at]
   is_fragment = last.spelling.is_cut_off() or last.key != passage[restart[restart.size - 1]].key
-  if is_fragment or is_early_in_clause(passage, abandoned[0]) { return false }
-  if abandoned.size == 1 and last.is_hinge { return true }
+  first_at = abandoned[0]
+  if is_fragment or follows_pause(passage, first_at) { return false }
+
+  // One word before the repeat seldom makes a clause of it, as in "so where, where" and
+  // "and it, it". The exception is one like "thank you, you".
+  is_second_word = follows_pause(passage, first_at - 1)
+  if abandoned.size == 1 and last.is_hinge {
+    return not (is_second_word and passage[first_at - 1].is_lead_in)
+  }
 
   hesitates = last.is_lead_in or last.ending == :dash or is_followed_by_filler(passage, last_at)
-  last.ending != :open and not hesitates and strength != :strong
-}
-
-// Reports whether the word starts its clause, or only one lead-in comes first, as in "and it, it".
-fn is_early_in_clause(passage: [Token], at: Size) -> Bool {
-  starts_clause(passage, at) or (passage[at - 1].is_lead_in and starts_clause(passage, at - 1))
+  last.ending != :open and not hesitates and not is_second_word and strength != :strong
 }

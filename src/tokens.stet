@@ -89,6 +89,8 @@ pub fn ends_clause(passage: [Token], at: Size) -> Bool {
     and not is_followed_by_filler(passage, at)
 }
 
+pub fn follows_pause(passage: [Token], at: Size) -> Bool { at == 0 or passage[at - 1].is_paused() }
+
 pub fn is_followed_by_filler(passage: [Token], at: Size) -> Bool {
   passage[at + 1..].first_where(token => token.spelling.has_word())?.is_filler else false
 }

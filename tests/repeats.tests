@@ -40,6 +40,7 @@ test "words that only look repeated stay" {
   script = each(
     "If you like it, it is yours.",
     "I told you you would win.",
+    "Thank you, you are kind.",
     "Tell us US law.",
     "Try it— it's good.",
     "The theory of pre- and post-war art.",
@@ -53,6 +54,11 @@ test "a repeat that could join two clauses goes only at strong" {
   expect tidied(script, :medium) == script
   expect tidied(script, :strong) == "I want the red one."
   expect tidied("I want the red, uh, the red one.", :medium) == "I want the red one."
+}
+
+test "a repeat near the start of a clause goes at medium" {
+  expect tidied("So, um, I think, I think we won.") == "So, I think we won."
+  expect tidied("So where, where is it?") == "So where is it?"
 }
 
 test "a negation or a number goes when the restart repeats it" {
