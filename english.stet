@@ -52,4 +52,6 @@ pub const lead_ins: List<Text> = list("""
 pub const hinges: List<Text> =
   list("it, you, her, this, there, here, in, on, is, was, do, will, can")
 
+pub const titles: List<Text> = list("Mr, Mrs, Ms, Mx, Dr, Prof, Rev, Sgt, Capt, Lt, Sen, Gov")
+
 fn list(entries: Str) -> List<Text> { entries.split(',').map(entry => copy entry.trim()) }

@@ -34,6 +34,8 @@ pub data Vocabulary {
   // Single words that can end one clause and begin the next, as in "I told you you would win".
   // In the middle of a clause, two of one aren't taken for a stutter.
   hinges: List<Text> = english.hinges,
+  // Single words whose period doesn't end a sentence, such as "Dr".
+  titles: List<Text> = english.titles,
 }
 
 // How much to remove. Each strength removes all that the one before it does.

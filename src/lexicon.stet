@@ -12,6 +12,7 @@ pub type Lexicon {
   numbers: Set<Text>,
   lead_ins: Set<Text>,
   hinges: Set<Text>,
+  titles: Set<Text>,
 }
 
 pub type Phrases { by_first_key: Map<Text, List<Phrase>> }
@@ -28,6 +29,7 @@ pub fn Lexicon.new(vocabulary: Vocabulary) -> Lexicon {
     numbers: Set.of(vocabulary.numbers.flat_map(keys_of)),
     lead_ins: Set.of(vocabulary.lead_ins.flat_map(keys_of)),
     hinges: Set.of(vocabulary.hinges.flat_map(keys_of)),
+    titles: Set.of(vocabulary.titles.flat_map(keys_of)),
   }
 }
 
@@ -39,9 +41,11 @@ pub fn Lexicon.is_number(self, key: Str) -> Bool {
   key.chars.any(is_numeral) or has_listed_part(key, @numbers)
 }
 
-pub fn Lexicon.is_lead_in(self, key: Str) -> Bool { @lead_ins.has(key) }
+pub fn Lexicon.is_lead_in(self, key: Str) -> Bool { @lead_ins.has(key) or @is_title(key) }
 
 pub fn Lexicon.is_hinge(self, key: Str) -> Bool { @hinges.has(key) }
+
+pub fn Lexicon.is_title(self, key: Str) -> Bool { @titles.has(key) }
 
 fn Phrases.new(entries: [Text], ambiguous: Set<List<Text>>) -> Phrases {
   var by_first_key = Map<Text, List<Phrase>>()

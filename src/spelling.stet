@@ -61,6 +61,14 @@ pub fn Spelling.is_capitalized(self) -> Bool {
   @core.chars.first() is some(first) and unicode.is_upper(first)
 }
 
+// Makes a period after the word a part of it, as in "Dr.".
+pub fn Spelling.absorb_period(edit self) {
+  if @closing.starts_with(".") and not @closing.starts_with("..") {
+    @core += "."
+    @closing = @closing[1..]
+  }
+}
+
 // A word that already has a capital, such as "iPhone", is left as it is.
 pub fn Spelling.capitalize(edit self) {
   first = @core.chars.first() else return

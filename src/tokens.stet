@@ -42,6 +42,7 @@ fn read_each_word(words: [Word], lexicon: Lexicon, longest_pause: Duration) -> L
     var spelling = Spelling(word.text)
     key = spelling.key()
     if spelling.has_word() { spelling.closing += loose_marks_after(words, at) }
+    if lexicon.is_title(key) { spelling.absorb_period() }
 
     starts_turn = at == 0 or words[at - 1].speaker != word.speaker
     starts_passage = starts_turn

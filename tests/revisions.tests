@@ -32,6 +32,11 @@ test "the start that fits best is chosen, and not just the nearest or the longes
     == "The cat sat on the mat."
 }
 
+test "the period of a title doesn't end the sentence" {
+  expect tidied("Ask Dr. Lee, I mean, Dr. Shah.") == "Ask Dr. Shah."
+  expect tidied("Mr. uh, Smith, uh, was tired.") == "Mr. Smith was tired."
+}
+
 test "a phrase that corrects nothing stays" {
   script = each(
     "I love this town, I mean, I grew up here.",
