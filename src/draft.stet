@@ -9,14 +9,22 @@ pub data Removal { index: Size, reason: Reason, restart: Size? = none, repeated_
 
 // `removals` has an entry for each token, which is none while that token is kept.
 pub type Draft { pub readonly tokens: [Token], pub readonly removals: List<Removal?> }
+  claim @removals.size == @tokens.size
+  claim every index in 0..@removals.size {
+    if @removals[index] is some(removal) { removal.index == index and removal.is_safe(@tokens) }
+  }
 
 pub fn Draft.new(tokens: [Token]) -> Draft {
+  claim result.tokens == tokens
+
   Draft { tokens, removals: List.filled(tokens.size, none) }
 }
 
 // Makes all of the removals and returns true, or makes none if any of them is unsafe. Part of an
 // abandoned start could say something that the speaker never meant.
 pub fn Draft.remove(edit self, cut: [Removal]) -> Bool {
+  claim @tokens == old @tokens
+
   if not cut.all(removal => removal.is_safe(@tokens)) { return false }
   for removal in cut { @removals[removal.index] = removal }
   true

@@ -8,18 +8,41 @@ import ./tokens { Token, passage_end }
 
 // Returns an entry for each token, which is none if that token is kept.
 pub fn find_removals(tokens: [Token], strength: Strength, limits: Limits) -> List<Removal?> {
+  claim result.size == tokens.size and are_sound(result, tokens)
+
   var removals = List<Removal?>()
   while removals.size < tokens.size {
+    invariant removals.size <= tokens.size and are_sound(removals, tokens)
+
     start = removals.size
     draft = tidy_passage(tokens[start..passage_end(tokens, start)], strength, limits)
-    for entry in draft.removals { removals.push(entry.map(removal => removal.shifted(start))) }
+    for at, entry in draft.removals {
+      invariant removals.size == start + at and are_sound(removals, tokens)
+
+      removals.push(entry.map(removal => removal.shifted(start)))
+    }
   }
 
   removals
 }
 
+spec fn are_sound(removals: [Removal?], tokens: [Token]) -> Bool {
+  every index in 0..removals.size {
+    if removals[index] is some(removal) {
+      removal.index == index and removal.is_safe(tokens) and stays_in_passage(removal, tokens)
+    }
+  }
+}
+
+spec fn stays_in_passage(removal: Removal, tokens: [Token]) -> Bool {
+  last = removal.repeated_at else removal.restart else removal.index
+  every at in removal.index + 1..last + 1 { at < tokens.size and not tokens[at].starts_passage }
+}
+
 // Each strength carries on from where the one before it stops, so it can only remove more.
 fn tidy_passage(tokens: [Token], strength: Strength, limits: Limits) -> Draft {
+  claim result.tokens == tokens
+
   var draft = Draft(tokens)
   remove_noise(edit draft)
   remove_repeats(edit draft, 1, :light)

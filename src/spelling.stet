@@ -65,7 +65,7 @@ pub fn Spelling.is_capitalized(self) -> Bool {
 pub fn Spelling.absorb_period(edit self) {
   if @closing.starts_with(".") and not @closing.starts_with("..") {
     @core += "."
-    @closing = @closing[1..]
+    @closing = copy @closing[1..]
   }
 }
 

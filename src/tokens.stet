@@ -68,6 +68,8 @@ fn read_each_word(words: [Word], lexicon: Lexicon, longest_pause: Duration) -> L
 // Returns the position just past the passage that begins at `start`.
 pub fn passage_end(tokens: [Token], start: Size) -> Size {
   require start < tokens.size
+  claim start < result <= tokens.size
+  claim every at in start + 1..result { not tokens[at].starts_passage }
 
   var end = start + 1
   while end < tokens.size and not tokens[end].starts_passage { end += 1 }
