@@ -7,6 +7,7 @@ import ./english
 import ./src/lexicon { Lexicon }
 import ./src/punctuation { repaired }
 import ./src/search { find_removals }
+import ./src/spelling { key_of }
 import ./src/tokens { read_tokens }
 
 // One spoken word, with its punctuation attached, as in "to,". The times are measured from any
@@ -94,6 +95,31 @@ export fn tidy(
   vocabulary: Vocabulary = Vocabulary {},
   limits: Limits = Limits {},
 ) -> Tidied {
+  // The kept words have their own speakers and times, and both lists are in the original order.
+  claim every word in result.kept { word.is_from(words) }
+  claim every at in 1..result.kept.size { result.kept[at - 1].index < result.kept[at].index }
+  claim every at in 1..result.deletions.size {
+    result.deletions[at - 1].index < result.deletions[at].index
+  }
+
+  // Each word is either kept or deleted.
+  claim every index in 0..words.size {
+    result.kept.any(word => word.index == index)
+      != result.deletions.any(deletion => deletion.index == index)
+  }
+
+  spec lexicon = Lexicon(vocabulary)
+  spec marked = read_tokens(words, lexicon, limits.longest_pause)
+  claim every deletion in result.deletions {
+    deletion.is_from(words) and deletion.stays_in_turn(words)
+  }
+
+  claim every deletion in result.deletions { not marked[deletion.index].is_in_double }
+  claim every deletion in result.deletions {
+    key = key_of(deletion.word.text)
+    if lexicon.is_negation(key) or lexicon.is_number(key) { deletion.is_repeated_in_restart(words) }
+  }
+
   tokens = read_tokens(words, Lexicon(vocabulary), limits.longest_pause)
   removals = find_removals(tokens, strength, limits)
 
@@ -132,4 +158,25 @@ export fn Tidied.text(self) -> Text {
   }
 
   text
+}
+
+spec fn KeptWord.is_from(self, words: [Word]) -> Bool {
+  word = words.get(@index) else return false
+  @speaker == word.speaker and @start == word.start and @end == word.end
+}
+
+spec fn Deletion.is_from(self, words: [Word]) -> Bool {
+  @index < words.size and @word == words[@index]
+}
+
+// Nobody else speaks between a deleted word and its restart, or the word that repeats it.
+spec fn Deletion.stays_in_turn(self, words: [Word]) -> Bool {
+  last = max(@restart else @index, @repeated_at else @index)
+  last < words.size and every at in @index..last { words[at + 1].speaker == words[at].speaker }
+}
+
+spec fn Deletion.is_repeated_in_restart(self, words: [Word]) -> Bool {
+  restart = @restart else return false
+  echo = @repeated_at else return false
+  @index < restart <= echo < words.size and key_of(words[echo].text) == key_of(@word.text)
 }

@@ -2,7 +2,7 @@
 
 import unicode
 import ../tidier { Vocabulary }
-import ./spelling { Spelling }
+import ./spelling { key_of }
 
 pub type Lexicon {
   pub readonly fillers: Phrases,
@@ -72,7 +72,7 @@ pub fn Phrases.longest(self, key: Str, fits: fn(Phrase) -> Bool) -> Size {
 }
 
 fn keys_of(entry: Str) -> List<Text> {
-  unicode.words(entry).map(word => Spelling(word).key()).filter(key => not key.is_empty())
+  unicode.words(entry).map(key_of).filter(key => not key.is_empty())
 }
 
 // Looking at the parts finds "twenty-one", "no-one" and "nobody's".

@@ -1,11 +1,11 @@
 test "negations are found however they are written" {
   word = each("Not,", "DON’T", "shouldn't've", "dont", "no-one", "nobody's", "'no'", "uh-uh", "no-")
-  expect Lexicon(Vocabulary {}).is_negation(Spelling(word).key())
+  expect Lexicon(Vocabulary {}).is_negation(key_of(word))
 }
 
 test "numbers are found however they are written" {
   word = each("3", "$4.50", "21st", "½", "٣", "Twenty-one,", "fifth", "hundreds", "B12", "two cats")
-  expect Lexicon(Vocabulary {}).is_number(Spelling(word).key())
+  expect Lexicon(Vocabulary {}).is_number(key_of(word))
 }
 
 test "a word that only looks like one is neither" {

@@ -38,6 +38,8 @@ pub fn Spelling.key(self) -> Text {
   if word.is_ascii() { word.lower_ascii() } else { unicode.name_key(word).replace("’", "'") }
 }
 
+pub fn key_of(text: Str) -> Text { Spelling(text).key() }
+
 pub fn Spelling.ending(self) -> Ending {
   (marks, _) = unicode.split_suffix_where(@closing, is_closer)
   if marks.ends_with("..") { return :dash }

@@ -7,7 +7,7 @@ import unicode
 import ../tidier { Word }
 import ./lexicon { Lexicon }
 import ./phrases
-import ./spelling { Ending, Spelling, is_only_punctuation }
+import ./spelling { Ending, Spelling, is_only_punctuation, key_of }
 
 pub data Token {
   spelling: Spelling,
@@ -25,8 +25,12 @@ pub data Token {
 }
 
 pub fn read_tokens(words: [Word], lexicon: Lexicon, longest_pause: Duration) -> List<Token> {
+  claim result.size == words.size and describe(result, words, lexicon)
+
   var tokens = read_each_word(words, lexicon, longest_pause), start: Size = 0
   while start < tokens.size {
+    invariant tokens.size == words.size and describe(tokens, words, lexicon)
+
     end = passage_end(tokens, start)
     phrases.mark(edit tokens[start..end], lexicon)
     start = end
@@ -36,9 +40,13 @@ pub fn read_tokens(words: [Word], lexicon: Lexicon, longest_pause: Duration) -> 
 }
 
 fn read_each_word(words: [Word], lexicon: Lexicon, longest_pause: Duration) -> List<Token> {
+  claim result.size == words.size and describe(result, words, lexicon)
+
   var tokens = List<Token>()
   tokens.reserve(words.size)
   for at, word in words {
+    invariant tokens.size == at and describe(tokens, words, lexicon)
+
     var spelling = Spelling(word.text)
     key = spelling.key()
     if spelling.has_word() { spelling.closing += loose_marks_after(words, at) }
@@ -63,6 +71,17 @@ fn read_each_word(words: [Word], lexicon: Lexicon, longest_pause: Duration) -> L
   }
 
   tokens
+}
+
+spec fn describe(tokens: [Token], words: [Word], lexicon: Lexicon) -> Bool {
+  require tokens.size <= words.size
+
+  every at, token in tokens {
+    token.key == key_of(words[at].text)
+      and token.is_negation == lexicon.is_negation(token.key)
+      and token.is_number == lexicon.is_number(token.key)
+      and (token.starts_passage or (at > 0 and words[at - 1].speaker == words[at].speaker))
+  }
 }
 
 // Returns the position just past the passage that begins at `start`.
