@@ -6,7 +6,7 @@ pub module
 import ./english
 import ./src/lexicon { Lexicon }
 import ./src/punctuation { repaired }
-import ./src/search { find_removals }
+import ./src/search { find_removals, last_copy }
 import ./src/spelling { key_of }
 import ./src/tokens { read_tokens }
 
@@ -120,11 +120,32 @@ export fn tidy(
     if lexicon.is_negation(key) or lexicon.is_number(key) { deletion.is_repeated_in_restart(words) }
   }
 
+  // However often the speaker restarts, a copy of each negation and number is kept in that turn.
+  claim every index in 0..words.size {
+    if marked[index].is_essential() {
+      result.kept.any(
+        word => marked[word.index].key == marked[index].key
+          and is_one_turn(words, index, word.index)
+      )
+    }
+  }
+
   tokens = read_tokens(words, Lexicon(vocabulary), limits.longest_pause)
   removals = find_removals(tokens, strength, limits)
 
   var kept = List<KeptWord>(), deletions = List<Deletion>()
   for index, word in words {
+    invariant every at in 0..index {
+      if removals[at] is none {
+        kept.any(other => other.index == at)
+      } else {
+        deletions.any(other => other.index == at)
+      }
+    }
+
+    invariant every other in kept { other.index < index and removals[other.index] is none }
+    invariant every other in deletions { other.index < index and removals[other.index] is not none }
+
     if removals[index] is some(removal) {
       deletions.push(Deletion {
         index,
@@ -137,6 +158,20 @@ export fn tidy(
       text = repaired(tokens, removals, index)
       kept.push(KeptWord { index, text, speaker: word.speaker, start: word.start, end: word.end })
     }
+  }
+
+  prove every index in 0..words.size {
+    if tokens[index].is_essential() {
+      kept.any(
+        word => tokens[word.index].key == tokens[index].key
+          and is_one_turn(words, index, word.index)
+      )
+    }
+  } by {
+    spec last = last_copy(removals, tokens, index)
+    prove is_one_turn(words, index, last)
+    prove if tokens[index].is_essential() { removals[last] is none }
+    prove if tokens[index].is_essential() { kept.any(word => word.index == last) }
   }
 
   Tidied { kept, deletions }
@@ -171,8 +206,13 @@ spec fn Deletion.is_from(self, words: [Word]) -> Bool {
 
 // Nobody else speaks between a deleted word and its restart, or the word that repeats it.
 spec fn Deletion.stays_in_turn(self, words: [Word]) -> Bool {
-  last = max(@restart else @index, @repeated_at else @index)
-  last < words.size and every at in @index..last { words[at + 1].speaker == words[at].speaker }
+  is_one_turn(words, @index, @restart else @index)
+    and is_one_turn(words, @index, @repeated_at else @index)
+}
+
+spec fn is_one_turn(words: [Word], first: Int, last: Int) -> Bool {
+  0 <= first <= last < words.size
+    and every at in first + 1..last + 1 { words[at].speaker == words[at - 1].speaker }
 }
 
 spec fn Deletion.is_repeated_in_restart(self, words: [Word]) -> Bool {

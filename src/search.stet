@@ -26,7 +26,7 @@ pub fn find_removals(tokens: [Token], strength: Strength, limits: Limits) -> Lis
   removals
 }
 
-spec fn are_sound(removals: [Removal?], tokens: [Token]) -> Bool {
+pub spec fn are_sound(removals: [Removal?], tokens: [Token]) -> Bool {
   every index in 0..removals.size {
     if removals[index] is some(removal) {
       removal.index == index and removal.is_safe(tokens) and stays_in_passage(removal, tokens)
@@ -37,6 +37,18 @@ spec fn are_sound(removals: [Removal?], tokens: [Token]) -> Bool {
 spec fn stays_in_passage(removal: Removal, tokens: [Token]) -> Bool {
   last = removal.repeated_at else removal.restart else removal.index
   every at in removal.index + 1..last + 1 { at < tokens.size and not tokens[at].starts_passage }
+}
+
+// Follows a word through each restart that repeats it, and returns the position of the last copy.
+pub spec fn last_copy(removals: [Removal?], tokens: [Token], index: Size) -> Size {
+  require removals.size == tokens.size and are_sound(removals, tokens) and index < tokens.size
+  claim index <= result < tokens.size and tokens[result].key == tokens[index].key
+  claim removals[result]?.repeated_at is none
+  claim every at in index + 1..result + 1 { not tokens[at].starts_passage }
+  decreases tokens.size - index
+
+  echo = removals[index]?.repeated_at else return index
+  last_copy(removals, tokens, echo)
 }
 
 // Each strength carries on from where the one before it stops, so it can only remove more.
