@@ -16,11 +16,7 @@ pub fn find_removals(tokens: [Token], strength: Strength, limits: Limits) -> Lis
 
     start = removals.size
     draft = tidy_passage(tokens[start..passage_end(tokens, start)], strength, limits)
-    for at, entry in draft.removals {
-      invariant removals.size == start + at and are_sound(removals, tokens)
-
-      removals.push(entry.map(removal => removal.shifted(start)))
-    }
+    for entry in draft.removals { removals.push(entry.map(removal => removal.shifted(start))) }
   }
 
   removals

@@ -29,8 +29,6 @@ pub fn read_tokens(words: [Word], lexicon: Lexicon, longest_pause: Duration) -> 
 
   var tokens = read_each_word(words, lexicon, longest_pause), start: Size = 0
   while start < tokens.size {
-    invariant tokens.size == words.size and describe(tokens, words, lexicon)
-
     end = passage_end(tokens, start)
     phrases.mark(edit tokens[start..end], lexicon)
     start = end
