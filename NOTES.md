@@ -1,5 +1,14 @@
 # Notes
 
+## Open questions about the spec
+- **May a correction phrase or a filler contain a negation or a number,** as "no, wait" and "one sec"
+  do? No restart repeats that word, so for now such a phrase is never removed, even if it's listed,
+  and nor is the start that it corrects.
+- **Should a corrected number go?** The restart in "at three, I mean, at four" doesn't repeat
+  "three", so for now all of it stays, including "I mean".
+- **May a double go when the restart repeats it whole?** "Survive" is taken literally for now, so
+  "she had had, she had had enough" stays as it is.
+
 ## Rules that must always hold
 1. Every word in the tidy version is one that I said, in the order that I said it, with my name and
    its time.
@@ -7,3 +16,35 @@
 3. A "not" or a number of mine is removed only when I said it again in the restart.
 4. My words are never removed because somebody else said them too.
 5. A listed double, such as "had had", survives.
+
+## Other rules
+Input
+- No input is refused. Words are read in the order given, and times only serve to measure silences.
+- A word is kept or deleted whole, so a stutter that's written as one word ("b-b-but") stays.
+- Punctuation that's listed as a word ("--") is reported as deleted, and joins the word before it in
+  its turn, if there is one.
+
+Matching
+- Nothing is matched across a sentence end, a quotation mark, a bracket or another speaker's
+  interjection. Any period ends a sentence, except that of a listed title ("Dr.").
+- Of two copies, the later one is kept, with its time.
+- A fragment ends in a hyphen or a dash ("th- the"). One with a hyphen isn't half of a double.
+- A double still counts with a comma, a filler or a fragment inside it.
+- Repeats of nothing but numbers or spelled letters stay ("five, five, one", "A N N A"), and so does
+  a start whose number is only part of the restart's ("it's twenty, it's twenty five").
+- In the middle of a clause, a doubled hinge word always stays ("if you like it, it is yours").
+  Another repeat there, after a comma and with no sign of hesitation, goes only at strong.
+- A revised start has to begin with the same word as its restart, and lie within one clause. Half of
+  its words have to come again, or a third if it's plainly unfinished. With no correction phrase and
+  no cut-off, all but the last have to.
+- A correction phrase stays unless the start that it corrects goes. If it's listed as a filler too,
+  it's only a filler at the start of a sentence.
+- An acronym ("ER") and a filler that's quoted alone stay. So does an ambiguous filler that's a whole
+  sentence or ends a question ("you know?").
+
+Punctuation
+- Only the punctuation beside a deletion is changed. Marks and capitals are moved or dropped, and
+  never invented, so a transcript in lower case stays in lower case.
+- The commas around a filler go with it. One stays after a negation or a clause's first word (unless
+  that's a lead-in), between numbers, and at a false start or a correction that's left in.
+- A turn that's all fillers disappears from the text.

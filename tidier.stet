@@ -53,7 +53,8 @@ pub type WordCount = Size where it >= 1
 
 // How far apart an abandoned start and its restart may be.
 pub data Limits {
-  // The most words that one abandoned start may have, not counting fillers.
+  // The most words that one abandoned start may have, not counting fillers. Each size up to this
+  // costs a few passes over any sentence that is long enough to hold it twice.
   longest_start: WordCount = 12,
   // Words with a longer silence between them aren't matched.
   longest_pause: Duration = 3s,
