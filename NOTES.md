@@ -1,13 +1,7 @@
 # Notes
 
 ## Open questions about the spec
-- **May a correction phrase or a filler contain a negation or a number,** as "no, wait" and "one sec"
-  do? No restart repeats that word, so for now such a phrase is never removed, even if it's listed,
-  and nor is the start that it corrects.
-- **Should a corrected number go?** The restart in "at three, I mean, at four" doesn't repeat
-  "three", so for now all of it stays, including "I mean".
-- **May a double go when the restart repeats it whole?** "Survive" is taken literally for now, so
-  "she had had, she had had enough" stays as it is.
+None.
 
 ## Rules that must always hold
 1. Every word in the tidy version is one that I said, in the order that I said it, with my name and
@@ -29,7 +23,11 @@ Matching
   interjection. Any period ends a sentence, except that of a listed title ("Dr.").
 - Of two copies, the later one is kept, with its time.
 - A fragment ends in a hyphen or a dash ("th- the"). One with a hyphen isn't half of a double.
-- A double still counts with a comma, a filler or a fragment inside it.
+- A double still counts with a comma, a filler or a fragment inside it. It stays even where the
+  restart repeats it, so "she had had, she had had enough" is left whole.
+- A correction phrase or a filler that holds a negation or a number ("no, wait", "one sec") stays,
+  even if it's listed, and so does the start that it corrects.
+- A corrected number stays, with its correction phrase: "at three, I mean, at four".
 - Repeats of nothing but numbers or spelled letters stay ("five, five, one", "A N N A"), and so does
   a start whose number is only part of the restart's ("it's twenty, it's twenty five").
 - In the middle of a clause, a doubled hinge word always stays ("if you like it, it is yours").
