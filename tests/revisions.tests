@@ -25,6 +25,25 @@ test "a corrected start goes, with its correction phrase" {
   expect tidied("We went to a, we went to the, I mean, to a show.") == "We went to a show."
 }
 
+test "a finished statement isn't taken for a false start at medium" {
+  script = each(
+    "I love the city, I mean, the food is great.",
+    "He got the job, I mean, the interview went well.",
+    "I quit, I mean, I had to.",
+    "The service was bad, I mean, the food was cold.",
+  )
+
+  expect tidied(script) == script
+  expect tidy(spoken(script), :medium).deletions.is_empty()
+}
+
+test "only the filler goes between a finished statement and a correction phrase" {
+  script = "I love the city, uh, I mean, the food is great."
+  expect tidied(script) == "I love the city, I mean, the food is great."
+  expect tidy(spoken(script), :medium).deletions.map(word => (word.index, word.reason))
+    == [(4, :filler)]
+}
+
 test "the start that fits best is chosen, and not just the nearest or the longest" {
   expect tidied("We ran to the park to the, I mean, to the lake.")
     == "We ran to the park to the lake."
