@@ -10,6 +10,8 @@ None.
 3. A "not" or a number of mine is removed only when I said it again in the restart.
 4. My words are never removed because somebody else said them too.
 5. A listed double, such as "had had", survives.
+6. At medium, a finished start of mine is removed before a correction phrase only if I said it
+   again, whole or with one word changed.
 
 ## Other rules
 Input
@@ -35,6 +37,12 @@ Matching
 - A revised start has to begin with the same word as its restart, and lie within one clause. Half of
   its words have to come again, or a third if it's plainly unfinished. With no correction phrase and
   no cut-off, all but the last have to.
+- A start is finished unless its last word is a lead-in or is cut off with a hyphen. At medium, a
+  finished one also needs one of these, not counting words already removed:
+  - The restart repeats all of its words in order, within one clause and with at most two added.
+  - The restart is the same words with exactly one changed, and ends there: at a comma, dash or
+    colon that follows no lead-in and comes before no filler, or with the sentence, the turn or a
+    long silence. A quotation mark or a bracket doesn't end it.
 - A correction phrase stays unless the start that it corrects goes. If it's listed as a filler too,
   it's only a filler at the start of a sentence.
 - An acronym ("ER") and a filler that's quoted alone stay. So does an ambiguous filler that's a whole
