@@ -35,7 +35,7 @@ or a sentence of yours, as in `tmp/demo "I, uh, I agree."` For Python,
 |-|-|-|-|
 | `light` | Fillers and stutters | Um, I, I saw th- the dog. | I saw the dog. |
 | `medium` | Repeated phrases, and starts taken back by a correction phrase | We flew, we flew to Boston, sorry, to Reno. | We flew to Reno. |
-| `strong` | Starts broken off with no such phrase, and repeats that might have been meant | I was go- I went to New York, New York. | I went to New York. |
+| `strong` | Starts broken off with no such phrase, and repeats and corrected starts that might have been meant | I was go- I went to New York, New York. | I went to New York. |
 
 A `Vocabulary` holds the fillers, correction phrases, doubles, negations and numbers, and a few
 lists that tell hesitation from grammar. A list that you leave out is English (english.stet), so for
@@ -46,6 +46,15 @@ long a silence a match may cross (3 s). tidier.stet documents each field.
 It matches words and doesn't parse sentences, so it can take a meant repeat for a slip, most often at
 `strong`. When in doubt it leaves the words in: "at three, I mean, at four" comes back as it was
 said. NOTES.md has the details. A day of speech (240,000 words) takes about 0.15 s.
+
+People say "I mean" and "sorry" to add something as well as to correct it, and words alone can't
+always tell which. That sets a limit on each of two strengths:
+- `medium` removes a finished start only if it's said again, whole or with one word changed. So it
+  leaves some true corrections in, such as "Fly to Boston, sorry, to Denver on Friday", and it still
+  shortens "I was scared, I mean, I was shaking" to "I was shaking".
+- `strong` guesses more boldly, so **its result needs reading over**. It can drop a finished
+  statement: "I quit, I mean, I had to" becomes "I had to". It can also garble a sentence: "I love
+  the city, I mean, the food is great" becomes "I love the food is great".
 
 ## What's proved
 For every transcript, vocabulary and strength, whenever `tidy` returns:
@@ -62,6 +71,7 @@ checked against them as it runs, and a cut that would break one isn't made.
 ## What's only tested
 - Recognizing negations, numbers and doubles, and deciding that two spellings are the same word.
 - That anything is removed at all, that it's the right words, and that the reason is the right one.
+- That `medium` removes a finished start before a correction phrase only if it's said again.
 - That a repeated negation or number is close to the restart, and that a number of several words is
   repeated in full.
 - That a kept word's text changes only in its punctuation and its first capital, that those repairs

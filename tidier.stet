@@ -43,10 +43,11 @@ pub data Vocabulary {
 pub type Strength =
   // Fillers and stutters.
   | light
-  // Also repeated phrases, and starts that the speaker took back with a correction phrase.
+  // Also repeated phrases, and starts that the speaker took back with a correction phrase. A start
+  // that may be a finished statement has to be said again, whole or with one word changed.
   | medium
-  // Also starts that were broken off with no correction phrase, and repeats that might have been
-  // meant.
+  // Also starts that were broken off with no correction phrase, and repeats and corrected starts
+  // that might have been meant. The result needs reading over.
   | strong
 
 pub type WordCount = Size where it >= 1

@@ -1,13 +1,21 @@
 // Finds where a speaker broke off and started again in partly different words, as in "to the,
 // I mean, to a meeting". Fluent speech has partial repeats too, so this needs a sign of the break.
 
-import ../tidier { Strength }
 import ./draft { Removal }
 import ./tokens { Token, ends_clause, is_followed_by_filler }
 
 // How many words a restart may add before it has covered the same ground, as "really" does in
 // "I don't, I mean, I really don't".
 const most_added_words = 2
+
+// Which starts may be removed. Each case allows all that the one before it does.
+pub type Scope =
+  // Those before a correction phrase that are plainly unfinished, or that are said again.
+  | clear_corrections
+  // Any before a correction phrase, though "I mean" may only be adding to a finished statement.
+  | all_corrections
+  // Also those with no correction phrase.
+  | all_breaks
 
 // What shows that the speaker broke off.
 type Sign =
@@ -25,7 +33,7 @@ pub fn propose(
   before: [Size],
   after: [Size],
   longest: Size,
-  strength: Strength,
+  scope: Scope,
 ) -> List<Removal> {
   require after.size > 0
 
@@ -35,7 +43,7 @@ pub fn propose(
   said = before[..last + 1].last_items(longest)
   correction = before[last + 1..]
   sign = sign_of_break(passage, before[last], not correction.is_empty()) else return []
-  if sign != :correction and strength != :strong { return [] }
+  if sign != :correction and scope != :all_breaks { return [] }
 
   var best = List<Removal>()
   for size in 1..=said.size {
@@ -59,6 +67,15 @@ pub fn propose(
   }
 
   if best.is_empty() { return [] }
+
+  // Only the best start is judged, since removing a worse one in its place could leave half of the
+  // real one behind.
+  if scope == :clear_corrections
+      and not is_unfinished(passage[before[last]])
+      and not is_said_again(passage, best, after) {
+    return []
+  }
+
   best + correction.map(index => Removal { index, reason: :correction_phrase, restart })
 }
 
@@ -91,9 +108,8 @@ fn align(passage: [Token], abandoned: [Size], restart: [Size]) -> List<Removal> 
 // The clearer it is that the speaker broke off, the fewer of the words have to come again.
 fn is_convincing(passage: [Token], cut: [Removal], replacement: [Size], sign: Sign) -> Bool {
   last = passage[cut[cut.size - 1].index]
-  is_unfinished = last.is_lead_in or last.spelling.is_cut_off()
   match sign {
-    :correction if not is_unfinished => 2 * repeated_count(cut) >= cut.size
+    :correction if not is_unfinished(last) => 2 * repeated_count(cut) >= cut.size
     :correction | :cut_off => 3 * repeated_count(cut) >= cut.size
     // Only the last word may differ, and one shared word could be chance: "as it is, it works".
     :hesitation => {
@@ -103,6 +119,26 @@ fn is_convincing(passage: [Token], cut: [Removal], replacement: [Size], sign: Si
         and echoes == replacement.first_items(echoes.size)
     }
   }
+}
+
+fn is_unfinished(last: Token) -> Bool { last.is_lead_in or last.spelling.is_cut_off() }
+
+// Reports whether the restart repeats the whole start, or is the start with one word changed and
+// nothing added.
+fn is_said_again(passage: [Token], cut: [Removal], after: [Size]) -> Bool {
+  if repeated_count(cut) == cut.size { return true }
+
+  restart = first_clause(passage, after.first_items(cut.size + 1))
+  if restart.size != cut.size { return false }
+
+  var changed = 0
+  for i, removal in cut {
+    if passage[removal.index].key != passage[restart[i]].key { changed += 1 }
+  }
+
+  // If no mark ends the restart, it has run to the end of the passage.
+  changed == 1
+    and (ends_clause(passage, restart[restart.size - 1]) or passage[passage.size - 1].ends_speech)
 }
 
 // Returns how many more of the words are repeated than aren't.

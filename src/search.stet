@@ -3,7 +3,7 @@
 import ../tidier { Limits, Strength }
 import ./draft { Draft, Removal }
 import ./repeats
-import ./revisions
+import ./revisions { Scope }
 import ./tokens { Token, passage_end }
 
 // Returns an entry for each token, which is none if that token is kept.
@@ -56,10 +56,13 @@ fn tidy_passage(tokens: [Token], strength: Strength, limits: Limits) -> Draft {
   remove_repeats(edit draft, 1, :light)
   if strength == :light { return draft }
 
-  remove_restarts(edit draft, limits.longest_start, :medium)
+  remove_restarts(edit draft, limits.longest_start, :medium, :clear_corrections)
   if strength == :medium { return draft }
 
-  remove_restarts(edit draft, limits.longest_start, :strong)
+  // The remaining corrections go first, while their restarts still have the words that match, as in
+  // "she sold the car, I mean, she sold th- she bought a van".
+  remove_revisions(edit draft, limits.longest_start, :all_corrections)
+  remove_restarts(edit draft, limits.longest_start, :strong, :all_breaks)
   draft
 }
 
@@ -73,11 +76,15 @@ fn remove_noise(edit draft: Draft) {
 
 // Removing a revised start can both spoil an exact repeat and uncover one, so those are looked for
 // before and after.
-fn remove_restarts(edit draft: Draft, longest: Size, strength: Strength) {
+fn remove_restarts(edit draft: Draft, longest: Size, strength: Strength, scope: Scope) {
+  remove_repeats(edit draft, longest, strength)
+  remove_revisions(edit draft, longest, scope)
+  remove_repeats(edit draft, longest, strength)
+}
+
+fn remove_revisions(edit draft: Draft, longest: Size, scope: Scope) {
   tokens = draft.tokens
-  remove_repeats(edit draft, longest, strength)
-  sweep(edit draft, (before, after) => revisions.propose(tokens, before, after, longest, strength))
-  remove_repeats(edit draft, longest, strength)
+  sweep(edit draft, (before, after) => revisions.propose(tokens, before, after, longest, scope))
 }
 
 // Short repeats go first, since they can hide a longer one: "we went went to, we went to".

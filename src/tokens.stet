@@ -19,6 +19,9 @@ pub data Token {
   is_hinge: Bool,
   starts_turn: Bool,
   starts_passage: Bool,
+  // Whether the end of the sentence or the turn, or a long silence, comes right after this word.
+  // A passage can also end at a quotation mark or a bracket, where the speech may go on.
+  ends_speech: Bool,
   is_filler: Bool = false,
   is_correction: Bool = false,
   is_in_double: Bool = false,
@@ -55,6 +58,11 @@ fn read_each_word(words: [Word], lexicon: Lexicon, longest_pause: Duration) -> L
       or is_divided(tokens[at - 1].spelling, spelling)
       or silence_between(words[at - 1], word) > longest_pause
 
+    ends_speech = spelling.ends_sentence()
+      or at + 1 == words.size
+      or words[at + 1].speaker != word.speaker
+      or silence_between(word, words[at + 1]) > longest_pause
+
     tokens.push(Token {
       ending: spelling.ending(),
       is_negation: lexicon.is_negation(key),
@@ -63,6 +71,7 @@ fn read_each_word(words: [Word], lexicon: Lexicon, longest_pause: Duration) -> L
       is_hinge: lexicon.is_hinge(key),
       starts_turn,
       starts_passage,
+      ends_speech,
       spelling,
       key,
     })

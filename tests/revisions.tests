@@ -44,6 +44,38 @@ test "only the filler goes between a finished statement and a correction phrase"
     == [(4, :filler)]
 }
 
+test "a finished start goes at medium if it's said again, whole or with one word changed" {
+  expect tidied("She called the doctor, I mean, she called the new doctor today.")
+    == "She called the new doctor today."
+  expect tidied("Fly to Boston, sorry, to Denver, and call me.") == "Fly to Denver, and call me."
+  expect tidied("I was scared, I mean, I was shaking") == "I was shaking"
+}
+
+test "a finished start that's reworded further goes only at strong" {
+  (script, expected) = each(
+    ("Fly to Boston, sorry, to Denver on Friday.", "Fly to Denver on Friday."),
+    ("I don't think, I mean, I really don't know.", "I really don't know."),
+    ("I quit, I mean, I had to.", "I had to."),
+    ("I love the city, I mean, the food is great.", "I love the food is great."),
+    ("We said that we won, I mean, we said we won it.", "We said we won it."),
+    ("She sold the car, I mean, she sold th- she bought a van.", "She bought a van."),
+  )
+
+  expect tidied(script, :medium) == script
+  expect tidied(script, :strong) == expected
+}
+
+test "a restart can end on a lead-in with its sentence, but not at a comma" {
+  expect tidied("I know I won, I mean, I might. Ask her.") == "I know I might. Ask her."
+
+  script = "I quit, I mean, I had, frankly, no choice."
+  expect tidied(script) == script
+}
+
+test "a start that's cut off doesn't have to be said again" {
+  expect tidied("We were wal- I mean, we drove all the way.") == "We drove all the way."
+}
+
 test "the start that fits best is chosen, and not just the nearest or the longest" {
   expect tidied("We ran to the park to the, I mean, to the lake.")
     == "We ran to the park to the lake."
@@ -86,7 +118,7 @@ test "a correction that drops or changes a negation or a number is left whole" {
 }
 
 test "a correction that repeats a negation or a number is made" {
-  expect tidied("I don't think, I mean, I really don't know.") == "I really don't know."
+  expect tidied("I don't think, I mean, I really don't know.", :strong) == "I really don't know."
   expect tidied("We sold two cars, I mean, we bought two cars.") == "We bought two cars."
 }
 
