@@ -12,6 +12,7 @@ None.
 5. A listed double, such as "had had", survives.
 6. At medium, a finished start of mine is removed before a correction phrase only if I said it
    again, whole or with one word changed.
+7. A note in square brackets never gains a capital, and one that opens a sentence never gains a mark.
 
 ## Other rules
 Input

@@ -1,5 +1,6 @@
-import tidier { Strength }
-import ./helpers { tidied }
+import random
+import tidier { Strength, tidy }
+import ./helpers { spoken, tidied }
 
 test "a note that opens a sentence takes nothing from a filler" {
   (script, expected) = each(
@@ -17,4 +18,84 @@ test "round brackets don't make a note" {
   strength = each(Strength.all)
   expect tidied("It was (uh, mostly, um) fine.", strength) == "It was (mostly) fine."
   expect tidied("Um, (laughs) we left.", strength) == "(Laughs) we left."
+}
+
+const notes: List<Text> = [
+  "[laughs]",
+  "[long pause]",
+  "[Door slams.]",
+  "[phone rings. dog barks, twice]",
+  "[a [very] big sigh]",
+]
+
+const fillers: List<Text> = ["um", "um,", "uh.", "uh?", "er—", "er...", "ah:", "um ,"]
+
+// What can come before a sentence, and what's kept of it.
+const earlier: List<(Text, Text)> = [
+  ("", ""),
+  ("That was it. ", "That was it. "),
+  ("Was it, uh? ", "Was it? "),
+  ("That was it [sighs]. ", "That was it [sighs]. "),
+  ("and so | ", "and so "),
+]
+
+test "where notes and fillers open a sentence, the notes stay as written and the capital moves on" (
+  seed: u64,
+  strength: Strength,
+) {
+  var rng = random.new(seed)
+  for _ in 0..20 {
+    (before, kept_before) = earlier[rng.below(earlier.size)]
+    var script = copy before, expected = copy kept_before, has_capital = false
+    for _ in 0..1 + rng.below(5) {
+      if rng.below(2) == 0 {
+        note = notes[rng.below(notes.size)]
+        script += "{note} "
+        expected += "{note} "
+      } else {
+        filler = fillers[rng.below(fillers.size)]
+        is_capitalized = rng.below(3) == 0
+        has_capital = has_capital or is_capitalized
+        script += if is_capitalized {
+          "{filler[..1].upper_ascii()}{filler[1..]} "
+        } else {
+          "{filler} "
+        }
+      }
+    }
+
+    if rng.below(4) > 0 {
+      script += "we left."
+      expected += if has_capital { "We left." } else { "we left." }
+    }
+
+    expect "{script} gives {tidied(script, strength)}" == "{script} gives {expected.trim()}"
+  }
+}
+
+// "Laughs", "long" and "pause" only come inside notes.
+const sayings: List<Text> = [
+  "We", "we", "go", "Th-", "the", "Um", "uh", "I mean", "[laughs]", "[long pause]", "[Um, laughs]",
+  "[long. Uh, pause]", "[Long long pause]", "[ laughs ]", "“[laughs]", "([long pause]",
+]
+
+const marks: List<Text> = [",", ",", ".", "?", "—", " ,", " |", " ~", ")", ".”"]
+
+test "a note never gains a capital, wherever it stands" (seed: u64, strength: Strength) {
+  var rng = random.new(seed)
+  for _ in 0..20 {
+    var script = ""
+    for _ in 0..rng.below(12) {
+      script += sayings[rng.below(sayings.size)]
+      if rng.below(3) == 0 { script += marks[rng.below(marks.size)] }
+      script += " "
+    }
+
+    words = spoken(script)
+    for word in tidy(words, strength).kept {
+      for noted in ["laughs", "long", "pause"] {
+        if words[word.index].text.contains(noted) { expect word.text.contains(noted) }
+      }
+    }
+  }
 }
