@@ -12,7 +12,8 @@ None.
 5. A listed double, such as "had had", survives.
 6. At medium, a finished start of mine is removed before a correction phrase only if I said it
    again, whole or with one word changed.
-7. A note in square brackets never gains a capital, and one that opens a sentence never gains a mark.
+7. A note in square brackets never gains a capital, and one that opens a sentence never gains a
+   mark.
 
 ## Other rules
 Input
@@ -54,4 +55,12 @@ Punctuation
   never invented, so a transcript in lower case stays in lower case.
 - The commas around a filler go with it. One stays after a negation or a clause's first word (unless
   that's a lead-in), between numbers, and at a false start or a correction that's left in.
+- A note is text in square brackets that open and close in one turn. A word that's only partly in
+  them ("[un]believable") is spoken, but takes no capital just after a "[".
+- Where notes and deleted words together open a sentence or a quotation, the deleted capital goes to
+  its first spoken word that's kept, and the fillers' commas and stops go with the fillers. The
+  capital passes over "[Door slams.]", but a stop outside the bracket ("[laughs].") ends the
+  sentence. Later in a sentence, a note takes marks as a word does.
+- Fillers and repeats inside a note are removed too, and their capitals are dropped. Punctuation
+  that's listed as a word just after a note counts as the note's own.
 - A turn that's all fillers disappears from the text.

@@ -47,6 +47,9 @@ It matches words and doesn't parse sentences, so it can take a meant repeat for 
 `strong`. When in doubt it leaves the words in: "at three, I mean, at four" comes back as it was
 said. NOTES.md has the details. A day of speech (240,000 words) takes about 0.15 s.
 
+Text in square brackets is the transcriber's note. It never gains a capital, and one that opens a
+sentence never gains a mark, so "Um, [laughs] we left" becomes "[laughs] We left".
+
 People say "I mean" and "sorry" to add something as well as to correct it, and words alone can't
 always tell which. That sets a limit on each of two strengths:
 - `medium` removes a finished start only if it's said again, whole or with one word changed. So it
@@ -76,4 +79,5 @@ checked against them as it runs, and a cut that would break one isn't made.
   repeated in full.
 - That a kept word's text changes only in its punctuation and its first capital, that those repairs
   read well, and what `text()` prints.
+- That a note in square brackets gains no capital, and no mark if it opens a sentence.
 - That a greater strength removes all that a lesser one does, and that no input causes a panic.

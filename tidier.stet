@@ -5,7 +5,7 @@ pub module
 
 import ./english
 import ./src/lexicon { Lexicon }
-import ./src/punctuation { repaired }
+import ./src/punctuation { find_leads, repaired }
 import ./src/search { find_removals, last_copy }
 import ./src/spelling { key_of }
 import ./src/tokens { read_tokens }
@@ -134,6 +134,7 @@ export fn tidy(
 
   tokens = read_tokens(words, Lexicon(vocabulary), limits.longest_pause)
   removals = find_removals(tokens, strength, limits)
+  leads = find_leads(tokens, removals)
 
   var kept = List<KeptWord>(), deletions = List<Deletion>()
   for index, word in words {
@@ -157,7 +158,7 @@ export fn tidy(
         repeated_at: removal.repeated_at,
       })
     } else {
-      text = repaired(tokens, removals, index)
+      text = repaired(tokens, removals, index, leads[index])
       kept.push(KeptWord { index, text, speaker: word.speaker, start: word.start, end: word.end })
     }
   }

@@ -7,34 +7,79 @@ import ./tokens { Token, starts_clause }
 // How many words back a reader would still notice an echo.
 const short_phrase_size = 5
 
+// What a word inherits from the notes and removed words that come just before it.
+pub data Lead {
+  // No spoken word of its sentence or quotation has been kept yet.
+  opens_sentence: Bool,
+  // One of the removed words had a capital.
+  has_capital: Bool = false,
+}
+
+// Returns an entry for each token. Looking back from each word instead would be slow on a long run
+// of notes.
+pub fn find_leads(tokens: [Token], removals: [Removal?]) -> List<Lead> {
+  var leads = List<Lead>(), lead = Lead { opens_sentence: true }
+  for at, token in tokens {
+    spelling = token.spelling
+    if token.starts_turn { lead = Lead { opens_sentence: true } }
+    if token.is_in_note and not lead.opens_sentence {
+      starts_note = not tokens[at - 1].is_in_note or tokens[at - 1].ends_note
+      lead = Lead { opens_sentence: starts_note and spelling.opens_quote_before_note() }
+    }
+
+    leads.push(lead)
+    if token.is_in_note {
+      // A capital passes over "[Door slams.]", but not over "[laughs].", whose stop is the
+      // speaker's.
+      if token.ends_note and spelling.ends_sentence() {
+        lead.opens_sentence = true
+        if not spelling.closing.ends_with("]") { lead.has_capital = false }
+      }
+    } else if removals[at] is none {
+      lead = Lead { opens_sentence: spelling.ends_sentence() }
+    } else {
+      if spelling.ends_sentence() or spelling.opens_quote() { lead.opens_sentence = true }
+      if spelling.is_capitalized() { lead.has_capital = true }
+    }
+  }
+
+  leads
+}
+
 // Returns the text of a kept word.
-pub fn repaired(tokens: [Token], removals: [Removal?], at: Size) -> Text {
+pub fn repaired(tokens: [Token], removals: [Removal?], at: Size, lead: Lead) -> Text {
   var start = at, end = at + 1
   while not tokens[start].starts_turn and removals[start - 1] is not none { start -= 1 }
   while continues_turn(tokens, end) and removals[end] is not none { end += 1 }
 
   var spelling = copy tokens[at].spelling
-  if start < at { repair_opening(edit spelling, tokens, start, at) }
-  if end > at + 1 { repair_closing(edit spelling, tokens, at, end) }
+  if start < at {
+    gap = tokens[start..at]
+    spelling.opening = gap.map(token => token.spelling.opening).join("") + spelling.opening
+  }
+
+  is_note = tokens[at].is_in_note
+  if lead.opens_sentence and lead.has_capital and not is_note { spelling.capitalize() }
+  if end > at + 1 {
+    repair_closing(edit spelling, tokens, at, end, is_note and lead.opens_sentence)
+  }
+
   spelling.opening + spelling.core + spelling.closing
-}
-
-// Gives a word the capital letter and the opening quotes of the gap before it.
-fn repair_opening(edit spelling: Spelling, tokens: [Token], start: Size, at: Size) {
-  gap = tokens[start..at]
-  spelling.opening = gap.map(token => token.spelling.opening).join("") + spelling.opening
-
-  starts_sentence = tokens[start].starts_turn
-    or tokens[start - 1..at].any(token => token.spelling.ends_sentence())
-    or gap.any(token => token.spelling.opens_quote())
-
-  if starts_sentence and gap.any(token => token.spelling.is_capitalized()) { spelling.capitalize() }
 }
 
 // Gives a word the marks in the gap after it that the sentence still needs, and drops those that
 // only set a filler off.
-fn repair_closing(edit spelling: Spelling, tokens: [Token], at: Size, end: Size) {
+fn repair_closing(
+  edit spelling: Spelling,
+  tokens: [Token],
+  at: Size,
+  end: Size,
+  is_opening_note: Bool,
+) {
   if spelling.ends_sentence() { return }
+
+  // The marks in "[trails off...]" are the note's own, and no filler's.
+  if is_opening_note and spelling.closing.ends_with("]") { return }
 
   // The marks on an abandoned start go with it, and those in a quotation stay inside it, so only
   // the fillers before either one matter.
@@ -46,16 +91,21 @@ fn repair_closing(edit spelling: Spelling, tokens: [Token], at: Size, end: Size)
 
   if not closers.is_empty() {
     for closer in closers {
-      spelling.replace_pause(closer.spelling.closing)
+      spelling.replace_pause(marks_left_by(closer, is_opening_note))
       if closer.spelling.ends_sentence() { break }
     }
   } else if not continues_turn(tokens, end) {
-    spelling.replace_pause(last.spelling.closing)
-  } else if needs_pause(tokens, at, end) {
+    spelling.replace_pause(marks_left_by(last, is_opening_note))
+  } else if not is_opening_note and needs_pause(tokens, at, end) {
     if spelling.ending() == :open { spelling.replace_pause(last.spelling.closing) }
   } else if only_sets_off(tokens[at], last) {
     spelling.replace_pause("")
   }
+}
+
+// A note that opens a sentence has no speech before it for a comma or a stop to end.
+fn marks_left_by(filler: Token, is_opening_note: Bool) -> Text {
+  if is_opening_note { filler.spelling.closing_quotes() } else { filler.spelling.closing }
 }
 
 fn closes_clause(spelling: Spelling) -> Bool {

@@ -53,6 +53,16 @@ pub fn Spelling.closes_quote(self) -> Bool { @closing.chars.any(is_closer) }
 
 pub fn Spelling.opens_quote(self) -> Bool { not @opening.is_empty() }
 
+// Reports whether something else opens before a square bracket does, as in "“[laughs]".
+pub fn Spelling.opens_quote_before_note(self) -> Bool {
+  @opens_quote() and not @opening.starts_with("[")
+}
+
+// Returns the quotation marks and brackets after the word, without the other marks.
+pub fn Spelling.closing_quotes(self) -> Text {
+  @closing.chars.filter(is_closer).map(c => "{c}").join("")
+}
+
 pub fn Spelling.is_cut_off(self) -> Bool { @core.ends_with("-") }
 
 pub fn Spelling.touches_dash(self) -> Bool { @closing.chars.first() is some('-' | '–' | '—') }
@@ -71,10 +81,11 @@ pub fn Spelling.absorb_period(edit self) {
   }
 }
 
-// A word that already has a capital, such as "iPhone", is left as it is.
+// A word that already has a capital, such as "iPhone", is left as it is. So is one whose first
+// letter the transcriber supplied, such as "[un]believable".
 pub fn Spelling.capitalize(edit self) {
   first = @core.chars.first() else return
-  if @core.chars.any(unicode.is_upper) { return }
+  if @core.chars.any(unicode.is_upper) or @opening.contains("[") { return }
   @core = "{unicode.title_char(first)}{@core[first.utf8_size()..]}"
 }
 

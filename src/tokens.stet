@@ -6,6 +6,7 @@
 import unicode
 import ../tidier { Word }
 import ./lexicon { Lexicon }
+import ./notes
 import ./phrases
 import ./spelling { Ending, Spelling, is_only_punctuation, key_of }
 
@@ -25,12 +26,15 @@ pub data Token {
   is_filler: Bool = false,
   is_correction: Bool = false,
   is_in_double: Bool = false,
+  is_in_note: Bool = false,
+  ends_note: Bool = false,
 }
 
 pub fn read_tokens(words: [Word], lexicon: Lexicon, longest_pause: Duration) -> List<Token> {
   claim result.size == words.size and describe(result, words, lexicon)
 
   var tokens = read_each_word(words, lexicon, longest_pause), start: Size = 0
+  notes.mark(edit tokens, words)
   while start < tokens.size {
     end = passage_end(tokens, start)
     phrases.mark(edit tokens[start..end], lexicon)

@@ -21,6 +21,8 @@ fn main() {
   check("we went,", 2)
   check("to Boston, sorry, to Denver, sorry,", 3)
   check("a b c d e f g h i j k l m n o", size)
+  check("[laughs] Um,", size / 2)
+  check("[a [b] c", size)
   check("to a- to b- to c- to d- to e- to f- to g- to h-", 2)
 }
 

@@ -14,6 +14,45 @@ test "a note that opens a sentence takes nothing from a filler" {
   expect tidied(script, each(Strength.all)) == expected
 }
 
+test "both of a filler's commas go with it after a note that opens a sentence" {
+  note = each("[laughs]", "[long pause]")
+  expect tidied("{note}{each(",", " ,")} um, we left.") == "{note} we left."
+}
+
+test "a note can open a quotation" {
+  expect tidied("He said, “[laughs] Um, we left.”") == "He said, “[laughs] We left.”"
+  expect tidied("Um, “[laughs] we left.”") == "“[laughs] We left.”"
+}
+
+test "a note later in a sentence takes the marks that the sentence needs" {
+  expect tidied("We left [laughs] um. Uh, then we ate.") == "We left [laughs]. Then we ate."
+  expect tidied("We left [door slams. dog barks] um.") == "We left [door slams. dog barks]."
+  expect tidied("We saw, Um, [laughs] a dog.") == "We saw [laughs] a dog."
+}
+
+test "a stutter's capital passes to the copy that's kept after a note" {
+  expect tidied("[laughs] The the dog left.") == "[laughs] The dog left."
+}
+
+test "a capital doesn't pass over a note into another sentence or turn" {
+  expect tidied("Um, [laughs]. we left") == "[laughs]. we left"
+  expect tidied("Um, [laughs] | we left") == "[laughs] we left"
+}
+
+test "a note keeps its own marks, and its brackets when a filler inside it goes" {
+  expect tidied("[trails off...] Um.") == "[trails off...]"
+  expect tidied("[laughs], um.") == "[laughs]"
+  expect tidied("[Um, laughs] we left.") == "[laughs] we left."
+  expect tidied("[laughs, um] Uh. We left.") == "[laughs] We left."
+}
+
+test "a bracket that's inside a word or never closed doesn't make a note" {
+  expect tidied("Um, [un]believable things.") == "[un]believable things."
+  expect tidied("Um, th[e] dog left.") == "Th[e] dog left."
+  expect tidied("[laughs we left. Um, then we ate. | So] um, yes.")
+    == "[laughs we left. Then we ate. So], yes."
+}
+
 test "round brackets don't make a note" {
   strength = each(Strength.all)
   expect tidied("It was (uh, mostly, um) fine.", strength) == "It was (mostly) fine."
