@@ -25,6 +25,7 @@ Input
 Matching
 - Nothing is matched across a sentence end, a quotation mark, a bracket or another speaker's
   interjection. Any period ends a sentence, except that of a listed title ("Dr.").
+- An apostrophe is the same however it's typed, so "didn´t" and "didn‘t" are negations.
 - Of two copies, the later one is kept, with its time.
 - A fragment ends in a hyphen or a dash ("th- the"). One with a hyphen isn't half of a double.
 - A double still counts with a comma, a filler or a fragment inside it. It stays even where the

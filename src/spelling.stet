@@ -35,7 +35,14 @@ pub fn Spelling.new(text: Str) -> Spelling {
 // Returns the form in which words are compared, which ignores case and punctuation.
 pub fn Spelling.key(self) -> Text {
   word = @core.trim_suffix("-")
-  if word.is_ascii() { word.lower_ascii() } else { unicode.name_key(word).replace("’", "'") }
+  if word.is_ascii() and not word.has('`') { return word.lower_ascii() }
+
+  var key = ""
+  for c in unicode.name_key(word).chars {
+    key.push_char(if is_apostrophe(c) { '\'' } else { c })
+  }
+
+  key
 }
 
 pub fn key_of(text: Str) -> Text { Spelling(text).key() }
@@ -112,6 +119,9 @@ table ending_of(mark: Char) -> Ending {
   '?' or '？' or '؟'                => :question
   else                              => :open
 }
+
+// Keyboards and editors put all of these in "didn't".
+fn is_apostrophe(c: Char) -> Bool { c is '\'' | '’' | '‘' | 'ʼ' | '`' | '´' | '′' | '＇' }
 
 // Languages disagree on which way a quotation mark faces, so each may stand on either side.
 fn is_quotation_mark(c: Char) -> Bool { c is '"' | '“' | '”' | '„' | '‘' | '«' | '»' }

@@ -117,6 +117,12 @@ test "a correction that drops or changes a negation or a number is left whole" {
   expect tidied("At three, uh, I mean, uh, at four.") == "At three, I mean, at four."
 }
 
+test "a negation stays however its apostrophe was typed" {
+  mark = each("'", "’", "‘", "ʼ", "`", "´", "′", "＇")
+  script = each("I didn{mark}t go, I mean, I did go.", "It is nobody{mark}s, I mean, it is ours.")
+  expect tidied(script, :strong) == script
+}
+
 test "a correction that repeats a negation or a number is made" {
   expect tidied("I don't think, I mean, I really don't know.", :strong) == "I really don't know."
   expect tidied("We sold two cars, I mean, we bought two cars.") == "We bought two cars."
