@@ -4,7 +4,7 @@ import ../tidier { Limits, Strength }
 import ./draft { Draft, Removal }
 import ./repeats
 import ./revisions { Scope }
-import ./tokens { Token, passage_end }
+import ./tokens { Token, ends_clause, passage_end }
 
 // Returns an entry for each token, which is none if that token is kept.
 pub fn find_removals(tokens: [Token], strength: Strength, limits: Limits) -> List<Removal?> {
@@ -108,6 +108,7 @@ fn sweep(edit draft: Draft, propose: fn([Size], [Size]) -> List<Removal>) {
     cut = if right < kept.size { propose(kept[..left], kept[right..]) } else { [] }
     if not cut.is_empty()
         and repeats_whole_numbers(draft.tokens, kept[left - cut.size..left], kept[right..])
+        and not splits_number(draft.tokens, kept[..left - cut.size], cut)
         and draft.remove(cut) {
       left -= cut.size
     } else {
@@ -123,6 +124,21 @@ fn sweep(edit draft: Draft, propose: fn([Size], [Size]) -> List<Removal>) {
 fn repeats_whole_numbers(tokens: [Token], cut: [Size], after: [Size]) -> Bool {
   lost = numbers_in(tokens, cut)
   lost == numbers_in(tokens, after.first_items(2 * cut.size + 2)).first_items(lost.size)
+}
+
+// Reports whether a cut may begin inside a number, as in "twenty two cars, I mean, two cars". The
+// restart would join what's left of that number, and bring it back. Before a correction phrase, a
+// word such as "and" or "point" may stand between the parts.
+fn splits_number(tokens: [Token], earlier: [Size], cut: [Removal]) -> Bool {
+  if not tokens[cut[0].index].is_number { return false }
+
+  reach = if cut[cut.size - 1].reason == :correction_phrase { 2 } else { 1 }
+  for index in reverse earlier.last_items(reach) {
+    if ends_clause(tokens, index) { return false }
+    if tokens[index].is_number { return true }
+  }
+
+  false
 }
 
 // Returns the keys of each run of number words.

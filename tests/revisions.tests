@@ -123,6 +123,18 @@ test "a negation stays however its apostrophe was typed" {
   expect tidied(script, :strong) == script
 }
 
+test "a number stays if the restart repeats only the end of it" {
+  number = each("twenty", "minus", "two point", "a hundred and")
+  script = "It rose {number} five percent, I mean, five percent."
+  expect tidied(script, each(:medium, :strong)) == script
+  expect tidied("I sold twenty two cars, two cars.", :strong) == "I sold twenty two cars, two cars."
+}
+
+test "another number nearby doesn't keep a false start in" {
+  expect tidied("In 2020, two men, I mean, two boys.") == "In 2020, two boys."
+  expect tidied("It's one of two things, uh, two things.") == "It's one of two things."
+}
+
 test "a correction that repeats a negation or a number is made" {
   expect tidied("I don't think, I mean, I really don't know.", :strong) == "I really don't know."
   expect tidied("We sold two cars, I mean, we bought two cars.") == "We bought two cars."
