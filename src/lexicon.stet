@@ -8,6 +8,7 @@ pub type Lexicon {
   pub readonly fillers: Phrases,
   pub readonly corrections: Phrases,
   pub readonly doubles: Phrases,
+  words_of_doubles: Set<Text>,
   negations: Set<Text>,
   numbers: Set<Text>,
   lead_ins: Set<Text>,
@@ -25,6 +26,7 @@ pub fn Lexicon.new(vocabulary: Vocabulary) -> Lexicon {
     fillers: Phrases(vocabulary.fillers, ambiguous),
     corrections: Phrases(vocabulary.corrections, ambiguous),
     doubles: Phrases(vocabulary.doubles, ambiguous),
+    words_of_doubles: Set.of(vocabulary.doubles.flat_map(keys_of)),
     negations: Set.of(vocabulary.negations.flat_map(keys_of)),
     numbers: Set.of(vocabulary.numbers.flat_map(keys_of)),
     lead_ins: Set.of(vocabulary.lead_ins.flat_map(keys_of)),
@@ -42,6 +44,8 @@ pub fn Lexicon.is_number(self, key: Str) -> Bool {
 }
 
 pub fn Lexicon.is_lead_in(self, key: Str) -> Bool { @lead_ins.has(key) or @is_title(key) }
+
+pub fn Lexicon.is_word_of_double(self, key: Str) -> Bool { @words_of_doubles.has(key) }
 
 pub fn Lexicon.is_hinge(self, key: Str) -> Bool { @hinges.has(key) }
 

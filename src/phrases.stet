@@ -8,8 +8,23 @@ pub fn mark(edit passage: [Token], lexicon: Lexicon) {
   // A double can hold a filler, as "uh huh" does, or be spread around one, as "had, uh, h- had" is.
   mark_doubles(edit passage, List.filled_by(passage.size, index => Size(index)), lexicon.doubles)
   mark_fillers(edit passage, lexicon.fillers)
+  reclaim_fillers(edit passage, lexicon)
   mark_corrections(edit passage, lexicon.corrections)
-  mark_doubles(edit passage, fluent_positions(passage), lexicon.doubles)
+  mark_doubles(edit passage, fluent_positions(passage, _ => false), lexicon.doubles)
+}
+
+// A double can both hold a filler and be spread out, as "uh, um, huh" is. Its own is then no
+// filler.
+fn reclaim_fillers(edit passage: [Token], lexicon: Lexicon) {
+  if not passage.any(token => token.is_filler) { return }
+  positions = fluent_positions(passage, filler => lexicon.is_word_of_double(filler.key))
+  if positions.size == passage.size { return }
+
+  mark_doubles(edit passage, positions, lexicon.doubles)
+  if passage.any(token => token.is_filler and token.is_in_double) {
+    for edit token in passage { token.is_filler = false }
+    mark_fillers(edit passage, lexicon.fillers)
+  }
 }
 
 fn mark_fillers(edit passage: [Token], fillers: Phrases) {
@@ -69,14 +84,15 @@ fn is_said_whole(passage: [Token], positions: [Size], phrase: Phrase) -> Bool {
   true
 }
 
-// Returns the positions of the words that are neither noise nor fragments.
-fn fluent_positions(passage: [Token]) -> List<Size> {
+// Returns the positions of the words that aren't fragments, without the fillers that don't count.
+fn fluent_positions(passage: [Token], counts: fn(Token) -> Bool) -> List<Size> {
   var fluent = List<Size>()
   for index, token in reverse passage {
     is_fragment = token.spelling.is_cut_off()
       or (fluent.last() is some(next) and token.is_fragment_of(passage[next]))
 
-    if not token.is_noise() and not is_fragment { fluent.push(index) }
+    is_word = not token.is_noise() or (token.is_filler and counts(token))
+    if is_word and not is_fragment { fluent.push(index) }
   }
 
   fluent.reversed()

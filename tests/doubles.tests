@@ -1,5 +1,5 @@
-import tidier { Strength, Vocabulary }
-import ./helpers { tidied }
+import tidier { Strength, Vocabulary, tidy }
+import ./helpers { spoken, tidied }
 
 test "a listed double survives at every strength" {
   script = each(
@@ -19,6 +19,12 @@ test "a double survives a stumble in its middle" {
     "She had— uh— had enough.",
   )
   expect tidied(script, :strong) == "She had had enough."
+}
+
+test "a double that holds a filler survives a stumble too" {
+  stumble = each(",", "--", "h-", "um", ", um, h-")
+  kept = tidy(spoken("uh {stumble} huh"), each(Strength.all)).kept
+  expect kept.map(word => word.index) == [0, stumble.words().count() + 1]
 }
 
 test "a word that was cut off isn't half of a double" {
