@@ -59,7 +59,7 @@ Punctuation
 - The commas around a filler go with it. One stays after a negation or a clause's first word (unless
   that's a lead-in), between numbers, and at a false start or a correction that's left in.
 - A note is text in square brackets that open and close in one turn. A word that's only partly in
-  them ("[un]believable") is spoken, but takes no capital just after a "[".
+  them ("[un]believable") is spoken, but takes no capital if it begins inside them.
 - Where notes and deleted words together open a sentence or a quotation, the deleted capital goes to
   its first spoken word that's kept, and the fillers' commas and stops go with the fillers. The
   capital passes over "[Door slams.]", but a stop outside the bracket ("[laughs].") ends the

@@ -89,10 +89,11 @@ pub fn Spelling.absorb_period(edit self) {
 }
 
 // A word that already has a capital, such as "iPhone", is left as it is. So is one whose first
-// letter the transcriber supplied, such as "[un]believable".
+// letter the transcriber supplied, such as "[un]believable" or the last in "[long pause]—we".
 pub fn Spelling.capitalize(edit self) {
   first = @core.chars.first() else return
-  if @core.chars.any(unicode.is_upper) or @opening.contains("[") { return }
+  starts_in_brackets = @opening.contains("[") or @core.cut('[').0.contains("]")
+  if @core.chars.any(unicode.is_upper) or starts_in_brackets { return }
   @core = "{unicode.title_char(first)}{@core[first.utf8_size()..]}"
 }
 

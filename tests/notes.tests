@@ -53,6 +53,10 @@ test "a bracket that's inside a word or never closed doesn't make a note" {
     == "[laughs we left. Then we ate. So], yes."
 }
 
+test "the end of a note takes no capital when a spoken word is joined to it" {
+  expect tidied("Um, [long pause]—we left.") == "[long pause]—we left."
+}
+
 test "round brackets don't make a note" {
   strength = each(Strength.all)
   expect tidied("It was (uh, mostly, um) fine.", strength) == "It was (mostly) fine."
@@ -116,6 +120,7 @@ test "where notes and fillers open a sentence, the notes stay as written and the
 const sayings: List<Text> = [
   "We", "we", "go", "Th-", "the", "Um", "uh", "I mean", "[laughs]", "[long pause]", "[Um, laughs]",
   "[long. Uh, pause]", "[Long long pause]", "[ laughs ]", "“[laughs]", "([long pause]",
+  "[long pause]—we", "go[long pause]",
 ]
 
 const marks: List<Text> = [",", ",", ".", "?", "—", " ,", " |", " ~", ")", ".”"]
