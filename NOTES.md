@@ -20,7 +20,8 @@ Input
 - No input is refused. Words are read in the order given, and times only serve to measure silences.
 - A word is kept or deleted whole, so a stutter that's written as one word ("b-b-but") stays.
 - Punctuation that's listed as a word ("--") is reported as deleted, and joins the word before it in
-  its turn, if there is one.
+  its turn, if there is one. A quotation mark or a bracket that's listed as a word is kept, and
+  doesn't count as a sentence's first word.
 
 Matching
 - Nothing is matched across a sentence end, a quotation mark, a bracket or another speaker's

@@ -36,6 +36,7 @@ pub fn find_leads(tokens: [Token], removals: [Removal?]) -> List<Lead> {
         if not spelling.closing.ends_with("]") { lead.has_capital = false }
       }
     } else if removals[at] is none {
+      if spelling.is_lone_quote() and not spelling.ends_sentence() { continue }
       lead = Lead { opens_sentence: spelling.ends_sentence() }
     } else {
       if spelling.ends_sentence() or spelling.opens_quote() { lead.opens_sentence = true }

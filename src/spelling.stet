@@ -48,7 +48,8 @@ pub fn Spelling.key(self) -> Text {
 pub fn key_of(text: Str) -> Text { Spelling(text).key() }
 
 pub fn Spelling.ending(self) -> Ending {
-  (marks, _) = unicode.split_suffix_where(@closing, is_closer)
+  closing = if @closing.is_empty() and @is_lone_quote() { @core[..] } else { @closing[..] }
+  (marks, _) = unicode.split_suffix_where(closing, is_closer)
   if marks.ends_with("..") { return :dash }
   ending_of(marks.chars.last() else return :open)
 }
@@ -59,6 +60,9 @@ pub fn Spelling.ends_sentence(self) -> Bool { @ending() is :stop | :question }
 pub fn Spelling.closes_quote(self) -> Bool { @closing.chars.any(is_closer) }
 
 pub fn Spelling.opens_quote(self) -> Bool { not @opening.is_empty() }
+
+// Reports whether this is a quotation mark or a bracket that was listed as a word of its own.
+pub fn Spelling.is_lone_quote(self) -> Bool { @has_word() and @core.chars.all(is_mark) }
 
 // Reports whether something else opens before a square bracket does, as in "“[laughs]".
 pub fn Spelling.opens_quote_before_note(self) -> Bool {
@@ -120,6 +124,8 @@ table ending_of(mark: Char) -> Ending {
   '?' or '？' or '؟'                => :question
   else                              => :open
 }
+
+fn is_mark(c: Char) -> Bool { is_opener(c) or is_closer(c) or ending_of(c) != :open }
 
 // Keyboards and editors put all of these in "didn't".
 fn is_apostrophe(c: Char) -> Bool { c is '\'' | '’' | '‘' | 'ʼ' | '`' | '´' | '′' | '＇' }

@@ -175,7 +175,11 @@ fn loose_marks_after(words: [Word], at: Size) -> Text {
 }
 
 fn is_divided(first: Spelling, second: Spelling) -> Bool {
-  first.ends_sentence() or first.closes_quote() or second.opens_quote()
+  first.ends_sentence()
+    or first.closes_quote()
+    or second.opens_quote()
+    or first.is_lone_quote()
+    or second.is_lone_quote()
 }
 
 // Time may also jump backward, as it does where two recordings were joined.

@@ -24,6 +24,11 @@ test "a note can open a quotation" {
   expect tidied("Um, “[laughs] we left.”") == "“[laughs] We left.”"
 }
 
+test "a note still opens its sentence after a quotation mark that's listed as a word" {
+  before = each("“", "(", "He said “ go. ”", "He said “ go .”")
+  expect tidied("{before} [laughs] Um, we left.") == "{before} [laughs] We left."
+}
+
 test "a note later in a sentence takes the marks that the sentence needs" {
   expect tidied("We left [laughs] um. Uh, then we ate.") == "We left [laughs]. Then we ate."
   expect tidied("We left [door slams. dog barks] um.") == "We left [door slams. dog barks]."

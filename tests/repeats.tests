@@ -31,6 +31,8 @@ test "nothing is matched across speakers, sentences, quotes or a long pause" {
     "th- | the",
     "Go. Go.",
     "say “say”",
+    `say " yes " " no "`,
+    "( go ) ( go )",
     "okay ~ okay",
   )
   expect tidy(spoken(script), :strong).deletions.is_empty()
