@@ -86,8 +86,11 @@ fn has_listed_part(key: Str, listed: Set<Text>) -> Bool {
     and unicode.split_where(key, is_separator).any(part => listed.has(part))
 }
 
-fn is_separator(c: Char) -> Bool { c.is_space() or unicode.is_punctuation_or_symbol(c) }
+// Looking a character up is slow, and most are plain letters.
+fn is_separator(c: Char) -> Bool {
+  c is not 'a'..='z' and (c.is_space() or unicode.is_punctuation_or_symbol(c))
+}
 
 fn is_numeral(c: Char) -> Bool {
-  unicode.category(c) is :decimal_number | :letter_number | :other_number
+  c is not 'a'..='z' and unicode.category(c) is (:decimal_number | :letter_number | :other_number)
 }
