@@ -65,7 +65,7 @@ fn Phrases.new(entries: [Text], ambiguous: Set<List<Text>>) -> Phrases {
 
 // Returns the size in words of the longest phrase that begins with `key` and that `fits` accepts,
 // or 0 if there is none.
-pub fn Phrases.longest(self, key: Str, fits: fn(Phrase) -> Bool) -> Size {
+pub inline fn Phrases.longest(self, key: Str, fits: fn(Phrase) -> Bool) -> Size {
   phrases = @by_first_key.get(key) else return 0
   var size: Size = 0
   for phrase in phrases {

@@ -11,11 +11,15 @@ pub fn mark(edit tokens: [Token], words: [Word]) {
   // For each word that opens a note, `ends` has the position just past that note.
   var unclosed = List<Size>(), ends = List.filled(words.size, Size(0))
   for at, word in words {
+    invariant every start in unclosed { start < words.size }
+
     if tokens[at].starts_turn { unclosed.clear() }
 
     // A word that's only partly in brackets, such as "[un]believable", was spoken.
     var is_spoken = false
     for c in word.text.chars {
+      invariant every start in unclosed { start < words.size }
+
       if c == '[' { unclosed.push(at) }
       if c == ']' and unclosed.pop() is some(start) { ends[start] = at + 1 }
       if not is_spoken and unclosed.is_empty() {

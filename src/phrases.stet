@@ -59,6 +59,9 @@ fn mark_corrections(edit passage: [Token], corrections: Phrases) {
 
 // A phrase with a pause only after it is the end of a clause, as in "you know what I mean, you do".
 fn is_correcting(passage: [Token], at: Size, phrase: Phrase) -> Bool {
+  require 0 < at < passage.size
+  claim if result { at + phrase.keys.size <= passage.size }
+
   if not is_interjected(passage, at, phrase) { return false }
   previous = passage[at - 1]
   last = passage[at + phrase.keys.size - 1]
@@ -66,6 +69,8 @@ fn is_correcting(passage: [Token], at: Size, phrase: Phrase) -> Bool {
 }
 
 fn mark_doubles(edit passage: [Token], positions: [Size], doubles: Phrases) {
+  require positions.all(index => index < passage.size)
+
   for at, first in positions {
     size =
       doubles.longest(passage[first].key, phrase => is_said_whole(passage, positions[at..], phrase))
@@ -75,6 +80,9 @@ fn mark_doubles(edit passage: [Token], positions: [Size], doubles: Phrases) {
 
 // The transcriber's hyphen in "that- that" says that it's a stutter and not a double.
 fn is_said_whole(passage: [Token], positions: [Size], phrase: Phrase) -> Bool {
+  require positions.all(index => index < passage.size)
+  claim if result { phrase.keys.size <= positions.size }
+
   if positions.size < phrase.keys.size { return false }
   for i, key in phrase.keys {
     token = passage[positions[i]]
@@ -86,6 +94,8 @@ fn is_said_whole(passage: [Token], positions: [Size], phrase: Phrase) -> Bool {
 
 // Returns the positions of the words that aren't fragments, without the fillers that don't count.
 fn fluent_positions(passage: [Token], counts: fn(Token) -> Bool) -> List<Size> {
+  claim result.all(index => index < passage.size)
+
   var fluent = List<Size>()
   for index, token in reverse passage {
     is_fragment = token.spelling.is_cut_off()
@@ -101,6 +111,9 @@ fn fluent_positions(passage: [Token], counts: fn(Token) -> Bool) -> List<Size> {
 // Reports whether the phrase is said at this position as an aside, which the sentence can do
 // without.
 fn is_interjected(passage: [Token], at: Size, phrase: Phrase) -> Bool {
+  require at < passage.size
+  claim if result { at + phrase.keys.size <= passage.size }
+
   said = passage[at..].first_items(phrase.keys.size)
   if said.size < phrase.keys.size { return false }
   for i, token in said {

@@ -18,11 +18,14 @@ pub data Lead {
 // Returns an entry for each token. Looking back from each word instead would be slow on a long run
 // of notes.
 pub fn find_leads(tokens: [Token], removals: [Removal?]) -> List<Lead> {
+  require removals.size == tokens.size
+  claim result.size == tokens.size
+
   var leads = List<Lead>(), lead = Lead { opens_sentence: true }
   for at, token in tokens {
     spelling = token.spelling
     if token.starts_turn { lead = Lead { opens_sentence: true } }
-    if token.is_in_note and not lead.opens_sentence {
+    if at > 0 and token.is_in_note and not lead.opens_sentence {
       starts_note = not tokens[at - 1].is_in_note or tokens[at - 1].ends_note
       lead = Lead { opens_sentence: starts_note and spelling.opens_quote_before_note() }
     }
@@ -49,8 +52,13 @@ pub fn find_leads(tokens: [Token], removals: [Removal?]) -> List<Lead> {
 
 // Returns the text of a kept word.
 pub fn repaired(tokens: [Token], removals: [Removal?], at: Size, lead: Lead) -> Text {
+  require at < tokens.size == removals.size
+
   var start = at, end = at + 1
-  while not tokens[start].starts_turn and removals[start - 1] is not none { start -= 1 }
+  while start > 0 and not tokens[start].starts_turn and removals[start - 1] is not none {
+    start -= 1
+  }
+
   while continues_turn(tokens, end) and removals[end] is not none { end += 1 }
 
   var spelling = copy tokens[at].spelling
@@ -77,6 +85,8 @@ fn repair_closing(
   end: Size,
   is_opening_note: Bool,
 ) {
+  require at < end <= tokens.size
+
   if spelling.ends_sentence() { return }
 
   // The marks in "[trails off...]" are the note's own, and no filler's.
@@ -120,6 +130,8 @@ fn only_sets_off(word: Token, filler: Token) -> Bool {
 
 // Reports whether two words would be misread if the pause between them were closed up.
 fn needs_pause(tokens: [Token], at: Size, next_at: Size) -> Bool {
+  require at < next_at < tokens.size
+
   word = tokens[at]
   next = tokens[next_at]
   if word.is_number and next.is_number { return true }  // "twenty, uh, one"
@@ -133,8 +145,10 @@ fn needs_pause(tokens: [Token], at: Size, next_at: Size) -> Bool {
 // Reports whether the two words after a gap were also said just before it. That's a false start
 // which this strength has left in, as in "we went to, uh, we went home".
 fn starts_over(tokens: [Token], at: Size, next_at: Size) -> Bool {
+  require at < next_at < tokens.size
+
   if not continues_turn(tokens, next_at + 1) { return false }
-  for second in reverse max(at - short_phrase_size + 2, 0)..at + 1 {
+  for second in reverse max(at - short_phrase_size + 2, 1)..at + 1 {
     if tokens[second].starts_passage { return false }
     if tokens[second - 1].key == tokens[next_at].key
         and tokens[next_at + 1].is_echoed_by(tokens[second]) {

@@ -98,7 +98,7 @@ pub fn Spelling.capitalize(edit self) {
   first = @core.chars.first() else return
   starts_in_brackets = @opening.contains("[") or @core.cut('[').0.contains("]")
   if @core.chars.any(unicode.is_upper) or starts_in_brackets { return }
-  @core = "{unicode.title_char(first)}{@core[first.utf8_size()..]}"
+  @core = "{unicode.title_char(first)}{@core.trim_prefix("{first}")}"
 }
 
 // Drops the commas, dashes and colons after the word, and adds `marks` in their place. A closing

@@ -109,22 +109,35 @@ pub fn passage_end(tokens: [Token], start: Size) -> Size {
 // Reports whether a word is the first of its passage or follows a break in the sentence. Fillers
 // don't count, and nor do the marks around them.
 pub fn starts_clause(tokens: [Token], at: Size) -> Bool {
+  require at < tokens.size
+
   var first = at
-  while not tokens[first].starts_passage and tokens[first - 1].is_noise() { first -= 1 }
-  if tokens[first].starts_passage { return true }
+  while first > 0 and not tokens[first].starts_passage and tokens[first - 1].is_noise() {
+    first -= 1
+  }
+
+  if first == 0 or tokens[first].starts_passage { return true }
   tokens[first - 1].ending != :open and not tokens[first..at].any(token => token.is_filler)
 }
 
 // Reports whether the mark after a word is a break in the sentence, and not just a hesitation.
 pub fn ends_clause(passage: [Token], at: Size) -> Bool {
+  require at < passage.size
+
   passage[at].ending != :open
     and not passage[at].is_lead_in
     and not is_followed_by_filler(passage, at)
 }
 
-pub fn follows_pause(passage: [Token], at: Size) -> Bool { at == 0 or passage[at - 1].is_paused() }
+pub fn follows_pause(passage: [Token], at: Size) -> Bool {
+  require at < passage.size
+
+  at == 0 or passage[at - 1].is_paused()
+}
 
 pub fn is_followed_by_filler(passage: [Token], at: Size) -> Bool {
+  require at < passage.size
+
   passage[at + 1..].first_where(token => token.spelling.has_word())?.is_filler else false
 }
 
@@ -161,6 +174,8 @@ pub fn Token.is_in_capitals(self) -> Bool {
 // Some transcripts list punctuation as words of its own. This returns the marks of that kind that
 // follow a word, written as they would be if they were attached to it.
 fn loose_marks_after(words: [Word], at: Size) -> Text {
+  require at < words.size
+
   var marks = ""
   for next in words[at + 1..] {
     if next.speaker != words[at].speaker or not is_only_punctuation(next.text) { break }
