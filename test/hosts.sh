@@ -2,6 +2,8 @@
 # Builds the package for Python, and checks what the Python demo prints.
 set -e
 
+# A wheel's name changes with the code, so an earlier one wouldn't be replaced.
+rm -rf dist/python dist/site-packages
 stet build --lib python tidier.stet -o dist/python
 python3 -m zipfile -e dist/python/*.whl dist/site-packages
 PYTHONPATH=dist/site-packages python3 -B demo/demo.py > dist/demo.txt
