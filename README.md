@@ -60,7 +60,8 @@ always tell which. That sets a limit on each of two strengths:
   the city, I mean, the food is great" becomes "I love the food is great".
 
 ## What's proved
-For every transcript, vocabulary and strength, whenever `tidy` returns:
+For every transcript, vocabulary and strength:
+- `tidy` returns. It never panics or loops forever, though it could run out of memory.
 - Each word is either kept or deleted with a reason, and only once. The kept words are in their
   original order, with their own speakers and times.
 - A word that's recognized as a negation or a number is deleted only if the same word comes again,
@@ -80,4 +81,4 @@ checked against them as it runs, and a cut that would break one isn't made.
 - That a kept word's text changes only in its punctuation and its first capital, that those repairs
   read well, and what `text()` prints.
 - That a note in square brackets gains no capital, and no mark if it opens a sentence.
-- That a greater strength removes all that a lesser one does, and that no input causes a panic.
+- That a greater strength removes all that a lesser one does.

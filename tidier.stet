@@ -97,6 +97,9 @@ export fn tidy(
   vocabulary: Vocabulary = Vocabulary {},
   limits: Limits = Limits {},
 ) -> Tidied {
+  claim never panics
+  claim terminates
+
   // The kept words have their own speakers and times, and both lists are in the original order.
   claim every word in result.kept { word.is_from(words) }
   claim every at in 1..result.kept.size { result.kept[at - 1].index < result.kept[at].index }
@@ -183,6 +186,8 @@ export fn tidy(
 // Returns the kept words with a line for each turn, as in "Ann: We went to a meeting." A speaker
 // whose name is empty gets no label.
 export fn Tidied.text(self) -> Text {
+  claim never panics
+
   var text = ""
   for at, word in @kept {
     if at > 0 and @kept[at - 1].speaker == word.speaker {

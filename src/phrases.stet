@@ -2,7 +2,7 @@
 
 import unicode
 import ./lexicon { Lexicon, Phrase, Phrases }
-import ./tokens { Token, follows_pause }
+import ./tokens { Token, follows_pause, lie_in }
 
 pub fn mark(edit passage: [Token], lexicon: Lexicon) {
   // A double can hold a filler, as "uh huh" does, or be spread around one, as "had, uh, h- had" is.
@@ -69,7 +69,7 @@ fn is_correcting(passage: [Token], at: Size, phrase: Phrase) -> Bool {
 }
 
 fn mark_doubles(edit passage: [Token], positions: [Size], doubles: Phrases) {
-  require positions.all(index => index < passage.size)
+  require lie_in(positions, passage)
 
   for at, first in positions {
     size =
@@ -79,8 +79,7 @@ fn mark_doubles(edit passage: [Token], positions: [Size], doubles: Phrases) {
 }
 
 // The transcriber's hyphen in "that- that" says that it's a stutter and not a double.
-fn is_said_whole(passage: [Token], positions: [Size], phrase: Phrase) -> Bool {
-  require positions.all(index => index < passage.size)
+inline fn is_said_whole(passage: [Token], positions: [Size], phrase: Phrase) -> Bool {
   claim if result { phrase.keys.size <= positions.size }
 
   if positions.size < phrase.keys.size { return false }
@@ -94,7 +93,7 @@ fn is_said_whole(passage: [Token], positions: [Size], phrase: Phrase) -> Bool {
 
 // Returns the positions of the words that aren't fragments, without the fillers that don't count.
 fn fluent_positions(passage: [Token], counts: fn(Token) -> Bool) -> List<Size> {
-  claim result.all(index => index < passage.size)
+  claim lie_in(result, passage)
 
   var fluent = List<Size>()
   for index, token in reverse passage {

@@ -3,7 +3,7 @@
 
 import ../tidier { Strength }
 import ./draft { Removal }
-import ./tokens { Token, follows_pause, is_followed_by_filler }
+import ./tokens { Token, follows_pause, is_followed_by_filler, lie_in }
 
 // Proposes to remove `abandoned` if `restart` says it again. Both hold positions in the passage.
 pub fn propose(
@@ -13,6 +13,8 @@ pub fn propose(
   strength: Strength,
 ) -> List<Removal> {
   require 0 < abandoned.size == restart.size
+  require lie_in(abandoned, passage), lie_in(restart, passage)
+  claim result.is_empty() or result.size == abandoned.size
 
   for i, index in abandoned {
     if not passage[index].is_echoed_by(passage[restart[i]]) { return [] }
@@ -37,6 +39,9 @@ pub fn propose(
 
 // Codes and sums repeat themselves, as in "five, five, one", "A N N A" and "two by two by four".
 fn is_dictation(passage: [Token], abandoned: [Size], restart: [Size]) -> Bool {
+  require 0 < abandoned.size == restart.size
+  require lie_in(abandoned, passage), lie_in(restart, passage)
+
   var symbols = 0
   for i, index in abandoned {
     // The first copy of a letter may be a capital just because it starts a sentence.
@@ -44,7 +49,8 @@ fn is_dictation(passage: [Token], abandoned: [Size], restart: [Size]) -> Bool {
   }
 
   last = abandoned[abandoned.size - 1]
-  is_fluent = not passage[last].is_paused() and not passage[last + 1].is_noise()
+  is_fluent =
+    not passage[last].is_paused() and passage.get(last + 1) is some(next) and not next.is_noise()
   symbols == abandoned.size or (2 * symbols >= abandoned.size and is_fluent)
 }
 
@@ -56,6 +62,9 @@ fn is_spelled_letter(token: Token) -> Bool {
 // Reports whether the first copy may end one clause while the second begins another, as in "if you
 // like it, it is yours" and "when we reached the house, the house was empty".
 fn may_be_meant(passage: [Token], abandoned: [Size], restart: [Size], strength: Strength) -> Bool {
+  require 0 < abandoned.size == restart.size
+  require lie_in(abandoned, passage), lie_in(restart, passage)
+
   last_at = abandoned[abandoned.size - 1]
   last = passage[last_at]
   is_fragment = last.spelling.is_cut_off() or last.key != passage[restart[restart.size - 1]].key

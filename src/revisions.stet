@@ -2,11 +2,11 @@
 // I mean, to a meeting". Fluent speech has partial repeats too, so this needs a sign of the break.
 
 import ./draft { Removal }
-import ./tokens { Token, ends_clause, is_followed_by_filler }
+import ./tokens { Token, ends_clause, is_followed_by_filler, lie_in }
 
 // How many words a restart may add before it has covered the same ground, as "really" does in
 // "I don't, I mean, I really don't".
-const most_added_words = 2
+pub const most_added_words = 2
 
 // Which starts may be removed. Each case allows all that the one before it does.
 pub type Scope =
@@ -26,27 +26,27 @@ type Sign =
   // "we went to the, uh, we went to a show" and "we went there— we went home"
   | hesitation
 
-// Proposes to remove an abandoned start and any correction phrase from the end of `before`, if
-// `after` is its restart. Both hold positions in the passage.
+// Proposes to remove an abandoned start from the end of `said`, with any correction phrase that
+// follows it, if `after` is its restart. All three hold positions in the passage.
 pub fn propose(
   passage: [Token],
-  before: [Size],
+  said: [Size],
+  correction: [Size],
   after: [Size],
-  longest: Size,
   scope: Scope,
 ) -> List<Removal> {
-  require after.size > 0
+  require said.size > 0, after.size > 0, lie_in(said, passage), lie_in(after, passage)
+  claim result.size <= said.size + correction.size
 
   restart = after[0]
-  if passage[restart].is_correction { return [] }
-  last = before.find_last_where(index => not passage[index].is_correction) else return []
-  said = before[..last + 1].last_items(longest)
-  correction = before[last + 1..]
-  sign = sign_of_break(passage, before[last], not correction.is_empty()) else return []
+  last = said[said.size - 1]
+  sign = sign_of_break(passage, last, not correction.is_empty()) else return []
   if sign != :correction and scope != :all_breaks { return [] }
 
   var best = List<Removal>()
   for size in 1..=said.size {
+    invariant best.size <= said.size and best.all(removal => removal.index < passage.size)
+
     abandoned = said.last_items(size)
     first = abandoned[0]
     if passage[first].is_correction or (size > 1 and ends_clause(passage, first)) { break }
@@ -71,8 +71,8 @@ pub fn propose(
   // Only the best start is judged, since removing a worse one in its place could leave half of the
   // real one behind.
   if scope == :clear_corrections
-      and not is_unfinished(passage[before[last]])
-      and not is_said_again(passage, best, after) {
+      and not is_unfinished(passage[last])
+      and not is_said_again(passage, best, after.first_items(best.size + 1)) {
     return []
   }
 
@@ -80,6 +80,8 @@ pub fn propose(
 }
 
 fn sign_of_break(passage: [Token], last_at: Size, is_corrected: Bool) -> Sign? {
+  require last_at < passage.size
+
   last = passage[last_at]
   if is_corrected { return :correction }
   if last.spelling.is_cut_off() or (last.ending == :dash and last.is_lead_in) { return :cut_off }
@@ -91,6 +93,9 @@ fn sign_of_break(passage: [Token], last_at: Size, is_corrected: Bool) -> Sign? {
 
 // Pairs abandoned words with the restart's, in order, and using each at most once.
 fn align(passage: [Token], abandoned: [Size], restart: [Size]) -> List<Removal> {
+  require restart.size > 0, lie_in(abandoned, passage), lie_in(restart, passage)
+  claim result.size == abandoned.size and result.all(removal => removal.index < passage.size)
+
   var cut = List<Removal>(), unused = restart
   for index in abandoned {
     var removal = Removal { index, reason: :abandoned_start, restart: restart[0] }
@@ -107,6 +112,8 @@ fn align(passage: [Token], abandoned: [Size], restart: [Size]) -> List<Removal> 
 
 // The clearer it is that the speaker broke off, the fewer of the words have to come again.
 fn is_convincing(passage: [Token], cut: [Removal], replacement: [Size], sign: Sign) -> Bool {
+  require cut.size > 0, cut.all(removal => removal.index < passage.size)
+
   last = passage[cut[cut.size - 1].index]
   match sign {
     :correction if not is_unfinished(last) => 2 * repeated_count(cut) >= cut.size
@@ -126,9 +133,11 @@ fn is_unfinished(last: Token) -> Bool { last.is_lead_in or last.spelling.is_cut_
 // Reports whether the restart repeats the whole start, or is the start with one word changed and
 // nothing added.
 fn is_said_again(passage: [Token], cut: [Removal], after: [Size]) -> Bool {
+  require cut.all(removal => removal.index < passage.size), lie_in(after, passage)
+
   if repeated_count(cut) == cut.size { return true }
 
-  restart = first_clause(passage, after.first_items(cut.size + 1))
+  restart = first_clause(passage, after)
   if restart.size != cut.size { return false }
 
   var changed = 0
@@ -147,6 +156,9 @@ fn fit(cut: [Removal]) -> Int { 2 * repeated_count(cut) - cut.size }
 fn repeated_count(cut: [Removal]) -> Size { cut.count(removal => removal.repeated_at is not none) }
 
 fn first_clause(passage: [Token], positions: [Size]) -> [Size] {
+  require lie_in(positions, passage)
+  claim lie_in(result, passage) and min(positions.size, 1) <= result.size <= positions.size
+
   last = positions.find_where(index => ends_clause(passage, index)) else return positions
   positions[..last + 1]
 }

@@ -1,22 +1,33 @@
 // Decides what to remove from a transcript, one passage at a time.
 
-import ../tidier { Limits, Strength }
+import ../tidier { Limits, Strength, WordCount }
 import ./draft { Draft, Removal }
 import ./repeats
-import ./revisions { Scope }
-import ./tokens { Token, ends_clause, passage_end }
+import ./revisions { Scope, most_added_words }
+import ./tokens { Token, ends_clause, lie_in, passage_end }
+
+// What one sweep over a passage looks for.
+type Pass =
+  // Repeats of exactly this many words.
+  | repeats(WordCount, Strength)
+  // Revised starts of at most this many words.
+  | revisions(WordCount, Scope)
 
 // Returns an entry for each token, which is none if that token is kept.
 pub fn find_removals(tokens: [Token], strength: Strength, limits: Limits) -> List<Removal?> {
-  claim result.size == tokens.size and are_sound(result, tokens)
+  claim result.size == tokens.size
+  claim are_sound(result, tokens)
 
   var removals = List<Removal?>()
   while removals.size < tokens.size {
     invariant removals.size <= tokens.size and are_sound(removals, tokens)
+    decreases tokens.size - removals.size
 
     start = removals.size
     draft = tidy_passage(tokens[start..passage_end(tokens, start)], strength, limits)
-    for entry in draft.removals { removals.push(entry.map(removal => removal.shifted(start))) }
+    for entry in draft.removals {
+      removals.push(if entry is some(removal) { removal.shifted(start) } else { none })
+    }
   }
 
   removals
@@ -49,7 +60,7 @@ pub spec fn last_copy(removals: [Removal?], tokens: [Token], index: Size) -> Siz
 
 // Each strength carries on from where the one before it stops, so it can only remove more.
 fn tidy_passage(tokens: [Token], strength: Strength, limits: Limits) -> Draft {
-  claim result.tokens == tokens
+  claim result.tokens == tokens and result.removals.size == tokens.size
 
   var draft = Draft(tokens)
   remove_noise(edit draft)
@@ -61,7 +72,7 @@ fn tidy_passage(tokens: [Token], strength: Strength, limits: Limits) -> Draft {
 
   // The remaining corrections go first, while their restarts still have the words that match, as in
   // "she sold the car, I mean, she sold th- she bought a van".
-  remove_revisions(edit draft, limits.longest_start, :all_corrections)
+  sweep(edit draft, :revisions(limits.longest_start, :all_corrections))
   remove_restarts(edit draft, limits.longest_start, :strong, :all_breaks)
   draft
 }
@@ -76,39 +87,32 @@ fn remove_noise(edit draft: Draft) {
 
 // Removing a revised start can both spoil an exact repeat and uncover one, so those are looked for
 // before and after.
-fn remove_restarts(edit draft: Draft, longest: Size, strength: Strength, scope: Scope) {
+fn remove_restarts(edit draft: Draft, longest: WordCount, strength: Strength, scope: Scope) {
   remove_repeats(edit draft, longest, strength)
-  remove_revisions(edit draft, longest, scope)
+  sweep(edit draft, :revisions(longest, scope))
   remove_repeats(edit draft, longest, strength)
-}
-
-fn remove_revisions(edit draft: Draft, longest: Size, scope: Scope) {
-  tokens = draft.tokens
-  sweep(edit draft, (before, after) => revisions.propose(tokens, before, after, longest, scope))
 }
 
 // Short repeats go first, since they can hide a longer one: "we went went to, we went to".
 fn remove_repeats(edit draft: Draft, longest: Size, strength: Strength) {
-  tokens = draft.tokens
-  for size in 1..=min(longest, tokens.size / 2) {
-    sweep(edit draft, (before, after) => {
-      if before.size < size or after.size < size { return [] }
-      repeats.propose(tokens, before.last_items(size), after.first_items(size), strength)
-    })
+  for size in 1..=min(longest, draft.tokens.size / 2) {
+    sweep(edit draft, :repeats(size, strength))
   }
 }
 
-// Visits each point between two kept words. `propose` is given the kept words on each side of it,
-// and returns removals for the last few before it, or none. Going from right to left means that a
-// restart has been tidied by the time it's compared with anything.
-fn sweep(edit draft: Draft, propose: fn([Size], [Size]) -> List<Removal>) {
+// Visits each point between two kept words. Going from right to left means that a restart has been
+// tidied by the time it's compared with anything.
+fn sweep(edit draft: Draft, pass: Pass) {
   // The words before the point are kept[..left], and those after it are kept[right..].
   var kept = draft.kept(), left = kept.size, right = kept.size
   while left > 0 {
-    cut = if right < kept.size { propose(kept[..left], kept[right..]) } else { [] }
+    invariant left <= right <= kept.size and lie_in(kept, draft.tokens)
+
+    before = kept[..left]
+    after = kept[right..]
+    cut = if right < kept.size { pass.propose(draft.tokens, before, after) } else { [] }
     if not cut.is_empty()
-        and repeats_whole_numbers(draft.tokens, kept[left - cut.size..left], kept[right..])
-        and not splits_number(draft.tokens, kept[..left - cut.size], cut)
+        and keeps_numbers_whole(draft.tokens, cut, before, after)
         and draft.remove(cut) {
       left -= cut.size
     } else {
@@ -119,21 +123,55 @@ fn sweep(edit draft: Draft, propose: fn([Size], [Size]) -> List<Removal>) {
   }
 }
 
+// Given the kept words on each side of a point, returns removals for the last few before it, or
+// none.
+inline fn Pass.propose(self, tokens: [Token], before: [Size], after: [Size]) -> List<Removal> {
+  require after.size > 0
+  claim result.size <= before.size
+
+  match self {
+    :repeats(size, _) if before.size < size or after.size < size => []
+    :repeats(size, strength) =>
+      repeats.propose(tokens, before[before.size - size..], after[..size], strength)
+    :revisions(longest, scope) => {
+      if tokens[after[0]].is_correction { return [] }
+      last = before.find_last_where(index => not tokens[index].is_correction) else return []
+      said = before[..last + 1].last_items(longest)
+      restart = after.first_items(said.size + most_added_words)
+      revisions.propose(tokens, said, before[last + 1..], restart, scope)
+    }
+  }
+}
+
+inline fn keeps_numbers_whole(
+  tokens: [Token],
+  cut: [Removal],
+  before: [Size],
+  after: [Size],
+) -> Bool {
+  require 0 < cut.size <= before.size
+
+  first = before.size - cut.size
+  is_corrected = cut[cut.size - 1].reason == :correction_phrase
+  repeats_whole_numbers(tokens, before[first..], after.first_items(2 * cut.size + 2))
+    and not (tokens[before[first]].is_number
+      and leads_into_number(tokens, before[..first], is_corrected))
+}
+
 // Reports whether the words after a cut go on to give its numbers, in order and in full. "Twenty
 // five" repeats the word "twenty", but it doesn't repeat the number.
 fn repeats_whole_numbers(tokens: [Token], cut: [Size], after: [Size]) -> Bool {
+  require lie_in(cut, tokens), lie_in(after, tokens)
+
   lost = numbers_in(tokens, cut)
-  lost == numbers_in(tokens, after.first_items(2 * cut.size + 2)).first_items(lost.size)
+  lost == numbers_in(tokens, after).first_items(lost.size)
 }
 
-// Reports whether a cut may begin inside a number, as in "twenty two cars, I mean, two cars". The
-// restart would join what's left of that number, and bring it back. Before a correction phrase, a
-// word such as "and" or "point" may stand between the parts.
-fn splits_number(tokens: [Token], earlier: [Size], cut: [Removal]) -> Bool {
-  if not tokens[cut[0].index].is_number { return false }
-
-  reach = if cut[cut.size - 1].reason == :correction_phrase { 2 } else { 1 }
-  for index in reverse earlier.last_items(reach) {
+// Reports whether the words before a cut may end inside a number, as in "twenty two cars, I mean,
+// two cars". The restart would join what's left of that number, and bring it back. In a corrected
+// start, a word such as "and" or "point" may stand between the parts.
+inline fn leads_into_number(tokens: [Token], earlier: [Size], is_corrected: Bool) -> Bool {
+  for index in reverse earlier.last_items(if is_corrected { 2 } else { 1 }) {
     if ends_clause(tokens, index) { return false }
     if tokens[index].is_number { return true }
   }
@@ -143,10 +181,17 @@ fn splits_number(tokens: [Token], earlier: [Size], cut: [Removal]) -> Bool {
 
 // Returns the keys of each run of number words.
 fn numbers_in(tokens: [Token], positions: [Size]) -> List<List<Text>> {
-  var numbers = List<List<Text>>()
-  for run in positions.chunks_by(index => tokens[index].is_number) {
-    if tokens[run[0]].is_number { numbers.push(run.map(index => tokens[index].key)) }
+  require lie_in(positions, tokens)
+
+  var numbers = List<List<Text>>(), run = List<Text>()
+  for index in positions {
+    if tokens[index].is_number {
+      run.push(tokens[index].key)
+    } else if not run.is_empty() {
+      numbers.push(replace(edit run, []))
+    }
   }
 
+  if not run.is_empty() { numbers.push(run) }
   numbers
 }

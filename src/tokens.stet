@@ -31,7 +31,8 @@ pub data Token {
 }
 
 pub fn read_tokens(words: [Word], lexicon: Lexicon, longest_pause: Duration) -> List<Token> {
-  claim result.size == words.size and describe(result, words, lexicon)
+  claim result.size == words.size
+  claim describe(result, words, lexicon)
 
   var tokens = read_each_word(words, lexicon, longest_pause), start: Size = 0
   notes.mark(edit tokens, words)
@@ -45,7 +46,8 @@ pub fn read_tokens(words: [Word], lexicon: Lexicon, longest_pause: Duration) -> 
 }
 
 fn read_each_word(words: [Word], lexicon: Lexicon, longest_pause: Duration) -> List<Token> {
-  claim result.size == words.size and describe(result, words, lexicon)
+  claim result.size == words.size
+  claim describe(result, words, lexicon)
 
   var tokens = List<Token>()
   tokens.reserve(words.size)
@@ -104,6 +106,12 @@ pub fn passage_end(tokens: [Token], start: Size) -> Size {
   var end = start + 1
   while end < tokens.size and not tokens[end].starts_passage { end += 1 }
   end
+}
+
+// A development build tests every `require`. So a function that's called at each word and requires
+// this is given only the few positions that it needs.
+pub fn lie_in(positions: [Size], tokens: [Token]) -> Bool {
+  positions.all(index => index < tokens.size)
 }
 
 // Reports whether a word is the first of its passage or follows a break in the sentence. Fillers

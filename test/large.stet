@@ -5,7 +5,11 @@ import tidier { Word, tidy }
 
 const size = 240_000
 
+// The slowest shape takes a few seconds in a development build.
+const time_limit = 1m
+
 data WrongCount { shape: Text, kept: Int }
+data TooSlow { shape: Text }
 
 fn main() {
   check(
@@ -26,7 +30,7 @@ fn main() {
   check("to a- to b- to c- to d- to e- to f- to g- to h-", 2)
 }
 
-// Says `shape` over and over, and fails unless the expected number of words is kept.
+// Says `shape` over and over, and fails unless the expected number of words is kept, in time.
 fn check(shape: Str, expected: Int) {
   texts = shape.words().list()
   words = List.filled_by(size, at => Word {
@@ -38,6 +42,8 @@ fn check(shape: Str, expected: Int) {
 
   started = Clock.monotonic()
   kept = tidy(words, :strong).kept.size
-  Console.print("{(Clock.monotonic() - started).ms()} ms: {shape}")
+  elapsed = Clock.monotonic() - started
+  Console.print("{elapsed.ms()} ms: {shape}")
+  if elapsed > time_limit { fail TooSlow { shape } }
   if kept != expected { fail WrongCount { shape, kept } }
 }
