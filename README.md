@@ -64,6 +64,7 @@ For every transcript, vocabulary and strength:
 - `tidy` returns. It never panics or loops forever, though it could run out of memory.
 - Each word is either kept or deleted with a reason, and only once. The kept words are in their
   original order, with their own speakers and times.
+- A kept word is the word that was said. Only its first capital and the punctuation around it change.
 - A word that's recognized as a negation or a number is deleted only if the same word comes again,
   at or after the restart. However often the speaker restarts, a copy is kept in that turn.
 - Nobody else speaks between a deleted word and the restart or the repeat that its deletion names.
@@ -78,7 +79,6 @@ checked against them as it runs, and a cut that would break one isn't made.
 - That `medium` removes a finished start before a correction phrase only if it's said again.
 - That a repeated negation or number is close to the restart, and that a number of several words is
   repeated in full.
-- That a kept word's text changes only in its punctuation and its first capital, that those repairs
-  read well, and what `text()` prints.
+- That the repaired punctuation reads well, and what `text()` prints.
 - That a note in square brackets gains no capital, and no mark if it opens a sentence.
 - That a greater strength removes all that a lesser one does.

@@ -3,12 +3,15 @@
 
 pub module
 
+part src/rules
+
 import ./english
+import ./src/draft { Removal }
 import ./src/lexicon { Lexicon }
 import ./src/punctuation { find_leads, repaired }
 import ./src/search { find_removals, last_copy }
-import ./src/spelling { key_of }
-import ./src/tokens { read_tokens }
+import ./src/spelling { Spelling, is_same_but_for_capital, key_of }
+import ./src/tokens { Token, read_tokens }
 
 // One spoken word, with its punctuation attached, as in "to,". The times are measured from any
 // point that the caller likes, such as the start of the recording.
@@ -107,6 +110,9 @@ export fn tidy(
     result.deletions[at - 1].index < result.deletions[at].index
   }
 
+  // A kept word's text is the word that was said, with nothing but punctuation around it.
+  claim every word in result.kept { is_same_word(word.text, words[word.index].text) }
+
   // Each word is either kept or deleted.
   claim every index in 0..words.size {
     result.kept.any(word => word.index == index)
@@ -137,35 +143,9 @@ export fn tidy(
 
   tokens = read_tokens(words, Lexicon(vocabulary), limits.longest_pause)
   removals = find_removals(tokens, strength, limits)
-  leads = find_leads(tokens, removals)
+  kept = kept_words(words, tokens, removals)
 
-  var kept = List<KeptWord>(), deletions = List<Deletion>()
-  for index, word in words {
-    invariant every at in 0..index {
-      if removals[at] is none {
-        kept.any(other => other.index == at)
-      } else {
-        deletions.any(other => other.index == at)
-      }
-    }
-
-    invariant every other in kept { other.index < index and removals[other.index] is none }
-    invariant every other in deletions { other.index < index and removals[other.index] is not none }
-
-    if removals[index] is some(removal) {
-      deletions.push(Deletion {
-        index,
-        word,
-        reason: removal.reason,
-        restart: removal.restart,
-        repeated_at: removal.repeated_at,
-      })
-    } else {
-      text = repaired(tokens, removals, index, leads[index])
-      kept.push(KeptWord { index, text, speaker: word.speaker, start: word.start, end: word.end })
-    }
-  }
-
+  prove every at, word in words { tokens[at].key == key_of(word.text) }
   prove every index in 0..words.size {
     if tokens[index].is_essential() {
       kept.any(
@@ -180,7 +160,7 @@ export fn tidy(
     prove if tokens[index].is_essential() { kept.any(word => word.index == last) }
   }
 
-  Tidied { kept, deletions }
+  Tidied { kept, deletions: deleted_words(words, removals) }
 }
 
 // Returns the kept words with a line for each turn, as in "Ann: We went to a meeting." A speaker
@@ -203,28 +183,59 @@ export fn Tidied.text(self) -> Text {
   text
 }
 
-spec fn KeptWord.is_from(self, words: [Word]) -> Bool {
-  word = words.get(@index) else return false
-  @speaker == word.speaker and @start == word.start and @end == word.end
+fn kept_words(words: [Word], tokens: [Token], removals: [Removal?]) -> List<KeptWord> {
+  require words.size == tokens.size == removals.size
+  claim every word in result { word.is_from(words) and removals[word.index] is none }
+  claim every word in result { is_repair_of(word.text, tokens[word.index].spelling) }
+  claim every at in 1..result.size { result[at - 1].index < result[at].index }
+  claim every index in 0..words.size {
+    result.any(word => word.index == index) == (removals[index] is none)
+  }
+
+  leads = find_leads(tokens, removals)
+  var kept = List<KeptWord>()
+  for index, word in words {
+    invariant every other in kept { other.index < index and removals[other.index] is none }
+    invariant every other in kept { is_repair_of(other.text, tokens[other.index].spelling) }
+    invariant every at in 0..index {
+      if removals[at] is none { kept.any(other => other.index == at) }
+    }
+
+    if removals[index] is not none { continue }
+    spelling = repaired(tokens, removals, index, leads[index])
+    text = spelling.text()
+    prove spelling.spells(text)
+    prove is_repair_of(text, tokens[index].spelling)
+    kept.push(KeptWord { index, text, speaker: word.speaker, start: word.start, end: word.end })
+  }
+
+  kept
 }
 
-spec fn Deletion.is_from(self, words: [Word]) -> Bool {
-  @index < words.size and @word == words[@index]
-}
+fn deleted_words(words: [Word], removals: [Removal?]) -> List<Deletion> {
+  require words.size == removals.size
+  claim every deletion in result {
+    deletion.is_from(words) and deletion.reports(removals[deletion.index])
+  }
 
-// Nobody else speaks between a deleted word and its restart, or the word that repeats it.
-spec fn Deletion.stays_in_turn(self, words: [Word]) -> Bool {
-  is_one_turn(words, @index, @restart else @index)
-    and is_one_turn(words, @index, @repeated_at else @index)
-}
+  claim every at in 1..result.size { result[at - 1].index < result[at].index }
+  claim every index in 0..words.size {
+    result.any(deletion => deletion.index == index) == (removals[index] is not none)
+  }
 
-spec fn is_one_turn(words: [Word], first: Int, last: Int) -> Bool {
-  0 <= first <= last < words.size
-    and every at in first + 1..last + 1 { words[at].speaker == words[at - 1].speaker }
-}
+  var deletions = List<Deletion>()
+  for index, word in words {
+    invariant every other in deletions {
+      other.index < index and other.reports(removals[other.index])
+    }
 
-spec fn Deletion.is_repeated_in_restart(self, words: [Word]) -> Bool {
-  restart = @restart else return false
-  echo = @repeated_at else return false
-  @index < restart <= echo < words.size and key_of(words[echo].text) == key_of(@word.text)
+    invariant every at in 0..index {
+      removals[at] is none or deletions.any(other => other.index == at)
+    }
+
+    Removal { reason, restart, repeated_at, .. } = removals[index] else continue
+    deletions.push(Deletion { index, word, reason, restart, repeated_at })
+  }
+
+  deletions
 }

@@ -1,7 +1,7 @@
 // Repairs the punctuation on each side of a gap, which is a run of removed words in one turn.
 
 import ./draft { Removal }
-import ./spelling { Spelling }
+import ./spelling { Spelling, can_open, is_same_but_for_capital }
 import ./tokens { Token, starts_clause }
 
 // How many words back a reader would still notice an echo.
@@ -50,9 +50,13 @@ pub fn find_leads(tokens: [Token], removals: [Removal?]) -> List<Lead> {
   leads
 }
 
-// Returns the text of a kept word.
-pub fn repaired(tokens: [Token], removals: [Removal?], at: Size, lead: Lead) -> Text {
+// Returns the spelling of a kept word.
+pub fn repaired(tokens: [Token], removals: [Removal?], at: Size, lead: Lead) -> Spelling {
   require at < tokens.size == removals.size
+  claim is_same_but_for_capital(
+    result.core.chars.remaining(),
+    tokens[at].spelling.core.chars.remaining(),
+  )
 
   var start = at, end = at + 1
   while start > 0 and not tokens[start].starts_turn and removals[start - 1] is not none {
@@ -63,8 +67,14 @@ pub fn repaired(tokens: [Token], removals: [Removal?], at: Size, lead: Lead) -> 
 
   var spelling = copy tokens[at].spelling
   if start < at {
-    gap = tokens[start..at]
-    spelling.opening = gap.map(token => token.spelling.opening).join("") + spelling.opening
+    var marks = ""
+    for token in tokens[start..at] {
+      invariant can_open(marks)
+
+      marks += token.spelling.opening
+    }
+
+    spelling.open_with(marks)
   }
 
   is_note = tokens[at].is_in_note
@@ -73,7 +83,7 @@ pub fn repaired(tokens: [Token], removals: [Removal?], at: Size, lead: Lead) -> 
     repair_closing(edit spelling, tokens, at, end, is_note and lead.opens_sentence)
   }
 
-  spelling.opening + spelling.core + spelling.closing
+  spelling
 }
 
 // Gives a word the marks in the gap after it that the sentence still needs, and drops those that

@@ -6,21 +6,39 @@ import unicode
 // ellipsis as a dash, and an exclamation mark as a stop.
 pub type Ending = open | comma | dash | colon | stop | question
 
-pub data Spelling {
+pub type Spelling {
   // The quotation marks and brackets before the word.
-  opening: Text,
+  pub readonly opening: Text,
   // The word, with any marks that belong to it, as in "$5", "goin'" and the cut-off "th-". It's
   // empty if the text was only punctuation, such as "--".
-  core: Text,
-  closing: Text,
+  pub readonly core: Text,
+  pub readonly closing: Text,
 }
+  claim can_open(@opening) and can_close(@closing)
 
 pub fn Spelling.new(text: Str) -> Spelling {
-  trimmed = unicode.trim(text)
-  if is_only_punctuation(trimmed) { return Spelling { opening: "", core: "", closing: trimmed } }
+  claim result.spells(unicode.trim(text))
+  claim result.has_word() == not is_only_punctuation(text)
 
-  (opening, rest) = unicode.split_prefix_where(trimmed, is_opener)
-  (word, closing) = unicode.split_suffix_where(rest, c => is_closer(c) or ending_of(c) != :open)
+  trimmed = unicode.trim(text)
+  if is_only_punctuation(text) { return Spelling { opening: "", core: "", closing: trimmed } }
+
+  var opening = "", word = "", closing = ""
+  for c in trimmed.chars {
+    invariant opening + word + closing + _rest == trimmed
+    invariant can_open(opening) and can_close(closing)
+
+    if word.is_empty() and closing.is_empty() and is_opener(c) {
+      opening.push_char(c)
+    } else if is_closing_mark(c) {
+      closing.push_char(c)
+    } else {
+      // Any marks since the last letter were inside the word.
+      if not closing.is_empty() { word += replace(edit closing, "") }
+      word.push_char(c)
+    }
+  }
+
   if word.is_empty() { return Spelling { opening: "", core: trimmed, closing: "" } }
 
   for mark in ["-", "'", "’"] {
@@ -31,6 +49,8 @@ pub fn Spelling.new(text: Str) -> Spelling {
 
   Spelling { opening, core: word, closing }
 }
+
+pub fn Spelling.text(self) -> Text { @opening + @core + @closing }
 
 // Returns the form in which words are compared, which ignores case and punctuation.
 pub fn Spelling.key(self) -> Text {
@@ -71,7 +91,16 @@ pub fn Spelling.opens_quote_before_note(self) -> Bool {
 
 // Returns the quotation marks and brackets after the word, without the other marks.
 pub fn Spelling.closing_quotes(self) -> Text {
-  @closing.chars.filter(is_closer).map(c => "{c}").join("")
+  claim every c in result.chars { is_closer(c) }
+
+  var quotes = ""
+  for c in @closing.chars {
+    invariant every quote in quotes.chars { is_closer(quote) }
+
+    if is_closer(c) { quotes.push_char(c) }
+  }
+
+  quotes
 }
 
 pub fn Spelling.is_cut_off(self) -> Bool { @core.ends_with("-") }
@@ -86,15 +115,37 @@ pub fn Spelling.is_capitalized(self) -> Bool {
 
 // Makes a period after the word a part of it, as in "Dr.".
 pub fn Spelling.absorb_period(edit self) {
-  if @closing.starts_with(".") and not @closing.starts_with("..") {
+  claim @core == old @core or @core == old @core + "."
+
+  if @closing.strip_prefix(".") is some(others) and not others.starts_with(".") {
+    @closing = copy others
     @core += "."
-    @closing = copy @closing[1..]
   }
+}
+
+// Adds punctuation that was listed as a word of its own.
+pub fn Spelling.attach(edit self, text: Str) {
+  proved require is_only_punctuation(text)
+
+  marks = unicode.trim(text)
+
+  // Without its space, a dash could make the word look cut off.
+  if marks.chars.first() is some('-' | '–' | '—') { @closing += " " }
+  @closing += marks
+}
+
+// Takes over the quotation marks and brackets of the removed words before this one.
+pub fn Spelling.open_with(edit self, marks: Str) {
+  proved require can_open(marks)
+
+  @opening = marks + @opening
 }
 
 // A word that already has a capital, such as "iPhone", is left as it is. So is one whose first
 // letter the transcriber supplied, such as "[un]believable" or the last in "[long pause]—we".
 pub fn Spelling.capitalize(edit self) {
+  claim is_same_but_for_capital(@core.chars.remaining(), (old @core).chars.remaining())
+
   first = @core.chars.first() else return
   starts_in_brackets = @opening.contains("[") or @core.cut('[').0.contains("]")
   if @core.chars.any(unicode.is_upper) or starts_in_brackets { return }
@@ -104,9 +155,13 @@ pub fn Spelling.capitalize(edit self) {
 // Drops the commas, dashes and colons after the word, and adds `marks` in their place. A closing
 // quote stays, and so does the period of an abbreviation, which also serves to end a sentence.
 pub fn Spelling.replace_pause(edit self, marks: Str) {
+  proved require can_close(marks)
+
   var closing = ""
   for c in @closing.replace("...", "").replace("..", "").chars {
-    if not c.is_space() and ending_of(c) is (:open | :stop | :question) { closing.push_char(c) }
+    invariant can_close(closing)
+
+    if is_closer(c) or ending_of(c) is (:stop | :question) { closing.push_char(c) }
   }
 
   @closing = closing + if closing.ends_with(".") { marks.trim_prefix(".") } else { marks }
@@ -125,7 +180,9 @@ table ending_of(mark: Char) -> Ending {
   else                              => :open
 }
 
-fn is_mark(c: Char) -> Bool { is_opener(c) or is_closer(c) or ending_of(c) != :open }
+fn is_mark(c: Char) -> Bool { is_opener(c) or is_closing_mark(c) }
+
+fn is_closing_mark(c: Char) -> Bool { is_closer(c) or ending_of(c) != :open }
 
 // Keyboards and editors put all of these in "didn't".
 fn is_apostrophe(c: Char) -> Bool { c is '\'' | '’' | '‘' | 'ʼ' | '`' | '´' | '′' | '＇' }
@@ -136,3 +193,24 @@ fn is_quotation_mark(c: Char) -> Bool { c is '"' | '“' | '”' | '„' | '‘'
 fn is_opener(c: Char) -> Bool { is_quotation_mark(c) or c is '(' | '[' | '「' | '¿' | '¡' }
 
 fn is_closer(c: Char) -> Bool { is_quotation_mark(c) or c is ')' | ']' | '」' | '\'' | '’' }
+
+pub spec fn can_open(marks: Str) -> Bool {
+  every c in marks.chars { is_opener(c) }
+}
+
+pub spec fn can_close(marks: Str) -> Bool {
+  every c in marks.chars { is_closing_mark(c) or c == ' ' }
+}
+
+pub spec fn Spelling.spells(self, text: Str) -> Bool { @opening + @core + @closing == text }
+
+// This is the word that was said, though it may have gained a first capital or a title's period.
+pub spec fn Spelling.has_word_of(self, said: Spelling) -> Bool {
+  word = said.core.chars.remaining()
+  is_same_but_for_capital(@core.chars.remaining(), word)
+    or is_same_but_for_capital(@core.chars.remaining(), word + ['.'])
+}
+
+pub spec fn is_same_but_for_capital(word: [Char], said: [Char]) -> Bool {
+  word == said or (said.size > 0 and word == [unicode.title_char(said[0])] + said[1..])
+}

@@ -37,3 +37,9 @@ test "no character is lost" (text: Text) {
   spelling = Spelling(text)
   expect spelling.opening + spelling.core + spelling.closing == unicode.trim(text)
 }
+
+test "only punctuation counts as a mark" {
+  for point in 0..0x11_0000 {
+    if Char.of(u32(point)) is some(c) and is_mark(c) { expect unicode.is_punctuation_or_symbol(c) }
+  }
+}

@@ -54,11 +54,7 @@ fn read_each_word(words: [Word], lexicon: Lexicon, longest_pause: Duration) -> L
   for at, word in words {
     invariant tokens.size == at and describe(tokens, words, lexicon)
 
-    var spelling = Spelling(word.text)
-    key = spelling.key()
-    if spelling.has_word() { spelling.closing += loose_marks_after(words, at) }
-    if lexicon.is_title(key) { spelling.absorb_period() }
-
+    (spelling, key) = read_word(words, at, lexicon)
     starts_turn = at == 0 or words[at - 1].speaker != word.speaker
     starts_passage = starts_turn
       or is_divided(tokens[at - 1].spelling, spelling)
@@ -90,7 +86,10 @@ spec fn describe(tokens: [Token], words: [Word], lexicon: Lexicon) -> Bool {
   require tokens.size <= words.size
 
   every at, token in tokens {
-    token.key == key_of(words[at].text)
+    read_word(words, at, lexicon) returns _
+      and (token.spelling, token.key) == read_word(words, at, lexicon)
+      and key_of(words[at].text) returns _
+      and token.key == key_of(words[at].text)
       and token.is_negation == lexicon.is_negation(token.key)
       and token.is_number == lexicon.is_number(token.key)
       and (token.starts_passage or (at > 0 and words[at - 1].speaker == words[at].speaker))
@@ -179,22 +178,29 @@ pub fn Token.is_in_capitals(self) -> Bool {
     and @spelling.core.chars.filter(unicode.is_upper).size > 1
 }
 
-// Some transcripts list punctuation as words of its own. This returns the marks of that kind that
-// follow a word, written as they would be if they were attached to it.
-fn loose_marks_after(words: [Word], at: Size) -> Text {
+// Returns a word's spelling and its key. Some transcripts list punctuation as words of its own, and
+// any that follows this word is attached to it.
+fn read_word(words: [Word], at: Size, lexicon: Lexicon) -> (Spelling, Text) {
   require at < words.size
+  claim key_of(words[at].text) returns _ and result.1 == key_of(words[at].text)
+  claim result.0.has_word() == not is_only_punctuation(words[at].text)
+  claim is_read_from(result.0, Spelling(words[at].text))
 
-  var marks = ""
+  var spelling = Spelling(words[at].text)
+  key = spelling.key()
+  if not spelling.has_word() { return (spelling, key) }
+
   for next in words[at + 1..] {
     if next.speaker != words[at].speaker or not is_only_punctuation(next.text) { break }
-    mark = unicode.trim(next.text)
-
-    // Without its space, a dash could make the word look cut off.
-    if mark.chars.first() is some('-' | '–' | '—') { marks += " " }
-    marks += mark
+    spelling.attach(next.text)
   }
 
-  marks
+  if lexicon.is_title(key) { spelling.absorb_period() }
+  (spelling, key)
+}
+
+spec fn is_read_from(spelling: Spelling, said: Spelling) -> Bool {
+  spelling.core == said.core or spelling.core == said.core + "."
 }
 
 fn is_divided(first: Spelling, second: Spelling) -> Bool {

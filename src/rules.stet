@@ -1,0 +1,48 @@
+// The terms in which `tidy` states its claims.
+
+part of tidier
+
+spec fn KeptWord.is_from(self, words: [Word]) -> Bool {
+  word = words.get(@index) else return false
+  @speaker == word.speaker and @start == word.start and @end == word.end
+}
+
+// A Spelling has only punctuation outside its word.
+spec fn is_same_word(text: Str, said: Str) -> Bool {
+  any spelling: Spelling {
+    spelling.spells(text) and spelling.has_word_of(Spelling(said))
+  }
+}
+
+spec fn Deletion.is_from(self, words: [Word]) -> Bool {
+  @index < words.size and @word == words[@index]
+}
+
+// Nobody else speaks between a deleted word and its restart, or the word that repeats it.
+spec fn Deletion.stays_in_turn(self, words: [Word]) -> Bool {
+  is_one_turn(words, @index, @restart else @index)
+    and is_one_turn(words, @index, @repeated_at else @index)
+}
+
+spec fn is_one_turn(words: [Word], first: Int, last: Int) -> Bool {
+  0 <= first <= last < words.size
+    and every at in first + 1..last + 1 { words[at].speaker == words[at - 1].speaker }
+}
+
+spec fn Deletion.is_repeated_in_restart(self, words: [Word]) -> Bool {
+  restart = @restart else return false
+  echo = @repeated_at else return false
+  @index < restart <= echo < words.size and key_of(words[echo].text) == key_of(@word.text)
+}
+
+spec fn Deletion.reports(self, entry: Removal?) -> Bool {
+  removal = entry else return false
+  @reason == removal.reason and @restart == removal.restart and @repeated_at == removal.repeated_at
+}
+
+spec fn is_repair_of(text: Str, said: Spelling) -> Bool {
+  any spelling: Spelling {
+    spelling.spells(text)
+      and is_same_but_for_capital(spelling.core.chars.remaining(), said.core.chars.remaining())
+  }
+}
