@@ -68,13 +68,15 @@ For every transcript, vocabulary and strength:
 - A word that's recognized as a negation or a number is deleted only if the same word comes again,
   at or after the restart. However often the speaker restarts, a copy is kept in that turn.
 - Nobody else speaks between a deleted word and the restart or the repeat that its deletion names.
-- A word that's recognized as part of a listed double is never deleted.
+- A listed double survives if one speaker says its words in a row, with none cut off and no sentence
+  end, quotation mark, bracket or long silence between them.
 
 The rules on negations, numbers and doubles hold because every cut that the search proposes is
 checked against them as it runs, and a cut that would break one isn't made.
 
 ## What's only tested
-- Recognizing negations, numbers and doubles, and deciding that two spellings are the same word.
+- Recognizing negations and numbers, and deciding that two spellings are the same word.
+- Finding a double that has a filler, a fragment or punctuation listed as a word inside it.
 - That anything is removed at all, that it's the right words, and that the reason is the right one.
 - That `medium` removes a finished start before a correction phrase only if it's said again.
 - That a repeated negation or number is close to the restart, and that a number of several words is

@@ -7,7 +7,8 @@ part src/rules
 
 import ./english
 import ./src/draft { Removal }
-import ./src/lexicon { Lexicon }
+import ./src/lexicon { Lexicon, keys_of_each }
+import ./src/phrases { is_said_at }
 import ./src/punctuation { find_leads, repaired }
 import ./src/search { find_removals, last_copy }
 import ./src/spelling { Spelling, is_same_but_for_capital, key_of }
@@ -125,7 +126,17 @@ export fn tidy(
     deletion.is_from(words) and deletion.stays_in_turn(words)
   }
 
+  // A listed double survives, and so does any that was found around a filler or a fragment.
+  claim every double in keys_of_each(vocabulary.doubles) {
+    every at in 0..words.size {
+      if is_said_at(marked, at, double) {
+        every deletion in result.deletions { not (at <= deletion.index < at + double.size) }
+      }
+    }
+  }
+
   claim every deletion in result.deletions { not marked[deletion.index].is_in_double }
+
   claim every deletion in result.deletions {
     key = key_of(deletion.word.text)
     if lexicon.is_negation(key) or lexicon.is_number(key) { deletion.is_repeated_in_restart(words) }

@@ -16,11 +16,15 @@ pub type Lexicon {
   titles: Set<Text>,
 }
 
-pub type Phrases { by_first_key: Map<Text, List<Phrase>> }
+// `listed` has the keys of each entry in one of the vocabulary's lists.
+pub type Phrases { pub readonly listed: List<List<Text>>, by_first_key: Map<Text, List<Phrase>> }
+  claim every keys in @listed { is_indexed(keys, @by_first_key) }
 
 pub data Phrase { keys: List<Text>, is_ambiguous: Bool } where keys.size > 0
 
 pub fn Lexicon.new(vocabulary: Vocabulary) -> Lexicon {
+  claim result.doubles.listed == keys_of_each(vocabulary.doubles)
+
   ambiguous = Set.of(vocabulary.ambiguous.map(keys_of))
   Lexicon {
     fillers: Phrases(vocabulary.fillers, ambiguous),
@@ -52,28 +56,45 @@ pub fn Lexicon.is_hinge(self, key: Str) -> Bool { @hinges.has(key) }
 pub fn Lexicon.is_title(self, key: Str) -> Bool { @titles.has(key) }
 
 fn Phrases.new(entries: [Text], ambiguous: Set<List<Text>>) -> Phrases {
+  claim result.listed == keys_of_each(entries)
+
+  listed = keys_of_each(entries)
   var by_first_key = Map<Text, List<Phrase>>()
-  for entry in entries {
-    keys = keys_of(entry)
+  for at, keys in listed {
+    invariant every i in 0..at { is_indexed(listed[i], by_first_key) }
+
     if keys.first() is some(first) {
       by_first_key.get_or_insert(first, []).push(Phrase { keys, is_ambiguous: ambiguous.has(keys) })
     }
   }
 
-  Phrases { by_first_key }
+  Phrases { listed, by_first_key }
 }
+
+spec fn is_indexed(keys: [Text], by_first_key: Map<Text, List<Phrase>>) -> Bool {
+  first = keys.first() else return true
+  by_first_key.get(first) is some(phrases) and any phrase in phrases { phrase.keys == keys }
+}
+
+pub spec fn Phrases.starting_with(self, key: Str) -> [Phrase] { @by_first_key.get(key) else [] }
 
 // Returns the size in words of the longest phrase that begins with `key` and that `fits` accepts,
 // or 0 if there is none.
 pub inline fn Phrases.longest(self, key: Str, fits: fn(Phrase) -> Bool) -> Size {
+  claim every phrase in @starting_with(key) { phrase.keys.size <= result or not fits(phrase) }
+
   phrases = @by_first_key.get(key) else return 0
   var size: Size = 0
-  for phrase in phrases {
+  for at, phrase in phrases {
+    invariant every i in 0..at { phrases[i].keys.size <= size or not fits(phrases[i]) }
+
     if phrase.keys.size > size and fits(phrase) { size = phrase.keys.size }
   }
 
   size
 }
+
+pub fn keys_of_each(entries: [Text]) -> List<List<Text>> { entries.map(keys_of) }
 
 fn keys_of(entry: Str) -> List<Text> {
   unicode.words(entry).map(key_of).filter(key => not key.is_empty())

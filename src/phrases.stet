@@ -5,8 +5,18 @@ import ./lexicon { Lexicon, Phrase, Phrases }
 import ./tokens { Token, follows_pause, lie_in }
 
 pub fn mark(edit passage: [Token], lexicon: Lexicon) {
+  claim has_doubles_marked(passage, passage.size, lexicon.doubles.listed)
+
   // A double can hold a filler, as "uh huh" does, or be spread around one, as "had, uh, h- had" is.
-  mark_doubles(edit passage, List.filled_by(passage.size, index => Size(index)), lexicon.doubles)
+  positions = List.filled_by(passage.size, index => Size(index))
+  prove every at in 0..passage.size {
+    every keys in lexicon.doubles.listed {
+      if is_said_at(passage, at, keys) { is_said_along(passage, positions, at, keys) }
+    }
+  }
+
+  mark_doubles(edit passage, positions, lexicon.doubles)
+  prove has_doubles_marked(passage, passage.size, lexicon.doubles.listed)
   mark_fillers(edit passage, lexicon.fillers)
   reclaim_fillers(edit passage, lexicon)
   mark_corrections(edit passage, lexicon.corrections)
@@ -16,6 +26,8 @@ pub fn mark(edit passage: [Token], lexicon: Lexicon) {
 // A double can both hold a filler and be spread out, as "uh, um, huh" is. Its own is then no
 // filler.
 fn reclaim_fillers(edit passage: [Token], lexicon: Lexicon) {
+  claim keeps_doubles(passage, old passage)
+
   if not passage.any(token => token.is_filler) { return }
   positions = fluent_positions(passage, filler => lexicon.is_word_of_double(filler.key))
   if positions.size == passage.size { return }
@@ -70,21 +82,48 @@ fn is_correcting(passage: [Token], at: Size, phrase: Phrase) -> Bool {
 
 fn mark_doubles(edit passage: [Token], positions: [Size], doubles: Phrases) {
   require lie_in(positions, passage)
+  claim keeps_doubles(passage, old passage)
+  claim every at in 0..positions.size {
+    every keys in doubles.listed {
+      if is_said_along(old passage, positions, at, keys) {
+        are_in_double(passage, positions, at, keys.size)
+      }
+    }
+  }
 
   for at, first in positions {
+    invariant keeps_doubles(passage, old passage)
+    invariant every done in 0..at {
+      every keys in doubles.listed {
+        if is_said_along(old passage, positions, done, keys) {
+          are_in_double(passage, positions, done, keys.size)
+        }
+      }
+    }
+
     size =
-      doubles.longest(passage[first].key, phrase => is_said_whole(passage, positions[at..], phrase))
-    for index in positions[at..at + size] { passage[index].is_in_double = true }
+      doubles.longest(passage[first].key, phrase => is_said_whole(passage, positions, at, phrase))
+    prove every keys in doubles.listed {
+      if is_said_along(old passage, positions, at, keys) { keys.size <= size }
+    }
+
+    spec earlier = passage
+    for i in at..at + size {
+      invariant keeps_doubles(passage, earlier) and are_in_double(passage, positions, at, i - at)
+
+      passage[positions[i]].is_in_double = true
+    }
   }
 }
 
 // The transcriber's hyphen in "that- that" says that it's a stutter and not a double.
-inline fn is_said_whole(passage: [Token], positions: [Size], phrase: Phrase) -> Bool {
-  claim if result { phrase.keys.size <= positions.size }
+inline fn is_said_whole(passage: [Token], positions: [Size], at: Size, phrase: Phrase) -> Bool {
+  claim if result { at + phrase.keys.size <= positions.size }
+  claim result == is_said_along(passage, positions, at, phrase.keys)
 
-  if positions.size < phrase.keys.size { return false }
+  if positions.size < at + phrase.keys.size { return false }
   for i, key in phrase.keys {
-    token = passage[positions[i]]
+    token = passage[positions[at + i]]
     if token.key != key or token.spelling.is_cut_off() { return false }
   }
 
@@ -125,4 +164,43 @@ fn is_interjected(passage: [Token], at: Size, phrase: Phrase) -> Bool {
   // Without its "you know", "It was big, you know?" would turn into a question.
   is_closed = said[said.size - 1].ending is not (:open | :question)
   follows_pause(passage, at) and is_closed and said.size < passage.size
+}
+
+// The words from `at` on are these, within one passage, and none is cut off.
+pub spec fn is_said_at(tokens: [Token], at: Int, keys: [Text]) -> Bool {
+  0 <= at <= tokens.size - keys.size and every i in at..at + keys.size {
+    is_whole_word(tokens[i], keys[i - at]) and (i == at or not tokens[i].starts_passage)
+  }
+}
+
+// Each listed double that begins before `end` is marked.
+pub spec fn has_doubles_marked(tokens: [Token], end: Int, listed: [List<Text>]) -> Bool {
+  every at in 0..end {
+    every keys in listed {
+      if is_said_at(tokens, at, keys) {
+        every i in at..at + keys.size { tokens[i].is_in_double }
+      }
+    }
+  }
+}
+
+spec fn is_said_along(passage: [Token], positions: [Size], at: Int, keys: [Text]) -> Bool {
+  0 <= at <= positions.size - keys.size and every i in at..at + keys.size {
+    positions[i] < passage.size and is_whole_word(passage[positions[i]], keys[i - at])
+  }
+}
+
+spec fn is_whole_word(token: Token, key: Str) -> Bool {
+  token.key == key and not token.spelling.is_cut_off()
+}
+
+spec fn are_in_double(passage: [Token], positions: [Size], at: Int, size: Int) -> Bool {
+  every i in at..at + size {
+    0 <= i < positions.size and positions[i] < passage.size and passage[positions[i]].is_in_double
+  }
+}
+
+spec fn keeps_doubles(passage: [Token], earlier: [Token]) -> Bool {
+  passage.size == earlier.size
+    and every i in 0..passage.size { passage[i].is_in_double or not earlier[i].is_in_double }
 }

@@ -7,7 +7,7 @@ import unicode
 import ../tidier { Word }
 import ./lexicon { Lexicon }
 import ./notes
-import ./phrases
+import ./phrases { has_doubles_marked, is_said_at }
 import ./spelling { Ending, Spelling, is_only_punctuation, key_of }
 
 pub data Token {
@@ -32,13 +32,19 @@ pub data Token {
 
 pub fn read_tokens(words: [Word], lexicon: Lexicon, longest_pause: Duration) -> List<Token> {
   claim result.size == words.size
-  claim describe(result, words, lexicon)
+  claim describe(result, words, lexicon, longest_pause)
+  claim has_doubles_marked(result, result.size, lexicon.doubles.listed)
 
   var tokens = read_each_word(words, lexicon, longest_pause), start: Size = 0
   notes.mark(edit tokens, words)
   while start < tokens.size {
+    invariant start == 0 or start >= tokens.size or tokens[start].starts_passage
+    invariant has_doubles_marked(tokens, start, lexicon.doubles.listed)
+
     end = passage_end(tokens, start)
+    spec earlier = tokens
     phrases.mark(edit tokens[start..end], lexicon)
+    proof doubles_extend(tokens, earlier, start, end, lexicon.doubles.listed)
     start = end
   }
 
@@ -47,12 +53,12 @@ pub fn read_tokens(words: [Word], lexicon: Lexicon, longest_pause: Duration) -> 
 
 fn read_each_word(words: [Word], lexicon: Lexicon, longest_pause: Duration) -> List<Token> {
   claim result.size == words.size
-  claim describe(result, words, lexicon)
+  claim describe(result, words, lexicon, longest_pause)
 
   var tokens = List<Token>()
   tokens.reserve(words.size)
   for at, word in words {
-    invariant tokens.size == at and describe(tokens, words, lexicon)
+    invariant tokens.size == at and describe(tokens, words, lexicon, longest_pause)
 
     (spelling, key) = read_word(words, at, lexicon)
     starts_turn = at == 0 or words[at - 1].speaker != word.speaker
@@ -82,7 +88,12 @@ fn read_each_word(words: [Word], lexicon: Lexicon, longest_pause: Duration) -> L
   tokens
 }
 
-spec fn describe(tokens: [Token], words: [Word], lexicon: Lexicon) -> Bool {
+spec fn describe(
+  tokens: [Token],
+  words: [Word],
+  lexicon: Lexicon,
+  longest_pause: Duration,
+) -> Bool {
   require tokens.size <= words.size
 
   every at, token in tokens {
@@ -92,7 +103,11 @@ spec fn describe(tokens: [Token], words: [Word], lexicon: Lexicon) -> Bool {
       and token.key == key_of(words[at].text)
       and token.is_negation == lexicon.is_negation(token.key)
       and token.is_number == lexicon.is_number(token.key)
-      and (token.starts_passage or (at > 0 and words[at - 1].speaker == words[at].speaker))
+      and token.starts_turn == (at == 0 or words[at - 1].speaker != words[at].speaker)
+      and token.starts_passage
+        == (token.starts_turn
+          or is_divided(tokens[at - 1].spelling, token.spelling)
+          or silence_between(words[at - 1], words[at]) > longest_pause)
   }
 }
 
@@ -100,6 +115,7 @@ spec fn describe(tokens: [Token], words: [Word], lexicon: Lexicon) -> Bool {
 pub fn passage_end(tokens: [Token], start: Size) -> Size {
   require start < tokens.size
   claim start < result <= tokens.size
+  claim result == tokens.size or tokens[result].starts_passage
   claim every at in start + 1..result { not tokens[at].starts_passage }
 
   var end = start + 1
@@ -214,4 +230,34 @@ fn is_divided(first: Spelling, second: Spelling) -> Bool {
 // Time may also jump backward, as it does where two recordings were joined.
 fn silence_between(first: Word, second: Word) -> Duration {
   max(second.start - first.end, first.start - second.end)
+}
+
+proof fn doubles_extend(
+  tokens: [Token],
+  earlier: [Token],
+  start: Int,
+  end: Int,
+  listed: [List<Text>],
+) {
+  require 0 <= start < end <= tokens.size == earlier.size
+  require start == 0 or tokens[start].starts_passage,
+    end == tokens.size or tokens[end].starts_passage
+  require every i in 0..start { tokens[i] == earlier[i] }
+  require has_doubles_marked(earlier, start, listed),
+    has_doubles_marked(tokens[start..end], end - start, listed)
+  claim has_doubles_marked(tokens, end, listed)
+
+  prove every at in 0..start {
+    every keys in listed {
+      if is_said_at(tokens, at, keys) { at + keys.size <= start and is_said_at(earlier, at, keys) }
+    }
+  }
+
+  prove every at in start..end {
+    every keys in listed {
+      if is_said_at(tokens, at, keys) {
+        at + keys.size <= end and is_said_at(tokens[start..end], at - start, keys)
+      }
+    }
+  }
 }
