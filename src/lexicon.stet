@@ -19,10 +19,15 @@ pub type Lexicon {
 // `listed` has the keys of each entry in one of the vocabulary's lists.
 pub type Phrases { pub readonly listed: List<List<Text>>, by_first_key: Map<Text, List<Phrase>> }
   claim every keys in @listed { is_indexed(keys, @by_first_key) }
+  claim every _, phrases in @by_first_key {
+    every phrase in phrases { @listed.has(phrase.keys) }
+  }
 
 pub data Phrase { keys: List<Text>, is_ambiguous: Bool } where keys.size > 0
 
 pub fn Lexicon.new(vocabulary: Vocabulary) -> Lexicon {
+  claim result.fillers.listed == keys_of_each(vocabulary.fillers)
+  claim result.corrections.listed == keys_of_each(vocabulary.corrections)
   claim result.doubles.listed == keys_of_each(vocabulary.doubles)
 
   ambiguous = Set.of(vocabulary.ambiguous.map(keys_of))
@@ -82,11 +87,14 @@ pub spec fn Phrases.starting_with(self, key: Str) -> [Phrase] { @by_first_key.ge
 // or 0 if there is none.
 pub inline fn Phrases.longest(self, key: Str, fits: fn(Phrase) -> Bool) -> Size {
   claim every phrase in @starting_with(key) { phrase.keys.size <= result or not fits(phrase) }
+  claim result == 0
+    or any phrase in @starting_with(key) { phrase.keys.size == result and fits(phrase) }
 
   phrases = @by_first_key.get(key) else return 0
   var size: Size = 0
   for at, phrase in phrases {
     invariant every i in 0..at { phrases[i].keys.size <= size or not fits(phrases[i]) }
+    invariant size == 0 or any other in phrases { other.keys.size == size and fits(other) }
 
     if phrase.keys.size > size and fits(phrase) { size = phrase.keys.size }
   }

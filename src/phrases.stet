@@ -5,7 +5,10 @@ import ./lexicon { Lexicon, Phrase, Phrases }
 import ./tokens { Token, follows_pause, lie_in }
 
 pub fn mark(edit passage: [Token], lexicon: Lexicon) {
+  proved require every token in passage { not token.is_filler and not token.is_correction }
   claim has_doubles_marked(passage, passage.size, lexicon.doubles.listed)
+  claim are_fillers_listed(passage, keys_in(passage), lexicon.fillers.listed)
+  claim are_corrections_listed(passage, keys_in(passage), lexicon.corrections.listed)
 
   // A double can hold a filler, as "uh huh" does, or be spread around one, as "had, uh, h- had" is.
   positions = List.filled_by(passage.size, index => Size(index))
@@ -26,6 +29,9 @@ pub fn mark(edit passage: [Token], lexicon: Lexicon) {
 // A double can both hold a filler and be spread out, as "uh, um, huh" is. Its own is then no
 // filler.
 fn reclaim_fillers(edit passage: [Token], lexicon: Lexicon) {
+  proved require are_fillers_listed(passage, keys_in(passage), lexicon.fillers.listed)
+  claim keys_in(passage) == keys_in(old passage)
+  claim are_fillers_listed(passage, keys_in(passage), lexicon.fillers.listed)
   claim keeps_doubles(passage, old passage)
 
   if not passage.any(token => token.is_filler) { return }
@@ -40,9 +46,18 @@ fn reclaim_fillers(edit passage: [Token], lexicon: Lexicon) {
 }
 
 fn mark_fillers(edit passage: [Token], fillers: Phrases) {
+  proved require are_fillers_listed(passage, keys_in(passage), fillers.listed)
+  claim keys_in(passage) == keys_in(old passage)
+  claim are_fillers_listed(passage, keys_in(old passage), fillers.listed)
+
   has_lower_case = passage.any(token => token.spelling.core.chars.any(unicode.is_lower))
   for at in 0..passage.size {
+    invariant are_fillers_listed(passage, keys_in(old passage), fillers.listed)
+
     size = fillers.longest(passage[at].key, phrase => is_interjected(passage, at, phrase))
+    prove keys_in(passage) == keys_in(old passage)
+    prove size == 0 or is_phrase(keys_in(old passage), at, at + size, fillers.listed)
+    prove every i in at..at + size { is_in_phrase(keys_in(old passage), i, fillers.listed) }
 
     // "ER" is a place and not a filler, unless the transcript is all in capitals.
     if has_lower_case and passage[at..at + size].any(token => token.is_in_capitals()) { continue }
@@ -59,9 +74,20 @@ fn mark_fillers(edit passage: [Token], fillers: Phrases) {
 // A phrase that's listed as a filler too is only a filler where there's nothing before it to
 // correct. Anywhere else it may be all that explains "at three, I mean, at four".
 fn mark_corrections(edit passage: [Token], corrections: Phrases) {
+  proved require every token in passage { not token.is_correction }
+  claim keys_in(passage) == keys_in(old passage)
+  claim are_corrections_listed(passage, keys_in(old passage), corrections.listed)
+  claim every i, token in passage { (old passage)[i].is_filler or not token.is_filler }
+
   first_word = passage.find_where(token => not token.is_noise()) else return
   for at in first_word + 1..passage.size {
+    invariant are_corrections_listed(passage, keys_in(old passage), corrections.listed)
+    invariant every i, token in passage { (old passage)[i].is_filler or not token.is_filler }
+
     size = corrections.longest(passage[at].key, phrase => is_correcting(passage, at, phrase))
+    prove keys_in(passage) == keys_in(old passage)
+    prove size == 0 or is_phrase(keys_in(old passage), at, at + size, corrections.listed)
+    prove every i in at..at + size { is_in_phrase(keys_in(old passage), i, corrections.listed) }
     for edit token in passage[at..at + size] {
       token.is_correction = true
       token.is_filler = false
@@ -82,6 +108,7 @@ fn is_correcting(passage: [Token], at: Size, phrase: Phrase) -> Bool {
 
 fn mark_doubles(edit passage: [Token], positions: [Size], doubles: Phrases) {
   require lie_in(positions, passage)
+  claim keys_in(passage) == keys_in(old passage)
   claim keeps_doubles(passage, old passage)
   claim every at in 0..positions.size {
     every keys in doubles.listed {
@@ -151,6 +178,7 @@ fn fluent_positions(passage: [Token], counts: fn(Token) -> Bool) -> List<Size> {
 fn is_interjected(passage: [Token], at: Size, phrase: Phrase) -> Bool {
   require at < passage.size
   claim if result { at + phrase.keys.size <= passage.size }
+  claim if result { keys_in(passage)[at..at + phrase.keys.size] == phrase.keys }
 
   said = passage[at..].first_items(phrase.keys.size)
   if said.size < phrase.keys.size { return false }
@@ -203,4 +231,29 @@ spec fn are_in_double(passage: [Token], positions: [Size], at: Int, size: Int) -
 spec fn keeps_doubles(passage: [Token], earlier: [Token]) -> Bool {
   passage.size == earlier.size
     and every i in 0..passage.size { passage[i].is_in_double or not earlier[i].is_in_double }
+}
+
+pub spec fn keys_in(tokens: [Token]) -> [Text] { tokens.map(token => token.key) }
+
+// Of the words that were said, those from `first` up to `end` make a listed phrase.
+pub spec fn is_phrase(said: [Text], first: Int, end: Int, listed: [List<Text>]) -> Bool {
+  0 <= first < end <= said.size and listed.has(said[first..end])
+}
+
+pub spec fn is_in_phrase(said: [Text], index: Int, listed: [List<Text>]) -> Bool {
+  any first in 0..index + 1 {
+    any end in index + 1..said.size + 1 { is_phrase(said, first, end, listed) }
+  }
+}
+
+pub spec fn are_fillers_listed(passage: [Token], said: [Text], listed: [List<Text>]) -> Bool {
+  every i, token in passage {
+    if token.is_filler { is_in_phrase(said, i, listed) }
+  }
+}
+
+pub spec fn are_corrections_listed(passage: [Token], said: [Text], listed: [List<Text>]) -> Bool {
+  every i, token in passage {
+    if token.is_correction { is_in_phrase(said, i, listed) }
+  }
 }

@@ -7,7 +7,7 @@ import unicode
 import ../tidier { Word }
 import ./lexicon { Lexicon }
 import ./notes
-import ./phrases { has_doubles_marked, is_said_at }
+import ./phrases { has_doubles_marked, is_in_phrase, is_phrase, is_said_at, keys_in }
 import ./spelling { Ending, Spelling, is_only_punctuation, key_of }
 
 pub data Token {
@@ -34,17 +34,37 @@ pub fn read_tokens(words: [Word], lexicon: Lexicon, longest_pause: Duration) -> 
   claim result.size == words.size
   claim describe(result, words, lexicon, longest_pause)
   claim has_doubles_marked(result, result.size, lexicon.doubles.listed)
+  claim every at, token in result {
+    if token.is_filler { is_listed(result, at, lexicon.fillers.listed) }
+  }
+
+  claim every at, token in result {
+    if token.is_correction { is_listed(result, at, lexicon.corrections.listed) }
+  }
 
   var tokens = read_each_word(words, lexicon, longest_pause), start: Size = 0
   notes.mark(edit tokens, words)
   while start < tokens.size {
     invariant start == 0 or start >= tokens.size or tokens[start].starts_passage
     invariant has_doubles_marked(tokens, start, lexicon.doubles.listed)
+    invariant every at in start..tokens.size {
+      not tokens[at].is_filler and not tokens[at].is_correction
+    }
+
+    invariant every at, token in tokens {
+      if token.is_filler { is_listed(tokens, at, lexicon.fillers.listed) }
+    }
+
+    invariant every at, token in tokens {
+      if token.is_correction { is_listed(tokens, at, lexicon.corrections.listed) }
+    }
 
     end = passage_end(tokens, start)
     spec earlier = tokens
     phrases.mark(edit tokens[start..end], lexicon)
     proof doubles_extend(tokens, earlier, start, end, lexicon.doubles.listed)
+    proof listings_extend(tokens, earlier, start, end, lexicon.fillers.listed)
+    proof listings_extend(tokens, earlier, start, end, lexicon.corrections.listed)
     start = end
   }
 
@@ -54,6 +74,7 @@ pub fn read_tokens(words: [Word], lexicon: Lexicon, longest_pause: Duration) -> 
 fn read_each_word(words: [Word], lexicon: Lexicon, longest_pause: Duration) -> List<Token> {
   claim result.size == words.size
   claim describe(result, words, lexicon, longest_pause)
+  claim every token in result { not token.is_filler and not token.is_correction }
 
   var tokens = List<Token>()
   tokens.reserve(words.size)
@@ -109,6 +130,20 @@ spec fn describe(
           or is_divided(tokens[at - 1].spelling, token.spelling)
           or silence_between(words[at - 1], words[at]) > longest_pause)
   }
+}
+
+// This word is part of a listed phrase, which is said in full within one passage.
+pub spec fn is_listed(tokens: [Token], index: Int, listed: [List<Text>]) -> Bool {
+  any first in 0..index + 1 {
+    any end in index + 1..tokens.size + 1 {
+      is_phrase(keys_in(tokens), first, end, listed) and is_one_passage(tokens, first, end - 1)
+    }
+  }
+}
+
+pub spec fn is_one_passage(tokens: [Token], first: Int, last: Int) -> Bool {
+  0 <= first <= last < tokens.size
+    and every at in first + 1..last + 1 { not tokens[at].starts_passage }
 }
 
 // Returns the position just past the passage that begins at `start`.
@@ -257,6 +292,38 @@ proof fn doubles_extend(
     every keys in listed {
       if is_said_at(tokens, at, keys) {
         at + keys.size <= end and is_said_at(tokens[start..end], at - start, keys)
+      }
+    }
+  }
+}
+
+proof fn listings_extend(
+  tokens: [Token],
+  earlier: [Token],
+  start: Int,
+  end: Int,
+  listed: [List<Text>],
+) {
+  require is_one_passage(tokens, start, end - 1), tokens.size == earlier.size
+  require every i, token in tokens {
+    token.key == earlier[i].key and token.starts_passage == earlier[i].starts_passage
+  }
+
+  claim every i in 0..tokens.size {
+    if is_listed(earlier, i, listed) { is_listed(tokens, i, listed) }
+  }
+
+  claim every i in start..end {
+    if is_in_phrase(keys_in(tokens[start..end]), i - start, listed) { is_listed(tokens, i, listed) }
+  }
+
+  prove keys_in(tokens) == keys_in(earlier)
+  prove keys_in(tokens[start..end]) == keys_in(tokens)[start..end]
+  prove every a in 0..end - start {
+    every b in 0..end - start + 1 {
+      if is_phrase(keys_in(tokens[start..end]), a, b, listed) {
+        is_phrase(keys_in(tokens), start + a, start + b, listed)
+          and is_one_passage(tokens, start + a, start + b - 1)
       }
     }
   }
