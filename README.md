@@ -70,6 +70,8 @@ For every transcript, vocabulary and strength:
 - Nobody else speaks between a deleted word and the restart or the repeat that its deletion names.
 - A listed double survives if one speaker says its words in a row, with none cut off and no sentence
   end, quotation mark, bracket or long silence between them.
+- `medium` revises a start only before a correction phrase. Unless the start ends on a lead-in or is
+  cut off, the restart says all of it again in order, or changes just one word and ends there.
 
 The rules on negations, numbers and doubles hold because every cut that the search proposes is
 checked against them as it runs, and a cut that would break one isn't made.
@@ -78,7 +80,6 @@ checked against them as it runs, and a cut that would break one isn't made.
 - Recognizing negations and numbers, and deciding that two spellings are the same word.
 - Finding a double that has a filler, a fragment or punctuation listed as a word inside it.
 - That anything is removed at all, that it's the right words, and that the reason is the right one.
-- That `medium` removes a finished start before a correction phrase only if it's said again.
 - That a repeated negation or number is close to the restart, and that a number of several words is
   repeated in full.
 - That the repaired punctuation reads well, and what `text()` prints.

@@ -2,6 +2,7 @@
 // went".
 
 import ../tidier { Strength }
+import ./cuts { is_repeat, takes_end_of }
 import ./draft { Removal }
 import ./tokens { Token, follows_pause, is_followed_by_filler, lie_in }
 
@@ -15,6 +16,8 @@ pub fn propose(
   require 0 < abandoned.size == restart.size
   require lie_in(abandoned, passage), lie_in(restart, passage)
   claim result.is_empty() or result.size == abandoned.size
+  claim result.is_empty()
+    or (takes_end_of(result, abandoned) and is_repeat(result, passage, restart))
 
   for i, index in abandoned {
     if not passage[index].is_echoed_by(passage[restart[i]]) { return [] }

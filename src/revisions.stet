@@ -1,8 +1,12 @@
 // Finds where a speaker broke off and started again in partly different words, as in "to the,
 // I mean, to a meeting". Fluent speech has partial repeats too, so this needs a sign of the break.
 
+import ./cuts {
+  comes_again, has_one_word_changed, has_own_copies, is_clear_correction, is_revision, is_same_word,
+  start_size, takes_end_of,
+}
 import ./draft { Removal }
-import ./tokens { Token, ends_clause, is_followed_by_filler, lie_in }
+import ./tokens { Token, ends_clause, is_followed_by_filler, is_rising, lie_in }
 
 // How many words a restart may add before it has covered the same ground, as "really" does in
 // "I don't, I mean, I really don't".
@@ -36,7 +40,14 @@ pub fn propose(
   scope: Scope,
 ) -> List<Removal> {
   require said.size > 0, after.size > 0, lie_in(said, passage), lie_in(after, passage)
+  proved require is_rising(after)
+  proved require every index in correction { index < passage.size and passage[index].is_correction }
   claim result.size <= said.size + correction.size
+  claim takes_end_of(result, said + correction)
+  claim result.is_empty() or is_revision(result, passage, after.first_items(start_size(result) + 2))
+  claim if scope == :clear_corrections and not result.is_empty() {
+    is_clear_correction(result, passage, after.first_items(start_size(result) + 2))
+  }
 
   restart = after[0]
   last = said[said.size - 1]
@@ -46,6 +57,9 @@ pub fn propose(
   var best = List<Removal>()
   for size in 1..=said.size {
     invariant best.size <= said.size and best.all(removal => removal.index < passage.size)
+    invariant takes_end_of(best, said)
+      and is_aligned(best, passage, after.first_items(best.size + 2))
+    invariant best.is_empty() or comes_again(passage, best[0].index, restart)
 
     abandoned = said.last_items(size)
     first = abandoned[0]
@@ -60,6 +74,7 @@ pub fn propose(
     if size > 1 and replacement.size == 1 { break }
 
     cut = align(passage, abandoned, replacement)
+    prove is_aligned(cut, passage, after.first_items(cut.size + 2))
     if is_convincing(passage, cut, replacement, sign)
         and (best.is_empty() or fit(cut) > fit(best)) {
       best = cut
@@ -76,7 +91,10 @@ pub fn propose(
     return []
   }
 
-  best + correction.map(index => Removal { index, reason: :correction_phrase, restart })
+  spec start = best
+  whole = best + correction.map(index => Removal { index, reason: :correction_phrase, restart })
+  prove start_size(whole) == start.size and whole[..start.size] == start
+  whole
 }
 
 fn sign_of_break(passage: [Token], last_at: Size, is_corrected: Bool) -> Sign? {
@@ -94,10 +112,20 @@ fn sign_of_break(passage: [Token], last_at: Size, is_corrected: Bool) -> Sign? {
 // Pairs abandoned words with the restart's, in order, and using each at most once.
 fn align(passage: [Token], abandoned: [Size], restart: [Size]) -> List<Removal> {
   require restart.size > 0, lie_in(abandoned, passage), lie_in(restart, passage)
+  proved require is_rising(restart)
   claim result.size == abandoned.size and result.all(removal => removal.index < passage.size)
+  claim takes_end_of(result, abandoned) and is_aligned(result, passage, restart)
 
   var cut = List<Removal>(), unused = restart
-  for index in abandoned {
+  for at, index in abandoned {
+    invariant cut.size == at
+      and takes_end_of(cut, abandoned[..at])
+      and is_aligned(cut, passage, restart)
+    invariant unused.size <= restart.size and unused == restart[restart.size - unused.size..]
+    invariant every earlier in cut {
+      every later in unused { (earlier.repeated_at else -1) < later }
+    }
+
     var removal = Removal { index, reason: :abandoned_start, restart: restart[0] }
     if unused.find_where(later => passage[later].key == passage[index].key) is some(found) {
       removal.repeated_at = unused[found]
@@ -108,6 +136,12 @@ fn align(passage: [Token], abandoned: [Size], restart: [Size]) -> List<Removal> 
   }
 
   cut
+}
+
+spec fn is_aligned(cut: [Removal], passage: [Token], restart: [Size]) -> Bool {
+  has_own_copies(cut, passage, restart) and every removal in cut {
+    removal.reason == :abandoned_start and removal.restart == restart.first()
+  }
 }
 
 // The clearer it is that the speaker broke off, the fewer of the words have to come again.
@@ -134,6 +168,10 @@ fn is_unfinished(last: Token) -> Bool { last.is_lead_in or last.spelling.is_cut_
 // nothing added.
 fn is_said_again(passage: [Token], cut: [Removal], after: [Size]) -> Bool {
   require cut.all(removal => removal.index < passage.size), lie_in(after, passage)
+  claim if result {
+    (every removal in cut { removal.repeated_at is not none })
+      or has_one_word_changed(cut, passage, after)
+  }
 
   if repeated_count(cut) == cut.size { return true }
 
@@ -141,8 +179,17 @@ fn is_said_again(passage: [Token], cut: [Removal], after: [Size]) -> Bool {
   if restart.size != cut.size { return false }
 
   var changed = 0
+  spec var place = 0
   for i, removal in cut {
-    if passage[removal.index].key != passage[restart[i]].key { changed += 1 }
+    invariant 0 <= place < cut.size and changed >= 0
+    invariant changed > 1 or every k in 0..i {
+      (changed == 1 and k == place) or is_same_word(passage, cut[k].index, after[k])
+    }
+
+    if passage[removal.index].key != passage[restart[i]].key {
+      changed += 1
+      spec place = i
+    }
   }
 
   // If no mark ends the restart, it has run to the end of the passage.
@@ -158,6 +205,8 @@ fn repeated_count(cut: [Removal]) -> Size { cut.count(removal => removal.repeate
 fn first_clause(passage: [Token], positions: [Size]) -> [Size] {
   require lie_in(positions, passage)
   claim lie_in(result, passage) and min(positions.size, 1) <= result.size <= positions.size
+  claim result == positions[..result.size]
+  claim result.size == positions.size or ends_clause(passage, result[result.size - 1])
 
   last = positions.find_where(index => ends_clause(passage, index)) else return positions
   positions[..last + 1]

@@ -1,10 +1,11 @@
 // Decides what to remove from a transcript, one passage at a time.
 
 import ../tidier { Limits, Strength, WordCount }
-import ./draft { Draft, Removal }
+import ./cuts { is_allowed, takes_end_of }
+import ./draft { Draft, Point, Removal, lists_kept }
 import ./repeats
 import ./revisions { Scope, most_added_words }
-import ./tokens { Token, ends_clause, lie_in, passage_end }
+import ./tokens { Token, ends_clause, is_rising, lie_in, passage_end }
 
 // What one sweep over a passage looks for.
 type Pass =
@@ -62,8 +63,8 @@ pub spec fn last_copy(removals: [Removal?], tokens: [Token], index: Size) -> Siz
 fn tidy_passage(tokens: [Token], strength: Strength, limits: Limits) -> Draft {
   claim result.tokens == tokens and result.removals.size == tokens.size
 
-  var draft = Draft(tokens)
-  remove_noise(edit draft)
+  var draft = Draft(tokens, strength)
+  draft.remove_noise()
   remove_repeats(edit draft, 1, :light)
   if strength == :light { return draft }
 
@@ -77,17 +78,11 @@ fn tidy_passage(tokens: [Token], strength: Strength, limits: Limits) -> Draft {
   draft
 }
 
-fn remove_noise(edit draft: Draft) {
-  tokens = draft.tokens
-  for index, token in tokens {
-    if token.is_filler { _ = draft.remove([Removal { index, reason: :filler }]) }
-    if not token.spelling.has_word() { _ = draft.remove([Removal { index, reason: :punctuation }]) }
-  }
-}
-
 // Removing a revised start can both spoil an exact repeat and uncover one, so those are looked for
 // before and after.
 fn remove_restarts(edit draft: Draft, longest: WordCount, strength: Strength, scope: Scope) {
+  proved require Pass.revisions(longest, scope).suits(draft.strength)
+
   remove_repeats(edit draft, longest, strength)
   sweep(edit draft, :revisions(longest, scope))
   remove_repeats(edit draft, longest, strength)
@@ -95,6 +90,8 @@ fn remove_restarts(edit draft: Draft, longest: WordCount, strength: Strength, sc
 
 // Short repeats go first, since they can hide a longer one: "we went went to, we went to".
 fn remove_repeats(edit draft: Draft, longest: Size, strength: Strength) {
+  proved require longest == 1 or draft.strength != :light
+
   for size in 1..=min(longest, draft.tokens.size / 2) {
     sweep(edit draft, :repeats(size, strength))
   }
@@ -103,23 +100,38 @@ fn remove_repeats(edit draft: Draft, longest: Size, strength: Strength) {
 // Visits each point between two kept words. Going from right to left means that a restart has been
 // tidied by the time it's compared with anything.
 fn sweep(edit draft: Draft, pass: Pass) {
+  proved require pass.suits(draft.strength)
+
   // The words before the point are kept[..left], and those after it are kept[right..].
   var kept = draft.kept(), left = kept.size, right = kept.size
   while left > 0 {
     invariant left <= right <= kept.size and lie_in(kept, draft.tokens)
+    invariant lists_kept(kept[..left] + kept[right..], draft.removals)
 
     before = kept[..left]
     after = kept[right..]
+    spec listed = before + after
+    prove every i, index in after { index == listed[left + i] }
+    prove is_rising(after)
     cut = if right < kept.size { pass.propose(draft.tokens, before, after) } else { [] }
     if not cut.is_empty()
         and keeps_numbers_whole(draft.tokens, cut, before, after)
-        and draft.remove(cut) {
+        and draft.remove(cut, proof_only(Point { before, after })) {
       left -= cut.size
     } else {
       left -= 1
       right -= 1
       kept[right] = kept[left]
+      prove kept[..left] + kept[right..] == listed
     }
+  }
+}
+
+spec fn Pass.suits(self, strength: Strength) -> Bool {
+  match self {
+    :repeats(size, _) => size == 1 or strength != :light
+    :revisions(_, scope) =>
+      strength == :strong or (strength == :medium and scope == :clear_corrections)
   }
 }
 
@@ -127,7 +139,12 @@ fn sweep(edit draft: Draft, pass: Pass) {
 // none.
 inline fn Pass.propose(self, tokens: [Token], before: [Size], after: [Size]) -> List<Removal> {
   require after.size > 0
+  proved require lie_in(before, tokens), lie_in(after, tokens), is_rising(after)
   claim result.size <= before.size
+  claim takes_end_of(result, before)
+  claim every strength: Strength {
+    if @suits(strength) and not result.is_empty() { is_allowed(result, tokens, after, strength) }
+  }
 
   match self {
     :repeats(size, _) if before.size < size or after.size < size => []

@@ -164,6 +164,12 @@ pub fn lie_in(positions: [Size], tokens: [Token]) -> Bool {
   positions.all(index => index < tokens.size)
 }
 
+pub spec fn is_rising(positions: [Size]) -> Bool {
+  every j in 0..positions.size {
+    every i in 0..j { positions[j] - positions[i] >= j - i }
+  }
+}
+
 // Reports whether a word is the first of its passage or follows a break in the sentence. Fillers
 // don't count, and nor do the marks around them.
 pub fn starts_clause(tokens: [Token], at: Size) -> Bool {
