@@ -66,8 +66,9 @@ For every transcript, vocabulary and strength:
   original order, with their own speakers and times.
 - A kept word is the word that was said. Only its first capital and the punctuation around it change.
 - A word that's recognized as a negation or a number is deleted only if the same word comes again,
-  at or after the restart. However often the speaker restarts, a copy is kept in that turn.
-- Nobody else speaks between a deleted word and the restart or the repeat that its deletion names.
+  early in the restart. However often the speaker restarts, a copy is kept in that turn.
+- Each reason is borne out by the speaker's own words in the same sentence and turn. A filler or a
+  correction phrase is on its list, and any other deleted word names a restart.
 - A listed double survives if one speaker says its words in a row, with none cut off and no sentence
   end, quotation mark, bracket or long silence between them.
 - `medium` revises a start only before a correction phrase. Unless the start ends on a lead-in or is
@@ -79,9 +80,8 @@ checked against them as it runs, and a cut that would break one isn't made.
 ## What's only tested
 - Recognizing negations and numbers, and deciding that two spellings are the same word.
 - Finding a double that has a filler, a fragment or punctuation listed as a word inside it.
-- That anything is removed at all, that it's the right words, and that the reason is the right one.
-- That a repeated negation or number is close to the restart, and that a number of several words is
-  repeated in full.
+- That anything is removed at all, and that it's the right words.
+- That a number of several words is repeated in full.
 - That the repaired punctuation reads well, and what `text()` prints.
 - That a note in square brackets gains no capital, and no mark if it opens a sentence.
 - That a greater strength removes all that a lesser one does.

@@ -7,12 +7,13 @@ part src/rules
 
 import ./english
 import ./src/draft { Removal }
+import ./src/grounds { has_grounds, kept_flags }
 import ./src/lexicon { Lexicon, keys_of_each }
 import ./src/phrases { is_said_at }
 import ./src/punctuation { find_leads, repaired }
 import ./src/search { find_removals, last_copy }
 import ./src/spelling { Spelling, is_same_but_for_capital, key_of }
-import ./src/tokens { Token, read_tokens }
+import ./src/tokens { Token, describe, is_listed, read_tokens }
 
 // One spoken word, with its punctuation attached, as in "to,". The times are measured from any
 // point that the caller likes, such as the start of the recording.
@@ -120,10 +121,30 @@ export fn tidy(
       != result.deletions.any(deletion => deletion.index == index)
   }
 
+  // The other claims speak of the words' tokens. A new speaker always starts a new passage.
   spec lexicon = Lexicon(vocabulary)
   spec marked = read_tokens(words, lexicon, limits.longest_pause)
+  claim marked.size == words.size and describe(marked, words, lexicon, limits.longest_pause)
+
   claim every deletion in result.deletions {
     deletion.is_from(words) and deletion.stays_in_turn(words)
+  }
+
+  // Each reason is borne out by the speaker's own words in that passage.
+  claim every deletion in result.deletions {
+    has_grounds(deletion.removal(), marked, result.kept_flags(words.size), strength)
+  }
+
+  claim every deletion in result.deletions {
+    if deletion.reason == :filler {
+      is_listed(marked, deletion.index, keys_of_each(vocabulary.fillers))
+    }
+  }
+
+  claim every deletion in result.deletions {
+    if deletion.reason == :correction_phrase {
+      is_listed(marked, deletion.index, keys_of_each(vocabulary.corrections))
+    }
   }
 
   // A listed double survives, and so does any that was found around a filler or a fragment.
@@ -171,7 +192,10 @@ export fn tidy(
     prove if tokens[index].is_essential() { kept.any(word => word.index == last) }
   }
 
-  Tidied { kept, deletions: deleted_words(words, removals) }
+  tidied = Tidied { kept, deletions: deleted_words(words, removals) }
+  prove tidied.kept_flags(words.size) == kept_flags(removals)
+  prove every deletion in tidied.deletions { removals[deletion.index] == deletion.removal() }
+  tidied
 }
 
 // Returns the kept words with a line for each turn, as in "Ann: We went to a meeting." A speaker

@@ -1,9 +1,12 @@
 // Keeps track of which words of a passage have been removed. The search for restarts only proposes
 // removals. This module decides whether they're safe, so no heuristic can break the rules.
 
+part proofs/draft
+
 import ../tidier { Reason, Strength }
 import ./cuts { is_allowed, takes_end_of }
-import ./tokens { Token, is_rising, lie_in }
+import ./grounds { cut_has_grounds, grounds_last, has_grounds, have_grounds, kept_flags }
+import ./tokens { Token, is_one_passage, is_rising, lie_in }
 
 // The positions are as in a Deletion.
 pub data Removal { index: Size, reason: Reason, restart: Size? = none, repeated_at: Size? = none }
@@ -19,23 +22,27 @@ pub type Draft {
   claim every index in 0..@removals.size {
     if @removals[index] is some(removal) { removal.index == index and removal.is_safe(@tokens) }
   }
+  claim is_one_passage(@tokens, 0, @tokens.size - 1) and have_grounds(@removals, @tokens, @strength)
 
+// Starts with the fillers and the loose punctuation removed.
 pub fn Draft.new(tokens: [Token], strength: Strength) -> Draft {
+  proved require is_one_passage(tokens, 0, tokens.size - 1)
   claim result.tokens == tokens and result.strength == strength
 
-  Draft { tokens, removals: List.filled(tokens.size, none), strength: proof_only(strength) }
+  removals = List.filled_by(tokens.size, index => noise_removal(tokens, index))
+  Draft { tokens, removals, strength: proof_only(strength) }
 }
 
-pub fn Draft.remove_noise(edit self) {
-  for index, token in @tokens {
-    if not token.is_noise() { continue }
-    removal = Removal {
-      index,
-      reason: if token.spelling.has_word() { :filler } else { :punctuation },
-    }
+fn noise_removal(tokens: [Token], index: Size) -> Removal? {
+  require index < tokens.size
 
-    if removal.is_safe(@tokens) { @removals[index] = removal }
+  token = tokens[index]
+  removal = Removal {
+    index,
+    reason: if token.spelling.has_word() { :filler } else { :punctuation },
   }
+
+  if token.is_noise() and removal.is_safe(tokens) { removal } else { none }
 }
 
 // The positions of the kept words on each side of a restart.
@@ -62,6 +69,7 @@ pub fn Draft.remove(edit self, cut: [Removal], point: ProofOnly<Point>) -> Bool 
   }
 
   proof cut_leaves_the_rest(cut, point, old @removals, @removals)
+  proof cut_keeps_grounds(cut, point, @tokens, old @removals, @removals, @strength)
   true
 }
 
@@ -98,6 +106,7 @@ pub fn Removal.reach(self) -> Size { max(@index, max(@restart else 0, @repeated_
 // Turns positions in a passage into positions in the transcript.
 pub fn Removal.shifted(self, offset: Size) -> Removal {
   require @reach() + offset <= 1 << 56
+  claim result.is_shifted(self, offset)
 
   Removal {
     index: @index + offset,
@@ -115,43 +124,14 @@ pub spec fn lists_kept(positions: [Size], removals: [Removal?]) -> Bool {
     }
 }
 
-spec fn is_applied(cut: [Removal], earlier: [Removal?], removals: [Removal?]) -> Bool {
-  removals.size == earlier.size
-    and (every removal in cut {
-      removal.index < removals.size and removals[removal.index] is not none
-    })
-    and every index, entry in removals {
-      entry == earlier[index] or any removal in cut { removal.index == index and entry == removal }
-    }
+pub spec fn Removal.is_shifted(self, original: Removal, offset: Int) -> Bool {
+  @index == original.index + offset
+    and @reason == original.reason
+    and is_moved(@restart, original.restart, offset)
+    and is_moved(@repeated_at, original.repeated_at, offset)
 }
 
-proof fn cut_leaves_the_rest(
-  cut: [Removal],
-  point: Point,
-  earlier: [Removal?],
-  removals: [Removal?],
-) {
-  require lists_kept(point.before + point.after, earlier), takes_end_of(cut, point.before)
-  require is_applied(cut, earlier, removals)
-  claim lists_kept(point.before[..point.before.size - cut.size] + point.after, removals)
-
-  all = point.before + point.after
-  first = point.before.size - cut.size
-  rest = point.before[..first] + point.after
-  prove every i, removal in cut { removal.index == all[first + i] }
-  prove every i, index in rest {
-    index == all[if i < first { i } else { i + cut.size }]
-  }
-
-  prove is_rising(rest)
-  prove every index in rest { index < removals.size and removals[index] is none }
-  prove every i, index in all {
-    if i < first {
-      rest[i] == index
-    } else if i < first + cut.size {
-      cut[i - first].index == index
-    } else {
-      rest[i - cut.size] == index
-    }
-  }
+spec fn is_moved(position: Size?, original: Size?, offset: Int) -> Bool {
+  from = original else return position is none
+  position is some(to) and to == from + offset
 }

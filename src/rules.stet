@@ -46,3 +46,11 @@ spec fn is_repair_of(text: Str, said: Spelling) -> Bool {
       and is_same_but_for_capital(spelling.core.chars.remaining(), said.core.chars.remaining())
   }
 }
+
+spec fn Deletion.removal(self) -> Removal {
+  Removal { index: @index, reason: @reason, restart: @restart, repeated_at: @repeated_at }
+}
+
+spec fn Tidied.kept_flags(self, size: Int) -> [Bool] {
+  range_list(0, size).map(index => @kept.any(word => word.index == index))
+}

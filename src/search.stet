@@ -1,11 +1,14 @@
 // Decides what to remove from a transcript, one passage at a time.
 
+part proofs/search
+
 import ../tidier { Limits, Strength, WordCount }
 import ./cuts { is_allowed, takes_end_of }
 import ./draft { Draft, Point, Removal, lists_kept }
+import ./grounds { grounds_last, has_grounds, have_grounds, kept_flags }
 import ./repeats
 import ./revisions { Scope, most_added_words }
-import ./tokens { Token, ends_clause, is_rising, lie_in, passage_end }
+import ./tokens { Token, ends_clause, is_one_passage, is_rising, lie_in, passage_end }
 
 // What one sweep over a passage looks for.
 type Pass =
@@ -17,18 +20,24 @@ type Pass =
 // Returns an entry for each token, which is none if that token is kept.
 pub fn find_removals(tokens: [Token], strength: Strength, limits: Limits) -> List<Removal?> {
   claim result.size == tokens.size
-  claim are_sound(result, tokens)
+  claim are_sound(result, tokens) and have_grounds(result, tokens, strength)
 
   var removals = List<Removal?>()
   while removals.size < tokens.size {
     invariant removals.size <= tokens.size and are_sound(removals, tokens)
+    invariant have_grounds(removals, tokens, strength)
     decreases tokens.size - removals.size
 
     start = removals.size
     draft = tidy_passage(tokens[start..passage_end(tokens, start)], strength, limits)
-    for entry in draft.removals {
+    spec earlier = removals
+    for at, entry in draft.removals {
+      invariant removals.size == start + at and is_joined(removals, earlier, draft.removals)
+
       removals.push(if entry is some(removal) { removal.shifted(start) } else { none })
     }
+
+    proof joining_keeps_grounds(removals, earlier, draft.removals, tokens, strength)
   }
 
   removals
@@ -61,10 +70,11 @@ pub spec fn last_copy(removals: [Removal?], tokens: [Token], index: Size) -> Siz
 
 // Each strength carries on from where the one before it stops, so it can only remove more.
 fn tidy_passage(tokens: [Token], strength: Strength, limits: Limits) -> Draft {
+  proved require is_one_passage(tokens, 0, tokens.size - 1)
   claim result.tokens == tokens and result.removals.size == tokens.size
+  claim result.strength == strength
 
   var draft = Draft(tokens, strength)
-  draft.remove_noise()
   remove_repeats(edit draft, 1, :light)
   if strength == :light { return draft }
 

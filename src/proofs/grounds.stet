@@ -1,0 +1,152 @@
+part of grounds
+
+// Each removal in an allowed cut has grounds, once that cut is made.
+pub proof fn cut_has_grounds(
+  cut: [Removal],
+  point: Point,
+  tokens: [Token],
+  earlier: [Removal?],
+  is_kept: [Bool],
+  strength: Strength,
+  i: Int,
+) {
+  require earlier.size == is_kept.size == tokens.size, is_one_passage(tokens, 0, tokens.size - 1)
+  require lists_kept(point.before + point.after, earlier), takes_end_of(cut, point.before)
+  require is_allowed(cut, tokens, point.after, strength), 0 <= i < cut.size
+  require every at in 0..is_kept.size { earlier[at] is none or not is_kept[at] }
+  require every removal in cut { is_kept.get(removal.index) == false }
+  claim has_grounds(cut[i], tokens, is_kept, strength)
+
+  all = point.before + point.after
+  left = point.before.size
+  restart = point.after[0]
+  first = cut[0].index
+  prove every k, removal in cut { removal.index == all[left - cut.size + k] }
+  prove restart == all[left] and cut[i].restart == restart
+  prove first <= cut[i].index < restart < tokens.size and first + cut.size <= restart
+  prove every k, index in all {
+    if first <= index < restart {
+      left - cut.size <= k < left and cut[k - left + cut.size].index == index
+    }
+  }
+
+  prove is_gap(is_kept, first, restart)
+  prove is_false_start(tokens, is_kept, first, restart)
+  prove leads_up_to_restart(cut[i], tokens, is_kept)
+
+  if cut[i].repeated_at is some(echo) {
+    prove point.after.first_items(cut.size + 2).has(echo)
+    if point.after.first_items(cut.size + 2).find(echo) is some(k) {
+      kept_count_is_bounded(all, earlier, is_kept, left, k)
+      prove echo == all[left + k]
+    }
+  }
+
+  prove has_copy_close_by(cut[i], is_kept)
+  if is_repeat(cut, tokens, point.after.first_items(cut.size)) {
+    prove comes_again(tokens, cut[i].index, all[left + i])
+      and is_one_passage(tokens, cut[i].index, all[left + i])
+  } else if strength == :medium and cut[i].reason == :abandoned_start {
+    last = cut[cut.size - 1].index
+    prove cut[i].index < last < restart and tokens[last].is_correction
+  }
+
+  prove fits_reason(cut[i], tokens, strength)
+}
+
+proof fn kept_count_is_bounded(
+  all: [Size],
+  earlier: [Removal?],
+  is_kept: [Bool],
+  from: Int,
+  count: Int,
+) {
+  require lists_kept(all, earlier),
+    0 <= from,
+    0 <= count,
+    from + count < all.size,
+    earlier.size == is_kept.size
+  require every at in 0..is_kept.size { earlier[at] is none or not is_kept[at] }
+  claim kept_count(is_kept, all[from], all[from + count]) <= count
+  decreases count
+
+  if count > 0 {
+    kept_count_is_bounded(all, earlier, is_kept, from, count - 1)
+    gap_adds_nothing(is_kept, all[from], all[from + count - 1] + 1, all[from + count])
+  }
+}
+
+proof fn gap_adds_nothing(is_kept: [Bool], first: Int, middle: Int, end: Int) {
+  require first <= middle <= end, is_gap(is_kept, middle, end)
+  claim kept_count(is_kept, first, end) == kept_count(is_kept, first, middle)
+  decreases end - middle
+
+  if middle < end { gap_adds_nothing(is_kept, first, middle, end - 1) }
+}
+
+// Grounds last when more words are removed, and when their passage is put in a longer transcript.
+pub proof fn grounds_last(
+  removal: Removal,
+  tokens: [Token],
+  is_kept: [Bool],
+  moved: Removal,
+  whole: [Token],
+  is_still_kept: [Bool],
+  offset: Int,
+  strength: Strength,
+) {
+  require has_grounds(removal, tokens, is_kept, strength), moved.is_shifted(removal, offset)
+  require 0 <= offset,
+    offset + tokens.size <= whole.size,
+    offset + is_kept.size <= is_still_kept.size
+  require tokens == whole[offset..offset + tokens.size]
+  require every at in offset..offset + is_kept.size {
+    is_kept[at - offset] or not is_still_kept[at]
+  }
+
+  claim has_grounds(moved, whole, is_still_kept, strength)
+
+  prove every at, token in tokens { whole[at + offset] == token }
+  prove every a in 0..tokens.size {
+    every b in 0..tokens.size {
+      if is_one_passage(tokens, a, b) { is_one_passage(whole, a + offset, b + offset) }
+    }
+  }
+
+  prove every a in 0..tokens.size {
+    every b in 0..tokens.size {
+      if comes_again(tokens, a, b) { comes_again(whole, a + offset, b + offset) }
+    }
+  }
+
+  prove fits_reason(moved, whole, strength)
+
+  if removal.restart is some(restart) {
+    prove every first in 0..tokens.size {
+      if is_false_start(tokens, is_kept, first, restart) {
+        is_false_start(whole, is_still_kept, first + offset, restart + offset)
+      }
+    }
+
+    prove leads_up_to_restart(moved, whole, is_still_kept)
+    if removal.repeated_at is some(echo) {
+      fewer_are_kept(is_kept, is_still_kept, offset, restart, echo)
+    }
+  }
+}
+
+proof fn fewer_are_kept(is_kept: [Bool], is_still_kept: [Bool], offset: Int, first: Int, end: Int) {
+  require 0 <= offset,
+    offset + is_kept.size <= is_still_kept.size,
+    0 <= first <= end <= is_kept.size
+  require every at in offset..offset + is_kept.size {
+    is_kept[at - offset] or not is_still_kept[at]
+  }
+
+  claim kept_count(is_still_kept, first + offset, end + offset) <= kept_count(is_kept, first, end)
+  decreases end - first
+
+  if first < end {
+    fewer_are_kept(is_kept, is_still_kept, offset, first, end - 1)
+  }
+}

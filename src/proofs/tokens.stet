@@ -1,0 +1,63 @@
+part of tokens
+
+proof fn doubles_extend(
+  tokens: [Token],
+  earlier: [Token],
+  start: Int,
+  end: Int,
+  listed: [List<Text>],
+) {
+  require 0 <= start < end <= tokens.size == earlier.size
+  require start == 0 or tokens[start].starts_passage,
+    end == tokens.size or tokens[end].starts_passage
+  require every i in 0..start { tokens[i] == earlier[i] }
+  require has_doubles_marked(earlier, start, listed),
+    has_doubles_marked(tokens[start..end], end - start, listed)
+  claim has_doubles_marked(tokens, end, listed)
+
+  prove every at in 0..start {
+    every keys in listed {
+      if is_said_at(tokens, at, keys) { at + keys.size <= start and is_said_at(earlier, at, keys) }
+    }
+  }
+
+  prove every at in start..end {
+    every keys in listed {
+      if is_said_at(tokens, at, keys) {
+        at + keys.size <= end and is_said_at(tokens[start..end], at - start, keys)
+      }
+    }
+  }
+}
+
+proof fn listings_extend(
+  tokens: [Token],
+  earlier: [Token],
+  start: Int,
+  end: Int,
+  listed: [List<Text>],
+) {
+  require is_one_passage(tokens, start, end - 1), tokens.size == earlier.size
+  require every i, token in tokens {
+    token.key == earlier[i].key and token.starts_passage == earlier[i].starts_passage
+  }
+
+  claim every i in 0..tokens.size {
+    if is_listed(earlier, i, listed) { is_listed(tokens, i, listed) }
+  }
+
+  claim every i in start..end {
+    if is_in_phrase(keys_in(tokens[start..end]), i - start, listed) { is_listed(tokens, i, listed) }
+  }
+
+  prove keys_in(tokens) == keys_in(earlier)
+  prove keys_in(tokens[start..end]) == keys_in(tokens)[start..end]
+  prove every a in 0..end - start {
+    every b in 0..end - start + 1 {
+      if is_phrase(keys_in(tokens[start..end]), a, b, listed) {
+        is_phrase(keys_in(tokens), start + a, start + b, listed)
+          and is_one_passage(tokens, start + a, start + b - 1)
+      }
+    }
+  }
+}
