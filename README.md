@@ -73,6 +73,7 @@ For every transcript, vocabulary and strength:
   end, quotation mark, bracket or long silence between them.
 - `medium` revises a start only before a correction phrase. Unless the start ends on a lead-in or is
   cut off, the restart says all of it again in order, or changes just one word and ends there.
+- A plain filler is always deleted, and a plain stutter is never left in.
 
 The rules on negations, numbers and doubles hold because every cut that the search proposes is
 checked against them as it runs, and a cut that would break one isn't made.
@@ -80,7 +81,7 @@ checked against them as it runs, and a cut that would break one isn't made.
 ## What's only tested
 - Recognizing negations and numbers, and deciding that two spellings are the same word.
 - Finding a double that has a filler, a fragment or punctuation listed as a word inside it.
-- That anything is removed at all, and that it's the right words.
+- That any other filler, stutter or false start is removed, and that it's the right words.
 - That a number of several words is repeated in full.
 - That the repaired punctuation reads well, and what `text()` prints.
 - That a note in square brackets gains no capital, and no mark if it opens a sentence.

@@ -9,11 +9,14 @@ import ./english
 import ./src/draft { Removal }
 import ./src/grounds { has_grounds, kept_flags }
 import ./src/lexicon { Lexicon, keys_of_each }
-import ./src/phrases { is_said_at }
+import ./src/phrases { is_said_at, is_word_of }
 import ./src/punctuation { find_leads, repaired }
+import ./src/repeats { is_plain_stutter }
 import ./src/search { find_removals, last_copy }
 import ./src/spelling { Spelling, is_same_but_for_capital, key_of }
-import ./src/tokens { Token, describe, is_listed, read_tokens }
+import ./src/tokens {
+  Token, describe, is_listed, listed_word_is_on_list, may_be_spared, read_tokens,
+}
 
 // One spoken word, with its punctuation attached, as in "to,". The times are measured from any
 // point that the caller likes, such as the start of the recording.
@@ -173,9 +176,31 @@ export fn tidy(
     }
   }
 
+  // A plain filler is always deleted, and a plain stutter is never left in.
+  claim every word in result.kept {
+    token = marked[word.index]
+    if is_ordinary(token, lexicon)
+        and keys_of_each(vocabulary.fillers).has([token.key])
+        and not keys_of_each(vocabulary.ambiguous).has([token.key]) {
+      may_be_spared(marked, word.index)
+    }
+  }
+
+  claim every at in 1..words.size {
+    if is_ordinary(marked[at], lexicon) and is_plain_stutter(marked[at - 1], marked[at]) {
+      result.deletions.any(deletion => at - 1 <= deletion.index <= at)
+    }
+  }
+
   tokens = read_tokens(words, Lexicon(vocabulary), limits.longest_pause)
   removals = find_removals(tokens, strength, limits)
   kept = kept_words(words, tokens, removals)
+
+  prove every at, token in tokens {
+    if token.is_correction { is_word_of(token.key, lexicon.corrections.listed) }
+  } by {
+    listed_word_is_on_list(tokens, at, lexicon.corrections.listed)
+  }
 
   prove every at, word in words { tokens[at].key == key_of(word.text) }
   prove every index in 0..words.size {

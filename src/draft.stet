@@ -23,6 +23,7 @@ pub type Draft {
     if @removals[index] is some(removal) { removal.index == index and removal.is_safe(@tokens) }
   }
   claim is_one_passage(@tokens, 0, @tokens.size - 1) and have_grounds(@removals, @tokens, @strength)
+  claim has_no_noise(@removals, @tokens)
 
 // Starts with the fillers and the loose punctuation removed.
 pub fn Draft.new(tokens: [Token], strength: Strength) -> Draft {
@@ -55,6 +56,8 @@ pub fn Draft.remove(edit self, cut: [Removal], point: ProofOnly<Point>) -> Bool 
   proved require takes_end_of(cut, point.before)
     and is_allowed(cut, @tokens, point.after, @strength)
   claim @tokens == old @tokens
+  claim result == cut.all(removal => removal.is_safe(@tokens))
+  claim removes_as_much(@removals, old @removals)
   claim if result {
     lists_kept(point.before[..point.before.size - cut.size] + point.after, @removals)
   } else {
@@ -134,4 +137,17 @@ pub spec fn Removal.is_shifted(self, original: Removal, offset: Int) -> Bool {
 spec fn is_moved(position: Size?, original: Size?, offset: Int) -> Bool {
   from = original else return position is none
   position is some(to) and to == from + offset
+}
+
+pub spec fn has_no_noise(removals: [Removal?], tokens: [Token]) -> Bool {
+  removals.size <= tokens.size and every at, entry in removals {
+    if entry is none and tokens[at].is_noise() {
+      tokens[at].is_essential() or tokens[at].is_in_double
+    }
+  }
+}
+
+pub spec fn removes_as_much(removals: [Removal?], earlier: [Removal?]) -> Bool {
+  removals.size == earlier.size
+    and every at, entry in removals { entry is not none or earlier[at] is none }
 }

@@ -29,18 +29,35 @@ pub fn Lexicon.new(vocabulary: Vocabulary) -> Lexicon {
   claim result.fillers.listed == keys_of_each(vocabulary.fillers)
   claim result.corrections.listed == keys_of_each(vocabulary.corrections)
   claim result.doubles.listed == keys_of_each(vocabulary.doubles)
+  claim every keys in result.fillers.listed {
+    if keys.size == 1 and not keys_of_each(vocabulary.ambiguous).has(keys) {
+      result.fillers.has_plain_word(keys[0])
+    }
+  }
 
-  ambiguous = Set.of(vocabulary.ambiguous.map(keys_of))
+  // A listed negation or number is recognized, and no other word of plain letters is.
+  spec negations = words_in(vocabulary.negations)
+  spec numbers = words_in(vocabulary.numbers)
+  claim every key in negations { result.is_negation(key) }
+  claim every key in numbers { result.is_number(key) }
+  claim every key: Text {
+    if key.chars.all(c => c is 'a'..='z') {
+      (negations.has(key) or key.contains("n't") or not result.is_negation(key))
+        and (numbers.has(key) or not result.is_number(key))
+    }
+  }
+
+  ambiguous = Set.of(keys_of_each(vocabulary.ambiguous))
   Lexicon {
     fillers: Phrases(vocabulary.fillers, ambiguous),
     corrections: Phrases(vocabulary.corrections, ambiguous),
     doubles: Phrases(vocabulary.doubles, ambiguous),
-    words_of_doubles: Set.of(vocabulary.doubles.flat_map(keys_of)),
-    negations: Set.of(vocabulary.negations.flat_map(keys_of)),
-    numbers: Set.of(vocabulary.numbers.flat_map(keys_of)),
-    lead_ins: Set.of(vocabulary.lead_ins.flat_map(keys_of)),
-    hinges: Set.of(vocabulary.hinges.flat_map(keys_of)),
-    titles: Set.of(vocabulary.titles.flat_map(keys_of)),
+    words_of_doubles: Set.of(words_in(vocabulary.doubles)),
+    negations: Set.of(words_in(vocabulary.negations)),
+    numbers: Set.of(words_in(vocabulary.numbers)),
+    lead_ins: Set.of(words_in(vocabulary.lead_ins)),
+    hinges: Set.of(words_in(vocabulary.hinges)),
+    titles: Set.of(words_in(vocabulary.titles)),
   }
 }
 
@@ -62,11 +79,17 @@ pub fn Lexicon.is_title(self, key: Str) -> Bool { @titles.has(key) }
 
 fn Phrases.new(entries: [Text], ambiguous: Set<List<Text>>) -> Phrases {
   claim result.listed == keys_of_each(entries)
+  claim every keys in result.listed {
+    if keys.size == 1 and not ambiguous.has(keys) { result.has_plain_word(keys[0]) }
+  }
 
   listed = keys_of_each(entries)
   var by_first_key = Map<Text, List<Phrase>>()
   for at, keys in listed {
     invariant every i in 0..at { is_indexed(listed[i], by_first_key) }
+    invariant every _, phrases in by_first_key {
+      every phrase in phrases { phrase.is_ambiguous == ambiguous.has(phrase.keys) }
+    }
 
     if keys.first() is some(first) {
       by_first_key.get_or_insert(first, []).push(Phrase { keys, is_ambiguous: ambiguous.has(keys) })
@@ -82,6 +105,13 @@ spec fn is_indexed(keys: [Text], by_first_key: Map<Text, List<Phrase>>) -> Bool 
 }
 
 pub spec fn Phrases.starting_with(self, key: Str) -> [Phrase] { @by_first_key.get(key) else [] }
+
+// The word is a listed phrase by itself, and isn't ambiguous.
+pub spec fn Phrases.has_plain_word(self, key: Str) -> Bool {
+  any phrase in @starting_with(key) {
+    phrase.keys.size == 1 and phrase.keys[0] == key and not phrase.is_ambiguous
+  }
+}
 
 // Returns the size in words of the longest phrase that begins with `key` and that `fits` accepts,
 // or 0 if there is none.
@@ -103,6 +133,8 @@ pub inline fn Phrases.longest(self, key: Str, fits: fn(Phrase) -> Bool) -> Size 
 }
 
 pub fn keys_of_each(entries: [Text]) -> List<List<Text>> { entries.map(keys_of) }
+
+fn words_in(entries: [Text]) -> List<Text> { entries.flat_map(keys_of) }
 
 fn keys_of(entry: Str) -> List<Text> {
   unicode.words(entry).map(key_of).filter(key => not key.is_empty())

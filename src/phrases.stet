@@ -5,7 +5,9 @@ import ./lexicon { Lexicon, Phrase, Phrases }
 import ./tokens { Token, follows_pause, lie_in }
 
 pub fn mark(edit passage: [Token], lexicon: Lexicon) {
-  proved require every token in passage { not token.is_filler and not token.is_correction }
+  proved require every token in passage { token.is_unmarked() }
+  claim misses_no_filler(passage, lexicon.fillers)
+  claim are_doubles_listed(passage, lexicon.doubles.listed)
   claim has_doubles_marked(passage, passage.size, lexicon.doubles.listed)
   claim are_fillers_listed(passage, keys_in(passage), lexicon.fillers.listed)
   claim are_corrections_listed(passage, keys_in(passage), lexicon.corrections.listed)
@@ -33,6 +35,13 @@ fn reclaim_fillers(edit passage: [Token], lexicon: Lexicon) {
   claim keys_in(passage) == keys_in(old passage)
   claim are_fillers_listed(passage, keys_in(passage), lexicon.fillers.listed)
   claim keeps_doubles(passage, old passage)
+  claim if are_doubles_listed(old passage, lexicon.doubles.listed) {
+    are_doubles_listed(passage, lexicon.doubles.listed)
+  }
+
+  claim if misses_no_filler(old passage, lexicon.fillers) {
+    misses_no_filler(passage, lexicon.fillers)
+  }
 
   if not passage.any(token => token.is_filler) { return }
   positions = fluent_positions(passage, filler => lexicon.is_word_of_double(filler.key))
@@ -49,10 +58,13 @@ fn mark_fillers(edit passage: [Token], fillers: Phrases) {
   proved require are_fillers_listed(passage, keys_in(passage), fillers.listed)
   claim keys_in(passage) == keys_in(old passage)
   claim are_fillers_listed(passage, keys_in(old passage), fillers.listed)
+  claim misses_no_filler(passage, fillers)
 
   has_lower_case = passage.any(token => token.spelling.core.chars.any(unicode.is_lower))
   for at in 0..passage.size {
     invariant are_fillers_listed(passage, keys_in(old passage), fillers.listed)
+    invariant (any token in passage { token.may_spare_fillers() })
+      or every i in 0..at { not is_missed_filler(passage[i], fillers) }
 
     size = fillers.longest(passage[at].key, phrase => is_interjected(passage, at, phrase))
     prove keys_in(passage) == keys_in(old passage)
@@ -78,11 +90,17 @@ fn mark_corrections(edit passage: [Token], corrections: Phrases) {
   claim keys_in(passage) == keys_in(old passage)
   claim are_corrections_listed(passage, keys_in(old passage), corrections.listed)
   claim every i, token in passage { (old passage)[i].is_filler or not token.is_filler }
+  claim every i, token in passage {
+    token.is_filler or token.is_correction or not (old passage)[i].is_filler
+  }
 
   first_word = passage.find_where(token => not token.is_noise()) else return
   for at in first_word + 1..passage.size {
     invariant are_corrections_listed(passage, keys_in(old passage), corrections.listed)
     invariant every i, token in passage { (old passage)[i].is_filler or not token.is_filler }
+    invariant every i, token in passage {
+      token.is_filler or token.is_correction or not (old passage)[i].is_filler
+    }
 
     size = corrections.longest(passage[at].key, phrase => is_correcting(passage, at, phrase))
     prove keys_in(passage) == keys_in(old passage)
@@ -110,6 +128,10 @@ fn mark_doubles(edit passage: [Token], positions: [Size], doubles: Phrases) {
   require lie_in(positions, passage)
   claim keys_in(passage) == keys_in(old passage)
   claim keeps_doubles(passage, old passage)
+  claim if are_doubles_listed(old passage, doubles.listed) {
+    are_doubles_listed(passage, doubles.listed)
+  }
+
   claim every at in 0..positions.size {
     every keys in doubles.listed {
       if is_said_along(old passage, positions, at, keys) {
@@ -120,6 +142,10 @@ fn mark_doubles(edit passage: [Token], positions: [Size], doubles: Phrases) {
 
   for at, first in positions {
     invariant keeps_doubles(passage, old passage)
+    invariant if are_doubles_listed(old passage, doubles.listed) {
+      are_doubles_listed(passage, doubles.listed)
+    }
+
     invariant every done in 0..at {
       every keys in doubles.listed {
         if is_said_along(old passage, positions, done, keys) {
@@ -134,9 +160,13 @@ fn mark_doubles(edit passage: [Token], positions: [Size], doubles: Phrases) {
       if is_said_along(old passage, positions, at, keys) { keys.size <= size }
     }
 
+    prove every i in at..at + size { is_word_of(passage[positions[i]].key, doubles.listed) }
     spec earlier = passage
     for i in at..at + size {
       invariant keeps_doubles(passage, earlier) and are_in_double(passage, positions, at, i - at)
+      invariant if are_doubles_listed(earlier, doubles.listed) {
+        are_doubles_listed(passage, doubles.listed)
+      }
 
       passage[positions[i]].is_in_double = true
     }
@@ -179,6 +209,9 @@ fn is_interjected(passage: [Token], at: Size, phrase: Phrase) -> Bool {
   require at < passage.size
   claim if result { at + phrase.keys.size <= passage.size }
   claim if result { keys_in(passage)[at..at + phrase.keys.size] == phrase.keys }
+  claim if phrase.keys == [passage[at].key] and not phrase.is_ambiguous {
+    result or passage[at].is_essential() or passage[at].is_in_double
+  }
 
   said = passage[at..].first_items(phrase.keys.size)
   if said.size < phrase.keys.size { return false }
@@ -256,4 +289,23 @@ pub spec fn are_corrections_listed(passage: [Token], said: [Text], listed: [List
   every i, token in passage {
     if token.is_correction { is_in_phrase(said, i, listed) }
   }
+}
+
+pub spec fn is_word_of(key: Text, listed: [List<Text>]) -> Bool {
+  any keys in listed { keys.has(key) }
+}
+
+pub spec fn are_doubles_listed(tokens: [Token], listed: [List<Text>]) -> Bool {
+  every token in tokens {
+    if token.is_in_double { is_word_of(token.key, listed) }
+  }
+}
+
+pub spec fn misses_no_filler(passage: [Token], fillers: Phrases) -> Bool {
+  (any token in passage { token.may_spare_fillers() })
+    or every token in passage { not is_missed_filler(token, fillers) }
+}
+
+pub spec fn is_missed_filler(token: Token, fillers: Phrases) -> Bool {
+  fillers.has_plain_word(token.key) and token.is_unmarked() and not token.is_essential()
 }

@@ -16,6 +16,10 @@ pub fn propose(
   require 0 < abandoned.size == restart.size
   require lie_in(abandoned, passage), lie_in(restart, passage)
   claim result.is_empty() or result.size == abandoned.size
+  claim if abandoned.size == 1 and must_go(passage[abandoned[0]], passage[restart[0]]) {
+    result.size == 1 and result[0].repeated_at == restart[0]
+  }
+
   claim result.is_empty()
     or (takes_end_of(result, abandoned) and is_repeat(result, passage, restart))
 
@@ -83,4 +87,19 @@ fn may_be_meant(passage: [Token], abandoned: [Size], restart: [Size], strength: 
 
   hesitates = last.is_lead_in or last.ending == :dash or is_followed_by_filler(passage, last_at)
   last.ending != :open and not hesitates and not is_second_word and strength != :strong
+}
+
+// The next word is this one again, with no mark between them, and nothing suggests that it's meant.
+pub spec fn is_plain_stutter(word: Token, next: Token) -> Bool {
+  word.key == next.key
+    and word.ending == :open
+    and not next.starts_passage
+    and word.is_in_capitals() == next.is_in_capitals()
+    and (word.key.size > 1 or word.key == "i")
+    and not (word.is_number or word.is_hinge)
+}
+
+pub spec fn must_go(word: Token, next: Token) -> Bool {
+  is_plain_stutter(word, next)
+    and not (word.is_in_double or word.is_correction or next.is_correction)
 }

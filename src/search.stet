@@ -4,9 +4,9 @@ part proofs/search
 
 import ../tidier { Limits, Strength, WordCount }
 import ./cuts { is_allowed, takes_end_of }
-import ./draft { Draft, Point, Removal, lists_kept }
+import ./draft { Draft, Point, Removal, has_no_noise, lists_kept, removes_as_much }
 import ./grounds { grounds_last, has_grounds, have_grounds, kept_flags }
-import ./repeats
+import ./repeats { must_go }
 import ./revisions { Scope, most_added_words }
 import ./tokens { Token, ends_clause, is_one_passage, is_rising, lie_in, passage_end }
 
@@ -21,11 +21,16 @@ type Pass =
 pub fn find_removals(tokens: [Token], strength: Strength, limits: Limits) -> List<Removal?> {
   claim result.size == tokens.size
   claim are_sound(result, tokens) and have_grounds(result, tokens, strength)
+  claim has_no_noise(result, tokens) and has_no_stutter(result, tokens, 0)
 
   var removals = List<Removal?>()
   while removals.size < tokens.size {
     invariant removals.size <= tokens.size and are_sound(removals, tokens)
     invariant have_grounds(removals, tokens, strength)
+    invariant has_no_noise(removals, tokens) and has_no_stutter(removals, tokens, 0)
+    invariant removals.is_empty()
+      or removals.size == tokens.size
+      or tokens[removals.size].starts_passage
     decreases tokens.size - removals.size
 
     start = removals.size
@@ -51,6 +56,13 @@ pub spec fn are_sound(removals: [Removal?], tokens: [Token]) -> Bool {
   }
 }
 
+// From this position on, no plain stutter has both of its words left.
+pub spec fn has_no_stutter(removals: [Removal?], tokens: [Token], from: Int) -> Bool {
+  removals.size <= tokens.size and every at in max(from, 0)..removals.size - 1 {
+    if removals[at] is none and removals[at + 1] is none { not must_go(tokens[at], tokens[at + 1]) }
+  }
+}
+
 spec fn stays_in_passage(removal: Removal, tokens: [Token]) -> Bool {
   last = removal.repeated_at else removal.restart else removal.index
   every at in removal.index + 1..last + 1 { at < tokens.size and not tokens[at].starts_passage }
@@ -72,7 +84,7 @@ pub spec fn last_copy(removals: [Removal?], tokens: [Token], index: Size) -> Siz
 fn tidy_passage(tokens: [Token], strength: Strength, limits: Limits) -> Draft {
   proved require is_one_passage(tokens, 0, tokens.size - 1)
   claim result.tokens == tokens and result.removals.size == tokens.size
-  claim result.strength == strength
+  claim result.strength == strength and has_no_stutter(result.removals, tokens, 0)
 
   var draft = Draft(tokens, strength)
   remove_repeats(edit draft, 1, :light)
@@ -92,6 +104,7 @@ fn tidy_passage(tokens: [Token], strength: Strength, limits: Limits) -> Draft {
 // before and after.
 fn remove_restarts(edit draft: Draft, longest: WordCount, strength: Strength, scope: Scope) {
   proved require Pass.revisions(longest, scope).suits(draft.strength)
+  claim removes_as_much(draft.removals, old draft.removals)
 
   remove_repeats(edit draft, longest, strength)
   sweep(edit draft, :revisions(longest, scope))
@@ -101,8 +114,13 @@ fn remove_restarts(edit draft: Draft, longest: WordCount, strength: Strength, sc
 // Short repeats go first, since they can hide a longer one: "we went went to, we went to".
 fn remove_repeats(edit draft: Draft, longest: Size, strength: Strength) {
   proved require longest == 1 or draft.strength != :light
+  claim removes_as_much(draft.removals, old draft.removals)
+  claim if longest > 0 { has_no_stutter(draft.removals, draft.tokens, 0) }
 
   for size in 1..=min(longest, draft.tokens.size / 2) {
+    invariant removes_as_much(draft.removals, old draft.removals)
+    invariant size == 1 or has_no_stutter(draft.removals, draft.tokens, 0)
+
     sweep(edit draft, :repeats(size, strength))
   }
 }
@@ -111,18 +129,34 @@ fn remove_repeats(edit draft: Draft, longest: Size, strength: Strength) {
 // tidied by the time it's compared with anything.
 fn sweep(edit draft: Draft, pass: Pass) {
   proved require pass.suits(draft.strength)
+  claim removes_as_much(draft.removals, old draft.removals)
+  claim if pass is :repeats(1, _) { has_no_stutter(draft.removals, draft.tokens, 0) }
 
   // The words before the point are kept[..left], and those after it are kept[right..].
   var kept = draft.kept(), left = kept.size, right = kept.size
   while left > 0 {
     invariant left <= right <= kept.size and lie_in(kept, draft.tokens)
     invariant lists_kept(kept[..left] + kept[right..], draft.removals)
+    invariant removes_as_much(draft.removals, old draft.removals)
+    invariant if pass is :repeats(1, _) {
+      has_no_stutter(
+        draft.removals,
+        draft.tokens,
+        if right < kept.size { kept[right] } else { draft.tokens.size },
+      )
+    }
 
     before = kept[..left]
     after = kept[right..]
     spec listed = before + after
     prove every i, index in after { index == listed[left + i] }
     prove is_rising(after)
+    spec last = before[left - 1]
+    prove last == listed[left - 1]
+    prove every at in last + 1..draft.tokens.size {
+      if draft.removals[at] is none { after.size > 0 and after[0] <= at }
+    }
+
     cut = if right < kept.size { pass.propose(draft.tokens, before, after) } else { [] }
     if not cut.is_empty()
         and keeps_numbers_whole(draft.tokens, cut, before, after)
@@ -152,6 +186,12 @@ inline fn Pass.propose(self, tokens: [Token], before: [Size], after: [Size]) -> 
   proved require lie_in(before, tokens), lie_in(after, tokens), is_rising(after)
   claim result.size <= before.size
   claim takes_end_of(result, before)
+  claim if self is :repeats(1, _)
+      and before.last() is some(last)
+      and must_go(tokens[last], tokens[after[0]]) {
+    result.size == 1 and result[0].restart == after[0] and result[0].repeated_at == after[0]
+  }
+
   claim every strength: Strength {
     if @suits(strength) and not result.is_empty() { is_allowed(result, tokens, after, strength) }
   }
@@ -177,6 +217,8 @@ inline fn keeps_numbers_whole(
   after: [Size],
 ) -> Bool {
   require 0 < cut.size <= before.size
+  proved require lie_in(before, tokens), lie_in(after, tokens)
+  claim result or cut.size > 1 or tokens[before[before.size - 1]].is_number
 
   first = before.size - cut.size
   is_corrected = cut[cut.size - 1].reason == :correction_phrase
@@ -209,6 +251,7 @@ inline fn leads_into_number(tokens: [Token], earlier: [Size], is_corrected: Bool
 // Returns the keys of each run of number words.
 fn numbers_in(tokens: [Token], positions: [Size]) -> List<List<Text>> {
   require lie_in(positions, tokens)
+  claim result.is_empty() or any index in positions { tokens[index].is_number }
 
   var numbers = List<List<Text>>(), run = List<Text>()
   for index in positions {

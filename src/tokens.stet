@@ -9,7 +9,10 @@ import unicode
 import ../tidier { Word }
 import ./lexicon { Lexicon }
 import ./notes
-import ./phrases { has_doubles_marked, is_in_phrase, is_phrase, is_said_at, keys_in }
+import ./phrases {
+  are_doubles_listed, has_doubles_marked, is_missed_filler, is_word_of, misses_no_filler,
+  is_in_phrase, is_phrase, is_said_at, keys_in,
+}
 import ./spelling { Ending, Spelling, is_only_punctuation, key_of }
 
 pub data Token {
@@ -36,6 +39,11 @@ pub fn read_tokens(words: [Word], lexicon: Lexicon, longest_pause: Duration) -> 
   claim result.size == words.size
   claim describe(result, words, lexicon, longest_pause)
   claim has_doubles_marked(result, result.size, lexicon.doubles.listed)
+  claim are_doubles_listed(result, lexicon.doubles.listed)
+  claim every at, token in result {
+    if is_missed_filler(token, lexicon.fillers) { may_be_spared(result, at) }
+  }
+
   claim every at, token in result {
     if token.is_filler { is_listed(result, at, lexicon.fillers.listed) }
   }
@@ -49,9 +57,12 @@ pub fn read_tokens(words: [Word], lexicon: Lexicon, longest_pause: Duration) -> 
   while start < tokens.size {
     invariant start == 0 or start >= tokens.size or tokens[start].starts_passage
     invariant has_doubles_marked(tokens, start, lexicon.doubles.listed)
-    invariant every at in start..tokens.size {
-      not tokens[at].is_filler and not tokens[at].is_correction
+    invariant are_doubles_listed(tokens, lexicon.doubles.listed)
+    invariant every at in 0..start {
+      if is_missed_filler(tokens[at], lexicon.fillers) { may_be_spared(tokens, at) }
     }
+
+    invariant every at in start..tokens.size { tokens[at].is_unmarked() }
 
     invariant every at, token in tokens {
       if token.is_filler { is_listed(tokens, at, lexicon.fillers.listed) }
@@ -67,6 +78,7 @@ pub fn read_tokens(words: [Word], lexicon: Lexicon, longest_pause: Duration) -> 
     proof doubles_extend(tokens, earlier, start, end, lexicon.doubles.listed)
     proof listings_extend(tokens, earlier, start, end, lexicon.fillers.listed)
     proof listings_extend(tokens, earlier, start, end, lexicon.corrections.listed)
+    proof sparing_extends(tokens, earlier, start, end)
     start = end
   }
 
@@ -76,7 +88,7 @@ pub fn read_tokens(words: [Word], lexicon: Lexicon, longest_pause: Duration) -> 
 fn read_each_word(words: [Word], lexicon: Lexicon, longest_pause: Duration) -> List<Token> {
   claim result.size == words.size
   claim describe(result, words, lexicon, longest_pause)
-  claim every token in result { not token.is_filler and not token.is_correction }
+  claim every token in result { token.is_unmarked() }
 
   var tokens = List<Token>()
   tokens.reserve(words.size)
@@ -140,6 +152,12 @@ pub spec fn is_listed(tokens: [Token], index: Int, listed: [List<Text>]) -> Bool
     any end in index + 1..tokens.size + 1 {
       is_phrase(keys_in(tokens), first, end, listed) and is_one_passage(tokens, first, end - 1)
     }
+  }
+}
+
+pub spec fn may_be_spared(tokens: [Token], index: Int) -> Bool {
+  any at, token in tokens {
+    token.may_spare_fillers() and is_one_passage(tokens, min(at, index), max(at, index))
   }
 }
 
@@ -209,6 +227,13 @@ pub fn is_followed_by_filler(passage: [Token], at: Size) -> Bool {
 
 // Reports whether losing the word would change what the speaker claimed.
 pub fn Token.is_essential(self) -> Bool { @is_negation or @is_number }
+
+pub spec fn Token.is_unmarked(self) -> Bool { not (@is_filler or @is_correction or @is_in_double) }
+
+// A filler may stay if its passage has a quotation mark, a bracket or a word in capitals.
+pub spec fn Token.may_spare_fillers(self) -> Bool {
+  @spelling.opens_quote() or @spelling.closes_quote() or @is_in_capitals()
+}
 
 pub fn Token.is_noise(self) -> Bool { @is_filler or not @spelling.has_word() }
 

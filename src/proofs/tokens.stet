@@ -61,3 +61,31 @@ proof fn listings_extend(
     }
   }
 }
+
+proof fn sparing_extends(tokens: [Token], earlier: [Token], start: Int, end: Int) {
+  require is_one_passage(tokens, start, end - 1), tokens.size == earlier.size
+  require every i, token in tokens {
+    token.spelling == earlier[i].spelling and token.starts_passage == earlier[i].starts_passage
+  }
+
+  claim every i in 0..start {
+    if may_be_spared(earlier, i) { may_be_spared(tokens, i) }
+  }
+
+  claim every at in start..end {
+    every i in start..end {
+      if tokens[at].may_spare_fillers() { may_be_spared(tokens, i) }
+    }
+  }
+}
+
+pub proof fn listed_word_is_on_list(tokens: [Token], index: Int, listed: [List<Text>]) {
+  require 0 <= index < tokens.size
+  claim if is_listed(tokens, index, listed) { is_word_of(tokens[index].key, listed) }
+
+  prove every first in 0..index + 1 {
+    every end in index + 1..tokens.size + 1 {
+      keys_in(tokens)[first..end][index - first] == tokens[index].key
+    }
+  }
+}
