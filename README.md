@@ -74,6 +74,7 @@ For every transcript, vocabulary and strength:
 - `medium` revises a start only before a correction phrase. Unless the start ends on a lead-in or is
   cut off, the restart says all of it again in order, or changes just one word and ends there.
 - A plain filler is always deleted, and a plain stutter is never left in.
+- A note's words gain no capital, and no comma, dash, colon or stop if the note opens a sentence.
 
 The rules on negations, numbers and doubles hold because every cut that the search proposes is
 checked against them as it runs, and a cut that would break one isn't made.
@@ -84,5 +85,5 @@ checked against them as it runs, and a cut that would break one isn't made.
 - That any other filler, stutter or false start is removed, and that it's the right words.
 - That a number of several words is repeated in full.
 - That the repaired punctuation reads well, and what `text()` prints.
-- That a note in square brackets gains no capital, and no mark if it opens a sentence.
+- Finding a note that's nested, or has a mark or a spoken word joined to its outside.
 - That a greater strength removes all that a lesser one does.

@@ -9,8 +9,9 @@ import ./english
 import ./src/draft { Removal }
 import ./src/grounds { has_grounds, kept_flags }
 import ./src/lexicon { Lexicon, keys_of_each }
+import ./src/notes { has_notes_marked }
 import ./src/phrases { is_said_at, is_word_of }
-import ./src/punctuation { find_leads, repaired }
+import ./src/punctuation { find_leads, opens_sentence, repaired }
 import ./src/repeats { is_plain_stutter }
 import ./src/search { find_removals, last_copy }
 import ./src/spelling { Spelling, is_same_but_for_capital, key_of }
@@ -176,6 +177,10 @@ export fn tidy(
     }
   }
 
+  // A note never gains a capital, and one that opens a sentence never gains a mark.
+  claim has_notes_marked(marked, words)
+  claim every word in result.kept { word.keeps_any_note(marked, result.kept_flags(words.size)) }
+
   // A plain filler is always deleted, and a plain stutter is never left in.
   claim every word in result.kept {
     token = marked[word.index]
@@ -247,6 +252,7 @@ fn kept_words(words: [Word], tokens: [Token], removals: [Removal?]) -> List<Kept
   require words.size == tokens.size == removals.size
   claim every word in result { word.is_from(words) and removals[word.index] is none }
   claim every word in result { is_repair_of(word.text, tokens[word.index].spelling) }
+  claim every word in result { word.keeps_any_note(tokens, kept_flags(removals)) }
   claim every at in 1..result.size { result[at - 1].index < result[at].index }
   claim every index in 0..words.size {
     result.any(word => word.index == index) == (removals[index] is none)
@@ -256,6 +262,7 @@ fn kept_words(words: [Word], tokens: [Token], removals: [Removal?]) -> List<Kept
   var kept = List<KeptWord>()
   for index, word in words {
     invariant every other in kept { other.index < index and removals[other.index] is none }
+    invariant every other in kept { other.keeps_any_note(tokens, kept_flags(removals)) }
     invariant every other in kept { is_repair_of(other.text, tokens[other.index].spelling) }
     invariant every at in 0..index {
       if removals[at] is none { kept.any(other => other.index == at) }

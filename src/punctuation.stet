@@ -1,6 +1,7 @@
 // Repairs the punctuation on each side of a gap, which is a run of removed words in one turn.
 
 import ./draft { Removal }
+import ./grounds { kept_flags }
 import ./spelling { Spelling, can_open, is_same_but_for_capital }
 import ./tokens { Token, starts_clause }
 
@@ -20,9 +21,20 @@ pub data Lead {
 pub fn find_leads(tokens: [Token], removals: [Removal?]) -> List<Lead> {
   require removals.size == tokens.size
   claim result.size == tokens.size
+  claim every at, lead in result {
+    if opens_sentence(tokens, kept_flags(removals), at) { lead.opens_sentence }
+  }
 
   var leads = List<Lead>(), lead = Lead { opens_sentence: true }
   for at, token in tokens {
+    invariant every i, earlier in leads {
+      if opens_sentence(tokens, kept_flags(removals), i) { earlier.opens_sentence }
+    }
+
+    invariant if at < tokens.size and opens_sentence(tokens, kept_flags(removals), at) {
+      lead.opens_sentence or tokens[at].starts_turn
+    }
+
     spelling = token.spelling
     if token.starts_turn { lead = Lead { opens_sentence: true } }
     if at > 0 and token.is_in_note and not lead.opens_sentence {
@@ -57,6 +69,10 @@ pub fn repaired(tokens: [Token], removals: [Removal?], at: Size, lead: Lead) -> 
     result.core.chars.remaining(),
     tokens[at].spelling.core.chars.remaining(),
   )
+  claim if tokens[at].is_in_note {
+    result.core == tokens[at].spelling.core
+      and (not lead.opens_sentence or result.has_no_new_mark(tokens[at].spelling))
+  }
 
   var start = at, end = at + 1
   while start > 0 and not tokens[start].starts_turn and removals[start - 1] is not none {
@@ -96,6 +112,7 @@ fn repair_closing(
   is_opening_note: Bool,
 ) {
   require at < end <= tokens.size
+  claim if is_opening_note { spelling.has_no_new_mark(old spelling) }
 
   if spelling.ends_sentence() { return }
 
@@ -171,4 +188,19 @@ fn starts_over(tokens: [Token], at: Size, next_at: Size) -> Bool {
 
 fn continues_turn(tokens: [Token], at: Size) -> Bool {
   at < tokens.size and not tokens[at].starts_turn
+}
+
+// Only notes, quotation marks and removed words come before this one in its sentence.
+pub spec fn opens_sentence(tokens: [Token], is_kept: [Bool], at: Int) -> Bool {
+  decreases at
+
+  if not (0 < at < tokens.size) or tokens[at].starts_turn { return true }
+  previous = tokens[at - 1]
+  if previous.spelling.ends_sentence() and (previous.ends_note or not previous.is_in_note) {
+    return true
+  }
+
+  is_passed_over =
+    previous.is_in_note or previous.spelling.is_lone_quote() or is_kept.get(at - 1) == false
+  is_passed_over and opens_sentence(tokens, is_kept, at - 1)
 }

@@ -61,3 +61,12 @@ spec fn is_ordinary(token: Token, lexicon: Lexicon) -> Bool {
     and not is_word_of(token.key, lexicon.doubles.listed)
     and not is_word_of(token.key, lexicon.corrections.listed)
 }
+
+spec fn KeptWord.keeps_any_note(self, tokens: [Token], is_kept: [Bool]) -> Bool {
+  token = tokens.get(@index) else return false
+  not token.is_in_note or any spelling: Spelling {
+    spelling.spells(@text)
+      and spelling.core == token.spelling.core
+      and (spelling.has_no_new_mark(token.spelling) or not opens_sentence(tokens, is_kept, @index))
+  }
+}

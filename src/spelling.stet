@@ -1,5 +1,7 @@
 // Takes a written word apart, into the word itself and the punctuation around it.
 
+part proofs/spelling
+
 import unicode
 
 // What the punctuation after a word says about the speech. A semicolon counts as a colon, an
@@ -91,11 +93,11 @@ pub fn Spelling.opens_quote_before_note(self) -> Bool {
 
 // Returns the quotation marks and brackets after the word, without the other marks.
 pub fn Spelling.closing_quotes(self) -> Text {
-  claim every c in result.chars { is_closer(c) }
+  claim are_closers(result)
 
   var quotes = ""
   for c in @closing.chars {
-    invariant every quote in quotes.chars { is_closer(quote) }
+    invariant are_closers(quotes)
 
     if is_closer(c) { quotes.push_char(c) }
   }
@@ -156,15 +158,26 @@ pub fn Spelling.capitalize(edit self) {
 // quote stays, and so does the period of an abbreviation, which also serves to end a sentence.
 pub fn Spelling.replace_pause(edit self, marks: Str) {
   proved require can_close(marks)
+  claim if are_closers(marks) { @has_no_new_mark(old self) }
 
   var closing = ""
-  for c in @closing.replace("...", "").replace("..", "").chars {
-    invariant can_close(closing)
+  others = without_periods(without_periods(@closing, "..."), "..")
+  for c in others.chars {
+    invariant can_close(closing) and is_drawn_from(closing, others) and is_drawn_from(_rest, others)
 
     if is_closer(c) or ending_of(c) is (:stop | :question) { closing.push_char(c) }
   }
 
   @closing = closing + if closing.ends_with(".") { marks.trim_prefix(".") } else { marks }
+}
+
+fn without_periods(marks: Str, periods: Str) -> Text {
+  proved require periods == ".." or periods == "..."
+  claim is_drawn_from(result, marks)
+
+  others = marks.replace(periods, "")
+  proof dropping_periods_adds_nothing(marks, periods, others)
+  others
 }
 
 pub fn is_only_punctuation(text: Str) -> Bool {
@@ -213,4 +226,17 @@ pub spec fn Spelling.has_word_of(self, said: Spelling) -> Bool {
 
 pub spec fn is_same_but_for_capital(word: [Char], said: [Char]) -> Bool {
   word == said or (said.size > 0 and word == [unicode.title_char(said[0])] + said[1..])
+}
+
+// Any comma, dash, colon or stop after the word was there already.
+pub spec fn Spelling.has_no_new_mark(self, said: Spelling) -> Bool {
+  every c in @closing.chars { is_closer(c) or said.closing.chars.remaining().has(c) }
+}
+
+pub spec fn are_closers(marks: Str) -> Bool {
+  every c in marks.chars { is_closer(c) }
+}
+
+spec fn is_drawn_from(marks: Str, source: Str) -> Bool {
+  every c in marks.chars { source.chars.remaining().has(c) }
 }

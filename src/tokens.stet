@@ -8,7 +8,7 @@ part proofs/tokens
 import unicode
 import ../tidier { Word }
 import ./lexicon { Lexicon }
-import ./notes
+import ./notes { has_notes_marked }
 import ./phrases {
   are_doubles_listed, has_doubles_marked, is_missed_filler, is_word_of, misses_no_filler,
   is_in_phrase, is_phrase, is_said_at, keys_in,
@@ -39,6 +39,7 @@ pub fn read_tokens(words: [Word], lexicon: Lexicon, longest_pause: Duration) -> 
   claim result.size == words.size
   claim describe(result, words, lexicon, longest_pause)
   claim has_doubles_marked(result, result.size, lexicon.doubles.listed)
+  claim has_notes_marked(result, words)
   claim are_doubles_listed(result, lexicon.doubles.listed)
   claim every at, token in result {
     if is_missed_filler(token, lexicon.fillers) { may_be_spared(result, at) }
