@@ -1,3 +1,4 @@
+import random
 import tidier { Strength, Vocabulary, tidy }
 import ./helpers { spoken, tidied }
 
@@ -25,6 +26,24 @@ test "a double that holds a filler survives a stumble too" {
   stumble = each(",", "--", "h-", "um", ", um, h-")
   kept = tidy(spoken("uh {stumble} huh"), each(Strength.all)).kept
   expect kept.map(word => word.index) == [0, stumble.words().count() + 1]
+}
+
+const stumbles: List<Text> = [",", " ,", " --", "...", " um", ", er,", " x-", " , you know ,"]
+
+test "every English double survives any stumbles inside it" (seed: u64, strength: Strength) {
+  var rng = random.new(seed)
+  for double in Vocabulary {}.doubles {
+    parts = double.words().list()
+    var script = "yes"
+    for part in parts {
+      for _ in 0..rng.below(3) { script += stumbles[rng.below(stumbles.size)] }
+      script += " {part}"
+    }
+
+    deleted = tidy(spoken(script), strength).deletions.map(deletion => deletion.word.text)
+    lost = deleted.filter(text => parts.has(text.trim_chars(ascii_set(",."))))
+    expect "{script} loses {lost.join(" ")}" == "{script} loses "
+  }
 }
 
 test "a word that was cut off isn't half of a double" {

@@ -62,6 +62,8 @@ fn expect_restarts_to_repeat(words: [Word], tidied: Tidied) {
     if essential.any(word => word.bytes == said) { expect deletion.repeated_at is not none }
     expect (deletion.restart is none) == (deletion.reason is :filler | :punctuation)
 
+    expect said.is_empty() == (deletion.reason == :punctuation)
+
     restart = deletion.restart else continue
     if deletion.repeated_at is some(echo) { expect letters(words[echo].text) == said }
     last = deletion.repeated_at else restart
@@ -123,6 +125,26 @@ test "a greater strength makes every deletion that a lesser one does" (seed: u64
   (lesser, greater) = each((Strength.light, Strength.medium), (Strength.medium, Strength.strong))
   more = tidy(words, greater).deletions
   expect tidy(words, lesser).deletions.all(deletion => more.has(deletion))
+}
+
+test "a word with no deletion beside it is written as it was" (seed: u64, strength: Strength) {
+  var rng = random.new(seed)
+  for _ in 0..20 {
+    words = rambling(edit rng)
+    tidied = tidy(words, strength)
+    for word in tidied.kept {
+      if tidied.deletions.any(deletion => (deletion.index - word.index).abs() == 1) { continue }
+      expect word.text == words[word.index].text
+    }
+  }
+}
+
+test "the text has each turn's kept words, under its speaker" (seed: u64, strength: Strength) {
+  var rng = random.new(seed)
+  tidied = tidy(rambling(edit rng), strength)
+  turns = tidied.kept.chunks_by(word => word.speaker == "Ann")
+  lines = turns.map(turn => "{turn[0].speaker}: {turn.map(word => word.text).join(" ")}")
+  expect tidied.text() == lines.join("\n")
 }
 
 test "any words, times and lists are accepted" (
