@@ -50,3 +50,10 @@ test "a negation or a number stays even if it's listed as a filler" {
   script = "it is not one sec 5"
   expect tidied(script, vocabulary: Vocabulary { fillers: ["not", "one sec", "5"] }) == script
 }
+
+test "a filler of several words has no mark inside it, and shares no word with a double" {
+  expect tidied("Ann, you, know, him.") == "Ann, you, know, him."
+
+  vocabulary = Vocabulary { fillers: ["well then"], doubles: ["well well"] }
+  expect tidied("well well then go", :light, vocabulary) == "well well then go"
+}

@@ -27,12 +27,14 @@ test "a note can open a quotation" {
 test "a note still opens its sentence after a quotation mark that's listed as a word" {
   before = each("“", "(", "He said “ go. ”", "He said “ go .”")
   expect tidied("{before} [laughs] Um, we left.") == "{before} [laughs] We left."
+  expect tidied("“ Go ” . [laughs] Um, we left.") == "“ Go ”. [laughs] We left."
 }
 
 test "a note later in a sentence takes the marks that the sentence needs" {
   expect tidied("We left [laughs] um. Uh, then we ate.") == "We left [laughs]. Then we ate."
   expect tidied("We left [door slams. dog barks] um.") == "We left [door slams. dog barks]."
   expect tidied("We saw, Um, [laughs] a dog.") == "We saw [laughs] a dog."
+  expect tidied("We saw [long pause] Um, a dog.") == "We saw [long pause] a dog."
 }
 
 test "a stutter's capital passes to the copy that's kept after a note" {
@@ -53,6 +55,7 @@ test "a note keeps its own marks, and its brackets when a filler inside it goes"
 
 test "a bracket that's inside a word or never closed doesn't make a note" {
   expect tidied("Um, [un]believable things.") == "[un]believable things."
+  expect tidied("Um, [19]84 was good.") == "[19]84 was good."
   expect tidied("Um, th[e] dog left.") == "Th[e] dog left."
   expect tidied("[laughs we left. Um, then we ate. | So] um, yes.")
     == "[laughs we left. Then we ate. So], yes."

@@ -52,3 +52,14 @@ test "punctuation that's listed as a word joins the word before it" {
   expect tidied("We bought , uh , a car -- a red one .") == "We bought a car -- a red one."
   expect tidy(spoken("Yes ."), :light).deletions.map(deletion => deletion.reason) == [:punctuation]
 }
+
+test "one number, or an echo from another sentence, doesn't hold a filler's comma" {
+  expect tidied("We sold, uh, two, uh, cars.") == "We sold two cars."
+  expect tidied("We left. So then, uh, we left.") == "We left. So then we left."
+}
+
+test "a comma stays between two clauses, and after any sentence's first word" {
+  expect tidied("If you like it, uh, it is yours.") == "If you like it, it is yours."
+  expect tidied("We left{each("", " um")}. Well, uh, we ate.") == "We left. Well, we ate."
+  expect tidied("we left | well, uh, we ate") == "we left well, we ate"
+}

@@ -91,3 +91,11 @@ test "the caller sets how long a start may be" {
   expect tidy(words, :medium, limits: Limits { longest_start: each(3, 1 << 56) }).deletions.size
     == 3
 }
+
+test "a repeat in the middle of a clause goes at medium unless just a comma marks it" {
+  expect tidied("I want the red— the red one.") == "I want the red one."
+  expect tidied("We all went to the, to the shop.") == "We all went to the shop."
+  expect tidied("We all saw it- it there.") == "We all saw it there."
+  expect tidied("We know he did it he did it.") == "We know he did it."
+  expect tidied("We sold two cars uh two cars.") == "We sold two cars."
+}

@@ -165,6 +165,7 @@ test "a start that's broken off with no correction phrase goes only at strong" {
     ("I was go- I went home.", "I went home."),
     ("Well, we need a— we want help.", "Well, we want help."),
     ("We went to the, we went to a show.", "We went to a show."),
+    ("We went to the— we went to a show.", "We went to a show."),
     ("Did you see -- did you hear it?", "Did you hear it?"),
   )
 
@@ -175,6 +176,9 @@ test "a start that's broken off with no correction phrase goes only at strong" {
 test "fluent speech that partly repeats itself stays at strong" {
   script = each(
     "I came, I saw, I conquered.",
+    "We like red, we like blue.",
+    "We said we would and we said we would not.",
+    "Come right on in— in here.",
     "We went to the shop and, we went to the bank.",
     "The plan failed— the money ran out.",
     "As it is, it works.",
@@ -184,4 +188,20 @@ test "fluent speech that partly repeats itself stays at strong" {
 
   expect tidied(script, :strong) == script
   expect tidied("At the end of, uh, the day.", :strong) == "At the end of the day."
+}
+
+test "a filler or a lead-in shows a break as a comma does" {
+  expect tidied("fly to Boston uh I mean, to Denver") == "fly to Denver"
+  expect tidied("we went to the I mean, to a show") == "we went to a show"
+  expect tidied("we went to the uh we went to a show", :strong) == "we went to a show"
+}
+
+test "a corrected start can be one word" {
+  expect tidied("Take the, I mean, the bus.") == "Take the bus."
+  expect tidied("Go, I mean, go.") == "Go."
+}
+
+test "a quotation mark that's listed as a word is no part of a start or a restart" {
+  script = each("We saw ” I mean, we saw it.", "We saw it, I mean, we saw “")
+  expect tidied(script, :medium) == script
 }
