@@ -262,17 +262,10 @@ fn kept_words(words: [Word], tokens: [Token], removals: [Removal?]) -> List<Kept
   var kept = List<KeptWord>()
   for index, word in words {
     invariant every other in kept { other.index < index and removals[other.index] is none }
-    invariant every other in kept { other.keeps_any_note(tokens, kept_flags(removals)) }
-    invariant every other in kept { is_repair_of(other.text, tokens[other.index].spelling) }
-    invariant every at in 0..index {
-      if removals[at] is none { kept.any(other => other.index == at) }
-    }
 
     if removals[index] is not none { continue }
     spelling = repaired(tokens, removals, index, leads[index])
     text = spelling.text()
-    prove spelling.spells(text)
-    prove is_repair_of(text, tokens[index].spelling)
     kept.push(KeptWord { index, text, speaker: word.speaker, start: word.start, end: word.end })
   }
 
@@ -292,14 +285,6 @@ fn deleted_words(words: [Word], removals: [Removal?]) -> List<Deletion> {
 
   var deletions = List<Deletion>()
   for index, word in words {
-    invariant every other in deletions {
-      other.index < index and other.reports(removals[other.index])
-    }
-
-    invariant every at in 0..index {
-      removals[at] is none or deletions.any(other => other.index == at)
-    }
-
     Removal { reason, restart, repeated_at, .. } = removals[index] else continue
     deletions.push(Deletion { index, word, reason, restart, repeated_at })
   }

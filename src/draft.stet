@@ -71,7 +71,6 @@ pub fn Draft.remove(edit self, cut: [Removal], point: ProofOnly<Point>) -> Bool 
     @removals[removal.index] = removal
   }
 
-  proof cut_leaves_the_rest(cut, point, old @removals, @removals)
   proof cut_keeps_grounds(cut, point, @tokens, old @removals, @removals, @strength)
   true
 }
@@ -84,7 +83,6 @@ pub fn Draft.kept(self) -> List<Size> {
   var kept = List<Size>()
   for index, removal in @removals {
     invariant lists_kept(kept, @removals[..index])
-    invariant every i, position in kept { position + kept.size - i <= index }
 
     if removal is none { kept.push(index) }
   }

@@ -4,7 +4,7 @@
 part proofs/grounds
 
 import ../tidier { Strength }
-import ./cuts { comes_again, is_allowed, is_repeat, start_size, takes_end_of }
+import ./cuts { comes_again, is_allowed, takes_end_of }
 import ./draft { Point, Removal, lists_kept }
 import ./tokens { Token, is_one_passage }
 

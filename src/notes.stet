@@ -16,8 +16,6 @@ pub fn mark(edit tokens: [Token], words: [Word]) {
   // For each word that opens a note, `ends` has the position just past that note.
   var unclosed = List<Size>(), ends = List.filled(words.size, Size(0))
   for at, word in words {
-    invariant every start in unclosed { start < words.size }
-    invariant every end in ends { end <= at }
     invariant every first in 0..at {
       every last in first..at {
         if is_in_brackets(words, first, last) {
@@ -33,24 +31,13 @@ pub fn mark(edit tokens: [Token], words: [Word]) {
 
     if tokens[at].starts_turn { unclosed.clear() }
 
-    prove every first in 0..at {
-      if is_in_brackets(words, first, at) { is_in_brackets(words, first, at - 1) }
-    }
-
     is_spoken = read_brackets(word.text, at, edit unclosed, edit ends)
     tokens[at].is_in_note = not is_spoken
   }
 
   var end: Size = 0
-  spec earlier = tokens
   for at, edit token in tokens {
     invariant every first in 0..at { ends[first] <= end }
-    invariant every i in at..tokens.size { tokens[i].is_in_note == earlier[i].is_in_note }
-    invariant every i in 0..at {
-      every first in 0..i + 1 {
-        if earlier[i].is_in_note and i < ends[first] { tokens[i].is_in_note }
-      }
-    }
 
     end = max(end, ends[at])
     token.is_in_note = token.is_in_note and at < end
@@ -76,7 +63,6 @@ inline fn read_brackets(text: Str, at: Size, edit unclosed: List<Size>, edit end
   spec var done = 0
   for c in text.chars {
     invariant every start in unclosed { start < ends.size }
-    invariant every i, end in ends { end == (old ends)[i] or end == at + 1 }
     invariant 0 <= done <= chars.size and _rest.chars.remaining() == chars[done..]
     invariant if has_no_inner_bracket(text) and note is some(first) {
       not is_spoken
@@ -89,7 +75,6 @@ inline fn read_brackets(text: Str, at: Size, edit unclosed: List<Size>, edit end
         }
     }
 
-    prove c == chars[done]
     spec done += 1
     if c == '[' { unclosed.push(at) }
     if c == ']' and unclosed.pop() is some(start) { ends[start] = at + 1 }

@@ -62,14 +62,12 @@ fn mark_fillers(edit passage: [Token], fillers: Phrases) {
 
   has_lower_case = passage.any(token => token.spelling.core.chars.any(unicode.is_lower))
   for at in 0..passage.size {
-    invariant are_fillers_listed(passage, keys_in(old passage), fillers.listed)
     invariant (any token in passage { token.may_spare_fillers() })
       or every i in 0..at { not is_missed_filler(passage[i], fillers) }
 
     size = fillers.longest(passage[at].key, phrase => is_interjected(passage, at, phrase))
     prove keys_in(passage) == keys_in(old passage)
     prove size == 0 or is_phrase(keys_in(old passage), at, at + size, fillers.listed)
-    prove every i in at..at + size { is_in_phrase(keys_in(old passage), i, fillers.listed) }
 
     // "ER" is a place and not a filler, unless the transcript is all in capitals.
     if has_lower_case and passage[at..at + size].any(token => token.is_in_capitals()) { continue }
@@ -96,16 +94,9 @@ fn mark_corrections(edit passage: [Token], corrections: Phrases) {
 
   first_word = passage.find_where(token => not token.is_noise()) else return
   for at in first_word + 1..passage.size {
-    invariant are_corrections_listed(passage, keys_in(old passage), corrections.listed)
-    invariant every i, token in passage { (old passage)[i].is_filler or not token.is_filler }
-    invariant every i, token in passage {
-      token.is_filler or token.is_correction or not (old passage)[i].is_filler
-    }
-
     size = corrections.longest(passage[at].key, phrase => is_correcting(passage, at, phrase))
     prove keys_in(passage) == keys_in(old passage)
     prove size == 0 or is_phrase(keys_in(old passage), at, at + size, corrections.listed)
-    prove every i in at..at + size { is_in_phrase(keys_in(old passage), i, corrections.listed) }
     for edit token in passage[at..at + size] {
       token.is_correction = true
       token.is_filler = false
@@ -156,6 +147,10 @@ fn mark_doubles(edit passage: [Token], positions: [Size], doubles: Phrases) {
 
     size =
       doubles.longest(passage[first].key, phrase => is_said_whole(passage, positions, at, phrase))
+    prove every phrase in doubles.starting_with(passage[first].key) {
+      if is_said_along(old passage, positions, at, phrase.keys) { phrase.keys.size <= size }
+    }
+
     prove every keys in doubles.listed {
       if is_said_along(old passage, positions, at, keys) { keys.size <= size }
     }

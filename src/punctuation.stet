@@ -2,7 +2,7 @@
 
 import ./draft { Removal }
 import ./grounds { kept_flags }
-import ./spelling { Spelling, can_open, is_same_but_for_capital }
+import ./spelling { Spelling, is_same_but_for_capital }
 import ./tokens { Token, starts_clause }
 
 // How many words back a reader would still notice an echo.
@@ -27,10 +27,6 @@ pub fn find_leads(tokens: [Token], removals: [Removal?]) -> List<Lead> {
 
   var leads = List<Lead>(), lead = Lead { opens_sentence: true }
   for at, token in tokens {
-    invariant every i, earlier in leads {
-      if opens_sentence(tokens, kept_flags(removals), i) { earlier.opens_sentence }
-    }
-
     invariant if at < tokens.size and opens_sentence(tokens, kept_flags(removals), at) {
       lead.opens_sentence or tokens[at].starts_turn
     }
@@ -84,11 +80,7 @@ pub fn repaired(tokens: [Token], removals: [Removal?], at: Size, lead: Lead) -> 
   var spelling = copy tokens[at].spelling
   if start < at {
     var marks = ""
-    for token in tokens[start..at] {
-      invariant can_open(marks)
-
-      marks += token.spelling.opening
-    }
+    for token in tokens[start..at] { marks += token.spelling.opening }
 
     spelling.open_with(marks)
   }

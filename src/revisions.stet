@@ -56,7 +56,6 @@ pub fn propose(
 
   var best = List<Removal>()
   for size in 1..=said.size {
-    invariant best.size <= said.size and best.all(removal => removal.index < passage.size)
     invariant takes_end_of(best, said)
       and is_aligned(best, passage, after.first_items(best.size + 2))
     invariant best.is_empty() or comes_again(passage, best[0].index, restart)
@@ -181,7 +180,6 @@ fn is_said_again(passage: [Token], cut: [Removal], after: [Size]) -> Bool {
   var changed = 0
   spec var place = 0
   for i, removal in cut {
-    invariant 0 <= place < cut.size and changed >= 0
     invariant changed > 1 or every k in 0..i {
       (changed == 1 and k == place) or is_same_word(passage, cut[k].index, after[k])
     }

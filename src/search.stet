@@ -25,9 +25,8 @@ pub fn find_removals(tokens: [Token], strength: Strength, limits: Limits) -> Lis
 
   var removals = List<Removal?>()
   while removals.size < tokens.size {
+    // The claims hold of the passages so far, and the next one begins where they end.
     invariant removals.size <= tokens.size and are_sound(removals, tokens)
-    invariant have_grounds(removals, tokens, strength)
-    invariant has_no_noise(removals, tokens) and has_no_stutter(removals, tokens, 0)
     invariant removals.is_empty()
       or removals.size == tokens.size
       or tokens[removals.size].starts_passage
@@ -118,7 +117,6 @@ fn remove_repeats(edit draft: Draft, longest: Size, strength: Strength) {
   claim if longest > 0 { has_no_stutter(draft.removals, draft.tokens, 0) }
 
   for size in 1..=min(longest, draft.tokens.size / 2) {
-    invariant removes_as_much(draft.removals, old draft.removals)
     invariant size == 1 or has_no_stutter(draft.removals, draft.tokens, 0)
 
     sweep(edit draft, :repeats(size, strength))
@@ -137,7 +135,6 @@ fn sweep(edit draft: Draft, pass: Pass) {
   while left > 0 {
     invariant left <= right <= kept.size and lie_in(kept, draft.tokens)
     invariant lists_kept(kept[..left] + kept[right..], draft.removals)
-    invariant removes_as_much(draft.removals, old draft.removals)
     invariant if pass is :repeats(1, _) {
       has_no_stutter(
         draft.removals,
@@ -148,11 +145,7 @@ fn sweep(edit draft: Draft, pass: Pass) {
 
     before = kept[..left]
     after = kept[right..]
-    spec listed = before + after
-    prove every i, index in after { index == listed[left + i] }
-    prove is_rising(after)
     spec last = before[left - 1]
-    prove last == listed[left - 1]
     prove every at in last + 1..draft.tokens.size {
       if draft.removals[at] is none { after.size > 0 and after[0] <= at }
     }
@@ -166,7 +159,6 @@ fn sweep(edit draft: Draft, pass: Pass) {
       left -= 1
       right -= 1
       kept[right] = kept[left]
-      prove kept[..left] + kept[right..] == listed
     }
   }
 }

@@ -97,8 +97,6 @@ pub fn Spelling.closing_quotes(self) -> Text {
 
   var quotes = ""
   for c in @closing.chars {
-    invariant are_closers(quotes)
-
     if is_closer(c) { quotes.push_char(c) }
   }
 

@@ -10,8 +10,8 @@ import ../tidier { Word }
 import ./lexicon { Lexicon }
 import ./notes { has_notes_marked }
 import ./phrases {
-  are_doubles_listed, has_doubles_marked, is_missed_filler, is_word_of, misses_no_filler,
-  is_in_phrase, is_phrase, is_said_at, keys_in,
+  are_doubles_listed, has_doubles_marked, is_in_phrase, is_missed_filler, is_phrase, is_said_at,
+  is_word_of, keys_in,
 }
 import ./spelling { Ending, Spelling, is_only_punctuation, key_of }
 

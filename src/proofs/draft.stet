@@ -10,37 +10,6 @@ spec fn is_applied(cut: [Removal], earlier: [Removal?], removals: [Removal?]) ->
     }
 }
 
-proof fn cut_leaves_the_rest(
-  cut: [Removal],
-  point: Point,
-  earlier: [Removal?],
-  removals: [Removal?],
-) {
-  require lists_kept(point.before + point.after, earlier), takes_end_of(cut, point.before)
-  require is_applied(cut, earlier, removals)
-  claim lists_kept(point.before[..point.before.size - cut.size] + point.after, removals)
-
-  all = point.before + point.after
-  first = point.before.size - cut.size
-  rest = point.before[..first] + point.after
-  prove every i, removal in cut { removal.index == all[first + i] }
-  prove every i, index in rest {
-    index == all[if i < first { i } else { i + cut.size }]
-  }
-
-  prove is_rising(rest)
-  prove every index in rest { index < removals.size and removals[index] is none }
-  prove every i, index in all {
-    if i < first {
-      rest[i] == index
-    } else if i < first + cut.size {
-      cut[i - first].index == index
-    } else {
-      rest[i - cut.size] == index
-    }
-  }
-}
-
 proof fn cut_keeps_grounds(
   cut: [Removal],
   point: Point,

@@ -21,37 +21,16 @@ pub proof fn cut_has_grounds(
   left = point.before.size
   restart = point.after[0]
   first = cut[0].index
-  prove every k, removal in cut { removal.index == all[left - cut.size + k] }
-  prove restart == all[left] and cut[i].restart == restart
-  prove first <= cut[i].index < restart < tokens.size and first + cut.size <= restart
-  prove every k, index in all {
-    if first <= index < restart {
-      left - cut.size <= k < left and cut[k - left + cut.size].index == index
-    }
-  }
 
+  // The cut took every kept word from its first one up to the restart.
   prove is_gap(is_kept, first, restart)
-  prove is_false_start(tokens, is_kept, first, restart)
-  prove leads_up_to_restart(cut[i], tokens, is_kept)
 
+  // A copy is the restart's kth word, so at most k kept words come before it.
   if cut[i].repeated_at is some(echo) {
-    prove point.after.first_items(cut.size + 2).has(echo)
     if point.after.first_items(cut.size + 2).find(echo) is some(k) {
       kept_count_is_bounded(all, earlier, is_kept, left, k)
-      prove echo == all[left + k]
     }
   }
-
-  prove has_copy_close_by(cut[i], is_kept)
-  if is_repeat(cut, tokens, point.after.first_items(cut.size)) {
-    prove comes_again(tokens, cut[i].index, all[left + i])
-      and is_one_passage(tokens, cut[i].index, all[left + i])
-  } else if strength == :medium and cut[i].reason == :abandoned_start {
-    last = cut[cut.size - 1].index
-    prove cut[i].index < last < restart and tokens[last].is_correction
-  }
-
-  prove fits_reason(cut[i], tokens, strength)
 }
 
 proof fn kept_count_is_bounded(
@@ -72,16 +51,7 @@ proof fn kept_count_is_bounded(
 
   if count > 0 {
     kept_count_is_bounded(all, earlier, is_kept, from, count - 1)
-    gap_adds_nothing(is_kept, all[from], all[from + count - 1] + 1, all[from + count])
   }
-}
-
-proof fn gap_adds_nothing(is_kept: [Bool], first: Int, middle: Int, end: Int) {
-  require first <= middle <= end, is_gap(is_kept, middle, end)
-  claim kept_count(is_kept, first, end) == kept_count(is_kept, first, middle)
-  decreases end - middle
-
-  if middle < end { gap_adds_nothing(is_kept, first, middle, end - 1) }
 }
 
 // Grounds last when more words are removed, and when their passage is put in a longer transcript.
@@ -119,34 +89,11 @@ pub proof fn grounds_last(
     }
   }
 
-  prove fits_reason(moved, whole, strength)
-
   if removal.restart is some(restart) {
     prove every first in 0..tokens.size {
       if is_false_start(tokens, is_kept, first, restart) {
         is_false_start(whole, is_still_kept, first + offset, restart + offset)
       }
     }
-
-    prove leads_up_to_restart(moved, whole, is_still_kept)
-    if removal.repeated_at is some(echo) {
-      fewer_are_kept(is_kept, is_still_kept, offset, restart, echo)
-    }
-  }
-}
-
-proof fn fewer_are_kept(is_kept: [Bool], is_still_kept: [Bool], offset: Int, first: Int, end: Int) {
-  require 0 <= offset,
-    offset + is_kept.size <= is_still_kept.size,
-    0 <= first <= end <= is_kept.size
-  require every at in offset..offset + is_kept.size {
-    is_kept[at - offset] or not is_still_kept[at]
-  }
-
-  claim kept_count(is_still_kept, first + offset, end + offset) <= kept_count(is_kept, first, end)
-  decreases end - first
-
-  if first < end {
-    fewer_are_kept(is_kept, is_still_kept, offset, first, end - 1)
   }
 }

@@ -32,9 +32,7 @@ proof fn joining_keeps_grounds(
     if removals[at] is some(removal) { has_grounds(removal, tokens, is_kept, strength) }
   } by {
     if removals[at] is some(moved) {
-      if at < start {
-        grounds_last(moved, tokens, kept_flags(earlier), moved, tokens, is_kept, 0, strength)
-      } else if next[at - start] is some(original) {
+      if at < start {} else if next[at - start] is some(original) {
         grounds_last(
           original,
           tokens[start..removals.size],

@@ -4,18 +4,11 @@ proof fn dropping_periods_adds_nothing(marks: Str, periods: Str, others: Str) {
   require periods == ".." or periods == "...", others == marks.replace(periods, "")
   claim is_drawn_from(others, marks)
 
-  chars_are_code_points(marks)
   chars_are_code_points(others)
   if marks.bytes.find_bytes(periods) is some(at) {
     utf8_chars_cut(marks, at)
-    prove utf8_chars(marks.bytes[at..])[0] == '.'
     prove utf8_chars(marks).has('.')
     utf8_chars_replaced(marks, periods, "", point => point != '.')
-    prove every point in utf8_chars(others) {
-      point == '.' or utf8_chars(others).filter(other => other != '.').has(point)
-    }
-
-    prove every point in utf8_chars(others) { utf8_chars(marks).has(point) }
   }
 }
 

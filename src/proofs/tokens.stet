@@ -15,12 +15,6 @@ proof fn doubles_extend(
     has_doubles_marked(tokens[start..end], end - start, listed)
   claim has_doubles_marked(tokens, end, listed)
 
-  prove every at in 0..start {
-    every keys in listed {
-      if is_said_at(tokens, at, keys) { at + keys.size <= start and is_said_at(earlier, at, keys) }
-    }
-  }
-
   prove every at in start..end {
     every keys in listed {
       if is_said_at(tokens, at, keys) {
@@ -50,8 +44,6 @@ proof fn listings_extend(
     if is_in_phrase(keys_in(tokens[start..end]), i - start, listed) { is_listed(tokens, i, listed) }
   }
 
-  prove keys_in(tokens) == keys_in(earlier)
-  prove keys_in(tokens[start..end]) == keys_in(tokens)[start..end]
   prove every a in 0..end - start {
     every b in 0..end - start + 1 {
       if is_phrase(keys_in(tokens[start..end]), a, b, listed) {
@@ -82,10 +74,4 @@ proof fn sparing_extends(tokens: [Token], earlier: [Token], start: Int, end: Int
 pub proof fn listed_word_is_on_list(tokens: [Token], index: Int, listed: [List<Text>]) {
   require 0 <= index < tokens.size
   claim if is_listed(tokens, index, listed) { is_word_of(tokens[index].key, listed) }
-
-  prove every first in 0..index + 1 {
-    every end in index + 1..tokens.size + 1 {
-      keys_in(tokens)[first..end][index - first] == tokens[index].key
-    }
-  }
 }
