@@ -60,30 +60,54 @@ always tell which. That sets a limit on each of two strengths:
   the city, I mean, the food is great" becomes "I love the food is great".
 
 ## What's proved
-For every transcript, vocabulary and strength:
-- `tidy` returns. It never panics or loops forever, though it could run out of memory.
+These hold for every transcript, vocabulary and strength. A *passage* is a run of one speaker's
+words with no sentence end, quotation mark, bracket or long silence inside it.
+
+- `tidy` never panics or loops forever, though it could run out of memory.
 - Each word is either kept or deleted with a reason, and only once. The kept words are in their
   original order, with their own speakers and times.
-- A kept word is the word that was said. Only its first capital and the punctuation around it change.
-- A word that's recognized as a negation or a number is deleted only if the same word comes again,
-  early in the restart. However often the speaker restarts, a copy is kept in that turn.
-- Each reason is borne out by the speaker's own words in the same sentence and turn. A filler or a
-  correction phrase is on its list, and any other deleted word names a restart.
-- A listed double survives if one speaker says its words in a row, with none cut off and no sentence
-  end, quotation mark, bracket or long silence between them.
-- `medium` revises a start only before a correction phrase. Unless the start ends on a lead-in or is
-  cut off, the restart says all of it again in order, or changes just one word and ends there.
-- A plain filler is always deleted, and a plain stutter is never left in.
-- A note's words gain no capital, and no comma, dash, colon or stop if the note opens a sentence.
+- A kept word is the word that was said. Its first letter may become a capital, and otherwise only
+  the punctuation and spaces around it change.
+- Each reason is borne out in the deleted word's own passage, so never by another speaker's words:
+  - A filler or a correction phrase is on its list, and was said in full.
+  - Any word but a filler or punctuation names a restart. It's in an unbroken run of deleted words
+    that ends there, and that begins with the restart's first word or a broken-off piece of it.
+  - A stutter or a repeated word comes again, or was broken off and is then finished.
+  - `light` deletes only fillers, punctuation and stutters.
+- A negation or a number that's on its list, or is recognized some other way, is deleted only if
+  the same word comes again early in the restart. For a start of n words, that's within the next
+  n + 2 that are left, and one copy can't stand for two. However often the speaker restarts, a copy
+  is kept in that turn.
+- A listed double survives if its words are said in a row in one passage, and none is cut off.
+- Apart from repeats, `medium` removes a start only before a correction phrase. Unless that start
+  ends on a lead-in or is cut off, the restart says all of it again in order, or changes at most one
+  word and ends there. Words that were already removed don't count.
+- A word in a note gains no capital. If the note opens a sentence, it gains no comma, dash, colon,
+  stop or question mark that it didn't have. Punctuation that's listed as a word just after it
+  counts as its own. A note is sure to be found if its brackets begin and end words, with no others
+  between them, as in "[long pause]".
+- A listed one-word filler is always deleted, unless it's ambiguous or its passage has a quotation
+  mark, a bracket or a word in capitals. Of a word that's said twice in a passage with no mark
+  between ("the the"), a copy is always deleted, unless it's a hinge, is one character other than
+  "I", or is in capitals just once. Neither promise covers a negation, a number, or a word that's in
+  a listed double or correction phrase.
 
-The rules on negations, numbers and doubles hold because every cut that the search proposes is
-checked against them as it runs, and a cut that would break one isn't made.
+That a negation or a number has a copy, and that a double stays, hold because every cut that the
+search proposes is checked as it runs, and a cut that would break either isn't made.
+
+The claims are at the top of `tidy`, in the terms of src/rules.stet and src/grounds.stet. The rule
+for `medium`, and the exact place of a copy, are proved of each cut as it's made (src/cuts.stet).
 
 ## What's only tested
-- Recognizing negations and numbers, and deciding that two spellings are the same word.
+- Deciding that two spellings are the same word, and which marks end a sentence or a clause.
+- Recognizing a negation or a number that isn't listed as it stands, such as "didn't", "21st" or
+  "twenty-one", and that a number of several words is repeated in full.
 - Finding a double that has a filler, a fragment or punctuation listed as a word inside it.
-- That any other filler, stutter or false start is removed, and that it's the right words.
-- That a number of several words is repeated in full.
-- That the repaired punctuation reads well, and what `text()` prints.
-- Finding a note that's nested, or has a mark or a spoken word joined to its outside.
+- Finding any other note, such as "[laughs]," or one inside another, and where a note ends. Also
+  that a spoken word which begins in brackets gains no capital.
+- That any other filler, stutter or false start is removed, that the right start is chosen, and that
+  a start and its restart each lie within one clause.
+- That the repaired punctuation reads well, that the rest of it is left alone, and what `text()`
+  prints.
+- That a turn is tidied the same whatever the other speakers say.
 - That a greater strength removes all that a lesser one does.
