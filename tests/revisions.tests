@@ -205,3 +205,14 @@ test "a quotation mark that's listed as a word is no part of a start or a restar
   script = each("We saw ” I mean, we saw it.", "We saw it, I mean, we saw “")
   expect tidied(script, :medium) == script
 }
+
+test "a number of several words stays unless the restart repeats all of it" {
+  script = each(
+    "It was one point five, I mean, it was one to five.",
+    "It was negative five, I mean, it was positive five.",
+    "It costs a hundred, it costs a hundred and five.",
+    "It took two and a half hours, I mean, half an hour.",
+  )
+
+  expect tidied(script, :strong) == script
+}
