@@ -1,0 +1,65 @@
+// Corrects each of many numbers to each other one. The check only asks whether they're the same.
+
+import tidier { Strength }
+import ./helpers { tidied }
+
+// No two are equal, and most share words.
+const amounts: List<Text> = [
+  "two",
+  "five",
+  "twenty",
+  "twenty five",
+  "minus five",
+  "negative five",
+  "point five",
+  "two point five",
+  "two dot five",
+  "two or five",
+  "five point two",
+  "one hundred",
+  "two hundred",
+  "one hundred and five",
+  "one hundred or five",
+  "two hundred and five",
+  "half",
+  "two and a half",
+  "2",
+  "2.5",
+  "-2",
+]
+
+// What's said between the first number and the second.
+const breaks: List<Text> = [
+  " percent, I mean, it rose",
+  " percent, uh, it rose",
+  ", I mean, it rose",
+  " uh it rose",
+]
+
+test "a number stays when the restart gives another" {
+  between = each(breaks)
+  said = each(amounts)
+  for other in amounts {
+    // "Two or five" holds two numbers, and so repeats "two".
+    if other == said or other.starts_with("{said} or") { continue }
+
+    script = "It rose {said}{between} {other} percent."
+    expect tidied(script, :strong) == tidied(script, :light)
+  }
+}
+
+test "a number stays when the restart takes up only the end of it" {
+  said = each(amounts.filter(amount => not amount.contains(" or ")))
+  parts = said.words().list()
+  for at in 1..parts.size {
+    script = "It rose {said} percent, I mean, {parts[at..].join(" ")} percent."
+    expect tidied(script, :strong) == script
+  }
+}
+
+test "a number goes when the restart gives it again" {
+  between = each(breaks)
+  said = each(amounts)
+  script = "It rose {said}{between} {said} percent."
+  expect tidied(script, each(Strength.medium, Strength.strong)) == "It rose {said} percent."
+}
