@@ -34,8 +34,9 @@ Matching
 - A correction phrase or a filler that holds a negation or a number ("no, wait", "one sec") stays,
   even if it's listed, and so does the start that it corrects.
 - A corrected number stays, with its correction phrase: "at three, I mean, at four".
+- A number is a run of number words in one passage, with any joiners inside it ("two and a half").
 - A start that begins inside a number stays ("twenty two cars, two cars"). Before a correction
-  phrase, two numbers in a clause with one word between them count as one ("two point five").
+  phrase, two numbers in a clause with any one word between them count as one ("two by four").
 - Repeats of nothing but numbers or spelled letters stay ("five, five, one", "A N N A"), and so does
   a start whose number is only part of the restart's ("it's twenty, it's twenty five").
 - In the middle of a clause, a doubled hinge word always stays ("if you like it, it is yours").

@@ -21,7 +21,7 @@ pub const negations: List<Text> = list("""
   dont, hadnt, hasnt, havent, isnt, mustnt, neednt, shouldnt, wasnt, werent, wont, wouldnt
   """)
 
-// "Oh" is here because it's how a zero is read out.
+// "Oh" is here because it's how a zero is read out, and "point" because it can begin a number.
 pub const numbers: List<Text> = list("""
   zero, oh, nought, nil, one, two, three, four, five, six, seven, eight, nine, ten, eleven, twelve,
   thirteen, fourteen, fifteen, sixteen, seventeen, eighteen, nineteen, twenty, thirty, forty, fifty,
@@ -32,8 +32,10 @@ pub const numbers: List<Text> = list("""
   millionth, billionth, tens, dozens, hundreds, thousands, millions, billions, trillions,
   twenties, thirties, forties, fifties, sixties, seventies, eighties, nineties,
   half, halves, thirds, quarter, quarters, fourths, fifths, sixths, sevenths, eighths, ninths,
-  tenths, hundredths, thousandths, once, twice, thrice, double, triple, minus
+  tenths, hundredths, thousandths, once, twice, thrice, double, triple, minus, negative, point
   """)
+
+pub const joiners: List<Text> = list("and, a, dot")
 
 pub const ambiguous: List<Text> = list("""
   like, you know, you see, well, so, now, right, okay, ok, yeah, just, actually, basically,

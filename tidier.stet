@@ -46,6 +46,8 @@ pub data Vocabulary {
   hinges: List<Text> = english.hinges,
   // Single words whose period doesn't end a sentence, such as "Dr".
   titles: List<Text> = english.titles,
+  // Single words that can stand between the parts of a number, as in "two and a half".
+  joiners: List<Text> = english.joiners,
 }
 
 // How much to remove. Each strength removes all that the one before it does.

@@ -14,6 +14,7 @@ pub type Lexicon {
   lead_ins: Set<Text>,
   hinges: Set<Text>,
   titles: Set<Text>,
+  joiners: Set<Text>,
 }
 
 // `listed` has the keys of each entry in one of the vocabulary's lists.
@@ -58,6 +59,7 @@ pub fn Lexicon.new(vocabulary: Vocabulary) -> Lexicon {
     lead_ins: Set.of(words_in(vocabulary.lead_ins)),
     hinges: Set.of(words_in(vocabulary.hinges)),
     titles: Set.of(words_in(vocabulary.titles)),
+    joiners: Set.of(words_in(vocabulary.joiners)),
   }
 }
 
@@ -76,6 +78,8 @@ pub fn Lexicon.is_word_of_double(self, key: Str) -> Bool { @words_of_doubles.has
 pub fn Lexicon.is_hinge(self, key: Str) -> Bool { @hinges.has(key) }
 
 pub fn Lexicon.is_title(self, key: Str) -> Bool { @titles.has(key) }
+
+pub fn Lexicon.is_joiner(self, key: Str) -> Bool { @joiners.has(key) }
 
 fn Phrases.new(entries: [Text], ambiguous: Set<List<Text>>) -> Phrases {
   claim result.listed == keys_of_each(entries)

@@ -6,9 +6,10 @@ import ../tidier { Limits, Strength, WordCount }
 import ./cuts { is_allowed, takes_end_of }
 import ./draft { Draft, Point, Removal, has_no_noise, lists_kept, removes_as_much }
 import ./grounds { grounds_last, has_grounds, have_grounds, kept_flags }
+import ./meaning { keeps_numbers_whole }
 import ./repeats { must_go }
 import ./revisions { Scope, most_added_words }
-import ./tokens { Token, ends_clause, is_one_passage, is_rising, lie_in, passage_end }
+import ./tokens { Token, is_one_passage, is_rising, lie_in, passage_end }
 
 // What one sweep over a passage looks for.
 type Pass =
@@ -200,60 +201,4 @@ inline fn Pass.propose(self, tokens: [Token], before: [Size], after: [Size]) -> 
       revisions.propose(tokens, said, before[last + 1..], restart, scope)
     }
   }
-}
-
-inline fn keeps_numbers_whole(
-  tokens: [Token],
-  cut: [Removal],
-  before: [Size],
-  after: [Size],
-) -> Bool {
-  require 0 < cut.size <= before.size
-  proved require lie_in(before, tokens), lie_in(after, tokens)
-  claim result or cut.size > 1 or tokens[before[before.size - 1]].is_number
-
-  first = before.size - cut.size
-  is_corrected = cut[cut.size - 1].reason == :correction_phrase
-  repeats_whole_numbers(tokens, before[first..], after.first_items(2 * cut.size + 2))
-    and not (tokens[before[first]].is_number
-      and leads_into_number(tokens, before[..first], is_corrected))
-}
-
-// Reports whether the words after a cut go on to give its numbers, in order and in full. "Twenty
-// five" repeats the word "twenty", but it doesn't repeat the number.
-fn repeats_whole_numbers(tokens: [Token], cut: [Size], after: [Size]) -> Bool {
-  require lie_in(cut, tokens), lie_in(after, tokens)
-
-  lost = numbers_in(tokens, cut)
-  lost == numbers_in(tokens, after).first_items(lost.size)
-}
-
-// Reports whether the words before a cut may end inside a number, as in "twenty two cars, I mean,
-// two cars". The restart would join what's left of that number, and bring it back. In a corrected
-// start, a word such as "and" or "point" may stand between the parts.
-inline fn leads_into_number(tokens: [Token], earlier: [Size], is_corrected: Bool) -> Bool {
-  for index in reverse earlier.last_items(if is_corrected { 2 } else { 1 }) {
-    if ends_clause(tokens, index) { return false }
-    if tokens[index].is_number { return true }
-  }
-
-  false
-}
-
-// Returns the keys of each run of number words.
-fn numbers_in(tokens: [Token], positions: [Size]) -> List<List<Text>> {
-  require lie_in(positions, tokens)
-  claim result.is_empty() or any index in positions { tokens[index].is_number }
-
-  var numbers = List<List<Text>>(), run = List<Text>()
-  for index in positions {
-    if tokens[index].is_number {
-      run.push(tokens[index].key)
-    } else if not run.is_empty() {
-      numbers.push(replace(edit run, []))
-    }
-  }
-
-  if not run.is_empty() { numbers.push(run) }
-  numbers
 }

@@ -21,6 +21,7 @@ pub data Token {
   ending: Ending,
   is_negation: Bool,
   is_number: Bool,
+  is_joiner: Bool,
   is_lead_in: Bool,
   is_hinge: Bool,
   starts_turn: Bool,
@@ -111,6 +112,7 @@ fn read_each_word(words: [Word], lexicon: Lexicon, longest_pause: Duration) -> L
       ending: spelling.ending(),
       is_negation: lexicon.is_negation(key),
       is_number: lexicon.is_number(key),
+      is_joiner: lexicon.is_joiner(key),
       is_lead_in: lexicon.is_lead_in(key),
       is_hinge: lexicon.is_hinge(key),
       starts_turn,

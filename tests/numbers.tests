@@ -1,6 +1,6 @@
 // Corrects each of many numbers to each other one. The check only asks whether they're the same.
 
-import tidier { Strength }
+import tidier { Strength, Vocabulary }
 import ./helpers { tidied }
 
 // No two are equal, and most share words.
@@ -62,4 +62,19 @@ test "a number goes when the restart gives it again" {
   said = each(amounts)
   script = "It rose {said}{between} {said} percent."
   expect tidied(script, each(Strength.medium, Strength.strong)) == "It rose {said} percent."
+}
+
+test "the caller's joiners are used" {
+  script = "son treinta, son treinta y dos"
+  spanish = Vocabulary { numbers: ["treinta", "dos"], joiners: ["y"] }
+  expect tidied(script, :strong, spanish) == script
+  expect tidied(script, :strong, Vocabulary { ..spanish, joiners: [] }) == "son treinta y dos"
+}
+
+test "a number nearby doesn't keep a false start in, unless it could be part of the same one" {
+  expect tidied("Two cats and two dogs, I mean, two pups.") == "Two cats and two pups."
+  expect tidied("It's a hundred and and five.") == "It's a hundred and five."
+
+  script = "It's a two by four plank, I mean, four planks."
+  expect tidied(script, :strong) == script
 }

@@ -1,0 +1,84 @@
+// Refuses cuts that would change what the speaker said, though each word of theirs is safe to
+// remove. `before` and `after` hold the positions of the kept words on each side of the restart.
+
+import ./draft { Removal }
+import ./tokens { Token, ends_clause, lie_in }
+
+// "Two and a half" has two joiners in a row.
+const most_joiners = 2
+
+pub inline fn keeps_numbers_whole(
+  tokens: [Token],
+  cut: [Removal],
+  before: [Size],
+  after: [Size],
+) -> Bool {
+  require 0 < cut.size <= before.size
+  proved require lie_in(before, tokens), lie_in(after, tokens)
+  claim result or cut.size > 1 or tokens[before[before.size - 1]].is_number
+
+  first = before.size - cut.size
+  removed = before[first..]
+  restart = after.first_items(2 * cut.size + 2 + most_joiners)
+  earlier = before[..first].last_items(most_joiners + 1)
+  repeats_whole_numbers(tokens, removed, restart)
+    and not (begins_with_number(tokens, removed)
+      and leads_into_number(tokens, earlier, is_corrected(cut)))
+}
+
+fn is_corrected(cut: [Removal]) -> Bool { cut.last()?.reason == :correction_phrase }
+
+// Reports whether the words after a cut go on to give its numbers, in order and in full. "Twenty
+// five" repeats the word "twenty", but it doesn't repeat the number.
+fn repeats_whole_numbers(tokens: [Token], cut: [Size], after: [Size]) -> Bool {
+  require lie_in(cut, tokens), lie_in(after, tokens)
+
+  lost = numbers_in(tokens, cut)
+  lost == numbers_in(tokens, after).first_items(lost.size)
+}
+
+fn begins_with_number(tokens: [Token], positions: [Size]) -> Bool {
+  require lie_in(positions, tokens)
+
+  for index in positions {
+    if tokens[index].is_number { return true }
+    if not tokens[index].is_joiner { break }
+  }
+
+  false
+}
+
+// Reports whether the words before a cut may end inside a number, as in "twenty two cars, I mean,
+// two cars". The restart would join what's left of that number, and bring it back. In a corrected
+// start, any one word may stand between the parts, as in "two by four".
+fn leads_into_number(tokens: [Token], earlier: [Size], is_corrected: Bool) -> Bool {
+  require lie_in(earlier, tokens)
+
+  last = earlier.find_last_where(index => tokens[index].is_number) else return false
+  between = earlier[last + 1..]
+  not earlier[last..].any(index => ends_clause(tokens, index))
+    and (between.all(index => tokens[index].is_joiner) or (is_corrected and between.size == 1))
+}
+
+// Returns the keys of each run of number words, with any joiners that stand inside it.
+fn numbers_in(tokens: [Token], positions: [Size]) -> List<List<Text>> {
+  require lie_in(positions, tokens)
+  claim result.is_empty() or any index in positions { tokens[index].is_number }
+
+  var numbers = List<List<Text>>(), run = List<Text>(), joiners = List<Text>()
+  for index in positions {
+    token = tokens[index]
+    if token.is_number {
+      run += replace(edit joiners, [])
+      run.push(token.key)
+    } else if token.is_joiner and not run.is_empty() {
+      joiners.push(token.key)
+    } else if not run.is_empty() {
+      numbers.push(replace(edit run, []))
+      joiners.clear()
+    }
+  }
+
+  if not run.is_empty() { numbers.push(run) }
+  numbers
+}
