@@ -216,3 +216,13 @@ test "a number of several words stays unless the restart repeats all of it" {
 
   expect tidied(script, :strong) == script
 }
+
+test "a correction that may take back a negation is left whole" {
+  script = each(
+    "We find him not guilty, I mean, guilty.",
+    "It is not a problem, sorry, a feature.",
+    "I don't really like it, I mean, like it.",
+  )
+
+  expect tidied(script, each(:medium, :strong)) == script
+}
