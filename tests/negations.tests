@@ -1,0 +1,26 @@
+// A tidy version mustn't affirm what the speaker denied, or deny what they affirmed.
+
+import ./helpers { tidied }
+
+test "a correction that leaves out the negation before its start is left in" {
+  denial = each("It is not", "It isn't", "It was never", "It is, uh, hardly")
+  phrase = each(", I mean,", ", sorry,", "— uh, I mean,", " I mean")
+  (said, restart) = each(
+    ("good", "good"),
+    ("very good", "very good"),
+    ("very good", "good"),
+    ("at all in doubt", "in doubt"),
+    ("a fault", "a feature"),
+    ("in the red", "in the black today"),
+  )
+
+  script = "{denial} {said}{phrase} {restart}."
+  expect tidied(script, :strong) == tidied(script, :light)
+}
+
+test "a negation doesn't hold up a correction that's about something else" {
+  expect tidied("I didn't fly to Boston, sorry, to Reno.") == "I didn't fly to Reno."
+  expect tidied("I don't want the, I mean, the bus.") == "I don't want the bus."
+  expect tidied("No, we left, I mean, we left early.") == "No, we left early."
+  expect tidied("It's not my fault, uh, my fault.") == "It's not my fault."
+}
