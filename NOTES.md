@@ -33,6 +33,9 @@ Matching
   restart repeats it, so "she had had, she had had enough" is left whole.
 - A correction phrase or a filler that holds a negation or a number ("no, wait", "one sec") stays,
   even if it's listed, and so does the start that it corrects.
+- A corrected start stays if it comes right after a negation in its clause, since the speaker may be
+  taking that back ("not guilty, I mean, guilty"). If the restart repeats all of a finished start,
+  the negation may be up to four words back.
 - A corrected number stays, with its correction phrase: "at three, I mean, at four".
 - A number is a run of number words in one passage, with any joiners inside it ("two and a half").
 - A start that begins inside a number stays ("twenty two cars, two cars"). Before a correction

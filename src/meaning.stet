@@ -7,6 +7,9 @@ import ./tokens { Token, ends_clause, lie_in }
 // "Two and a half" has two joiners in a row.
 const most_joiners = 2
 
+// How many words later a negation is still felt, as in "not at all that good".
+const negation_reach = 4
+
 pub inline fn keeps_numbers_whole(
   tokens: [Token],
   cut: [Removal],
@@ -24,6 +27,32 @@ pub inline fn keeps_numbers_whole(
   repeats_whole_numbers(tokens, removed, restart)
     and not (begins_with_number(tokens, removed)
       and leads_into_number(tokens, earlier, is_corrected(cut)))
+}
+
+// Reports whether a correction may be taking back a negation that comes before its start, as in
+// "not guilty, I mean, guilty". The restart would join that negation, and say the opposite.
+pub fn may_revive_negation(tokens: [Token], cut: [Removal], before: [Size]) -> Bool {
+  require 0 < cut.size <= before.size
+  proved require lie_in(before, tokens)
+  claim if result { cut[cut.size - 1].reason == :correction_phrase }
+
+  if not is_corrected(cut) { return false }
+
+  // A restart that changes none of a finished start's words must be correcting an earlier one.
+  start = cut.filter(removal => removal.reason != :correction_phrase)
+  first = before.size - cut.size
+  changes_nothing = start.all(removal => removal.repeated_at is not none)
+    and before[first..first + start.size].last() is some(last)
+    and not tokens[last].is_lead_in
+
+  for index in reverse before[..first].last_items(
+    if changes_nothing { negation_reach } else { 1 }
+  ) {
+    if ends_clause(tokens, index) { return false }
+    if tokens[index].is_negation { return true }
+  }
+
+  false
 }
 
 fn is_corrected(cut: [Removal]) -> Bool { cut.last()?.reason == :correction_phrase }
