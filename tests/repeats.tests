@@ -99,3 +99,9 @@ test "a repeat in the middle of a clause goes at medium unless just a comma mark
   expect tidied("We know he did it he did it.") == "We know he did it."
   expect tidied("We sold two cars uh two cars.") == "We sold two cars."
 }
+
+test "a word before a dash isn't the broken-off start of its own negation" {
+  script = each("I do— don't you?", "It was-- wasn't it?", "I said I could— couldn't I?")
+  expect tidied(script, each(Strength.all)) == script
+  expect tidied("I di- didn't go.", :light) == "I didn't go."
+}
