@@ -91,10 +91,12 @@ pub spec fn is_same_word(tokens: [Token], index: Int, later: Int) -> Bool {
   tokens.get(index) is some(word) and tokens.get(later) is some(again) and word.key == again.key
 }
 
-// The later word is the same one, or finishes one that was broken off.
+// The later word is the same one, or finishes one that was broken off. A dash may be ordinary
+// punctuation, so it's never enough to put a negation in a word's place.
 pub spec fn comes_again(tokens: [Token], index: Int, later: Int) -> Bool {
   word = tokens.get(index) else return false
   again = tokens.get(later) else return false
-  is_broken_off = word.spelling.is_cut_off() or word.spelling.touches_dash()
+  is_broken_off =
+    word.spelling.is_cut_off() or (word.spelling.touches_dash() and not again.is_negation)
   word.key == again.key or (is_broken_off and again.key.starts_with(word.key))
 }
