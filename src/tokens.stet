@@ -255,8 +255,9 @@ pub fn Token.is_fragment_of(self, whole: Token) -> Bool {
   rest = whole.key.strip_prefix(@key) else return false
   if rest.is_empty() { return false }
 
-  // A dash may be ordinary punctuation, as in "try it— it's good".
-  @spelling.is_cut_off() or (@spelling.touches_dash() and not rest.starts_with("'"))
+  // A dash may be ordinary punctuation, as in "try it— it's good" and "I do— don't you?".
+  @spelling.is_cut_off()
+    or (@spelling.touches_dash() and not rest.starts_with("'") and not whole.is_negation)
 }
 
 // Reports whether the word is written in capitals, as "ER" and "US" are.
