@@ -24,3 +24,14 @@ test "a negation doesn't hold up a correction that's about something else" {
   expect tidied("No, we left, I mean, we left early.") == "No, we left early."
   expect tidied("It's not my fault, uh, my fault.") == "It's not my fault."
 }
+
+test "a negation or a number stays though it's informal, plural or Roman" {
+  script = each(
+    "I dunno, I mean, I know.",
+    "I said naw, I mean, I said yes.",
+    "They came in twos, I mean, they came in threes.",
+    "It was Henry VIII, I mean, Henry VII.",
+  )
+
+  expect tidied(script, :strong) == script
+}
