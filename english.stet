@@ -18,10 +18,12 @@ pub const doubles: List<Text> = list("""
 pub const negations: List<Text> = list("""
   no, not, never, none, nobody, nothing, nowhere, neither, nor, without, cannot, non, nope, nah,
   hardly, barely, scarcely, uh-uh, nuh-uh, huh-uh, mm-mm, aint, arent, cant, couldnt, didnt, doesnt,
-  dont, hadnt, hasnt, havent, isnt, mustnt, neednt, shouldnt, wasnt, werent, wont, wouldnt
+  dont, hadnt, hasnt, havent, isnt, mustnt, neednt, shouldnt, wasnt, werent, wont, wouldnt,
+  darent, mightnt, oughtnt, shant, dunno, naw, nay, nuh, noone
   """)
 
 // "Oh" is here because it's how a zero is read out, and "point" because it can begin a number.
+// The Roman numerals of one letter are left out, since "I" is one.
 pub const numbers: List<Text> = list("""
   zero, oh, nought, nil, one, two, three, four, five, six, seven, eight, nine, ten, eleven, twelve,
   thirteen, fourteen, fifteen, sixteen, seventeen, eighteen, nineteen, twenty, thirty, forty, fifty,
@@ -32,7 +34,10 @@ pub const numbers: List<Text> = list("""
   millionth, billionth, tens, dozens, hundreds, thousands, millions, billions, trillions,
   twenties, thirties, forties, fifties, sixties, seventies, eighties, nineties,
   half, halves, thirds, quarter, quarters, fourths, fifths, sixths, sevenths, eighths, ninths,
-  tenths, hundredths, thousandths, once, twice, thrice, double, triple, minus, negative, point
+  tenths, hundredths, thousandths, once, twice, thrice, double, triple, minus, negative, point,
+  naught, zeros, zeroes, ones, twos, threes, fours, fives, sixes, sevens, eights, nines, elevens,
+  twelves, zeroth, twelfths, sixteenths,
+  II, III, IV, VI, VII, VIII, IX, XI, XII, XIII, XIV, XV, XVI, XVII, XVIII, XIX, XX
   """)
 
 pub const joiners: List<Text> = list("and, a, dot")
