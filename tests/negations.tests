@@ -35,3 +35,10 @@ test "a negation or a number stays though it's informal, plural or Roman" {
 
   expect tidied(script, :strong) == script
 }
+
+test "a negation or a number stays with an invisible character in it" {
+  unseen = each("\u{ad}", "\u{200b}", "\u{200f}", "\u{2060}", "\u{feff}")
+  word = each("never{unseen}", "{unseen}never", "nev{unseen}er", "twen{unseen}ty")
+  script = "It was {word} here, I mean, it was over here."
+  expect tidied(script, :strong) == script
+}
