@@ -26,7 +26,8 @@ Input
 Matching
 - Nothing is matched across a sentence end, a quotation mark, a bracket or another speaker's
   interjection. Any period ends a sentence, except that of a listed title ("Dr.").
-- An apostrophe is the same however it's typed, so "didn´t" and "didn‘t" are negations.
+- An apostrophe is the same however it's typed, so "didn´t" and "didn‘t" are negations. Characters
+  that can't be seen, such as a soft hyphen, are ignored.
 - Of two copies, the later one is kept, with its time.
 - A fragment ends in a hyphen or a dash ("th- the"). One with a hyphen isn't half of a double, and
   one with a dash is never the start of a negation ("I do— don't you?").

@@ -54,13 +54,15 @@ pub fn Spelling.new(text: Str) -> Spelling {
 
 pub fn Spelling.text(self) -> Text { @opening + @core + @closing }
 
-// Returns the form in which words are compared, which ignores case and punctuation.
+// Returns the form in which words are compared, which ignores case, punctuation and characters
+// that can't be seen.
 pub fn Spelling.key(self) -> Text {
   word = @core.trim_suffix("-")
   if word.is_ascii() and not word.has('`') { return word.lower_ascii() }
 
   var key = ""
   for c in unicode.name_key(word).chars {
+    if unicode.is_default_ignorable(c) { continue }
     key.push_char(if is_apostrophe(c) { '\'' } else { c })
   }
 
