@@ -59,3 +59,8 @@ test "a start that holds a double is left whole" {
   script = "She had had, she had had enough."
   expect tidied(script, :strong) == script
 }
+
+test "a double survives a stutter in its middle" {
+  expect tidied("We tried again and, and again and it broke.", each(Strength.all))
+    == "We tried again and again and it broke."
+}
