@@ -64,3 +64,24 @@ test "a double survives a stutter in its middle" {
   expect tidied("We tried again and, and again and it broke.", each(Strength.all))
     == "We tried again and again and it broke."
 }
+
+// Saying the double's second word after it makes a repeat of one like "on and on".
+test "every English double survives a stutter on any of its words" (seed: u64, strength: Strength) {
+  var rng = random.new(seed)
+  for double in Vocabulary {}.doubles {
+    parts = double.words().list()
+    var script = "yes"
+    for part in parts {
+      for _ in 0..rng.below(3) { script += " {part}{["", ",", "-", ", um,"][rng.below(4)]}" }
+      script += " {part}"
+    }
+
+    script += " {parts[1]} so"
+    var unseen = parts[..]
+    for word in tidied(script, strength).words() {
+      if unseen.first() == word.trim_suffix(",") { unseen = unseen[1..] }
+    }
+
+    expect "{script} loses {unseen.join(" ")}" == "{script} loses "
+  }
+}
