@@ -31,7 +31,7 @@ Matching
 - Of two copies, the later one is kept, with its time.
 - A fragment ends in a hyphen or a dash ("th- the"). One with a hyphen isn't half of a double, and
   one with a dash is never the start of a negation ("I do— don't you?").
-- A double still counts with a comma, a filler or a fragment inside it. It stays even where the
+- A double still counts with a comma, a filler, a fragment or a stutter inside it. It stays even where the
   restart repeats it, so "she had had, she had had enough" is left whole.
 - A correction phrase or a filler that holds a negation or a number ("no, wait", "one sec") stays,
   even if it's listed, and so does the start that it corrects.

@@ -102,7 +102,7 @@ for `medium`, and the exact place of a copy, are proved of each cut as it's made
 - Deciding that two spellings are the same word, and which marks end a sentence or a clause.
 - Recognizing a negation or a number that isn't listed as it stands, such as "didn't", "21st" or
   "twenty-one", and that a number of several words is repeated in full.
-- Finding a double that has a filler, a fragment or punctuation listed as a word inside it.
+- Finding a double that has a filler, a fragment, a stutter or punctuation listed as a word inside it.
 - Finding any other note, such as "[laughs]," or one inside another, and where a note ends. Also
   that a spoken word which begins in brackets gains no capital.
 - That any other filler, stutter or false start is removed, that the right start is chosen, and that

@@ -25,7 +25,12 @@ pub fn mark(edit passage: [Token], lexicon: Lexicon) {
   mark_fillers(edit passage, lexicon.fillers)
   reclaim_fillers(edit passage, lexicon)
   mark_corrections(edit passage, lexicon.corrections)
-  mark_doubles(edit passage, fluent_positions(passage, _ => false), lexicon.doubles)
+
+  // Removing a stutter can uncover a double too, as in "on and, and on".
+  fluent = fluent_positions(passage, _ => false)
+  mark_doubles(edit passage, fluent, lexicon.doubles)
+  unstuttered = without_stutters(passage, fluent)
+  if unstuttered.size < fluent.size { mark_doubles(edit passage, unstuttered, lexicon.doubles) }
 }
 
 // A double can both hold a filler and be spread out, as "uh, um, huh" is. Its own is then no
@@ -196,6 +201,20 @@ fn fluent_positions(passage: [Token], counts: fn(Token) -> Bool) -> List<Size> {
   }
 
   fluent.reversed()
+}
+
+// Returns these positions, with only the last of any run that holds the same word.
+fn without_stutters(passage: [Token], positions: [Size]) -> List<Size> {
+  require lie_in(positions, passage)
+  claim lie_in(result, passage)
+
+  var last_copies = List<Size>()
+  for at, index in positions {
+    is_repeated = positions.get(at + 1) is some(next) and passage[next].key == passage[index].key
+    if not is_repeated { last_copies.push(index) }
+  }
+
+  last_copies
 }
 
 // Reports whether the phrase is said at this position as an aside, which the sentence can do
