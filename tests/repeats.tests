@@ -105,3 +105,14 @@ test "a word before a dash isn't the broken-off start of its own negation" {
   expect tidied(script, each(Strength.all)) == script
   expect tidied("I di- didn't go.", :light) == "I didn't go."
 }
+
+test "a spelled letter stays though it's also a word, or isn't in the English alphabet" {
+  script = each(
+    "It's H A W A I I.",
+    "it's spelled a a r o n",
+    "It's M, I, S, S, I, S, S, I, P, P, I.",
+    "Пишется А Н Н А.",
+  )
+
+  expect tidied(script, :strong) == script
+}
