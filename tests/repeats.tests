@@ -1,3 +1,4 @@
+import random
 import tidier { Limits, Strength, tidy }
 import ./helpers { spoken, tidied }
 
@@ -115,4 +116,25 @@ test "a spelled letter stays though it's also a word, or isn't in the English al
   )
 
   expect tidied(script, :strong) == script
+}
+
+// "A" and "I" are words too, so each name has another letter to show that it's being spelled.
+test "any name that's spelled out keeps all of its letters" (seed: u64, strength: Strength) {
+  var rng = random.new(seed)
+  for _ in 0..20 {
+    alphabet = ["A I S", "a i s", "A I Ä", "a i ж"][rng.below(4)].words().list()
+    var letters = List.filled_by(rng.below(10), _ => copy alphabet[rng.below(alphabet.size)])
+    letters.insert(rng.below(letters.size + 1), copy alphabet[alphabet.size - 1])
+    separator = [" ", ", ", " , "][rng.below(3)]
+    script = "it's spelled {letters.join(separator)} here"
+    expect tidied(script, strength) == script.replace(" ,", ",")
+  }
+}
+
+test "a stutter on a word of one letter goes unless it's part of a spelling" {
+  expect tidied("Am I I a a fool?", :light) == "Am I a fool?"
+  expect tidied("I I w— went to a a b- bank.", :light) == "I went to a bank."
+  expect tidied("Take plan B. I I would.", :light) == "Take plan B. I would."
+  expect tidied("I I like plan B.", :light) == "I like plan B."
+  expect tidied("我 我 去", :light) == "我 去"
 }
