@@ -44,6 +44,7 @@ Matching
   phrase, two numbers in a clause with any one word between them count as one ("two by four").
 - Repeats of nothing but numbers or spelled letters stay ("five, five, one", "A N N A"), and so does
   a start whose number is only part of the restart's ("it's twenty, it's twenty five").
+- "I" and "a" count as spelled in a run of single letters that has another ("H A W A I I").
 - In the middle of a clause, a doubled hinge word always stays ("if you like it, it is yours").
   Another repeat there, after a comma and with no sign of hesitation, goes only at strong.
 - A revised start has to begin with the same word as its restart, and lie within one clause. Half of

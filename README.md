@@ -88,9 +88,10 @@ words with no sentence end, quotation mark, bracket or long silence inside it.
   between them, as in "[long pause]".
 - A listed one-word filler is always deleted, unless it's ambiguous or its passage has a quotation
   mark, a bracket or a word in capitals. Of a word that's said twice in a passage with no mark
-  between ("the the"), a copy is always deleted, unless it's a hinge, is one character other than
-  "I", or is in capitals just once. Neither promise covers a negation, a number, or a word that's in
-  a listed double or correction phrase.
+  between ("the the"), a copy is always deleted, unless it's a hinge, is in capitals just once, or
+  is one character. "I I" is covered too, unless its passage has another word of one character
+  that's no lead-in, as a spelled name has. Neither promise covers a negation, a number, or a word
+  that's in a listed double or correction phrase.
 
 That a negation or a number has a copy, and that a double stays, hold because every cut that the
 search proposes is checked as it runs, and a cut that would break either isn't made.

@@ -8,6 +8,7 @@ part src/rules
 import ./english
 import ./src/draft { Removal }
 import ./src/grounds { has_grounds, kept_flags }
+import ./src/letters { are_spellings_borne_out }
 import ./src/lexicon { Lexicon, keys_of_each }
 import ./src/notes { has_notes_marked }
 import ./src/phrases { is_said_at, is_word_of }
@@ -193,6 +194,7 @@ export fn tidy(
     }
   }
 
+  claim are_spellings_borne_out(marked)
   claim every at in 1..words.size {
     if is_ordinary(marked[at], lexicon) and is_plain_stutter(marked[at - 1], marked[at]) {
       result.deletions.any(deletion => at - 1 <= deletion.index <= at)

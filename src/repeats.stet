@@ -4,6 +4,7 @@
 import ../tidier { Strength }
 import ./cuts { is_repeat, takes_end_of }
 import ./draft { Removal }
+import ./letters { is_spelled_letter }
 import ./tokens { Token, follows_pause, is_followed_by_filler, lie_in }
 
 // Proposes to remove `abandoned` if `restart` says it again. Both hold positions in the passage.
@@ -61,11 +62,6 @@ fn is_dictation(passage: [Token], abandoned: [Size], restart: [Size]) -> Bool {
   symbols == abandoned.size or (2 * symbols >= abandoned.size and is_fluent)
 }
 
-fn is_spelled_letter(token: Token) -> Bool {
-  if token.key.size != 1 or not token.key[0].is_letter() or token.key == "i" { return false }
-  token.spelling.is_capitalized() or not token.is_lead_in
-}
-
 // Reports whether the first copy may end one clause while the second begins another, as in "if you
 // like it, it is yours" and "when we reached the house, the house was empty".
 fn may_be_meant(passage: [Token], abandoned: [Size], restart: [Size], strength: Strength) -> Bool {
@@ -95,7 +91,8 @@ pub spec fn is_plain_stutter(word: Token, next: Token) -> Bool {
     and word.ending == :open
     and not next.starts_passage
     and word.is_in_capitals() == next.is_in_capitals()
-    and (word.key.size > 1 or word.key == "i")
+    and (word.key.char_count() > 1 or word.key == "i")
+    and not next.is_spelled
     and not (word.is_number or word.is_hinge)
 }
 

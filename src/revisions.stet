@@ -105,7 +105,7 @@ fn sign_of_break(passage: [Token], last_at: Size, is_corrected: Bool) -> Sign? {
   if last.ending == :dash { return :hesitation }
 
   is_paused = last.is_paused() or is_followed_by_filler(passage, last_at)
-  if last.is_lead_in and is_paused { :hesitation } else { none }
+  if last.is_lead_in and not last.is_spelled and is_paused { :hesitation } else { none }
 }
 
 // Pairs abandoned words with the restart's, in order, and using each at most once.

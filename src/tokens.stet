@@ -7,6 +7,7 @@ part proofs/tokens
 
 import unicode
 import ../tidier { Word }
+import ./letters { are_spellings_borne_out }
 import ./lexicon { Lexicon }
 import ./notes { has_notes_marked }
 import ./phrases {
@@ -32,6 +33,7 @@ pub data Token {
   is_filler: Bool = false,
   is_correction: Bool = false,
   is_in_double: Bool = false,
+  is_spelled: Bool = false,
   is_in_note: Bool = false,
   ends_note: Bool = false,
 }
@@ -41,6 +43,7 @@ pub fn read_tokens(words: [Word], lexicon: Lexicon, longest_pause: Duration) -> 
   claim describe(result, words, lexicon, longest_pause)
   claim has_doubles_marked(result, result.size, lexicon.doubles.listed)
   claim has_notes_marked(result, words)
+  claim are_spellings_borne_out(result)
   claim are_doubles_listed(result, lexicon.doubles.listed)
   claim every at, token in result {
     if is_missed_filler(token, lexicon.fillers) { may_be_spared(result, at) }
@@ -56,6 +59,7 @@ pub fn read_tokens(words: [Word], lexicon: Lexicon, longest_pause: Duration) -> 
 
   var tokens = read_each_word(words, lexicon, longest_pause), start: Size = 0
   notes.mark(edit tokens, words)
+  letters.mark(edit tokens)
   while start < tokens.size {
     invariant start == 0 or start >= tokens.size or tokens[start].starts_passage
     invariant has_doubles_marked(tokens, start, lexicon.doubles.listed)
@@ -90,7 +94,7 @@ pub fn read_tokens(words: [Word], lexicon: Lexicon, longest_pause: Duration) -> 
 fn read_each_word(words: [Word], lexicon: Lexicon, longest_pause: Duration) -> List<Token> {
   claim result.size == words.size
   claim describe(result, words, lexicon, longest_pause)
-  claim every token in result { token.is_unmarked() }
+  claim every token in result { token.is_unmarked() and not token.is_spelled }
 
   var tokens = List<Token>()
   tokens.reserve(words.size)
