@@ -57,3 +57,8 @@ test "a filler of several words has no mark inside it, and shares no word with a
   vocabulary = Vocabulary { fillers: ["well then"], doubles: ["well well"] }
   expect tidied("well well then go", :light, vocabulary) == "well well then go"
 }
+
+test "an acronym stays when it's the whole of an answer" {
+  expect tidied("Where did you take her? | ER.") == "Where did you take her? ER."
+  expect tidied("She is in the [inaudible] ER.") == "She is in the [inaudible] ER."
+}
