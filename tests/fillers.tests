@@ -62,3 +62,17 @@ test "an acronym stays when it's the whole of an answer" {
   expect tidied("Where did you take her? | ER.") == "Where did you take her? ER."
   expect tidied("She is in the [inaudible] ER.") == "She is in the [inaudible] ER."
 }
+
+// Each way that a passage can begin or end.
+const dividers: List<Text> = [". ", "? ", " | ", " ~ ", " [coughs] ", " (so) ", " “so” "]
+
+test "a filler in capitals goes only from a transcript that's in capitals" {
+  acronyms = each("ER", "UM, ER", "ER, ICU")
+  script = "we took her in{each(dividers)}{acronyms}{each(dividers)}they let her go"
+  expect tidy(spoken(script), :light).deletions.is_empty()
+
+  // Notes and names can have lower case even there.
+  capitals = script.upper_ascii().replace("COUGHS", "coughs").replace("HER GO", "McCOY GO")
+  expect tidy(spoken(capitals), :light).deletions.size
+    == acronyms.count("ER") + acronyms.count("UM")
+}
