@@ -58,8 +58,10 @@ Matching
     long silence. A quotation mark or a bracket doesn't end it.
 - A correction phrase stays unless the start that it corrects goes. If it's listed as a filler too,
   it's only a filler at the start of a sentence.
-- An acronym ("ER") and a filler that's quoted alone stay. So does an ambiguous filler that's a whole
-  sentence or ends a question ("you know?").
+- A filler in capitals ("ER") is an acronym and stays, unless its passage has no lower case and most
+  of the transcript is in capitals.
+- A filler that's quoted alone stays. So does an ambiguous filler that's a whole sentence or ends a
+  question ("you know?").
 
 Punctuation
 - Only the punctuation beside a deletion is changed. Marks and capitals are moved or dropped, and

@@ -110,5 +110,6 @@ for `medium`, and the exact place of a copy, are proved of each cut as it's made
   a start and its restart each lie within one clause.
 - That the repaired punctuation reads well, that the rest of it is left alone, and what `text()`
   prints.
-- That a turn is tidied the same whatever the other speakers say.
+- That a turn is tidied the same whatever the other speakers say, unless their words decide whether
+  the transcript is in capitals.
 - That a greater strength removes all that a lesser one does.

@@ -1,10 +1,15 @@
 // Finds the vocabulary's phrases in a passage.
 
-import unicode
 import ./lexicon { Lexicon, Phrase, Phrases }
 import ./tokens { Token, follows_pause, lie_in }
 
-pub fn mark(edit passage: [Token], lexicon: Lexicon) {
+// What the rest of the transcript says about a passage.
+pub data Context {
+  // Most of the transcript is written in capitals.
+  is_in_capitals: Bool,
+}
+
+pub fn mark(edit passage: [Token], lexicon: Lexicon, context: Context) {
   proved require every token in passage { token.is_unmarked() }
   claim misses_no_filler(passage, lexicon.fillers)
   claim are_doubles_listed(passage, lexicon.doubles.listed)
@@ -22,8 +27,8 @@ pub fn mark(edit passage: [Token], lexicon: Lexicon) {
 
   mark_doubles(edit passage, positions, lexicon.doubles)
   prove has_doubles_marked(passage, passage.size, lexicon.doubles.listed)
-  mark_fillers(edit passage, lexicon.fillers)
-  reclaim_fillers(edit passage, lexicon)
+  mark_fillers(edit passage, lexicon.fillers, context)
+  reclaim_fillers(edit passage, lexicon, context)
   mark_corrections(edit passage, lexicon.corrections)
 
   // Removing a stutter can uncover a double too, as in "on and, and on".
@@ -35,7 +40,7 @@ pub fn mark(edit passage: [Token], lexicon: Lexicon) {
 
 // A double can both hold a filler and be spread out, as "uh, um, huh" is. Its own is then no
 // filler.
-fn reclaim_fillers(edit passage: [Token], lexicon: Lexicon) {
+fn reclaim_fillers(edit passage: [Token], lexicon: Lexicon, context: Context) {
   proved require are_fillers_listed(passage, keys_in(passage), lexicon.fillers.listed)
   claim keys_in(passage) == keys_in(old passage)
   claim are_fillers_listed(passage, keys_in(passage), lexicon.fillers.listed)
@@ -55,17 +60,17 @@ fn reclaim_fillers(edit passage: [Token], lexicon: Lexicon) {
   mark_doubles(edit passage, positions, lexicon.doubles)
   if passage.any(token => token.is_filler and token.is_in_double) {
     for edit token in passage { token.is_filler = false }
-    mark_fillers(edit passage, lexicon.fillers)
+    mark_fillers(edit passage, lexicon.fillers, context)
   }
 }
 
-fn mark_fillers(edit passage: [Token], fillers: Phrases) {
+fn mark_fillers(edit passage: [Token], fillers: Phrases, context: Context) {
   proved require are_fillers_listed(passage, keys_in(passage), fillers.listed)
   claim keys_in(passage) == keys_in(old passage)
   claim are_fillers_listed(passage, keys_in(old passage), fillers.listed)
   claim misses_no_filler(passage, fillers)
 
-  has_lower_case = passage.any(token => token.spelling.core.chars.any(unicode.is_lower))
+  has_lower_case = not context.is_in_capitals or passage.any(token => token.has_lower_case())
   for at in 0..passage.size {
     invariant (any token in passage { token.may_spare_fillers() })
       or every i in 0..at { not is_missed_filler(passage[i], fillers) }

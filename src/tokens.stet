@@ -11,8 +11,8 @@ import ./letters { are_spellings_borne_out }
 import ./lexicon { Lexicon }
 import ./notes { has_notes_marked }
 import ./phrases {
-  are_doubles_listed, has_doubles_marked, is_in_phrase, is_missed_filler, is_phrase, is_said_at,
-  is_word_of, keys_in,
+  Context, are_doubles_listed, has_doubles_marked, is_in_phrase, is_missed_filler, is_phrase,
+  is_said_at, is_word_of, keys_in,
 }
 import ./spelling { Ending, Spelling, is_only_punctuation, key_of }
 
@@ -60,6 +60,8 @@ pub fn read_tokens(words: [Word], lexicon: Lexicon, longest_pause: Duration) -> 
   var tokens = read_each_word(words, lexicon, longest_pause), start: Size = 0
   notes.mark(edit tokens, words)
   letters.mark(edit tokens)
+  is_in_capitals =
+    tokens.count(token => token.is_in_capitals()) > tokens.count(token => token.has_lower_case())
   while start < tokens.size {
     invariant start == 0 or start >= tokens.size or tokens[start].starts_passage
     invariant has_doubles_marked(tokens, start, lexicon.doubles.listed)
@@ -80,7 +82,7 @@ pub fn read_tokens(words: [Word], lexicon: Lexicon, longest_pause: Duration) -> 
 
     end = passage_end(tokens, start)
     spec earlier = tokens
-    phrases.mark(edit tokens[start..end], lexicon)
+    phrases.mark(edit tokens[start..end], lexicon, Context { is_in_capitals })
     proof doubles_extend(tokens, earlier, start, end, lexicon.doubles.listed)
     proof listings_extend(tokens, earlier, start, end, lexicon.fillers.listed)
     proof listings_extend(tokens, earlier, start, end, lexicon.corrections.listed)
@@ -266,9 +268,10 @@ pub fn Token.is_fragment_of(self, whole: Token) -> Bool {
 
 // Reports whether the word is written in capitals, as "ER" and "US" are.
 pub fn Token.is_in_capitals(self) -> Bool {
-  not @spelling.core.chars.any(unicode.is_lower)
-    and @spelling.core.chars.filter(unicode.is_upper).size > 1
+  not @has_lower_case() and @spelling.core.chars.filter(unicode.is_upper).size > 1
 }
+
+pub fn Token.has_lower_case(self) -> Bool { @spelling.core.chars.any(unicode.is_lower) }
 
 // Returns a word's spelling and its key. Some transcripts list punctuation as words of its own, and
 // any that follows this word is attached to it.
