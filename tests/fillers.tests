@@ -76,3 +76,14 @@ test "a filler in capitals goes only from a transcript that's in capitals" {
   expect tidy(spoken(capitals), :light).deletions.size
     == acronyms.count("ER") + acronyms.count("UM")
 }
+
+test "an ambiguous filler stays if only a note or a silence comes between it and its clause" {
+  expect tidied("Tell me what [coughs] you know, please.")
+    == "Tell me what [coughs] you know, please."
+  expect tidied("Which do you ~ like, John?") == "Which do you like, John?"
+}
+
+test "an ambiguous filler stays if the rest of its sentence is fillers" {
+  vocabulary = Vocabulary { fillers: ["uh", "yeah"] }
+  expect tidied("Did you sign it? | Uh, yeah.", :light, vocabulary) == "Did you sign it? Yeah."
+}
