@@ -87,3 +87,29 @@ test "an ambiguous filler stays if the rest of its sentence is fillers" {
   vocabulary = Vocabulary { fillers: ["uh", "yeah"] }
   expect tidied("Did you sign it? | Uh, yeah.", :light, vocabulary) == "Did you sign it? Yeah."
 }
+
+test "an interruption makes no difference to whether an ambiguous filler goes" {
+  (before, goes) = each(
+    ("", true),
+    ("We left.", true),
+    ("we left |", true),
+    ("It was,", true),
+    ("It was ,", true),
+    ("It was—", true),
+    ("Say what", false),
+    ("Say what um", false),
+    ("Say what “they”", false),
+    ("Say what “ they ”", false),
+  )
+
+  gap = each("", "~", "[coughs]", "[long pause]", "[ sighs ] ~ [door slams.]")
+  deletions = tidy(spoken("{before} {gap} you know, today."), :light).deletions
+  expect deletions.any(deletion => deletion.word.text == "know,") == goes
+}
+
+test "plain fillers make no difference to an ambiguous one that's a whole sentence" {
+  (before, after) =
+    each(("", "."), ("um,", "."), ("um , er ,", " ."), ("", ", um."), ("er,", ", um."))
+  filler = each("like", "you know")
+  expect tidied("Why? | {before} {filler}{after} | Oh.") == "Why? {filler}. Oh."
+}
