@@ -60,8 +60,9 @@ Matching
   it's only a filler at the start of a sentence.
 - A filler in capitals ("ER") is an acronym and stays, unless its passage has no lower case and most
   of the transcript is in capitals.
-- A filler that's quoted alone stays. So does an ambiguous filler that's a whole sentence or ends a
-  question ("you know?").
+- A filler that's quoted alone stays. So does an ambiguous filler that ends a question ("you
+  know?"), or is a whole sentence apart from other fillers ("Uh, you know."). A silence or a note
+  doesn't set one off as a comma does, but the start of a turn does.
 
 Punctuation
 - Only the punctuation beside a deletion is changed. Marks and capitals are moved or dropped, and

@@ -7,6 +7,8 @@ import ./tokens { Token, follows_pause, lie_in }
 pub data Context {
   // Most of the transcript is written in capitals.
   is_in_capitals: Bool,
+  // The passage starts a turn, or the speech before it ended with a mark.
+  follows_mark: Bool,
 }
 
 pub fn mark(edit passage: [Token], lexicon: Lexicon, context: Context) {
@@ -70,24 +72,41 @@ fn mark_fillers(edit passage: [Token], fillers: Phrases, context: Context) {
   claim are_fillers_listed(passage, keys_in(old passage), fillers.listed)
   claim misses_no_filler(passage, fillers)
 
+  // A silence or a note begins a passage, but doesn't set off the words after it.
+  is_set_off = context.follows_mark or (passage.first()?.spelling.opens_quote() else false)
+  mark_asides(edit passage, fillers, context, if is_set_off { 0 } else { 1 })
+  if not passage.all(token => token.is_noise()) { return }
+
+  // An ambiguous filler may be a whole answer, as in "Uh, yeah." And with all of its words gone, a
+  // passage would have nowhere to keep its quotation marks.
+  for edit token in passage { token.is_filler = false }
+  is_quoted = passage.any(token => token.spelling.opens_quote() or token.spelling.closes_quote())
+  if not is_quoted { mark_asides(edit passage, fillers, context, passage.size) }
+}
+
+// Marks the fillers, but no ambiguous one that begins before the position `ambiguous_from`.
+fn mark_asides(edit passage: [Token], fillers: Phrases, context: Context, ambiguous_from: Size) {
+  proved require are_fillers_listed(passage, keys_in(passage), fillers.listed)
+  claim keys_in(passage) == keys_in(old passage)
+  claim are_fillers_listed(passage, keys_in(old passage), fillers.listed)
+  claim misses_no_filler(passage, fillers)
+
   has_lower_case = not context.is_in_capitals or passage.any(token => token.has_lower_case())
   for at in 0..passage.size {
     invariant (any token in passage { token.may_spare_fillers() })
       or every i in 0..at { not is_missed_filler(passage[i], fillers) }
 
-    size = fillers.longest(passage[at].key, phrase => is_interjected(passage, at, phrase))
+    size = fillers.longest(
+      passage[at].key,
+      phrase => is_interjected(passage, at, phrase)
+        and (at >= ambiguous_from or not phrase.is_ambiguous),
+    )
     prove keys_in(passage) == keys_in(old passage)
     prove size == 0 or is_phrase(keys_in(old passage), at, at + size, fillers.listed)
 
-    // "ER" is a place and not a filler, unless the transcript is all in capitals.
+    // "ER" is a place and not a filler, unless the transcript is in capitals.
     if has_lower_case and passage[at..at + size].any(token => token.is_in_capitals()) { continue }
     for edit token in passage[at..at + size] { token.is_filler = true }
-  }
-
-  // With all of its words gone, a passage would have nowhere to keep its quotation marks.
-  is_quoted = passage.any(token => token.spelling.opens_quote() or token.spelling.closes_quote())
-  if is_quoted and passage.all(token => token.is_noise()) {
-    for edit token in passage { token.is_filler = false }
   }
 }
 
@@ -243,7 +262,7 @@ fn is_interjected(passage: [Token], at: Size, phrase: Phrase) -> Bool {
 
   // Without its "you know", "It was big, you know?" would turn into a question.
   is_closed = said[said.size - 1].ending is not (:open | :question)
-  follows_pause(passage, at) and is_closed and said.size < passage.size
+  follows_pause(passage, at) and is_closed
 }
 
 // The words from `at` on are these, within one passage, and none is cut off.

@@ -62,6 +62,7 @@ pub fn read_tokens(words: [Word], lexicon: Lexicon, longest_pause: Duration) -> 
   letters.mark(edit tokens)
   is_in_capitals =
     tokens.count(token => token.is_in_capitals()) > tokens.count(token => token.has_lower_case())
+  var follows_mark = true
   while start < tokens.size {
     invariant start == 0 or start >= tokens.size or tokens[start].starts_passage
     invariant has_doubles_marked(tokens, start, lexicon.doubles.listed)
@@ -81,16 +82,32 @@ pub fn read_tokens(words: [Word], lexicon: Lexicon, longest_pause: Duration) -> 
     }
 
     end = passage_end(tokens, start)
+    follows_mark = follows_mark or tokens[start].starts_turn
     spec earlier = tokens
-    phrases.mark(edit tokens[start..end], lexicon, Context { is_in_capitals })
+    phrases.mark(edit tokens[start..end], lexicon, Context { is_in_capitals, follows_mark })
     proof doubles_extend(tokens, earlier, start, end, lexicon.doubles.listed)
     proof listings_extend(tokens, earlier, start, end, lexicon.fillers.listed)
     proof listings_extend(tokens, earlier, start, end, lexicon.corrections.listed)
     proof sparing_extends(tokens, earlier, start, end)
+    follows_mark = ends_with_mark(tokens[start..end]) else follows_mark
     start = end
   }
 
   tokens
+}
+
+// Reports whether a mark follows the last spoken word. It's none if there's neither.
+fn ends_with_mark(passage: [Token]) -> Bool? {
+  for token in reverse passage {
+    is_notes_own =
+      token.is_in_note and (not token.ends_note or token.spelling.closing.ends_with("]"))
+    if token.is_paused() and not is_notes_own { return true }
+    if token.spelling.has_word() and not (token.is_in_note or token.spelling.is_lone_quote()) {
+      return false
+    }
+  }
+
+  none
 }
 
 fn read_each_word(words: [Word], lexicon: Lexicon, longest_pause: Duration) -> List<Token> {

@@ -113,3 +113,8 @@ test "plain fillers make no difference to an ambiguous one that's a whole senten
   filler = each("like", "you know")
   expect tidied("Why? | {before} {filler}{after} | Oh.") == "Why? {filler}. Oh."
 }
+
+test "a mark after a note, or an opening quote, sets off an ambiguous filler" {
+  expect tidied("It was [laughs], like, big.") == "It was [laughs], big."
+  expect tidied("He said “like, go”.") == "He said “go”."
+}
