@@ -118,3 +118,7 @@ test "a mark after a note, or an opening quote, sets off an ambiguous filler" {
   expect tidied("It was [laughs], like, big.") == "It was [laughs], big."
   expect tidied("He said “like, go”.") == "He said “go”."
 }
+
+test "a filler stays between quotation marks that are listed as words" {
+  expect tidied("He said “ um ” a lot.") == "He said “ um ” a lot."
+}
