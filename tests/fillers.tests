@@ -122,3 +122,12 @@ test "a mark after a note, or an opening quote, sets off an ambiguous filler" {
 test "a filler stays between quotation marks that are listed as words" {
   expect tidied("He said “ um ” a lot.") == "He said “ um ” a lot."
 }
+
+test "the same fillers go whether quotation marks are attached or listed as words" {
+  (opening, closing) = each(("“", "”"), (`"`, `"`), ("(", ")"), ("[", "]"), ("«", "»"))
+  inside = each("um", "um, er", "um,", "um, go", "go, um")
+  (before, after) = each(("said", "then"), ("said, uh,", "uh, then"), ("", ""), ("", "uh."))
+  attached = spoken("{before} {opening}{inside}{closing} {after}")
+  listed = spoken("{before} {opening} {inside} {closing} {after}")
+  expect tidy(listed, :light).deletions.size == tidy(attached, :light).deletions.size
+}
