@@ -86,9 +86,9 @@ words with no sentence end, quotation mark, bracket or long silence inside it.
   stop or question mark that it didn't have. Punctuation that's listed as a word just after it
   counts as its own. A note is sure to be found if its brackets begin and end words, with no others
   between them, as in "[long pause]".
-- A listed one-word filler is always deleted, unless it's ambiguous or its passage has a quotation
-  mark, a bracket or a word in capitals. Of a word that's said twice in a passage with no mark
-  between ("the the"), a copy is always deleted, unless it's a hinge, is in capitals just once, or
+- A listed one-word filler is always deleted, unless it's ambiguous, its passage has a quotation
+  mark, a bracket or a word in capitals, or its passage follows such a mark that's listed as a word.
+  Of a word that's said twice in a passage with no mark between ("the the"), a copy is always deleted, unless it's a hinge, is in capitals just once, or
   is one character. "I I" is covered too, unless its passage has another word of one character
   that's no lead-in, as a spelled name has. Neither promise covers a negation, a number, or a word
   that's in a listed double or correction phrase.

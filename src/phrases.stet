@@ -9,6 +9,8 @@ pub data Context {
   is_in_capitals: Bool,
   // The passage starts a turn, or the speech before it ended with a mark.
   follows_mark: Bool,
+  // The turn goes on with a quotation mark or a bracket that's listed as a word.
+  precedes_lone_quote: Bool,
 }
 
 pub fn mark(edit passage: [Token], lexicon: Lexicon, context: Context) {
@@ -81,6 +83,7 @@ fn mark_fillers(edit passage: [Token], fillers: Phrases, context: Context) {
   // passage would have nowhere to keep its quotation marks.
   for edit token in passage { token.is_filler = false }
   is_quoted = passage.any(token => token.spelling.opens_quote() or token.spelling.closes_quote())
+    or (context.precedes_lone_quote and passage.any(token => token.follows_lone_quote))
   if not is_quoted { mark_asides(edit passage, fillers, context, passage.size) }
 }
 

@@ -27,6 +27,8 @@ pub data Token {
   is_hinge: Bool,
   starts_turn: Bool,
   starts_passage: Bool,
+  // The word before this one in its turn is a quotation mark or a bracket, and nothing else.
+  follows_lone_quote: Bool,
   // Whether the end of the sentence or the turn, or a long silence, comes right after this word.
   // A passage can also end at a quotation mark or a bracket, where the speech may go on.
   ends_speech: Bool,
@@ -83,8 +85,11 @@ pub fn read_tokens(words: [Word], lexicon: Lexicon, longest_pause: Duration) -> 
 
     end = passage_end(tokens, start)
     follows_mark = follows_mark or tokens[start].starts_turn
+    precedes_lone_quote =
+      tokens.get(end) is some(next) and not next.starts_turn and next.spelling.is_lone_quote()
+    context = Context { is_in_capitals, follows_mark, precedes_lone_quote }
     spec earlier = tokens
-    phrases.mark(edit tokens[start..end], lexicon, Context { is_in_capitals, follows_mark })
+    phrases.mark(edit tokens[start..end], lexicon, context)
     proof doubles_extend(tokens, earlier, start, end, lexicon.doubles.listed)
     proof listings_extend(tokens, earlier, start, end, lexicon.fillers.listed)
     proof listings_extend(tokens, earlier, start, end, lexicon.corrections.listed)
@@ -140,6 +145,7 @@ fn read_each_word(words: [Word], lexicon: Lexicon, longest_pause: Duration) -> L
       is_hinge: lexicon.is_hinge(key),
       starts_turn,
       starts_passage,
+      follows_lone_quote: not starts_turn and tokens[at - 1].spelling.is_lone_quote(),
       ends_speech,
       spelling,
       key,
@@ -165,6 +171,8 @@ pub spec fn describe(
       and token.is_negation == lexicon.is_negation(token.key)
       and token.is_number == lexicon.is_number(token.key)
       and token.starts_turn == (at == 0 or words[at - 1].speaker != words[at].speaker)
+      and token.follows_lone_quote
+        == (not token.starts_turn and tokens[at - 1].spelling.is_lone_quote())
       and token.starts_passage
         == (token.starts_turn
           or is_divided(tokens[at - 1].spelling, token.spelling)
@@ -256,9 +264,10 @@ pub fn Token.is_essential(self) -> Bool { @is_negation or @is_number }
 
 pub spec fn Token.is_unmarked(self) -> Bool { not (@is_filler or @is_correction or @is_in_double) }
 
-// A filler may stay if its passage has a quotation mark, a bracket or a word in capitals.
+// A filler may stay if its passage has a word in capitals, or has or follows a quotation mark or a
+// bracket.
 pub spec fn Token.may_spare_fillers(self) -> Bool {
-  @spelling.opens_quote() or @spelling.closes_quote() or @is_in_capitals()
+  @spelling.opens_quote() or @spelling.closes_quote() or @follows_lone_quote or @is_in_capitals()
 }
 
 pub fn Token.is_noise(self) -> Bool { @is_filler or not @spelling.has_word() }

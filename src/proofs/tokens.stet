@@ -57,7 +57,9 @@ proof fn listings_extend(
 proof fn sparing_extends(tokens: [Token], earlier: [Token], start: Int, end: Int) {
   require is_one_passage(tokens, start, end - 1), tokens.size == earlier.size
   require every i, token in tokens {
-    token.spelling == earlier[i].spelling and token.starts_passage == earlier[i].starts_passage
+    token.spelling == earlier[i].spelling
+      and token.follows_lone_quote == earlier[i].follows_lone_quote
+      and token.starts_passage == earlier[i].starts_passage
   }
 
   claim every i in 0..start {
