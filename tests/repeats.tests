@@ -138,3 +138,9 @@ test "a stutter on a word of one letter goes unless it's part of a spelling" {
   expect tidied("I I like plan B.", :light) == "I like plan B."
   expect tidied("我 我 去", :light) == "我 去"
 }
+
+test "a dash after a sentence's end doesn't join it to the next" {
+  script = each("We won. -- We won.", "Why?— Why not?", "Go!... Go.")
+  expect tidied(script, :strong) == script
+  expect tidied("We left. -- Um, then we ate.") == "We left. -- Then we ate."
+}
