@@ -25,7 +25,8 @@ Input
 
 Matching
 - Nothing is matched across a sentence end, a quotation mark, a bracket or another speaker's
-  interjection. Any period ends a sentence, except that of a listed title ("Dr.").
+  interjection. Any period ends a sentence, except that of a listed title ("Dr."), even if a dash
+  or an ellipsis follows it. Two or more periods in a row are an ellipsis.
 - An apostrophe is the same however it's typed, so "didn´t" and "didn‘t" are negations. Characters
   that can't be seen, such as a soft hyphen, are ignored.
 - Of two copies, the later one is kept, with its time.

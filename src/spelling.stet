@@ -74,6 +74,20 @@ pub fn key_of(text: Str) -> Text { Spelling(text).key() }
 pub fn Spelling.ending(self) -> Ending {
   closing = if @closing.is_empty() and @is_lone_quote() { @core[..] } else { @closing[..] }
   (marks, _) = unicode.split_suffix_where(closing, is_closer)
+  last = last_ending(marks)
+  if last != :dash { return last }
+
+  // A dash or an ellipsis doesn't undo a stop before it, as in "Why?—".
+  for part in reverse unicode.split_where(marks, c => ending_of(c) is :dash | :open) {
+    earlier = last_ending(if part.ends_with("..") { part.trim_chars(".") } else { part })
+    if earlier is :stop | :question { return earlier }
+    if earlier != :open { break }
+  }
+
+  :dash
+}
+
+fn last_ending(marks: Str) -> Ending {
   if marks.ends_with("..") { return :dash }
   ending_of(marks.chars.last() else return :open)
 }
@@ -131,8 +145,10 @@ pub fn Spelling.attach(edit self, text: Str) {
 
   marks = unicode.trim(text)
 
-  // Without its space, a dash could make the word look cut off.
-  if marks.chars.first() is some('-' | '–' | '—') { @closing += " " }
+  // Without its space, a dash could make the word look cut off, and an ellipsis could hide a
+  // period.
+  hides_period = marks.starts_with("..") and @closing.ends_with(".")
+  if hides_period or marks.chars.first() is some('-' | '–' | '—') { @closing += " " }
   @closing += marks
 }
 
