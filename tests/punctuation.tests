@@ -63,3 +63,8 @@ test "a comma stays between two clauses, and after any sentence's first word" {
   expect tidied("We left{each("", " um")}. Well, uh, we ate.") == "We left. Well, we ate."
   expect tidied("we left | well, uh, we ate") == "we left well, we ate"
 }
+
+test "the capital of a removed “I mean” isn't given to the restart" {
+  expect tidied("We met (in Boston, I mean, in Reno).", :strong) == "We met (in Reno)."
+  expect tidied("we went to the, I mean, we went to a show") == "we went to a show"
+}
