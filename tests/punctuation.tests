@@ -68,3 +68,18 @@ test "the capital of a removed “I mean” isn't given to the restart" {
   expect tidied("We met (in Boston, I mean, in Reno).", :strong) == "We met (in Reno)."
   expect tidied("we went to the, I mean, we went to a show") == "we went to a show"
 }
+
+test "a restart begins with a capital only if its start did" {
+  before = each("", "We left. ", "we left | ", "We saw (", "He said “", "[laughs] ", "um, ")
+  first = each("they", "They")
+  rest = each(
+    " met Ann, I mean, they met Bob.",
+    " met Ann, they met Ann.",
+    " met the— they met a man.",
+    " met Jo- they met Ann.",
+    ", Um, they met Ann.",
+  )
+
+  kept = tidied("{before}{first}{rest}", :strong)
+  expect kept.contains("{first} met") and kept.count(" met") == 1
+}
