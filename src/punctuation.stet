@@ -12,8 +12,10 @@ const short_phrase_size = 5
 pub data Lead {
   // No spoken word of its sentence or quotation has been kept yet.
   opens_sentence: Bool,
-  // One of the removed words had a capital.
+  // A removed word had the sentence's capital.
   has_capital: Bool = false,
+  // An abandoned start has begun, so any later capital is a word's own, as in "I" and "Boston".
+  is_under_way: Bool = false,
 }
 
 // Returns an entry for each token. Looking back from each word instead would be slow on a long run
@@ -51,7 +53,8 @@ pub fn find_leads(tokens: [Token], removals: [Removal?]) -> List<Lead> {
       lead = Lead { opens_sentence: spelling.ends_sentence() }
     } else {
       if spelling.ends_sentence() or spelling.opens_quote() { lead.opens_sentence = true }
-      if spelling.is_capitalized() { lead.has_capital = true }
+      if spelling.is_capitalized() and not lead.is_under_way { lead.has_capital = true }
+      if not token.is_noise() { lead.is_under_way = true }
     }
   }
 
