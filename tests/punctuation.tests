@@ -83,3 +83,8 @@ test "a restart begins with a capital only if its start did" {
   kept = tidied("{before}{first}{rest}", :strong)
   expect kept.contains("{first} met") and kept.count(" met") == 1
 }
+
+test "a single quotation mark isn't deleted with a start" {
+  script = each("He said ‘I like red’, I mean, I like blue.", "I said 'go, I mean, I said stop'.")
+  expect tidied(script, :strong) == script
+}
