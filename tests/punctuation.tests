@@ -88,3 +88,27 @@ test "a single quotation mark isn't deleted with a start" {
   script = each("He said ‘I like red’, I mean, I like blue.", "I said 'go, I mean, I said stop'.")
   expect tidied(script, :strong) == script
 }
+
+test "a quotation keeps both of its marks, wherever in a false start they stand" {
+  (opening, closing) = each(("'", "'"), ("‘", "’"), (`"`, `"`), ("“", "”"), ("(", ")"))
+  said = each(
+    "so we sold red cars I mean we sold blue vans",
+    "so we sold the uh we sold a van",
+    "so we sold ca- we sold vans",
+    "so we we sold we sold c- cars",
+  )
+    .words()
+    .list()
+
+  for first in 0..said.size {
+    for last in first..said.size {
+      var texts = said.map(word => copy word)
+      texts[first] = "{opening}{texts[first]}"
+      texts[last] += closing
+      script = texts.join(" ")
+      kept = tidied(script, :strong)
+      expect (script, kept.count(opening), kept.count(closing))
+        == (script, script.count(opening), script.count(closing))
+    }
+  }
+}
