@@ -29,6 +29,8 @@ Matching
   or an ellipsis follows it. Two or more periods in a row are an ellipsis.
 - An apostrophe is the same however it's typed, so "didn´t" and "didn‘t" are negations. Characters
   that can't be seen, such as a soft hyphen, are ignored.
+- A ' or ’ beside a word's letters could be an apostrophe or a quotation mark. It's part of the word
+  ("goin'"), and a revised start that holds such a word stays unless the restart repeats it.
 - Of two copies, the later one is kept, with its time.
 - A fragment ends in a hyphen or a dash ("th- the"). One with a hyphen isn't half of a double, and
   one with a dash is never the start of a negation ("I do— don't you?").

@@ -55,6 +55,18 @@ pub fn may_revive_negation(tokens: [Token], cut: [Removal], before: [Size]) -> B
   false
 }
 
+// A passage doesn't end at a mark that could be an apostrophe, as in "‘I like red’, I mean, I like
+// blue". So a start that holds one goes only if the restart has it too.
+pub fn may_lose_quote(tokens: [Token], cut: [Removal]) -> Bool {
+  proved require every removal in cut { removal.index < tokens.size }
+
+  cut.any(
+    removal => removal.reason == :abandoned_start
+      and removal.repeated_at is none
+      and tokens[removal.index].spelling.may_bear_quote()
+  )
+}
+
 fn is_corrected(cut: [Removal]) -> Bool { cut.last()?.reason == :correction_phrase }
 
 // Reports whether the words after a cut go on to give its numbers, in order and in full. "Twenty

@@ -102,6 +102,11 @@ pub fn Spelling.opens_quote(self) -> Bool { not @opening.is_empty() }
 // Reports whether this is a quotation mark or a bracket that was listed as a word of its own.
 pub fn Spelling.is_lone_quote(self) -> Bool { @has_word() and @core.chars.all(is_mark) }
 
+// Reports whether the word begins or ends with an apostrophe, which could be a quotation mark.
+pub fn Spelling.may_bear_quote(self) -> Bool {
+  @core.starts_with("'") or @core.ends_with("'") or @core.ends_with("’")
+}
+
 // Reports whether something else opens before a square bracket does, as in "“[laughs]".
 pub fn Spelling.opens_quote_before_note(self) -> Bool {
   @opens_quote() and not @opening.starts_with("[")

@@ -112,3 +112,8 @@ test "a quotation keeps both of its marks, wherever in a false start they stand"
     }
   }
 }
+
+test "a word with an apostrophe at one end goes if it's said again" {
+  expect tidied("'Ca- 'cause I was goin' to, I mean, I was goin' home.")
+    == "'cause I was goin' home."
+}
