@@ -117,3 +117,12 @@ test "a word with an apostrophe at one end goes if it's said again" {
   expect tidied("'Ca- 'cause I was goin' to, I mean, I was goin' home.")
     == "'cause I was goin' home."
 }
+
+test "a sentence that trails off on a filler isn't run into the next" {
+  expect tidied("We left, uh... Then we ate.") == "We left... Then we ate."
+  expect tidied("I was going to, uh— Anyway, we left.") == "I was going to— Anyway, we left."
+}
+
+test "a title's period also serves to end its sentence" {
+  expect tidied("Ask the Dr., uh.") == "Ask the Dr."
+}
