@@ -126,3 +126,13 @@ test "a sentence that trails off on a filler isn't run into the next" {
 test "a title's period also serves to end its sentence" {
   expect tidied("Ask the Dr., uh.") == "Ask the Dr."
 }
+
+test "a sentence that ends on fillers keeps just the mark that ended it" {
+  last = each("left", "to", "no", "two", "Dr.")
+  fillers = each(" uh", ", uh", "— uh", "... um, uh", ", um— uh")
+  mark = each(".", "?", "...", "…", "—", " --")
+  next = each("Then", "Um, Then")
+  ending = if last == "Dr." { mark.trim_prefix(".") } else { mark }
+  expect tidied("So we said {last}{fillers}{mark} {next} we ate.")
+    == "So we said {last}{ending} Then we ate."
+}
