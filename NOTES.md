@@ -72,6 +72,8 @@ Punctuation
   never invented, so a transcript in lower case stays in lower case.
 - The commas around a filler go with it. One stays after a negation or a clause's first word (unless
   that's a lead-in), between numbers, and at a false start or a correction that's left in.
+- A filler's dash or ellipsis stays if a capital follows it, since a sentence may have ended there
+  ("We left, uh... Then").
 - A note is text in square brackets that open and close in one turn. A word that's only partly in
   them ("[un]believable") is spoken, but takes no capital if it begins inside them.
 - Where notes and deleted words together open a sentence or a quotation, the deleted capital goes to

@@ -129,11 +129,28 @@ fn repair_closing(
     }
   } else if not continues_turn(tokens, end) {
     spelling.replace_pause(marks_left_by(last, is_opening_note))
+  } else if trailing_filler(tokens[at + 1..end + 1].first_items(size + 1)) is some(filler) {
+    spelling.replace_pause(marks_left_by(filler, is_opening_note))
   } else if not is_opening_note and needs_pause(tokens, at, end) {
     if spelling.ending() == :open { spelling.replace_pause(last.spelling.closing) }
   } else if only_sets_off(tokens[at], last) {
     spelling.replace_pause("")
   }
+}
+
+// Returns the filler whose dash or ellipsis may end a sentence, since a capital comes next.
+fn trailing_filler(tokens: [Token]) -> read Token? {
+  for at, token in tokens {
+    if token.is_filler
+        and token.ending == :dash
+        and tokens[at + 1..].first_where(later => later.spelling.has_word()) is some(next)
+        and next.spelling.is_capitalized()
+        and not next.is_in_capitals() {
+      return token
+    }
+  }
+
+  none
 }
 
 // A note that opens a sentence has no speech before it for a comma or a stop to end.

@@ -189,7 +189,8 @@ pub fn Spelling.replace_pause(edit self, marks: Str) {
     if is_closer(c) or ending_of(c) is (:stop | :question) { closing.push_char(c) }
   }
 
-  @closing = closing + if closing.ends_with(".") { marks.trim_prefix(".") } else { marks }
+  has_period = closing.ends_with(".") or (closing.is_empty() and @core.ends_with("."))
+  @closing = closing + if has_period { marks.trim_prefix(".") } else { marks }
 }
 
 fn without_periods(marks: Str, periods: Str) -> Text {
