@@ -28,17 +28,21 @@ fn main() {
   check("[laughs] Um,", size / 2)
   check("[a [b] c", size)
   check("to a- to b- to c- to d- to e- to f- to g- to h-", 2)
+  check("um!:", 1, first: "so")
 }
 
-// Says `shape` over and over, and fails unless the expected number of words is kept, in time.
-fn check(shape: Str, expected: Int) {
+// Says `shape` over and over, and fails unless the expected number of words is kept, in time. If
+// `first` is given, it replaces the first word.
+fn check(shape: Str, expected: Int, first: Str? = none) {
   texts = shape.words().list()
-  words = List.filled_by(size, at => Word {
+  var words = List.filled_by(size, at => Word {
     text: texts[at % texts.size],
     speaker: "Ann",
     start: 300ms * at,
     end: 300ms * at + 250ms,
   })
+
+  if first is some(text) { words[0].text = text }
 
   started = Clock.monotonic()
   kept = tidy(words, :strong).kept.size
