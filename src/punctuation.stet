@@ -123,7 +123,10 @@ fn repair_closing(
   closers = noise.filter(token => token.is_filler and closes_clause(token.spelling))
 
   if not closers.is_empty() {
-    for closer in closers {
+    for i, closer in closers {
+      // Each colon would only replace the one before it.
+      is_replaced = closer.ending == :colon and i + 1 < closers.size
+      if is_replaced and not closer.spelling.closes_quote() { continue }
       spelling.replace_pause(marks_left_by(closer, is_opening_note))
       if closer.spelling.ends_sentence() { break }
     }
