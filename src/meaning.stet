@@ -1,5 +1,6 @@
 // Refuses cuts that would change what the speaker said, though each word of theirs is safe to
-// remove. `before` and `after` hold the positions of the kept words on each side of the restart.
+// remove. `before` and `after` hold the positions of the nearest kept words on each side of the
+// restart.
 
 import ./draft { Removal }
 import ./tokens { Token, ends_clause, lie_in }
@@ -10,64 +11,28 @@ const most_joiners = 2
 // How many words later a negation is still felt, as in "not at all that good".
 const negation_reach = 4
 
-pub inline fn keeps_numbers_whole(
-  tokens: [Token],
-  cut: [Removal],
-  before: [Size],
-  after: [Size],
-) -> Bool {
-  require 0 < cut.size <= before.size
-  proved require lie_in(before, tokens), lie_in(after, tokens)
-  claim result or cut.size > 1 or tokens[before[before.size - 1]].is_number
+// How many words on each side of the restart can bear on a cut of this size.
+pub fn reach(size: Size) -> Int { 2 * size + negation_reach }
+
+pub fn keeps_meaning(tokens: [Token], cut: [Removal], before: [Size], after: [Size]) -> Bool {
+  require 0 < cut.size <= before.size, lie_in(before, tokens), lie_in(after, tokens)
+
+  // A plain stutter is never refused.
+  claim result
+    or cut.size > 1
+    or cut[0].reason != :stutter
+    or tokens[before[before.size - 1]].is_number
 
   first = before.size - cut.size
   removed = before[first..]
-  restart = after.first_items(2 * cut.size + 2 + most_joiners)
-  earlier = before[..first].last_items(most_joiners + 1)
-  repeats_whole_numbers(tokens, removed, restart)
+  earlier = before[..first].last_items(negation_reach)
+  is_corrected = cut[cut.size - 1].reason == :correction_phrase
+  repeats_whole_numbers(tokens, removed, after)
     and not (begins_with_number(tokens, removed)
-      and leads_into_number(tokens, earlier, is_corrected(cut)))
+      and leads_into_number(tokens, earlier, is_corrected))
+    and not (is_corrected and may_revive_negation(tokens, cut, removed, earlier))
+    and not may_lose_quote(tokens, cut, removed)
 }
-
-// Reports whether a correction may be taking back a negation that comes before its start, as in
-// "not guilty, I mean, guilty". The restart would join that negation, and say the opposite.
-pub fn may_revive_negation(tokens: [Token], cut: [Removal], before: [Size]) -> Bool {
-  require 0 < cut.size <= before.size
-  proved require lie_in(before, tokens)
-  claim if result { cut[cut.size - 1].reason == :correction_phrase }
-
-  if not is_corrected(cut) { return false }
-
-  // A restart that changes none of a finished start's words must be correcting an earlier one.
-  start = cut.filter(removal => removal.reason != :correction_phrase)
-  first = before.size - cut.size
-  changes_nothing = start.all(removal => removal.repeated_at is not none)
-    and before[first..first + start.size].last() is some(last)
-    and not tokens[last].is_lead_in
-
-  for index in reverse before[..first].last_items(
-    if changes_nothing { negation_reach } else { 1 }
-  ) {
-    if ends_clause(tokens, index) { return false }
-    if tokens[index].is_negation { return true }
-  }
-
-  false
-}
-
-// A passage doesn't end at a mark that could be an apostrophe, as in "‘I like red’, I mean, I like
-// blue". So a start that holds one goes only if the restart has it too.
-pub fn may_lose_quote(tokens: [Token], cut: [Removal]) -> Bool {
-  proved require every removal in cut { removal.index < tokens.size }
-
-  cut.any(
-    removal => removal.reason == :abandoned_start
-      and removal.repeated_at is none
-      and tokens[removal.index].spelling.may_bear_quote()
-  )
-}
-
-fn is_corrected(cut: [Removal]) -> Bool { cut.last()?.reason == :correction_phrase }
 
 // Reports whether the words after a cut go on to give its numbers, in order and in full. "Twenty
 // five" repeats the word "twenty", but it doesn't repeat the number.
@@ -97,7 +62,8 @@ fn leads_into_number(tokens: [Token], earlier: [Size], is_corrected: Bool) -> Bo
 
   last = earlier.find_last_where(index => tokens[index].is_number) else return false
   between = earlier[last + 1..]
-  not earlier[last..].any(index => ends_clause(tokens, index))
+  between.size <= most_joiners
+    and not earlier[last..].any(index => ends_clause(tokens, index))
     and (between.all(index => tokens[index].is_joiner) or (is_corrected and between.size == 1))
 }
 
@@ -122,4 +88,33 @@ fn numbers_in(tokens: [Token], positions: [Size]) -> List<List<Text>> {
 
   if not run.is_empty() { numbers.push(run) }
   numbers
+}
+
+// Reports whether a correction may be taking back a negation that comes before its start, as in
+// "not guilty, I mean, guilty". The restart would join that negation, and say the opposite.
+fn may_revive_negation(tokens: [Token], cut: [Removal], removed: [Size], earlier: [Size]) -> Bool {
+  require cut.size == removed.size, lie_in(removed, tokens), lie_in(earlier, tokens)
+
+  negation = earlier.find_last_where(index => tokens[index].is_negation) else return false
+  if earlier[negation..].any(index => ends_clause(tokens, index)) { return false }
+  if negation + 1 == earlier.size { return true }
+
+  // A restart that changes none of a finished start's words must be correcting an earlier one.
+  last = cut.find_last_where(removal => removal.reason == :abandoned_start) else return false
+  not tokens[removed[last]].is_lead_in
+    and cut[..last + 1].all(removal => removal.repeated_at is not none)
+}
+
+// A passage doesn't end at a mark that could be an apostrophe, as in "‘I like red’, I mean, I like
+// blue". So a start that holds one goes only if the restart has it too.
+fn may_lose_quote(tokens: [Token], cut: [Removal], removed: [Size]) -> Bool {
+  require cut.size == removed.size, lie_in(removed, tokens)
+  claim if result { cut.any(removal => removal.reason == :abandoned_start) }
+
+  for i, removal in cut {
+    is_lost = removal.reason == :abandoned_start and removal.repeated_at is none
+    if is_lost and tokens[removed[i]].spelling.may_bear_quote() { return true }
+  }
+
+  false
 }

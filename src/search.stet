@@ -6,7 +6,7 @@ import ../tidier { Limits, Strength, WordCount }
 import ./cuts { is_allowed, takes_end_of }
 import ./draft { Draft, Point, Removal, has_no_noise, lists_kept, removes_as_much }
 import ./grounds { grounds_last, has_grounds, have_grounds, kept_flags }
-import ./meaning { keeps_numbers_whole, may_lose_quote, may_revive_negation }
+import ./meaning { keeps_meaning, reach }
 import ./repeats { must_go }
 import ./revisions { Scope, most_added_words }
 import ./tokens { Token, is_one_passage, is_rising, lie_in, passage_end }
@@ -153,9 +153,12 @@ fn sweep(edit draft: Draft, pass: Pass) {
 
     cut = if right < kept.size { pass.propose(draft.tokens, before, after) } else { [] }
     if not cut.is_empty()
-        and keeps_numbers_whole(draft.tokens, cut, before, after)
-        and not may_revive_negation(draft.tokens, cut, before)
-        and not may_lose_quote(draft.tokens, cut)
+        and keeps_meaning(
+          draft.tokens,
+          cut,
+          before.last_items(reach(cut.size)),
+          after.first_items(reach(cut.size)),
+        )
         and draft.remove(cut, proof_only(Point { before, after })) {
       left -= cut.size
     } else {
