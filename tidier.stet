@@ -17,7 +17,7 @@ import ./src/repeats { is_plain_stutter }
 import ./src/search { find_removals, last_copy }
 import ./src/spelling { Spelling, is_same_but_for_capital, key_of }
 import ./src/tokens {
-  Token, describe, is_listed, listed_word_is_on_list, may_be_spared, read_tokens,
+  Token, describe, describe_breaks, is_listed, listed_word_is_on_list, may_be_spared, read_tokens,
 }
 
 // One spoken word, with its punctuation attached, as in "to,". The times are measured from any
@@ -132,6 +132,7 @@ export fn tidy(
   spec lexicon = Lexicon(vocabulary)
   spec marked = read_tokens(words, lexicon, limits.longest_pause)
   claim marked.size == words.size and describe(marked, words, lexicon, limits.longest_pause)
+  claim describe_breaks(marked, words, lexicon, limits.longest_pause)
 
   claim every deletion in result.deletions {
     deletion.is_from(words) and deletion.stays_in_turn(words)

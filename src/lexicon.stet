@@ -48,6 +48,13 @@ pub fn Lexicon.new(vocabulary: Vocabulary) -> Lexicon {
     }
   }
 
+  // Only listed words are hinges and lead-ins, for which the other claims make exceptions.
+  claim every key: Text { result.is_hinge(key) == words_in(vocabulary.hinges).has(key) }
+  claim every key: Text {
+    result.is_lead_in(key)
+      == (words_in(vocabulary.lead_ins).has(key) or words_in(vocabulary.titles).has(key))
+  }
+
   ambiguous = Set.of(keys_of_each(vocabulary.ambiguous))
   Lexicon {
     fillers: Phrases(vocabulary.fillers, ambiguous),

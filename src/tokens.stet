@@ -43,6 +43,7 @@ pub data Token {
 pub fn read_tokens(words: [Word], lexicon: Lexicon, longest_pause: Duration) -> List<Token> {
   claim result.size == words.size
   claim describe(result, words, lexicon, longest_pause)
+  claim describe_breaks(result, words, lexicon, longest_pause)
   claim has_doubles_marked(result, result.size, lexicon.doubles.listed)
   claim has_notes_marked(result, words)
   claim are_spellings_borne_out(result)
@@ -118,12 +119,14 @@ fn ends_with_mark(passage: [Token]) -> Bool? {
 fn read_each_word(words: [Word], lexicon: Lexicon, longest_pause: Duration) -> List<Token> {
   claim result.size == words.size
   claim describe(result, words, lexicon, longest_pause)
+  claim describe_breaks(result, words, lexicon, longest_pause)
   claim every token in result { token.is_unmarked() and not token.is_spelled }
 
   var tokens = List<Token>()
   tokens.reserve(words.size)
   for at, word in words {
     invariant tokens.size == at and describe(tokens, words, lexicon, longest_pause)
+    invariant describe_breaks(tokens, words, lexicon, longest_pause)
 
     (spelling, key) = read_word(words, at, lexicon)
     starts_turn = at == 0 or words[at - 1].speaker != word.speaker
@@ -177,6 +180,27 @@ pub spec fn describe(
         == (token.starts_turn
           or is_divided(tokens[at - 1].spelling, token.spelling)
           or silence_between(words[at - 1], words[at]) > longest_pause)
+  }
+}
+
+// The signs of where a clause may end come from the words and the vocabulary.
+pub spec fn describe_breaks(
+  tokens: [Token],
+  words: [Word],
+  lexicon: Lexicon,
+  longest_pause: Duration,
+) -> Bool {
+  require tokens.size <= words.size
+
+  every at, token in tokens {
+    token.is_lead_in == lexicon.is_lead_in(token.key)
+      and token.is_hinge == lexicon.is_hinge(token.key)
+      and token.ending == token.spelling.ending()
+      and token.ends_speech
+        == (token.ending is (:stop | :question)
+          or at + 1 == words.size
+          or words[at + 1].speaker != words[at].speaker
+          or silence_between(words[at], words[at + 1]) > longest_pause)
   }
 }
 
