@@ -132,7 +132,8 @@ fn repair_closing(
     }
   } else if not continues_turn(tokens, end) {
     spelling.replace_pause(marks_left_by(last, is_opening_note))
-  } else if trailing_filler(tokens[at + 1..end + 1].first_items(size + 1)) is some(filler) {
+  } else if spelling.ending() != :colon
+      and trailing_filler(tokens[at + 1..end + 1].first_items(size + 1)) is some(filler) {
     spelling.replace_pause(marks_left_by(filler, is_opening_note))
   } else if not is_opening_note and needs_pause(tokens, at, end) {
     if spelling.ending() == :open { spelling.replace_pause(last.spelling.closing) }

@@ -16,6 +16,7 @@ test "a pause that the sentence needs is kept" {
   expect tidied("If it rains, uh we stay.") == "If it rains, we stay."
   expect tidied("It was twenty, uh, one of them said.") == "It was twenty, one of them said."
   expect tidied("Here it is: uh, a map.") == "Here it is: a map."
+  expect tidied("Here it is: uh... Boston.") == "Here it is: Boston."
 }
 
 test "the end of a sentence moves to the last word that's kept" {
