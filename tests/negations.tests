@@ -42,3 +42,8 @@ test "a negation or a number stays with an invisible character in it" {
   script = "It was {word} here, I mean, it was over here."
   expect tidied(script, :strong) == script
 }
+
+test "a negation or a number stays though it's typed in full-width letters" {
+  script = "It was {each("ｎｅｖｅｒ", "ｔｗｏ", "ｉｓｎ＇ｔ")} here, I mean, it was over here."
+  expect tidied(script, :strong) == script
+}
