@@ -63,7 +63,12 @@ pub fn Spelling.key(self) -> Text {
   var key = ""
   for c in unicode.name_key(word).chars {
     if unicode.is_default_ignorable(c) { continue }
-    key.push_char(if is_apostrophe(c) { '\'' } else { c })
+    match c {
+      _ if is_apostrophe(c) => key.push('\'')
+      // These are the full-width forms. Normalizing any more would make "10²" equal "102".
+      '！'..='～' => key += unicode.nfkc("{c}")
+      else => key.push_char(c)
+    }
   }
 
   key
