@@ -1,7 +1,27 @@
 # Notes
 
 ## Open questions about the spec
-None.
+Each says what the program does today, and then the alternative.
+1. Is a word before a dash broken off? It's taken to be if the next word begins with it, so even
+   light turns "I told him to go— good riddance" into "I told him to good riddance". If only a
+   hyphen counted, "yester— yesterday" would stay in.
+2. Should a repeat go when it may be grammar? Light shortens "Who did you talk to to get it?".
+   Medium makes "When I say now, I mean now" into "When I say now", and "I know who he is; he is my
+   brother" into "I know who he is my brother". These could wait for strong, but so would the slips
+   that look the same.
+3. Is a start that ends on a lead-in always unfinished? It's taken to be, so medium makes "I had to,
+   I mean, I quit" into "I quit". Otherwise "We walked to, I mean, we drove home" would stay in.
+4. Is "uh uh" two fillers, or a no? It's two fillers, so that answer vanishes unless it's written
+   "uh-uh". Listing it as a double would keep every "uh, uh".
+5. Should a correction be able to take back a negation or a number that comes before its start? It's
+   left in when that word is close by in the passage. Past a note or a long silence it's made, so
+   "not [coughs] guilty, I mean, guilty" becomes "not [coughs] guilty". The alternative is to leave
+   in every correction that follows either in its sentence.
+6. Should the transcriber's notes be left untouched? "[knock knock]" becomes "[knock]", and only
+   square brackets make a note, so "<laughs>" counts as a word.
+7. Should a sentence carry on past another speaker's "Mm-hm"? Each turn is tidied by itself, so
+   "Tell me what" and then "you know, please" loses its "you know". Otherwise an ambiguous filler
+   would stay at the start of any turn that follows an unfinished one.
 
 ## Rules that must always hold
 1. Every word in the tidy version is one that I said, in the order that I said it, with my name and
@@ -20,22 +40,22 @@ Input
 - No input is refused. Words are read in the order given, and times only serve to measure silences.
 - A word is kept or deleted whole, so a stutter that's written as one word ("b-b-but") stays.
 - Punctuation that's listed as a word ("--") is reported as deleted, and joins the word before it in
-  its turn, if there is one. A quotation mark or a bracket that's listed as a word is kept, and
-  doesn't count as a sentence's first word.
+  its turn, if there is one. So a "-" by itself is a dash, and never a minus sign. A quotation mark
+  or a bracket that's listed as a word is kept, and doesn't count as a sentence's first word.
 
 Matching
 - Nothing is matched across a sentence end, a quotation mark, a bracket or another speaker's
-  interjection. Any period ends a sentence, except that of a listed title ("Dr."), even if a dash
-  or an ellipsis follows it. Two or more periods in a row are an ellipsis.
+  interjection. Any period ends a sentence, except that of a listed title ("Dr."), even if a dash or
+  an ellipsis follows it. Two or more periods in a row are an ellipsis.
 - An apostrophe is the same however it's typed, so "didn´t" and "didn‘t" are negations. Characters
-  that can't be seen, such as a soft hyphen, are ignored.
+  that can't be seen, such as a soft hyphen, are ignored, and full-width letters are ordinary ones.
 - A ' or ’ beside a word's letters could be an apostrophe or a quotation mark. It's part of the word
   ("goin'"), and a revised start that holds such a word stays unless the restart repeats it.
 - Of two copies, the later one is kept, with its time.
 - A fragment ends in a hyphen or a dash ("th- the"). One with a hyphen isn't half of a double, and
   one with a dash is never the start of a negation ("I do— don't you?").
-- A double still counts with a comma, a filler, a fragment or a stutter inside it. It stays even where the
-  restart repeats it, so "she had had, she had had enough" is left whole.
+- A double still counts with a comma, a filler, a fragment or a stutter inside it. It stays even
+  where the restart repeats it, so "she had had, she had had enough" is left whole.
 - A correction phrase or a filler that holds a negation or a number ("no, wait", "one sec") stays,
   even if it's listed, and so does the start that it corrects.
 - A corrected start stays if it comes right after a negation in its clause, since the speaker may be
@@ -43,6 +63,7 @@ Matching
   the negation may be up to four words back.
 - A corrected number stays, with its correction phrase: "at three, I mean, at four".
 - A number is a run of number words in one passage, with any joiners inside it ("two and a half").
+  "Oh", "point" and "negative" are always number words, so a stutter on one stays.
 - A start that begins inside a number stays ("twenty two cars, two cars"). Before a correction
   phrase, two numbers in a clause with any one word between them count as one ("two by four").
 - Repeats of nothing but numbers or spelled letters stay ("five, five, one", "A N N A"), and so does

@@ -43,9 +43,10 @@ another language give them all. If a filler of yours is also an ordinary word, a
 that it's in `ambiguous` too. `Limits` says how long an abandoned start may be (12 words), and how
 long a silence a match may cross (3 s). tidier.stet documents each field.
 
-It matches words and doesn't parse sentences, so it can take a meant repeat for a slip, most often at
-`strong`. When in doubt it leaves the words in: "at three, I mean, at four" comes back as it was
-said. NOTES.md has the details. A day of speech (240,000 words) takes about 0.15 s.
+It matches words and doesn't parse sentences, so it can take a meant repeat for a slip, most often
+at `strong`. When in doubt it leaves the words in: "at three, I mean, at four" comes back as it was
+said. NOTES.md has the details, and the cases where it's known to guess wrong. A day of speech
+(240,000 words) takes about 0.15 s.
 
 Text in square brackets is the transcriber's note. It never gains a capital, and one that opens a
 sentence never gains a mark, so "Um, [laughs] we left" becomes "[laughs] We left".
@@ -72,7 +73,8 @@ words with no sentence end, quotation mark, bracket or long silence inside it.
   - A filler or a correction phrase is on its list, and was said in full.
   - Any word but a filler or punctuation names a restart. It's in an unbroken run of deleted words
     that ends there, and that begins with the restart's first word or a broken-off piece of it.
-  - A stutter or a repeated word comes again, or was broken off and is then finished.
+  - A stutter or a repeated word comes again, or ends in a hyphen or a dash and is how a later word
+    begins. With a dash, that word isn't a negation.
   - `light` deletes only fillers, punctuation and stutters.
 - A negation or a number that's on its list, or is recognized some other way, is deleted only if
   the same word comes again early in the restart. For a start of n words, that's within the next
@@ -88,10 +90,11 @@ words with no sentence end, quotation mark, bracket or long silence inside it.
   between them, as in "[long pause]".
 - A listed one-word filler is always deleted, unless it's ambiguous, its passage has a quotation
   mark, a bracket or a word in capitals, or its passage follows such a mark that's listed as a word.
-  Of a word that's said twice in a passage with no mark between ("the the"), a copy is always deleted, unless it's a hinge, is in capitals just once, or
-  is one character. "I I" is covered too, unless its passage has another word of one character
-  that's no lead-in, as a spelled name has. Neither promise covers a negation, a number, or a word
-  that's in a listed double or correction phrase.
+  Of a word that's said twice in a passage with no mark between ("the the"), a copy is always
+  deleted, unless it's a hinge, is in capitals just once, or is one character. "I I" is covered too,
+  unless its passage has another word of one character that's no lead-in, as a spelled name has.
+  Neither promise covers a negation, a number, or a word that's in a listed double or correction
+  phrase.
 
 That a negation or a number has a copy, and that a double stays, hold because every cut that the
 search proposes is checked as it runs, and a cut that would break either isn't made.
@@ -102,14 +105,19 @@ for `medium`, and the exact place of a copy, are proved of each cut as it's made
 ## What's only tested
 - Deciding that two spellings are the same word, and which marks end a sentence or a clause.
 - Recognizing a negation or a number that isn't listed as it stands, such as "didn't", "21st" or
-  "twenty-one", and that a number of several words is repeated in full.
-- Finding a double that has a filler, a fragment, a stutter or punctuation listed as a word inside it.
+  "twenty-one", and that a number of several words is repeated in full. The English lists may
+  still miss some.
+- That a correction stays if it may take back a negation or part of a number before its start.
+- That an ambiguous filler stays where it's ordinary speech, and that acronyms and spelled letters
+  stay.
+- Finding a double that has a filler, a fragment, a stutter or punctuation listed as a word inside
+  it.
 - Finding any other note, such as "[laughs]," or one inside another, and where a note ends. Also
   that a spoken word which begins in brackets gains no capital.
 - That any other filler, stutter or false start is removed, that the right start is chosen, and that
   a start and its restart each lie within one clause.
-- That the repaired punctuation reads well, that the rest of it is left alone, and what `text()`
-  prints.
+- That the repaired punctuation reads well, that the rest of it is left alone, that no quotation
+  mark is lost, and what `text()` prints.
 - That a turn is tidied the same whatever the other speakers say, unless their words decide whether
   the transcript is in capitals.
 - That a greater strength removes all that a lesser one does.
