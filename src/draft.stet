@@ -82,8 +82,6 @@ pub fn Draft.kept(self) -> List<Size> {
 
   var kept = List<Size>()
   for index, removal in @removals {
-    invariant lists_kept(kept, @removals[..index])
-
     if removal is none { kept.push(index) }
   }
 

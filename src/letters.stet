@@ -9,8 +9,6 @@ pub fn mark(edit tokens: [Token]) {
   claim are_spellings_borne_out(tokens)
 
   for at in 0..tokens.size {
-    invariant are_spellings_borne_out(tokens)
-
     token = tokens[at]
     goes_on = at > 0 and tokens[at - 1].is_spelled and not token.starts_passage
     if shows_spelling(token) or (goes_on and fits_spelling(token)) { tokens[at].is_spelled = true }

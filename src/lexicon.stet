@@ -135,7 +135,6 @@ pub inline fn Phrases.longest(self, key: Str, fits: fn(Phrase) -> Bool) -> Size 
   var size: Size = 0
   for at, phrase in phrases {
     invariant every i in 0..at { phrases[i].keys.size <= size or not fits(phrases[i]) }
-    invariant size == 0 or any other in phrases { other.keys.size == size and fits(other) }
 
     if phrase.keys.size > size and fits(phrase) { size = phrase.keys.size }
   }

@@ -164,6 +164,7 @@ fn mark_doubles(edit passage: [Token], positions: [Size], doubles: Phrases) {
   }
 
   for at, first in positions {
+    // Marks are only added, and every double that begins before `at` has them.
     invariant keeps_doubles(passage, old passage)
     invariant if are_doubles_listed(old passage, doubles.listed) {
       are_doubles_listed(passage, doubles.listed)

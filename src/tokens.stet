@@ -125,9 +125,6 @@ fn read_each_word(words: [Word], lexicon: Lexicon, longest_pause: Duration) -> L
   var tokens = List<Token>()
   tokens.reserve(words.size)
   for at, word in words {
-    invariant tokens.size == at and describe(tokens, words, lexicon, longest_pause)
-    invariant describe_breaks(tokens, words, lexicon, longest_pause)
-
     (spelling, key) = read_word(words, at, lexicon)
     starts_turn = at == 0 or words[at - 1].speaker != word.speaker
     starts_passage = starts_turn

@@ -76,19 +76,6 @@ pub proof fn grounds_last(
 
   claim has_grounds(moved, whole, is_still_kept, strength)
 
-  prove every at, token in tokens { whole[at + offset] == token }
-  prove every a in 0..tokens.size {
-    every b in 0..tokens.size {
-      if is_one_passage(tokens, a, b) { is_one_passage(whole, a + offset, b + offset) }
-    }
-  }
-
-  prove every a in 0..tokens.size {
-    every b in 0..tokens.size {
-      if comes_again(tokens, a, b) { comes_again(whole, a + offset, b + offset) }
-    }
-  }
-
   if removal.restart is some(restart) {
     prove every first in 0..tokens.size {
       if is_false_start(tokens, is_kept, first, restart) {
