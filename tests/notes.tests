@@ -151,3 +151,12 @@ test "a note never gains a capital, wherever it stands" (seed: u64, strength: St
     }
   }
 }
+
+test "a note keeps its repeats and its fillers" {
+  (script, expected) = each(
+    ("Um, [knock knock] come in.", "[knock knock] Come in."),
+    ("[Speaker says um twice] We, uh, left.", "[Speaker says um twice] We left."),
+  )
+
+  expect tidied(script, each(Strength.all)) == expected
+}
