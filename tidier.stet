@@ -15,7 +15,7 @@ import ./src/phrases { is_said_at, is_word_of }
 import ./src/punctuation { find_leads, opens_sentence, repaired }
 import ./src/repeats { is_plain_stutter }
 import ./src/search { find_removals, last_copy }
-import ./src/spelling { Spelling, is_same_but_for_capital, key_of }
+import ./src/spelling { Spelling, is_only_punctuation, is_same_but_for_capital, key_of }
 import ./src/tokens {
   Token, describe, describe_breaks, is_listed, listed_word_is_on_list, may_be_spared, read_tokens,
 }
@@ -184,6 +184,11 @@ export fn tidy(
   // A note never gains a capital, and one that opens a sentence never gains a mark.
   claim has_notes_marked(marked, words)
   claim every word in result.kept { word.keeps_any_note(marked, result.kept_flags(words.size)) }
+
+  // A note loses no word.
+  claim every deletion in result.deletions {
+    if marked[deletion.index].is_in_note { is_only_punctuation(deletion.word.text) }
+  }
 
   // A plain filler is always deleted, and a plain stutter is never left in.
   claim every word in result.kept {

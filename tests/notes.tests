@@ -160,3 +160,24 @@ test "a note keeps its repeats and its fillers" {
 
   expect tidied(script, each(Strength.all)) == expected
 }
+
+test "a note of any shape keeps all that would go from speech" {
+  inside = each(
+    "um go",
+    "go, you know, now",
+    "go go",
+    "g- go",
+    "we go, we go",
+    "to Boston, I mean, to Reno",
+    "we need a— we want help",
+    "go. Um. ~ Go go",
+  )
+
+  note = each("[{inside}]", "[{inside}],", "[ {inside} ]", "([{inside}])", "[a [b] {inside}]")
+  expect tidied("We, uh, left {note} early.", each(Strength.all))
+    == "We left {note.replace(" ~", "")} early."
+}
+
+test "punctuation that's listed as a word in a note joins the word before it" {
+  expect tidied("[knock , knock] Hello.") == "[knock, knock] Hello."
+}
