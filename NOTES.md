@@ -17,9 +17,7 @@ Each says what the program does today, and then the alternative.
    left in when that word is close by in the passage. Past a note or a long silence it's made, so
    "not [coughs] guilty, I mean, guilty" becomes "not [coughs] guilty". The alternative is to leave
    in every correction that follows either in its sentence.
-6. Should the transcriber's notes be left untouched? "[knock knock]" becomes "[knock]", and only
-   square brackets make a note, so "<laughs>" counts as a word.
-7. Should a sentence carry on past another speaker's "Mm-hm"? Each turn is tidied by itself, so
+6. Should a sentence carry on past another speaker's "Mm-hm"? Each turn is tidied by itself, so
    "Tell me what" and then "you know, please" loses its "you know". Otherwise an ambiguous filler
    would stay at the start of any turn that follows an unfinished one.
 
@@ -34,6 +32,7 @@ Each says what the program does today, and then the alternative.
    again, whole or with one word changed.
 7. A note in square brackets never gains a capital, and one that opens a sentence never gains a
    mark.
+8. No word inside a transcriber's note is deleted.
 
 ## Other rules
 Input
@@ -101,6 +100,6 @@ Punctuation
   its first spoken word that's kept, and the fillers' commas and stops go with the fillers. The
   capital passes over "[Door slams.]", but a stop outside the bracket ("[laughs].") ends the
   sentence. Later in a sentence, a note takes marks as a word does.
-- Fillers and repeats inside a note are removed too, and their capitals are dropped. Punctuation
-  that's listed as a word just after a note counts as the note's own.
+- Punctuation that's listed as a word joins the word before it inside a note too. Just after a note,
+  it counts as the note's own.
 - A turn that's all fillers disappears from the text.

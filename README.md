@@ -48,8 +48,8 @@ at `strong`. When in doubt it leaves the words in: "at three, I mean, at four" c
 said. NOTES.md has the details, and the cases where it's known to guess wrong. A day of speech
 (240,000 words) takes about 0.15 s.
 
-Text in square brackets is the transcriber's note. It never gains a capital, and one that opens a
-sentence never gains a mark, so "Um, [laughs] we left" becomes "[laughs] We left".
+Text in square brackets is the transcriber's note. It never loses a word or gains a capital, and one
+that opens a sentence never gains a mark, so "Um, [laughs] we left" becomes "[laughs] We left".
 
 People say "I mean" and "sorry" to add something as well as to correct it, and words alone can't
 always tell which. That sets a limit on each of two strengths:
@@ -84,17 +84,17 @@ words with no sentence end, quotation mark, bracket or long silence inside it.
 - Apart from repeats, `medium` removes a start only before a correction phrase. Unless that start
   ends on a lead-in or is cut off, the restart says all of it again in order, or changes at most one
   word and ends there. Words that were already removed don't count.
-- A word in a note gains no capital. If the note opens a sentence, it gains no comma, dash, colon,
-  stop or question mark that it didn't have. Punctuation that's listed as a word just after it
-  counts as its own. A note is sure to be found if its brackets begin and end words, with no others
-  between them, as in "[long pause]".
+- A word in a note is never deleted, and gains no capital. If the note opens a sentence, it gains no
+  comma, dash, colon, stop or question mark that it didn't have. Punctuation that's listed as a word
+  just after it counts as its own. A note is sure to be found if its brackets begin and end words,
+  with no others between them, as in "[long pause]".
 - A listed one-word filler is always deleted, unless it's ambiguous, its passage has a quotation
   mark, a bracket or a word in capitals, or its passage follows such a mark that's listed as a word.
   Of a word that's said twice in a passage with no mark between ("the the"), a copy is always
   deleted, unless it's a hinge, is in capitals just once, or is one character. "I I" is covered too,
   unless its passage has another word of one character that's no lead-in, as a spelled name has.
-  Neither promise covers a negation, a number, or a word that's in a listed double or correction
-  phrase.
+  Neither promise covers a negation, a number, a word in a note, or a word that's in a listed double
+  or correction phrase.
 
 That a negation or a number has a copy, and that a double stays, hold because every cut that the
 search proposes is checked as it runs, and a cut that would break either isn't made.

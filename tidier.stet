@@ -202,7 +202,7 @@ export fn tidy(
 
   claim are_spellings_borne_out(marked)
   claim every at in 1..words.size {
-    if is_ordinary(marked[at], lexicon) and is_plain_stutter(marked[at - 1], marked[at]) {
+    if is_ordinary(marked[at - 1], lexicon) and is_plain_stutter(marked[at - 1], marked[at]) {
       result.deletions.any(deletion => at - 1 <= deletion.index <= at)
     }
   }

@@ -92,7 +92,7 @@ pub fn Removal.is_safe(self, tokens: [Token]) -> Bool {
   claim if result { @reach() < tokens.size }
 
   token = tokens.get(@index) else return false
-  if token.is_in_double { return false }
+  if token.must_stay() { return false }
   restart = @restart else return @repeated_at is none and not token.is_essential()
   if not (@index < restart < tokens.size) { return false }
   echo = @repeated_at else return not token.is_essential()
@@ -138,7 +138,7 @@ spec fn is_moved(position: Size?, original: Size?, offset: Int) -> Bool {
 pub spec fn has_no_noise(removals: [Removal?], tokens: [Token]) -> Bool {
   removals.size <= tokens.size and every at, entry in removals {
     if entry is none and tokens[at].is_noise() {
-      tokens[at].is_essential() or tokens[at].is_in_double
+      tokens[at].is_essential() or tokens[at].must_stay()
     }
   }
 }

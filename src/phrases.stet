@@ -252,13 +252,13 @@ fn is_interjected(passage: [Token], at: Size, phrase: Phrase) -> Bool {
   claim if result { at + phrase.keys.size <= passage.size }
   claim if result { keys_in(passage)[at..at + phrase.keys.size] == phrase.keys }
   claim if phrase.keys == [passage[at].key] and not phrase.is_ambiguous {
-    result or passage[at].is_essential() or passage[at].is_in_double
+    result or passage[at].is_essential() or passage[at].must_stay()
   }
 
   said = passage[at..].first_items(phrase.keys.size)
   if said.size < phrase.keys.size { return false }
   for i, token in said {
-    if token.key != phrase.keys[i] or token.is_essential() or token.is_in_double { return false }
+    if token.key != phrase.keys[i] or token.is_essential() or token.must_stay() { return false }
     if i > 0 and said[i - 1].ending != :open { return false }
   }
 
@@ -349,5 +349,7 @@ pub spec fn misses_no_filler(passage: [Token], fillers: Phrases) -> Bool {
 }
 
 pub spec fn is_missed_filler(token: Token, fillers: Phrases) -> Bool {
-  fillers.has_plain_word(token.key) and token.is_unmarked() and not token.is_essential()
+  fillers.has_plain_word(token.key)
+    and token.is_unmarked()
+    and not (token.is_essential() or token.must_stay())
 }

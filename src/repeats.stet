@@ -98,5 +98,5 @@ pub spec fn is_plain_stutter(word: Token, next: Token) -> Bool {
 
 pub spec fn must_go(word: Token, next: Token) -> Bool {
   is_plain_stutter(word, next)
-    and not (word.is_in_double or word.is_correction or next.is_correction)
+    and not (word.must_stay() or word.is_correction or next.is_correction)
 }

@@ -55,9 +55,11 @@ spec fn Tidied.kept_flags(self, size: Int) -> [Bool] {
   range_list(0, size).map(index => @kept.any(word => word.index == index))
 }
 
-// The word isn't a negation or a number, and isn't in any listed double or correction phrase.
+// The word isn't a negation or a number, and isn't in a note, or in any listed double or
+// correction phrase.
 spec fn is_ordinary(token: Token, lexicon: Lexicon) -> Bool {
   not token.is_essential()
+    and not token.is_in_note
     and not is_word_of(token.key, lexicon.doubles.listed)
     and not is_word_of(token.key, lexicon.corrections.listed)
 }

@@ -283,6 +283,9 @@ pub fn is_followed_by_filler(passage: [Token], at: Size) -> Bool {
 // Reports whether losing the word would change what the speaker claimed.
 pub fn Token.is_essential(self) -> Bool { @is_negation or @is_number }
 
+// Reports whether the word stays even if it looks like a filler, or is said again.
+pub fn Token.must_stay(self) -> Bool { @is_in_double or (@is_in_note and @spelling.has_word()) }
+
 pub spec fn Token.is_unmarked(self) -> Bool { not (@is_filler or @is_correction or @is_in_double) }
 
 // A filler may stay if its passage has a word in capitals, or has or follows a quotation mark or a

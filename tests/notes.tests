@@ -46,11 +46,11 @@ test "a capital doesn't pass over a note into another sentence or turn" {
   expect tidied("Um, [laughs] | we left") == "[laughs] we left"
 }
 
-test "a note keeps its own marks, and its brackets when a filler inside it goes" {
+test "a note keeps its own marks and fillers" {
   expect tidied("[trails off...] Um.") == "[trails off...]"
   expect tidied("[laughs], um.") == "[laughs]"
-  expect tidied("[Um, laughs] we left.") == "[laughs] we left."
-  expect tidied("[laughs, um] Uh. We left.") == "[laughs] We left."
+  expect tidied("[Um, laughs] we left.") == "[Um, laughs] we left."
+  expect tidied("[laughs, um] Uh. We left.") == "[laughs, um] We left."
 }
 
 test "a bracket that's inside a word or never closed doesn't make a note" {
