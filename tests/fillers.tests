@@ -1,4 +1,4 @@
-import tidier { Deletion, KeptWord, Vocabulary, Word, tidy }
+import tidier { Deletion, KeptWord, Strength, Vocabulary, Word, tidy }
 import ./helpers { spoken, tidied }
 
 test "a filler is deleted with its reason, and the other words keep their speakers and times" {
@@ -130,4 +130,12 @@ test "the same fillers go whether quotation marks are attached or listed as word
   attached = spoken("{before} {opening}{inside}{closing} {after}")
   listed = spoken("{before} {opening} {inside} {closing} {after}")
   expect tidy(listed, :light).deletions.size == tidy(attached, :light).deletions.size
+}
+
+test "a listener's turn doesn't set off an ambiguous filler" {
+  strength = each(Strength.all)
+  expect tidied("Tell me what | Mm-hm. | you know, please.", strength)
+    == "Tell me what Mm-hm. you know, please."
+  expect tidied("We went there, | Mm-hm. | you know, to see him.", strength)
+    == "We went there, Mm-hm. to see him."
 }
