@@ -1,5 +1,5 @@
 import tidier { Deletion, KeptWord, Strength, Vocabulary, Word, tidy }
-import ./helpers { spoken, tidied }
+import ./helpers { interruptions, spoken, tidied }
 
 test "a filler is deleted with its reason, and the other words keep their speakers and times" {
   words = spoken("we um left | good")
@@ -102,7 +102,7 @@ test "an interruption makes no difference to whether an ambiguous filler goes" {
     ("Say what “ they ”", false),
   )
 
-  gap = each("", "~", "[coughs]", "[long pause]", "[ sighs ] ~ [door slams.]")
+  gap = each([""] + interruptions)
   deletions = tidy(spoken("{before} {gap} you know, today."), :light).deletions
   expect deletions.any(deletion => deletion.word.text == "know,") == goes
 }

@@ -1,5 +1,19 @@
 import tidier { Strength, Vocabulary, Word, tidy }
 
+// What can come between two words of a script without adding to what their speaker said.
+pub const interruptions: List<Text> = [
+  "~",
+  "[coughs]",
+  "[long pause]",
+  "[ sighs ] ~ [door slams.]",
+  "[?]",
+  "[no, one [very] big sigh...]",
+  "| Mm-hm. |",
+  "| not that one |",
+  "[coughs] | Go on, | ~ [sighs]",
+  "| Yes. | [nods] | Well? |",
+]
+
 // Makes a transcript with a word every 300 ms. In the script, "|" passes the turn between Ann and
 // Bob, and "~" is a minute of silence.
 pub fn spoken(script: Str) -> List<Word> {
