@@ -17,9 +17,6 @@ Each says what the program does today, and then the alternative.
    left in when that word is close by in the passage. Past a note or a long silence it's made, so
    "not [coughs] guilty, I mean, guilty" becomes "not [coughs] guilty". The alternative is to leave
    in every correction that follows either in its sentence.
-6. Should a sentence carry on past another speaker's "Mm-hm"? Each turn is tidied by itself, so
-   "Tell me what" and then "you know, please" loses its "you know". Otherwise an ambiguous filler
-   would stay at the start of any turn that follows an unfinished one.
 
 ## Rules that must always hold
 1. Every word in the tidy version is one that I said, in the order that I said it, with my name and
@@ -85,7 +82,9 @@ Matching
   of the transcript is in capitals.
 - A filler that's quoted alone stays. So does an ambiguous filler that ends a question ("you
   know?"), or is a whole sentence apart from other fillers ("Uh, you know."). A silence or a note
-  doesn't set one off as a comma does, but the start of a turn does.
+  doesn't set one off as a comma does. The start of a turn does, unless its speaker's previous turn
+  ended with no mark. Quotation marks and notes are passed over there, even a note that's a whole
+  turn.
 
 Punctuation
 - Only the punctuation beside a deletion is changed. Marks and capitals are moved or dropped, and

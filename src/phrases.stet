@@ -7,7 +7,7 @@ import ./tokens { Token, follows_pause, lie_in }
 pub data Context {
   // Most of the transcript is written in capitals.
   is_in_capitals: Bool,
-  // The passage starts a turn, or the speech before it ended with a mark.
+  // Its speaker's earlier words ended with a mark, or there were none.
   follows_mark: Bool,
   // The turn goes on with a quotation mark or a bracket that's listed as a word.
   precedes_lone_quote: Bool,

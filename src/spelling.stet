@@ -211,6 +211,16 @@ pub fn is_only_punctuation(text: Str) -> Bool {
   unicode.trim(text).chars.all(c => ending_of(c) != :open)
 }
 
+// Returns the commas, dashes, colons and stops after a word's last square bracket.
+pub fn marks_after_note(text: Str) -> Text {
+  var marks = ""
+  for c in (text.cut_last(']').1 else "").chars {
+    if ending_of(c) != :open { marks.push_char(c) }
+  }
+
+  marks
+}
+
 table ending_of(mark: Char) -> Ending {
   ',' or '，' or '、' or '،'        => :comma
   '-' or '–' or '—' or '…'          => :dash

@@ -14,7 +14,7 @@ import ./phrases {
   Context, are_doubles_listed, has_doubles_marked, is_in_phrase, is_missed_filler, is_phrase,
   is_said_at, is_word_of, keys_in,
 }
-import ./spelling { Ending, Spelling, is_only_punctuation, key_of }
+import ./spelling { Ending, Spelling, is_only_punctuation, key_of, marks_after_note }
 
 pub data Token {
   spelling: Spelling,
@@ -65,7 +65,7 @@ pub fn read_tokens(words: [Word], lexicon: Lexicon, longest_pause: Duration) -> 
   letters.mark(edit tokens)
   is_in_capitals =
     tokens.count(token => token.is_in_capitals()) > tokens.count(token => token.has_lower_case())
-  var follows_mark = true
+  var has_paused = Map<Text, Bool>()  // Whether each speaker's words so far end with a mark.
   while start < tokens.size {
     invariant start == 0 or start >= tokens.size or tokens[start].starts_passage
     invariant has_doubles_marked(tokens, start, lexicon.doubles.listed)
@@ -85,7 +85,8 @@ pub fn read_tokens(words: [Word], lexicon: Lexicon, longest_pause: Duration) -> 
     }
 
     end = passage_end(tokens, start)
-    follows_mark = follows_mark or tokens[start].starts_turn
+    speaker = words[start].speaker
+    follows_mark = has_paused.get(speaker) else true
     precedes_lone_quote =
       tokens.get(end) is some(next) and not next.starts_turn and next.spelling.is_lone_quote()
     context = Context { is_in_capitals, follows_mark, precedes_lone_quote }
@@ -95,7 +96,7 @@ pub fn read_tokens(words: [Word], lexicon: Lexicon, longest_pause: Duration) -> 
     proof listings_extend(tokens, earlier, start, end, lexicon.fillers.listed)
     proof listings_extend(tokens, earlier, start, end, lexicon.corrections.listed)
     proof sparing_extends(tokens, earlier, start, end)
-    follows_mark = ends_with_mark(tokens[start..end]) else follows_mark
+    has_paused[speaker] = ends_with_mark(tokens[start..end]) else follows_mark
     start = end
   }
 
@@ -105,9 +106,7 @@ pub fn read_tokens(words: [Word], lexicon: Lexicon, longest_pause: Duration) -> 
 // Reports whether a mark follows the last spoken word. It's none if there's neither.
 fn ends_with_mark(passage: [Token]) -> Bool? {
   for token in reverse passage {
-    is_notes_own =
-      token.is_in_note and (not token.ends_note or token.spelling.closing.ends_with("]"))
-    if token.is_paused() and not is_notes_own { return true }
+    if token.pauses_speech() { return true }
     if token.spelling.has_word() and not (token.is_in_note or token.spelling.is_lone_quote()) {
       return false
     }
@@ -298,6 +297,12 @@ pub fn Token.is_noise(self) -> Bool { @is_filler or not @spelling.has_word() }
 
 // Reports whether the transcriber marked any kind of break after the word.
 pub fn Token.is_paused(self) -> Bool { @ending != :open or @spelling.is_cut_off() }
+
+// Reports whether there's such a break, and it isn't inside a note.
+pub fn Token.pauses_speech(self) -> Bool {
+  if not @is_in_note { return @is_paused() }
+  @ends_note and not marks_after_note(@spelling.text()).is_empty()
+}
 
 // Reports whether `later` is this word again, or is the whole of which this is a cut-off start.
 pub fn Token.is_echoed_by(self, later: Token) -> Bool {

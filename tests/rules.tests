@@ -106,13 +106,23 @@ test "no quotation mark or bracket is lost, added or reordered" (seed: u64, stre
   }
 }
 
+// A turn that carries on from an unfinished one is given a stand-in for that.
 test "a turn is tidied the same whatever the other speaker says" (seed: u64, strength: Strength) {
   var rng = random.new(seed)
   for _ in 0..10 {
     words = rambling(edit rng)
-    var alone = List<Text>()
+    var alone = List<Text>(), is_unfinished = Map<Text, Bool>()
     for turn in words.chunks_by(word => word.speaker == "Ann") {
-      alone += tidy(turn, strength).kept.map(word => word.text)
+      speaker = turn[0].speaker
+      before: List<Word> = if is_unfinished.get(speaker) == true {
+        [Word { ..turn[0], text: "so" }, Word { ..turn[0], text: "Yes.", speaker: "Cal" }]
+      } else {
+        []
+      }
+
+      alone += tidy(before + turn, strength).kept[before.size..].map(word => word.text)
+      last = turn[turn.size - 1].text.trim_suffix(")").trim_suffix("”")
+      is_unfinished[speaker] = not letters(last.last_bytes(1)).is_empty()
     }
 
     expect tidy(words, strength).kept.map(word => word.text) == alone
