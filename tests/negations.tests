@@ -1,5 +1,6 @@
 // A tidy version mustn't affirm what the speaker denied, or deny what they affirmed.
 
+import tidier { Strength }
 import ./helpers { tidied }
 
 test "a correction that leaves out the negation before its start is left in" {
@@ -46,4 +47,18 @@ test "a negation or a number stays with an invisible character in it" {
 test "a negation or a number stays though it's typed in full-width letters" {
   script = "It was {each("ｎｅｖｅｒ", "ｔｗｏ", "ｉｓｎ＇ｔ")} here, I mean, it was over here."
   expect tidied(script, :strong) == script
+}
+
+test "a no that's written as two words stays" {
+  strength = each(Strength.all)
+  script = "Did you hit him? | {each("Uh uh.", "Huh uh.", "uh uh", "Uh uh, he fell.")}"
+  expect tidied(script, strength) == script.replace(" |", "")
+  expect tidied("Did you hit him? | Um, uh uh, he fell.", strength)
+    == "Did you hit him? Uh uh, he fell."
+}
+
+test "“uh uh” is two fillers where it's divided, or isn't set off" {
+  strength = each(Strength.all)
+  expect tidied("Uh, uh, he fell.", strength) == "He fell."
+  expect tidied("We went uh uh to town.", strength) == "We went to town."
 }
