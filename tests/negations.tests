@@ -1,7 +1,7 @@
 // A tidy version mustn't affirm what the speaker denied, or deny what they affirmed.
 
-import tidier { Strength }
-import ./helpers { tidied }
+import tidier { Strength, Vocabulary, tidy }
+import ./helpers { spoken, tidied }
 
 test "a correction that leaves out the negation before its start is left in" {
   denial = each("It is not", "It isn't", "It was never", "It is, uh, hardly")
@@ -61,4 +61,83 @@ test "“uh uh” is two fillers where it's divided, or isn't set off" {
   strength = each(Strength.all)
   expect tidied("Uh, uh, he fell.", strength) == "He fell."
   expect tidied("We went uh uh to town.", strength) == "We went to town."
+}
+
+// What can come before and after two words, and whether it sets them off.
+const befores: List<(Text, Bool)> = [
+  ("", true),
+  ("so | ", true),
+  ("So. ", true),
+  ("so, ", true),
+  ("so -- ", true),
+  ("um, ", true),
+  ("so “", true),
+  ("so “ ", true),
+  ("(so) ", true),
+  ("[sighs] ", true),
+  ("so, [long pause] ~ ", true),
+  ("so [sighs], ", true),
+  ("so ", false),
+  ("um ", false),
+  ("so ~ ", false),
+  ("so [sighs] ", false),
+  ("so [Door slams.] ", false),
+  ("so [ sighs ] ", false),
+]
+
+const afters: List<(Text, Bool)> = [
+  ("", true),
+  (" | so", true),
+  (". So", true),
+  ("? So", true),
+  (", so", true),
+  (" ; so", true),
+  ("— so", true),
+  ("” so", true),
+  (" ” so", true),
+  (" [shakes head]", true),
+  (" [sighs], so", true),
+  (" so", false),
+  (" um.", false),
+  (" ~ so", false),
+  (" [Door slams.] so", false),
+]
+
+test "two words that make a listed negation stay just where they're set off" {
+  strength = each(Strength.all)
+  pair = each("uh uh", "huh uh", "nuh uh", "mm mm")
+  (before, is_opened) = each(befores)
+  for (after, is_closed) in afters {
+    script = "{before}{pair}{after}"
+    stays = tidied(script, strength).contains(pair)
+    expect (script, stays) == (script, is_opened and is_closed)
+  }
+}
+
+test "two words don't make a negation across a mark, a silence, a note or a turn" {
+  between = each(",", "-", "—", "...", " ,", " ~", " [sighs]", " |")
+  expect not tidied("Well, uh{between} uh, he fell.", each(Strength.all)).contains("uh")
+}
+
+test "a negation of two words stays in single quotes" {
+  script = "He said {each("‘uh uh’", "'uh uh'", "'uh uh,'")} and left."
+  expect tidied(script, :strong) == script
+}
+
+test "a blank word doesn't divide a negation" {
+  var words = spoken("Uh _ uh.")
+  words[1].text = " "
+  expect tidy(words, :light).text() == "Ann: Uh uh."
+}
+
+test "a negation of two words keeps its comma, and stays though it's said again" {
+  expect tidied("Uh uh, um, he fell.") == "Uh uh, he fell."
+
+  script = each("Uh uh, uh uh, he fell.", "Mm mm, mm.", "It was, uh uh, I mean, it was yes.")
+  expect tidied(script, :strong) == script
+}
+
+test "only the caller's negations are found as two words, and only whole ones" {
+  vocabulary = Vocabulary { negations: ["not", "Ah-ah"] }
+  expect tidied("Ah ah. Uh uh. Not uh.", :light, vocabulary) == "Ah ah. Not."
 }
