@@ -11,9 +11,7 @@ Each says what the program does today, and then the alternative.
    that look the same.
 3. Is a start that ends on a lead-in always unfinished? It's taken to be, so medium makes "I had to,
    I mean, I quit" into "I quit". Otherwise "We walked to, I mean, we drove home" would stay in.
-4. Is "uh uh" two fillers, or a no? It's two fillers, so that answer vanishes unless it's written
-   "uh-uh". Listing it as a double would keep every "uh, uh".
-5. Should a correction be able to take back a negation or a number that comes before its start? It's
+4. Should a correction be able to take back a negation or a number that comes before its start? It's
    left in when that word is close by in the passage. Past a note or a long silence it's made, so
    "not [coughs] guilty, I mean, guilty" becomes "not [coughs] guilty". The alternative is to leave
    in every correction that follows either in its sentence.
@@ -54,6 +52,10 @@ Matching
   where the restart repeats it, so "she had had, she had had enough" is left whole.
 - A correction phrase or a filler that holds a negation or a number ("no, wait", "one sec") stays,
   even if it's listed, and so does the start that it corrects.
+- Two words that a hyphen would make a listed negation ("Uh uh.") both stay, even if they're said
+  again, when no mark or long silence lies between them, and a mark or the turn's edge lies on each
+  side. A quotation mark or a round bracket counts as a mark, and a note on either side is passed
+  over. For the commas around a filler, they count as a negation.
 - A corrected start stays if it comes right after a negation in its clause, since the speaker may be
   taking that back ("not guilty, I mean, guilty"). If the restart repeats all of a finished start,
   the negation may be up to four words back.

@@ -80,6 +80,8 @@ words with no sentence end, quotation mark, bracket or long silence inside it.
   the same word comes again early in the restart. For a start of n words, that's within the next
   n + 2 that are left, and one copy can't stand for two. However often the speaker restarts, a copy
   is kept in that turn.
+- Two words that a hyphen would make a listed negation ("Uh uh.") both stay, if they're in one
+  passage with no mark between them, and have a mark or the turn's edge on each side.
 - A listed double survives if its words are said in a row in one passage, and none is cut off.
 - Apart from repeats, `medium` removes a start only before a correction phrase. Unless that start
   ends on a lead-in or is cut off, the restart says all of it again in order, or changes at most one
@@ -93,8 +95,8 @@ words with no sentence end, quotation mark, bracket or long silence inside it.
   Of a word that's said twice in a passage with no mark between ("the the"), a copy is always
   deleted, unless it's a hinge, is in capitals just once, or is one character. "I I" is covered too,
   unless its passage has another word of one character that's no lead-in, as a spelled name has.
-  Neither promise covers a negation, a number, a word in a note, or a word that's in a listed double
-  or correction phrase.
+  Neither promise covers a negation (or two words that stay as one), a number, a word in a note, or
+  a word that's in a listed double or correction phrase.
 
 That a negation or a number has a copy, and that a double stays, hold because every cut that the
 search proposes is checked as it runs, and a cut that would break either isn't made.
@@ -107,6 +109,7 @@ for `medium`, and the exact place of a copy, are proved of each cut as it's made
 - Recognizing a negation or a number that isn't listed as it stands, such as "didn't", "21st" or
   "twenty-one", and that a number of several words is repeated in full. The English lists may
   still miss some.
+- Looking up which two words a hyphen would make a negation.
 - That a correction stays if it may take back a negation or part of a number before its start.
 - That an ambiguous filler stays where it's ordinary speech, and that acronyms and spelled letters
   stay.

@@ -10,6 +10,7 @@ import ./src/draft { Removal }
 import ./src/grounds { has_grounds, kept_flags }
 import ./src/letters { are_spellings_borne_out }
 import ./src/lexicon { Lexicon, keys_of_each }
+import ./src/negations { has_split_negations_marked }
 import ./src/notes { has_notes_marked }
 import ./src/phrases { is_said_at, is_word_of }
 import ./src/punctuation { find_leads, opens_sentence, repaired }
@@ -180,6 +181,10 @@ export fn tidy(
       )
     }
   }
+
+  // Both words of a negation such as "Uh uh." stay.
+  claim has_split_negations_marked(marked, lexicon)
+  claim every deletion in result.deletions { not marked[deletion.index].is_in_split_negation }
 
   // A note never gains a capital, and one that opens a sentence never gains a mark.
   claim has_notes_marked(marked, words)

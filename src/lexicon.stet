@@ -10,6 +10,7 @@ pub type Lexicon {
   pub readonly doubles: Phrases,
   words_of_doubles: Set<Text>,
   negations: Set<Text>,
+  hyphenated_negations: List<Text>,
   numbers: Set<Text>,
   lead_ins: Set<Text>,
   hinges: Set<Text>,
@@ -62,6 +63,7 @@ pub fn Lexicon.new(vocabulary: Vocabulary) -> Lexicon {
     doubles: Phrases(vocabulary.doubles, ambiguous),
     words_of_doubles: Set.of(words_in(vocabulary.doubles)),
     negations: Set.of(words_in(vocabulary.negations)),
+    hyphenated_negations: words_in(vocabulary.negations).filter(key => key.has('-')),
     numbers: Set.of(words_in(vocabulary.numbers)),
     lead_ins: Set.of(words_in(vocabulary.lead_ins)),
     hinges: Set.of(words_in(vocabulary.hinges)),
@@ -72,6 +74,15 @@ pub fn Lexicon.new(vocabulary: Vocabulary) -> Lexicon {
 
 pub fn Lexicon.is_negation(self, key: Str) -> Bool {
   key.contains("n't") or has_listed_part(key, @negations)
+}
+
+// Reports whether a hyphen would join two words into a listed negation. They may be in single
+// quotes.
+pub fn Lexicon.is_split_negation(self, first: Str, second: Str) -> Bool {
+  @hyphenated_negations.any(
+    key => key.strip_prefix(first.trim_prefix("'")) is some(rest)
+      and rest.strip_prefix("-") == second.trim_suffix("'")
+  )
 }
 
 pub fn Lexicon.is_number(self, key: Str) -> Bool {

@@ -182,7 +182,7 @@ fn needs_pause(tokens: [Token], at: Size, next_at: Size) -> Bool {
   if word.is_lead_in { return false }
 
   // "I said no, uh, people left", "if you like it, uh, it is yours" and "Well, uh, we left"
-  word.is_negation or word.key == next.key or starts_clause(tokens, at)
+  word.is_negation or word.is_in_split_negation or word.key == next.key or starts_clause(tokens, at)
 }
 
 // Reports whether the two words after a gap were also said just before it. That's a false start

@@ -59,6 +59,7 @@ spec fn Tidied.kept_flags(self, size: Int) -> [Bool] {
 // correction phrase.
 spec fn is_ordinary(token: Token, lexicon: Lexicon) -> Bool {
   not token.is_essential()
+    and not token.is_in_split_negation
     and not token.is_in_note
     and not is_word_of(token.key, lexicon.doubles.listed)
     and not is_word_of(token.key, lexicon.corrections.listed)

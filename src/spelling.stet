@@ -112,6 +112,14 @@ pub fn Spelling.may_bear_quote(self) -> Bool {
   @core.starts_with("'") or @core.ends_with("'") or @core.ends_with("’")
 }
 
+pub fn Spelling.may_begin_with_quote(self) -> Bool {
+  @opens_quote() or @is_lone_quote() or @core.starts_with("'")
+}
+
+pub fn Spelling.may_end_in_quote(self) -> Bool {
+  @closes_quote() or @is_lone_quote() or @core.ends_with("'") or @core.ends_with("’")
+}
+
 // Reports whether something else opens before a square bracket does, as in "“[laughs]".
 pub fn Spelling.opens_quote_before_note(self) -> Bool {
   @opens_quote() and not @opening.starts_with("[")

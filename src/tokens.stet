@@ -9,6 +9,7 @@ import unicode
 import ../tidier { Word }
 import ./letters { are_spellings_borne_out }
 import ./lexicon { Lexicon }
+import ./negations { halves_last, has_split_negations_marked }
 import ./notes { has_notes_marked }
 import ./phrases {
   Context, are_doubles_listed, has_doubles_marked, is_in_phrase, is_missed_filler, is_phrase,
@@ -35,6 +36,7 @@ pub data Token {
   is_filler: Bool = false,
   is_correction: Bool = false,
   is_in_double: Bool = false,
+  is_in_split_negation: Bool = false,
   is_spelled: Bool = false,
   is_in_note: Bool = false,
   ends_note: Bool = false,
@@ -46,6 +48,7 @@ pub fn read_tokens(words: [Word], lexicon: Lexicon, longest_pause: Duration) -> 
   claim describe_breaks(result, words, lexicon, longest_pause)
   claim has_doubles_marked(result, result.size, lexicon.doubles.listed)
   claim has_notes_marked(result, words)
+  claim has_split_negations_marked(result, lexicon)
   claim are_spellings_borne_out(result)
   claim are_doubles_listed(result, lexicon.doubles.listed)
   claim every at, token in result {
@@ -62,6 +65,9 @@ pub fn read_tokens(words: [Word], lexicon: Lexicon, longest_pause: Duration) -> 
 
   var tokens = read_each_word(words, lexicon, longest_pause), start: Size = 0
   notes.mark(edit tokens, words)
+  negations.mark(edit tokens, lexicon)
+  spec with_negations = tokens
+  prove describe(tokens, words, lexicon, longest_pause)
   letters.mark(edit tokens)
   is_in_capitals =
     tokens.count(token => token.is_in_capitals()) > tokens.count(token => token.has_lower_case())
@@ -100,6 +106,7 @@ pub fn read_tokens(words: [Word], lexicon: Lexicon, longest_pause: Duration) -> 
     start = end
   }
 
+  proof halves_last(tokens, with_negations, lexicon)
   tokens
 }
 
@@ -107,9 +114,7 @@ pub fn read_tokens(words: [Word], lexicon: Lexicon, longest_pause: Duration) -> 
 fn ends_with_mark(passage: [Token]) -> Bool? {
   for token in reverse passage {
     if token.pauses_speech() { return true }
-    if token.spelling.has_word() and not (token.is_in_note or token.spelling.is_lone_quote()) {
-      return false
-    }
+    if token.is_spoken() and not token.spelling.is_lone_quote() { return false }
   }
 
   none
@@ -283,7 +288,9 @@ pub fn is_followed_by_filler(passage: [Token], at: Size) -> Bool {
 pub fn Token.is_essential(self) -> Bool { @is_negation or @is_number }
 
 // Reports whether the word stays even if it looks like a filler, or is said again.
-pub fn Token.must_stay(self) -> Bool { @is_in_double or (@is_in_note and @spelling.has_word()) }
+pub fn Token.must_stay(self) -> Bool {
+  @is_in_double or @is_in_split_negation or (@is_in_note and @spelling.has_word())
+}
 
 pub spec fn Token.is_unmarked(self) -> Bool { not (@is_filler or @is_correction or @is_in_double) }
 
@@ -292,6 +299,8 @@ pub spec fn Token.is_unmarked(self) -> Bool { not (@is_filler or @is_correction 
 pub spec fn Token.may_spare_fillers(self) -> Bool {
   @spelling.opens_quote() or @spelling.closes_quote() or @follows_lone_quote or @is_in_capitals()
 }
+
+pub fn Token.is_spoken(self) -> Bool { @spelling.has_word() and not @is_in_note }
 
 pub fn Token.is_noise(self) -> Bool { @is_filler or not @spelling.has_word() }
 
