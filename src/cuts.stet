@@ -24,6 +24,20 @@ pub spec fn takes_end_of(cut: [Removal], before: [Size]) -> Bool {
     and every i, removal in cut { removal.index == before[before.size - cut.size + i] }
 }
 
+// Unless the cut ends with a correction phrase, no semicolon or colon parts it from the restart.
+pub spec fn keeps_clauses_apart(cut: [Removal], tokens: [Token], after: [Size]) -> Bool {
+  last = cut.last() else return true
+  restart = after.first() else return true
+  last.reason == :correction_phrase or not has_colon_after(tokens, last.index, restart)
+}
+
+// The mark is on this word, or on the fillers and punctuation that follow it before `end`.
+pub spec fn has_colon_after(tokens: [Token], index: Size, end: Size) -> Bool {
+  any at in index..min(end, tokens.size) {
+    tokens[at].has_colon() and every i in index + 1..at + 1 { tokens[i].is_noise() }
+  }
+}
+
 // The restart says the cut's words again, one for one.
 pub spec fn is_repeat(cut: [Removal], tokens: [Token], restart: [Size]) -> Bool {
   0 < cut.size == restart.size and every i, removal in cut {

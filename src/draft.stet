@@ -4,7 +4,7 @@
 part proofs/draft
 
 import ../tidier { Reason, Strength }
-import ./cuts { is_allowed, takes_end_of }
+import ./cuts { is_allowed, keeps_clauses_apart, takes_end_of }
 import ./grounds { cut_has_grounds, grounds_last, has_grounds, have_grounds, kept_flags }
 import ./tokens { Token, is_one_passage, is_rising, lie_in }
 
@@ -55,6 +55,7 @@ pub fn Draft.remove(edit self, cut: [Removal], point: ProofOnly<Point>) -> Bool 
   proved require lists_kept(point.before + point.after, @removals)
   proved require takes_end_of(cut, point.before)
     and is_allowed(cut, @tokens, point.after, @strength)
+  proved require keeps_clauses_apart(cut, @tokens, point.after)
   claim @tokens == old @tokens
   claim result == cut.all(removal => removal.is_safe(@tokens))
   claim removes_as_much(@removals, old @removals)

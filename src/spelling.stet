@@ -238,6 +238,8 @@ table ending_of(mark: Char) -> Ending {
   else                              => :open
 }
 
+pub fn is_colon(c: Char) -> Bool { ending_of(c) == :colon }
+
 fn is_mark(c: Char) -> Bool { is_opener(c) or is_closing_mark(c) }
 
 fn is_closing_mark(c: Char) -> Bool { is_closer(c) or ending_of(c) != :open }

@@ -15,7 +15,7 @@ import ./phrases {
   Context, are_doubles_listed, has_doubles_marked, is_in_phrase, is_missed_filler, is_phrase,
   is_said_at, is_word_of, keys_in,
 }
-import ./spelling { Ending, Spelling, is_only_punctuation, key_of, marks_after_note }
+import ./spelling { Ending, Spelling, is_colon, is_only_punctuation, key_of, marks_after_note }
 
 pub data Token {
   spelling: Spelling,
@@ -312,6 +312,9 @@ pub fn Token.pauses_speech(self) -> Bool {
   if not @is_in_note { return @is_paused() }
   @ends_note and not marks_after_note(@spelling.text()).is_empty()
 }
+
+// Reports whether a semicolon or a colon is among the marks after the word.
+pub fn Token.has_colon(self) -> Bool { @ending != :open and @spelling.closing.chars.any(is_colon) }
 
 // Reports whether `later` is this word again, or is the whole of which this is a cut-off start.
 pub fn Token.is_echoed_by(self, later: Token) -> Bool {
