@@ -5,13 +5,9 @@ Each says what the program does today, and then the alternative.
 1. Is a word before a dash broken off? It's taken to be if the next word begins with it, so even
    light turns "I told him to go— good riddance" into "I told him to good riddance". If only a
    hyphen counted, "yester— yesterday" would stay in.
-2. Should a repeat go when it may be grammar? Light shortens "Who did you talk to to get it?".
-   Medium makes "When I say now, I mean now" into "When I say now", and "I know who he is; he is my
-   brother" into "I know who he is my brother". These could wait for strong, but so would the slips
-   that look the same.
-3. Is a start that ends on a lead-in always unfinished? It's taken to be, so medium makes "I had to,
+2. Is a start that ends on a lead-in always unfinished? It's taken to be, so medium makes "I had to,
    I mean, I quit" into "I quit". Otherwise "We walked to, I mean, we drove home" would stay in.
-4. Should a correction be able to take back a negation or a number that comes before its start? It's
+3. Should a correction be able to take back a negation or a number that comes before its start? It's
    left in when that word is close by in the passage. Past a note or a long silence it's made, so
    "not [coughs] guilty, I mean, guilty" becomes "not [coughs] guilty". The alternative is to leave
    in every correction that follows either in its sentence.
@@ -69,6 +65,11 @@ Matching
 - "I" and "a" count as spelled in a run of single letters that has another ("H A W A I I").
 - In the middle of a clause, a doubled hinge word always stays ("if you like it, it is yours").
   Another repeat there, after a comma and with no sign of hesitation, goes only at strong.
+- A start, even a stutter, stays if a semicolon or a colon parts it from its restart, unless its own
+  correction phrase comes between them. The mark may be on a word, on a filler or listed by itself.
+- With no correction phrase, a start that has such a mark inside it stays too ("they fell; we fell;
+  we rose"), unless it opens its passage, ends at a mark or a filler, and the restart has one on the
+  same word ("he said: go, he said: go home").
 - A revised start has to begin with the same word as its restart, and lie within one clause. Half of
   its words have to come again, or a third if it's plainly unfinished. With no correction phrase and
   no cut-off, all but the last have to.

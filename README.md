@@ -86,6 +86,8 @@ words with no sentence end, quotation mark, bracket or long silence inside it.
 - Apart from repeats, `medium` removes a start only before a correction phrase. Unless that start
   ends on a lead-in or is cut off, the restart says all of it again in order, or changes at most one
   word and ends there. Words that were already removed don't count.
+- A start, a stutter or a repeat stays if a semicolon or a colon follows its last word or the fillers
+  after that word, unless a correction phrase goes with it.
 - A word in a note is never deleted, and gains no capital. If the note opens a sentence, it gains no
   comma, dash, colon, stop or question mark that it didn't have. Punctuation that's listed as a word
   just after it counts as its own. A note is sure to be found if its brackets begin and end words,
@@ -98,11 +100,13 @@ words with no sentence end, quotation mark, bracket or long silence inside it.
   Neither promise covers a negation (or two words that stay as one), a number, a word in a note, or
   a word that's in a listed double or correction phrase.
 
-That a negation or a number has a copy, and that a double stays, hold because every cut that the
-search proposes is checked as it runs, and a cut that would break either isn't made.
+The rules that keep negations, numbers, doubles, notes and starts before a semicolon or a colon hold
+because every cut that the search proposes is checked as it runs, and one that would break them
+isn't made.
 
-The claims are at the top of `tidy`, in the terms of src/rules.stet and src/grounds.stet. The rule
-for `medium`, and the exact place of a copy, are proved of each cut as it's made (src/cuts.stet).
+The claims are at the top of `tidy`, in the terms of src/rules.stet and src/grounds.stet. The rules
+for `medium` and for semicolons and colons, and the exact place of a copy, are proved of each cut as
+it's made (src/cuts.stet).
 
 ## What's only tested
 - Deciding that two spellings are the same word, and which marks end a sentence or a clause.

@@ -2,8 +2,9 @@
 // remove. `before` and `after` hold the positions of the nearest kept words on each side of the
 // restart.
 
+import ./cuts { has_colon_after, keeps_clauses_apart, takes_end_of }
 import ./draft { Removal }
-import ./tokens { Token, ends_clause, lie_in }
+import ./tokens { Token, ends_clause, is_followed_by_filler, lie_in }
 
 // "Two and a half" has two joiners in a row.
 const most_joiners = 2
@@ -15,13 +16,15 @@ const negation_reach = 4
 pub fn reach(size: Size) -> Int { 2 * size + negation_reach }
 
 pub fn keeps_meaning(tokens: [Token], cut: [Removal], before: [Size], after: [Size]) -> Bool {
-  require 0 < cut.size <= before.size, lie_in(before, tokens), lie_in(after, tokens)
+  require 0 < cut.size <= before.size, after.size > 0, lie_in(before, tokens), lie_in(after, tokens)
+  claim if result and takes_end_of(cut, before) { keeps_clauses_apart(cut, tokens, after) }
 
   // A plain stutter is never refused.
   claim result
     or cut.size > 1
     or cut[0].reason != :stutter
     or tokens[before[before.size - 1]].is_number
+    or has_colon_after(tokens, before[before.size - 1], after[0])
 
   first = before.size - cut.size
   removed = before[first..]
@@ -32,6 +35,9 @@ pub fn keeps_meaning(tokens: [Token], cut: [Removal], before: [Size], after: [Si
       and leads_into_number(tokens, earlier, is_corrected))
     and not (is_corrected and may_revive_negation(tokens, cut, removed, earlier))
     and not may_lose_quote(tokens, cut, removed)
+    and (is_corrected
+      or not (precedes_colon(tokens, before[before.size - 1], after[0])
+        or may_span_clauses(tokens, cut, removed, first == 0)))
 }
 
 // Reports whether the words after a cut go on to give its numbers, in order and in full. "Twenty
@@ -114,6 +120,37 @@ fn may_lose_quote(tokens: [Token], cut: [Removal], removed: [Size]) -> Bool {
   for i, removal in cut {
     is_lost = removal.reason == :abandoned_start and removal.repeated_at is none
     if is_lost and tokens[removed[i]].spelling.may_bear_quote() { return true }
+  }
+
+  false
+}
+
+// Reports whether a semicolon or a colon is on a word, or on the fillers between it and `end`.
+fn precedes_colon(tokens: [Token], index: Size, end: Size) -> Bool {
+  require end <= tokens.size
+  claim result == has_colon_after(tokens, index, end)
+
+  for at in index..end {
+    if at > index and not tokens[at].is_noise() { break }
+    if tokens[at].has_colon() { return true }
+  }
+
+  false
+}
+
+// A start with a semicolon or a colon inside it may be the end of one clause and the beginning of
+// the next, as in "they fell; we fell; we rose". It isn't if the speaker broke off and began the
+// whole passage again, as in "he said: go, he said: go home".
+fn may_span_clauses(tokens: [Token], cut: [Removal], removed: [Size], opens_passage: Bool) -> Bool {
+  require 0 < cut.size == removed.size, lie_in(removed, tokens)
+  claim if result { cut.size > 1 }
+
+  last = removed[removed.size - 1]
+  for i in 0..cut.size - 1 {
+    if not precedes_colon(tokens, removed[i], removed[i + 1]) { continue }
+    is_repeated = cut[i].repeated_at is some(echo) and (tokens.get(echo)?.has_colon() else false)
+    is_broken_off = tokens[last].is_paused() or is_followed_by_filler(tokens, last)
+    if not (opens_passage and is_broken_off and is_repeated) { return true }
   }
 
   false

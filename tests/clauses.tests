@@ -34,7 +34,7 @@ test "no kind of start goes across a semicolon or a colon, wherever that's writt
 }
 
 test "a stumble on either side of a semicolon goes, and both clauses stay" {
-  first = each("he is", "he he is", "he is is", "he is, he is")
+  first = each("he is", "he he is", "he i- is", "he is, he is")
   second = each("he is", "h- he is", "he he is", "he is, he is", "he was, I mean, he is")
   expect tidied("I know who {first}; {second} my brother.", each(:medium, :strong))
     == "I know who he is; he is my brother."
