@@ -1,7 +1,8 @@
 // A note, a silence or a listener never lets through a cut that a negation or a number would stop.
 
+import random
 import tidier { Strength, tidy }
-import ./helpers { spoken, tidied }
+import ./helpers { interruptions, spoken, tidied }
 
 test "a negation or a number that's taken back past an interruption doesn't return" {
   gap = each("[coughs]", "[Door slams.]", "~", "| Mm-hm. |")
@@ -19,4 +20,67 @@ test "the end of a sentence or a clause still ends the protection" {
 
   gap = each(", [coughs]", ". [coughs]", " [coughs],", " [Door slams].", " [?].")
   expect tidied("No{gap} we left, I mean, we left early.") == "No{gap} we left early."
+}
+
+test "a note that's joined to a negation doesn't end its protection" {
+  script = "He is not{each("[coughs]", "[coughs.]", "[long pause]")} guilty, I mean, guilty."
+  expect tidied(script, :strong) == script
+}
+
+// The last one protects nothing.
+const openings: List<Text> = [
+  "It is not", "It isn't", "It is twenty", "It is a hundred", "It is so",
+]
+
+// What the speaker says between the opening and the start.
+const middles: List<Text> = [
+  " quite", " all", " and", " by", " of,", " then,", " then.", " uh", ", uh,", " , um ,",
+  ", you know,", ", like,", " so so", " re- really", " as yet as yet",
+]
+
+// Each is a stumble on the way into a start, and that start with its restart.
+const starts: List<(Text, Text)> = [
+  (" g-", "guilty, I mean, guilty."),
+  (" the", "the red, I mean, the blue."),
+  (" in the", "in the red, sorry, in the black today."),
+  (" to my to my", "to my, I mean, to your house."),
+  (" t- tw-", "two cars, I mean, two cars."),
+  (" uh", "two big cars uh two big cars."),
+]
+
+// Counts the deletions among the script's last few words.
+fn losses(script: Str, size: Size, strength: Strength) -> Size {
+  words = spoken(script)
+  tidy(words, strength).deletions.count(deletion => deletion.index >= words.size - size)
+}
+
+test "interruptions before a start make no difference to whether it goes" (
+  seed: u64,
+  strength: Strength,
+) {
+  var rng = random.new(seed)
+  for _ in 0..10 {
+    opening = openings[rng.below(openings.size)]
+    (stumble, start) = starts[rng.below(starts.size)]
+    var fluent = copy opening
+    for _ in 0..rng.below(6) {
+      middle = middles[rng.below(middles.size)]
+      if middle.starts_with(" ") or not fluent.ends_with(",") { fluent += middle }
+    }
+
+    if rng.below(3) == 0 { fluent += stumble }
+
+    var interrupted = ""
+    for word in fluent.words() {
+      interrupted += "{word} "
+      if rng.below(3) == 0 {
+        interrupted += "{interruptions[rng.below(interruptions.size)]} "
+      }
+    }
+
+    size = start.words().count()
+    script = "{interrupted}{start}"
+    expect "{script} loses {losses(script, size, strength)}"
+      == "{script} loses {losses("{fluent} {start}", size, strength)}"
+  }
 }
