@@ -7,10 +7,6 @@ Each says what the program does today, and then the alternative.
    hyphen counted, "yester— yesterday" would stay in.
 2. Is a start that ends on a lead-in always unfinished? It's taken to be, so medium makes "I had to,
    I mean, I quit" into "I quit". Otherwise "We walked to, I mean, we drove home" would stay in.
-3. Should a correction be able to take back a negation or a number that comes before its start? It's
-   left in when that word is close by in the passage. Past a note or a long silence it's made, so
-   "not [coughs] guilty, I mean, guilty" becomes "not [coughs] guilty". The alternative is to leave
-   in every correction that follows either in its sentence.
 
 ## Rules that must always hold
 1. Every word in the tidy version is one that I said, in the order that I said it, with my name and
@@ -24,6 +20,8 @@ Each says what the program does today, and then the alternative.
 7. A note in square brackets never gains a capital, and one that opens a sentence never gains a
    mark.
 8. No word inside a transcriber's note is deleted.
+9. A note, a silence or a listener between my "not" and the words that I then correct never lets
+   through a cut that the "not" would have stopped.
 
 ## Other rules
 Input
@@ -60,6 +58,9 @@ Matching
   "Oh", "point" and "negative" are always number words, so a stutter on one stays.
 - A start that begins inside a number stays ("twenty two cars, two cars"). Before a correction
   phrase, two numbers in a clause with any one word between them count as one ("two by four").
+- A negation or a number protects a later start past notes, long silences and other speakers' turns,
+  as if they weren't there. Only the speaker's own words count toward the distance, less fillers,
+  stutters and repeats. A mark inside a note doesn't end the clause, but one after it does.
 - Repeats of nothing but numbers or spelled letters stay ("five, five, one", "A N N A"), and so does
   a start whose number is only part of the restart's ("it's twenty, it's twenty five").
 - "I" and "a" count as spelled in a run of single letters that has another ("H A W A I I").

@@ -114,7 +114,8 @@ it's made (src/cuts.stet).
   "twenty-one", and that a number of several words is repeated in full. The English lists may
   still miss some.
 - Looking up which two words a hyphen would make a negation.
-- That a correction stays if it may take back a negation or part of a number before its start.
+- That a correction stays if it may take back a negation or part of a number before its start, even
+  past a note, a long silence or another speaker's turn.
 - That an ambiguous filler stays where it's ordinary speech, and that acronyms and spelled letters
   stay.
 - Finding a double that has a filler, a fragment, a stutter or punctuation listed as a word inside

@@ -8,6 +8,7 @@ part src/rules
 import ./english
 import ./src/draft { Removal }
 import ./src/grounds { has_grounds, kept_flags }
+import ./src/interruptions { carried_protections }
 import ./src/letters { are_spellings_borne_out }
 import ./src/lexicon { Lexicon, keys_of_each }
 import ./src/negations { has_split_negations_marked }
@@ -212,8 +213,10 @@ export fn tidy(
     }
   }
 
-  tokens = read_tokens(words, Lexicon(vocabulary), limits.longest_pause)
-  removals = find_removals(tokens, strength, limits)
+  indexed = Lexicon(vocabulary)
+  tokens = read_tokens(words, indexed, limits.longest_pause)
+  carried = carried_protections(words, tokens, indexed, limits)
+  removals = find_removals(tokens, carried, strength, limits)
   kept = kept_words(words, tokens, removals)
 
   prove every at, token in tokens {

@@ -10,12 +10,36 @@ import ./tokens { Token, ends_clause, is_followed_by_filler, lie_in }
 const most_joiners = 2
 
 // How many words later a negation is still felt, as in "not at all that good".
-const negation_reach = 4
+pub const negation_reach = 4
+
+// How close to a start the last negation and the last number in its clause are. The restart would
+// join them, though the speaker may have been taking them back.
+pub data Protection { negation: Distance = :far, number: Distance = :far }
+
+pub type Distance = adjacent | near | far
+
+// `earlier` holds the positions of the last few kept words before the start.
+pub fn Protection.new(tokens: [Token], earlier: [Size]) -> Protection {
+  require earlier.size <= negation_reach, lie_in(earlier, tokens)
+
+  Protection {
+    negation: negation_distance(tokens, earlier),
+    number: number_distance(tokens, earlier),
+  }
+}
 
 // How many words on each side of the restart can bear on a cut of this size.
 pub fn reach(size: Size) -> Int { 2 * size + negation_reach }
 
-pub fn keeps_meaning(tokens: [Token], cut: [Removal], before: [Size], after: [Size]) -> Bool {
+// `carried` has the protection that reaches each token from before an interruption.
+pub fn keeps_meaning(
+  tokens: [Token],
+  carried: [Protection],
+  cut: [Removal],
+  before: [Size],
+  after: [Size],
+) -> Bool {
+  require carried.size == tokens.size
   require 0 < cut.size <= before.size, after.size > 0, lie_in(before, tokens), lie_in(after, tokens)
   claim if result and takes_end_of(cut, before) { keeps_clauses_apart(cut, tokens, after) }
 
@@ -31,13 +55,23 @@ pub fn keeps_meaning(tokens: [Token], cut: [Removal], before: [Size], after: [Si
   earlier = before[..first].last_items(negation_reach)
   is_corrected = cut[cut.size - 1].reason == :correction_phrase
   repeats_whole_numbers(tokens, removed, after)
-    and not (begins_with_number(tokens, removed)
-      and leads_into_number(tokens, earlier, is_corrected))
-    and not (is_corrected and may_revive_negation(tokens, cut, removed, earlier))
+    and not Protection(tokens, earlier).stops(tokens, cut, removed)
+    and not carried[removed[0]].stops(tokens, cut, removed)
     and not may_lose_quote(tokens, cut, removed)
     and (is_corrected
       or not (precedes_colon(tokens, before[before.size - 1], after[0])
         or may_span_clauses(tokens, cut, removed, first == 0)))
+}
+
+fn Protection.stops(self, tokens: [Token], cut: [Removal], removed: [Size]) -> Bool {
+  require 0 < cut.size == removed.size, lie_in(removed, tokens)
+
+  is_corrected = cut[cut.size - 1].reason == :correction_phrase
+
+  // The start may begin inside a number, as in "twenty two cars, I mean, two cars".
+  may_be_one_number = @number == :adjacent or (is_corrected and @number == :near)
+  (may_be_one_number and begins_with_number(tokens, removed))
+    or (is_corrected and may_revive_negation(tokens, cut, removed, @negation))
 }
 
 // Reports whether the words after a cut go on to give its numbers, in order and in full. "Twenty
@@ -60,17 +94,18 @@ fn begins_with_number(tokens: [Token], positions: [Size]) -> Bool {
   false
 }
 
-// Reports whether the words before a cut may end inside a number, as in "twenty two cars, I mean,
-// two cars". The restart would join what's left of that number, and bring it back. In a corrected
-// start, any one word may stand between the parts, as in "two by four".
-fn leads_into_number(tokens: [Token], earlier: [Size], is_corrected: Bool) -> Bool {
+// Joiners don't part a number from a start. Any one other word leaves it near, as in "two by four".
+fn number_distance(tokens: [Token], earlier: [Size]) -> Distance {
   require lie_in(earlier, tokens)
 
-  last = earlier.find_last_where(index => tokens[index].is_number) else return false
+  last = earlier.find_last_where(index => tokens[index].is_number) else return :far
   between = earlier[last + 1..]
-  between.size <= most_joiners
-    and not earlier[last..].any(index => ends_clause(tokens, index))
-    and (between.all(index => tokens[index].is_joiner) or (is_corrected and between.size == 1))
+  if between.size > most_joiners or earlier[last..].any(index => ends_clause(tokens, index)) {
+    return :far
+  }
+
+  if between.all(index => tokens[index].is_joiner) { return :adjacent }
+  if between.size == 1 { :near } else { :far }
 }
 
 // Returns the keys of each run of number words, with any joiners that stand inside it.
@@ -96,14 +131,25 @@ fn numbers_in(tokens: [Token], positions: [Size]) -> List<List<Text>> {
   numbers
 }
 
+fn negation_distance(tokens: [Token], earlier: [Size]) -> Distance {
+  require lie_in(earlier, tokens)
+
+  last = earlier.find_last_where(index => tokens[index].is_negation) else return :far
+  if earlier[last..].any(index => ends_clause(tokens, index)) { return :far }
+  if last + 1 == earlier.size { :adjacent } else { :near }
+}
+
 // Reports whether a correction may be taking back a negation that comes before its start, as in
 // "not guilty, I mean, guilty". The restart would join that negation, and say the opposite.
-fn may_revive_negation(tokens: [Token], cut: [Removal], removed: [Size], earlier: [Size]) -> Bool {
-  require cut.size == removed.size, lie_in(removed, tokens), lie_in(earlier, tokens)
+fn may_revive_negation(
+  tokens: [Token],
+  cut: [Removal],
+  removed: [Size],
+  distance: Distance,
+) -> Bool {
+  require cut.size == removed.size, lie_in(removed, tokens)
 
-  negation = earlier.find_last_where(index => tokens[index].is_negation) else return false
-  if earlier[negation..].any(index => ends_clause(tokens, index)) { return false }
-  if negation + 1 == earlier.size { return true }
+  if distance != :near { return distance == :adjacent }
 
   // A restart that changes none of a finished start's words must be correcting an earlier one.
   last = cut.find_last_where(removal => removal.reason == :abandoned_start) else return false

@@ -6,7 +6,7 @@ import ../tidier { Limits, Strength, WordCount }
 import ./cuts { is_allowed, takes_end_of }
 import ./draft { Draft, Point, Removal, has_no_noise, lists_kept, removes_as_much }
 import ./grounds { grounds_last, has_grounds, have_grounds, kept_flags }
-import ./meaning { keeps_meaning, reach }
+import ./meaning { Protection, keeps_meaning, reach }
 import ./repeats { must_go }
 import ./revisions { Scope, most_added_words }
 import ./tokens { Token, is_one_passage, is_rising, lie_in, passage_end }
@@ -19,7 +19,13 @@ type Pass =
   | revisions(WordCount, Scope)
 
 // Returns an entry for each token, which is none if that token is kept.
-pub fn find_removals(tokens: [Token], strength: Strength, limits: Limits) -> List<Removal?> {
+pub fn find_removals(
+  tokens: [Token],
+  carried: [Protection],
+  strength: Strength,
+  limits: Limits,
+) -> List<Removal?> {
+  require carried.size == tokens.size
   claim result.size == tokens.size
   claim are_sound(result, tokens) and have_grounds(result, tokens, strength)
   claim has_no_noise(result, tokens) and has_no_stutter(result, tokens, 0)
@@ -34,7 +40,8 @@ pub fn find_removals(tokens: [Token], strength: Strength, limits: Limits) -> Lis
     decreases tokens.size - removals.size
 
     start = removals.size
-    draft = tidy_passage(tokens[start..passage_end(tokens, start)], strength, limits)
+    end = passage_end(tokens, start)
+    draft = tidy_passage(tokens[start..end], carried[start..end], strength, limits)
     spec earlier = removals
     for at, entry in draft.removals {
       invariant removals.size == start + at and is_joined(removals, earlier, draft.removals)
@@ -81,38 +88,62 @@ pub spec fn last_copy(removals: [Removal?], tokens: [Token], index: Size) -> Siz
 }
 
 // Each strength carries on from where the one before it stops, so it can only remove more.
-fn tidy_passage(tokens: [Token], strength: Strength, limits: Limits) -> Draft {
+fn tidy_passage(
+  tokens: [Token],
+  carried: [Protection],
+  strength: Strength,
+  limits: Limits,
+) -> Draft {
+  require carried.size == tokens.size
   proved require is_one_passage(tokens, 0, tokens.size - 1)
   claim result.tokens == tokens and result.removals.size == tokens.size
   claim result.strength == strength and has_no_stutter(result.removals, tokens, 0)
 
   var draft = Draft(tokens, strength)
-  remove_repeats(edit draft, 1, :light)
+  remove_repeats(edit draft, carried, 1, :light)
   if strength == :light { return draft }
 
-  remove_restarts(edit draft, limits.longest_start, :medium, :clear_corrections)
+  remove_restarts(edit draft, carried, limits.longest_start, :medium, :clear_corrections)
   if strength == :medium { return draft }
 
   // The remaining corrections go first, while their restarts still have the words that match, as in
   // "she sold the car, I mean, she sold th- she bought a van".
-  sweep(edit draft, :revisions(limits.longest_start, :all_corrections))
-  remove_restarts(edit draft, limits.longest_start, :strong, :all_breaks)
+  sweep(edit draft, carried, :revisions(limits.longest_start, :all_corrections))
+  remove_restarts(edit draft, carried, limits.longest_start, :strong, :all_breaks)
+  draft
+}
+
+// Returns a passage as it stands when the search for corrections begins.
+pub fn without_repeats(tokens: [Token], limits: Limits) -> Draft {
+  proved require is_one_passage(tokens, 0, tokens.size - 1)
+  claim result.tokens == tokens
+
+  var draft = Draft(tokens, :medium)
+  remove_repeats(edit draft, List.filled(tokens.size, Protection {}), limits.longest_start, :medium)
   draft
 }
 
 // Removing a revised start can both spoil an exact repeat and uncover one, so those are looked for
 // before and after.
-fn remove_restarts(edit draft: Draft, longest: WordCount, strength: Strength, scope: Scope) {
+fn remove_restarts(
+  edit draft: Draft,
+  carried: [Protection],
+  longest: WordCount,
+  strength: Strength,
+  scope: Scope,
+) {
+  require carried.size == draft.tokens.size
   proved require Pass.revisions(longest, scope).suits(draft.strength)
   claim removes_as_much(draft.removals, old draft.removals)
 
-  remove_repeats(edit draft, longest, strength)
-  sweep(edit draft, :revisions(longest, scope))
-  remove_repeats(edit draft, longest, strength)
+  remove_repeats(edit draft, carried, longest, strength)
+  sweep(edit draft, carried, :revisions(longest, scope))
+  remove_repeats(edit draft, carried, longest, strength)
 }
 
 // Short repeats go first, since they can hide a longer one: "we went went to, we went to".
-fn remove_repeats(edit draft: Draft, longest: Size, strength: Strength) {
+fn remove_repeats(edit draft: Draft, carried: [Protection], longest: Size, strength: Strength) {
+  require carried.size == draft.tokens.size
   proved require longest == 1 or draft.strength != :light
   claim removes_as_much(draft.removals, old draft.removals)
   claim if longest > 0 { has_no_stutter(draft.removals, draft.tokens, 0) }
@@ -120,13 +151,14 @@ fn remove_repeats(edit draft: Draft, longest: Size, strength: Strength) {
   for size in 1..=min(longest, draft.tokens.size / 2) {
     invariant size == 1 or has_no_stutter(draft.removals, draft.tokens, 0)
 
-    sweep(edit draft, :repeats(size, strength))
+    sweep(edit draft, carried, :repeats(size, strength))
   }
 }
 
 // Visits each point between two kept words. Going from right to left means that a restart has been
 // tidied by the time it's compared with anything.
-fn sweep(edit draft: Draft, pass: Pass) {
+fn sweep(edit draft: Draft, carried: [Protection], pass: Pass) {
+  require carried.size == draft.tokens.size
   proved require pass.suits(draft.strength)
   claim removes_as_much(draft.removals, old draft.removals)
   claim if pass is :repeats(1, _) { has_no_stutter(draft.removals, draft.tokens, 0) }
@@ -155,6 +187,7 @@ fn sweep(edit draft: Draft, pass: Pass) {
     if not cut.is_empty()
         and keeps_meaning(
           draft.tokens,
+          carried,
           cut,
           before.last_items(reach(cut.size)),
           after.first_items(reach(cut.size)),

@@ -28,6 +28,8 @@ fn main() {
   check("[laughs] Um,", size / 2)
   check("[a [b] c", size)
   check("to a- to b- to c- to d- to e- to f- to g- to h-", 2)
+  check("not [coughs] guilty, I mean, guilty", size)
+  check("[coughs] the", size, first: "not")
   check("um!:", 1, first: "so")
 }
 

@@ -27,6 +27,12 @@ test "a note that's joined to a negation doesn't end its protection" {
   expect tidied(script, :strong) == script
 }
 
+test "a note doesn't make a sentence end of an abbreviation's period" {
+  expect tidied("It is not U.S. [coughs], uh, made, I mean, made.").ends_with("made, I mean, made.")
+  expect tidied("It is twenty then. [?] , um [long pause] , two cars, I mean, two cars.")
+    .ends_with("two cars, I mean, two cars.")
+}
+
 // The last one protects nothing.
 const openings: List<Text> = [
   "It is not", "It isn't", "It is twenty", "It is a hundred", "It is so",
@@ -54,7 +60,7 @@ fn losses(script: Str, size: Size, strength: Strength) -> Size {
   tidy(words, strength).deletions.count(deletion => deletion.index >= words.size - size)
 }
 
-test "interruptions before a start make no difference to whether it goes" (
+test "interruptions after a negation or a number make no difference to whether a start goes" (
   seed: u64,
   strength: Strength,
 ) {
@@ -73,7 +79,7 @@ test "interruptions before a start make no difference to whether it goes" (
     var interrupted = ""
     for word in fluent.words() {
       interrupted += "{word} "
-      if rng.below(3) == 0 {
+      if interrupted.size > opening.size and rng.below(3) == 0 {
         interrupted += "{interruptions[rng.below(interruptions.size)]} "
       }
     }

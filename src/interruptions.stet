@@ -1,0 +1,139 @@
+// Carries the protection of a negation or a number past notes, silences and other speakers' turns.
+//
+// An interrupted sentence is read a second time, as if it had been said in one breath. Just looking
+// further back wouldn't do, since an interruption can also hide a filler or a stutter that
+// shouldn't count, as in "not the [coughs] the red, I mean, the blue".
+
+import ../tidier { Limits, Word }
+import ./lexicon { Lexicon }
+import ./meaning { Protection, negation_reach }
+import ./search { without_repeats }
+import ./spelling { marks_after_note }
+import ./tokens { Token, passage_end, read_tokens }
+
+// Returns, for each word, what would protect a start that began there if nothing had interrupted
+// its speaker. Where nothing did, the entry is left empty, since the search can see for itself.
+pub fn carried_protections(
+  words: [Word],
+  tokens: [Token],
+  lexicon: Lexicon,
+  limits: Limits,
+) -> List<Protection> {
+  require words.size == tokens.size
+  claim result.size == tokens.size
+
+  var carried = List.filled(tokens.size, Protection {})
+  for sentence in protected_sentences(words, tokens) {
+    if not sentence[1..].any(index => tokens[index].starts_passage) { continue }
+
+    speech = sentence.map(index => Word {
+      text: spoken_part(words[index].text, tokens[index]),
+      speaker: "",
+      start: 0s,
+      end: 0s,
+    })
+
+    for at, protection in protections_in(read_tokens(speech, lexicon, 0s), limits) {
+      carried[sentence[at]] = protection
+    }
+  }
+
+  carried
+}
+
+// Returns the positions of the speaker's own words and marks in each sentence that has a negation
+// or a number, from the first passage that has one.
+fn protected_sentences(words: [Word], tokens: [Token]) -> List<List<Size>> {
+  require words.size == tokens.size
+  claim every sentence in result {
+    sentence.size > 0 and every index in sentence { index < tokens.size }
+  }
+
+  var sentences = List<List<Size>>(), start: Size = 0
+  var unfinished = Map<Text, Size>()  // Which of the sentences each speaker is in the middle of.
+  while start < tokens.size {
+    invariant every _, at in unfinished { at < sentences.size }
+    invariant every sentence in sentences {
+      sentence.size > 0 and every index in sentence { index < tokens.size }
+    }
+
+    end = passage_end(tokens, start)
+    speaker = words[start].speaker
+    if tokens[start..end].find_where(is_speakers_own) is some(first) {
+      if unfinished.get(speaker) is some(at)
+          and not has_ended(tokens, sentences[at][sentences[at].size - 1], start + first) {
+        sentences[at] += own_positions(tokens, start + first, end)
+      } else if tokens[start..end].any(token => token.is_essential()) {
+        unfinished[speaker] = sentences.size
+        sentences.push(own_positions(tokens, start + first, end))
+      } else {
+        _ = unfinished.swap_remove(speaker)
+      }
+    }
+
+    start = end
+  }
+
+  sentences
+}
+
+fn is_speakers_own(token: Token) -> Bool { not token.is_in_note or token.pauses_speech() }
+
+// The token at `first` is known to be the speaker's own.
+fn own_positions(tokens: [Token], first: Size, end: Size) -> List<Size> {
+  require first < end <= tokens.size
+  claim result.size > 0 and every index in result { index < end }
+
+  var positions: List<Size> = [first]
+  for index in first + 1..end {
+    if is_speakers_own(tokens[index]) { positions.push(index) }
+  }
+
+  positions
+}
+
+// Reports whether a sentence surely ends between two of its speaker's tokens. The second reading
+// finds any other end. A mark after a note can still undo a period, as in "U.S. [coughs],".
+fn has_ended(tokens: [Token], last: Size, next: Size) -> Bool {
+  require last < tokens.size, next < tokens.size
+
+  tokens[last].is_spoken()
+    and tokens[last].ending is (:stop | :question)
+    and not tokens[last].spelling.closing.has(']')
+    and (tokens[next].is_spoken() or tokens[next].ending is (:stop | :question))
+}
+
+// Returns the text without what's in square brackets, so "not[coughs]," gives "not,".
+fn spoken_part(text: Str, token: Token) -> Text {
+  if token.is_in_note { return marks_after_note(text) }
+
+  (before, inside) = text.cut('[')
+  after = text.cut_last(']').1 else return before
+  if inside is none { after } else { before + after }
+}
+
+// As in the search, fillers, stutters and repeats don't count toward the distance.
+fn protections_in(tokens: [Token], limits: Limits) -> List<Protection> {
+  claim result.size == tokens.size
+
+  var protections = List.filled(tokens.size, Protection {}), start: Size = 0
+  while start < tokens.size {
+    end = passage_end(tokens, start)
+    passage = tokens[start..end]
+    draft = without_repeats(passage, limits)
+    var kept = List<Size>()
+    for at, removal in draft.removals {
+      protections[start + at] = Protection(passage, kept.last_items(negation_reach))
+      if removal is none { kept.push(at) }
+    }
+
+    // An interruption may have left a repeat in, and then its words need what their copies have.
+    for at, removal in reverse draft.removals {
+      if removal?.repeated_at is some(echo) { protections[start + at] = protections[start + echo] }
+    }
+
+    start = end
+  }
+
+  protections
+}
