@@ -1,0 +1,18 @@
+// Below strong, a word before a dash is whole.
+
+import ./helpers { tidied }
+
+test "only strong takes a word before a dash for a broken-off piece" {
+  script = each(
+    "Thank you— your help mattered.",
+    "I found the car— I found the carpet.",
+    "It was yester— yesterday.",
+  )
+
+  expect tidied(script, each(:light, :medium)) == script
+  expect tidied("It was yester— yesterday.", :strong) == "It was yesterday."
+}
+
+test "a word before a dash still goes if it's said again" {
+  expect tidied("I— I saw th- the dog.", :light) == "I saw the dog."
+}
