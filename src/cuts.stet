@@ -8,8 +8,9 @@ import ./tokens { Token, ends_clause }
 // `after` has the positions of the words after the cut that haven't been removed.
 pub spec fn is_allowed(cut: [Removal], tokens: [Token], after: [Size], strength: Strength) -> Bool {
   restart = after.first_items(start_size(cut) + 2)
-  (is_repeat(cut, tokens, after.first_items(cut.size)) and (cut.size == 1 or strength != :light))
-    or (is_revision(cut, tokens, restart)
+  (is_repeat(cut, tokens, after.first_items(cut.size), strength)
+      and (cut.size == 1 or strength != :light))
+    or (is_revision(cut, tokens, restart, strength)
       and strength != :light
       and (strength == :strong or is_clear_correction(cut, tokens, restart)))
 }
@@ -39,20 +40,30 @@ pub spec fn has_colon_after(tokens: [Token], index: Size, end: Size) -> Bool {
 }
 
 // The restart says the cut's words again, one for one.
-pub spec fn is_repeat(cut: [Removal], tokens: [Token], restart: [Size]) -> Bool {
+pub spec fn is_repeat(
+  cut: [Removal],
+  tokens: [Token],
+  restart: [Size],
+  strength: Strength,
+) -> Bool {
   0 < cut.size == restart.size and every i, removal in cut {
     removal.reason == (if cut.size == 1 { :stutter } else { :repetition })
       and removal.restart == restart[0]
-      and comes_again(tokens, removal.index, restart[i])
+      and comes_again(tokens, removal.index, restart[i], strength)
       and (removal.repeated_at is none or removal.repeated_at == restart[i])
   }
 }
 
 // The restart begins as the start did, and only a correction phrase stands between them.
-pub spec fn is_revision(cut: [Removal], tokens: [Token], restart: [Size]) -> Bool {
+pub spec fn is_revision(
+  cut: [Removal],
+  tokens: [Token],
+  restart: [Size],
+  strength: Strength,
+) -> Bool {
   start_size(cut) > 0
     and restart.size > 0
-    and comes_again(tokens, cut[0].index, restart[0])
+    and comes_again(tokens, cut[0].index, restart[0], strength)
     and has_own_copies(cut, tokens, restart)
     and every i, removal in cut {
       removal.restart == restart[0]
@@ -106,11 +117,11 @@ pub spec fn is_same_word(tokens: [Token], index: Int, later: Int) -> Bool {
 }
 
 // The later word is the same one, or finishes one that was broken off. A dash may be ordinary
-// punctuation, so it's never enough to put a negation in a word's place.
-pub spec fn comes_again(tokens: [Token], index: Int, later: Int) -> Bool {
+// punctuation, so only strong goes by one, and never to put a negation in a word's place.
+pub spec fn comes_again(tokens: [Token], index: Int, later: Int, strength: Strength) -> Bool {
   word = tokens.get(index) else return false
   again = tokens.get(later) else return false
-  is_broken_off =
-    word.spelling.is_cut_off() or (word.spelling.touches_dash() and not again.is_negation)
+  is_broken_off = word.spelling.is_cut_off()
+    or (strength == :strong and word.spelling.touches_dash() and not again.is_negation)
   word.key == again.key or (is_broken_off and again.key.starts_with(word.key))
 }

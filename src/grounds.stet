@@ -23,7 +23,7 @@ pub spec fn has_grounds(
   opaque
 
   fits_reason(removal, tokens, strength)
-    and leads_up_to_restart(removal, tokens, is_kept)
+    and leads_up_to_restart(removal, tokens, is_kept, strength)
     and has_copy_close_by(removal, is_kept)
 }
 
@@ -40,9 +40,9 @@ pub spec fn fits_reason(removal: Removal, tokens: [Token], strength: Strength) -
 
   match removal.reason {
     :filler | :punctuation => false
-    :stutter => comes_again(tokens, index, restart)
+    :stutter => comes_again(tokens, index, restart, strength)
     :repetition => strength != :light and any later in restart..tokens.size {
-      comes_again(tokens, index, later) and is_one_passage(tokens, index, later)
+      comes_again(tokens, index, later, strength) and is_one_passage(tokens, index, later)
     }
     :abandoned_start => strength == :strong
       or (strength == :medium
@@ -52,10 +52,16 @@ pub spec fn fits_reason(removal: Removal, tokens: [Token], strength: Strength) -
 }
 
 // The word is in a run of removed words that ends at the restart, and begins as the restart does.
-pub spec fn leads_up_to_restart(removal: Removal, tokens: [Token], is_kept: [Bool]) -> Bool {
+pub spec fn leads_up_to_restart(
+  removal: Removal,
+  tokens: [Token],
+  is_kept: [Bool],
+  strength: Strength,
+) -> Bool {
   restart = removal.restart else return true
-  removal.index < restart
-    and any first in 0..removal.index + 1 { is_false_start(tokens, is_kept, first, restart) }
+  removal.index < restart and any first in 0..removal.index + 1 {
+    is_false_start(tokens, is_kept, first, restart, strength)
+  }
 }
 
 // The copy is no further into the restart than the removed run is long, plus two kept words.
@@ -66,10 +72,16 @@ pub spec fn has_copy_close_by(removal: Removal, is_kept: [Bool]) -> Bool {
     and is_gap(is_kept, restart + 1 - kept_count(is_kept, restart, echo), restart)
 }
 
-pub spec fn is_false_start(tokens: [Token], is_kept: [Bool], first: Int, restart: Int) -> Bool {
+pub spec fn is_false_start(
+  tokens: [Token],
+  is_kept: [Bool],
+  first: Int,
+  restart: Int,
+  strength: Strength,
+) -> Bool {
   is_gap(is_kept, first, restart)
     and is_one_passage(tokens, first, restart)
-    and comes_again(tokens, first, restart)
+    and comes_again(tokens, first, restart, strength)
 }
 
 pub spec fn is_gap(is_kept: [Bool], first: Int, end: Int) -> Bool {

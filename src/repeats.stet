@@ -22,7 +22,7 @@ pub fn propose(
   }
 
   claim result.is_empty()
-    or (takes_end_of(result, abandoned) and is_repeat(result, passage, restart))
+    or (takes_end_of(result, abandoned) and is_repeat(result, passage, restart, strength))
 
   for i, index in abandoned {
     if not passage[index].is_echoed_by(passage[restart[i]]) { return [] }

@@ -1,6 +1,7 @@
 // Finds where a speaker broke off and started again in partly different words, as in "to the,
 // I mean, to a meeting". Fluent speech has partial repeats too, so this needs a sign of the break.
 
+import ../tidier { Strength }
 import ./cuts {
   comes_again, has_one_word_changed, has_own_copies, is_clear_correction, is_revision, is_same_word,
   start_size, takes_end_of,
@@ -20,6 +21,11 @@ pub type Scope =
   | all_corrections
   // Also those with no correction phrase.
   | all_breaks
+
+// Returns the least strength that has this scope.
+fn Scope.strength(self) -> Strength {
+  if self == :clear_corrections { :medium } else { :strong }
+}
 
 // What shows that the speaker broke off.
 type Sign =
@@ -44,7 +50,8 @@ pub fn propose(
   proved require every index in correction { index < passage.size and passage[index].is_correction }
   claim result.size <= said.size + correction.size
   claim takes_end_of(result, said + correction)
-  claim result.is_empty() or is_revision(result, passage, after.first_items(start_size(result) + 2))
+  claim result.is_empty()
+    or is_revision(result, passage, after.first_items(start_size(result) + 2), scope.strength())
   claim if scope == :clear_corrections and not result.is_empty() {
     is_clear_correction(result, passage, after.first_items(start_size(result) + 2))
   }
@@ -58,7 +65,7 @@ pub fn propose(
   for size in 1..=said.size {
     invariant takes_end_of(best, said)
       and is_aligned(best, passage, after.first_items(best.size + 2))
-    invariant best.is_empty() or comes_again(passage, best[0].index, restart)
+    invariant best.is_empty() or comes_again(passage, best[0].index, restart, scope.strength())
 
     abandoned = said.last_items(size)
     first = abandoned[0]

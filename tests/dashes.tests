@@ -16,3 +16,16 @@ test "only strong takes a word before a dash for a broken-off piece" {
 test "a word before a dash still goes if it's said again" {
   expect tidied("I— I saw th- the dog.", :light) == "I saw the dog."
 }
+
+test "below strong, no kind of cut takes a word before any dash for a piece" {
+  (script, shortened) = each(
+    ("Take car_ carpets.", "Take carpets."),
+    ("Take car_ take carpets.", "Take carpets."),
+    ("Take the_ red ones, I mean, these red ones.", "Take these red ones."),
+  )
+
+  dashed = script.replace("_", each("—", "–", "--", "---"))
+  expect tidied(dashed, each(:light, :medium)) == dashed
+  expect tidied(dashed, :strong) == shortened
+  expect tidied(script.replace("_", "-"), :medium) == shortened
+}

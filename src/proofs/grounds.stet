@@ -78,8 +78,8 @@ pub proof fn grounds_last(
 
   if removal.restart is some(restart) {
     prove every first in 0..tokens.size {
-      if is_false_start(tokens, is_kept, first, restart) {
-        is_false_start(whole, is_still_kept, first + offset, restart + offset)
+      if is_false_start(tokens, is_kept, first, restart, strength) {
+        is_false_start(whole, is_still_kept, first + offset, restart + offset, strength)
       }
     }
   }
