@@ -2,10 +2,7 @@
 
 ## Open questions about the spec
 Each says what the program does today, and then the alternative.
-1. Is a word before a dash broken off? It's taken to be if the next word begins with it, so even
-   light turns "I told him to go— good riddance" into "I told him to good riddance". If only a
-   hyphen counted, "yester— yesterday" would stay in.
-2. Is a start that ends on a lead-in always unfinished? It's taken to be, so medium makes "I had to,
+1. Is a start that ends on a lead-in always unfinished? It's taken to be, so medium makes "I had to,
    I mean, I quit" into "I quit". Otherwise "We walked to, I mean, we drove home" would stay in.
 
 ## Rules that must always hold
@@ -22,6 +19,7 @@ Each says what the program does today, and then the alternative.
 8. No word inside a transcriber's note is deleted.
 9. A note, a silence or a listener between my "not" and the words that I then correct never lets
    through a cut that the "not" would have stopped.
+10. Below strong, no word of mine is deleted as a piece of a longer one unless it ends in a hyphen.
 
 ## Other rules
 Input
@@ -40,8 +38,9 @@ Matching
 - A ' or ’ beside a word's letters could be an apostrophe or a quotation mark. It's part of the word
   ("goin'"), and a revised start that holds such a word stays unless the restart repeats it.
 - Of two copies, the later one is kept, with its time.
-- A fragment ends in a hyphen or a dash ("th- the"). One with a hyphen isn't half of a double, and
-  one with a dash is never the start of a negation ("I do— don't you?").
+- A fragment ends in a single hyphen ("th- the"), or at strong in a dash ("—", "–" or "--"). One with
+  a hyphen isn't half of a double, and one with a dash is never the start of a negation ("I do—
+  don't you?").
 - A double still counts with a comma, a filler, a fragment or a stutter inside it. It stays even
   where the restart repeats it, so "she had had, she had had enough" is left whole.
 - A correction phrase or a filler that holds a negation or a number ("no, wait", "one sec") stays,

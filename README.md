@@ -73,8 +73,9 @@ words with no sentence end, quotation mark, bracket or long silence inside it.
   - A filler or a correction phrase is on its list, and was said in full.
   - Any word but a filler or punctuation names a restart. It's in an unbroken run of deleted words
     that ends there, and that begins with the restart's first word or a broken-off piece of it.
-  - A stutter or a repeated word comes again, or ends in a hyphen or a dash and is how a later word
-    begins. With a dash, that word isn't a negation.
+  - A stutter or a repeated word comes again, or is a broken-off piece of a later word.
+  - A piece is how that word begins, and ends in a hyphen. Only at `strong` may it end in a dash
+    instead, and then that word isn't a negation.
   - `light` deletes only fillers, punctuation and stutters.
 - A negation or a number that's on its list, or is recognized some other way, is deleted only if
   the same word comes again early in the restart. For a start of n words, that's within the next

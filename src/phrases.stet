@@ -222,7 +222,7 @@ fn fluent_positions(passage: [Token], counts: fn(Token) -> Bool) -> List<Size> {
   var fluent = List<Size>()
   for index, token in reverse passage {
     is_fragment = token.spelling.is_cut_off()
-      or (fluent.last() is some(next) and token.is_fragment_of(passage[next]))
+      or (fluent.last() is some(next) and token.is_fragment_of(passage[next], :strong))
 
     is_word = not token.is_noise() or (token.is_filler and counts(token))
     if is_word and not is_fragment { fluent.push(index) }

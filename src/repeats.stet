@@ -7,12 +7,25 @@ import ./draft { Removal }
 import ./letters { is_spelled_letter }
 import ./tokens { Token, follows_pause, is_followed_by_filler, lie_in }
 
+// Which repeats may be removed. Each case allows all that the one before it does.
+pub type Scope =
+  | clear_repeats
+  // Also those where a word before a dash is taken for a piece, as in "yester— yesterday".
+  | dashed_pieces
+  // Also those that might have been meant, as in "the red, the red one".
+  | all_repeats
+
+// Returns the least strength that has this scope.
+fn Scope.strength(self) -> Strength {
+  if self == :clear_repeats { :light } else { :strong }
+}
+
 // Proposes to remove `abandoned` if `restart` says it again. Both hold positions in the passage.
 pub fn propose(
   passage: [Token],
   abandoned: [Size],
   restart: [Size],
-  strength: Strength,
+  scope: Scope,
 ) -> List<Removal> {
   require 0 < abandoned.size == restart.size
   require lie_in(abandoned, passage), lie_in(restart, passage)
@@ -22,14 +35,13 @@ pub fn propose(
   }
 
   claim result.is_empty()
-    or (takes_end_of(result, abandoned) and is_repeat(result, passage, restart, strength))
+    or (takes_end_of(result, abandoned) and is_repeat(result, passage, restart, scope.strength()))
 
   for i, index in abandoned {
-    if not passage[index].is_echoed_by(passage[restart[i]]) { return [] }
+    if not passage[index].is_echoed_by(passage[restart[i]], scope.strength()) { return [] }
   }
 
-  if is_dictation(passage, abandoned, restart)
-      or may_be_meant(passage, abandoned, restart, strength) {
+  if is_dictation(passage, abandoned, restart) or may_be_meant(passage, abandoned, restart, scope) {
     return []
   }
 
@@ -64,7 +76,7 @@ fn is_dictation(passage: [Token], abandoned: [Size], restart: [Size]) -> Bool {
 
 // Reports whether the first copy may end one clause while the second begins another, as in "if you
 // like it, it is yours" and "when we reached the house, the house was empty".
-fn may_be_meant(passage: [Token], abandoned: [Size], restart: [Size], strength: Strength) -> Bool {
+fn may_be_meant(passage: [Token], abandoned: [Size], restart: [Size], scope: Scope) -> Bool {
   require 0 < abandoned.size == restart.size
   require lie_in(abandoned, passage), lie_in(restart, passage)
 
@@ -82,7 +94,7 @@ fn may_be_meant(passage: [Token], abandoned: [Size], restart: [Size], strength: 
   }
 
   hesitates = last.is_lead_in or last.ending == :dash or is_followed_by_filler(passage, last_at)
-  last.ending != :open and not hesitates and not is_second_word and strength != :strong
+  last.ending != :open and not hesitates and not is_second_word and scope != :all_repeats
 }
 
 // The next word is this one again, with no mark between them, and nothing suggests that it's meant.

@@ -70,7 +70,7 @@ pub fn propose(
     abandoned = said.last_items(size)
     first = abandoned[0]
     if passage[first].is_correction or (size > 1 and ends_clause(passage, first)) { break }
-    if not passage[first].is_echoed_by(passage[restart]) { continue }
+    if not passage[first].is_echoed_by(passage[restart], scope.strength()) { continue }
 
     // A word that's just said twice has already been judged as a stutter.
     if size == 1 and sign != :correction { continue }

@@ -8,15 +8,15 @@ import ./draft { Draft, Point, Removal, has_no_noise, lists_kept, removes_as_muc
 import ./grounds { grounds_last, has_grounds, have_grounds, kept_flags }
 import ./meaning { Protection, keeps_meaning, reach }
 import ./repeats { must_go }
-import ./revisions { Scope, most_added_words }
+import ./revisions { most_added_words }
 import ./tokens { Token, is_one_passage, is_rising, lie_in, passage_end }
 
 // What one sweep over a passage looks for.
 type Pass =
   // Repeats of exactly this many words.
-  | repeats(WordCount, Strength)
+  | repeats(WordCount, repeats.Scope)
   // Revised starts of at most this many words.
-  | revisions(WordCount, Scope)
+  | revisions(WordCount, revisions.Scope)
 
 // Returns an entry for each token, which is none if that token is kept.
 pub fn find_removals(
@@ -100,26 +100,30 @@ fn tidy_passage(
   claim result.strength == strength and has_no_stutter(result.removals, tokens, 0)
 
   var draft = Draft(tokens, strength)
-  remove_repeats(edit draft, carried, 1, :light)
+  remove_repeats(edit draft, carried, 1, :clear_repeats)
   if strength == :light { return draft }
 
-  remove_restarts(edit draft, carried, limits.longest_start, :medium, :clear_corrections)
+  remove_restarts(edit draft, carried, limits.longest_start, :clear_repeats, :clear_corrections)
   if strength == :medium { return draft }
 
-  // The remaining corrections go first, while their restarts still have the words that match, as in
+  remove_dashed_pieces(edit draft, carried, limits.longest_start)
+
+  // The remaining corrections go next, while their restarts still have the words that match, as in
   // "she sold the car, I mean, she sold th- she bought a van".
   sweep(edit draft, carried, :revisions(limits.longest_start, :all_corrections))
-  remove_restarts(edit draft, carried, limits.longest_start, :strong, :all_breaks)
+  remove_restarts(edit draft, carried, limits.longest_start, :all_repeats, :all_breaks)
   draft
 }
 
-// Returns a passage as it stands when the search for corrections begins.
+// Returns a passage without its fillers, its clear repeats, or what may be pieces before a dash.
 pub fn without_repeats(tokens: [Token], limits: Limits) -> Draft {
   proved require is_one_passage(tokens, 0, tokens.size - 1)
   claim result.tokens == tokens
 
-  var draft = Draft(tokens, :medium)
-  remove_repeats(edit draft, List.filled(tokens.size, Protection {}), limits.longest_start, :medium)
+  var draft = Draft(tokens, :strong)
+  carried = List.filled(tokens.size, Protection {})
+  remove_repeats(edit draft, carried, limits.longest_start, :clear_repeats)
+  remove_dashed_pieces(edit draft, carried, limits.longest_start)
   draft
 }
 
@@ -129,29 +133,41 @@ fn remove_restarts(
   edit draft: Draft,
   carried: [Protection],
   longest: WordCount,
-  strength: Strength,
-  scope: Scope,
+  repeat_scope: repeats.Scope,
+  scope: revisions.Scope,
 ) {
   require carried.size == draft.tokens.size
   proved require Pass.revisions(longest, scope).suits(draft.strength)
+  proved require Pass.repeats(longest, repeat_scope).suits(draft.strength)
   claim removes_as_much(draft.removals, old draft.removals)
 
-  remove_repeats(edit draft, carried, longest, strength)
+  remove_repeats(edit draft, carried, longest, repeat_scope)
   sweep(edit draft, carried, :revisions(longest, scope))
-  remove_repeats(edit draft, carried, longest, strength)
+  remove_repeats(edit draft, carried, longest, repeat_scope)
+}
+
+fn remove_dashed_pieces(edit draft: Draft, carried: [Protection], longest: WordCount) {
+  require carried.size == draft.tokens.size
+  proved require draft.strength == :strong
+  claim removes_as_much(draft.removals, old draft.removals)
+
+  if draft.tokens.any(token => token.spelling.touches_dash()) {
+    remove_repeats(edit draft, carried, longest, :dashed_pieces)
+  }
 }
 
 // Short repeats go first, since they can hide a longer one: "we went went to, we went to".
-fn remove_repeats(edit draft: Draft, carried: [Protection], longest: Size, strength: Strength) {
+fn remove_repeats(edit draft: Draft, carried: [Protection], longest: Size, scope: repeats.Scope) {
   require carried.size == draft.tokens.size
   proved require longest == 1 or draft.strength != :light
+  proved require scope == :clear_repeats or draft.strength == :strong
   claim removes_as_much(draft.removals, old draft.removals)
   claim if longest > 0 { has_no_stutter(draft.removals, draft.tokens, 0) }
 
   for size in 1..=min(longest, draft.tokens.size / 2) {
     invariant size == 1 or has_no_stutter(draft.removals, draft.tokens, 0)
 
-    sweep(edit draft, carried, :repeats(size, strength))
+    sweep(edit draft, carried, :repeats(size, scope))
   }
 }
 
@@ -204,7 +220,8 @@ fn sweep(edit draft: Draft, carried: [Protection], pass: Pass) {
 
 spec fn Pass.suits(self, strength: Strength) -> Bool {
   match self {
-    :repeats(size, _) => size == 1 or strength != :light
+    :repeats(size, scope) =>
+      strength == :strong or (scope == :clear_repeats and (size == 1 or strength == :medium))
     :revisions(_, scope) =>
       strength == :strong or (strength == :medium and scope == :clear_corrections)
   }
@@ -229,8 +246,8 @@ inline fn Pass.propose(self, tokens: [Token], before: [Size], after: [Size]) -> 
 
   match self {
     :repeats(size, _) if before.size < size or after.size < size => []
-    :repeats(size, strength) =>
-      repeats.propose(tokens, before[before.size - size..], after[..size], strength)
+    :repeats(size, scope) =>
+      repeats.propose(tokens, before[before.size - size..], after[..size], scope)
     :revisions(longest, scope) => {
       if tokens[after[0]].is_correction { return [] }
       last = before.find_last_where(index => not tokens[index].is_correction) else return []

@@ -6,7 +6,7 @@
 part proofs/tokens
 
 import unicode
-import ../tidier { Word }
+import ../tidier { Strength, Word }
 import ./letters { are_spellings_borne_out }
 import ./lexicon { Lexicon }
 import ./negations { halves_last, has_split_negations_marked }
@@ -317,20 +317,24 @@ pub fn Token.pauses_speech(self) -> Bool {
 pub fn Token.has_colon(self) -> Bool { @ending != :open and @spelling.closing.chars.any(is_colon) }
 
 // Reports whether `later` is this word again, or is the whole of which this is a cut-off start.
-pub fn Token.is_echoed_by(self, later: Token) -> Bool {
-  if @key != later.key { return @is_fragment_of(later) }
+pub fn Token.is_echoed_by(self, later: Token, strength: Strength) -> Bool {
+  if @key != later.key { return @is_fragment_of(later, strength) }
 
   // "tell us US law" and "you and I, I mean, we"
   @is_in_capitals() == later.is_in_capitals() and @is_correction == later.is_correction
 }
 
-pub fn Token.is_fragment_of(self, whole: Token) -> Bool {
+pub fn Token.is_fragment_of(self, whole: Token, strength: Strength) -> Bool {
   rest = whole.key.strip_prefix(@key) else return false
   if rest.is_empty() { return false }
 
-  // A dash may be ordinary punctuation, as in "try it— it's good" and "I do— don't you?".
+  // A dash may be ordinary punctuation, so only strong guesses that it isn't, and never in
+  // "try it— it's good" or "I do— don't you?".
   @spelling.is_cut_off()
-    or (@spelling.touches_dash() and not rest.starts_with("'") and not whole.is_negation)
+    or (strength == :strong
+      and @spelling.touches_dash()
+      and not rest.starts_with("'")
+      and not whole.is_negation)
 }
 
 // Reports whether the word is written in capitals, as "ER" and "US" are.

@@ -6,7 +6,7 @@ test "stutters go at every strength" {
   strength = each(Strength.all)
   expect tidied("I, I, I saw the the dog dog.", strength) == "I saw the dog."
   expect tidied("The th- th- the, uh, the end.", strength) == "The end."
-  expect tidied("We left yester— yesterday.", strength) == "We left yesterday."
+  expect tidied("We left yester- yesterday.", strength) == "We left yesterday."
   expect tidied("And it, it was red.", strength) == "And it was red."
 }
 
@@ -133,7 +133,8 @@ test "any name that's spelled out keeps all of its letters" (seed: u64, strength
 
 test "a stutter on a word of one letter goes unless it's part of a spelling" {
   expect tidied("Am I I a a fool?", :light) == "Am I a fool?"
-  expect tidied("I I w— went to a a b- bank.", :light) == "I went to a bank."
+  expect tidied("I I w— went to a a b- bank.", :light) == "I w— went to a bank."
+  expect tidied("I I w— went to a a b- bank.", :strong) == "I went to a bank."
   expect tidied("Take plan B. I I would.", :light) == "Take plan B. I would."
   expect tidied("I I like plan B.", :light) == "I like plan B."
   expect tidied("我 我 去", :light) == "我 去"
