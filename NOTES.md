@@ -60,6 +60,8 @@ Matching
 - A negation or a number protects a later start past notes, long silences and other speakers' turns,
   as if they weren't there. Only the speaker's own words count toward the distance, less fillers,
   stutters and repeats. A mark inside a note doesn't end the clause, but one after it does.
+- At every strength, that protection also passes over an "uh uh" that stays, and what strong would
+  take for a fragment ("not g— guilty"). Such a word doesn't divide a number ("twenty f— five").
 - Repeats of nothing but numbers or spelled letters stay ("five, five, one", "A N N A"), and so does
   a start whose number is only part of the restart's ("it's twenty, it's twenty five").
 - "I" and "a" count as spelled in a run of single letters that has another ("H A W A I I").

@@ -2,7 +2,9 @@
 //
 // An interrupted sentence is read a second time, as if it had been said in one breath. Just looking
 // further back wouldn't do, since an interruption can also hide a filler or a stutter that
-// shouldn't count, as in "not the [coughs] the red, I mean, the blue".
+// shouldn't count, as in "not the [coughs] the red, I mean, the blue". That reading also passes
+// over two things that are kept but may be stumbles, as in "not g— guilty" and "not, uh uh,
+// guilty".
 
 import ../tidier { Limits, Word }
 import ./lexicon { Lexicon }
@@ -12,7 +14,7 @@ import ./spelling { marks_after_note }
 import ./tokens { Token, passage_end, read_tokens }
 
 // Returns, for each word, what would protect a start that began there if nothing had interrupted
-// its speaker. Where nothing did, the entry is left empty, since the search can see for itself.
+// its speaker. The entry is left empty where the search can see all of that for itself.
 pub fn carried_protections(
   words: [Word],
   tokens: [Token],
@@ -23,8 +25,13 @@ pub fn carried_protections(
   claim result.size == tokens.size
 
   var carried = List.filled(tokens.size, Protection {})
-  for sentence in protected_sentences(words, tokens) {
-    if not sentence[1..].any(index => tokens[index].starts_passage) { continue }
+  sentences = protected_sentences(words, tokens)
+  if sentences.is_empty() { return carried }
+
+  doubting = lexicon.without_split_negations()
+  for sentence in sentences {
+    is_interrupted = sentence[1..].any(index => tokens[index].starts_passage)
+    if not is_interrupted and not sentence.any(index => may_be_stumble(tokens[index])) { continue }
 
     speech = sentence.map(index => Word {
       text: spoken_part(words[index].text, tokens[index]),
@@ -33,7 +40,7 @@ pub fn carried_protections(
       end: 0s,
     })
 
-    for at, protection in protections_in(read_tokens(speech, lexicon, 0s), limits) {
+    for at, protection in protections_in(read_tokens(speech, doubting, 0s), limits) {
       carried[sentence[at]] = protection
     }
   }
@@ -75,6 +82,10 @@ fn protected_sentences(words: [Word], tokens: [Token]) -> List<List<Size>> {
   }
 
   sentences
+}
+
+fn may_be_stumble(token: Token) -> Bool {
+  token.spelling.touches_dash() or token.is_in_split_negation
 }
 
 fn is_speakers_own(token: Token) -> Bool { not token.is_in_note or token.pauses_speech() }

@@ -85,6 +85,10 @@ pub fn Lexicon.is_split_negation(self, first: Str, second: Str) -> Bool {
   )
 }
 
+pub fn Lexicon.without_split_negations(self) -> Lexicon {
+  Lexicon { ..self, hyphenated_negations: [] }
+}
+
 pub fn Lexicon.is_number(self, key: Str) -> Bool {
   key.chars.any(is_numeral) or has_listed_part(key, @numbers)
 }

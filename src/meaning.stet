@@ -108,13 +108,14 @@ fn number_distance(tokens: [Token], earlier: [Size]) -> Distance {
   if between.size == 1 { :near } else { :far }
 }
 
-// Returns the keys of each run of number words, with any joiners that stand inside it.
+// Returns the keys of each run of number words, with any joiners that stand inside it. What may be
+// a piece before a dash doesn't end a run, as in "twenty f— five".
 fn numbers_in(tokens: [Token], positions: [Size]) -> List<List<Text>> {
   require lie_in(positions, tokens)
   claim result.is_empty() or any index in positions { tokens[index].is_number }
 
   var numbers = List<List<Text>>(), run = List<Text>(), joiners = List<Text>()
-  for index in positions {
+  for at, index in positions {
     token = tokens[index]
     if token.is_number {
       run += replace(edit joiners, [])
@@ -122,6 +123,10 @@ fn numbers_in(tokens: [Token], positions: [Size]) -> List<List<Text>> {
     } else if token.is_joiner and not run.is_empty() {
       joiners.push(token.key)
     } else if not run.is_empty() {
+      may_be_piece = token.spelling.touches_dash()
+        and positions.get(at + 1) is some(next)
+        and token.is_echoed_by(tokens[next], :strong)
+      if may_be_piece { continue }
       numbers.push(replace(edit run, []))
       joiners.clear()
     }

@@ -29,3 +29,16 @@ test "below strong, no kind of cut takes a word before any dash for a piece" {
   expect tidied(dashed, :strong) == shortened
   expect tidied(script.replace("_", "-"), :medium) == shortened
 }
+
+test "what may be a piece before a dash doesn't cut a negation or a number short" {
+  script = each(
+    "He is not g— guilty, I mean, guilty.",
+    "He is not g— [coughs] guilty, I mean, guilty.",
+    "It was twenty t— two cars, I mean, two cars.",
+    "It's twenty, it's twenty f— five.",
+  )
+
+  expect tidied(script, :medium) == script
+  expect tidied(script, :strong)
+    == script.replace("g— g", "g").replace("t— ", "").replace("f— ", "")
+}

@@ -141,3 +141,8 @@ test "only the caller's negations are found as two words, and only whole ones" {
   vocabulary = Vocabulary { negations: ["not", "Ah-ah"] }
   expect tidied("Ah ah. Uh uh. Not uh.", :light, vocabulary) == "Ah ah. Not."
 }
+
+test "an “uh uh” that stays doesn't end an earlier negation's protection" {
+  script = "He is not, uh uh, guilty, I mean, guilty."
+  expect tidied(script, :strong) == script
+}
