@@ -42,7 +42,8 @@ Matching
   a hyphen isn't half of a double, and one with a dash is never the start of a negation ("I do—
   don't you?").
 - A double still counts with a comma, a filler, a fragment or a stutter inside it. It stays even
-  where the restart repeats it, so "she had had, she had had enough" is left whole.
+  where the restart repeats it, so "she had had, she had had enough" is left whole. At every
+  strength, a word before a dash is tried both as a fragment and as part of the double.
 - A correction phrase or a filler that holds a negation or a number ("no, wait", "one sec") stays,
   even if it's listed, and so does the start that it corrects.
 - Two words that a hyphen would make a listed negation ("Uh uh.") both stay, even if they're said

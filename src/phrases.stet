@@ -1,5 +1,6 @@
 // Finds the vocabulary's phrases in a passage.
 
+import ../tidier { Strength }
 import ./lexicon { Lexicon, Phrase, Phrases }
 import ./tokens { Token, follows_pause, lie_in }
 
@@ -32,19 +33,35 @@ pub fn mark(edit passage: [Token], lexicon: Lexicon, context: Context) {
   mark_doubles(edit passage, positions, lexicon.doubles)
   prove has_doubles_marked(passage, passage.size, lexicon.doubles.listed)
   mark_fillers(edit passage, lexicon.fillers, context)
-  reclaim_fillers(edit passage, lexicon, context)
+
+  // The strengths differ on whether a word before a dash is whole. A double that either reading
+  // shows is kept by all of them, so that each removes all that a lesser one does.
+  has_dash = passage.any(token => token.spelling.touches_dash())
+  reclaim_fillers(edit passage, lexicon, context, :strong)
+  if has_dash { reclaim_fillers(edit passage, lexicon, context, :medium) }
   mark_corrections(edit passage, lexicon.corrections)
+  mark_spread_doubles(edit passage, lexicon.doubles, :strong)
+  if has_dash { mark_spread_doubles(edit passage, lexicon.doubles, :medium) }
+}
+
+fn mark_spread_doubles(edit passage: [Token], doubles: Phrases, strength: Strength) {
+  claim keys_in(passage) == keys_in(old passage)
+  claim keeps_doubles(passage, old passage)
+  claim if are_doubles_listed(old passage, doubles.listed) {
+    are_doubles_listed(passage, doubles.listed)
+  }
+
+  fluent = fluent_positions(passage, strength, _ => false)
+  mark_doubles(edit passage, fluent, doubles)
 
   // Removing a stutter can uncover a double too, as in "on and, and on".
-  fluent = fluent_positions(passage, _ => false)
-  mark_doubles(edit passage, fluent, lexicon.doubles)
   unstuttered = without_stutters(passage, fluent)
-  if unstuttered.size < fluent.size { mark_doubles(edit passage, unstuttered, lexicon.doubles) }
+  if unstuttered.size < fluent.size { mark_doubles(edit passage, unstuttered, doubles) }
 }
 
 // A double can both hold a filler and be spread out, as "uh, um, huh" is. Its own is then no
 // filler.
-fn reclaim_fillers(edit passage: [Token], lexicon: Lexicon, context: Context) {
+fn reclaim_fillers(edit passage: [Token], lexicon: Lexicon, context: Context, strength: Strength) {
   proved require are_fillers_listed(passage, keys_in(passage), lexicon.fillers.listed)
   claim keys_in(passage) == keys_in(old passage)
   claim are_fillers_listed(passage, keys_in(passage), lexicon.fillers.listed)
@@ -58,7 +75,7 @@ fn reclaim_fillers(edit passage: [Token], lexicon: Lexicon, context: Context) {
   }
 
   if not passage.any(token => token.is_filler) { return }
-  positions = fluent_positions(passage, filler => lexicon.is_word_of_double(filler.key))
+  positions = fluent_positions(passage, strength, filler => lexicon.is_word_of_double(filler.key))
   if positions.size == passage.size { return }
 
   mark_doubles(edit passage, positions, lexicon.doubles)
@@ -216,13 +233,13 @@ inline fn is_said_whole(passage: [Token], positions: [Size], at: Size, phrase: P
 }
 
 // Returns the positions of the words that aren't fragments, without the fillers that don't count.
-fn fluent_positions(passage: [Token], counts: fn(Token) -> Bool) -> List<Size> {
+fn fluent_positions(passage: [Token], strength: Strength, counts: fn(Token) -> Bool) -> List<Size> {
   claim lie_in(result, passage)
 
   var fluent = List<Size>()
   for index, token in reverse passage {
     is_fragment = token.spelling.is_cut_off()
-      or (fluent.last() is some(next) and token.is_fragment_of(passage[next], :strong))
+      or (fluent.last() is some(next) and token.is_fragment_of(passage[next], strength))
 
     is_word = not token.is_noise() or (token.is_filler and counts(token))
     if is_word and not is_fragment { fluent.push(index) }

@@ -85,3 +85,10 @@ test "every English double survives a stutter on any of its words" (seed: u64, s
     expect "{script} loses {unseen.join(" ")}" == "{script} loses "
   }
 }
+
+test "a double survives though its last word could be a piece before a dash" {
+  strength = each(Strength.all)
+  expect tidied("It was far, uh, far— farther.", strength) == "It was far, far— farther."
+  expect tidied("So ah um ha— have one.", strength, Vocabulary { doubles: ["ah ha"] })
+    == "So ah ha— have one."
+}
