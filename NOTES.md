@@ -40,7 +40,7 @@ Matching
 - Of two copies, the later one is kept, with its time.
 - A fragment ends in a single hyphen ("th- the"), or at strong in a dash ("—", "–" or "--"). One with
   a hyphen isn't half of a double, and one with a dash is never the start of a negation ("I do—
-  don't you?").
+  don't you?"). Nor is it the copy that's kept of a whole word ("to to— Toronto").
 - A double still counts with a comma, a filler, a fragment or a stutter inside it. It stays even
   where the restart repeats it, so "she had had, she had had enough" is left whole. At every
   strength, a word before a dash is tried both as a fragment and as part of the double.

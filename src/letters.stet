@@ -32,15 +32,14 @@ pub fn is_spelled_letter(token: Token) -> Bool {
 }
 
 fn shows_spelling(token: Token) -> Bool {
-  is_letter(token) and not is_broken_off(token) and token.key != "i" and not token.is_lead_in
+  is_letter(token)
+    and not token.spelling.may_be_piece()
+    and token.key != "i"
+    and not token.is_lead_in
 }
 
 fn fits_spelling(token: Token) -> Bool {
-  not token.spelling.has_word() or (is_letter(token) and not is_broken_off(token))
-}
-
-fn is_broken_off(token: Token) -> Bool {
-  token.spelling.is_cut_off() or token.spelling.touches_dash()
+  not token.spelling.has_word() or (is_letter(token) and not token.spelling.may_be_piece())
 }
 
 // In a script with no capitals, one character is often a whole word.

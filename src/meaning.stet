@@ -47,6 +47,7 @@ pub fn keeps_meaning(
   claim result
     or cut.size > 1
     or cut[0].reason != :stutter
+    or cut[0].repeated_at is none
     or tokens[before[before.size - 1]].is_number
     or has_colon_after(tokens, before[before.size - 1], after[0])
 
@@ -54,10 +55,12 @@ pub fn keeps_meaning(
   removed = before[first..]
   earlier = before[..first].last_items(negation_reach)
   is_corrected = cut[cut.size - 1].reason == :correction_phrase
+  is_piece = cut[0].reason == :stutter and cut[0].repeated_at is none
   repeats_whole_numbers(tokens, removed, after)
     and not Protection(tokens, earlier).stops(tokens, cut, removed)
     and not carried[removed[0]].stops(tokens, cut, removed)
     and not may_lose_quote(tokens, cut, removed)
+    and not (is_piece and was_said_whole(tokens, earlier.last(), removed[0]))
     and (is_corrected
       or not (precedes_colon(tokens, before[before.size - 1], after[0])
         or may_span_clauses(tokens, cut, removed, first == 0)))
@@ -171,6 +174,21 @@ fn may_lose_quote(tokens: [Token], cut: [Removal], removed: [Size]) -> Bool {
   for i, removal in cut {
     is_lost = removal.reason == :abandoned_start and removal.repeated_at is none
     if is_lost and tokens[removed[i]].spelling.may_bear_quote() { return true }
+  }
+
+  false
+}
+
+// Reports whether a word with no hyphen is the copy that was kept of a whole one, as the second is
+// in "to to— Toronto". `previous` is the position of the kept word before it.
+fn was_said_whole(tokens: [Token], previous: Size?, index: Size) -> Bool {
+  require index < tokens.size
+
+  if tokens[index].spelling.is_cut_off() { return false }
+  for at in (previous else -1) + 1..index {
+    if tokens[at].key == tokens[index].key and not tokens[at].spelling.may_be_piece() {
+      return true
+    }
   }
 
   false

@@ -141,6 +141,8 @@ pub fn Spelling.is_cut_off(self) -> Bool { @core.ends_with("-") }
 
 pub fn Spelling.touches_dash(self) -> Bool { @closing.chars.first() is some('-' | '–' | '—') }
 
+pub fn Spelling.may_be_piece(self) -> Bool { @is_cut_off() or @touches_dash() }
+
 pub fn Spelling.has_word(self) -> Bool { not @core.is_empty() }
 
 pub fn Spelling.is_capitalized(self) -> Bool {

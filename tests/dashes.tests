@@ -42,3 +42,8 @@ test "what may be a piece before a dash doesn't cut a negation or a number short
   expect tidied(script, :strong)
     == script.replace("g— g", "g").replace("t— ", "").replace("f— ", "")
 }
+
+test "strong doesn't take the last copy of a whole word for a piece" {
+  expect tidied("I went to to— Toronto.", each(:light, :strong)) == "I went to— Toronto."
+  expect tidied("I saw To— To— Toronto.", :strong) == "I saw Toronto."
+}
