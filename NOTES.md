@@ -65,7 +65,8 @@ Matching
   take for a fragment ("not g— guilty"). Such a word doesn't divide a number ("twenty f— five").
 - Repeats of nothing but numbers or spelled letters stay ("five, five, one", "A N N A"), and so does
   a start whose number is only part of the restart's ("it's twenty, it's twenty five").
-- "I" and "a" count as spelled in a run of single letters that has another ("H A W A I I").
+- "I" and "a" count as spelled in a run of single letters that has another ("H A W A I I"). If that
+  other has a dash after it, it has to be a capital.
 - In the middle of a clause, a doubled hinge word always stays ("if you like it, it is yours").
   Another repeat there, after a comma and with no sign of hesitation, goes only at strong.
 - A start, even a stutter, stays if a semicolon or a colon parts it from its restart, unless its own

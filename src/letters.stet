@@ -31,16 +31,17 @@ pub fn is_spelled_letter(token: Token) -> Bool {
       and (token.spelling.is_capitalized() or not token.is_lead_in))
 }
 
+// A small letter before a dash doesn't show it, as in "I I w— went".
 fn shows_spelling(token: Token) -> Bool {
-  is_letter(token)
-    and not token.spelling.may_be_piece()
+  is_whole_letter(token)
     and token.key != "i"
     and not token.is_lead_in
+    and (not token.spelling.touches_dash() or token.spelling.is_capitalized())
 }
 
-fn fits_spelling(token: Token) -> Bool {
-  not token.spelling.has_word() or (is_letter(token) and not token.spelling.may_be_piece())
-}
+fn fits_spelling(token: Token) -> Bool { not token.spelling.has_word() or is_whole_letter(token) }
+
+fn is_whole_letter(token: Token) -> Bool { is_letter(token) and not token.spelling.is_cut_off() }
 
 // In a script with no capitals, one character is often a whole word.
 fn is_letter(token: Token) -> Bool {

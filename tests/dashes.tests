@@ -47,3 +47,8 @@ test "strong doesn't take the last copy of a whole word for a piece" {
   expect tidied("I went to to— Toronto.", each(:light, :strong)) == "I went to— Toronto."
   expect tidied("I saw To— To— Toronto.", :strong) == "I saw Toronto."
 }
+
+test "a letter before a dash can be part of a spelling" {
+  script = each("It's H A W A I I— yes.", "It's H— A— W— A— I— I.", "I was at I I T— yes.")
+  expect tidied(script, each(:light, :medium, :strong)) == script
+}
