@@ -132,10 +132,13 @@ fn protections_in(tokens: [Token], limits: Limits) -> List<Protection> {
     end = passage_end(tokens, start)
     passage = tokens[start..end]
     draft = without_repeats(passage, limits)
-    var kept = List<Size>()
+    var kept = List<Size>(), protection = Protection {}
     for at, removal in draft.removals {
-      protections[start + at] = Protection(passage, kept.last_items(negation_reach))
-      if removal is none { kept.push(at) }
+      protections[start + at] = protection
+      if removal is none {
+        kept.push(at)
+        protection = Protection(passage, kept.last_items(negation_reach))
+      }
     }
 
     // An interruption may have left a repeat in, and then its words need what their copies have.

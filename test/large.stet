@@ -30,6 +30,8 @@ fn main() {
   check("to a- to b- to c- to d- to e- to f- to g- to h-", 2)
   check("not [coughs] guilty, I mean, guilty", size)
   check("[coughs] the", size, first: "not")
+  check("[coughs],", size, first: "not")
+  check("uh; uh;", 1, first: "so")
   check("um!:", 1, first: "so")
 }
 
