@@ -11,7 +11,7 @@ import ./lexicon { Lexicon }
 import ./meaning { Protection, negation_reach }
 import ./search { without_repeats }
 import ./spelling { marks_after_note }
-import ./tokens { Token, passage_end, read_tokens }
+import ./tokens { Token, lie_in, passage_end, read_tokens }
 
 // Returns, for each word, what would protect a start that began there if nothing had interrupted
 // its speaker. The entry is left empty where the search can see all of that for itself.
@@ -25,14 +25,12 @@ pub fn carried_protections(
   claim result.size == tokens.size
 
   var carried = List.filled(tokens.size, Protection {})
-  sentences = protected_sentences(words, tokens)
+  sentences =
+    protected_sentences(words, tokens).filter(sentence => needs_rereading(tokens, sentence))
   if sentences.is_empty() { return carried }
 
   doubting = lexicon.without_split_negations()
   for sentence in sentences {
-    is_interrupted = sentence[1..].any(index => tokens[index].starts_passage)
-    if not is_interrupted and not sentence.any(index => may_be_stumble(tokens[index])) { continue }
-
     speech = sentence.map(index => Word {
       text: spoken_part(words[index].text, tokens[index]),
       speaker: "",
@@ -84,8 +82,16 @@ fn protected_sentences(words: [Word], tokens: [Token]) -> List<List<Size>> {
   sentences
 }
 
-fn may_be_stumble(token: Token) -> Bool {
-  token.spelling.touches_dash() or token.is_in_split_negation
+fn needs_rereading(tokens: [Token], sentence: [Size]) -> Bool {
+  require lie_in(sentence, tokens)
+
+  for at, index in sentence {
+    token = tokens[index]
+    is_interrupted = at > 0 and token.starts_passage
+    if is_interrupted or token.spelling.touches_dash() or token.is_in_split_negation { return true }
+  }
+
+  false
 }
 
 fn is_speakers_own(token: Token) -> Bool { not token.is_in_note or token.pauses_speech() }
