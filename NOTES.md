@@ -2,6 +2,12 @@
 
 ## Open questions about the spec
 Each says what the program does today, and then the alternative.
+1. Should a number in a restart carry on past a note, a silence or a listener? It ends there, so
+   medium makes "It's twenty, it's twenty [coughs] five" into "It's twenty [coughs] five". Otherwise
+   that start would stay, as it does without the cough.
+2. Should a note be kept when it's written inside a word? That word is spoken, so
+   "Bos[inaudible]ton" can go with an abandoned start. Otherwise any start with a bracket would
+   stay.
 1. Is a start that ends on a lead-in always unfinished? It's taken to be, so medium makes "I had to,
    I mean, I quit" into "I quit". Otherwise "We walked to, I mean, we drove home" would stay in.
 
@@ -38,8 +44,8 @@ Matching
 - A ' or ’ beside a word's letters could be an apostrophe or a quotation mark. It's part of the word
   ("goin'"), and a revised start that holds such a word stays unless the restart repeats it.
 - Of two copies, the later one is kept, with its time.
-- A fragment ends in a single hyphen ("th- the"), or at strong in a dash ("—", "–" or "--"). One with
-  a hyphen isn't half of a double, and one with a dash is never the start of a negation ("I do—
+- A fragment ends in a single hyphen ("th- the"), or at strong in a dash ("—", "–" or "--"). One
+  with a hyphen isn't half of a double, and one with a dash is never the start of a negation ("I do—
   don't you?"). Nor is it the copy that's kept of a whole word ("to to— Toronto").
 - A double still counts with a comma, a filler, a fragment or a stutter inside it. It stays even
   where the restart repeats it, so "she had had, she had had enough" is left whole. At every

@@ -45,8 +45,18 @@ long a silence a match may cross (3 s). tidier.stet documents each field.
 
 It matches words and doesn't parse sentences, so it can take a meant repeat for a slip, most often
 at `strong`. When in doubt it leaves the words in: "at three, I mean, at four" comes back as it was
-said. NOTES.md has the details, and the cases where it's known to guess wrong. A day of speech
-(240,000 words) takes about 0.15 s.
+said. NOTES.md has the details. These are known limits:
+- Every strength shortens "Who did you talk to to get it?" to "Who did you talk to get it?".
+- From `medium` up, "When I say now, I mean now" becomes "When I say now".
+- A start that ends on a lead-in counts as unfinished, so `medium` makes "I had to, I mean, I quit"
+  into "I quit".
+- "Uh uh" stays as a no only with a mark or the turn's edge on each side. Where it isn't set off, as
+  in "I said uh uh to him", it's deleted.
+- Below `strong`, only a hyphen marks a broken-off piece, so "yester— yesterday" waits for `strong`.
+- Only square brackets make a note, so `(coughs)` and `<laughs>` count as spoken words.
+
+A day of speech (240,000 words) takes about 0.15 s, or twice that if it has no punctuation and is
+often interrupted.
 
 Text in square brackets is the transcriber's note. It never loses a word or gains a capital, and one
 that opens a sentence never gains a mark, so "Um, [laughs] we left" becomes "[laughs] We left".
@@ -58,7 +68,8 @@ always tell which. That sets a limit on each of two strengths:
   shortens "I was scared, I mean, I was shaking" to "I was shaking".
 - `strong` guesses more boldly, so **its result needs reading over**. It can drop a finished
   statement: "I quit, I mean, I had to" becomes "I had to". It can also garble a sentence: "I love
-  the city, I mean, the food is great" becomes "I love the food is great".
+  the city, I mean, the food is great" becomes "I love the food is great", and "Thank you— your
+  help mattered" becomes "Thank your help mattered".
 
 ## What's proved
 These hold for every transcript, vocabulary and strength. A *passage* is a run of one speaker's
@@ -87,7 +98,7 @@ words with no sentence end, quotation mark, bracket or long silence inside it.
 - Apart from repeats, `medium` removes a start only before a correction phrase. Unless that start
   ends on a lead-in or is cut off, the restart says all of it again in order, or changes at most one
   word and ends there. Words that were already removed don't count.
-- A start, a stutter or a repeat stays if a semicolon or a colon follows its last word or the fillers
+- No start, stutter or repeat is cut if a semicolon or a colon follows its last word or the fillers
   after that word, unless a correction phrase goes with it.
 - A word in a note is never deleted, and gains no capital. If the note opens a sentence, it gains no
   comma, dash, colon, stop or question mark that it didn't have. Punctuation that's listed as a word
@@ -114,11 +125,12 @@ it's made (src/cuts.stet).
 - Recognizing a negation or a number that isn't listed as it stands, such as "didn't", "21st" or
   "twenty-one", and that a number of several words is repeated in full. The English lists may
   still miss some.
-- Looking up which two words a hyphen would make a negation.
+- Looking up which two words a hyphen would make a negation, and which marks set them off.
 - That a correction stays if it may take back a negation or part of a number before its start, even
   past a note, a long silence or another speaker's turn.
-- That an ambiguous filler stays where it's ordinary speech, and that acronyms and spelled letters
-  stay.
+- That an ambiguous filler stays where it's ordinary speech, even after a listener's turn, and that
+  acronyms and spelled letters stay.
+- That no clause is lost to a repeat with a semicolon or a colon inside it.
 - Finding a double that has a filler, a fragment, a stutter or punctuation listed as a word inside
   it.
 - Finding any other note, such as "[laughs]," or one inside another, and where a note ends. Also

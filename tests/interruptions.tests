@@ -14,6 +14,16 @@ test "a negation or a number that's taken back past an interruption doesn't retu
   expect tidy(spoken(script), each(Strength.all)).deletions.is_empty()
 }
 
+test "a silence of 5 seconds doesn't end the protection" {
+  var words = spoken("He is not guilty, I mean, guilty.")
+  for edit word in words[3..] {
+    word.start += 5s
+    word.end += 5s
+  }
+
+  expect tidy(words, each(Strength.all)).deletions.is_empty()
+}
+
 test "the end of a sentence or a clause still ends the protection" {
   expect tidied("I did not drive. We flew [coughs] to Boston, I mean, to Reno.")
     == "I did not drive. We flew [coughs] to Reno."

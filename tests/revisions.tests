@@ -1,4 +1,4 @@
-import tidier { Vocabulary, tidy }
+import tidier { Strength, Vocabulary, tidy }
 import ./helpers { spoken, tidied }
 
 const meeting = "we went to, uh, we went to the, I mean, to a meeting."
@@ -225,4 +225,16 @@ test "a correction that may take back a negation is left whole" {
   )
 
   expect tidied(script, each(:medium, :strong)) == script
+}
+
+test "the limits that README.md gives" {
+  (script, strength, expected) = each(
+    ("Who did you talk to to get it?", Strength.light, "Who did you talk to get it?"),
+    ("When I say now, I mean now", Strength.medium, "When I say now"),
+    ("I had to, I mean, I quit", Strength.medium, "I quit"),
+    ("I said uh uh to him", Strength.light, "I said to him"),
+    ("(knock knock) <laughs> <laughs>", Strength.light, "(knock) <laughs>"),
+  )
+
+  expect tidied(script, strength) == expected
 }
