@@ -32,6 +32,7 @@ pub fn mark(edit passage: [Token], lexicon: Lexicon, context: Context) {
 
   mark_doubles(edit passage, positions, lexicon.doubles)
   prove has_doubles_marked(passage, passage.size, lexicon.doubles.listed)
+  spec earlier = passage
   mark_fillers(edit passage, lexicon.fillers, context)
 
   // The strengths differ on whether a word before a dash is whole. A double that either reading
@@ -42,6 +43,9 @@ pub fn mark(edit passage: [Token], lexicon: Lexicon, context: Context) {
   mark_corrections(edit passage, lexicon.corrections)
   mark_spread_doubles(edit passage, lexicon.doubles, :strong)
   if has_dash { mark_spread_doubles(edit passage, lexicon.doubles, :medium) }
+
+  // The doubles that were marked first are still marked.
+  prove keeps_doubles(passage, earlier)
 }
 
 fn mark_spread_doubles(edit passage: [Token], doubles: Phrases, strength: Strength) {

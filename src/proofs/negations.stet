@@ -17,9 +17,6 @@ pub proof fn halves_last(tokens: [Token], earlier: [Token], lexicon: Lexicon) {
     is_half_of_negation(tokens, at, lexicon) == is_half_of_negation(earlier, at, lexicon)
   }
 
-  prove every edge in 0..tokens.size + 1 { is_break(tokens, edge) == is_break(earlier, edge) }
-  prove every at in 0..tokens.size { follows_break(tokens, at) == follows_break(earlier, at) }
-  prove every at in 0..tokens.size { precedes_break(tokens, at) == precedes_break(earlier, at) }
   prove every first in 0..tokens.size {
     every second in 0..tokens.size {
       is_split_negation(earlier, first, second, lexicon)
@@ -31,7 +28,5 @@ pub proof fn halves_last(tokens: [Token], earlier: [Token], lexicon: Lexicon) {
       == lexicon.is_split_negation(earlier[first].key, earlier[second].key)
     prove follows_break(tokens, first) == follows_break(earlier, first)
     prove precedes_break(tokens, second) == precedes_break(earlier, second)
-    unfold is_split_negation(earlier, first, second, lexicon)
-    unfold is_split_negation(tokens, first, second, lexicon)
   }
 }
