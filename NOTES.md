@@ -8,8 +8,6 @@ Each says what the program does today, and then the alternative.
 2. Should a note be kept when it's written inside a word? That word is spoken, so
    "Bos[inaudible]ton" can go with an abandoned start. Otherwise any start with a bracket would
    stay.
-1. Is a start that ends on a lead-in always unfinished? It's taken to be, so medium makes "I had to,
-   I mean, I quit" into "I quit". Otherwise "We walked to, I mean, we drove home" would stay in.
 
 ## Rules that must always hold
 1. Every word in the tidy version is one that I said, in the order that I said it, with my name and
