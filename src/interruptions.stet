@@ -6,6 +6,8 @@
 // over two things that are kept but may be stumbles, as in "not g— guilty" and "not, uh uh,
 // guilty".
 
+must not panic
+
 import ../tidier { Limits, Word }
 import ./lexicon { Lexicon }
 import ./meaning { Protection, negation_reach }
