@@ -2,14 +2,16 @@
 
 ## Open questions about the spec
 Each says what the program does today, and then the alternative.
-1. Should a number in a restart carry on past a note, a silence or a listener? It ends there, so
-   medium makes "It's twenty, it's twenty [coughs] five" into "It's twenty [coughs] five". Otherwise
-   that start would stay, as it does without the cough.
-2. Should a note be kept when it's written inside a word? That word is spoken, so
-   "Bos[inaudible]ton" can go with an abandoned start. Otherwise any start with a bracket would
-   stay.
+1. Should a correction phrase be queried where the search wouldn't act on it? Every kept one is, so
+   that "Tuesday. Sorry, Wednesday" is found, but so are "Sorry, I'm late" and "you know what I
+   mean". Otherwise one that opens a passage or ends a clause would raise no query.
+2. Should a ruling on part of a guess leave a query for the rest? The whole query is dropped, so
+   that counts as ruling on all of its words. Otherwise it would stay until each was ruled on.
+3. Should a word such as "goin'" be open to a strike? It's refused, since its apostrophe could be a
+   quotation mark. Otherwise a strike could take one of a pair of single quotes.
 
 ## Rules that must always hold
+Rules 6, 9 and 10 bind only the automatic tidying. The others hold whatever an editor rules.
 1. Every word in the tidy version is one that I said, in the order that I said it, with my name and
    its time.
 2. No word disappears without a reason being given.
@@ -24,10 +26,14 @@ Each says what the program does today, and then the alternative.
 9. A note, a silence or a listener between my "not" and the words that I then correct never lets
    through a cut that the "not" would have stopped.
 10. Below strong, no word of mine is deleted as a piece of a longer one unless it ends in a hyphen.
+11. A word that an editor validly rules to keep is kept, unless it's only punctuation.
+12. Until an editor rules on it, every word that strong deletes and medium would keep lies in a
+    query.
 
 ## Other rules
 Input
-- No input is refused. Words are read in the order given, and times only serve to measure silences.
+- No transcript is refused. Words are read in the order given, and times only serve to measure
+  silences.
 - A word is kept or deleted whole, so a stutter that's written as one word ("b-b-but") stays.
 - Punctuation that's listed as a word ("--") is reported as deleted, and joins the word before it in
   its turn, if there is one. So a "-" by itself is a dash, and never a minus sign. A quotation mark
@@ -113,3 +119,25 @@ Punctuation
 - Punctuation that's listed as a word joins the word before it inside a note too. Just after a note,
   it counts as the note's own.
 - A turn that's all fillers disappears from the text.
+
+Queries
+- An abandoned word counts as repeated only if its deletion names a copy, so a start with a
+  broken-off piece in it is a guess. A run includes its fillers and punctuation listed as words.
+- Each correction phrase has its own query, unless it lies inside a longer one. It's set off as an
+  ambiguous filler is, and has no mark inside it except after a negation or a number ("no, wait").
+- Repeated numbers and spelled letters are queried. A repeat is let off only if all of its words are
+  in doubles, or in an "uh uh" that stays.
+
+Rulings
+- A strike may delete a word that a keep restored from outside its own range.
+- The joiners inside a number can't be struck, even past a filler, a fragment or a deleted word.
+- A word with a bracket or a quotation mark anywhere in it can't be struck. An apostrophe counts,
+  unless it's inside the word.
+- A passage keeps a word to carry any quotation mark or bracket of its deleted words ("“Um, go,
+  uh”"). A strike that would leave none is refused. If it takes several strikes to leave none, those
+  that reach its last word are refused.
+- Refusals are ordered by first position, then last, with keeps first. Each gives one reason:
+  backward, outside the transcript, overlapping a keep, or else the first word that can't be struck.
+- A restored filler keeps the comma that sets it off, though the filler beside it goes.
+- Of the words struck from the start of a sentence, only the first passes on its capital. A "¿" or a
+  "¡" goes if the rest of its sentence does.

@@ -54,6 +54,10 @@ said. NOTES.md has the details. These are known limits:
   in "I said uh uh to him", it's deleted.
 - Below `strong`, only a hyphen marks a broken-off piece, so "yester— yesterday" waits for `strong`.
 - Only square brackets make a note, so `(coughs)` and `<laughs>` count as spoken words.
+- A note that's written inside a word is part of that spoken word, so "Bos[inaudible]ton" can go
+  with an abandoned start.
+- A number in a restart ends at a note, a long silence or a listener's turn, so `medium` makes "It's
+  twenty, it's twenty [coughs] five" into "It's twenty [coughs] five".
 
 A day of speech (240,000 words) takes about 0.15 s, or twice that if it has no punctuation and is
 often interrupted.

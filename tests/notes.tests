@@ -181,3 +181,7 @@ test "a note of any shape keeps all that would go from speech" {
 test "punctuation that's listed as a word in a note joins the word before it" {
   expect tidied("[knock , knock] Hello.") == "[knock, knock] Hello."
 }
+
+test "a known limit: a note inside a word goes with an abandoned start" {
+  expect tidied("We flew to Bos[inaudible]ton, I mean, to Reno.") == "We flew to Reno."
+}

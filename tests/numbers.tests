@@ -78,3 +78,7 @@ test "a number nearby doesn't keep a false start in, unless it could be part of 
   script = "It's a two by four plank, I mean, four planks."
   expect tidied(script, :strong) == script
 }
+
+test "a known limit: a number in a restart ends at a note" {
+  expect tidied("It's twenty, it's twenty [coughs] five") == "It's twenty [coughs] five"
+}
