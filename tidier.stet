@@ -11,10 +11,12 @@ import ./src/grounds { has_grounds, kept_flags }
 import ./src/interruptions { carried_protections }
 import ./src/letters { are_spellings_borne_out }
 import ./src/lexicon { Lexicon, keys_of_each }
+import ./src/meaning { Protection }
 import ./src/negations { has_split_negations_marked }
 import ./src/notes { has_notes_marked }
 import ./src/phrases { is_said_at, is_word_of }
 import ./src/punctuation { find_leads, opens_sentence, repaired }
+import ./src/queries { find_queries }
 import ./src/repeats { is_plain_stutter }
 import ./src/search { find_removals, last_copy }
 import ./src/spelling { Spelling, is_only_punctuation, is_same_but_for_capital, key_of }
@@ -101,8 +103,29 @@ pub data Deletion {
   repeated_at: Size?,
 }
 
-// Each word of the transcript is in one of these lists, and both are in the transcript's order.
-pub data Tidied { kept: List<KeptWord>, deletions: List<Deletion> }
+// Why a place needs checking.
+pub table QueryKind | description: Str {
+  guess             | "a deletion that may have lost something"
+}
+
+// A place for an editor to check. `first` and `last` are positions in the transcript, and the times
+// run from the start of the first word to the end of the last.
+pub data Query {
+  kind: QueryKind,
+  speaker: Text,
+  first: Size,
+  last: Size,
+  start: Duration,
+  end: Duration,
+}
+
+pub data Tidied {
+  // Each word of the transcript is in one of these two lists, and both are in its order.
+  kept: List<KeptWord>,
+  deletions: List<Deletion>,
+  // Ordered by first position, and then by last.
+  queries: List<Query> = [],
+}
 
 // Tidies a transcript, whose words are given in the order in which they're to be read.
 export fn tidy(
@@ -217,6 +240,8 @@ export fn tidy(
   tokens = read_tokens(words, indexed, limits.longest_pause)
   carried = carried_protections(words, tokens, indexed, limits)
   removals = find_removals(tokens, carried, strength, limits)
+  exceeds_medium = compare_with_medium(tokens, carried, removals, strength, limits)
+  queries = find_queries(words, tokens, removals, exceeds_medium)
   kept = kept_words(words, tokens, removals)
 
   prove every at, token in tokens {
@@ -240,7 +265,7 @@ export fn tidy(
     prove if tokens[index].is_essential() { kept.any(word => word.index == last) }
   }
 
-  tidied = Tidied { kept, deletions: deleted_words(words, removals) }
+  tidied = Tidied { kept, deletions: deleted_words(words, removals), queries }
   prove tidied.kept_flags(words.size) == kept_flags(removals)
   prove every deletion in tidied.deletions { removals[deletion.index] == deletion.removal() }
   tidied
@@ -264,6 +289,22 @@ export fn Tidied.text(self) -> Text {
   }
 
   text
+}
+
+// Reports, for each word, whether it was removed though medium would keep it.
+fn compare_with_medium(
+  tokens: [Token],
+  carried: [Protection],
+  removals: [Removal?],
+  strength: Strength,
+  limits: Limits,
+) -> List<Bool> {
+  require tokens.size == carried.size == removals.size
+  claim result.size == tokens.size
+
+  if strength != :strong { return List.filled(tokens.size, false) }
+  at_medium = find_removals(tokens, carried, :medium, limits)
+  List.filled_by(tokens.size, at => removals[at] is not none and at_medium[at] is none)
 }
 
 fn kept_words(words: [Word], tokens: [Token], removals: [Removal?]) -> List<KeptWord> {

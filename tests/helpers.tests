@@ -1,4 +1,4 @@
-import tidier { Strength, Vocabulary, Word, tidy }
+import tidier { Strength, Tidied, Vocabulary, Word, tidy }
 
 // What can come between two words of a script without adding to what their speaker said.
 pub const interruptions: List<Text> = [
@@ -40,4 +40,9 @@ pub fn tidied(
   vocabulary: Vocabulary = Vocabulary {},
 ) -> Text {
   tidy(spoken(script), strength, vocabulary).kept.map(word => word.text).join(" ")
+}
+
+// Lists the queries, as in "guess 0-4, guess 7-8".
+pub fn queries_in(outcome: Tidied) -> Text {
+  outcome.queries.map(query => "{query.kind.name} {query.first}-{query.last}").join(", ")
 }

@@ -1,0 +1,43 @@
+import tidier { Query, Strength, Vocabulary, tidy }
+import ./helpers { queries_in, spoken }
+
+fn queried(
+  script: Str,
+  strength: Strength = :medium,
+  vocabulary: Vocabulary = Vocabulary {},
+) -> Text {
+  queries_in(tidy(spoken(script), strength, vocabulary))
+}
+
+test "a start that isn't all said again is a guess, with its speaker and times" {
+  outcome = tidy(spoken("He gave in, I mean, he was tired."), :medium)
+  expect outcome.text() == "Ann: He was tired."
+  expect outcome.queries
+    == [Query { kind: :guess, speaker: "Ann", first: 0, last: 4, start: 0ms, end: 1450ms }]
+}
+
+test "sure deletions, ordinary speech, doubles and notes raise no query" {
+  script = each(
+    "Um, I, I saw th- the dog.",
+    "We flew, we flew to Reno.",
+    "I felt sorry for him.",
+    "She had had enough.",
+    "[knock knock] Come in.",
+    "I don't, I mean, I really don't.",
+    "",
+  )
+
+  expect queried(script, each(Strength.all)) == ""
+}
+
+test "what only strong deletes is a guess" {
+  script = "I went to New York, New York."
+  expect queried(script) == ""
+  expect queried(script, :strong) == "guess 3-4"
+}
+
+test "a guess covers its whole run, within one turn" {
+  expect queried("We went to, uh, we went to the, I mean, to a meeting.") == "guess 6-9"
+  expect queried("Yes, um. Uh, he gave in, I mean, he was tired.") == "guess 1-7"
+  expect queried("Yes, um. | Uh, he gave in, I mean, he was tired.") == "guess 2-7"
+}
