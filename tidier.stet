@@ -106,6 +106,7 @@ pub data Deletion {
 // Why a place needs checking.
 pub table QueryKind | description: Str {
   guess             | "a deletion that may have lost something"
+  repeat_left_in    | "a word that was kept twice in a row"
 }
 
 // A place for an editor to check. `first` and `last` are positions in the transcript, and the times

@@ -14,7 +14,10 @@ pub fn find_queries(
 ) -> List<Query> {
   require words.size == tokens.size == removals.size == exceeds_medium.size
 
-  guesses(tokens, removals, exceeds_medium).map(span => query_at(words, span, :guess))
+  var queries = guesses(tokens, removals, exceeds_medium).map(span => query_at(words, span, :guess))
+  queries += repeats_left_in(tokens, removals).map(span => query_at(words, span, :repeat_left_in))
+  queries.sort_by(query => (query.first, query.last))
+  queries
 }
 
 fn query_at(words: [Word], span: Span, kind: QueryKind) -> Query {
@@ -37,3 +40,28 @@ fn guesses(tokens: [Token], removals: [Removal?], exceeds_medium: [Bool]) -> Lis
 fn is_unrepeated(entry: Removal?) -> Bool {
   entry is some(removal) and removal.reason == :abandoned_start and removal.repeated_at is none
 }
+
+fn repeats_left_in(tokens: [Token], removals: [Removal?]) -> List<Span> {
+  require removals.size == tokens.size
+  claim every span in result { span.last < tokens.size }
+
+  var repeats = List<Span>(), next: Size = 0
+  for first, token in tokens {
+    if first < next or removals[first] is not none or token.is_in_note { continue }
+    var last = first, is_meant = is_meant_to_repeat(token)
+    for at in first + 1..tokens.size {
+      if tokens[at].starts_passage { break }
+      if removals[at] is not none { continue }
+      if tokens[at].key != token.key or tokens[at].is_in_note { break }
+      last = at
+      is_meant = is_meant and is_meant_to_repeat(tokens[at])
+    }
+
+    if last > first and not is_meant { repeats.push(Span { first, last }) }
+    next = last + 1
+  }
+
+  repeats
+}
+
+fn is_meant_to_repeat(token: Token) -> Bool { token.is_in_double or token.is_in_split_negation }

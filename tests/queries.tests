@@ -41,3 +41,26 @@ test "a guess covers its whole run, within one turn" {
   expect queried("Yes, um. Uh, he gave in, I mean, he was tired.") == "guess 1-7"
   expect queried("Yes, um. | Uh, he gave in, I mean, he was tired.") == "guess 2-7"
 }
+
+test "a word that's kept twice or more in a row is one query" {
+  expect queried("Where were you on, on the night?") == "repeat_left_in 3-4"
+  expect queried("Dial five, uh, five , Five, one.") == "repeat_left_in 1-5"
+  expect queried("A N N A") == "repeat_left_in 1-2"
+  expect queried("Then it went on, on and on.") == "repeat_left_in 3-4"
+}
+
+test "a repeat isn't queried across passages, in a double or in a no" {
+  script = each(
+    "Go. Go.",
+    "go | go",
+    "go ~ go",
+    "go [coughs] go",
+    "go “go”",
+    "( ( go ) )",
+    "It was very, uh, very, very bad.",
+    "Uh uh, he fell.",
+    "Uh uh, uh uh.",
+  )
+
+  expect queried(script, each(Strength.all)) == ""
+}
