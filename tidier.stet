@@ -104,9 +104,10 @@ pub data Deletion {
 }
 
 // Why a place needs checking.
-pub table QueryKind | description: Str {
-  guess             | "a deletion that may have lost something"
-  repeat_left_in    | "a word that was kept twice in a row"
+pub table QueryKind  | description: Str {
+  guess              | "a deletion that may have lost something"
+  correction_left_in | "a correction phrase that was kept"
+  repeat_left_in     | "a word that was kept twice in a row"
 }
 
 // A place for an editor to check. `first` and `last` are positions in the transcript, and the times

@@ -41,6 +41,7 @@ pub fn mark(edit passage: [Token], lexicon: Lexicon, context: Context) {
   reclaim_fillers(edit passage, lexicon, context, :strong)
   if has_dash { reclaim_fillers(edit passage, lexicon, context, :medium) }
   mark_corrections(edit passage, lexicon.corrections)
+  measure_corrections(edit passage, lexicon.corrections, context)
   mark_spread_doubles(edit passage, lexicon.doubles, :strong)
   if has_dash { mark_spread_doubles(edit passage, lexicon.doubles, :medium) }
 
@@ -95,9 +96,8 @@ fn mark_fillers(edit passage: [Token], fillers: Phrases, context: Context) {
   claim are_fillers_listed(passage, keys_in(old passage), fillers.listed)
   claim misses_no_filler(passage, fillers)
 
-  // A silence or a note begins a passage, but doesn't set off the words after it.
-  is_set_off = context.follows_mark or (passage.first()?.spelling.opens_quote() else false)
-  mark_asides(edit passage, fillers, context, if is_set_off { 0 } else { 1 })
+  ambiguous_from: Size = if is_set_off(passage, context) { 0 } else { 1 }
+  mark_asides(edit passage, fillers, context, ambiguous_from)
   if not passage.all(token => token.is_noise()) { return }
 
   // An ambiguous filler may be a whole answer, as in "Uh, yeah." And with all of its words gone, a
@@ -106,6 +106,11 @@ fn mark_fillers(edit passage: [Token], fillers: Phrases, context: Context) {
   is_quoted = passage.any(token => token.spelling.opens_quote() or token.spelling.closes_quote())
     or (context.precedes_lone_quote and passage.any(token => token.follows_lone_quote))
   if not is_quoted { mark_asides(edit passage, fillers, context, passage.size) }
+}
+
+// A silence or a note begins a passage, but doesn't set off the words after it.
+fn is_set_off(passage: [Token], context: Context) -> Bool {
+  context.follows_mark or (passage.first()?.spelling.opens_quote() else false)
 }
 
 // Marks the fillers, but no ambiguous one that begins before the position `ambiguous_from`.
@@ -166,6 +171,32 @@ fn is_correcting(passage: [Token], at: Size, phrase: Phrase) -> Bool {
   previous = passage[at - 1]
   last = passage[at + phrase.keys.size - 1]
   previous.is_paused() or previous.is_filler or previous.is_lead_in or last.ending == :open
+}
+
+// An editor should also see the phrases that the search can't use, such as one that opens a passage
+// or holds a negation.
+fn measure_corrections(edit passage: [Token], corrections: Phrases, context: Context) {
+  for at in 0..passage.size {
+    size = corrections.longest(passage[at].key, phrase => may_correct(passage, at, phrase, context))
+    passage[at].correction_size = size
+  }
+}
+
+fn may_correct(passage: [Token], at: Size, phrase: Phrase, context: Context) -> Bool {
+  require at < passage.size
+
+  said = passage[at..].first_items(phrase.keys.size)
+  if said.size < phrase.keys.size { return false }
+  for i, token in said {
+    if token.key != phrase.keys[i] or token.is_in_note { return false }
+
+    // "No, wait" is one phrase, but "I, mean" isn't.
+    if i > 0 and said[i - 1].ending != :open and not said[i - 1].is_essential() { return false }
+  }
+
+  not phrase.is_ambiguous
+    or (lies_between_marks(passage, at, at + said.size - 1)
+      and (at > 0 or is_set_off(passage, context)))
 }
 
 fn mark_doubles(edit passage: [Token], positions: [Size], doubles: Phrases) {
@@ -283,11 +314,14 @@ fn is_interjected(passage: [Token], at: Size, phrase: Phrase) -> Bool {
     if i > 0 and said[i - 1].ending != :open { return false }
   }
 
-  if not phrase.is_ambiguous { return true }
+  not phrase.is_ambiguous or lies_between_marks(passage, at, at + said.size - 1)
+}
+
+fn lies_between_marks(passage: [Token], first: Size, last: Size) -> Bool {
+  require first <= last < passage.size
 
   // Without its "you know", "It was big, you know?" would turn into a question.
-  is_closed = said[said.size - 1].ending is not (:open | :question)
-  follows_pause(passage, at) and is_closed
+  follows_pause(passage, first) and passage[last].ending is not (:open | :question)
 }
 
 // The words from `at` on are these, within one passage, and none is cut off.

@@ -15,6 +15,8 @@ pub fn find_queries(
   require words.size == tokens.size == removals.size == exceeds_medium.size
 
   var queries = guesses(tokens, removals, exceeds_medium).map(span => query_at(words, span, :guess))
+  queries += corrections_left_in(tokens, removals)
+    .map(span => query_at(words, span, :correction_left_in))
   queries += repeats_left_in(tokens, removals).map(span => query_at(words, span, :repeat_left_in))
   queries.sort_by(query => (query.first, query.last))
   queries
@@ -39,6 +41,22 @@ fn guesses(tokens: [Token], removals: [Removal?], exceeds_medium: [Bool]) -> Lis
 
 fn is_unrepeated(entry: Removal?) -> Bool {
   entry is some(removal) and removal.reason == :abandoned_start and removal.repeated_at is none
+}
+
+fn corrections_left_in(tokens: [Token], removals: [Removal?]) -> List<Span> {
+  require removals.size == tokens.size
+  claim every span in result { span.last < tokens.size }
+
+  var phrases = List<Span>()
+  for first, token in tokens {
+    entries = removals[first..].first_items(token.correction_size)
+    if entries.is_empty() or entries.any(entry => entry is not none) { continue }
+    last = first + entries.size - 1
+    is_inside_another = phrases.last() is some(previous) and last <= previous.last
+    if not is_inside_another { phrases.push(Span { first, last }) }
+  }
+
+  phrases
 }
 
 fn repeats_left_in(tokens: [Token], removals: [Removal?]) -> List<Span> {

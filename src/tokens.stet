@@ -35,6 +35,9 @@ pub data Token {
   ends_speech: Bool,
   is_filler: Bool = false,
   is_correction: Bool = false,
+  // The size of the longest correction phrase that begins here, even one that can't go with a
+  // start.
+  correction_size: Size = 0,
   is_in_double: Bool = false,
   is_in_split_negation: Bool = false,
   is_spelled: Bool = false,

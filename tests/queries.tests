@@ -1,5 +1,5 @@
 import tidier { Query, Strength, Vocabulary, tidy }
-import ./helpers { queries_in, spoken }
+import ./helpers { interruptions, queries_in, spoken }
 
 fn queried(
   script: Str,
@@ -23,11 +23,14 @@ test "sure deletions, ordinary speech, doubles and notes raise no query" {
     "I felt sorry for him.",
     "She had had enough.",
     "[knock knock] Come in.",
-    "I don't, I mean, I really don't.",
     "",
   )
 
   expect queried(script, each(Strength.all)) == ""
+}
+
+test "a start that's all said again is no guess" {
+  expect queried("I don't, I mean, I really don't.") == ""
 }
 
 test "what only strong deletes is a guess" {
@@ -63,4 +66,38 @@ test "a repeat isn't queried across passages, in a double or in a no" {
   )
 
   expect queried(script, each(Strength.all)) == ""
+}
+
+test "each correction phrase that's kept is queried" {
+  expect queried("We left on Tuesday, I mean, Wednesday.") == "correction_left_in 4-5"
+  expect queried("We flew to Boston, sorry, to Reno.", :light) == "correction_left_in 4-4"
+  expect queried("Tuesday, sorry, I mean, Wednesday.")
+    == "correction_left_in 1-1, correction_left_in 2-3"
+  expect queried("Tuesday I mean Wednesday", vocabulary: Vocabulary {
+    corrections: ["I mean", "mean"],
+  }) == "correction_left_in 1-2"
+}
+
+test "a correction phrase is queried even where no start could go with it" {
+  expect queried("We left on Tuesday. I mean, Wednesday.") == "correction_left_in 4-5"
+  expect queried("You know what I mean, Bob.") == "correction_left_in 3-4"
+  expect queried("Tuesday, no, wait, Wednesday.", vocabulary: Vocabulary {
+    corrections: ["no, wait"],
+  }) == "correction_left_in 1-2"
+}
+
+test "an ambiguous correction phrase has to be set off, and an interruption doesn't do that" {
+  gap = each([""] + interruptions)
+  expect queried("I felt {gap} sorry, Bob.") == ""
+  expect queried("Well, {gap} wait for me.") == ""
+  expect tidy(spoken("Tuesday, {gap} sorry, Wednesday."), :medium).queries.size == 1
+}
+
+test "a correction phrase isn't queried in a note, or with a mark or a turn inside it" {
+  expect queried(each("We left [Ann, I mean, Bob] early.", "Am I, mean?", "I | mean")) == ""
+}
+
+test "queries are ordered by first position, and then by last" {
+  expect queried("Go, wait; wait, stop. He gave in, I mean, he was tired.")
+    == "correction_left_in 1-1, repeat_left_in 1-2, correction_left_in 2-2, guess 4-8"
 }
