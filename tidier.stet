@@ -16,8 +16,9 @@ import ./src/negations { has_split_negations_marked }
 import ./src/notes { has_notes_marked }
 import ./src/phrases { is_said_at, is_word_of }
 import ./src/punctuation { find_leads, opens_sentence, repaired }
-import ./src/queries { find_queries }
+import ./src/queries { find_queries, unsettled }
 import ./src/repeats { is_plain_stutter }
+import ./src/rulings { Review, apply_rulings }
 import ./src/search { find_removals, last_copy }
 import ./src/spelling { Spelling, is_only_punctuation, is_same_but_for_capital, key_of }
 import ./src/tokens {
@@ -121,20 +122,40 @@ pub data Query {
   end: Duration,
 }
 
+pub type RulingKind =
+  // Restores each filler that it touches. If it touches any other deleted word but punctuation, it
+  // restores all such words in that run of deletions.
+  | keep
+
+// An editor's decision about the words from `first` to `last`, which are positions in the original
+// transcript. Both are included.
+pub data Ruling { kind: RulingKind, first: Int, last: Int }
+
+// Why a ruling was refused.
+pub table Objection  | description: Str {
+  backward           | "its first position is after its last"
+  outside_transcript | "it reaches outside the transcript"
+}
+
+pub data Refusal { ruling: Ruling, reason: Objection }
+
 pub data Tidied {
   // Each word of the transcript is in one of these two lists, and both are in its order.
   kept: List<KeptWord>,
   deletions: List<Deletion>,
-  // Ordered by first position, and then by last.
+  // These two are ordered by first position, and then by last.
   queries: List<Query> = [],
+  refusals: List<Refusal> = [],
 }
 
-// Tidies a transcript, whose words are given in the order in which they're to be read.
+// Tidies a transcript, whose words are given in the order in which they're to be read. Any
+// rulings apply after the automatic tidying, keeps first, and their order doesn't matter.
 export fn tidy(
   words: [Word],
   strength: Strength,
   vocabulary: Vocabulary = Vocabulary {},
   limits: Limits = Limits {},
+  rulings: [Ruling] = [],
 ) -> Tidied {
   claim never panics
   claim terminates
@@ -241,9 +262,10 @@ export fn tidy(
   indexed = Lexicon(vocabulary)
   tokens = read_tokens(words, indexed, limits.longest_pause)
   carried = carried_protections(words, tokens, indexed, limits)
-  removals = find_removals(tokens, carried, strength, limits)
-  exceeds_medium = compare_with_medium(tokens, carried, removals, strength, limits)
-  queries = find_queries(words, tokens, removals, exceeds_medium)
+  automatic = find_removals(tokens, carried, strength, limits)
+  exceeds_medium = compare_with_medium(tokens, carried, automatic, strength, limits)
+  Review { removals, accepted, refusals } = apply_rulings(tokens, automatic, rulings)
+  queries = unsettled(find_queries(words, tokens, automatic, exceeds_medium), accepted, words.size)
   kept = kept_words(words, tokens, removals)
 
   prove every at, token in tokens {
@@ -267,7 +289,7 @@ export fn tidy(
     prove if tokens[index].is_essential() { kept.any(word => word.index == last) }
   }
 
-  tidied = Tidied { kept, deletions: deleted_words(words, removals), queries }
+  tidied = Tidied { kept, deletions: deleted_words(words, removals), queries, refusals }
   prove tidied.kept_flags(words.size) == kept_flags(removals)
   prove every deletion in tidied.deletions { removals[deletion.index] == deletion.removal() }
   tidied

@@ -136,6 +136,7 @@ fn mark_asides(edit passage: [Token], fillers: Phrases, context: Context, ambigu
     // "ER" is a place and not a filler, unless the transcript is in capitals.
     if has_lower_case and passage[at..at + size].any(token => token.is_in_capitals()) { continue }
     for edit token in passage[at..at + size] { token.is_filler = true }
+    passage[at].filler_size = size
   }
 }
 

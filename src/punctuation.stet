@@ -178,6 +178,7 @@ fn needs_pause(tokens: [Token], at: Size, next_at: Size) -> Bool {
   word = tokens[at]
   next = tokens[next_at]
   if word.is_number and next.is_number { return true }  // "twenty, uh, one"
+  if word.is_filler or next.is_filler { return true }   // An editor restored one.
   if word.is_correction or next.is_correction or starts_over(tokens, at, next_at) { return true }
   if word.is_lead_in { return false }
 

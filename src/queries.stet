@@ -1,6 +1,7 @@
 // Finds the places that an editor should check, from what the automatic tidying removed and kept.
 
-import ../tidier { Query, QueryKind, Word }
+import ../tidier { Query, QueryKind, Ruling, Word }
+import ./coverage { Coverage, is_valid }
 import ./draft { Removal }
 import ./runs { Span, find_runs }
 import ./tokens { Token }
@@ -13,6 +14,7 @@ pub fn find_queries(
   exceeds_medium: [Bool],
 ) -> List<Query> {
   require words.size == tokens.size == removals.size == exceeds_medium.size
+  claim every query in result { query.first <= query.last < words.size }
 
   var queries = guesses(tokens, removals, exceeds_medium).map(span => query_at(words, span, :guess))
   queries += corrections_left_in(tokens, removals)
@@ -20,6 +22,16 @@ pub fn find_queries(
   queries += repeats_left_in(tokens, removals).map(span => query_at(words, span, :repeat_left_in))
   queries.sort_by(query => (query.first, query.last))
   queries
+}
+
+// Returns the queries that none of the accepted rulings overlaps.
+pub fn unsettled(take queries: List<Query>, accepted: [Ruling], size: Size) -> List<Query> {
+  proved require every query in queries { query.first <= query.last < size }
+  proved require every ruling in accepted { is_valid(ruling, size) }
+
+  if accepted.is_empty() { return queries }
+  settled = Coverage(accepted, size)
+  queries.filter(query => not settled.overlaps(query.first, query.last))
 }
 
 fn query_at(words: [Word], span: Span, kind: QueryKind) -> Query {

@@ -34,6 +34,8 @@ pub data Token {
   // A passage can also end at a quotation mark or a bracket, where the speech may go on.
   ends_speech: Bool,
   is_filler: Bool = false,
+  // The size of the filler that begins here.
+  filler_size: Size = 0,
   is_correction: Bool = false,
   // The size of the longest correction phrase that begins here, even one that can't go with a
   // start.

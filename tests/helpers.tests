@@ -1,4 +1,4 @@
-import tidier { Strength, Tidied, Vocabulary, Word, tidy }
+import tidier { Ruling, Strength, Tidied, Vocabulary, Word, tidy }
 
 // What can come between two words of a script without adding to what their speaker said.
 pub const interruptions: List<Text> = [
@@ -39,10 +39,18 @@ pub fn tidied(
   strength: Strength = :medium,
   vocabulary: Vocabulary = Vocabulary {},
 ) -> Text {
-  tidy(spoken(script), strength, vocabulary).kept.map(word => word.text).join(" ")
+  words_in(tidy(spoken(script), strength, vocabulary))
 }
+
+pub fn words_in(outcome: Tidied) -> Text { outcome.kept.map(word => word.text).join(" ") }
 
 // Lists the queries, as in "guess 0-4, guess 7-8".
 pub fn queries_in(outcome: Tidied) -> Text {
   outcome.queries.map(query => "{query.kind.name} {query.first}-{query.last}").join(", ")
 }
+
+pub fn ruled(script: Str, rulings: [Ruling], strength: Strength = :medium) -> Tidied {
+  tidy(spoken(script), strength, rulings: rulings)
+}
+
+pub fn keep(first: Int, last: Int) -> Ruling { Ruling { kind: :keep, first, last } }
