@@ -86,6 +86,7 @@ pub table Reason    | description: Str {
   abandoned_start   | "part of a start that the speaker replaced"
   correction_phrase | "part of the phrase that announced a restart"
   punctuation       | "punctuation with no word"
+  struck            | "struck by the editor"
 }
 
 // `index` is the word's position in the transcript. `text` has its repaired punctuation.
@@ -96,11 +97,11 @@ pub data Deletion {
   index: Size,
   word: Word,
   reason: Reason,
-  // The position of the word with which the speaker started again. It's none for a filler or
-  // punctuation.
+  // The position of the word with which the speaker started again. It's none for a filler,
+  // punctuation or a struck word.
   restart: Size?,
   // The position of the word in the restart that repeats this one, if one does. That word may have
-  // been deleted in its turn, if the speaker restarted more than once.
+  // been deleted in its turn, if the speaker restarted more than once or an editor struck it.
   repeated_at: Size?,
 }
 
@@ -126,6 +127,8 @@ pub type RulingKind =
   // Restores each filler that it touches. If it touches any other deleted word but punctuation, it
   // restores all such words in that run of deletions.
   | keep
+  // Deletes the words that are left in its range.
+  | strike
 
 // An editor's decision about the words from `first` to `last`, which are positions in the original
 // transcript. Both are included.
@@ -135,6 +138,12 @@ pub data Ruling { kind: RulingKind, first: Int, last: Int }
 pub table Objection  | description: Str {
   backward           | "its first position is after its last"
   outside_transcript | "it reaches outside the transcript"
+  overlaps_keep      | "it overlaps a keep"
+  negation           | "it would delete part of a negation"
+  number             | "it would delete part of a number"
+  double             | "it would delete part of a listed double"
+  note               | "it would delete part of a note"
+  quote_or_bracket   | "it would delete a quotation mark or a bracket"
 }
 
 pub data Refusal { ruling: Ruling, reason: Objection }

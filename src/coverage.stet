@@ -34,7 +34,7 @@ pub fn Coverage.overlaps(self, first: Size, last: Int) -> Bool {
 pub fn is_valid(ruling: Ruling, size: Size) -> Bool { 0 <= ruling.first <= ruling.last < size }
 
 // Returns, for each position, the first from there on that's marked.
-pub fn next_marked(is_marked: [Bool]) -> List<Size?> {
+fn next_marked(is_marked: [Bool]) -> List<Size?> {
   claim result.size == is_marked.size
 
   var nexts = List<Size?>.filled(is_marked.size, none), next: Size? = none

@@ -1,9 +1,10 @@
 // Repairs the punctuation on each side of a gap, which is a run of removed words in one turn.
+// An aside is a filler, or a word that an editor struck. What's said here of fillers holds of both.
 
 import ./draft { Removal }
 import ./grounds { kept_flags }
 import ./spelling { Spelling, is_same_but_for_capital }
-import ./tokens { Token, starts_clause }
+import ./tokens { Token }
 
 // How many words back a reader would still notice an echo.
 const short_phrase_size = 5
@@ -14,8 +15,14 @@ pub data Lead {
   opens_sentence: Bool,
   // A removed word had the sentence's capital.
   has_capital: Bool = false,
-  // An abandoned start has begun, so any later capital is a word's own, as in "I" and "Boston".
+  // An abandoned start or a strike has begun, so any later capital is a word's own, as in "I" and
+  // "Boston".
   is_under_way: Bool = false,
+}
+
+fn Lead.open_sentence(edit self) {
+  @opens_sentence = true
+  @is_under_way = false
 }
 
 // Returns an entry for each token. Looking back from each word instead would be slow on a long run
@@ -45,16 +52,17 @@ pub fn find_leads(tokens: [Token], removals: [Removal?]) -> List<Lead> {
       // A capital passes over "[Door slams.]", but not over "[laughs].", whose stop is the
       // speaker's.
       if token.ends_note and spelling.ends_sentence() {
-        lead.opens_sentence = true
+        lead.open_sentence()
         if not spelling.closing.ends_with("]") { lead.has_capital = false }
       }
     } else if removals[at] is none {
       if spelling.is_lone_quote() and not spelling.ends_sentence() { continue }
       lead = Lead { opens_sentence: spelling.ends_sentence() }
     } else {
-      if spelling.ends_sentence() or spelling.opens_quote() { lead.opens_sentence = true }
+      if spelling.opens_quote() { lead.open_sentence() }
       if spelling.is_capitalized() and not lead.is_under_way { lead.has_capital = true }
       if not token.is_noise() { lead.is_under_way = true }
+      if spelling.ends_sentence() { lead.open_sentence() }
     }
   }
 
@@ -83,7 +91,10 @@ pub fn repaired(tokens: [Token], removals: [Removal?], at: Size, lead: Lead) -> 
   var spelling = copy tokens[at].spelling
   if start < at {
     var marks = ""
-    for token in tokens[start..at] { marks += token.spelling.opening }
+    for token in tokens[start..at] {
+      // A struck sentence takes its "¿" with it.
+      if token.ending is :stop | :question { marks = "" } else { marks += token.spelling.opening }
+    }
 
     spelling.open_with(marks)
   }
@@ -91,7 +102,7 @@ pub fn repaired(tokens: [Token], removals: [Removal?], at: Size, lead: Lead) -> 
   is_note = tokens[at].is_in_note
   if lead.opens_sentence and lead.has_capital and not is_note { spelling.capitalize() }
   if end > at + 1 {
-    repair_closing(edit spelling, tokens, at, end, is_note and lead.opens_sentence)
+    repair_closing(edit spelling, tokens, removals, at, end, is_note and lead.opens_sentence)
   }
 
   spelling
@@ -102,11 +113,12 @@ pub fn repaired(tokens: [Token], removals: [Removal?], at: Size, lead: Lead) -> 
 fn repair_closing(
   edit spelling: Spelling,
   tokens: [Token],
+  removals: [Removal?],
   at: Size,
   end: Size,
   is_opening_note: Bool,
 ) {
-  require at < end <= tokens.size
+  require at < end <= tokens.size == removals.size
   claim if is_opening_note { spelling.has_no_new_mark(old spelling) }
 
   if spelling.ends_sentence() { return }
@@ -114,16 +126,19 @@ fn repair_closing(
   // The marks in "[trails off...]" are the note's own, and no filler's.
   if is_opening_note and spelling.closing.ends_with("]") { return }
 
-  // The marks on an abandoned start go with it, and those in a quotation stay inside it, so only
-  // the fillers before either one matter.
-  gap = tokens[at + 1..end]
-  size = gap.find_where(token => not token.is_noise() or token.spelling.opens_quote()) else gap.size
-  noise = gap[..size]
-  last = noise.last_where(token => token.is_filler) else return
-  closers = noise.filter(token => token.is_filler and closes_clause(token.spelling))
+  stop = end_of_asides(tokens, removals, at + 1, end)
+  var asides = List<Size>()
+  for index in at + 1..stop {
+    if is_aside(tokens[index], removals[index]) { asides.push(index) }
+  }
+
+  last = tokens[asides.last() else return]
+  closers = asides.filter(index => closes_clause(tokens[index].spelling))
 
   if not closers.is_empty() {
-    for i, closer in closers {
+    for i, index in closers {
+      closer = tokens[index]
+
       // Each colon would only replace the one before it.
       is_replaced = closer.ending == :colon and i + 1 < closers.size
       if is_replaced and not closer.spelling.closes_quote() { continue }
@@ -133,29 +148,44 @@ fn repair_closing(
   } else if not continues_turn(tokens, end) {
     spelling.replace_pause(marks_left_by(last, is_opening_note))
   } else if spelling.ending() != :colon
-      and trailing_filler(tokens[at + 1..end + 1].first_items(size + 1)) is some(filler) {
-    spelling.replace_pause(marks_left_by(filler, is_opening_note))
-  } else if not is_opening_note and needs_pause(tokens, at, end) {
+      and asides.first_where(index => trails_off(tokens[index], tokens[index + 1..stop + 1]))
+        is some(trailing) {
+    spelling.replace_pause(marks_left_by(tokens[trailing], is_opening_note))
+  } else if not is_opening_note and needs_pause(tokens, removals, at, end) {
     if spelling.ending() == :open { spelling.replace_pause(last.spelling.closing) }
   } else if only_sets_off(tokens[at], last) {
     spelling.replace_pause("")
   }
 }
 
-// Returns the filler whose dash or ellipsis may end a sentence, since a capital comes next.
-fn trailing_filler(tokens: [Token]) -> read Token? {
-  for at, token in tokens {
-    if token.is_filler
-        and token.ending == :dash
-        and tokens[at + 1..].first_where(later => later.spelling.has_word()) is some(next)
-        and next.spelling.is_capitalized()
-        and not next.is_in_capitals() {
-      return token
-    }
+// Returns where the part of a gap ends whose marks may pass to the word before it. Those in a
+// quotation stay inside it, and those in an abandoned start go with it unless its restart is
+// struck.
+fn end_of_asides(tokens: [Token], removals: [Removal?], start: Size, end: Size) -> Size {
+  require start <= end <= tokens.size == removals.size
+  claim start <= result <= end
+
+  struck_size = (removals[start..end].find_last_where(is_struck) else -1) + 1
+  for at in start..end {
+    if is_struck(removals[at]) { continue }
+    if tokens[at].spelling.opens_quote() { return at }
+    if not tokens[at].is_noise() and at - start >= struck_size { return at }
   }
 
-  none
+  end
 }
+
+// Reports whether an aside's dash or ellipsis may end a sentence, since a capital comes next.
+fn trails_off(aside: Token, later: [Token]) -> Bool {
+  aside.ending == :dash
+    and later.first_where(token => token.spelling.has_word()) is some(next)
+    and next.spelling.is_capitalized()
+    and not next.is_in_capitals()
+}
+
+fn is_aside(token: Token, entry: Removal?) -> Bool { token.is_filler or is_struck(entry) }
+
+fn is_struck(entry: Removal?) -> Bool { entry?.reason == :struck }
 
 // A note that opens a sentence has no speech before it for a comma or a stop to end.
 fn marks_left_by(filler: Token, is_opening_note: Bool) -> Text {
@@ -172,8 +202,8 @@ fn only_sets_off(word: Token, filler: Token) -> Bool {
 }
 
 // Reports whether two words would be misread if the pause between them were closed up.
-fn needs_pause(tokens: [Token], at: Size, next_at: Size) -> Bool {
-  require at < next_at < tokens.size
+fn needs_pause(tokens: [Token], removals: [Removal?], at: Size, next_at: Size) -> Bool {
+  require at < next_at < tokens.size == removals.size
 
   word = tokens[at]
   next = tokens[next_at]
@@ -183,7 +213,29 @@ fn needs_pause(tokens: [Token], at: Size, next_at: Size) -> Bool {
   if word.is_lead_in { return false }
 
   // "I said no, uh, people left", "if you like it, uh, it is yours" and "Well, uh, we left"
-  word.is_negation or word.is_in_split_negation or word.key == next.key or starts_clause(tokens, at)
+  word.is_negation
+    or word.is_in_split_negation
+    or word.key == next.key
+    or starts_clause(tokens, removals, at)
+}
+
+// Reports whether a word is the first of its passage or follows a break in the sentence. Asides
+// don't count, and nor do the marks around them.
+fn starts_clause(tokens: [Token], removals: [Removal?], at: Size) -> Bool {
+  require at < tokens.size == removals.size
+
+  var follows_aside = false
+  for earlier in reverse 0..at {
+    token = tokens[earlier]
+    if tokens[earlier + 1].starts_passage { break }
+    if is_aside(token, removals[earlier]) {
+      follows_aside = true
+    } else if token.spelling.has_word() {
+      return token.ending != :open and not follows_aside
+    }
+  }
+
+  true
 }
 
 // Reports whether the two words after a gap were also said just before it. That's a false start

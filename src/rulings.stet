@@ -4,6 +4,7 @@ import ../tidier { Objection, Refusal, Ruling }
 import ./coverage { Coverage, is_valid }
 import ./draft { Removal }
 import ./keeps { restored }
+import ./obstacles { Obstacle, next_obstacles }
 import ./tokens { Token }
 
 // `removals` has an entry for each token, which is none if that token is kept in the end.
@@ -18,9 +19,17 @@ pub fn apply_rulings(tokens: [Token], automatic: [Removal?], rulings: [Ruling]) 
     return Review { removals: automatic, accepted: [], refusals: [] }
   }
 
+  keeps = Coverage(
+    rulings.filter(ruling => ruling.kind == :keep and is_valid(ruling, tokens.size)),
+    tokens.size,
+  )
+  remaining = restored(tokens, automatic, keeps)
+  obstacles = next_obstacles(tokens, remaining)
+
+  // Every strike is judged before any is applied, so their order can't matter.
   var accepted = List<Ruling>(), refusals = List<Refusal>()
   for ruling in rulings {
-    if objection_to(ruling, tokens.size) is some(reason) {
+    if objection_to(ruling, keeps, obstacles) is some(reason) {
       refusals.push(Refusal { ruling, reason })
     } else {
       accepted.push(ruling)
@@ -28,15 +37,30 @@ pub fn apply_rulings(tokens: [Token], automatic: [Removal?], rulings: [Ruling]) 
   }
 
   refusals.sort_by(refusal => (refusal.ruling.first, refusal.ruling.last, Int(refusal.ruling.kind)))
-  Review {
-    removals: restored(tokens, automatic, Coverage(accepted, tokens.size)),
-    accepted,
-    refusals,
-  }
+  strikes = Coverage(accepted.filter(ruling => ruling.kind == :strike), tokens.size)
+  Review { removals: struck(remaining, strikes), accepted, refusals }
 }
 
-fn objection_to(ruling: Ruling, size: Size) -> Objection? {
+fn objection_to(ruling: Ruling, keeps: Coverage, obstacles: [Obstacle?]) -> Objection? {
+  require keeps.next.size == obstacles.size
+
   if ruling.first > ruling.last { return :backward }
-  if not is_valid(ruling, size) { return :outside_transcript }
-  none
+  if not is_valid(ruling, obstacles.size) { return :outside_transcript }
+  if ruling.kind == :keep { return none }
+  if keeps.overlaps(ruling.first, ruling.last) { return :overlaps_keep }
+  obstacle = try obstacles[ruling.first]
+  if obstacle.index <= ruling.last { obstacle.objection } else { none }
+}
+
+fn struck(removals: [Removal?], strikes: Coverage) -> List<Removal?> {
+  require removals.size == strikes.next.size
+
+  List.filled_by(
+    removals.size,
+    index => if removals[index] is none and strikes.overlaps(index, index) {
+      Removal { index, reason: :struck }
+    } else {
+      removals[index]
+    },
+  )
 }

@@ -231,6 +231,26 @@ pub fn marks_after_note(text: Str) -> Text {
   marks
 }
 
+// An apostrophe counts unless it's inside a word, since it could be a quotation mark.
+pub fn has_quote_or_bracket(text: Str) -> Bool {
+  var is_in_word = false, follows_apostrophe = false
+  for c in text.chars {
+    is_letter = c is 'a'..='z' or unicode.is_letter(c) or unicode.is_digit(c)
+    if follows_apostrophe and not is_letter { return true }
+    follows_apostrophe = is_in_word and is_apostrophe(c)
+    if not (is_letter or follows_apostrophe) and is_quote_or_bracket(c) { return true }
+    is_in_word = is_letter or (is_in_word and c == '.')
+  }
+
+  follows_apostrophe
+}
+
+fn is_quote_or_bracket(c: Char) -> Bool {
+  c is ('"' | '\'')
+    or unicode.category(c) is (:open_punctuation | :close_punctuation | :initial_punctuation
+      | :final_punctuation)
+}
+
 table ending_of(mark: Char) -> Ending {
   ',' or '，' or '、' or '،'        => :comma
   '-' or '–' or '—' or '…'          => :dash

@@ -254,20 +254,6 @@ pub spec fn is_rising(positions: [Size]) -> Bool {
   }
 }
 
-// Reports whether a word is the first of its passage or follows a break in the sentence. Fillers
-// don't count, and nor do the marks around them.
-pub fn starts_clause(tokens: [Token], at: Size) -> Bool {
-  require at < tokens.size
-
-  var first = at
-  while first > 0 and not tokens[first].starts_passage and tokens[first - 1].is_noise() {
-    first -= 1
-  }
-
-  if first == 0 or tokens[first].starts_passage { return true }
-  tokens[first - 1].ending != :open and not tokens[first..at].any(token => token.is_filler)
-}
-
 // Reports whether the mark after a word is a break in the sentence, and not just a hesitation.
 pub fn ends_clause(passage: [Token], at: Size) -> Bool {
   require at < passage.size

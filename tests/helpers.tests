@@ -54,3 +54,5 @@ pub fn ruled(script: Str, rulings: [Ruling], strength: Strength = :medium) -> Ti
 }
 
 pub fn keep(first: Int, last: Int) -> Ruling { Ruling { kind: :keep, first, last } }
+
+pub fn strike(first: Int, last: Int) -> Ruling { Ruling { kind: :strike, first, last } }
