@@ -5,6 +5,7 @@ import ./coverage { Coverage, is_valid }
 import ./draft { Removal }
 import ./keeps { restored }
 import ./obstacles { Obstacle, next_obstacles }
+import ./quotes { strike_limits }
 import ./tokens { Token }
 
 // `removals` has an entry for each token, which is none if that token is kept in the end.
@@ -25,12 +26,18 @@ pub fn apply_rulings(tokens: [Token], automatic: [Removal?], rulings: [Ruling]) 
   )
   remaining = restored(tokens, automatic, keeps)
   obstacles = next_obstacles(tokens, remaining)
+  candidates = rulings.filter(
+    ruling => ruling.kind == :strike and objection_to(ruling, keeps, obstacles) is none
+  )
+  limits = strike_limits(tokens, remaining, candidates)
 
   // Every strike is judged before any is applied, so their order can't matter.
   var accepted = List<Ruling>(), refusals = List<Refusal>()
   for ruling in rulings {
     if objection_to(ruling, keeps, obstacles) is some(reason) {
       refusals.push(Refusal { ruling, reason })
+    } else if ruling.kind == :strike and ruling.last >= limits[ruling.first] {
+      refusals.push(Refusal { ruling, reason: :quote_or_bracket })
     } else {
       accepted.push(ruling)
     }

@@ -110,3 +110,17 @@ test "punctuation and capitals are repaired around struck words" {
 
   expect words_in(ruled(script, [ruling])) == expected
 }
+
+test "a quotation keeps a word to carry the marks of its deleted words" {
+  script = "He said, “Um, go home, uh,” and left."
+  expect words_in(ruled(script, [strike(3, 3)])) == "He said, “Home,” and left."
+  expect words_in(ruled(script, [strike(4, 4)])) == "He said, “Go,” and left."
+
+  expect_refusal(
+    script,
+    each(strike(3, 4), strike(0, 7)),
+    :quote_or_bracket,
+    each([], [strike(4, 4)]),
+  )
+  expect_refusal(script, strike(4, 4), :quote_or_bracket, [strike(3, 3)])
+}
