@@ -220,17 +220,18 @@ fn needs_pause(tokens: [Token], removals: [Removal?], at: Size, next_at: Size) -
 }
 
 // Reports whether a word is the first of its passage or follows a break in the sentence. Asides
-// don't count, and nor do the marks around them.
+// don't count, and nor do the marks around them or a start whose restart was struck.
 fn starts_clause(tokens: [Token], removals: [Removal?], at: Size) -> Bool {
   require at < tokens.size == removals.size
 
-  var follows_aside = false
+  var follows_aside = false, follows_strike = false
   for earlier in reverse 0..at {
     token = tokens[earlier]
     if tokens[earlier + 1].starts_passage { break }
     if is_aside(token, removals[earlier]) {
       follows_aside = true
-    } else if token.spelling.has_word() {
+      follows_strike = follows_strike or is_struck(removals[earlier])
+    } else if token.spelling.has_word() and (removals[earlier] is none or not follows_strike) {
       return token.ending != :open and not follows_aside
     }
   }

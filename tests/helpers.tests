@@ -1,3 +1,4 @@
+import random
 import tidier { Ruling, Strength, Tidied, Vocabulary, Word, tidy }
 
 // What can come between two words of a script without adding to what their speaker said.
@@ -56,3 +57,15 @@ pub fn ruled(script: Str, rulings: [Ruling], strength: Strength = :medium) -> Ti
 pub fn keep(first: Int, last: Int) -> Ruling { Ruling { kind: :keep, first, last } }
 
 pub fn strike(first: Int, last: Int) -> Ruling { Ruling { kind: :strike, first, last } }
+
+// Most are short, and a few are backward or reach outside a transcript of this size.
+pub fn random_rulings(edit rng: random.Rng, size: Size) -> List<Ruling> {
+  var rulings = List<Ruling>()
+  for _ in 0..rng.below(8) {
+    first = rng.below(size + 1) - 1
+    last = first + if rng.below(2) == 0 { 0 } else { rng.below(6) - 1 }
+    rulings.push(if rng.below(3) == 0 { keep(first, last) } else { strike(first, last) })
+  }
+
+  rulings
+}

@@ -2,8 +2,8 @@
 // generated, and call none of the package's helpers.
 
 import random
-import tidier { Strength, Tidied, Vocabulary, Word, tidy }
-import ./helpers { spoken }
+import tidier { Ruling, Strength, Tidied, Vocabulary, Word, tidy }
+import ./helpers { keep, random_rulings, spoken, strike }
 
 // There are few words, so that they often repeat.
 const sayings: List<Text> = [
@@ -163,4 +163,36 @@ test "any words, times and lists are accepted" (
   vocabulary: Vocabulary,
 ) {
   expect_every_word_accounted_for(words, tidy(words, strength, vocabulary))
+}
+
+test "the rules hold whatever is ruled, in any order" (seed: u64, strength: Strength) {
+  var rng = random.new(seed)
+  for _ in 0..20 {
+    words = rambling(edit rng)
+    var rulings = random_rulings(edit rng, words.size)
+    if rng.below(4) == 0 { rulings += List.filled_by(words.size, at => strike(at, at)) }
+    tidied = tidy(words, strength, rulings: rulings)
+    expect_every_word_accounted_for(words, tidied)
+    expect_doubles_to_survive(words, tidied)
+    expect tidy(words, strength, rulings: rulings.reversed()) == tidied
+
+    said = words.map(word => word.text)
+    expect (said, quotes(tidied.kept.map(word => word.text))) == (said, quotes(said))
+    for deletion in tidied.deletions {
+      is_essential = essential.any(word => word.bytes == letters(deletion.word.text))
+      if is_essential { expect deletion.repeated_at is not none }
+    }
+  }
+}
+
+test "a keep of everything leaves only punctuation deleted" (seed: u64, strength: Strength) {
+  var rng = random.new(seed)
+  words = rambling(edit rng)
+  tidied = tidy(words, strength, rulings: [keep(0, words.size - 1)])
+  expect tidied.deletions.all(deletion => letters(deletion.word.text).is_empty())
+  expect tidied.queries.is_empty()
+}
+
+test "any rulings are accepted or refused" (words: List<Word>, rulings: List<Ruling>) {
+  expect_every_word_accounted_for(words, tidy(words, :strong, rulings: rulings))
 }
