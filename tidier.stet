@@ -7,7 +7,7 @@ part src/rules
 
 import ./english
 import ./src/draft { Removal }
-import ./src/grounds { has_grounds, kept_flags }
+import ./src/grounds { has_grounds, kept_flags, reasons_are_automatic }
 import ./src/interruptions { carried_protections }
 import ./src/letters { are_spellings_borne_out }
 import ./src/lexicon { Lexicon, keys_of_each }
@@ -16,10 +16,10 @@ import ./src/negations { has_split_negations_marked }
 import ./src/notes { has_notes_marked }
 import ./src/phrases { is_said_at, is_word_of }
 import ./src/punctuation { find_leads, opens_sentence, repaired }
-import ./src/queries { find_queries, unsettled }
+import ./src/queries { find_queries, guess_lasts, is_guess, is_run_ruled_on, unsettled }
 import ./src/repeats { is_plain_stutter }
-import ./src/rulings { Review, apply_rulings }
-import ./src/search { find_removals, last_copy }
+import ./src/rulings { Review, apply_rulings, is_refused }
+import ./src/search { are_sound, find_removals, last_copy }
 import ./src/spelling { Spelling, is_only_punctuation, is_same_but_for_capital, key_of }
 import ./src/tokens {
   Token, describe, describe_breaks, is_listed, listed_word_is_on_list, may_be_spared, read_tokens,
@@ -195,9 +195,15 @@ export fn tidy(
     deletion.is_from(words) and deletion.stays_in_turn(words)
   }
 
-  // Each reason is borne out by the speaker's own words in that passage.
+  // `unruled` has the automatic deletions, and with no rulings there are just those.
+  spec protections = carried_protections(words, marked, lexicon, limits)
+  spec unruled = find_removals(marked, protections, strength, limits)
+  claim if rulings.is_empty() { result.kept_flags(words.size) == kept_flags(unruled) }
+
+  // Each automatic reason is borne out by the speaker's own words in that passage.
   claim every deletion in result.deletions {
-    has_grounds(deletion.removal(), marked, result.kept_flags(words.size), strength)
+    deletion.reason == :struck
+      or has_grounds(deletion.removal(), marked, kept_flags(unruled), strength)
   }
 
   claim every deletion in result.deletions {
@@ -251,10 +257,35 @@ export fn tidy(
     if marked[deletion.index].is_in_note { is_only_punctuation(deletion.word.text) }
   }
 
-  // A plain filler is always deleted, and a plain stutter is never left in.
+  // A valid keep leaves only punctuation deleted.
+  claim every ruling in rulings {
+    if ruling.kind == :keep and 0 <= ruling.first <= ruling.last < words.size {
+      every deletion in result.deletions {
+        if ruling.covers(deletion.index) { is_only_punctuation(deletion.word.text) }
+      }
+    }
+  }
+
+  // A strike that isn't refused leaves no word in its range, and no other word is struck.
+  claim every word in result.kept { not result.strikes(rulings, word.index) }
+  claim every deletion in result.deletions {
+    if deletion.reason == :struck { result.strikes(rulings, deletion.index) }
+  }
+
+  // A word that strong deletes and medium would keep is queried, until its run is ruled on.
+  spec at_medium = find_removals(marked, protections, :medium, limits)
+  claim every index in 0..words.size {
+    if strength == :strong and unruled[index] is not none and at_medium[index] is none {
+      is_guess(result.queries, index)
+        or is_run_ruled_on(marked, unruled, index, rulings, result.refusals)
+    }
+  }
+
+  // With no rulings, a plain filler is always deleted, and a plain stutter is never left in.
   claim every word in result.kept {
     token = marked[word.index]
-    if is_ordinary(token, lexicon)
+    if rulings.is_empty()
+        and is_ordinary(token, lexicon)
         and keys_of_each(vocabulary.fillers).has([token.key])
         and not keys_of_each(vocabulary.ambiguous).has([token.key]) {
       may_be_spared(marked, word.index)
@@ -263,7 +294,9 @@ export fn tidy(
 
   claim are_spellings_borne_out(marked)
   claim every at in 1..words.size {
-    if is_ordinary(marked[at - 1], lexicon) and is_plain_stutter(marked[at - 1], marked[at]) {
+    if rulings.is_empty()
+        and is_ordinary(marked[at - 1], lexicon)
+        and is_plain_stutter(marked[at - 1], marked[at]) {
       result.deletions.any(deletion => at - 1 <= deletion.index <= at)
     }
   }
@@ -273,8 +306,19 @@ export fn tidy(
   carried = carried_protections(words, tokens, indexed, limits)
   automatic = find_removals(tokens, carried, strength, limits)
   exceeds_medium = compare_with_medium(tokens, carried, automatic, strength, limits)
+  proof reasons_are_automatic(automatic, tokens, strength)
   Review { removals, accepted, refusals } = apply_rulings(tokens, automatic, rulings)
-  queries = unsettled(find_queries(words, tokens, automatic, exceeds_medium), accepted, words.size)
+  prove are_sound(removals, tokens)
+  raised = find_queries(words, tokens, automatic, exceeds_medium)
+  queries = unsettled(raised, accepted, words.size)
+  prove every index in 0..words.size {
+    if automatic[index] is not none and exceeds_medium[index] {
+      is_guess(queries, index) or is_run_ruled_on(tokens, automatic, index, rulings, refusals)
+    }
+  } by {
+    guess_lasts(tokens, automatic, index, raised, queries, rulings, accepted, refusals)
+  }
+
   kept = kept_words(words, tokens, removals)
 
   prove every at, token in tokens {
@@ -334,6 +378,9 @@ fn compare_with_medium(
 ) -> List<Bool> {
   require tokens.size == carried.size == removals.size
   claim result.size == tokens.size
+  claim every at, entry in find_removals(tokens, carried, :medium, limits) {
+    if strength == :strong and entry is none and removals[at] is not none { result[at] }
+  }
 
   if strength != :strong { return List.filled(tokens.size, false) }
   at_medium = find_removals(tokens, carried, :medium, limits)

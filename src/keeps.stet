@@ -2,34 +2,58 @@
 
 import ./coverage { Coverage }
 import ./draft { Removal }
-import ./runs { find_runs }
+import ./runs { Span, find_runs }
 import ./tokens { Token }
 
 pub fn restored(tokens: [Token], automatic: [Removal?], keeps: Coverage) -> List<Removal?> {
   require tokens.size == automatic.size == keeps.next.size
-  claim result.size == tokens.size
+  claim result.size == tokens.size and only_restores(result, automatic)
+  claim every at, entry in result {
+    if keeps.has(at) { entry?.reason != :filler and not is_of_start(entry) }
+  }
 
   var removals = copy automatic
   restore_fillers(edit removals, tokens, keeps)
-
-  // Part of an abandoned start could say something that the speaker never meant.
-  for run in find_runs(tokens, automatic) {
-    var is_touched = false
-    for at in run.first..run.last + 1 {
-      if is_of_start(automatic[at]) and keeps.overlaps(at, at) { is_touched = true }
+  runs = find_runs(tokens, automatic)
+  for done, run in runs {
+    invariant only_restores(removals, automatic)
+    invariant every at, entry in removals { entry?.reason != :filler or not keeps.has(at) }
+    invariant every i in 0..done {
+      every at in runs[i].first..runs[i].last + 1 {
+        not (is_of_start(removals[at]) and keeps.has(at))
+      }
     }
 
-    if not is_touched { continue }
-    for at in run.first..run.last + 1 {
-      if is_of_start(automatic[at]) { removals[at] = none }
-    }
+    restore_starts(edit removals, run, keeps)
   }
 
   removals
 }
 
+// Part of an abandoned start could say something that the speaker never meant.
+fn restore_starts(edit removals: [Removal?], run: Span, keeps: Coverage) {
+  require run.last < removals.size == keeps.next.size
+  claim only_restores(removals, old removals)
+  claim every at in run.first..run.last + 1 { not (is_of_start(removals[at]) and keeps.has(at)) }
+
+  var is_touched = false
+  for at in run.first..run.last + 1 {
+    invariant is_touched
+      or every i in run.first..at { not (is_of_start(removals[i]) and keeps.has(i)) }
+
+    if is_of_start(removals[at]) and keeps.has(at) { is_touched = true }
+  }
+
+  if not is_touched { return }
+  for at in run.first..run.last + 1 {
+    if is_of_start(removals[at]) { removals[at] = none }
+  }
+}
+
 fn restore_fillers(edit removals: [Removal?], tokens: [Token], keeps: Coverage) {
   require tokens.size == removals.size == keeps.next.size
+  claim only_restores(removals, old removals)
+  claim every at, entry in removals { entry?.reason != :filler or not keeps.has(at) }
 
   var end = 0
   for at, token in tokens {
@@ -42,4 +66,9 @@ fn restore_fillers(edit removals: [Removal?], tokens: [Token], keeps: Coverage) 
 
 fn is_of_start(entry: Removal?) -> Bool {
   entry?.reason is some(:stutter | :repetition | :abandoned_start | :correction_phrase)
+}
+
+spec fn only_restores(removals: [Removal?], earlier: [Removal?]) -> Bool {
+  removals.size == earlier.size
+    and every at, entry in removals { entry is none or entry == earlier[at] }
 }

@@ -11,10 +11,18 @@ pub data Obstacle { index: Size, objection: Objection }
 pub fn next_obstacles(tokens: [Token], removals: [Removal?]) -> List<Obstacle?> {
   require removals.size == tokens.size
   claim result.size == tokens.size
+  claim every from, next in result {
+    is_clear(tokens, removals, from, next?.index else tokens.size)
+  }
 
   is_joining = find_joiners_in_numbers(tokens, removals)
   var nexts = List<Obstacle?>.filled(tokens.size, none), next: Obstacle? = none
   for index, token in reverse tokens {
+    invariant is_clear(tokens, removals, index, next?.index else tokens.size)
+    invariant every from in index..tokens.size {
+      is_clear(tokens, removals, from, nexts[from]?.index else tokens.size)
+    }
+
     if removals[index] is none
         and objection_to_losing(token, is_joining[index]) is some(objection) {
       next = Obstacle { index, objection }
@@ -67,4 +75,14 @@ fn previous_part(tokens: [Token], removals: [Removal?], from: Size) -> Size? {
   }
 
   none
+}
+
+pub spec fn may_be_struck(token: Token) -> Bool {
+  not (token.is_essential() or token.must_stay() or token.is_in_note)
+}
+
+spec fn is_clear(tokens: [Token], removals: [Removal?], from: Int, end: Int) -> Bool {
+  0 <= from
+    and end <= tokens.size == removals.size
+    and every at in from..end { removals[at] is not none or may_be_struck(tokens[at]) }
 }

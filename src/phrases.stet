@@ -22,6 +22,8 @@ pub fn mark(edit passage: [Token], lexicon: Lexicon, context: Context) {
   claim are_fillers_listed(passage, keys_in(passage), lexicon.fillers.listed)
   claim are_corrections_listed(passage, keys_in(passage), lexicon.corrections.listed)
 
+  measure_corrections(edit passage, lexicon.corrections, context)
+
   // A double can hold a filler, as "uh huh" does, or be spread around one, as "had, uh, h- had" is.
   positions = List.filled_by(passage.size, index => Size(index))
   prove every at in 0..passage.size {
@@ -41,7 +43,7 @@ pub fn mark(edit passage: [Token], lexicon: Lexicon, context: Context) {
   reclaim_fillers(edit passage, lexicon, context, :strong)
   if has_dash { reclaim_fillers(edit passage, lexicon, context, :medium) }
   mark_corrections(edit passage, lexicon.corrections)
-  measure_corrections(edit passage, lexicon.corrections, context)
+  prove misses_no_filler(passage, lexicon.fillers)
   mark_spread_doubles(edit passage, lexicon.doubles, :strong)
   if has_dash { mark_spread_doubles(edit passage, lexicon.doubles, :medium) }
 

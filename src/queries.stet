@@ -1,9 +1,12 @@
 // Finds the places that an editor should check, from what the automatic tidying removed and kept.
 
-import ../tidier { Query, QueryKind, Ruling, Word }
-import ./coverage { Coverage, is_valid }
+part proofs/queries
+
+import ../tidier { Query, QueryKind, Refusal, Ruling, Word }
+import ./coverage { Coverage, covers, is_valid }
 import ./draft { Removal }
-import ./runs { Span, find_runs }
+import ./rulings { is_refused }
+import ./runs { Span, find_runs, is_one_run }
 import ./tokens { Token }
 
 // `exceeds_medium` is true for each removed word that medium would keep.
@@ -15,6 +18,9 @@ pub fn find_queries(
 ) -> List<Query> {
   require words.size == tokens.size == removals.size == exceeds_medium.size
   claim every query in result { query.first <= query.last < words.size }
+  claim every at, entry in removals {
+    if entry is not none and exceeds_medium[at] { is_in_guessed_run(result, tokens, removals, at) }
+  }
 
   var queries = guesses(tokens, removals, exceeds_medium).map(span => query_at(words, span, :guess))
   queries += corrections_left_in(tokens, removals)
@@ -25,9 +31,12 @@ pub fn find_queries(
 }
 
 // Returns the queries that none of the accepted rulings overlaps.
-pub fn unsettled(take queries: List<Query>, accepted: [Ruling], size: Size) -> List<Query> {
+pub fn unsettled(queries: [Query], accepted: [Ruling], size: Size) -> List<Query> {
   proved require every query in queries { query.first <= query.last < size }
   proved require every ruling in accepted { is_valid(ruling, size) }
+  claim every query in queries {
+    result.has(query) or any at in query.first..query.last + 1 { covers(accepted, at) }
+  }
 
   if accepted.is_empty() { return queries }
   settled = Coverage(accepted, size)
@@ -44,6 +53,12 @@ fn query_at(words: [Word], span: Span, kind: QueryKind) -> Query {
 
 fn guesses(tokens: [Token], removals: [Removal?], exceeds_medium: [Bool]) -> List<Span> {
   require tokens.size == removals.size == exceeds_medium.size
+  claim every run in result { is_one_run(tokens, removals, run.first, run.last) }
+  claim every at, entry in removals {
+    if entry is not none and exceeds_medium[at] {
+      any run in result { run.first <= at <= run.last }
+    }
+  }
 
   find_runs(tokens, removals).filter(
     run => removals[run.first..=run.last].any(is_unrepeated)
@@ -95,3 +110,35 @@ fn repeats_left_in(tokens: [Token], removals: [Removal?]) -> List<Span> {
 }
 
 fn is_meant_to_repeat(token: Token) -> Bool { token.is_in_double or token.is_in_split_negation }
+
+spec fn is_in_guessed_run(
+  queries: [Query],
+  tokens: [Token],
+  removals: [Removal?],
+  index: Int,
+) -> Bool {
+  any query in queries {
+    query.kind == :guess
+      and query.first <= index <= query.last
+      and is_one_run(tokens, removals, query.first, query.last)
+  }
+}
+
+pub spec fn is_guess(queries: [Query], index: Int) -> Bool {
+  any query in queries { query.kind == :guess and query.first <= index <= query.last }
+}
+
+// A ruling that wasn't refused covers this word, or another in its run.
+pub spec fn is_run_ruled_on(
+  tokens: [Token],
+  removals: [Removal?],
+  index: Int,
+  rulings: [Ruling],
+  refusals: [Refusal],
+) -> Bool {
+  any at in 0..tokens.size {
+    is_one_run(tokens, removals, min(at, index), max(at, index)) and any ruling in rulings {
+      ruling.first <= at <= ruling.last and not is_refused(ruling, refusals)
+    }
+  }
+}

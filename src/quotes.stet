@@ -70,7 +70,7 @@ fn is_all_struck(span: Span, removals: [Removal?], struck: Coverage) -> Bool {
   require span.last < removals.size == struck.next.size
 
   for at in span.first..span.last + 1 {
-    if removals[at] is none and not struck.overlaps(at, at) { return false }
+    if removals[at] is none and not struck.has(at) { return false }
   }
 
   true

@@ -73,3 +73,12 @@ spec fn KeptWord.keeps_any_note(self, tokens: [Token], is_kept: [Bool]) -> Bool 
       and (spelling.has_no_new_mark(token.spelling) or not opens_sentence(tokens, is_kept, @index))
   }
 }
+
+spec fn Ruling.covers(self, index: Int) -> Bool { @first <= index <= @last }
+
+// A strike that wasn't refused covers this word.
+spec fn Tidied.strikes(self, rulings: [Ruling], index: Int) -> Bool {
+  any ruling in rulings {
+    ruling.kind == :strike and ruling.covers(index) and not is_refused(ruling, @refusals)
+  }
+}

@@ -84,3 +84,13 @@ pub proof fn grounds_last(
     }
   }
 }
+
+// The search strikes nothing, and takes no word for punctuation.
+pub proof fn reasons_are_automatic(removals: [Removal?], tokens: [Token], strength: Strength) {
+  require removals.size == tokens.size, have_grounds(removals, tokens, strength)
+  require every at, entry in removals { (entry?.index else at) == at }
+  claim every at, entry in removals {
+    entry?.reason != :struck
+      and (entry?.reason != :punctuation or not tokens[at].spelling.has_word())
+  }
+}

@@ -1,0 +1,32 @@
+part of queries
+
+// A guess is only dropped for a ruling on its run.
+pub proof fn guess_lasts(
+  tokens: [Token],
+  removals: [Removal?],
+  index: Int,
+  raised: [Query],
+  left: [Query],
+  rulings: [Ruling],
+  accepted: [Ruling],
+  refusals: [Refusal],
+) {
+  require every query in raised {
+    left.has(query) or any at in query.first..query.last + 1 { covers(accepted, at) }
+  }
+
+  require every ruling in accepted { rulings.has(ruling) and not is_refused(ruling, refusals) }
+  claim if is_in_guessed_run(raised, tokens, removals, index) {
+    is_guess(left, index) or is_run_ruled_on(tokens, removals, index, rulings, refusals)
+  }
+
+  prove every query in raised {
+    every at in query.first..query.last + 1 {
+      if query.first <= index <= query.last
+          and is_one_run(tokens, removals, query.first, query.last)
+          and covers(accepted, at) {
+        is_run_ruled_on(tokens, removals, index, rulings, refusals)
+      }
+    }
+  }
+}
