@@ -1,6 +1,7 @@
 # tidier
 Removes fillers, stutters and abandoned starts from a verbatim transcript. Each word that's kept
-stays tied to its speaker and its time, and each that's deleted comes with a reason.
+stays tied to its speaker and its time, and each that's deleted comes with a reason. It also
+shows an editor what to check, and lets them overrule it.
 
     We went to, uh, we went to the, I mean, to a meeting.
     We went to a meeting.
@@ -59,8 +60,8 @@ said. NOTES.md has the details. These are known limits:
 - A number in a restart ends at a note, a long silence or a listener's turn, so `medium` makes "It's
   twenty, it's twenty [coughs] five" into "It's twenty [coughs] five".
 
-A day of speech (240,000 words) takes about 0.15 s, or twice that if it has no punctuation and is
-often interrupted.
+A day of speech (240,000 words) takes about 0.15 s, or 0.2 s at `strong`, and twice that if it has
+no punctuation and is often interrupted. 10,000 rulings add about 0.03 s, however long they are.
 
 Text in square brackets is the transcriber's note. It never loses a word or gains a capital, and one
 that opens a sentence never gains a mark, so "Um, [laughs] we left" becomes "[laughs] We left".
@@ -75,16 +76,87 @@ always tell which. That sets a limit on each of two strengths:
   the city, I mean, the food is great" becomes "I love the food is great", and "Thank you— your
   help mattered" becomes "Thank your help mattered".
 
+## A round of review
+The result's `queries` are the places to check. To overrule it, tidy the same words again with
+rulings. Positions are always those of the original transcript, from 0, and a range includes both
+ends.
+
+```stet
+import speech/tidier { Ruling, Word, tidy }
+
+fn main() {
+  said = "He gave in, I mean, he was tired. We left on Tuesday, I mean, Wednesday, at three."
+  var words = List<Word>()
+  for text in said.words() {
+    start = 300ms * words.size
+    words.push(Word { text, speaker: "Ann", start, end: start + 250ms })
+  }
+
+  draft = tidy(words, :medium)
+  Console.print(draft.text())
+  for query in draft.queries {
+    Console.print("Check {query.first}-{query.last}: {query.kind.description}")
+  }
+
+  rulings = [
+    Ruling { kind: :keep, first: 0, last: 4 },
+    Ruling { kind: :strike, first: 11, last: 13 },
+    Ruling { kind: :strike, first: 15, last: 16 },
+  ]
+
+  reviewed = tidy(words, :medium, rulings: rulings)
+  Console.print(reviewed.text())
+  for refusal in reviewed.refusals {
+    Console.print("Refused at {refusal.ruling.first}: {refusal.reason.description}")
+  }
+}
+```
+
+    Ann: He was tired. We left on Tuesday, I mean, Wednesday, at three.
+    Check 0-4: a deletion that may have lost something
+    Check 12-13: a correction phrase that was kept
+    Ann: He gave in, I mean, he was tired. We left on Wednesday, at three.
+    Refused at 15: it would delete part of a number
+
+Each query also has its speaker and its start and end times. A *run* is a longest unbroken stretch
+of automatically deleted words in one turn.
+
+| Query | What it covers |
+|-|-|
+| `guess` | A run with an abandoned word that its restart doesn't repeat, or with any word that `medium` would keep |
+| `correction_left_in` | A kept correction phrase. An ambiguous one has to be set off |
+| `repeat_left_in` | A word that's kept twice or more in a row in a passage, unless it's a listed double or an "uh uh" that stays as a no |
+
+Rulings apply after the automatic tidying, keeps first. They may overlap and come in any order, and
+they cause no further matching and raise no queries. A query is dropped once an accepted ruling
+overlaps any of it, so a keep of words that are already kept just marks them as checked.
+- A `keep` restores each filler that it touches, whole. If it touches a deleted stutter, repetition,
+  start or correction phrase, it restores all of those in that run.
+- A `strike` deletes the words that are left in its range, with the reason `struck`. Punctuation and
+  capitals are repaired as around a filler.
+- A ruling that's backward or reaches outside the transcript is refused, and does nothing. So is a
+  strike that overlaps a valid keep, or would delete any part of a negation, a number, a listed
+  double or a note, or a quotation mark or bracket.
+
+Review has two limits of its own:
+- Queries miss some mistakes. "Who did you talk to to get it?" loses a "to" with no query.
+- A corrected number can't be struck, so the "three" of "at three, I mean, at four" has to stay.
+
 ## What's proved
-These hold for every transcript, vocabulary and strength. A *passage* is a run of one speaker's
-words with no sentence end, quotation mark, bracket or long silence inside it.
+These hold for every transcript, vocabulary and strength. A *passage* is a stretch of one speaker's
+words with no sentence end, quotation mark, bracket or long silence inside it. The rules on which
+starts, pieces and fillers go bind only the automatic tidying. The rest hold whatever is ruled.
 
 - `tidy` never panics or loops forever, though it could run out of memory.
 - Each word is either kept or deleted with a reason, and only once. The kept words are in their
   original order, with their own speakers and times.
 - A kept word is the word that was said. Its first letter may become a capital, and otherwise only
   the punctuation and spaces around it change.
-- Each reason is borne out in the deleted word's own passage, so never by another speaker's words:
+- A keep that isn't backward or outside the transcript leaves only punctuation deleted in its range.
+- A strike that isn't listed as refused leaves no word in its range, and no other word is struck.
+- A word that `strong` deletes and `medium` would keep lies in a guess, until a ruling that isn't
+  refused overlaps its run.
+- Each automatic reason is borne out in the word's own passage, so never by another speaker's words:
   - A filler or a correction phrase is on its list, and was said in full.
   - Any word but a filler or punctuation names a restart. It's in an unbroken run of deleted words
     that ends there, and that begins with the restart's first word or a broken-off piece of it.
@@ -118,11 +190,11 @@ words with no sentence end, quotation mark, bracket or long silence inside it.
 
 The rules that keep negations, numbers, doubles, notes and starts before a semicolon or a colon hold
 because every cut that the search proposes is checked as it runs, and one that would break them
-isn't made.
+isn't made. Each strike is checked for negations, numbers, doubles and notes in the same way.
 
-The claims are at the top of `tidy`, in the terms of src/rules.stet and src/grounds.stet. The rules
-for `medium` and for semicolons and colons, and the exact place of a copy, are proved of each cut as
-it's made (src/cuts.stet).
+The claims are at the top of `tidy`, in the terms of src/rules.stet, src/grounds.stet and
+src/queries.stet. The rules for `medium` and for semicolons and colons, and the exact place of a
+copy, are proved of each cut as it's made (src/cuts.stet).
 
 ## What's only tested
 - Deciding that two spellings are the same word, and which marks end a sentence or a clause.
@@ -146,3 +218,8 @@ it's made (src/cuts.stet).
 - That a turn is tidied the same whatever the other speakers say, unless their words decide whether
   the transcript is in capitals.
 - That a greater strength removes all that a lesser one does.
+- That the other queries are raised, that none is raised without cause, and their order, speakers
+  and times. Also that a query is dropped when it's ruled on.
+- What a keep restores outside its own range, and that it restores no more.
+- That a ruling is refused only with cause, which reason is given, that a joiner inside a number
+  can't be struck, and that the order of rulings doesn't matter.

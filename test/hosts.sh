@@ -18,4 +18,7 @@ Ann: We went to a meeting.
 2.1 the, abandoned_start
 2.4 I correction_phrase
 2.7 mean, correction_phrase
+guess 6 9
+Ann: We went to the, I mean, to a meeting.
+refused 9 10 overlaps_keep
 END

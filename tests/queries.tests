@@ -101,3 +101,7 @@ test "queries are ordered by first position, and then by last" {
   expect queried("Go, wait; wait, stop. He gave in, I mean, he was tired.")
     == "correction_left_in 1-1, repeat_left_in 1-2, correction_left_in 2-2, guess 4-8"
 }
+
+test "a known limit: a meant repeat that's taken for a stutter raises no query" {
+  expect queried("Who did you talk to to get it?", each(Strength.all)) == ""
+}
