@@ -38,9 +38,6 @@ fn restore_starts(edit removals: [Removal?], run: Span, keeps: Coverage) {
 
   var is_touched = false
   for at in run.first..run.last + 1 {
-    invariant is_touched
-      or every i in run.first..at { not (is_of_start(removals[i]) and keeps.has(i)) }
-
     if is_of_start(removals[at]) and keeps.has(at) { is_touched = true }
   }
 

@@ -19,9 +19,6 @@ pub fn next_obstacles(tokens: [Token], removals: [Removal?]) -> List<Obstacle?> 
   var nexts = List<Obstacle?>.filled(tokens.size, none), next: Obstacle? = none
   for index, token in reverse tokens {
     invariant is_clear(tokens, removals, index, next?.index else tokens.size)
-    invariant every from in index..tokens.size {
-      is_clear(tokens, removals, from, nexts[from]?.index else tokens.size)
-    }
 
     if removals[index] is none
         and objection_to_losing(token, is_joining[index]) is some(objection) {

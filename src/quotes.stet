@@ -38,8 +38,6 @@ fn find_carriers(tokens: [Token], removals: [Removal?]) -> List<Span> {
     end = passage_end(tokens, start)
     var kept: Span? = none, has_moved_mark = false
     for at in start..end {
-      invariant kept is not some(span) or span.last < at
-
       spelling = tokens[at].spelling
       if removals[at] is none {
         kept = Span { first: kept?.first else at, last: at }

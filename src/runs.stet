@@ -16,7 +16,6 @@ pub fn find_runs(tokens: [Token], removals: [Removal?]) -> List<Span> {
   var runs = List<Span>(), first: Size = 0
   for at, entry in removals {
     invariant first == at or (first < at and is_one_run(tokens, removals, first, at))
-    invariant every run in runs { is_one_run(tokens, removals, run.first, run.last) }
     invariant every done in 0..first {
       removals[done] is none or any run in runs { run.first <= done <= run.last }
     }

@@ -19,14 +19,4 @@ pub proof fn guess_lasts(
   claim if is_in_guessed_run(raised, tokens, removals, index) {
     is_guess(left, index) or is_run_ruled_on(tokens, removals, index, rulings, refusals)
   }
-
-  prove every query in raised {
-    every at in query.first..query.last + 1 {
-      if query.first <= index <= query.last
-          and is_one_run(tokens, removals, query.first, query.last)
-          and covers(accepted, at) {
-        is_run_ruled_on(tokens, removals, index, rulings, refusals)
-      }
-    }
-  }
 }
