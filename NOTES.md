@@ -2,16 +2,16 @@
 
 ## Open questions about the spec
 Each says what the program does today, and then the alternative.
-1. Should a correction phrase be queried where the search wouldn't act on it? Every kept one is, so
-   that "Tuesday. Sorry, Wednesday" is found, but so are "Sorry, I'm late" and "you know what I
-   mean". Otherwise one that opens a passage or ends a clause would raise no query.
-2. Should a ruling on part of a guess leave a query for the rest? The whole query is dropped, so
-   that counts as ruling on all of its words. Otherwise it would stay until each was ruled on.
-3. Should a word such as "goin'" be open to a strike? It's refused, since its apostrophe could be a
-   quotation mark. Otherwise a strike could take one of a pair of single quotes.
+1. Should a listed acknowledgment go if it holds a negation, a number or a double? Rules 3 and 5 keep
+   its turn, so with the English lists "Oh, I see" and "Uh huh" stay. Otherwise those rules would
+   need an exception, and a listener's "No" could be lost.
+2. Should one go if it's in quotation marks or round brackets, as in "(Mm-hm.)"? It stays, as a
+   filler that's quoted alone does. Otherwise its marks would be lost with it.
+3. Is "Were you there? Um," a finished question? No sentence end follows its last spoken word, so a
+   "Mm-hm" after it goes. Otherwise the fillers that end a turn would be passed over.
 
 ## Rules that must always hold
-Rules 6, 9 and 10 bind only the automatic tidying. The others hold whatever an editor rules.
+Rules 6, 9, 10 and 14 bind only the automatic tidying. The others hold whatever an editor rules.
 1. Every word in the tidy version is one that I said, in the order that I said it, with my name and
    its time.
 2. No word disappears without a reason being given.
@@ -29,6 +29,10 @@ Rules 6, 9 and 10 bind only the automatic tidying. The others hold whatever an e
 11. A word that an editor validly rules to keep is kept, unless it's only punctuation.
 12. Until an editor rules on it, every word that strong deletes and medium would keep lies in a
     query.
+13. With no list of acknowledgments, no word is deleted as one.
+14. That list either drops a turn whole, or leaves its words, punctuation, reasons and queries as
+    they'd be without it.
+15. My reply to a finished question or statement is never dropped as an acknowledgment.
 
 ## Other rules
 Input
@@ -119,6 +123,21 @@ Punctuation
 - Punctuation that's listed as a word joins the word before it inside a note too. Just after a note,
   it counts as the note's own.
 - A turn that's all fillers disappears from the text.
+
+Acknowledgments
+- An acknowledgment is said in full if its words come in order in one passage, and none is cut off
+  with a hyphen. Commas and fillers may lie between them ("I, uh, see"), and a filler may be one of
+  them ("ah, yes"). A stray piece keeps the turn ("I, I see", "Ri- right").
+- One that's also listed as ambiguous needn't be set off.
+- A turn stays if it has a negation, a number, a listed double, a note, a quotation mark or a
+  bracket. A question mark counts wherever it stands ("Right?!"), and so does a "¿".
+- In the turn before, a spoken word has a letter or a digit outside any note, and may be a filler. A
+  stop just outside a note ends the sentence ("left [laughs]." and "left.[laughs]"). A dash, an
+  ellipsis, a colon or a title's period doesn't.
+- A dropped turn is one run, of which medium would keep nothing. So it's queried only if it has an
+  abandoned word that its restart doesn't repeat.
+- A keep that touches only a filler in a dropped turn restores just that filler, which takes the
+  stop of the acknowledgments after it.
 
 Queries
 - An abandoned word counts as repeated only if its deletion names a copy, so a start with a
