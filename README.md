@@ -138,9 +138,13 @@ overlaps any of it, so a keep of words that are already kept just marks them as 
   strike that overlaps a valid keep, or would delete any part of a negation, a number, a listed
   double or a note, or a quotation mark or bracket.
 
-Review has two limits of its own:
+Review has limits of its own:
 - Queries miss some mistakes. "Who did you talk to to get it?" loses a "to" with no query.
 - A corrected number can't be struck, so the "three" of "at three, I mean, at four" has to stay.
+- A kept correction phrase is queried even where it corrects nothing, as in "Sorry, I'm late" and
+  "you know what I mean".
+- A ruling on part of a guess drops the whole query, so read all of it before you rule.
+- A word such as "goin'" can't be struck, since its apostrophe could be a quotation mark.
 
 ## What's proved
 These hold for every transcript, vocabulary and strength. A *passage* is a stretch of one speaker's
