@@ -6,6 +6,7 @@ pub module
 part src/rules
 
 import ./english
+import ./src/acknowledgments { drop_turns, find_dropped_turns }
 import ./src/draft { Removal }
 import ./src/grounds { has_grounds, kept_flags, reasons_are_automatic }
 import ./src/interruptions { carried_protections }
@@ -54,11 +55,15 @@ pub data Vocabulary {
   titles: List<Text> = english.titles,
   // Single words that can stand between the parts of a number, as in "two and a half".
   joiners: List<Text> = english.joiners,
+  // What a listener says to show that they're following, such as "mm-hm" or "I see". A turn of
+  // these is dropped from the middle of someone else's sentence. This has no English list, since
+  // every interviewer has their own.
+  acknowledgments: List<Text> = [],
 }
 
 // How much to remove. Each strength removes all that the one before it does.
 pub type Strength =
-  // Fillers and stutters.
+  // Fillers, stutters and any listed acknowledgments.
   | light
   // Also repeated phrases, and starts that the speaker took back with a correction phrase. A start
   // that may be a finished statement has to be said again, whole or with one word changed.
@@ -87,6 +92,7 @@ pub table Reason    | description: Str {
   correction_phrase | "part of the phrase that announced a restart"
   punctuation       | "punctuation with no word"
   struck            | "struck by the editor"
+  acknowledgment    | "a listener's acknowledgment"
 }
 
 // `index` is the word's position in the transcript. `text` has its repaired punctuation.
@@ -98,7 +104,7 @@ pub data Deletion {
   word: Word,
   reason: Reason,
   // The position of the word with which the speaker started again. It's none for a filler,
-  // punctuation or a struck word.
+  // punctuation, an acknowledgment or a struck word.
   restart: Size?,
   // The position of the word in the restart that repeats this one, if one does. That word may have
   // been deleted in its turn, if the speaker restarted more than once or an editor struck it.
@@ -304,8 +310,9 @@ export fn tidy(
   indexed = Lexicon(vocabulary)
   tokens = read_tokens(words, indexed, limits.longest_pause)
   carried = carried_protections(words, tokens, indexed, limits)
-  automatic = find_removals(tokens, carried, strength, limits)
-  exceeds_medium = compare_with_medium(tokens, carried, automatic, strength, limits)
+  is_dropped = find_dropped_turns(words, tokens, indexed.acknowledgments)
+  automatic = drop_turns(find_removals(tokens, carried, strength, limits), is_dropped)
+  exceeds_medium = compare_with_medium(tokens, carried, is_dropped, automatic, strength, limits)
   proof reasons_are_automatic(automatic, tokens, strength)
   Review { removals, accepted, refusals } = apply_rulings(tokens, automatic, rulings)
   prove are_sound(removals, tokens)
@@ -372,18 +379,21 @@ export fn Tidied.text(self) -> Text {
 fn compare_with_medium(
   tokens: [Token],
   carried: [Protection],
+  is_dropped: [Bool],
   removals: [Removal?],
   strength: Strength,
   limits: Limits,
 ) -> List<Bool> {
-  require tokens.size == carried.size == removals.size
+  require tokens.size == carried.size == is_dropped.size == removals.size
   claim result.size == tokens.size
   claim every at, entry in find_removals(tokens, carried, :medium, limits) {
-    if strength == :strong and entry is none and removals[at] is not none { result[at] }
+    if strength == :strong and entry is none and not is_dropped[at] and removals[at] is not none {
+      result[at]
+    }
   }
 
   if strength != :strong { return List.filled(tokens.size, false) }
-  at_medium = find_removals(tokens, carried, :medium, limits)
+  at_medium = drop_turns(find_removals(tokens, carried, :medium, limits), is_dropped)
   List.filled_by(tokens.size, at => removals[at] is not none and at_medium[at] is none)
 }
 

@@ -39,7 +39,7 @@ pub spec fn fits_reason(removal: Removal, tokens: [Token], strength: Strength) -
   }
 
   match removal.reason {
-    :filler | :punctuation | :struck => false
+    :filler | :punctuation | :struck | :acknowledgment => false
     :stutter => comes_again(tokens, index, restart, strength)
     :repetition => strength != :light and any later in restart..tokens.size {
       comes_again(tokens, index, later, strength) and is_one_passage(tokens, index, later)

@@ -8,6 +8,7 @@ pub type Lexicon {
   pub readonly fillers: Phrases,
   pub readonly corrections: Phrases,
   pub readonly doubles: Phrases,
+  pub readonly acknowledgments: Phrases,
   words_of_doubles: Set<Text>,
   negations: Set<Text>,
   hyphenated_negations: List<Text>,
@@ -61,6 +62,7 @@ pub fn Lexicon.new(vocabulary: Vocabulary) -> Lexicon {
     fillers: Phrases(vocabulary.fillers, ambiguous),
     corrections: Phrases(vocabulary.corrections, ambiguous),
     doubles: Phrases(vocabulary.doubles, ambiguous),
+    acknowledgments: Phrases(vocabulary.acknowledgments, ambiguous),
     words_of_doubles: Set.of(words_in(vocabulary.doubles)),
     negations: Set.of(words_in(vocabulary.negations)),
     hyphenated_negations: words_in(vocabulary.negations).filter(key => key.has('-')),
@@ -130,7 +132,11 @@ spec fn is_indexed(keys: [Text], by_first_key: Map<Text, List<Phrase>>) -> Bool 
   by_first_key.get(first) is some(phrases) and any phrase in phrases { phrase.keys == keys }
 }
 
-pub spec fn Phrases.starting_with(self, key: Str) -> [Phrase] { @by_first_key.get(key) else [] }
+pub fn Phrases.starting_with(self, key: Str) -> [Phrase] {
+  from self
+
+  @by_first_key.get(key) else []
+}
 
 // The word is a listed phrase by itself, and isn't ambiguous.
 pub spec fn Phrases.has_plain_word(self, key: Str) -> Bool {

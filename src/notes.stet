@@ -78,12 +78,29 @@ inline fn read_brackets(text: Str, at: Size, edit unclosed: List<Size>, edit end
     spec done += 1
     if c == '[' { unclosed.push(at) }
     if c == ']' and unclosed.pop() is some(start) { ends[start] = at + 1 }
-    if not is_spoken and unclosed.is_empty() {
-      is_spoken = unicode.is_letter(c) or unicode.is_digit(c)
-    }
+    if not is_spoken and unclosed.is_empty() { is_spoken = is_letter_or_digit(c) }
   }
 
   is_spoken
+}
+
+pub fn is_letter_or_digit(c: Char) -> Bool { unicode.is_letter(c) or unicode.is_digit(c) }
+
+// Returns the text of some tokens of one turn, with a space in place of each note.
+pub fn without_notes(tokens: [Token]) -> Text {
+  // For each bracket that's still open, `set_aside` has the text before it.
+  var text = "", set_aside = List<Text>()
+  for token in tokens {
+    // Punctuation that's listed as a word is already attached to the word before it.
+    if not token.spelling.has_word() { continue }
+    for c in " {token.spelling.text()}".chars {
+      if c == '[' { set_aside.push(replace(edit text, "")) }
+      text.push_char(c)
+      if c == ']' and set_aside.pop() is some(before) { text = before + " " }
+    }
+  }
+
+  set_aside.join("") + text
 }
 
 // Each note that's made of whole words, and has no other inside it, is marked.

@@ -99,6 +99,10 @@ fn last_ending(marks: Str) -> Ending {
 
 pub fn Spelling.ends_sentence(self) -> Bool { @ending() is :stop | :question }
 
+pub fn Spelling.has_question_mark(self) -> Bool {
+  @text().chars.any(c => ending_of(c) == :question or c == '¿')
+}
+
 // A bracket counts as a quotation mark.
 pub fn Spelling.closes_quote(self) -> Bool { @closing.chars.any(is_closer) }
 

@@ -1,0 +1,213 @@
+import tidier { Ruling, Strength, Tidied, Vocabulary, tidy }
+import ./helpers { queries_in, spoken }
+
+const usual: List<Text> = ["mm-hm", "right", "I see"]
+
+fn heard(
+  script: Str,
+  strength: Strength,
+  listed: [Text] = usual,
+  rulings: [Ruling] = [],
+) -> Tidied {
+  tidy(spoken(script), strength, Vocabulary { acknowledgments: listed }, rulings: rulings)
+}
+
+// Lists the deletions, as in "5 filler, 6 acknowledgment".
+fn deletions_in(outcome: Tidied) -> Text {
+  outcome.deletions.map(deletion => "{deletion.index} {deletion.reason.name}").join(", ")
+}
+
+fn expect_as_said(script: Str, outcome: Tidied) {
+  expect outcome.kept.map(word => word.text) == spoken(script).map(word => word.text)
+}
+
+test "an acknowledgment in mid-sentence goes, and the halves share a line" {
+  outcome = heard("My father | Mm-hm. | had worked there.", each(Strength.all))
+  expect outcome.text() == "Ann: My father had worked there."
+  expect deletions_in(outcome) == "2 acknowledgment" and outcome.queries.is_empty()
+  expect outcome.deletions[0].restart is none and outcome.deletions[0].repeated_at is none
+}
+
+test "the list is empty unless it's given" {
+  script = "My father | Mm-hm. | had worked there."
+  expect_as_said(script, tidy(spoken(script), each(Strength.all)))
+}
+
+test "a turn may have several acknowledgments, and its fillers keep their reason" {
+  script = "We lived on Mill Road, | Um, right, I see. | near the river."
+  outcome = heard(script, each(Strength.all))
+  expect outcome.text() == "Ann: We lived on Mill Road, near the river."
+  expect deletions_in(outcome) == "5 filler, 6 acknowledgment, 7 acknowledgment, 8 acknowledgment"
+}
+
+test "a sentence may be broken more than once" {
+  script = "My, my father | Mm-hm. | worked there— | Right. | for years."
+  expect heard(script, each(Strength.all)).text() == "Ann: My father worked there— for years."
+}
+
+test "a known limit: a repeat across the join stays, with no query" {
+  outcome = heard("We went to the | Right, right. | the mill.", each(Strength.all))
+  expect outcome.text() == "Ann: We went to the the mill."
+  expect deletions_in(outcome) == "4 stutter, 5 acknowledgment" and outcome.queries.is_empty()
+}
+
+test "a known limit: a real answer goes in mid-sentence, or where there's no punctuation" {
+  strength = each(Strength.all)
+  expect heard("You signed it, | Right. | and left?", strength).text()
+    == "Ann: You signed it, and left?"
+  expect heard("were you there | mm-hm | go on", strength).text() == "Ann: were you there go on"
+}
+
+test "a sentence is unfinished whatever else follows its last spoken word" {
+  before = each(
+    "We left [laughs]",
+    "We left [Door slams.]",
+    "We left [who? [Bob]. Yes]",
+    "We left [ sighs . ]",
+    "We left[laughs.]",
+    "We left[Door. Slam.]",
+    "We left [laughs]...",
+    "We left...",
+    "We left . . .",
+    "We left:",
+    "We left with Dr.",
+    "We left with Dr . [coughs]",
+    "It rained. We left",
+    "We “left”",
+  )
+
+  words = spoken("{before} | Right. | in a hurry.")
+  strength = each(Strength.all)
+  outcome = tidy(words, strength, Vocabulary { acknowledgments: usual })
+  expect outcome.text() == "Ann: {before.replace(" .", ".")} in a hurry."
+}
+
+test "a reply to a finished question or statement stays" {
+  script = each(
+    "We left. [laughs] | Right. | Then it rained.",
+    "Were you there? | Mm-hm. | Go on.",
+    "He said \"go.\" | Right. | We left.",
+  )
+
+  expect_as_said(script, heard(script, each(Strength.all)))
+}
+
+test "a sentence end is found past notes, quotation marks and other punctuation" {
+  ending = each(
+    "!",
+    " ?",
+    "?—",
+    ". ...",
+    ". ”",
+    " ” .",
+    " .”",
+    ".’",
+    ". ♪",
+    " [laughs].",
+    " [laughs] .",
+    " [laughs]. ...",
+    " [laughs].[coughs]",
+    " [long pause]? [coughs]",
+    ". [laughs],",
+    ".[laughs]",
+    "?[long pause]",
+    "[laughs].",
+    ".[laughs].",
+    ".]",
+    " [unclosed.",
+    " [un]believably.",
+    ", um.",
+  )
+
+  script = "You left{ending} | Right. | Go on."
+  strength = each(Strength.all)
+  expect heard(script, strength) == tidy(spoken(script), strength)
+}
+
+test "a turn stays if the one before it has no spoken word" {
+  script = "{each("[laughs]", "[long pause]", "“", "♪")} | Right. | We left."
+  expect_as_said(script, heard(script, each(Strength.all)))
+}
+
+test "a turn with a question mark stays" {
+  script = "We turned, | Right? | and there it was."
+  strength = each(Strength.all)
+  expect_as_said(script, heard(script, strength))
+
+  reply = each("Right?!", "Right ?", "? Right", "Right? I see.", "Um? Right.", "¿Right", "Right？")
+  other = "We turned, | {reply} | and there it was."
+  expect heard(other, strength) == tidy(spoken(other), strength)
+}
+
+test "a turn stays unless one speaker has the turns on both sides" {
+  strength = each(Strength.all)
+  for script in ["My father | Mm-hm.", "| Mm-hm. | We turned, right, at the mill."] {
+    expect_as_said(script, heard(script, strength))
+  }
+
+  three = "My father | Mm-hm. | He worked there."
+  var words = spoken(three)
+  for edit word in words[3..] { word.speaker = "Cal" }
+  expect_as_said(three, tidy(words, strength, Vocabulary { acknowledgments: usual }))
+}
+
+test "a turn stays if it says more, or doesn't say an acknowledgment in full" {
+  script = "My father | I see him. | had worked there."
+  strength = each(Strength.all)
+  expect_as_said(script, heard(script, strength))
+
+  reply = each("I", "Right, I", "See.", "I, I see.", "Ri- right.", "Right-", "I. See.", "I ~ see.")
+  other = "My father | {reply} | had worked there."
+  expect heard(other, strength) == tidy(spoken(other), strength)
+}
+
+test "entries ignore case and punctuation, and may overlap or hold a filler" {
+  listed: List<Text> = [
+    "", "...", "Ah, YES!", "I see", "I", "see you", "I like it", "’kay", "claro",
+  ]
+  reply = each(
+    "Ah yes.",
+    "Ah, ah, um, yes.",
+    "I see you.",
+    "I, uh, see.",
+    "-- I see . I SEE",
+    "'Kay.",
+    "I, like, like it.",
+    "¡Claro!",
+  )
+
+  expect heard("My father | {reply} | left.", each(Strength.all), listed).text()
+    == "Ann: My father left."
+}
+
+test "a negation, a number, a double, a note or a quotation keeps its turn, though it's listed" {
+  reply = each(
+    "No.",
+    "Mm-mm.",
+    "You don't say.",
+    "Uh uh.",
+    "Oh, I see.",
+    "100%.",
+    "Uh huh.",
+    "[nods]",
+    "Right. [nods]",
+    "“Right.”",
+    "(Right.)",
+    "“ Right ”",
+  )
+
+  script = "My father | {reply} | had worked there."
+  expect_as_said(script, heard(script, each(Strength.all), usual + [reply]))
+}
+
+test "a dropped turn loses the queries on words that medium would have kept" {
+  script = "My father | I see right, right, sorry. | left."
+  strength = each(Strength.all)
+  expect tidy(spoken(script), strength).queries.size == 2
+  expect queries_in(heard(script, strength, usual + ["sorry"])) == ""
+}
+
+test "an abandoned start in a dropped turn is still a guess" {
+  script = "My father | I see, sorry, I know. | left."
+  expect queries_in(heard(script, :medium, ["I see", "I know", "sorry"])) == "guess 2-6"
+}
