@@ -9,7 +9,7 @@ pub fn restored(tokens: [Token], automatic: [Removal?], keeps: Coverage) -> List
   require tokens.size == automatic.size == keeps.next.size
   claim result.size == tokens.size and only_restores(result, automatic)
   claim every at, entry in result {
-    if keeps.has(at) { entry?.reason != :filler and not is_of_start(entry) }
+    if keeps.has(at) { entry?.reason != :filler and not returns_with_run(entry) }
   }
 
   var removals = copy automatic
@@ -20,30 +20,32 @@ pub fn restored(tokens: [Token], automatic: [Removal?], keeps: Coverage) -> List
     invariant every at, entry in removals { entry?.reason != :filler or not keeps.has(at) }
     invariant every i in 0..done {
       every at in runs[i].first..runs[i].last + 1 {
-        not (is_of_start(removals[at]) and keeps.has(at))
+        not (returns_with_run(removals[at]) and keeps.has(at))
       }
     }
 
-    restore_starts(edit removals, run, keeps)
+    restore_run(edit removals, run, keeps)
   }
 
   removals
 }
 
 // Part of an abandoned start could say something that the speaker never meant.
-fn restore_starts(edit removals: [Removal?], run: Span, keeps: Coverage) {
+fn restore_run(edit removals: [Removal?], run: Span, keeps: Coverage) {
   require run.last < removals.size == keeps.next.size
   claim only_restores(removals, old removals)
-  claim every at in run.first..run.last + 1 { not (is_of_start(removals[at]) and keeps.has(at)) }
+  claim every at in run.first..run.last + 1 {
+    not (returns_with_run(removals[at]) and keeps.has(at))
+  }
 
   var is_touched = false
   for at in run.first..run.last + 1 {
-    if is_of_start(removals[at]) and keeps.has(at) { is_touched = true }
+    if returns_with_run(removals[at]) and keeps.has(at) { is_touched = true }
   }
 
   if not is_touched { return }
   for at in run.first..run.last + 1 {
-    if is_of_start(removals[at]) { removals[at] = none }
+    if returns_with_run(removals[at]) { removals[at] = none }
   }
 }
 
@@ -61,8 +63,9 @@ fn restore_fillers(edit removals: [Removal?], tokens: [Token], keeps: Coverage) 
   }
 }
 
-fn is_of_start(entry: Removal?) -> Bool {
-  entry?.reason is some(:stutter | :repetition | :abandoned_start | :correction_phrase)
+fn returns_with_run(entry: Removal?) -> Bool {
+  entry?.reason
+    is some(:stutter | :repetition | :abandoned_start | :correction_phrase | :acknowledgment)
 }
 
 spec fn only_restores(removals: [Removal?], earlier: [Removal?]) -> Bool {

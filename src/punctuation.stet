@@ -185,7 +185,8 @@ fn trails_off(aside: Token, later: [Token]) -> Bool {
 
 fn is_aside(token: Token, entry: Removal?) -> Bool { token.is_filler or is_struck(entry) }
 
-fn is_struck(entry: Removal?) -> Bool { entry?.reason == :struck }
+// An acknowledgment goes just as if an editor had struck it.
+fn is_struck(entry: Removal?) -> Bool { entry?.reason is some(:struck | :acknowledgment) }
 
 // A note that opens a sentence has no speech before it for a comma or a stop to end.
 fn marks_left_by(filler: Token, is_opening_note: Bool) -> Text {

@@ -1,5 +1,5 @@
 import tidier { Ruling, Strength, Tidied, Vocabulary, tidy }
-import ./helpers { queries_in, spoken }
+import ./helpers { keep, queries_in, spoken, strike }
 
 const usual: List<Text> = ["mm-hm", "right", "I see"]
 
@@ -210,4 +210,32 @@ test "a dropped turn loses the queries on words that medium would have kept" {
 test "an abandoned start in a dropped turn is still a guess" {
   script = "My father | I see, sorry, I know. | left."
   expect queries_in(heard(script, :medium, ["I see", "I know", "sorry"])) == "guess 2-6"
+}
+
+test "a strike of an acknowledgment changes nothing, and a keep restores it" {
+  script = "My father | Mm-hm. | had worked there."
+  strength = each(Strength.all)
+  expect heard(script, strength, rulings: [strike(2, 2)]) == heard(script, strength)
+  expect heard(script, strength, rulings: [keep(2, 2)]).text()
+    == "Ann: My father\nBob: Mm-hm.\nAnn: had worked there."
+}
+
+test "a keep restores all of a turn's acknowledgments, but not its fillers" {
+  script = "We lived on Mill Road, | Um, right, I see. | near the river."
+  expect heard(script, each(Strength.all), rulings: [keep(7, 7)]).text()
+    == "Ann: We lived on Mill Road,\nBob: Right, I see.\nAnn: near the river."
+}
+
+test "a stutter and an acknowledgment are restored together, and only in their own turn" {
+  script = "We went to the | Right, right. | the mill, | Mm-hm. | on foot."
+  at = each(4, 5)
+  outcome = heard(script, each(Strength.all), rulings: [keep(at, at)])
+  expect outcome.text() == "Ann: We went to the\nBob: Right, right.\nAnn: the mill, on foot."
+  expect outcome.queries.is_empty()
+}
+
+test "a filler that's restored alone takes the capital and the stop of its turn" {
+  script = "My father | Right, um, I see. | left."
+  expect heard(script, each(Strength.all), rulings: [keep(3, 3)]).text()
+    == "Ann: My father\nBob: Um.\nAnn: left."
 }
