@@ -153,50 +153,68 @@ fn Model.query_at(self, first: Int, last: Int, unrepeated: [Int]) -> Str? {
   if is_whole_repeat { "repeat_left_in" } else { none }
 }
 
+fn expect_as_modeled(words: [Word], strength: Strength, vocabulary: Vocabulary, rulings: [Ruling]) {
+  unruled = tidy(words, strength, vocabulary)
+  outcome = tidy(words, strength, vocabulary, rulings: rulings)
+  model = Model {
+    words,
+    automatic: reasons_in(unruled),
+    at_medium: reasons_in(tidy(words, :medium, vocabulary)),
+    keeps: rulings.filter(
+      ruling => ruling.kind == :keep and 0 <= ruling.first <= ruling.last < words.size
+    ),
+  }
+
+  expect outcome.refusals
+    == rulings
+      .sorted_by(ruling => (ruling.first, ruling.last, ruling.kind == :strike))
+      .filter_map(ruling => model.verdict_on(ruling, rulings)
+        .map(reason => Refusal { ruling, reason }))
+
+  accepted = rulings.filter(ruling => model.verdict_on(ruling, rulings) is none)
+  strikes = accepted.filter(ruling => ruling.kind == :strike)
+  for at, reason in reasons_in(outcome) {
+    by_editor: Reason? = if overlaps(strikes, at, at) { :struck } else { none }
+    expect reason == if model.is_left_after_keeps(at) { by_editor } else { model.automatic[at] }
+  }
+
+  unrepeated = unruled.deletions
+    .filter(deletion => deletion.reason == :abandoned_start and deletion.repeated_at is none)
+    .map(deletion => Int(deletion.index))
+  var queries = List<Text>()
+  for first in 0..words.size {
+    for last in first..words.size {
+      if overlaps(accepted, first, last) { break }
+      if model.query_at(first, last, unrepeated) is some(kind) {
+        queries.push("{kind} {first}-{last}")
+      }
+    }
+  }
+
+  script = words.map(word => word.text).join(" ")
+  expect "{script} has {queries_in(outcome)}" == "{script} has {queries.join(", ")}"
+}
+
 test "the deletions, refusals and queries are the model's" (seed: u64, strength: Strength) {
   var rng = random.new(seed)
   for _ in 0..20 {
     words = rambling(edit rng)
+    expect_as_modeled(words, strength, Vocabulary {}, random_rulings(edit rng, words.size))
+  }
+}
+
+test "they're the model's where a listener acknowledges too" (seed: u64, strength: Strength) {
+  var rng = random.new(seed)
+  listed: List<Text> = ["right", "we see", "we do", "I mean", "um"]
+  for _ in 0..10 {
+    var script = "we go |"
+    for _ in 0..1 + rng.below(5) {
+      script += " {listed[rng.below(listed.size)]}{if rng.below(2) == 0 { "," } else { "" }}"
+    }
+
+    words = spoken(script) + rambling(edit rng)
     rulings = random_rulings(edit rng, words.size)
-    unruled = tidy(words, strength)
-    outcome = tidy(words, strength, rulings: rulings)
-    model = Model {
-      words,
-      automatic: reasons_in(unruled),
-      at_medium: reasons_in(tidy(words, :medium)),
-      keeps: rulings.filter(
-        ruling => ruling.kind == :keep and 0 <= ruling.first <= ruling.last < words.size
-      ),
-    }
-
-    expect outcome.refusals
-      == rulings
-        .sorted_by(ruling => (ruling.first, ruling.last, ruling.kind == :strike))
-        .filter_map(ruling => model.verdict_on(ruling, rulings)
-          .map(reason => Refusal { ruling, reason }))
-
-    accepted = rulings.filter(ruling => model.verdict_on(ruling, rulings) is none)
-    strikes = accepted.filter(ruling => ruling.kind == :strike)
-    for at, reason in reasons_in(outcome) {
-      by_editor: Reason? = if overlaps(strikes, at, at) { :struck } else { none }
-      expect reason == if model.is_left_after_keeps(at) { by_editor } else { model.automatic[at] }
-    }
-
-    unrepeated = unruled.deletions
-      .filter(deletion => deletion.reason == :abandoned_start and deletion.repeated_at is none)
-      .map(deletion => Int(deletion.index))
-    var queries = List<Text>()
-    for first in 0..words.size {
-      for last in first..words.size {
-        if overlaps(accepted, first, last) { break }
-        if model.query_at(first, last, unrepeated) is some(kind) {
-          queries.push("{kind} {first}-{last}")
-        }
-      }
-    }
-
-    script = words.map(word => word.text).join(" ")
-    expect "{script} has {queries_in(outcome)}" == "{script} has {queries.join(", ")}"
+    expect_as_modeled(words, strength, Vocabulary { acknowledgments: listed }, rulings)
   }
 }
 

@@ -1,0 +1,100 @@
+// Checks which turns are dropped against a slow model, on generated conversations. The model knows
+// each generated word by its spelling, and calls none of the package's helpers.
+
+import random
+import tidier { Deletion, Strength, Vocabulary, Word, tidy }
+import ./helpers { spoken }
+
+const listed: List<Text> = ["right", "I see", "I", "see you", "um yes", "no", "two", "ha", "nods"]
+
+const replies: List<Text> = ["right", "Right", "I see", "um", "see you"]
+
+const sayings: List<Text> = [
+  "I", "see", "yes", "we", "we", "left", "no", "two", "so ha ha", "[nods]", "[nods.]", "“right”",
+]
+
+const marks: List<Text> = [",", ",", ",", " ,", "—", "…", ":", ".", "!", "?"]
+
+type Turn { speaker: Text, texts: List<Text> }
+
+fn conversation(edit rng: random.Rng) -> List<Turn> {
+  var turns = List<Turn>(), speaker = 0, step = 1
+  for _ in 0..rng.below(12) {
+    var script = ""
+    for _ in 0..1 + rng.below(3) {
+      choices = if rng.below(3) == 0 { sayings } else { replies }
+      script += " {choices[rng.below(choices.size)]}"
+      if rng.below(2) == 0 { script += marks[rng.below(marks.size)] }
+    }
+
+    // Of the three speakers, it's usually the last but one who speaks next.
+    if rng.below(5) > 0 { step = 3 - step }
+    speaker = (speaker + step) % 3
+    turns.push(Turn { speaker: "{speaker}", texts: spoken(script).map(word => word.text) })
+  }
+
+  turns
+}
+
+fn bare(text: Str) -> Text {
+  text.lower_ascii().bytes.filter(byte => byte.is_letter()).utf8_lossy()
+}
+
+fn has_stop(text: Str) -> Bool { text.chars.last() is some('.' | '!' | '?') }
+
+// Apart from fillers and punctuation, this is nothing, or one acknowledgment that's allowed to go.
+fn is_one_entry(texts: [Text]) -> Bool {
+  if texts[..texts.size - 1].any(has_stop) { return false }
+  said = texts.map(bare).filter(word => word is not ("" | "um")).join(" ")
+  said is ("" | "right" | "i see" | "i" | "see you") or (said == "yes" and bare(texts[0]) == "um")
+}
+
+fn are_entries(texts: [Text]) -> Bool {
+  for size in 1..=texts.size {
+    if is_one_entry(texts[..size]) and are_entries(texts[size..]) { return true }
+  }
+
+  texts.is_empty()
+}
+
+fn goes(turns: [Turn], at: Int) -> Bool {
+  before = turns.get(at - 1) else return false
+  after = turns.get(at + 1) else return false
+  last = before.texts.find_last_where(text => bare(text) is not ("" | "nods")) else return false
+  are_entries(turns[at].texts)
+    and not turns[at].texts.join("").chars.any(c => c is '?' | '“')
+    and before.speaker == after.speaker
+    and not before.texts[last..].any(has_stop)
+}
+
+test "the model's turns go whole, and nothing else changes" (seed: u64, strength: Strength) {
+  var rng = random.new(seed)
+  for _ in 0..20 {
+    turns = conversation(edit rng)
+    var words = List<Word>(), is_dropped = List<Bool>()
+    for at, turn in turns {
+      words += turn.texts.map(text => Word { text, speaker: turn.speaker, start: 0s, end: 0s })
+      is_dropped.grow_to(words.size, goes(turns, at))
+    }
+
+    var expected = tidy(words, strength)
+    expected.deletions += expected.kept
+      .filter(word => is_dropped[word.index])
+      .map(word => Deletion {
+        index: word.index,
+        word: words[word.index],
+        reason: :acknowledgment,
+        restart: none,
+        repeated_at: none,
+      })
+
+    expected.deletions.sort_by(deletion => deletion.index)
+    expected.kept.retain(word => not is_dropped[word.index])
+    expected.queries.retain(query => not is_dropped[query.first])
+
+    // The model in reviews.tests has the queries on a dropped turn.
+    var outcome = tidy(words, strength, Vocabulary { acknowledgments: listed })
+    outcome.queries.retain(query => not is_dropped[query.first])
+    expect outcome == expected
+  }
+}
