@@ -1,7 +1,7 @@
 // Tidies about a day of speech in each of several shapes. Most are one endless sentence, on which
 // work that grew with the square of the length would take minutes.
 
-import tidier { Ruling, RulingKind, Word, tidy }
+import tidier { Ruling, RulingKind, Vocabulary, Word, tidy }
 
 const size = 240_000
 
@@ -40,6 +40,17 @@ fn main() {
   check("so: then— we: left—", 1, first: "well", rulings: many(:strike, from: 1))
   check("“Um, go, uh.”", size / 3, rulings: many(:strike))
   check("and a half", size, rulings: many(:keep) + many(:strike))
+
+  listed: List<Text> = ["right", "I", "I see", "see I", "uh uh yes"]
+  check("my father |Um, |right, |I |see.", size / 3 + 3, listed: listed)
+  check("so |right", size, rulings: many(:keep), listed: listed)
+  check("|I |see", 2, first: "we", last: "left", listed: listed)
+  check("|uh,", 2, first: "we", last: "left", listed: listed)
+  check(
+    "we {"[a ".repeat(size / 2 - 2)}{"b] ".repeat(size / 2 - 2)}|I |see left",
+    size - 2,
+    listed: listed,
+  )
 }
 
 // Each of these rulings covers most of the transcript.
@@ -48,22 +59,33 @@ fn many(kind: RulingKind, from: Int = 0) -> List<Ruling> {
 }
 
 // Says `shape` over and over, and fails unless the expected number of words is kept, in time. If
-// `first` is given, it replaces the first word.
-fn check(shape: Str, expected: Int, first: Str? = none, rulings: [Ruling] = []) {
+// `first` or `last` is given, Ann says that at the start or the end. She has every other word too,
+// unless it begins with "|". `listed` has the acknowledgments.
+fn check(
+  shape: Str,
+  expected: Int,
+  first: Str? = none,
+  last: Str? = none,
+  rulings: [Ruling] = [],
+  listed: [Text] = [],
+) {
   texts = shape.words().list()
   var words = List.filled_by(size, at => Word {
-    text: texts[at % texts.size],
-    speaker: "Ann",
+    text: texts[at % texts.size].trim_prefix("|"),
+    speaker: if texts[at % texts.size].starts_with("|") { "Bob" } else { "Ann" },
     start: 300ms * at,
     end: 300ms * at + 250ms,
   })
 
-  if first is some(text) { words[0].text = text }
+  if first is some(text) { words[0] = Word { ..words[0], text, speaker: "Ann" } }
+  if last is some(text) {
+    words[size - 1] = Word { ..words[size - 1], text, speaker: "Ann" }
+  }
 
   started = Clock.monotonic()
-  kept = tidy(words, :strong, rulings: rulings).kept.size
+  kept = tidy(words, :strong, Vocabulary { acknowledgments: listed }, rulings: rulings).kept.size
   elapsed = Clock.monotonic() - started
-  Console.print("{elapsed.ms()} ms, {rulings.size} rulings: {shape}")
+  Console.print("{elapsed.ms()} ms, {rulings.size} rulings: {shape.first_bytes(100)}")
   if elapsed > time_limit { fail TooSlow { shape } }
   if kept != expected { fail WrongCount { shape, kept } }
 }
