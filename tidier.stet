@@ -6,7 +6,7 @@ pub module
 part src/rules
 
 import ./english
-import ./src/acknowledgments { drop_turns, find_dropped_turns }
+import ./src/acknowledgments { drop_turns, find_dropped_turns, is_in_listeners_turn, is_in_reply }
 import ./src/draft { Removal }
 import ./src/grounds { has_grounds, kept_flags, reasons_are_automatic }
 import ./src/interruptions { carried_protections }
@@ -201,15 +201,41 @@ export fn tidy(
     deletion.is_from(words) and deletion.stays_in_turn(words)
   }
 
-  // `unruled` has the automatic deletions, and with no rulings there are just those.
+  // `unruled` has the automatic deletions, and with no rulings there are just those. `searched` has
+  // all but the acknowledgments.
   spec protections = carried_protections(words, marked, lexicon, limits)
-  spec unruled = find_removals(marked, protections, strength, limits)
+  spec searched = find_removals(marked, protections, strength, limits)
+  spec dropped = find_dropped_turns(words, marked, lexicon.acknowledgments)
+  spec unruled = drop_turns(searched, dropped)
   claim if rulings.is_empty() { result.kept_flags(words.size) == kept_flags(unruled) }
 
-  // Each automatic reason is borne out by the speaker's own words in that passage.
+  // An acknowledgment is a listener's word that's on the list, and that wouldn't go anyway.
   claim every deletion in result.deletions {
-    deletion.reason == :struck
-      or has_grounds(deletion.removal(), marked, kept_flags(unruled), strength)
+    if deletion.reason == :acknowledgment {
+      is_word_of(marked[deletion.index].key, keys_of_each(vocabulary.acknowledgments))
+        and is_in_listeners_turn(words, marked, deletion.index)
+        and searched[deletion.index] is none
+    }
+  }
+
+  // With no rulings, it takes its whole turn with it.
+  claim every deletion in result.deletions {
+    if rulings.is_empty() and deletion.reason == :acknowledgment {
+      every word in result.kept {
+        not is_one_turn(words, min(word.index, deletion.index), max(word.index, deletion.index))
+      }
+    }
+  }
+
+  // A reply to a finished question or statement is never dropped as an acknowledgment.
+  claim every deletion in result.deletions {
+    if is_in_reply(marked, deletion.index) { deletion.reason != :acknowledgment }
+  }
+
+  // Each other automatic reason is borne out by the speaker's own words in that passage.
+  claim every deletion in result.deletions {
+    deletion.reason is (:struck | :acknowledgment)
+      or has_grounds(deletion.removal(), marked, kept_flags(searched), strength)
   }
 
   claim every deletion in result.deletions {
@@ -279,7 +305,7 @@ export fn tidy(
   }
 
   // A word that strong deletes and medium would keep is queried, until its run is ruled on.
-  spec at_medium = find_removals(marked, protections, :medium, limits)
+  spec at_medium = drop_turns(find_removals(marked, protections, :medium, limits), dropped)
   claim every index in 0..words.size {
     if strength == :strong and unruled[index] is not none and at_medium[index] is none {
       is_guess(result.queries, index)
@@ -310,10 +336,25 @@ export fn tidy(
   indexed = Lexicon(vocabulary)
   tokens = read_tokens(words, indexed, limits.longest_pause)
   carried = carried_protections(words, tokens, indexed, limits)
+  found = find_removals(tokens, carried, strength, limits)
+  proof reasons_are_automatic(found, tokens, strength)
   is_dropped = find_dropped_turns(words, tokens, indexed.acknowledgments)
-  automatic = drop_turns(find_removals(tokens, carried, strength, limits), is_dropped)
+  prove every first in 0..words.size {
+    every last in 0..words.size {
+      if is_one_turn(words, first, last) { is_dropped[first] == is_dropped[last] }
+    }
+  }
+
+  automatic = drop_turns(found, is_dropped)
+  prove every at, entry in automatic {
+    (entry?.reason != :filler or tokens[at].is_filler)
+      and (entry?.reason != :correction_phrase or tokens[at].is_correction)
+      and (entry?.reason != :acknowledgment or is_dropped[at])
+      and entry?.reason != :struck
+  }
+
   exceeds_medium = compare_with_medium(tokens, carried, is_dropped, automatic, strength, limits)
-  proof reasons_are_automatic(automatic, tokens, strength)
+  prove are_sound(automatic, tokens)
   Review { removals, accepted, refusals } = apply_rulings(tokens, automatic, rulings)
   prove are_sound(removals, tokens)
   raised = find_queries(words, tokens, automatic, exceeds_medium)

@@ -6,6 +6,7 @@ import ../tidier { Word }
 import ./draft { Removal }
 import ./lexicon { Phrases }
 import ./notes { is_letter_or_digit, without_notes }
+import ./phrases { is_word_of }
 import ./spelling { Spelling, has_quote_or_bracket }
 import ./tokens { Token }
 
@@ -13,6 +14,26 @@ import ./tokens { Token }
 pub fn find_dropped_turns(words: [Word], tokens: [Token], acknowledgments: Phrases) -> List<Bool> {
   require words.size == tokens.size
   claim result.size == tokens.size
+  claim every last in 0..tokens.size {
+    every first in 0..last {
+      if stays_in_turn(tokens, first, last + 1) { result[first] == result[last] }
+    }
+  }
+
+  claim every at, token in tokens {
+    if result[at] {
+      (token.is_noise() or is_word_of(token.key, acknowledgments.listed))
+        and not (token.is_essential() or token.must_stay())
+    }
+  }
+
+  claim every at in 0..tokens.size {
+    if result[at] { is_in_listeners_turn(words, tokens, at) }
+  }
+
+  claim every at in 0..tokens.size {
+    if result[at] { not is_in_reply(tokens, at) }
+  }
 
   var is_dropped = List.filled(tokens.size, false)
   if acknowledgments.listed.is_empty() { return is_dropped }
@@ -20,12 +41,21 @@ pub fn find_dropped_turns(words: [Word], tokens: [Token], acknowledgments: Phras
   // The turn before begins at `previous`, the listener's at `start`, and the one after at `end`.
   var previous: Size = 0, start: Size = 0
   for end, token in tokens {
+    invariant previous <= start <= end
+      and (start == 0 or (start < end and tokens[start].starts_turn))
+    invariant previous == 0 or tokens[previous].starts_turn
+    invariant stays_in_turn(tokens, previous, start) and stays_in_turn(tokens, start, end)
+    invariant every at in start..tokens.size { not is_dropped[at] }
+
     if not token.starts_turn { continue }
     if previous < start
         and words[previous].speaker == words[end].speaker
         and only_acknowledges(tokens[start..end], acknowledgments)
         and not tokens[start..end].any(keeps_its_turn)
         and is_unfinished(tokens[previous..start]) {
+      prove is_listeners_turn(words, tokens, previous, start, end)
+      prove every at in start..end { is_in_listeners_turn(words, tokens, at) }
+      prove every at in start..end { not is_in_reply(tokens, at) }
       for at in start..end { is_dropped[at] = true }
     }
 
@@ -40,6 +70,13 @@ pub fn find_dropped_turns(words: [Word], tokens: [Token], acknowledgments: Phras
 pub fn drop_turns(take removals: List<Removal?>, is_dropped: [Bool]) -> List<Removal?> {
   require removals.size == is_dropped.size
   claim result.size == is_dropped.size
+  claim every index, entry in old removals {
+    if entry is none and is_dropped[index] {
+      result[index] == Removal { index, reason: :acknowledgment }
+    } else {
+      result[index] == entry
+    }
+  }
 
   for index, edit entry in removals {
     if entry is none and is_dropped[index] { entry = Removal { index, reason: :acknowledgment } }
@@ -51,9 +88,17 @@ pub fn drop_turns(take removals: List<Removal?>, is_dropped: [Bool]) -> List<Rem
 // One entry may begin another, and a filler may or may not be a word of one, as in "ah, yes". So
 // every way to read the turn is followed at once.
 fn only_acknowledges(turn: [Token], acknowledgments: Phrases) -> Bool {
+  claim if result {
+    every token in turn {
+      token.is_noise() or is_word_of(token.key, acknowledgments.listed)
+    }
+  }
+
   // For each reading, these are the keys that its acknowledgment still lacks.
   var readings: List<List<Text>> = [[]]
   for token in turn {
+    invariant are_on_list(readings, acknowledgments.listed)
+
     if token.starts_passage { readings.retain(lacking => lacking.is_empty()) }
     readings = read_on(readings, token, acknowledgments)
     if readings.is_empty() { return false }
@@ -63,6 +108,10 @@ fn only_acknowledges(turn: [Token], acknowledgments: Phrases) -> Bool {
 }
 
 fn read_on(readings: [List<Text>], token: Token, acknowledgments: Phrases) -> List<List<Text>> {
+  proved require are_on_list(readings, acknowledgments.listed)
+  claim are_on_list(result, acknowledgments.listed)
+  claim result.is_empty() or token.is_noise() or is_word_of(token.key, acknowledgments.listed)
+
   var next = List<List<Text>>()
   if token.is_noise() { next.extend(readings) }
   if token.spelling.is_cut_off() { return next }
@@ -91,6 +140,14 @@ fn keeps_its_turn(token: Token) -> Bool {
 
 // Reports whether the turn has a spoken word, and no sentence end follows its last one.
 fn is_unfinished(turn: [Token]) -> Bool {
+  claim if result {
+    any token in turn { token.is_spoken() }
+  }
+
+  claim every at in 0..turn.size {
+    if finishes_turn(turn, at, turn.size) { not result }
+  }
+
   last = turn.find_last_where(is_spoken_word) else return false
 
   // A word that has a note in it has to be read again, as in "left.[laughs]" and "left[laughs.]".
@@ -104,4 +161,55 @@ fn is_unfinished(turn: [Token]) -> Bool {
 
 fn is_spoken_word(token: Token) -> Bool {
   token.is_spoken() and token.spelling.core.chars.any(is_letter_or_digit)
+}
+
+pub spec fn is_in_listeners_turn(words: [Word], tokens: [Token], index: Int) -> Bool {
+  any start in 0..index + 1 {
+    any previous in 0..start {
+      any end in index + 1..tokens.size { is_listeners_turn(words, tokens, previous, start, end) }
+    }
+  }
+}
+
+// The turn at `start` has no question mark. One speaker has those at `previous` and `end`, and the
+// first of them has a spoken word.
+spec fn is_listeners_turn(
+  words: [Word],
+  tokens: [Token],
+  previous: Int,
+  start: Int,
+  end: Int,
+) -> Bool {
+  0 <= previous < start < end < tokens.size == words.size
+    and (every at in previous + 1..end + 1 { tokens[at].starts_turn == (at == start or at == end) })
+    and words[previous].speaker == words[end].speaker
+    and (any at in previous..start { tokens[at].is_spoken() })
+    and every at in start..end { not tokens[at].spelling.has_question_mark() }
+}
+
+// This word's turn comes just after a finished question or statement.
+pub spec fn is_in_reply(tokens: [Token], index: Int) -> Bool {
+  any start in 0..index + 1 {
+    stays_in_turn(tokens, start, index + 1) and tokens[start].starts_turn and any last in 0..start {
+      stays_in_turn(tokens, last, start) and finishes_turn(tokens, last, start)
+    }
+  }
+}
+
+// This is the last spoken word before `end`. It ends a sentence, and has no note in it.
+spec fn finishes_turn(tokens: [Token], last: Int, end: Int) -> Bool {
+  0 <= last < end <= tokens.size
+    and tokens[last].spelling.ends_sentence()
+    and not tokens[last].spelling.text().has('[')
+    and every at in last..end { is_spoken_word(tokens[at]) == (at == last) }
+}
+
+spec fn stays_in_turn(tokens: [Token], first: Int, end: Int) -> Bool {
+  0 <= first and end <= tokens.size and every at in first + 1..end { not tokens[at].starts_turn }
+}
+
+spec fn are_on_list(readings: [List<Text>], listed: [List<Text>]) -> Bool {
+  every lacking in readings {
+    every key in lacking { is_word_of(key, listed) }
+  }
 }

@@ -22,8 +22,8 @@ pub type Lexicon {
 // `listed` has the keys of each entry in one of the vocabulary's lists.
 pub type Phrases { pub readonly listed: List<List<Text>>, by_first_key: Map<Text, List<Phrase>> }
   claim every keys in @listed { is_indexed(keys, @by_first_key) }
-  claim every _, phrases in @by_first_key {
-    every phrase in phrases { @listed.has(phrase.keys) }
+  claim every key, phrases in @by_first_key {
+    every phrase in phrases { @listed.has(phrase.keys) and phrase.keys[0] == key }
   }
 
 pub data Phrase { keys: List<Text>, is_ambiguous: Bool } where keys.size > 0
@@ -32,6 +32,7 @@ pub fn Lexicon.new(vocabulary: Vocabulary) -> Lexicon {
   claim result.fillers.listed == keys_of_each(vocabulary.fillers)
   claim result.corrections.listed == keys_of_each(vocabulary.corrections)
   claim result.doubles.listed == keys_of_each(vocabulary.doubles)
+  claim result.acknowledgments.listed == keys_of_each(vocabulary.acknowledgments)
   claim every keys in result.fillers.listed {
     if keys.size == 1 and not keys_of_each(vocabulary.ambiguous).has(keys) {
       result.fillers.has_plain_word(keys[0])

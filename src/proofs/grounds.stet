@@ -85,12 +85,12 @@ pub proof fn grounds_last(
   }
 }
 
-// The search strikes nothing, and takes no word for punctuation.
+// The search strikes nothing, drops no turn, and takes no word for punctuation.
 pub proof fn reasons_are_automatic(removals: [Removal?], tokens: [Token], strength: Strength) {
   require removals.size == tokens.size, have_grounds(removals, tokens, strength)
   require every at, entry in removals { (entry?.index else at) == at }
   claim every at, entry in removals {
-    entry?.reason != :struck
+    entry?.reason is not some(:struck | :acknowledgment)
       and (entry?.reason != :punctuation or not tokens[at].spelling.has_word())
   }
 }
