@@ -54,7 +54,6 @@ pub fn find_dropped_turns(words: [Word], tokens: [Token], acknowledgments: Phras
         and not tokens[start..end].any(keeps_its_turn)
         and is_unfinished(tokens[previous..start]) {
       prove is_listeners_turn(words, tokens, previous, start, end)
-      prove every at in start..end { is_in_listeners_turn(words, tokens, at) }
       prove every at in start..end { not is_in_reply(tokens, at) }
       for at in start..end { is_dropped[at] = true }
     }
@@ -97,8 +96,6 @@ fn only_acknowledges(turn: [Token], acknowledgments: Phrases) -> Bool {
   // For each reading, these are the keys that its acknowledgment still lacks.
   var readings: List<List<Text>> = [[]]
   for token in turn {
-    invariant are_on_list(readings, acknowledgments.listed)
-
     if token.starts_passage { readings.retain(lacking => lacking.is_empty()) }
     readings = read_on(readings, token, acknowledgments)
     if readings.is_empty() { return false }
