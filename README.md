@@ -39,9 +39,9 @@ or a sentence of yours, as in `tmp/demo "I, uh, I agree."` For Python,
 | `strong` | Starts broken off with no such phrase, and repeats and corrected starts that might have been meant | I was go- I went to New York, New York. | I went to New York. |
 
 A `Vocabulary` holds the fillers, correction phrases, doubles, negations and numbers, and a few
-lists that tell hesitation from grammar. A list that you leave out is English (english.stet), so for
-another language give them all. If a filler of yours is also an ordinary word, as "like" is, see
-that it's in `ambiguous` too. `Limits` says how long an abandoned start may be (12 words), and how
+lists that tell hesitation from grammar. Any of these that you leave out is English (english.stet),
+so for another language give them all. If a filler of yours is also an ordinary word, as "like" is,
+put it in `ambiguous` too. `Limits` says how long an abandoned start may be (12 words), and how
 long a silence a match may cross (3 s). tidier.stet documents each field.
 
 It matches words and doesn't parse sentences, so it can take a meant repeat for a slip, most often
@@ -75,6 +75,57 @@ always tell which. That sets a limit on each of two strengths:
   statement: "I quit, I mean, I had to" becomes "I had to". It can also garble a sentence: "I love
   the city, I mean, the food is great" becomes "I love the food is great", and "Thank you— your
   help mattered" becomes "Thank your help mattered".
+
+## A listener's "Mm-hm"
+List your interviewer's *acknowledgments* to drop them from the middle of a sentence. The list is
+empty unless you give it.
+
+```stet
+import speech/tidier { Vocabulary, Word, tidy }
+
+fn main() {
+  turns = [
+    ("Ann", "My father"),
+    ("Bob", "Mm-hm, I see."),
+    ("Ann", "had worked there. Do you know it?"),
+    ("Bob", "Mm-hm."),
+    ("Ann", "It's gone now."),
+  ]
+
+  var words = List<Word>()
+  for (speaker, said) in turns {
+    for text in said.words() {
+      start = 300ms * words.size
+      words.push(Word { text, speaker, start, end: start + 250ms })
+    }
+  }
+
+  vocabulary = Vocabulary { acknowledgments: ["mm-hm", "right", "I see"] }
+  Console.print(tidy(words, :light, vocabulary).text())
+}
+```
+
+    Ann: My father had worked there. Do you know it?
+    Bob: Mm-hm.
+    Ann: It's gone now.
+
+Every strength drops a turn where all of these hold of the transcript as it was given:
+- It's one or more listed acknowledgments, each said in full, apart from fillers that go anyway and
+  punctuation listed as a word.
+- It has no question mark.
+- The turns just before and after it belong to one speaker.
+- The turn before it has a spoken word, and no sentence end follows its last one. Marks inside a
+  note don't count.
+
+Words that would go anyway keep their reasons. The rest have the reason `acknowledgment`, which
+raises no query. These are the limits:
+- A real answer goes too if it comes in mid-sentence, or in a transcript with no punctuation. Even a
+  filler begins a new sentence, as in "Were you there? Um,".
+- A repeat across the join stays, with no query: "to the / Right. / the mill" gives "to the the
+  mill".
+- A turn stays if it has a negation, a number, a listed double, a note, a quotation mark or a
+  bracket. In the English lists "oh" is a number and "uh huh" is a double, so "Oh, I see" and "Uh
+  huh" only go if you take them off those lists.
 
 ## A round of review
 The result's `queries` are the places to check. To overrule it, tidy the same words again with
@@ -131,7 +182,7 @@ Rulings apply after the automatic tidying, keeps first. They may overlap and com
 they cause no further matching and raise no queries. A query is dropped once an accepted ruling
 overlaps any of it, so a keep of words that are already kept just marks them as checked.
 - A `keep` restores each filler that it touches, whole. If it touches a deleted stutter, repetition,
-  start or correction phrase, it restores all of those in that run.
+  start, correction phrase or acknowledgment, it restores all of those in that run.
 - A `strike` deletes the words that are left in its range, with the reason `struck`. Punctuation and
   capitals are repaired as around a filler.
 - A ruling that's backward or reaches outside the transcript is refused, and does nothing. So is a
@@ -149,7 +200,8 @@ Review has limits of its own:
 ## What's proved
 These hold for every transcript, vocabulary and strength. A *passage* is a stretch of one speaker's
 words with no sentence end, quotation mark, bracket or long silence inside it. The rules on which
-starts, pieces and fillers go bind only the automatic tidying. The rest hold whatever is ruled.
+starts, pieces, fillers and turns go bind only the automatic tidying. The rest hold whatever is
+ruled.
 
 - `tidy` never panics or loops forever, though it could run out of memory.
 - Each word is either kept or deleted with a reason, and only once. The kept words are in their
@@ -160,7 +212,14 @@ starts, pieces and fillers go bind only the automatic tidying. The rest hold wha
 - A strike that isn't listed as refused leaves no word in its range, and no other word is struck.
 - A word that `strong` deletes and `medium` would keep lies in a guess, until a ruling that isn't
   refused overlaps its run.
-- Each automatic reason is borne out in the word's own passage, so never by another speaker's words:
+- A word that's deleted as an acknowledgment is a word of an entry on that list, so with no list
+  there's none. It had no other reason to go, and the rest of its turn is deleted too. That turn has
+  no question mark, and lies between two turns of one speaker, the first with a spoken word.
+- No word is deleted as an acknowledgment if the last spoken word of the turn before ends a
+  sentence. A stop that follows a note or a quotation mark listed as a word is only tested, and so
+  is one on a word that holds a "[".
+- Each other automatic reason is borne out in the word's own passage, so never by another speaker's
+  words:
   - A filler or a correction phrase is on its list, and was said in full.
   - Any word but a filler or punctuation names a restart. It's in an unbroken run of deleted words
     that ends there, and that begins with the restart's first word or a broken-off piece of it.
@@ -220,7 +279,9 @@ copy, are proved of each cut as it's made (src/cuts.stet).
 - That the repaired punctuation reads well, that the rest of it is left alone, that no quotation
   mark is lost, and what `text()` prints.
 - That a turn is tidied the same whatever the other speakers say, unless their words decide whether
-  the transcript is in capitals.
+  the transcript is in capitals, or whether it's dropped as an acknowledgment.
+- That each acknowledgment is said in full, that every turn which should be dropped is, and that the
+  list leaves the other turns' words, punctuation, reasons and queries as they were.
 - That a greater strength removes all that a lesser one does.
 - That the other queries are raised, that none is raised without cause, and their order, speakers
   and times. Also that a query is dropped when it's ruled on.
