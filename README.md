@@ -226,7 +226,7 @@ ruled.
   - A stutter or a repeated word comes again, or is a broken-off piece of a later word.
   - A piece is how that word begins, and ends in a hyphen. Only at `strong` may it end in a dash
     instead, and then that word isn't a negation.
-  - `light` deletes only fillers, punctuation and stutters.
+  - Apart from acknowledgments, `light` deletes only fillers, punctuation and stutters.
 - A negation or a number that's on its list, or is recognized some other way, is deleted only if
   the same word comes again early in the restart. For a start of n words, that's within the next
   n + 2 that are left, and one copy can't stand for two. However often the speaker restarts, a copy
