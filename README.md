@@ -199,68 +199,79 @@ Review has limits of its own:
 
 ## What's proved
 These hold for every transcript, vocabulary and strength. A *passage* is a stretch of one speaker's
-words with no sentence end, quotation mark, bracket or long silence inside it. The rules on which
-starts, pieces, fillers and turns go bind only the automatic tidying. The rest hold whatever is
-ruled.
+words with no sentence end, quotation mark, bracket or long silence inside it.
 
+The rules share two gaps:
+- They go by the package's own reading of the text, which is only tested: which spellings are the
+  same word, where a sentence or a clause ends, and that speech isn't taken for a note. That reading
+  misses some sentence ends, such as the one in "She has MS." (see REVIEWS.md).
+- They can't tell a meant repeat from a slip. So a number counts as said again in "ten feet by ten
+  feet by eight feet", which `medium` shortens.
+
+Whatever an editor rules:
 - `tidy` never panics or loops forever, though it could run out of memory.
 - Each word is either kept or deleted with a reason, and only once. The kept words are in their
   original order, with their own speakers and times.
 - A kept word is the word that was said. Its first letter may become a capital, and otherwise only
   the punctuation and spaces around it change.
+- A negation or a number word is deleted only if the restart says it again, and a copy is always
+  kept in that turn. For a start of n words, the copy is within the next n + 2 that are left, and
+  one copy can't stand for two. This covers every listed word, and any other that's recognized.
+- Two words that a hyphen would make a listed negation ("Uh uh.") both stay, if they're in one
+  passage with no mark between them, and have a mark or the turn's edge on each side.
+- A listed double survives if its words are said in a row in one passage, and none is cut off.
+- A word in a note is never deleted, and gains no capital. If the note opens a sentence, it gains no
+  comma, dash, colon, stop or question mark that it didn't have. Punctuation that's listed as a word
+  just after it counts as its own. A note is sure to be found if it lies in one turn, and its
+  brackets begin and end words, with no others between them, as in "[long pause]".
 - A keep that isn't backward or outside the transcript leaves only punctuation deleted in its range.
 - A strike that isn't listed as refused leaves no word in its range, and no other word is struck.
-- A word that `strong` deletes and `medium` would keep lies in a guess, until a ruling that isn't
-  refused overlaps its run.
+- A word that `strong` deletes and `medium` would keep lies in a `guess` query, until a ruling that
+  isn't refused overlaps its run.
+
+Of the automatic tidying, before any rulings:
 - A word that's deleted as an acknowledgment is a word of an entry on that list, so with no list
   there's none. It had no other reason to go, and the rest of its turn is deleted too. That turn has
   no question mark, and lies between two turns of one speaker, the first with a spoken word.
 - No word is deleted as an acknowledgment if the last spoken word of the turn before ends a
-  sentence. A stop that follows a note or a quotation mark listed as a word is only tested, and so
-  is one on a word that holds a "[".
-- Each other automatic reason is borne out in the word's own passage, so never by another speaker's
-  words:
-  - A filler or a correction phrase is on its list, and was said in full.
-  - Any word but a filler or punctuation names a restart. It's in an unbroken run of deleted words
-    that ends there, and that begins with the restart's first word or a broken-off piece of it.
+  sentence. This is only tested where that word holds a "[", or where a note or a quotation mark
+  listed as a word comes between it and the stop.
+- Every other deletion rests on words in its own passage, and so never on another speaker's:
+  - A filler or a correction phrase is on its list, and all of its words were said.
+  - Any deleted word but a filler or punctuation names its restart. It's in an unbroken stretch of
+    deleted words that leads up to the restart, and begins with the restart's first word or a
+    broken-off piece of it.
   - A stutter or a repeated word comes again, or is a broken-off piece of a later word.
   - A piece is how that word begins, and ends in a hyphen. Only at `strong` may it end in a dash
     instead, and then that word isn't a negation.
-  - Apart from acknowledgments, `light` deletes only fillers, punctuation and stutters.
-- A negation or a number that's on its list, or is recognized some other way, is deleted only if
-  the same word comes again early in the restart. For a start of n words, that's within the next
-  n + 2 that are left, and one copy can't stand for two. However often the speaker restarts, a copy
-  is kept in that turn.
-- Two words that a hyphen would make a listed negation ("Uh uh.") both stay, if they're in one
-  passage with no mark between them, and have a mark or the turn's edge on each side.
-- A listed double survives if its words are said in a row in one passage, and none is cut off.
+- `light` deletes only fillers, punctuation, stutters and acknowledgments.
 - Apart from repeats, `medium` removes a start only before a correction phrase. Unless that start
   ends on a lead-in or is cut off, the restart says all of it again in order, or changes at most one
   word and ends there. Words that were already removed don't count.
 - No start, stutter or repeat is cut if a semicolon or a colon follows its last word or the fillers
   after that word, unless a correction phrase goes with it.
-- A word in a note is never deleted, and gains no capital. If the note opens a sentence, it gains no
-  comma, dash, colon, stop or question mark that it didn't have. Punctuation that's listed as a word
-  just after it counts as its own. A note is sure to be found if its brackets begin and end words,
-  with no others between them, as in "[long pause]".
-- A listed one-word filler is always deleted, unless it's ambiguous, its passage has a quotation
-  mark, a bracket or a word in capitals, or its passage follows such a mark that's listed as a word.
-  Of a word that's said twice in a passage with no mark between ("the the"), a copy is always
-  deleted, unless it's a hinge, is in capitals just once, or is one character. "I I" is covered too,
-  unless its passage has another word of one character that's no lead-in, as a spelled name has.
-  Neither promise covers a negation (or two words that stay as one), a number, a word in a note, or
-  a word that's in a listed double or correction phrase.
+- A listed one-word filler that isn't ambiguous, such as "um", is always deleted. This leaves out a
+  passage that has a word in capitals, a quotation mark or a bracket, or that follows such a mark
+  listed as a word.
+- A word that's said twice in a passage with no mark between, as in "the the", always loses a copy.
+  This leaves out a word on the `hinges` list, one that's in capitals just once, and a single
+  character.
 
-The rules that keep negations, numbers, doubles, notes and starts before a semicolon or a colon hold
-because every cut that the search proposes is checked as it runs, and one that would break them
-isn't made. Each strike is checked for negations, numbers, doubles and notes in the same way.
+Those last two rules don't cover a negation (or two words that stay as one), a number or a word in a
+note. Nor do they cover any word that appears on the lists of doubles or correction phrases, even
+where it's said alone. So with the English lists, which have "uh huh", "I mean" and "more and more",
+it's only tested that "uh" goes and that "I I" and "and and" are shortened.
+
+The rules that keep negations, numbers, doubles, notes and starts before a semicolon or a colon are
+checked on every call: a cut that would break one isn't made. Each strike and each dropped turn is
+checked for negations, numbers, doubles and notes in the same way.
 
 The claims are at the top of `tidy`, in the terms of src/rules.stet, src/grounds.stet and
 src/queries.stet. The rules for `medium` and for semicolons and colons, and the exact place of a
 copy, are proved of each cut as it's made (src/cuts.stet).
 
 ## What's only tested
-- Deciding that two spellings are the same word, and which marks end a sentence or a clause.
+- The reading of spellings, marks and notes on which the rules above rest.
 - Recognizing a negation or a number that isn't listed as it stands, such as "didn't", "21st" or
   "twenty-one", and that a number of several words is repeated in full. The English lists may
   still miss some.
