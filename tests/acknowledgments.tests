@@ -1,24 +1,9 @@
-import tidier { Ruling, Strength, Tidied, Vocabulary, tidy }
-import ./helpers { keep, queries_in, spoken, strike }
-
-const usual: List<Text> = ["mm-hm", "right", "I see"]
-
-fn heard(
-  script: Str,
-  strength: Strength,
-  listed: [Text] = usual,
-  rulings: [Ruling] = [],
-) -> Tidied {
-  tidy(spoken(script), strength, Vocabulary { acknowledgments: listed }, rulings: rulings)
-}
+import tidier { Strength, Tidied, Vocabulary, tidy }
+import ./helpers { expect_as_said, heard, keep, queries_in, spoken, strike, usual }
 
 // Lists the deletions, as in "5 filler, 6 acknowledgment".
 fn deletions_in(outcome: Tidied) -> Text {
   outcome.deletions.map(deletion => "{deletion.index} {deletion.reason.name}").join(", ")
-}
-
-fn expect_as_said(script: Str, outcome: Tidied) {
-  expect outcome.kept.map(word => word.text) == spoken(script).map(word => word.text)
 }
 
 test "an acknowledgment in mid-sentence goes, and the halves share a line" {

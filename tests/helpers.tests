@@ -43,6 +43,22 @@ pub fn tidied(
   words_in(tidy(spoken(script), strength, vocabulary))
 }
 
+pub const usual: List<Text> = ["mm-hm", "right", "yes", "I see"]
+
+// Tidies a script with a list of acknowledgments.
+pub fn heard(
+  script: Str,
+  strength: Strength,
+  listed: [Text] = usual,
+  rulings: [Ruling] = [],
+) -> Tidied {
+  tidy(spoken(script), strength, Vocabulary { acknowledgments: listed }, rulings: rulings)
+}
+
+pub fn expect_as_said(script: Str, outcome: Tidied) {
+  expect outcome.kept.map(word => word.text) == spoken(script).map(word => word.text)
+}
+
 pub fn words_in(outcome: Tidied) -> Text { outcome.kept.map(word => word.text).join(" ") }
 
 // Lists the queries, as in "guess 0-4, guess 7-8".

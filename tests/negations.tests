@@ -1,7 +1,7 @@
 // A tidy version mustn't affirm what the speaker denied, or deny what they affirmed.
 
 import tidier { Strength, Vocabulary, tidy }
-import ./helpers { spoken, tidied }
+import ./helpers { expect_as_said, heard, queries_in, spoken, tidied }
 
 test "a correction that leaves out the negation before its start is left in" {
   denial = each("It is not", "It isn't", "It was never", "It is, uh, hardly")
@@ -19,8 +19,38 @@ test "a correction that leaves out the negation before its start is left in" {
   expect tidied(script, :strong) == tidied(script, :light)
 }
 
+test "a statement isn't reversed by a start that's unfinished, far off or past a mark" {
+  script = each(
+    "I don't think he was, I mean, he was pretty drunk.",
+    "I don't really believe at all that he did it, I mean, he did it.",
+    "He was not... guilty, I mean, guilty.",
+    `He was not "guilty, I mean, guilty."`,
+    "He was[n't] guilty, I mean, guilty.",
+    "He is not (coughs) guilty, I mean, guilty.",
+    "It was twenty... two cars, I mean, two cars.",
+  )
+
+  outcome = heard(script, each(Strength.all))
+  expect_as_said(script, outcome)
+
+  at = script.cut_text("I mean").0.words().count()
+  expect queries_in(outcome) == "correction_left_in {at}-{at + 1}"
+}
+
+test "a negation protects past a dash and a listener" {
+  expect heard("He was not— | Mm-hm. | guilty, I mean, guilty.", each(Strength.all)).text()
+    == "Ann: He was not— guilty, I mean, guilty."
+}
+
+test "a start that's all said again goes if its clause has no negation" {
+  opening = each("I think", "No,")
+  expect tidied("{opening} he was, I mean, he was pretty drunk.")
+    == "{opening} he was pretty drunk."
+}
+
 test "a negation doesn't hold up a correction that's about something else" {
   expect tidied("I didn't fly to Boston, sorry, to Reno.") == "I didn't fly to Reno."
+  expect queries_in(heard("I didn't fly to Boston, sorry, to Reno.", :medium)) == "guess 3-5"
   expect tidied("I don't want the, I mean, the bus.") == "I don't want the bus."
   expect tidied("No, we left, I mean, we left early.") == "No, we left early."
   expect tidied("It's not my fault, uh, my fault.") == "It's not my fault."
