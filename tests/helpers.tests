@@ -15,6 +15,9 @@ pub const interruptions: List<Text> = [
   "| Yes. | [nods] | Well? |",
 ]
 
+// Ways to write a dash or an ellipsis after a word.
+pub const pauses: List<Text> = ["—", "–", "--", " --", " -", "...", "....", "…", " ...", " . . ."]
+
 // Makes a transcript with a word every 300 ms. In the script, "|" passes the turn between Ann and
 // Bob, and "~" is a minute of silence.
 pub fn spoken(script: Str) -> List<Word> {

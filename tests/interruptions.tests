@@ -1,8 +1,9 @@
-// A note, a silence or a listener never lets through a cut that a negation or a number would stop.
+// A note, a silence, a listener, a dash or a quotation mark never lets through a cut that a
+// negation or a number would stop.
 
 import random
 import tidier { Strength, tidy }
-import ./helpers { interruptions, spoken, tidied }
+import ./helpers { interruptions, pauses, spoken, tidied }
 
 test "a negation or a number that's taken back past an interruption doesn't return" {
   gap = each("[coughs]", "[Door slams.]", "~", "| Mm-hm. |")
@@ -64,6 +65,16 @@ const starts: List<(Text, Text)> = [
   (" uh", "two big cars uh two big cars."),
 ]
 
+fn random_middle(edit rng: random.Rng) -> Text {
+  var said = ""
+  for _ in 0..rng.below(6) {
+    middle = middles[rng.below(middles.size)]
+    if middle.starts_with(" ") or not said.ends_with(",") { said += middle }
+  }
+
+  said
+}
+
 // Counts the deletions among the script's last few words.
 fn losses(script: Str, size: Size, strength: Strength) -> Size {
   words = spoken(script)
@@ -78,12 +89,7 @@ test "interruptions after a negation or a number make no difference to whether a
   for _ in 0..10 {
     opening = openings[rng.below(openings.size)]
     (stumble, start) = starts[rng.below(starts.size)]
-    var fluent = copy opening
-    for _ in 0..rng.below(6) {
-      middle = middles[rng.below(middles.size)]
-      if middle.starts_with(" ") or not fluent.ends_with(",") { fluent += middle }
-    }
-
+    var fluent = opening + random_middle(edit rng)
     if rng.below(3) == 0 { fluent += stumble }
 
     var interrupted = ""
@@ -99,4 +105,83 @@ test "interruptions after a negation or a number make no difference to whether a
     expect "{script} loses {losses(script, size, strength)}"
       == "{script} loses {losses("{fluent} {start}", size, strength)}"
   }
+}
+
+// A dash may touch the word before it, the one after it, both or neither.
+test "a dash or an ellipsis never lets a corrected start go" (seed: u64, strength: Strength) {
+  var rng = random.new(seed)
+  for _ in 0..20 {
+    opening = openings[rng.below(openings.size - 1)]
+    (stumble, start) = starts[rng.below(starts.size - 1)]
+    middle = random_middle(edit rng) + if rng.below(3) == 0 { stumble } else { "" }
+    size = start.words().count()
+    if losses("{opening}{middle} {start}", size, strength) > 0 { continue }
+
+    var script = copy opening
+    parts = middle.split(' ').list()
+    for at, part in parts {
+      pause = if rng.below(2) == 0 { pauses[rng.below(pauses.size)] } else { "" }
+      is_joined = pause is not ("" | " -" | " . . .") and at + 1 < parts.size and rng.below(3) == 0
+      script += "{part}{pause}{if is_joined { "" } else { " " }}"
+      if not is_joined and rng.below(5) == 0 {
+        script += "{interruptions[rng.below(interruptions.size)]} "
+      }
+    }
+
+    script += start
+    expect "{script} loses {losses(script, size, strength)}" == "{script} loses 0"
+  }
+}
+
+const quotes: List<(Text, Text)> = [
+  (`"`, `"`),
+  ("“", "”"),
+  ("«", "»"),
+  ("(", ")"),
+  (`" `, ` "`),
+  ("( ", " )"),
+]
+
+// Ways to end a clause or a sentence at the word "_".
+const clause_ends: List<Text> = [
+  "_,", "_ ,", "_;", "_:", "_.", "_?", "_, --", "_...,", "_. ...", "“_,”", "“ _ ” ,", "( _. ) .",
+  "¿_",
+]
+
+test "a start that's all said again stays just if its clause has a negation twelve words back" (
+  seed: u64,
+) {
+  var rng = random.new(seed)
+  adjectives = "old red big hot wet dry bad sad mad new raw low shy".words().list()
+  for _ in 0..20 {
+    between = adjectives.first_items(rng.below(14))
+    end = rng.below(30)
+    var script = copy ["He is not", "He isn't", "He is[n't]", "He is “not”"][rng.below(4)]
+    for at, word in between {
+      (opening, closing) = quotes[rng.below(quotes.size)]
+      script += match rng.below(8) {
+        _ if at == end => " {clause_ends[rng.below(clause_ends.size)].replace("_", word)}"
+        0 => " {word}{pauses[rng.below(pauses.size)]}"
+        1 => " {opening}{word}{closing}"
+        2 => " {word} {opening}{word}"
+        3 => " {word}, uh,"
+        4 => " {word} {interruptions[rng.below(interruptions.size)]}"
+        else => " {word}"
+      }
+    }
+
+    start = ["guilty", "he did it", "he was", "the", "in the"][rng.below(5)]
+    script += " {start}, I mean, {start} then."
+    size = start.words().count() + 2
+    expected = if between.size < 12 and end >= between.size { 0 } else { size }
+    for strength in [Strength.medium, Strength.strong] {
+      expect "{script} loses {losses(script, 2 * size - 1, strength)}"
+        == "{script} loses {expected}"
+    }
+  }
+}
+
+test "a filler that a dash or a quotation mark sets off doesn't part a negation from a start" {
+  between = each("— you know— [coughs]", " “like,", ", “uh,", " , “ uh ,")
+  expect tidied("It is not{between} the red, I mean, the blue.").contains("the red, I mean,")
 }
