@@ -11,7 +11,7 @@ Each says what the program does today, and then the alternative.
    "Mm-hm" after it goes. Otherwise the fillers that end a turn would be passed over.
 
 ## Rules that must always hold
-Rules 6, 9, 10 and 14 bind only the automatic tidying. The others hold whatever an editor rules.
+Rules 6, 9, 10, 14 and 16 bind only the automatic tidying. The others hold whatever an editor rules.
 1. Every word in the tidy version is one that I said, in the order that I said it, with my name and
    its time.
 2. No word disappears without a reason being given.
@@ -33,6 +33,8 @@ Rules 6, 9, 10 and 14 bind only the automatic tidying. The others hold whatever 
 14. That list either drops a turn whole, or leaves its words, punctuation, reasons and queries as
     they'd be without it.
 15. My reply to a finished question or statement is never dropped as an acknowledgment.
+16. A dash or an ellipsis between my "not" and the words that I then correct never lets through a
+    cut that the "not" would have stopped.
 
 ## Other rules
 Input
@@ -65,8 +67,9 @@ Matching
   side. A quotation mark or a round bracket counts as a mark, and a note on either side is passed
   over. For the commas around a filler, they count as a negation.
 - A corrected start stays if it comes right after a negation in its clause, since the speaker may be
-  taking that back ("not guilty, I mean, guilty"). If the restart repeats all of a finished start,
-  the negation may be up to four words back.
+  taking that back ("not guilty, I mean, guilty"). If the restart repeats all of the start,
+  finished or not, the negation may be up to twelve words back. A broken-off piece ("he wa-") doesn't
+  count as repeated.
 - A corrected number stays, with its correction phrase: "at three, I mean, at four".
 - A number is a run of number words in one passage, with any joiners inside it ("two and a half").
   "Oh", "point" and "negative" are always number words, so a stutter on one stays.
@@ -75,6 +78,8 @@ Matching
 - A negation or a number protects a later start past notes, long silences and other speakers' turns,
   as if they weren't there. Only the speaker's own words count toward the distance, less fillers,
   stutters and repeats. A mark inside a note doesn't end the clause, but one after it does.
+- A dash, an ellipsis, a quotation mark or a bracket doesn't end that protection, but a comma or a
+  stop beside one still does ("No, -- he was"). Words in round brackets count toward the distance.
 - At every strength, that protection also passes over an "uh uh" that stays, and what strong would
   take for a fragment ("not g— guilty"). Such a word doesn't divide a number ("twenty f— five").
 - Repeats of nothing but numbers or spelled letters stay ("five, five, one", "A N N A"), and so does

@@ -1,4 +1,5 @@
-// Carries the protection of a negation or a number past notes, silences and other speakers' turns.
+// Carries the protection of a negation or a number past notes, silences, other speakers' turns,
+// quotation marks and brackets.
 //
 // An interrupted sentence is read a second time, as if it had been said in one breath. Just looking
 // further back wouldn't do, since an interruption can also hide a filler or a stutter that
@@ -10,9 +11,9 @@ must not panic
 
 import ../tidier { Limits, Word }
 import ./lexicon { Lexicon }
-import ./meaning { Protection, negation_reach }
+import ./meaning { Distance, Protection, negation_reach }
 import ./search { without_repeats }
-import ./spelling { marks_after_note }
+import ./spelling { Spelling, is_inverted_mark, key_of, marks_after_note, split_at_dashes }
 import ./tokens { Token, lie_in, passage_end, read_tokens }
 
 // Returns, for each word, what would protect a start that began there if nothing had interrupted
@@ -33,19 +34,69 @@ pub fn carried_protections(
 
   doubting = lexicon.without_split_negations()
   for sentence in sentences {
-    speech = sentence.map(index => Word {
-      text: spoken_part(words[index].text, tokens[index]),
-      speaker: "",
-      start: 0s,
-      end: 0s,
-    })
+    texts = sentence.map(index => spoken_part(words[index].text, tokens[index], lexicon))
+    speech = read_speech(texts, doubting)
+    protect(edit carried, sentence, speech, limits)
+    if not speech.any(token => token.is_correction) { continue }
 
-    for at, protection in protections_in(read_tokens(speech, doubting, 0s), limits) {
-      carried[sentence[at]] = protection
+    // A dash can set a filler off, but it can also hide one, as in "not—uh," and "you... know".
+    var origins = List<Size>(), parts = List<Text>()
+    for at, token in speech {
+      if token.spelling.has_word() { parts += split_at_dashes(token.spelling.text()) }
+      origins.grow_to(parts.size, sentence[at])
+    }
+
+    if parts != texts {
+      protect(edit carried, origins, read_speech(parts, doubting), limits)
     }
   }
 
   carried
+}
+
+fn read_speech(texts: [Text], lexicon: Lexicon) -> List<Token> {
+  claim result.size == texts.size
+
+  read_tokens(texts.map(text => Word { text, speaker: "", start: 0s, end: 0s }), lexicon, 0s)
+}
+
+// Adds the protections that one reading of a sentence shows. `origins` has the position in the
+// transcript of the word that each of its tokens came from.
+fn protect(edit carried: [Protection], origins: [Size], speech: [Token], limits: Limits) {
+  require origins.size == speech.size, origins.all(index => index < carried.size)
+
+  for at, found in protections_in(without_quotes(speech), limits) {
+    // A start can't begin in the middle of a word.
+    if at > 0 and origins[at - 1] == origins[at] { continue }
+    edit known = carried[origins[at]]
+    known.negation = nearer(known.negation, found.negation)
+    known.number = nearer(known.number, found.number)
+  }
+}
+
+fn nearer(first: Distance, second: Distance) -> Distance {
+  if first == :adjacent or second == :far { first } else { second }
+}
+
+// Makes each sentence one passage. A quotation mark that's listed as a word becomes a blank, and
+// leaves its ending to the word before it.
+fn without_quotes(take speech: List<Token>) -> List<Token> {
+  claim result.size == (old speech).size
+
+  var last: Size = 0
+  for at in 1..speech.size {
+    speech[at].starts_passage = speech[at].starts_passage
+      and (speech[last].ending is (:stop | :question)
+        or speech[at].spelling.text().chars.any(is_inverted_mark))
+    if speech[at].spelling.is_lone_quote() {
+      if speech[at].ending is not (:open | :dash) { speech[last].ending = speech[at].ending }
+      speech[at].spelling = Spelling("")
+    } else if speech[at].spelling.has_word() {
+      last = at
+    }
+  }
+
+  speech
 }
 
 // Returns the positions of the speaker's own words and marks in each sentence that has a negation
@@ -87,10 +138,12 @@ fn protected_sentences(words: [Word], tokens: [Token]) -> List<List<Size>> {
 fn needs_rereading(tokens: [Token], sentence: [Size]) -> Bool {
   require lie_in(sentence, tokens)
 
+  is_corrected = sentence.any(index => tokens[index].is_correction)
   for at, index in sentence {
     token = tokens[index]
     is_interrupted = at > 0 and token.starts_passage
     if is_interrupted or token.spelling.touches_dash() or token.is_in_split_negation { return true }
+    if is_corrected and token.spelling.has_dash() { return true }
   }
 
   false
@@ -122,13 +175,17 @@ fn has_ended(tokens: [Token], last: Size, next: Size) -> Bool {
     and (tokens[next].is_spoken() or tokens[next].ending is (:stop | :question))
 }
 
-// Returns the text without what's in square brackets, so "not[coughs]," gives "not,".
-fn spoken_part(text: Str, token: Token) -> Text {
+// Returns the text without what's in square brackets, so "not[coughs]," gives "not,". Letters that
+// complete a negation stay, as in "was[n't]".
+fn spoken_part(text: Str, token: Token, lexicon: Lexicon) -> Text {
   if token.is_in_note { return marks_after_note(text) }
 
   (before, inside) = text.cut('[')
   after = text.cut_last(']').1 else return before
-  if inside is none { after } else { before + after }
+  if inside is none { return after }
+
+  outside = before + after
+  if token.is_negation and not lexicon.is_negation(key_of(outside)) { text } else { outside }
 }
 
 // As in the search, fillers, stutters and repeats don't count toward the distance.

@@ -9,8 +9,8 @@ import ./tokens { Token, ends_clause, is_followed_by_filler, lie_in }
 // "Two and a half" has two joiners in a row.
 const most_joiners = 2
 
-// How many words later a negation is still felt, as in "not at all that good".
-pub const negation_reach = 4
+// How many words later a negation is still felt, as in "I don't believe at all that he did".
+pub const negation_reach = 12
 
 // How close to a start the last negation and the last number in its clause are. The restart would
 // join them, though the speaker may have been taking them back.
@@ -74,7 +74,7 @@ fn Protection.stops(self, tokens: [Token], cut: [Removal], removed: [Size]) -> B
   // The start may begin inside a number, as in "twenty two cars, I mean, two cars".
   may_be_one_number = @number == :adjacent or (is_corrected and @number == :near)
   (may_be_one_number and begins_with_number(tokens, removed))
-    or (is_corrected and may_revive_negation(tokens, cut, removed, @negation))
+    or (is_corrected and may_revive_negation(cut, @negation))
 }
 
 // Reports whether the words after a cut go on to give its numbers, in order and in full. "Twenty
@@ -103,7 +103,7 @@ fn number_distance(tokens: [Token], earlier: [Size]) -> Distance {
 
   last = earlier.find_last_where(index => tokens[index].is_number) else return :far
   between = earlier[last + 1..]
-  if between.size > most_joiners or earlier[last..].any(index => ends_clause(tokens, index)) {
+  if between.size > most_joiners or earlier[last..].any(index => ends_protection(tokens, index)) {
     return :far
   }
 
@@ -143,26 +143,25 @@ fn negation_distance(tokens: [Token], earlier: [Size]) -> Distance {
   require lie_in(earlier, tokens)
 
   last = earlier.find_last_where(index => tokens[index].is_negation) else return :far
-  if earlier[last..].any(index => ends_clause(tokens, index)) { return :far }
+  if earlier[last..].any(index => ends_protection(tokens, index)) { return :far }
   if last + 1 == earlier.size { :adjacent } else { :near }
+}
+
+// The speaker may only have paused at a dash or an ellipsis, so it takes some other mark.
+fn ends_protection(tokens: [Token], index: Size) -> Bool {
+  require index < tokens.size
+
+  token = tokens[index]
+  ends_clause(tokens, index) and (token.ending != :dash or token.spelling.has_comma_or_colon())
 }
 
 // Reports whether a correction may be taking back a negation that comes before its start, as in
 // "not guilty, I mean, guilty". The restart would join that negation, and say the opposite.
-fn may_revive_negation(
-  tokens: [Token],
-  cut: [Removal],
-  removed: [Size],
-  distance: Distance,
-) -> Bool {
-  require cut.size == removed.size, lie_in(removed, tokens)
-
+fn may_revive_negation(cut: [Removal], distance: Distance) -> Bool {
   if distance != :near { return distance == :adjacent }
 
-  // A restart that changes none of a finished start's words must be correcting an earlier one.
-  last = cut.find_last_where(removal => removal.reason == :abandoned_start) else return false
-  not tokens[removed[last]].is_lead_in
-    and cut[..last + 1].all(removal => removal.repeated_at is not none)
+  // A restart that changes none of its start's words may be correcting an earlier one.
+  cut.all(removal => removal.reason != :abandoned_start or removal.repeated_at is not none)
 }
 
 // A passage doesn't end at a mark that could be an apostrophe, as in "‘I like red’, I mean, I like

@@ -103,6 +103,13 @@ pub fn Spelling.has_question_mark(self) -> Bool {
   @text().chars.any(c => ending_of(c) == :question or c == '¿')
 }
 
+pub fn Spelling.has_comma_or_colon(self) -> Bool {
+  @closing.chars.any(c => ending_of(c) is :comma | :colon)
+}
+
+// These two marks open a sentence, and not a quotation.
+pub fn is_inverted_mark(c: Char) -> Bool { c is '¿' | '¡' }
+
 // A bracket counts as a quotation mark.
 pub fn Spelling.closes_quote(self) -> Bool { @closing.chars.any(is_closer) }
 
@@ -144,6 +151,12 @@ pub fn Spelling.closing_quotes(self) -> Text {
 pub fn Spelling.is_cut_off(self) -> Bool { @core.ends_with("-") }
 
 pub fn Spelling.touches_dash(self) -> Bool { @closing.chars.first() is some('-' | '–' | '—') }
+
+// An ellipsis counts, and so does one that's before the word or inside it.
+pub fn Spelling.has_dash(self) -> Bool {
+  text = @text()
+  text.contains("..") or text.chars.any(c => ending_of(c) == :dash)
+}
 
 pub fn Spelling.may_be_piece(self) -> Bool { @is_cut_off() or @touches_dash() }
 
@@ -233,6 +246,15 @@ pub fn marks_after_note(text: Str) -> Text {
   }
 
   marks
+}
+
+// Returns the parts of a text between its dashes, ellipses and spaces.
+pub fn split_at_dashes(text: Str) -> List<Text> {
+  typeset = text.replace("..", "…").replace("….", "…").replace("--", "—").replace("—-", "—")
+  unicode
+    .split_where(typeset, c => c is '–' | '—' | '…' | ' ')
+    .filter(part => part is not ("" | "-"))
+    .map(part => copy part)
 }
 
 // An apostrophe counts unless it's inside a word, since it could be a quotation mark.

@@ -51,7 +51,7 @@ test "a start that's all said again goes if its clause has no negation" {
 test "a negation doesn't hold up a correction that's about something else" {
   expect tidied("I didn't fly to Boston, sorry, to Reno.") == "I didn't fly to Reno."
   expect queries_in(heard("I didn't fly to Boston, sorry, to Reno.", :medium)) == "guess 3-5"
-  expect tidied("I don't want the, I mean, the bus.") == "I don't want the bus."
+  expect tidied("I don't go to a, I mean, to the bar.") == "I don't go to the bar."
   expect tidied("No, we left, I mean, we left early.") == "No, we left early."
   expect tidied("It's not my fault, uh, my fault.") == "It's not my fault."
 }
@@ -175,4 +175,9 @@ test "only the caller's negations are found as two words, and only whole ones" {
 test "an “uh uh” that stays doesn't end an earlier negation's protection" {
   script = "He is not, uh uh, guilty, I mean, guilty."
   expect tidied(script, :strong) == script
+}
+
+test "a known limit: a true slip stays in after a negation" {
+  script = "I don't want the, I mean, the bus."
+  expect tidied(script, each(Strength.all)) == script
 }
