@@ -77,6 +77,17 @@ test "a reply to a finished question or statement stays" {
   expect_as_said(script, heard(script, each(Strength.all)))
 }
 
+test "a reply stays though a filler or an aside follows the finished sentence" {
+  strength = each(Strength.all)
+  expect heard("Did you sign it? Uh -- | Yes. | Thank you.", strength).text()
+    == "Ann: Did you sign it?\nBob: Yes.\nAnn: Thank you."
+
+  script = "Were you there? (pause) | Yes. | Go on."
+  expect_as_said(script, heard(script, strength))
+  expect heard("My father (pause) | Mm-hm. | had worked there.", strength).text()
+    == "Ann: My father (pause) had worked there."
+}
+
 test "a sentence end is found past notes, quotation marks and other punctuation" {
   ending = each(
     "!",
