@@ -193,12 +193,13 @@ pub spec fn is_in_reply(tokens: [Token], index: Int) -> Bool {
   }
 }
 
-// This is the last spoken word before `end`. It ends a sentence, and has no note in it.
+// This spoken word ends a sentence, and has no note in it. Any others before `end` are fillers.
 spec fn finishes_turn(tokens: [Token], last: Int, end: Int) -> Bool {
   0 <= last < end <= tokens.size
     and tokens[last].spelling.ends_sentence()
     and not tokens[last].spelling.text().has('[')
-    and every at in last..end { is_spoken_word(tokens[at]) == (at == last) }
+    and is_spoken_word(tokens[last])
+    and every at in last + 1..end { tokens[at].is_filler or not is_spoken_word(tokens[at]) }
 }
 
 spec fn stays_in_turn(tokens: [Token], first: Int, end: Int) -> Bool {

@@ -88,6 +88,29 @@ test "a reply stays though a filler or an aside follows the finished sentence" {
     == "Ann: My father (pause) had worked there."
 }
 
+test "fillers and asides at the end of a turn make no difference to its reply" {
+  (said, stays) = each(("You left?", true), ("We left.", true), ("", true), ("My father", false))
+  extra = each(
+    " Um,",
+    " uh uh",
+    " UH --",
+    " ~ er... [sighs] um",
+    " You know,",
+    " like",
+    " “um”",
+    " (00:12:03)",
+    "(pause)",
+    " (Door slams. Dog barks) uh, (sighs [twice])",
+  )
+
+  expect heard("{said}{extra} | Yes. | Go on.", each(Strength.all)).text().contains("Yes.") == stays
+}
+
+test "a round bracket that's unmatched or inside a word doesn't make an aside" {
+  last = each("(and then", "then)", "friend(s)", "(un)happily", "(pause) then")
+  expect not heard("We left. {last} | Right. | came.", :light).text().contains("Right")
+}
+
 test "a sentence end is found past notes, quotation marks and other punctuation" {
   ending = each(
     "!",

@@ -11,6 +11,7 @@ const replies: List<Text> = ["right", "Right", "I see", "um", "see you"]
 
 const sayings: List<Text> = [
   "I", "see", "yes", "we", "we", "left", "no", "two", "so ha ha", "[nods]", "[nods.]", "“right”",
+  "(pause)", "(b. Reno)", "( a (long) sigh )",
 ]
 
 const marks: List<Text> = [",", ",", ",", " ,", "—", "…", ":", ".", "!", "?"]
@@ -57,14 +58,24 @@ fn are_entries(texts: [Text]) -> Bool {
   texts.is_empty()
 }
 
+// The turn also has to be unfinished without any filler or aside that ends it.
+fn is_unfinished(texts: [Text]) -> Bool {
+  last = texts.find_last_where(text => bare(text) is not ("" | "nods")) else return false
+  not texts[last..].any(has_stop) and match bare(texts[last]) {
+    "um" | "pause" => is_unfinished(texts[..last])
+    "reno" => is_unfinished(texts[..last - 1])
+    "sigh" => is_unfinished(texts[..last - 3])
+    else => true
+  }
+}
+
 fn goes(turns: [Turn], at: Int) -> Bool {
   before = turns.get(at - 1) else return false
   after = turns.get(at + 1) else return false
-  last = before.texts.find_last_where(text => bare(text) is not ("" | "nods")) else return false
   are_entries(turns[at].texts)
     and not turns[at].texts.join("").chars.any(c => c is '?' | '“')
     and before.speaker == after.speaker
-    and not before.texts[last..].any(has_stop)
+    and is_unfinished(before.texts)
 }
 
 test "the model's turns go whole, and nothing else changes" (seed: u64, strength: Strength) {
