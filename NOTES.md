@@ -1,15 +1,5 @@
 # Notes
 
-## Open questions about the spec
-Each says what the program does today, and then the alternative.
-1. Should a listed acknowledgment go if it holds a negation, a number or a double? Rules 3 and 5 keep
-   its turn, so with the English lists "Oh, I see" and "Uh huh" stay. Otherwise those rules would
-   need an exception, and a listener's "No" could be lost.
-2. Should one go if it's in quotation marks or round brackets, as in "(Mm-hm.)"? It stays, as a
-   filler that's quoted alone does. Otherwise its marks would be lost with it.
-3. Is "Were you there? Um," a finished question? No sentence end follows its last spoken word, so a
-   "Mm-hm" after it goes. Otherwise the fillers that end a turn would be passed over.
-
 ## Rules that must always hold
 Rules 6, 9, 10, 14 and 16 bind only the automatic tidying. The others hold whatever an editor rules.
 1. Every word in the tidy version is one that I said, in the order that I said it, with my name and
@@ -32,7 +22,8 @@ Rules 6, 9, 10, 14 and 16 bind only the automatic tidying. The others hold whate
 13. With no list of acknowledgments, no word is deleted as one.
 14. That list either drops a turn whole, or leaves its words, punctuation, reasons and queries as
     they'd be without it.
-15. My reply to a finished question or statement is never dropped as an acknowledgment.
+15. My reply to a finished question or statement is never dropped as an acknowledgment, even if the
+    other speaker added a filler.
 16. A dash or an ellipsis between my "not" and the words that I then correct never lets through a
     cut that the "not" would have stopped.
 
@@ -136,9 +127,12 @@ Acknowledgments
 - One that's also listed as ambiguous needn't be set off.
 - A turn stays if it has a negation, a number, a listed double, a note, a quotation mark or a
   bracket. A question mark counts wherever it stands ("Right?!"), and so does a "¿".
-- In the turn before, a spoken word has a letter or a digit outside any note, and may be a filler. A
-  stop just outside a note ends the sentence ("left [laughs]." and "left.[laughs]"). A dash, an
-  ellipsis, a colon or a title's period doesn't.
+- In the turn before, a spoken word has a letter or a digit outside any note. A stop just outside a
+  note ends the sentence ("left [laughs]." and "left.[laughs]"). A dash, an ellipsis, a colon or a
+  title's period doesn't.
+- Any listed filler that ends the turn before is passed over, even one that stays ("Did you sign it?
+  You know,"). So a reply stays after a turn of nothing but fillers and asides. A stop at the end of
+  a filler or an aside keeps it too, but one inside an aside ("(b. 1920)") doesn't.
 - A dropped turn is one run, of which medium would keep nothing. So it's queried only if it has an
   abandoned word that its restart doesn't repeat.
 - A keep that touches only a filler in a dropped turn restores just that filler, which takes the

@@ -135,7 +135,8 @@ fn keeps_its_turn(token: Token) -> Bool {
     or has_quote_or_bracket(spelling.opening + spelling.closing)
 }
 
-// Reports whether the turn has a spoken word, and no sentence end follows its last one.
+// Reports whether the turn has a spoken word, and no sentence end follows its last one. That also
+// has to hold as each filler and each aside in round brackets is taken off its end.
 fn is_unfinished(turn: [Token]) -> Bool {
   claim if result {
     any token in turn { token.is_spoken() }
@@ -145,15 +146,57 @@ fn is_unfinished(turn: [Token]) -> Bool {
     if finishes_turn(turn, at, turn.size) { not result }
   }
 
-  last = turn.find_last_where(is_spoken_word) else return false
+  aside_starts = find_asides(turn)
+  var end = turn.size, aside = turn.size
+  for at, token in reverse turn {
+    if at >= end { continue }
+    aside = min(aside, aside_starts[at] else aside)
+    if not is_spoken_word(token) { continue }
+    if ends_sentence(turn[at..end]) { return false }
+
+    if token.is_filler or token.may_be_filler {
+      end = at
+    } else if at < aside {
+      return true
+    } else {
+      // An aside may be joined to the word before it, as in "there?(pause)".
+      (joined, _) = turn[aside].spelling.text().cut('(')
+      if joined.chars.any(is_letter_or_digit) { return not Spelling(joined).ends_sentence() }
+      end = aside
+    }
+  }
+
+  false
+}
+
+// Returns, for each token that ends an aside in round brackets, the position at which that began.
+fn find_asides(turn: [Token]) -> List<Size?> {
+  claim result.size == turn.size
+
+  var starts = List<Size?>.filled(turn.size, none), unclosed = List<Size>()
+  for at, token in turn {
+    for c in token.spelling.text().chars {
+      if c == '(' { unclosed.push(at) }
+      if c == ')' and unclosed.pop() is some(start) { starts[at] = start }
+      if starts[at] is not none and is_letter_or_digit(c) { starts[at] = none }  // "(un)happy"
+    }
+  }
+
+  starts
+}
+
+// Reports whether a sentence end follows the first of these tokens, which is the only spoken word.
+fn ends_sentence(said: [Token]) -> Bool {
+  require said.size > 0
+  claim result or not said[0].spelling.ends_sentence() or said[0].spelling.text().has('[')
 
   // A word that has a note in it has to be read again, as in "left.[laughs]" and "left[laughs.]".
-  holds_note = turn[last].spelling.text().has('[')
-  if not holds_note and turn[last].spelling.ends_sentence() { return false }
+  holds_note = said[0].spelling.text().has('[')
+  if not holds_note and said[0].spelling.ends_sentence() { return true }
 
-  speech = without_notes(if holds_note { turn[last..] } else { turn[last + 1..] })
+  speech = without_notes(if holds_note { said } else { said[1..] })
   (_, marks) = unicode.split_suffix_where(speech, c => not is_letter_or_digit(c))
-  not marks.words().any(mark => Spelling(mark).ends_sentence())
+  marks.words().any(mark => Spelling(mark).ends_sentence())
 }
 
 fn is_spoken_word(token: Token) -> Bool {

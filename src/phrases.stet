@@ -51,6 +51,25 @@ pub fn mark(edit passage: [Token], lexicon: Lexicon, context: Context) {
   prove keeps_doubles(passage, earlier)
 }
 
+// This is given the whole transcript, before any passage is marked.
+pub fn mark_possible_fillers(edit tokens: [Token], fillers: Phrases) {
+  for at in 0..tokens.size {
+    size = fillers.longest(tokens[at].key, phrase => begins_with(tokens[at..], phrase))
+    for edit token in tokens[at..at + size] { token.may_be_filler = true }
+  }
+}
+
+fn begins_with(tokens: [Token], phrase: Phrase) -> Bool {
+  claim if result { phrase.keys.size <= tokens.size }
+
+  if tokens.size < phrase.keys.size { return false }
+  for i, key in phrase.keys {
+    if tokens[i].key != key or (i > 0 and tokens[i].starts_passage) { return false }
+  }
+
+  true
+}
+
 fn mark_spread_doubles(edit passage: [Token], doubles: Phrases, strength: Strength) {
   claim keys_in(passage) == keys_in(old passage)
   claim keeps_doubles(passage, old passage)

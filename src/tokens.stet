@@ -34,6 +34,8 @@ pub data Token {
   // A passage can also end at a quotation mark or a bracket, where the speech may go on.
   ends_speech: Bool,
   is_filler: Bool = false,
+  // It's a word of a listed filler, though that may stay, as "You know," does by itself.
+  may_be_filler: Bool = false,
   // The size of the filler that begins here.
   filler_size: Size = 0,
   is_correction: Bool = false,
@@ -69,6 +71,7 @@ pub fn read_tokens(words: [Word], lexicon: Lexicon, longest_pause: Duration) -> 
   }
 
   var tokens = read_each_word(words, lexicon, longest_pause), start: Size = 0
+  phrases.mark_possible_fillers(edit tokens, lexicon.fillers)
   notes.mark(edit tokens, words)
   negations.mark(edit tokens, lexicon)
   spec with_negations = tokens
