@@ -1,6 +1,7 @@
 // A title in capitals is an acronym, unless most of the transcript is in capitals.
 
-import tidier { Strength }
+import random
+import tidier { Strength, Vocabulary }
 import ./helpers { expect_as_said, heard, tidied }
 
 test "the period of a title in capitals ends the sentence" {
@@ -19,4 +20,48 @@ test "a title is still one in lower case, or in a transcript that's in capitals"
   script = "We met Ms. | Right. | Jones there."
   expect heard(script, strength).text() == "Ann: We met Ms. Jones there."
   expect heard(script.upper_ascii(), strength).text() == "Ann: WE MET MS. JONES THERE."
+}
+
+// "_" stands for the word that's being tried.
+const sayings: List<Text> = [
+  "_",
+  "_.",
+  "_.",
+  "_,",
+  "_ .",
+  "we saw",
+  "we saw _,",
+  "not",
+  "um,",
+  "I mean,",
+  "we go, I mean, we go",
+  "[coughs]",
+  "| Right. |",
+]
+
+fn rambling(edit rng: random.Rng) -> Text {
+  List.filled_by(rng.below(8), _ => copy sayings[rng.below(sayings.size)]).join(" ")
+}
+
+// Tidies the script with a word in place of each "_", and then takes that word out again.
+fn tried(script: Str, word: Str, strength: Strength) -> Text {
+  "{script} gives {heard(script.replace("_", word), strength).text().replace(word, "_")}"
+}
+
+test "a title in capitals is tidied as any acronym is, or as a title among capitals" (
+  seed: u64,
+  strength: Strength,
+) {
+  var rng = random.new(seed)
+  most =
+    "This long opening line has enough words to settle what case the whole text is in. ".repeat(3)
+  for title in Vocabulary {}.titles {
+    said = rambling(edit rng)
+    script = if rng.below(2) == 0 { said } else { said.upper_ascii() }
+    acronym = title.upper_ascii()
+    expect tried(most + script, acronym, strength) == tried(most + script, "ALS", strength)
+
+    capitals = most.upper_ascii() + script
+    expect tried(capitals, acronym, strength) == tried(capitals, title, strength)
+  }
 }
