@@ -40,6 +40,8 @@ Matching
 - Nothing is matched across a sentence end, a quotation mark, a bracket or another speaker's
   interjection. Any period ends a sentence, except that of a listed title ("Dr."), even if a dash or
   an ellipsis follows it. Two or more periods in a row are an ellipsis.
+- A title in capitals ("MS.") is an acronym, unless most of the transcript is in capitals. So its
+  period ends the sentence, and it isn't a lead-in as a title is.
 - An apostrophe is the same however it's typed, so "didn´t" and "didn‘t" are negations. Characters
   that can't be seen, such as a soft hyphen, are ignored, and full-width letters are ordinary ones.
 - A ' or ’ beside a word's letters could be an apostrophe or a quotation mark. It's part of the word

@@ -23,7 +23,8 @@ import ./src/rulings { Review, apply_rulings, is_refused }
 import ./src/search { are_sound, find_removals, last_copy }
 import ./src/spelling { Spelling, is_only_punctuation, is_same_but_for_capital, key_of }
 import ./src/tokens {
-  Token, describe, describe_breaks, is_listed, listed_word_is_on_list, may_be_spared, read_tokens,
+  Token, describe, describe_breaks, is_listed, is_mostly_in_capitals, listed_word_is_on_list,
+  may_be_spared, read_tokens,
 }
 
 // One spoken word, with its punctuation attached, as in "to,". The times are measured from any
@@ -51,7 +52,8 @@ pub data Vocabulary {
   // Single words that can end one clause and begin the next, as in "I told you you would win".
   // In the middle of a clause, two of one aren't taken for a stutter.
   hinges: List<Text> = english.hinges,
-  // Single words whose period doesn't end a sentence, such as "Dr".
+  // Single words whose period doesn't end a sentence, such as "Dr". In capitals, one is an acronym
+  // instead, unless most of the transcript is in capitals.
   titles: List<Text> = english.titles,
   // Single words that can stand between the parts of a number, as in "two and a half".
   joiners: List<Text> = english.joiners,
@@ -192,7 +194,7 @@ export fn tidy(
   }
 
   // The other claims speak of the words' tokens. A new speaker always starts a new passage.
-  spec lexicon = Lexicon(vocabulary)
+  spec lexicon = Lexicon(vocabulary, is_mostly_in_capitals(words))
   spec marked = read_tokens(words, lexicon, limits.longest_pause)
   claim marked.size == words.size and describe(marked, words, lexicon, limits.longest_pause)
   claim describe_breaks(marked, words, lexicon, limits.longest_pause)
@@ -333,7 +335,7 @@ export fn tidy(
     }
   }
 
-  indexed = Lexicon(vocabulary)
+  indexed = Lexicon(vocabulary, is_mostly_in_capitals(words))
   tokens = read_tokens(words, indexed, limits.longest_pause)
   carried = carried_protections(words, tokens, indexed, limits)
   found = find_removals(tokens, carried, strength, limits)

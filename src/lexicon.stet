@@ -9,6 +9,8 @@ pub type Lexicon {
   pub readonly corrections: Phrases,
   pub readonly doubles: Phrases,
   pub readonly acknowledgments: Phrases,
+  // Most of the transcript that this is used on is written in capitals.
+  pub readonly is_for_capitals: Bool,
   words_of_doubles: Set<Text>,
   negations: Set<Text>,
   hyphenated_negations: List<Text>,
@@ -28,7 +30,7 @@ pub type Phrases { pub readonly listed: List<List<Text>>, by_first_key: Map<Text
 
 pub data Phrase { keys: List<Text>, is_ambiguous: Bool } where keys.size > 0
 
-pub fn Lexicon.new(vocabulary: Vocabulary) -> Lexicon {
+pub fn Lexicon.new(vocabulary: Vocabulary, is_for_capitals: Bool = false) -> Lexicon {
   claim result.fillers.listed == keys_of_each(vocabulary.fillers)
   claim result.corrections.listed == keys_of_each(vocabulary.corrections)
   claim result.doubles.listed == keys_of_each(vocabulary.doubles)
@@ -54,8 +56,13 @@ pub fn Lexicon.new(vocabulary: Vocabulary) -> Lexicon {
   // Only listed words are hinges and lead-ins, for which the other claims make exceptions.
   claim every key: Text { result.is_hinge(key) == words_in(vocabulary.hinges).has(key) }
   claim every key: Text {
-    result.is_lead_in(key)
-      == (words_in(vocabulary.lead_ins).has(key) or words_in(vocabulary.titles).has(key))
+    result.is_lead_in(key) == words_in(vocabulary.lead_ins).has(key)
+  }
+
+  // A title is a lead-in too. In capitals it's an acronym, unless the transcript is in capitals.
+  claim every key: Text {
+    result.is_title(key, false) == words_in(vocabulary.titles).has(key)
+      and result.is_title(key, true) == (is_for_capitals and words_in(vocabulary.titles).has(key))
   }
 
   ambiguous = Set.of(keys_of_each(vocabulary.ambiguous))
@@ -64,6 +71,7 @@ pub fn Lexicon.new(vocabulary: Vocabulary) -> Lexicon {
     corrections: Phrases(vocabulary.corrections, ambiguous),
     doubles: Phrases(vocabulary.doubles, ambiguous),
     acknowledgments: Phrases(vocabulary.acknowledgments, ambiguous),
+    is_for_capitals,
     words_of_doubles: Set.of(words_in(vocabulary.doubles)),
     negations: Set.of(words_in(vocabulary.negations)),
     hyphenated_negations: words_in(vocabulary.negations).filter(key => key.has('-')),
@@ -96,13 +104,15 @@ pub fn Lexicon.is_number(self, key: Str) -> Bool {
   key.chars.any(is_numeral) or has_listed_part(key, @numbers)
 }
 
-pub fn Lexicon.is_lead_in(self, key: Str) -> Bool { @lead_ins.has(key) or @is_title(key) }
+pub fn Lexicon.is_lead_in(self, key: Str) -> Bool { @lead_ins.has(key) }
 
 pub fn Lexicon.is_word_of_double(self, key: Str) -> Bool { @words_of_doubles.has(key) }
 
 pub fn Lexicon.is_hinge(self, key: Str) -> Bool { @hinges.has(key) }
 
-pub fn Lexicon.is_title(self, key: Str) -> Bool { @titles.has(key) }
+pub fn Lexicon.is_title(self, key: Str, is_in_capitals: Bool) -> Bool {
+  @titles.has(key) and (@is_for_capitals or not is_in_capitals)
+}
 
 pub fn Lexicon.is_joiner(self, key: Str) -> Bool { @joiners.has(key) }
 

@@ -77,8 +77,6 @@ pub fn read_tokens(words: [Word], lexicon: Lexicon, longest_pause: Duration) -> 
   spec with_negations = tokens
   prove describe(tokens, words, lexicon, longest_pause)
   letters.mark(edit tokens)
-  is_in_capitals =
-    tokens.count(token => token.is_in_capitals()) > tokens.count(token => token.has_lower_case())
   var has_paused = Map<Text, Bool>()  // Whether each speaker's words so far end with a mark.
   while start < tokens.size {
     invariant start == 0 or start >= tokens.size or tokens[start].starts_passage
@@ -103,7 +101,7 @@ pub fn read_tokens(words: [Word], lexicon: Lexicon, longest_pause: Duration) -> 
     follows_mark = has_paused.get(speaker) else true
     precedes_lone_quote =
       tokens.get(end) is some(next) and not next.starts_turn and next.spelling.is_lone_quote()
-    context = Context { is_in_capitals, follows_mark, precedes_lone_quote }
+    context = Context { is_in_capitals: lexicon.is_for_capitals, follows_mark, precedes_lone_quote }
     spec earlier = tokens
     phrases.mark(edit tokens[start..end], lexicon, context)
     proof doubles_extend(tokens, earlier, start, end, lexicon.doubles.listed)
@@ -153,7 +151,7 @@ fn read_each_word(words: [Word], lexicon: Lexicon, longest_pause: Duration) -> L
       is_negation: lexicon.is_negation(key),
       is_number: lexicon.is_number(key),
       is_joiner: lexicon.is_joiner(key),
-      is_lead_in: lexicon.is_lead_in(key),
+      is_lead_in: lexicon.is_lead_in(key) or lexicon.is_title(key, is_in_capitals(word.text)),
       is_hinge: lexicon.is_hinge(key),
       starts_turn,
       starts_passage,
@@ -202,7 +200,9 @@ pub spec fn describe_breaks(
   require tokens.size <= words.size
 
   every at, token in tokens {
-    token.is_lead_in == lexicon.is_lead_in(token.key)
+    token.is_lead_in
+        == (lexicon.is_lead_in(token.key)
+          or lexicon.is_title(token.key, is_in_capitals(words[at].text)))
       and token.is_hinge == lexicon.is_hinge(token.key)
       and token.ending == token.spelling.ending()
       and token.ends_speech
@@ -331,12 +331,20 @@ pub fn Token.is_fragment_of(self, whole: Token, strength: Strength) -> Bool {
       and not whole.is_negation)
 }
 
-// Reports whether the word is written in capitals, as "ER" and "US" are.
-pub fn Token.is_in_capitals(self) -> Bool {
-  not @has_lower_case() and @spelling.core.chars.filter(unicode.is_upper).size > 1
+pub fn Token.is_in_capitals(self) -> Bool { is_in_capitals(@spelling.core) }
+
+pub fn Token.has_lower_case(self) -> Bool { has_lower_case(@spelling.core) }
+
+pub fn is_mostly_in_capitals(words: [Word]) -> Bool {
+  words.count(word => is_in_capitals(word.text)) > words.count(word => has_lower_case(word.text))
 }
 
-pub fn Token.has_lower_case(self) -> Bool { @spelling.core.chars.any(unicode.is_lower) }
+// Reports whether a word is written in capitals, as "ER" and "US" are.
+fn is_in_capitals(text: Str) -> Bool {
+  not has_lower_case(text) and text.chars.filter(unicode.is_upper).size > 1
+}
+
+fn has_lower_case(text: Str) -> Bool { text.chars.any(unicode.is_lower) }
 
 // Returns a word's spelling and its key. Some transcripts list punctuation as words of its own, and
 // any that follows this word is attached to it.
@@ -355,7 +363,7 @@ fn read_word(words: [Word], at: Size, lexicon: Lexicon) -> (Spelling, Text) {
     spelling.attach(next.text)
   }
 
-  if lexicon.is_title(key) { spelling.absorb_period() }
+  if lexicon.is_title(key, is_in_capitals(words[at].text)) { spelling.absorb_period() }
   (spelling, key)
 }
 

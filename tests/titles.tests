@@ -61,7 +61,8 @@ test "a title in capitals is tidied as any acronym is, or as a title among capit
     acronym = title.upper_ascii()
     expect tried(most + script, acronym, strength) == tried(most + script, "ALS", strength)
 
-    capitals = most.upper_ascii() + script
+    // The lower case of "Ms" would make an acronym of an "UM" in its passage.
+    capitals = most.upper_ascii() + script.replace("UM", "um")
     expect tried(capitals, acronym, strength) == tried(capitals, title, strength)
   }
 }
