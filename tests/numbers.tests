@@ -1,7 +1,7 @@
 // Corrects each of many numbers to each other one. The check only asks whether they're the same.
 
 import tidier { Strength, Vocabulary }
-import ./helpers { tidied }
+import ./helpers { heard, queries_in, tidied, words_in }
 
 // No two are equal, and most share words.
 const amounts: List<Text> = [
@@ -81,4 +81,20 @@ test "a number nearby doesn't keep a false start in, unless it could be part of 
 
 test "a known limit: a number in a restart ends at a note" {
   expect tidied("It's twenty, it's twenty [coughs] five") == "It's twenty [coughs] five"
+}
+
+test "a measurement that repeats itself goes only at strong, with a query" {
+  script = "The room was ten feet by ten feet by eight feet."
+  expect tidied(script, each(:light, :medium)) == script
+
+  outcome = heard(script, :strong)
+  expect words_in(outcome) == "The room was ten feet by eight feet."
+  expect queries_in(outcome) == "guess 3-5"
+}
+
+test "at medium, only a repeat with a number in it needs a sign of a break" {
+  expect tidied("we had two we had two cars") == "we had two we had two cars"
+  expect tidied("we had two uh we had two cars") == "we had two cars"
+  expect tidied("We had two, we had two cars.") == "We had two cars."
+  expect tidied("we went to we went to town") == "we went to town"
 }
