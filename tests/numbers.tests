@@ -1,5 +1,6 @@
 // Corrects each of many numbers to each other one. The check only asks whether they're the same.
 
+import random
 import tidier { Strength, Vocabulary }
 import ./helpers { heard, queries_in, tidied, words_in }
 
@@ -86,6 +87,7 @@ test "a known limit: a number in a restart ends at a note" {
 test "a measurement that repeats itself goes only at strong, with a query" {
   script = "The room was ten feet by ten feet by eight feet."
   expect tidied(script, each(:light, :medium)) == script
+  expect tidied("The room was ten feet by ten feet, uh, ten feet by eight feet.") == script
 
   outcome = heard(script, :strong)
   expect words_in(outcome) == "The room was ten feet by eight feet."
@@ -97,4 +99,35 @@ test "at medium, only a repeat with a number in it needs a sign of a break" {
   expect tidied("we had two uh we had two cars") == "we had two cars"
   expect tidied("We had two, we had two cars.") == "We had two cars."
   expect tidied("we went to we went to town") == "we went to town"
+}
+
+const partings: List<Text> = [
+  "—", " --", "...", "…", ",", " ,", "-", " uh", ", you know,", " ro-", " I mean",
+]
+
+test "a repeat that holds a number goes unqueried only if something parts it from its restart" (
+  seed: u64,
+) {
+  var rng = random.new(seed)
+  for _ in 0..10 {
+    var words: List<Text> = ["rooms", "were", "built", "some", "feet", "by"]
+    words.insert(1 + rng.below(words.size - 2), amounts[rng.below(amounts.size)])
+    phrase = words.join(" ")
+    parting = partings[rng.below(partings.size)]
+    expect tidied("{phrase}{parting} {phrase} hand") == "{phrase} hand"
+
+    // A stumble anywhere else is no sign that the first copy was abandoned.
+    stumble = ["", "uh ", "f- ", "feet by, uh, "][rng.below(4)]
+    stumbling = phrase.replace("feet", "{stumble}feet")
+    script = if rng.below(2) == 0 {
+      "{stumbling} {phrase} hand"
+    } else {
+      "{phrase} {stumbling} hand"
+    }
+
+    expect (script, tidied(script)) == (script, "{phrase} {phrase} hand")
+
+    outcome = heard(script, :strong)
+    expect words_in(outcome) == "{phrase} hand" and queries_in(outcome).starts_with("guess 0-")
+  }
 }
