@@ -77,6 +77,9 @@ Matching
   take for a fragment ("not g— guilty"). Such a word doesn't divide a number ("twenty f— five").
 - Repeats of nothing but numbers or spelled letters stay ("five, five, one", "A N N A"), and so does
   a start whose number is only part of the restart's ("it's twenty, it's twenty five").
+- A repeated phrase that holds a number goes only at strong, with a query, unless a mark, a filler, a
+  broken-off piece or a correction phrase comes right after it. A stumble inside either copy doesn't
+  count ("ten feet by ten feet, uh, ten feet by eight").
 - "I" and "a" count as spelled in a run of single letters that has another ("H A W A I I"). If that
   other has a dash after it, it has to be a capital.
 - In the middle of a clause, a doubled hinge word always stays ("if you like it, it is yours").

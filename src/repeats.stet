@@ -45,6 +45,8 @@ pub fn propose(
     return []
   }
 
+  if scope != :all_repeats and may_be_measurement(passage, abandoned, restart[0]) { return [] }
+
   List.filled_by(abandoned.size, i => Removal {
     index: abandoned[i],
     reason: if abandoned.size == 1 { :stutter } else { :repetition },
@@ -72,6 +74,17 @@ fn is_dictation(passage: [Token], abandoned: [Size], restart: [Size]) -> Bool {
   is_fluent =
     not passage[last].is_paused() and passage.get(last + 1) is some(next) and not next.is_noise()
   symbols == abandoned.size or (2 * symbols >= abandoned.size and is_fluent)
+}
+
+// A phrase with a number may be meant twice, as in "ten feet by ten feet by eight". Only a break
+// right after it says otherwise, since a later one is a stumble in the second copy.
+fn may_be_measurement(passage: [Token], abandoned: [Size], restart: Size) -> Bool {
+  require abandoned.size > 0, lie_in(abandoned, passage), restart < passage.size
+
+  last = abandoned[abandoned.size - 1]
+  precedes_piece = last + 1 < restart and passage[last + 1].spelling.is_cut_off()
+  abandoned.any(index => passage[index].is_number)
+    and not (passage[last].is_paused() or is_followed_by_filler(passage, last) or precedes_piece)
 }
 
 // Reports whether the first copy may end one clause while the second begins another, as in "if you
