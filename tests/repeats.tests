@@ -1,6 +1,6 @@
 import random
 import tidier { Limits, Strength, tidy }
-import ./helpers { spoken, tidied }
+import ./helpers { expect_as_said, heard, spoken, tidied }
 
 test "stutters go at every strength" {
   strength = each(Strength.all)
@@ -129,6 +129,28 @@ test "any name that's spelled out keeps all of its letters" (seed: u64, strength
     script = "it's spelled {letters.join(separator)} here"
     expect tidied(script, strength) == script.replace(" ,", ",")
   }
+}
+
+test "a spelling goes on past a filler, a note, a silence or a listener" {
+  strength = each(Strength.all)
+  (script, expected) = each(
+    ("It's H A W, uh, A I I.", "It's H A W A I I."),
+    ("It's S K, um, I I, uh, N G.", "It's S K I I N G."),
+    ("it's a a uh r o n", "it's a a r o n"),
+    ("It's H A W | Mm-hm. | A I I.", "It's H A W A I I."),
+    ("It's H A W [coughs] A I I.", "It's H A W [coughs] A I I."),
+    ("Um, I, uh, I think so.", "I think so."),
+  )
+
+  expect heard(script, strength).text() == "Ann: {expected}"
+
+  var words = spoken("It's H A W A I I.")
+  for edit word in words[4..] {
+    word.start += 5s
+    word.end += 5s
+  }
+
+  expect_as_said("It's H A W A I I.", tidy(words, strength))
 }
 
 test "a stutter on a word of one letter goes unless it's part of a spelling" {
