@@ -1,6 +1,6 @@
 import random
 import tidier { Limits, Strength, tidy }
-import ./helpers { expect_as_said, heard, spoken, tidied }
+import ./helpers { expect_as_said, heard, interruptions, pauses, spoken, tidied }
 
 test "stutters go at every strength" {
   strength = each(Strength.all)
@@ -151,6 +151,61 @@ test "a spelling goes on past a filler, a note, a silence or a listener" {
   }
 
   expect_as_said("It's H A W A I I.", tidy(words, strength))
+}
+
+const hesitations: List<Text> = pauses + interruptions.map(gap => " {gap}") + [
+  ",",
+  " uh",
+  ", um,",
+  ", you know,",
+  ", uh uh,",
+  " u- um",
+  " (um)",
+  ", ~ like, ~",
+  " ~ Um.",
+  " | B? | Um. | Go on. |",
+  ", UM,",
+]
+
+test "no hesitation or interruption costs a spelling a letter" (seed: u64, strength: Strength) {
+  var rng = random.new(seed)
+  for _ in 0..20 {
+    alphabet = ["A I S", "a i s"][rng.below(2)].words().list()
+    var letters = List.filled_by(rng.below(10), _ => copy alphabet[rng.below(alphabet.size)])
+    letters.insert(rng.below(letters.size + 1), copy alphabet[alphabet.size - 1])
+
+    var script = "so that name is then spelled"
+    for letter in letters {
+      script += " {letter}"
+      if rng.below(3) == 0 { script += hesitations[rng.below(hesitations.size)] }
+    }
+
+    lost = heard(script, strength).deletions
+      .map(deletion => deletion.word.text)
+      .filter(text => alphabet.has(text.first_bytes(1)))
+    expect "{script} loses {lost.join(" ")}" == "{script} loses "
+  }
+}
+
+test "a spelling doesn't go on past a word, a sentence end or a quotation mark, or to a listener" {
+  before = each(
+    "Plan B, uh, then",
+    "Plan B like",
+    "Plan B, um.",
+    "Plan B. Um,",
+    "Plan B [sighs].",
+    "Plan B? | Yes. |",
+    "Plan “B”",
+    "Plan B “",
+    "Plan [B]",
+    "Plan B |",
+  )
+
+  expect tidied("{before} I I would.", :light).count("I") == 1
+}
+
+test "a start that ends in a letter can still be broken off" {
+  expect tidied("I got a B— I got a C.", :strong) == "I got a C."
 }
 
 test "a stutter on a word of one letter goes unless it's part of a spelling" {
