@@ -1,7 +1,8 @@
 # Notes
 
 ## Rules that must always hold
-Rules 6, 9, 10, 14 and 16 bind only the automatic tidying. The others hold whatever an editor rules.
+Rules 6, 9, 10, 14, 16 and 17 bind only the automatic tidying. The others hold whatever an editor
+rules.
 1. Every word in the tidy version is one that I said, in the order that I said it, with my name and
    its time.
 2. No word disappears without a reason being given.
@@ -26,6 +27,8 @@ Rules 6, 9, 10, 14 and 16 bind only the automatic tidying. The others hold whate
     other speaker added a filler.
 16. A dash or an ellipsis between my "not" and the words that I then correct never lets through a
     cut that the "not" would have stopped.
+17. Hesitating or being interrupted while I spell a word never costs it a letter that it would
+    otherwise keep.
 
 ## Other rules
 Input
@@ -80,8 +83,12 @@ Matching
 - A repeated phrase that holds a number goes only at strong, with a query, unless a mark, a filler, a
   broken-off piece or a correction phrase comes right after it. A stumble inside either copy doesn't
   count ("ten feet by ten feet, uh, ten feet by eight").
-- "I" and "a" count as spelled in a run of single letters that has another ("H A W A I I"). If that
-  other has a dash after it, it has to be a capital.
+- "I" and "a" count as spelled in a run of single letters that has another ("H A W A I I"). A small
+  letter before a dash won't do for that if it's beside a capital or begins the next word ("w— went").
+- A speaker's run of letters goes on past fillers (even ones that stay), cut-off letters, notes, long
+  silences and anyone else's turn. Their own sentence end, quotation mark or round bracket ends it,
+  unless that's on fillers that stand apart from it ("Um.", "(uh)"). At strong, a dash or an ellipsis
+  inside it isn't a false start ("B A N A... N A").
 - In the middle of a clause, a doubled hinge word always stays ("if you like it, it is yours").
   Another repeat there, after a comma and with no sign of hesitation, goes only at strong.
 - A start, even a stutter, stays if a semicolon or a colon parts it from its restart, unless its own

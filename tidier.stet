@@ -326,7 +326,7 @@ export fn tidy(
     }
   }
 
-  claim are_spellings_borne_out(marked)
+  claim are_spellings_borne_out(marked, words)
   claim every at in 1..words.size {
     if rulings.is_empty()
         and is_ordinary(marked[at - 1], lexicon)

@@ -1,26 +1,76 @@
 // Finds where a speaker is spelling something out, as in "H A W A I I".
 
 import unicode
-import ./tokens { Token, is_one_passage }
+import ../tidier { Word }
+import ./tokens { Token, lie_in }
 
 // "A" and "I" are words too, so it takes another letter to show that a run of them is a spelling.
-pub fn mark(edit tokens: [Token]) {
+pub fn mark(edit tokens: [Token], words: [Word]) {
+  require tokens.size == words.size
   proved require every token in tokens { not token.is_spelled }
-  claim are_spellings_borne_out(tokens)
+  claim are_spellings_borne_out(tokens, words)
 
-  for at in 0..tokens.size {
-    token = tokens[at]
-    goes_on = at > 0 and tokens[at - 1].is_spelled and not token.starts_passage
-    if shows_spelling(token) or (goes_on and fits_spelling(token)) { tokens[at].is_spelled = true }
+  links = link_letters(tokens, words)
+  var next_word: Size? = none  // The next in this passage that's neither a letter nor a filler.
+  for at, link in reverse links {
+    invariant are_spellings_borne_out(tokens, words)
+
+    if shows_spelling(tokens[at]) and not may_be_piece(tokens, at, link, next_word) {
+      tokens[at].is_spelled = true
+    }
+
+    if tokens[at].is_spelled and link is some(previous) { tokens[previous].is_spelled = true }
+    if is_other_word(tokens[at]) { next_word = at }
+    if tokens[at].starts_passage { next_word = none }
   }
 
-  for at in reverse 1..tokens.size {
-    invariant are_spellings_borne_out(tokens)
+  for at, link in links {
+    invariant are_spellings_borne_out(tokens, words)
 
-    if tokens[at].is_spelled and not tokens[at].starts_passage and fits_spelling(tokens[at - 1]) {
-      tokens[at - 1].is_spelled = true
+    if link is some(previous) and tokens[previous].is_spelled { tokens[at].is_spelled = true }
+  }
+}
+
+// Returns, for each letter, the position of the one before it in its speaker's run of letters.
+fn link_letters(tokens: [Token], words: [Word]) -> List<Size?> {
+  require tokens.size == words.size
+  claim result.size == tokens.size
+  claim every at, link in result {
+    if link is some(previous) { is_one_run_of_letters(tokens, words, previous, at) }
+  }
+
+  var links = List<Size?>.filled(tokens.size, none), passage_start: Size = 0
+  var latest = Map<Text, Size>()  // The last letter of each speaker whose run may go on.
+  for at, token in tokens {
+    invariant every speaker, last in latest {
+      last < at
+        and words[last].speaker == speaker
+        and tokens[last].key.char_count() == 1
+        and keeps_spelling(tokens, words, last, at)
+    }
+
+    speaker = words[at].speaker
+    if token.starts_passage { passage_start = at }
+    if is_letter(token) and not token.is_in_note {
+      if not token.spelling.opens_quote() { links[at] = latest.get(speaker) }
+      latest[speaker] = at
+    }
+
+    if latest.get(speaker) is some(last) and ends_run(token, last >= passage_start) {
+      _ = latest.swap_remove(speaker)
     }
   }
+
+  links
+}
+
+// The marks on fillers that are a passage by themselves, as "Um." and "(uh)" are, don't count.
+fn ends_run(token: Token, passage_has_letter: Bool) -> Bool {
+  if not token.spelling.has_word() { return false }
+
+  has_stop = token.ending is :stop | :question
+  if token.is_in_note { return has_stop and token.pauses_speech() }
+  is_other_word(token) or (passage_has_letter and (has_stop or token.spelling.closes_quote()))
 }
 
 // Any letter but "I" and the article "a" is taken for a spelled one, even when it stands alone.
@@ -31,34 +81,69 @@ pub fn is_spelled_letter(token: Token) -> Bool {
       and (token.spelling.is_capitalized() or not token.is_lead_in))
 }
 
-// A small letter before a dash doesn't show it, as in "I I w— went".
-fn shows_spelling(token: Token) -> Bool {
-  is_whole_letter(token)
-    and token.key != "i"
-    and not token.is_lead_in
-    and (not token.spelling.touches_dash() or token.spelling.is_capitalized())
+// Reports whether these words are letters of a spelling, apart from any fillers that stayed.
+pub fn are_spelled(tokens: [Token], positions: [Size]) -> Bool {
+  require lie_in(positions, tokens)
+
+  positions.any(index => tokens[index].is_spelled)
+    and positions.all(index => tokens[index].is_spelled or tokens[index].may_be_filler)
 }
 
-fn fits_spelling(token: Token) -> Bool { not token.spelling.has_word() or is_whole_letter(token) }
+fn shows_spelling(token: Token) -> Bool {
+  is_letter(token) and token.key != "i" and not token.is_lead_in and not token.spelling.is_cut_off()
+}
 
-fn is_whole_letter(token: Token) -> Bool { is_letter(token) and not token.spelling.is_cut_off() }
+// A small letter before a dash is likelier to be broken off than spelled if it's beside a capital
+// or begins the next word, as in "I I w— went".
+fn may_be_piece(tokens: [Token], at: Size, previous: Size?, next_word: Size?) -> Bool {
+  require at < tokens.size, (previous else at) < tokens.size, (next_word else at) < tokens.size
+
+  letter = tokens[at]
+  if not letter.spelling.touches_dash() or letter.spelling.is_capitalized() { return false }
+  (previous is some(before) and tokens[before].spelling.is_capitalized())
+    or (tokens.get(at + 1) is some(after)
+      and not after.starts_passage
+      and is_letter(after)
+      and after.spelling.is_capitalized())
+    or (next_word is some(whole) and tokens[whole].key.starts_with(letter.key))
+}
+
+fn is_other_word(token: Token) -> Bool {
+  token.spelling.has_word() and not is_letter(token) and not token.may_be_filler
+}
 
 // In a script with no capitals, one character is often a whole word.
 fn is_letter(token: Token) -> Bool {
   token.key.char_count() == 1 and token.key.chars.all(unicode.is_lower)
 }
 
-// No word that's marked is longer than a letter, and each shares its passage with a letter that's
-// no word by itself.
-pub spec fn are_spellings_borne_out(tokens: [Token]) -> Bool {
+// Each word that's marked is in a run of letters with one that's no word by itself.
+pub spec fn are_spellings_borne_out(tokens: [Token], words: [Word]) -> Bool {
   every index, token in tokens {
     if token.is_spelled {
-      (token.key.char_count() == 1 or not token.spelling.has_word()) and any at, other in tokens {
-        other.key.char_count() == 1
-          and other.key != "i"
+      any at, other in tokens {
+        other.key != "i"
           and not other.is_lead_in
-          and is_one_passage(tokens, min(at, index), max(at, index))
+          and is_one_run_of_letters(tokens, words, min(at, index), max(at, index))
       }
+    }
+  }
+}
+
+spec fn is_one_run_of_letters(tokens: [Token], words: [Word], first: Int, last: Int) -> Bool {
+  0 <= first <= last < tokens.size == words.size
+    and tokens[first].key.char_count() == 1
+    and tokens[last].key.char_count() == 1
+    and words[first].speaker == words[last].speaker
+    and keeps_spelling(tokens, words, first, last)
+}
+
+// Up to `end`, the speaker at `first` says only fillers, and letters that end no sentence.
+spec fn keeps_spelling(tokens: [Token], words: [Word], first: Int, end: Int) -> Bool {
+  0 <= first and end <= tokens.size == words.size and every at in first..end {
+    if words[at].speaker == words[first].speaker and tokens[at].is_spoken() {
+      tokens[at].may_be_filler
+        or (tokens[at].key.char_count() == 1 and tokens[at].ending is not (:stop | :question))
     }
   }
 }

@@ -51,12 +51,23 @@ pub fn mark(edit passage: [Token], lexicon: Lexicon, context: Context) {
   prove keeps_doubles(passage, earlier)
 }
 
-// This is given the whole transcript, before any passage is marked.
+// This is given the whole transcript, before any passage is marked. An ambiguous filler that runs
+// on from an ordinary word is left out, as in "I like".
 pub fn mark_possible_fillers(edit tokens: [Token], fillers: Phrases) {
   for at in 0..tokens.size {
-    size = fillers.longest(tokens[at].key, phrase => begins_with(tokens[at..], phrase))
+    size = fillers.longest(
+      tokens[at].key,
+      phrase => begins_with(tokens[at..], phrase)
+        and not (phrase.is_ambiguous and runs_on(tokens, at)),
+    )
     for edit token in tokens[at..at + size] { token.may_be_filler = true }
   }
+}
+
+fn runs_on(tokens: [Token], at: Size) -> Bool {
+  require at < tokens.size
+
+  not (follows_pause(tokens, at) or tokens[at].starts_passage or tokens[at - 1].may_be_filler)
 }
 
 fn begins_with(tokens: [Token], phrase: Phrase) -> Bool {

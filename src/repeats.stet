@@ -4,7 +4,7 @@
 import ../tidier { Strength }
 import ./cuts { is_repeat, takes_end_of }
 import ./draft { Removal }
-import ./letters { is_spelled_letter }
+import ./letters { are_spelled, is_spelled_letter }
 import ./tokens { Token, follows_pause, is_followed_by_filler, lie_in }
 
 // Which repeats may be removed. Each case allows all that the one before it does.
@@ -63,6 +63,8 @@ pub fn propose(
 fn is_dictation(passage: [Token], abandoned: [Size], restart: [Size]) -> Bool {
   require 0 < abandoned.size == restart.size
   require lie_in(abandoned, passage), lie_in(restart, passage)
+
+  if are_spelled(passage, restart) { return true }
 
   var symbols = 0
   for i, index in abandoned {

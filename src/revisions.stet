@@ -7,6 +7,7 @@ import ./cuts {
   start_size, takes_end_of,
 }
 import ./draft { Removal }
+import ./letters { are_spelled }
 import ./tokens { Token, ends_clause, is_followed_by_filler, is_rising, lie_in }
 
 // How many words a restart may add before it has covered the same ground, as "really" does in
@@ -88,6 +89,9 @@ pub fn propose(
   }
 
   if best.is_empty() { return [] }
+  if sign != :correction and pauses_in_spelling(passage, said.last_items(best.size), after) {
+    return []
+  }
 
   // Only the best start is judged, since removing a worse one in its place could leave half of the
   // real one behind.
@@ -113,6 +117,16 @@ fn sign_of_break(passage: [Token], last_at: Size, is_corrected: Bool) -> Sign? {
 
   is_paused = last.is_paused() or is_followed_by_filler(passage, last_at)
   if last.is_lead_in and not last.is_spelled and is_paused { :hesitation } else { none }
+}
+
+// Reports whether a break lies inside a spelled word, as in "B A N A... N A". It takes more than a
+// letter on each side, which "I got a B— I got a C" has too.
+fn pauses_in_spelling(passage: [Token], start: [Size], after: [Size]) -> Bool {
+  require start.size > 0, after.size > 0, lie_in(start, passage), lie_in(after, passage)
+
+  passage[start[start.size - 1]].is_spelled
+    and passage[after[0]].is_spelled
+    and (are_spelled(passage, start) or are_spelled(passage, after.first_items(2)))
 }
 
 // Pairs abandoned words with the restart's, in order, and using each at most once.

@@ -56,7 +56,7 @@ pub fn read_tokens(words: [Word], lexicon: Lexicon, longest_pause: Duration) -> 
   claim has_doubles_marked(result, result.size, lexicon.doubles.listed)
   claim has_notes_marked(result, words)
   claim has_split_negations_marked(result, lexicon)
-  claim are_spellings_borne_out(result)
+  claim are_spellings_borne_out(result, words)
   claim are_doubles_listed(result, lexicon.doubles.listed)
   claim every at, token in result {
     if is_missed_filler(token, lexicon.fillers) { may_be_spared(result, at) }
@@ -76,7 +76,7 @@ pub fn read_tokens(words: [Word], lexicon: Lexicon, longest_pause: Duration) -> 
   negations.mark(edit tokens, lexicon)
   spec with_negations = tokens
   prove describe(tokens, words, lexicon, longest_pause)
-  letters.mark(edit tokens)
+  letters.mark(edit tokens, words)
   var has_paused = Map<Text, Bool>()  // Whether each speaker's words so far end with a mark.
   while start < tokens.size {
     invariant start == 0 or start >= tokens.size or tokens[start].starts_passage

@@ -187,6 +187,17 @@ test "no hesitation or interruption costs a spelling a letter" (seed: u64, stren
   }
 }
 
+test "a small letter before a dash shows a spelling, unless it's likelier to be a piece" {
+  expect tidied("it's h— a w— a i i", each(Strength.all)) == "it's h— a w— a i i"
+  expect tidied("i i w— i went", :light) == "i w— i went"
+  expect tidied("I I w— never mind.", :light) == "I w— never mind."
+}
+
+test "a pause or a filler that stays doesn't make a false start of a spelling" {
+  script = each("It's B A N A... N A.", "It's I u- S, UM, S I.")
+  expect tidied(script, :strong) == script
+}
+
 test "a spelling doesn't go on past a word, a sentence end or a quotation mark, or to a listener" {
   before = each(
     "Plan B, uh, then",
