@@ -1,6 +1,6 @@
 import random
 import tidier { Strength, Vocabulary, tidy }
-import ./helpers { spoken, tidied }
+import ./helpers { expect_as_said, heard, spoken, tidied }
 
 test "a listed double survives at every strength" {
   script = each(
@@ -91,4 +91,9 @@ test "a double survives though its last word could be a piece before a dash" {
   expect tidied("It was far, uh, far— farther.", strength) == "It was far, far— farther."
   expect tidied("So ah um ha— have one.", strength, Vocabulary { doubles: ["ah ha"] })
     == "So ah ha— have one."
+}
+
+test "a yes that begins with “um” stays whole" {
+  script = "Were you there? | {each("Um hum.", "Um hmm.")}"
+  expect_as_said(script, heard(script, each(Strength.all)))
 }
