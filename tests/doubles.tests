@@ -97,3 +97,22 @@ test "a yes that begins with “um” stays whole" {
   script = "Were you there? | {each("Um hum.", "Um hmm.")}"
   expect_as_said(script, heard(script, each(Strength.all)))
 }
+
+const yeses: List<(Text, Text)> = [("uh", "huh"), ("um", "hum"), ("um", "hmm")]
+
+test "each yes keeps both of its words, and the fillers around it go" (
+  seed: u64,
+  strength: Strength,
+) {
+  var rng = random.new(seed), script = "so", expected = "so"
+  for _ in 0..rng.below(5) {
+    (first, second) = yeses[rng.below(yeses.size)]
+    for word in [first, second] {
+      for _ in 0..rng.below(3) { script += [" uh", " um", " er", " --"][rng.below(4)] }
+      script += " {word}"
+      expected += " {word}"
+    }
+  }
+
+  expect (script, tidied("{script} um uh", strength).replace(" --", "")) == (script, expected)
+}
