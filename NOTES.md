@@ -56,6 +56,7 @@ Matching
 - A double still counts with a comma, a filler, a fragment or a stutter inside it. It stays even
   where the restart repeats it, so "she had had, she had had enough" is left whole. At every
   strength, a word before a dash is tried both as a fragment and as part of the double.
+- "Um hum" and "um hmm" are English doubles, as "uh huh" is, so the "um" of "Um, hmm, maybe" stays.
 - A correction phrase or a filler that holds a negation or a number ("no, wait", "one sec") stays,
   even if it's listed, and so does the start that it corrects.
 - Two words that a hyphen would make a listed negation ("Uh uh.") both stay, even if they're said

@@ -11,8 +11,9 @@ pub const corrections: List<Text> =
 
 pub const doubles: List<Text> = list("""
   had had, that that, not not, no no, very very, really really, many many, much much, far far,
-  long long, bye bye, ha ha, hear hear, blah blah, uh huh, uh oh, more and more, less and less,
-  over and over, again and again, on and on, face to face, back to back, end to end, so on and so on
+  long long, bye bye, ha ha, hear hear, blah blah, uh huh, um hum, um hmm, uh oh, more and more,
+  less and less, over and over, again and again, on and on, face to face, back to back, end to end,
+  so on and so on
   """)
 
 pub const negations: List<Text> = list("""

@@ -24,7 +24,7 @@ import ./src/search { are_sound, find_removals, last_copy }
 import ./src/spelling { Spelling, is_only_punctuation, is_same_but_for_capital, key_of }
 import ./src/tokens {
   Token, describe, describe_breaks, is_listed, is_mostly_in_capitals, listed_word_is_on_list,
-  may_be_spared, read_tokens,
+  may_be_in_double, may_be_spared, read_tokens,
 }
 
 // One spoken word, with its punctuation attached, as in "to,". The times are measured from any
@@ -319,7 +319,7 @@ export fn tidy(
   claim every word in result.kept {
     token = marked[word.index]
     if rulings.is_empty()
-        and is_ordinary(token, lexicon)
+        and is_ordinary(marked, word.index, lexicon)
         and keys_of_each(vocabulary.fillers).has([token.key])
         and not keys_of_each(vocabulary.ambiguous).has([token.key]) {
       may_be_spared(marked, word.index)
@@ -329,7 +329,7 @@ export fn tidy(
   claim are_spellings_borne_out(marked, words)
   claim every at in 1..words.size {
     if rulings.is_empty()
-        and is_ordinary(marked[at - 1], lexicon)
+        and is_ordinary(marked, at - 1, lexicon)
         and is_plain_stutter(marked[at - 1], marked[at]) {
       result.deletions.any(deletion => at - 1 <= deletion.index <= at)
     }

@@ -106,7 +106,11 @@ pub fn Lexicon.is_number(self, key: Str) -> Bool {
 
 pub fn Lexicon.is_lead_in(self, key: Str) -> Bool { @lead_ins.has(key) }
 
-pub fn Lexicon.is_word_of_double(self, key: Str) -> Bool { @words_of_doubles.has(key) }
+// Reports whether a word ends a listed double, or shares one with the word that follows it.
+pub fn Lexicon.fits_double(self, key: Text, next: Str) -> Bool {
+  @words_of_doubles.has(key)
+    and @doubles.listed.any(keys => keys.last() == key or (keys.has(key) and keys.has(next)))
+}
 
 pub fn Lexicon.is_hinge(self, key: Str) -> Bool { @hinges.has(key) }
 

@@ -88,7 +88,7 @@ fn mark_spread_doubles(edit passage: [Token], doubles: Phrases, strength: Streng
     are_doubles_listed(passage, doubles.listed)
   }
 
-  fluent = fluent_positions(passage, strength, _ => false)
+  fluent = fluent_positions(passage, strength, (_, _) => false)
   mark_doubles(edit passage, fluent, doubles)
 
   // Removing a stutter can uncover a double too, as in "on and, and on".
@@ -97,7 +97,7 @@ fn mark_spread_doubles(edit passage: [Token], doubles: Phrases, strength: Streng
 }
 
 // A double can both hold a filler and be spread out, as "uh, um, huh" is. Its own is then no
-// filler.
+// filler, but another double's still is.
 fn reclaim_fillers(edit passage: [Token], lexicon: Lexicon, context: Context, strength: Strength) {
   proved require are_fillers_listed(passage, keys_in(passage), lexicon.fillers.listed)
   claim keys_in(passage) == keys_in(old passage)
@@ -112,7 +112,8 @@ fn reclaim_fillers(edit passage: [Token], lexicon: Lexicon, context: Context, st
   }
 
   if not passage.any(token => token.is_filler) { return }
-  positions = fluent_positions(passage, strength, filler => lexicon.is_word_of_double(filler.key))
+  positions =
+    fluent_positions(passage, strength, (filler, next) => lexicon.fits_double(filler.key, next))
   if positions.size == passage.size { return }
 
   mark_doubles(edit passage, positions, lexicon.doubles)
@@ -273,7 +274,10 @@ fn mark_doubles(edit passage: [Token], positions: [Size], doubles: Phrases) {
       if is_said_along(old passage, positions, at, keys) { keys.size <= size }
     }
 
-    prove every i in at..at + size { is_word_of(passage[positions[i]].key, doubles.listed) }
+    prove every i in at..at + size {
+      is_word_of_said(passage[positions[i]].key, keys_in(old passage), doubles.listed)
+    }
+
     spec earlier = passage
     for i in at..at + size {
       invariant keeps_doubles(passage, earlier) and are_in_double(passage, positions, at, i - at)
@@ -301,7 +305,12 @@ inline fn is_said_whole(passage: [Token], positions: [Size], at: Size, phrase: P
 }
 
 // Returns the positions of the words that aren't fragments, without the fillers that don't count.
-fn fluent_positions(passage: [Token], strength: Strength, counts: fn(Token) -> Bool) -> List<Size> {
+// `counts` is given a filler and the key of the next word that does.
+fn fluent_positions(
+  passage: [Token],
+  strength: Strength,
+  counts: fn(Token, Str) -> Bool,
+) -> List<Size> {
   claim lie_in(result, passage)
 
   var fluent = List<Size>()
@@ -309,7 +318,8 @@ fn fluent_positions(passage: [Token], strength: Strength, counts: fn(Token) -> B
     is_fragment = token.spelling.is_cut_off()
       or (fluent.last() is some(next) and token.is_fragment_of(passage[next], strength))
 
-    is_word = not token.is_noise() or (token.is_filler and counts(token))
+    next_key = if fluent.last() is some(next) { passage[next].key[..] } else { "" }
+    is_word = not token.is_noise() or (token.is_filler and counts(token, next_key))
     if is_word and not is_fragment { fluent.push(index) }
   }
 
@@ -425,9 +435,16 @@ pub spec fn is_word_of(key: Text, listed: [List<Text>]) -> Bool {
   any keys in listed { keys.has(key) }
 }
 
-pub spec fn are_doubles_listed(tokens: [Token], listed: [List<Text>]) -> Bool {
-  every token in tokens {
-    if token.is_in_double { is_word_of(token.key, listed) }
+// This is a word of an entry, all of whose words were said.
+pub spec fn is_word_of_said(key: Text, said: [Text], listed: [List<Text>]) -> Bool {
+  any keys in listed {
+    keys.has(key) and every other in keys { said.has(other) }
+  }
+}
+
+pub spec fn are_doubles_listed(passage: [Token], listed: [List<Text>]) -> Bool {
+  every token in passage {
+    if token.is_in_double { is_word_of_said(token.key, keys_in(passage), listed) }
   }
 }
 

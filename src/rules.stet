@@ -55,13 +55,14 @@ spec fn Tidied.kept_flags(self, size: Int) -> [Bool] {
   range_list(0, size).map(index => @kept.any(word => word.index == index))
 }
 
-// The word isn't a negation or a number, and isn't in a note, or in any listed double or
-// correction phrase.
-spec fn is_ordinary(token: Token, lexicon: Lexicon) -> Bool {
+// The word isn't a negation or a number, and isn't in a note, in any listed correction phrase, or
+// in a listed double whose words are all in its passage.
+spec fn is_ordinary(tokens: [Token], index: Int, lexicon: Lexicon) -> Bool {
+  token = tokens.get(index) else return false
   not token.is_essential()
     and not token.is_in_split_negation
     and not token.is_in_note
-    and not is_word_of(token.key, lexicon.doubles.listed)
+    and not may_be_in_double(tokens, index, lexicon.doubles.listed)
     and not is_word_of(token.key, lexicon.corrections.listed)
 }
 

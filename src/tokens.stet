@@ -13,7 +13,7 @@ import ./negations { halves_last, has_split_negations_marked }
 import ./notes { has_notes_marked }
 import ./phrases {
   Context, are_doubles_listed, has_doubles_marked, is_in_phrase, is_missed_filler, is_phrase,
-  is_said_at, is_word_of, keys_in,
+  is_said_at, is_word_of, is_word_of_said, keys_in,
 }
 import ./spelling { Ending, Spelling, is_colon, is_only_punctuation, key_of, marks_after_note }
 
@@ -57,7 +57,10 @@ pub fn read_tokens(words: [Word], lexicon: Lexicon, longest_pause: Duration) -> 
   claim has_notes_marked(result, words)
   claim has_split_negations_marked(result, lexicon)
   claim are_spellings_borne_out(result, words)
-  claim are_doubles_listed(result, lexicon.doubles.listed)
+  claim every at, token in result {
+    if token.is_in_double { may_be_in_double(result, at, lexicon.doubles.listed) }
+  }
+
   claim every at, token in result {
     if is_missed_filler(token, lexicon.fillers) { may_be_spared(result, at) }
   }
@@ -81,7 +84,10 @@ pub fn read_tokens(words: [Word], lexicon: Lexicon, longest_pause: Duration) -> 
   while start < tokens.size {
     invariant start == 0 or start >= tokens.size or tokens[start].starts_passage
     invariant has_doubles_marked(tokens, start, lexicon.doubles.listed)
-    invariant are_doubles_listed(tokens, lexicon.doubles.listed)
+    invariant every at, token in tokens {
+      if token.is_in_double { may_be_in_double(tokens, at, lexicon.doubles.listed) }
+    }
+
     invariant every at in 0..start {
       if is_missed_filler(tokens[at], lexicon.fillers) { may_be_spared(tokens, at) }
     }
@@ -107,6 +113,7 @@ pub fn read_tokens(words: [Word], lexicon: Lexicon, longest_pause: Duration) -> 
     proof doubles_extend(tokens, earlier, start, end, lexicon.doubles.listed)
     proof listings_extend(tokens, earlier, start, end, lexicon.fillers.listed)
     proof listings_extend(tokens, earlier, start, end, lexicon.corrections.listed)
+    proof double_words_extend(tokens, earlier, start, end, lexicon.doubles.listed)
     proof sparing_extends(tokens, earlier, start, end)
     has_paused[speaker] = ends_with_mark(tokens[start..end]) else follows_mark
     start = end
@@ -218,6 +225,18 @@ pub spec fn is_listed(tokens: [Token], index: Int, listed: [List<Text>]) -> Bool
   any first in 0..index + 1 {
     any end in index + 1..tokens.size + 1 {
       is_phrase(keys_in(tokens), first, end, listed) and is_one_passage(tokens, first, end - 1)
+    }
+  }
+}
+
+// This word is in a listed double, all of whose words are somewhere in its passage.
+pub spec fn may_be_in_double(tokens: [Token], index: Int, doubles: [List<Text>]) -> Bool {
+  opaque
+
+  any first in 0..index + 1 {
+    any end in index + 1..tokens.size + 1 {
+      is_one_passage(tokens, first, end - 1)
+        and is_word_of_said(tokens[index].key, keys_in(tokens[first..end]), doubles)
     }
   }
 }

@@ -54,6 +54,32 @@ proof fn listings_extend(
   }
 }
 
+proof fn double_words_extend(
+  tokens: [Token],
+  earlier: [Token],
+  start: Int,
+  end: Int,
+  listed: [List<Text>],
+) {
+  require is_one_passage(tokens, start, end - 1), tokens.size == earlier.size
+  require every i, token in tokens {
+    token.key == earlier[i].key and token.starts_passage == earlier[i].starts_passage
+  }
+
+  require are_doubles_listed(tokens[start..end], listed)
+  claim every i in 0..tokens.size {
+    if may_be_in_double(earlier, i, listed) { may_be_in_double(tokens, i, listed) }
+  }
+
+  claim every i in start..end {
+    if tokens[i].is_in_double { may_be_in_double(tokens, i, listed) }
+  }
+
+  prove every a in 0..tokens.size {
+    every b in a..tokens.size + 1 { keys_in(tokens[a..b]) == keys_in(earlier[a..b]) }
+  }
+}
+
 proof fn sparing_extends(tokens: [Token], earlier: [Token], start: Int, end: Int) {
   require is_one_passage(tokens, start, end - 1), tokens.size == earlier.size
   require every i, token in tokens {
