@@ -1,4 +1,4 @@
-import tidier { tidy }
+import tidier { Strength, tidy }
 import ./helpers { spoken, tidied }
 
 test "the marks that set a filler off go with it" {
@@ -37,6 +37,17 @@ test "quotes and brackets stay balanced" {
   expect tidied("He said, “Um, go home, uh,” and left.") == "He said, “Go home,” and left."
   expect tidied("It was (uh, mostly, um) fine.") == "It was (mostly) fine."
   expect tidied("He said “go, uh”, um.") == "He said “go”."
+}
+
+test "a filler after an opening mark goes, with its comma" {
+  (script, expected) = each(
+    (`He said " uh, we left " today.`, `He said " we left " today.`),
+    ("“Um, [laughs] we left.”", "“[laughs] We left.”"),
+    ("( Um, we left. )", "( We left. )"),
+    ("(Um, we left.)", "(We left.)"),
+  )
+
+  expect tidied(script, each(Strength.all)) == expected
 }
 
 test "an abbreviation keeps its period" {
