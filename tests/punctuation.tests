@@ -50,6 +50,42 @@ test "a filler after an opening mark goes, with its comma" {
   expect tidied(script, each(Strength.all)) == expected
 }
 
+const quotes: List<(Text, Text)> = [
+  (`"`, `"`),
+  ("“", "”"),
+  ("„", "“"),
+  ("«", "»"),
+  ("»", "«"),
+  ("(", ")"),
+  ("(“", "”)"),
+]
+
+test "a quotation that opens with fillers reads as it would without them" {
+  (opening, closing) = each(quotes)
+  space = each("", " ")
+  before = each("", "He said ", "I said {opening}{space}go{space}{closing} and ")
+  for fillers in ["uh", "uh,", "Um ,", "Um, er...", "Um.", "uh:"] {
+    for gap in ["", "~ ", "[laughs] ", "[ long pause ] "] {
+      first = if fillers.starts_with("U") { "We" } else { "we" }
+      rest = "left{space}{closing} today."
+      script = "{before}{opening}{space}{fillers} {gap}we {rest}"
+      expect "{script} gives {tidied(script)}"
+        == "{script} gives {before}{opening}{space}{gap.trim_prefix("~ ")}{first} {rest}"
+    }
+  }
+}
+
+test "a closing mark that's listed as a word takes a filler's stop" {
+  (opening, closing) = each(quotes)
+  said = "He said {opening} we {each("", "| Yes? | ")}left {closing}"
+  expect tidied("{said} uh? Go on.") == "{said.replace("| ", "")}? Go on."
+}
+
+test "fillers stay if no word is left to take their opening mark" {
+  script = each("“Um, ~ er,” he said.", "So “um, ~ er | yes", "“Um ” he said.", "¿Um? Vamos.")
+  expect tidied(script).lower_ascii().contains("um")
+}
+
 test "an abbreviation keeps its period" {
   expect tidied("In the U.S., uh, we vote.") == "In the U.S. we vote."
   expect tidied("In the U.S., uh.") == "In the U.S."
