@@ -131,6 +131,10 @@ Punctuation
   sentence. Later in a sentence, a note takes marks as a word does.
 - Punctuation that's listed as a word joins the word before it inside a note too. Just after a note,
   it counts as the note's own.
+- Fillers that open a quotation go even before a note, a silence or a stop, and their opening mark
+  moves to the next word or note in the turn. If there's none before it closes, they stay.
+- An opening mark that's listed as a word takes no filler's comma or stop. A mark that could face
+  either way closes if its speaker has one open, or if it ends a clause or a turn. Otherwise it opens.
 - A turn that's all fillers disappears from the text.
 
 Acknowledgments
@@ -165,8 +169,8 @@ Rulings
 - A word with a bracket or a quotation mark anywhere in it can't be struck. An apostrophe counts,
   unless it's inside the word.
 - A passage keeps a word to carry any quotation mark or bracket of its deleted words ("“Um, go,
-  uh”"). A strike that would leave none is refused. If it takes several strikes to leave none, those
-  that reach its last word are refused.
+  uh”"), or of fillers that opened its quotation. A strike that would leave none is refused. If it
+  takes several strikes to leave none, those that reach its last word are refused.
 - Refusals are ordered by first position, then last, with keeps first. Each gives one reason:
   backward, outside the transcript, overlapping a keep, or else the first word that can't be struck.
 - A restored filler keeps the comma that sets it off, though the filler beside it goes.

@@ -134,11 +134,12 @@ fn mark_fillers(edit passage: [Token], fillers: Phrases, context: Context) {
   if not passage.all(token => token.is_noise()) { return }
 
   // An ambiguous filler may be a whole answer, as in "Uh, yeah." And with all of its words gone, a
-  // passage would have nowhere to keep its quotation marks.
+  // passage would have nowhere to keep its quotation marks, unless the quotation goes on.
   for edit token in passage { token.is_filler = false }
   is_quoted = passage.any(token => token.spelling.opens_quote() or token.spelling.closes_quote())
     or (context.precedes_lone_quote and passage.any(token => token.follows_lone_quote))
-  if not is_quoted { mark_asides(edit passage, fillers, context, passage.size) }
+  goes_on = passage.first()?.begins_longer_quote else false
+  if goes_on or not is_quoted { mark_asides(edit passage, fillers, context, passage.size) }
 }
 
 // A silence or a note begins a passage, but doesn't set off the words after it.

@@ -3,7 +3,7 @@
 
 import ./draft { Removal }
 import ./grounds { kept_flags }
-import ./spelling { Spelling, is_same_but_for_capital }
+import ./spelling { Spelling, is_inverted_mark, is_same_but_for_capital }
 import ./tokens { Token }
 
 // How many words back a reader would still notice an echo.
@@ -56,6 +56,7 @@ pub fn find_leads(tokens: [Token], removals: [Removal?]) -> List<Lead> {
         if not spelling.closing.ends_with("]") { lead.has_capital = false }
       }
     } else if removals[at] is none {
+      if token.is_lone_opener and not lead.opens_sentence { lead = Lead { opens_sentence: true } }
       if spelling.is_lone_quote() and not spelling.ends_sentence() { continue }
       lead = Lead { opens_sentence: spelling.ends_sentence() }
     } else {
@@ -90,10 +91,14 @@ pub fn repaired(tokens: [Token], removals: [Removal?], at: Size, lead: Lead) -> 
 
   var spelling = copy tokens[at].spelling
   if start < at {
+    // A struck sentence takes its "¿" with it.
+    gap = tokens[start..at]
+    last_stop = gap.find_last_where(token => token.ending is :stop | :question) else -1
     var marks = ""
-    for token in tokens[start..at] {
-      // A struck sentence takes its "¿" with it.
-      if token.ending is :stop | :question { marks = "" } else { marks += token.spelling.opening }
+    for i, token in gap {
+      for c in token.spelling.opening.chars {
+        if i > last_stop or not is_inverted_mark(c) { marks.push_char(c) }
+      }
     }
 
     spelling.open_with(marks)
@@ -102,29 +107,31 @@ pub fn repaired(tokens: [Token], removals: [Removal?], at: Size, lead: Lead) -> 
   is_note = tokens[at].is_in_note
   if lead.opens_sentence and lead.has_capital and not is_note { spelling.capitalize() }
   if end > at + 1 {
-    repair_closing(edit spelling, tokens, removals, at, end, is_note and lead.opens_sentence)
+    is_opening = if is_note { lead.opens_sentence } else { tokens[at].is_lone_opener }
+    repair_closing(edit spelling, tokens, removals, at, end, is_opening)
   }
 
   spelling
 }
 
 // Gives a word the marks in the gap after it that the sentence still needs, and drops those that
-// only set a filler off.
+// only set a filler off. `is_opening` says that it's an opening mark, or a note that opens a
+// sentence.
 fn repair_closing(
   edit spelling: Spelling,
   tokens: [Token],
   removals: [Removal?],
   at: Size,
   end: Size,
-  is_opening_note: Bool,
+  is_opening: Bool,
 ) {
   require at < end <= tokens.size == removals.size
-  claim if is_opening_note { spelling.has_no_new_mark(old spelling) }
+  claim if is_opening { spelling.has_no_new_mark(old spelling) }
 
   if spelling.ends_sentence() { return }
 
   // The marks in "[trails off...]" are the note's own, and no filler's.
-  if is_opening_note and spelling.closing.ends_with("]") { return }
+  if is_opening and spelling.closing.ends_with("]") { return }
 
   stop = end_of_asides(tokens, removals, at + 1, end)
   var asides = List<Size>()
@@ -142,16 +149,16 @@ fn repair_closing(
       // Each colon would only replace the one before it.
       is_replaced = closer.ending == :colon and i + 1 < closers.size
       if is_replaced and not closer.spelling.closes_quote() { continue }
-      spelling.replace_pause(marks_left_by(closer, is_opening_note))
+      spelling.replace_pause(marks_left_by(closer, is_opening))
       if closer.spelling.ends_sentence() { break }
     }
   } else if not continues_turn(tokens, end) {
-    spelling.replace_pause(marks_left_by(last, is_opening_note))
+    spelling.replace_pause(marks_left_by(last, is_opening))
   } else if spelling.ending() != :colon
       and asides.first_where(index => trails_off(tokens[index], tokens[index + 1..stop + 1]))
         is some(trailing) {
-    spelling.replace_pause(marks_left_by(tokens[trailing], is_opening_note))
-  } else if not is_opening_note and needs_pause(tokens, removals, at, end) {
+    spelling.replace_pause(marks_left_by(tokens[trailing], is_opening))
+  } else if not is_opening and needs_pause(tokens, removals, at, end) {
     if spelling.ending() == :open { spelling.replace_pause(last.spelling.closing) }
   } else if only_sets_off(tokens[at], last) {
     spelling.replace_pause("")
@@ -188,9 +195,9 @@ fn is_aside(token: Token, entry: Removal?) -> Bool { token.is_filler or is_struc
 // An acknowledgment goes just as if an editor had struck it.
 fn is_struck(entry: Removal?) -> Bool { entry?.reason is some(:struck | :acknowledgment) }
 
-// A note that opens a sentence has no speech before it for a comma or a stop to end.
-fn marks_left_by(filler: Token, is_opening_note: Bool) -> Text {
-  if is_opening_note { filler.spelling.closing_quotes() } else { filler.spelling.closing }
+// An opening mark or note has no speech before it for a comma or a stop to end.
+fn marks_left_by(filler: Token, is_opening: Bool) -> Text {
+  if is_opening { filler.spelling.closing_quotes() } else { filler.spelling.closing }
 }
 
 fn closes_clause(spelling: Spelling) -> Bool {

@@ -1,5 +1,6 @@
 // A removed word's quotation mark or bracket moves to a kept word of its passage, as in "“Um, go,
-// uh”". This module stops strikes from taking all of those words, which would lose the mark.
+// uh”", or else of the next that has one. This module stops strikes from taking all of those words,
+// which would lose the mark.
 
 import ../tidier { Ruling }
 import ./coverage { Coverage, is_valid }
@@ -28,15 +29,15 @@ pub fn strike_limits(tokens: [Token], removals: [Removal?], strikes: [Ruling]) -
   limits_for(carriers, tokens.size)
 }
 
-// Returns the first and last kept words of each passage in which a removed word has such a mark.
+// Returns the first and last kept words of each passage that carries such a mark.
 fn find_carriers(tokens: [Token], removals: [Removal?]) -> List<Span> {
   require removals.size == tokens.size
   claim every span in result { span.last < tokens.size }
 
-  var carriers = List<Span>(), start: Size = 0
+  var carriers = List<Span>(), start: Size = 0, has_moved_mark = false
   while start < tokens.size {
     end = passage_end(tokens, start)
-    var kept: Span? = none, has_moved_mark = false
+    var kept: Span? = none
     for at in start..end {
       spelling = tokens[at].spelling
       if removals[at] is none {
@@ -46,7 +47,11 @@ fn find_carriers(tokens: [Token], removals: [Removal?]) -> List<Span> {
       }
     }
 
-    if has_moved_mark and kept is some(span) { carriers.push(span) }
+    if has_moved_mark and kept is some(span) {
+      carriers.push(span)
+      has_moved_mark = false
+    }
+
     start = end
   }
 

@@ -298,7 +298,7 @@ fn is_apostrophe(c: Char) -> Bool { c is '\'' | '’' | '‘' | 'ʼ' | '`' | '´
 // Languages disagree on which way a quotation mark faces, so each may stand on either side.
 fn is_quotation_mark(c: Char) -> Bool { c is '"' | '“' | '”' | '„' | '‘' | '«' | '»' }
 
-fn is_opener(c: Char) -> Bool { is_quotation_mark(c) or c is '(' | '[' | '「' | '¿' | '¡' }
+pub fn is_opener(c: Char) -> Bool { is_quotation_mark(c) or c is '(' | '[' | '「' | '¿' | '¡' }
 
 fn is_closer(c: Char) -> Bool { is_quotation_mark(c) or c is ')' | ']' | '」' | '\'' | '’' }
 

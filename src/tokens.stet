@@ -16,6 +16,7 @@ import ./phrases {
   is_said_at, is_word_of, is_word_of_said, keys_in,
 }
 import ./spelling { Ending, Spelling, is_colon, is_only_punctuation, key_of, marks_after_note }
+import ./openings
 
 pub data Token {
   spelling: Spelling,
@@ -30,6 +31,10 @@ pub data Token {
   starts_passage: Bool,
   // The word before this one in its turn is a quotation mark or a bracket, and nothing else.
   follows_lone_quote: Bool,
+  // This word is such a mark, and it opens.
+  is_lone_opener: Bool = false,
+  // An opening mark comes just before this word, and what it opens has more than fillers.
+  begins_longer_quote: Bool = false,
   // Whether the end of the sentence or the turn, or a long silence, comes right after this word.
   // A passage can also end at a quotation mark or a bracket, where the speech may go on.
   ends_speech: Bool,
@@ -76,6 +81,7 @@ pub fn read_tokens(words: [Word], lexicon: Lexicon, longest_pause: Duration) -> 
   var tokens = read_each_word(words, lexicon, longest_pause), start: Size = 0
   phrases.mark_possible_fillers(edit tokens, lexicon.fillers)
   notes.mark(edit tokens, words)
+  openings.mark(edit tokens, words)
   negations.mark(edit tokens, lexicon)
   spec with_negations = tokens
   prove describe(tokens, words, lexicon, longest_pause)

@@ -124,3 +124,7 @@ test "a quotation keeps a word to carry the marks of its deleted words" {
   )
   expect_refusal(script, strike(4, 4), :quote_or_bracket, [strike(3, 3)])
 }
+
+test "a word stays to carry the opening mark of a filler in an earlier passage" {
+  expect_refusal(each("“Um, ~ go. Now.”", "“Um. Go. Now.”"), strike(1, 1), :quote_or_bracket)
+}
