@@ -15,7 +15,7 @@ import ./src/lexicon { Lexicon, keys_of_each }
 import ./src/meaning { Protection }
 import ./src/negations { has_split_negations_marked }
 import ./src/notes { has_notes_marked }
-import ./src/phrases { is_said_at, is_word_of }
+import ./src/phrases { has_possible_fillers_marked, is_said_at, is_word_of }
 import ./src/punctuation { find_leads, opens_sentence, repaired }
 import ./src/queries { find_queries, guess_lasts, is_guess, is_run_ruled_on, unsettled }
 import ./src/repeats { is_plain_stutter }
@@ -229,7 +229,9 @@ export fn tidy(
     }
   }
 
-  // A reply to a finished question or statement is never dropped as an acknowledgment.
+  // A reply to a finished question or statement is never dropped as an acknowledgment, even if
+  // fillers come between them.
+  claim has_possible_fillers_marked(marked, marked.size, lexicon.fillers)
   claim every deletion in result.deletions {
     if is_in_reply(marked, deletion.index) { deletion.reason != :acknowledgment }
   }

@@ -149,6 +149,10 @@ fn is_unfinished(turn: [Token]) -> Bool {
   aside_starts = find_asides(turn)
   var end = turn.size, aside = turn.size
   for at, token in reverse turn {
+    invariant every last in 0..turn.size {
+      if finishes_turn(turn, last, turn.size) { last < at and last < end }
+    }
+
     if at >= end { continue }
     aside = min(aside, aside_starts[at] else aside)
     if not is_spoken_word(token) { continue }
@@ -242,7 +246,9 @@ spec fn finishes_turn(tokens: [Token], last: Int, end: Int) -> Bool {
     and tokens[last].spelling.ends_sentence()
     and not tokens[last].spelling.text().has('[')
     and is_spoken_word(tokens[last])
-    and every at in last + 1..end { tokens[at].is_filler or not is_spoken_word(tokens[at]) }
+    and every at in last + 1..end {
+      tokens[at].is_filler or tokens[at].may_be_filler or not is_spoken_word(tokens[at])
+    }
 }
 
 spec fn stays_in_turn(tokens: [Token], first: Int, end: Int) -> Bool {

@@ -1,34 +1,56 @@
 // Finds where a speaker is spelling something out, as in "H A W A I I".
 
+part proofs/letters
+
 import unicode
 import ../tidier { Word }
 import ./tokens { Token, lie_in }
 
-// "A" and "I" are words too, so it takes another letter to show that a run of them is a spelling.
 pub fn mark(edit tokens: [Token], words: [Word]) {
   require tokens.size == words.size
-  proved require every token in tokens { not token.is_spelled }
   claim are_spellings_borne_out(tokens, words)
 
-  links = link_letters(tokens, words)
-  var next_word: Size? = none  // The next in this passage that's neither a letter nor a filler.
-  for at, link in reverse links {
-    invariant are_spellings_borne_out(tokens, words)
+  is_spelled = find_spelled(tokens, words)
+  for at, edit token in tokens { token.is_spelled = is_spelled[at] }
+  proof spellings_last(tokens, old tokens, words)
+}
 
-    if shows_spelling(tokens[at]) and not may_be_piece(tokens, at, link, next_word) {
-      tokens[at].is_spelled = true
+// "A" and "I" are words too, so it takes another letter to show that a run of them is a spelling.
+fn find_spelled(tokens: [Token], words: [Word]) -> List<Bool> {
+  require tokens.size == words.size
+  claim result.size == tokens.size
+  claim every at, is_found in result { not is_found or is_in_spelling(tokens, words, at) }
+
+  links = link_letters(tokens, words)
+  var is_spelled = List.filled(tokens.size, false)
+  var next_word: Size? = none  // The next in this passage that's neither a letter nor a filler.
+  for at, token in reverse tokens {
+    invariant every i, is_found in is_spelled { not is_found or is_in_spelling(tokens, words, i) }
+
+    if shows_spelling(token) and not may_be_piece(tokens, at, links[at], next_word) {
+      prove is_one_run_of_letters(tokens, words, at, at)
+      is_spelled[at] = true
     }
 
-    if tokens[at].is_spelled and link is some(previous) { tokens[previous].is_spelled = true }
-    if is_other_word(tokens[at]) { next_word = at }
-    if tokens[at].starts_passage { next_word = none }
+    if is_spelled[at] and links[at] is some(previous) {
+      proof spelling_spreads(tokens, words, previous, at)
+      is_spelled[previous] = true
+    }
+
+    if is_other_word(token) { next_word = at }
+    if token.starts_passage { next_word = none }
   }
 
   for at, link in links {
-    invariant are_spellings_borne_out(tokens, words)
+    invariant every i, is_found in is_spelled { not is_found or is_in_spelling(tokens, words, i) }
 
-    if link is some(previous) and tokens[previous].is_spelled { tokens[at].is_spelled = true }
+    if link is some(previous) and is_spelled[previous] {
+      proof spelling_spreads(tokens, words, previous, at)
+      is_spelled[at] = true
+    }
   }
+
+  is_spelled
 }
 
 // Returns, for each letter, the position of the one before it in its speaker's run of letters.
@@ -42,6 +64,7 @@ fn link_letters(tokens: [Token], words: [Word]) -> List<Size?> {
   var links = List<Size?>.filled(tokens.size, none), passage_start: Size = 0
   var latest = Map<Text, Size>()  // The last letter of each speaker whose run may go on.
   for at, token in tokens {
+    invariant passage_start <= at
     invariant every speaker, last in latest {
       last < at
         and words[last].speaker == speaker
@@ -117,16 +140,20 @@ fn is_letter(token: Token) -> Bool {
   token.key.char_count() == 1 and token.key.chars.all(unicode.is_lower)
 }
 
-// Each word that's marked is in a run of letters with one that's no word by itself.
 pub spec fn are_spellings_borne_out(tokens: [Token], words: [Word]) -> Bool {
   every index, token in tokens {
-    if token.is_spelled {
-      any at, other in tokens {
-        other.key != "i"
-          and not other.is_lead_in
-          and is_one_run_of_letters(tokens, words, min(at, index), max(at, index))
-      }
-    }
+    if token.is_spelled { is_in_spelling(tokens, words, index) }
+  }
+}
+
+// This word is in a run of letters with one that's no word by itself.
+spec fn is_in_spelling(tokens: [Token], words: [Word], index: Int) -> Bool {
+  opaque
+
+  any at, other in tokens {
+    other.key != "i"
+      and not other.is_lead_in
+      and is_one_run_of_letters(tokens, words, min(at, index), max(at, index))
   }
 }
 

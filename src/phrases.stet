@@ -54,12 +54,18 @@ pub fn mark(edit passage: [Token], lexicon: Lexicon, context: Context) {
 // This is given the whole transcript, before any passage is marked. An ambiguous filler that runs
 // on from an ordinary word is left out, as in "I like".
 pub fn mark_possible_fillers(edit tokens: [Token], fillers: Phrases) {
+  proved require every token in tokens { not token.may_be_filler }
+  claim has_possible_fillers_marked(tokens, tokens.size, fillers)
+
   for at in 0..tokens.size {
+    invariant has_possible_fillers_marked(tokens, at, fillers)
+
     size = fillers.longest(
       tokens[at].key,
       phrase => begins_with(tokens[at..], phrase)
         and not (phrase.is_ambiguous and runs_on(tokens, at)),
     )
+    prove every i in at..at + size { is_word_of(tokens[i].key, fillers.listed) }
     for edit token in tokens[at..at + size] { token.may_be_filler = true }
   }
 }
@@ -72,6 +78,11 @@ fn runs_on(tokens: [Token], at: Size) -> Bool {
 
 fn begins_with(tokens: [Token], phrase: Phrase) -> Bool {
   claim if result { phrase.keys.size <= tokens.size }
+  claim if result {
+    every i, key in phrase.keys { tokens[i].key == key }
+  }
+
+  claim if tokens.size > 0 and phrase.keys == [tokens[0].key] { result }
 
   if tokens.size < phrase.keys.size { return false }
   for i, key in phrase.keys {
@@ -446,6 +457,17 @@ pub spec fn is_word_of_said(key: Text, said: [Text], listed: [List<Text>]) -> Bo
 pub spec fn are_doubles_listed(passage: [Token], listed: [List<Text>]) -> Bool {
   every token in passage {
     if token.is_in_double { is_word_of_said(token.key, keys_in(passage), listed) }
+  }
+}
+
+// Only words of listed fillers are marked, and each plain one before `end` is.
+pub spec fn has_possible_fillers_marked(tokens: [Token], end: Int, fillers: Phrases) -> Bool {
+  every at, token in tokens {
+    if token.may_be_filler {
+      is_word_of(token.key, fillers.listed)
+    } else {
+      at >= end or not fillers.has_plain_word(token.key)
+    }
   }
 }
 

@@ -3,7 +3,7 @@
 
 import ./draft { Removal }
 import ./grounds { kept_flags }
-import ./spelling { Spelling, is_inverted_mark, is_same_but_for_capital }
+import ./spelling { Spelling, can_open, is_inverted_mark, is_same_but_for_capital }
 import ./tokens { Token }
 
 // How many words back a reader would still notice an echo.
@@ -96,7 +96,11 @@ pub fn repaired(tokens: [Token], removals: [Removal?], at: Size, lead: Lead) -> 
     last_stop = gap.find_last_where(token => token.ending is :stop | :question) else -1
     var marks = ""
     for i, token in gap {
+      invariant can_open(marks)
+
       for c in token.spelling.opening.chars {
+        invariant can_open(marks) and can_open(_rest)
+
         if i > last_stop or not is_inverted_mark(c) { marks.push_char(c) }
       }
     }

@@ -7,13 +7,13 @@ part proofs/tokens
 
 import unicode
 import ../tidier { Strength, Word }
-import ./letters { are_spellings_borne_out }
+import ./letters { are_spellings_borne_out, spellings_last }
 import ./lexicon { Lexicon }
 import ./negations { halves_last, has_split_negations_marked }
 import ./notes { has_notes_marked }
 import ./phrases {
-  Context, are_doubles_listed, has_doubles_marked, is_in_phrase, is_missed_filler, is_phrase,
-  is_said_at, is_word_of, is_word_of_said, keys_in,
+  Context, are_doubles_listed, has_doubles_marked, has_possible_fillers_marked, is_in_phrase,
+  is_missed_filler, is_phrase, is_said_at, is_word_of, is_word_of_said, keys_in,
 }
 import ./spelling { Ending, Spelling, is_colon, is_only_punctuation, key_of, marks_after_note }
 import ./openings
@@ -61,6 +61,7 @@ pub fn read_tokens(words: [Word], lexicon: Lexicon, longest_pause: Duration) -> 
   claim has_doubles_marked(result, result.size, lexicon.doubles.listed)
   claim has_notes_marked(result, words)
   claim has_split_negations_marked(result, lexicon)
+  claim has_possible_fillers_marked(result, result.size, lexicon.fillers)
   claim are_spellings_borne_out(result, words)
   claim every at, token in result {
     if token.is_in_double { may_be_in_double(result, at, lexicon.doubles.listed) }
@@ -86,6 +87,7 @@ pub fn read_tokens(words: [Word], lexicon: Lexicon, longest_pause: Duration) -> 
   spec with_negations = tokens
   prove describe(tokens, words, lexicon, longest_pause)
   letters.mark(edit tokens, words)
+  spec with_letters = tokens
   var has_paused = Map<Text, Bool>()  // Whether each speaker's words so far end with a mark.
   while start < tokens.size {
     invariant start == 0 or start >= tokens.size or tokens[start].starts_passage
@@ -126,6 +128,7 @@ pub fn read_tokens(words: [Word], lexicon: Lexicon, longest_pause: Duration) -> 
   }
 
   proof halves_last(tokens, with_negations, lexicon)
+  proof spellings_last(tokens, with_letters, words)
   tokens
 }
 
@@ -143,7 +146,7 @@ fn read_each_word(words: [Word], lexicon: Lexicon, longest_pause: Duration) -> L
   claim result.size == words.size
   claim describe(result, words, lexicon, longest_pause)
   claim describe_breaks(result, words, lexicon, longest_pause)
-  claim every token in result { token.is_unmarked() and not token.is_spelled }
+  claim every token in result { token.is_unmarked() and not token.may_be_filler }
 
   var tokens = List<Token>()
   tokens.reserve(words.size)
