@@ -181,10 +181,10 @@ fn spoken_part(text: Str, token: Token, lexicon: Lexicon) -> Text {
   if token.is_in_note { return marks_after_note(text) }
 
   (before, inside) = text.cut('[')
-  after = text.cut_last(']').1 else return before
-  if inside is none { return after }
+  (_, after) = text.cut_last(']')
+  if inside is none and after is none { return text }
 
-  outside = before + after
+  outside = (if inside is none { "" } else { before }) + (after else "")
   if token.is_negation and not lexicon.is_negation(key_of(outside)) { text } else { outside }
 }
 

@@ -38,6 +38,11 @@ test "a note that's joined to a negation doesn't end its protection" {
   expect tidied(script, :strong) == script
 }
 
+test "a bracket that's never matched doesn't end the protection" {
+  script = each("He was not] guilty, I mean, guilty.", "He was [not ~ guilty, I mean, guilty.")
+  expect tidy(spoken(script), :strong).deletions.is_empty()
+}
+
 test "a note doesn't make a sentence end of an abbreviation's period" {
   expect tidied("It is not U.S. [coughs], uh, made, I mean, made.").ends_with("made, I mean, made.")
   expect tidied("It is twenty then. [?] , um [long pause] , two cars, I mean, two cars.")
