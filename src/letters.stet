@@ -79,7 +79,9 @@ fn link_letters(tokens: [Token], words: [Word]) -> List<Size?> {
       latest[speaker] = at
     }
 
-    if latest.get(speaker) is some(last) and ends_run(token, last >= passage_start) {
+    if latest.get(speaker) is some(last)
+        and ends_run(token, last >= passage_start)
+        and not encloses_filler(tokens, at) {
       _ = latest.swap_remove(speaker)
     }
   }
@@ -94,6 +96,14 @@ fn ends_run(token: Token, passage_has_letter: Bool) -> Bool {
   has_stop = token.ending is :stop | :question
   if token.is_in_note { return has_stop and token.pauses_speech() }
   is_other_word(token) or (passage_has_letter and (has_stop or token.spelling.closes_quote()))
+}
+
+// Reports whether this is a mark that's listed as a word beside its filler, as in "( uh )".
+fn encloses_filler(tokens: [Token], at: Size) -> Bool {
+  require at < tokens.size
+
+  inside = if tokens[at].is_lone_opener { at + 1 } else { at - 1 }
+  tokens[at].spelling.is_lone_quote() and (tokens.get(inside)?.may_be_filler else false)
 }
 
 // Any letter but "I" and the article "a" is taken for a spelled one, even when it stands alone.
@@ -170,6 +180,7 @@ spec fn keeps_spelling(tokens: [Token], words: [Word], first: Int, end: Int) -> 
   0 <= first and end <= tokens.size == words.size and every at in first..end {
     if words[at].speaker == words[first].speaker and tokens[at].is_spoken() {
       tokens[at].may_be_filler
+        or tokens[at].spelling.is_lone_quote()
         or (tokens[at].key.char_count() == 1 and tokens[at].ending is not (:stop | :question))
     }
   }

@@ -161,6 +161,7 @@ const hesitations: List<Text> = pauses + interruptions.map(gap => " {gap}") + [
   ", uh uh,",
   " u- um",
   " (um)",
+  " ( um )",
   ", ~ like, ~",
   " ~ Um.",
   " | B? | Um. | Go on. |",
