@@ -178,6 +178,10 @@ fn find_asides(turn: [Token]) -> List<Size?> {
   claim result.size == turn.size
 
   var starts = List<Size?>.filled(turn.size, none), unclosed = List<Size>()
+  if not turn.any(token => token.spelling.closing.has(')') or token.spelling.core.has(')')) {
+    return starts
+  }
+
   for at, token in turn {
     for c in token.spelling.text().chars {
       if c == '(' { unclosed.push(at) }

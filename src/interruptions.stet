@@ -36,19 +36,9 @@ pub fn carried_protections(
   for sentence in sentences {
     texts = sentence.map(index => spoken_part(words[index].text, tokens[index], lexicon))
     speech = read_speech(texts, doubting)
+    (origins, parts) = without_dashes(sentence, speech)
     protect(edit carried, sentence, speech, limits)
-    if not speech.any(token => token.is_correction) { continue }
-
-    // A dash can set a filler off, but it can also hide one, as in "not—uh," and "you... know".
-    var origins = List<Size>(), parts = List<Text>()
-    for at, token in speech {
-      if token.spelling.has_word() { parts += split_at_dashes(token.spelling.text()) }
-      origins.grow_to(parts.size, sentence[at])
-    }
-
-    if parts != texts {
-      protect(edit carried, origins, read_speech(parts, doubting), limits)
-    }
+    protect(edit carried, origins, read_speech(parts, doubting), limits)
   }
 
   carried
@@ -60,9 +50,25 @@ fn read_speech(texts: [Text], lexicon: Lexicon) -> List<Token> {
   read_tokens(texts.map(text => Word { text, speaker: "", start: 0s, end: 0s }), lexicon, 0s)
 }
 
+// A dash can set a filler off, but it can also hide one, as in "not—uh," and "you... know". So a
+// sentence that has any is also read without them. Returns the origins and texts for that reading.
+fn without_dashes(sentence: [Size], speech: [Token]) -> (List<Size>, List<Text>) {
+  require sentence.size == speech.size
+  claim result.0.size == result.1.size and every index in result.0 { sentence.has(index) }
+
+  var origins = List<Size>(), parts = List<Text>()
+  if not speech.any(token => token.spelling.has_dash()) { return (origins, parts) }
+  for at, token in speech {
+    if token.spelling.has_word() { parts += split_at_dashes(token.spelling.text()) }
+    origins.grow_to(parts.size, sentence[at])
+  }
+
+  (origins, parts)
+}
+
 // Adds the protections that one reading of a sentence shows. `origins` has the position in the
 // transcript of the word that each of its tokens came from.
-fn protect(edit carried: [Protection], origins: [Size], speech: [Token], limits: Limits) {
+fn protect(edit carried: [Protection], origins: [Size], take speech: List<Token>, limits: Limits) {
   require origins.size == speech.size, origins.all(index => index < carried.size)
 
   for at, found in protections_in(without_quotes(speech), limits) {
@@ -138,7 +144,10 @@ fn protected_sentences(words: [Word], tokens: [Token]) -> List<List<Size>> {
 fn needs_rereading(tokens: [Token], sentence: [Size]) -> Bool {
   require lie_in(sentence, tokens)
 
+  // Protection only bears on a start that's corrected, or that has a number which is said again.
   is_corrected = sentence.any(index => tokens[index].is_correction)
+  if not is_corrected and sentence.count(index => tokens[index].is_number) < 2 { return false }
+
   for at, index in sentence {
     token = tokens[index]
     is_interrupted = at > 0 and token.starts_passage

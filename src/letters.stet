@@ -8,10 +8,14 @@ import ./tokens { Token, lie_in }
 
 pub fn mark(edit tokens: [Token], words: [Word]) {
   require tokens.size == words.size
+  proved require every token in tokens { not token.is_spelled }
   claim are_spellings_borne_out(tokens, words)
 
   is_spelled = find_spelled(tokens, words)
-  for at, edit token in tokens { token.is_spelled = is_spelled[at] }
+  for at, edit token in tokens {
+    if is_spelled[at] { token.is_spelled = true }
+  }
+
   proof spellings_last(tokens, old tokens, words)
 }
 

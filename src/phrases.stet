@@ -125,7 +125,7 @@ fn reclaim_fillers(edit passage: [Token], lexicon: Lexicon, context: Context, st
   if not passage.any(token => token.is_filler) { return }
   positions =
     fluent_positions(passage, strength, (filler, next) => lexicon.fits_double(filler.key, next))
-  if positions.size == passage.size { return }
+  if positions.size == passage.size or not positions.any(at => passage[at].is_filler) { return }
 
   mark_doubles(edit passage, positions, lexicon.doubles)
   if passage.any(token => token.is_filler and token.is_in_double) {

@@ -154,8 +154,9 @@ pub fn Spelling.touches_dash(self) -> Bool { @closing.chars.first() is some('-' 
 
 // An ellipsis counts, and so does one that's before the word or inside it.
 pub fn Spelling.has_dash(self) -> Bool {
-  text = @text()
-  text.contains("..") or text.chars.any(c => ending_of(c) == :dash)
+  [@core[..], @closing[..]].any(
+    text => text.chars.any(c => ending_of(c) == :dash) or text.contains("..")
+  )
 }
 
 pub fn Spelling.may_be_piece(self) -> Bool { @is_cut_off() or @touches_dash() }

@@ -146,7 +146,9 @@ fn read_each_word(words: [Word], lexicon: Lexicon, longest_pause: Duration) -> L
   claim result.size == words.size
   claim describe(result, words, lexicon, longest_pause)
   claim describe_breaks(result, words, lexicon, longest_pause)
-  claim every token in result { token.is_unmarked() and not token.may_be_filler }
+  claim every token in result {
+    token.is_unmarked() and not (token.is_spelled or token.may_be_filler)
+  }
 
   var tokens = List<Token>()
   tokens.reserve(words.size)
@@ -364,7 +366,8 @@ pub fn Token.is_in_capitals(self) -> Bool { is_in_capitals(@spelling.core) }
 pub fn Token.has_lower_case(self) -> Bool { has_lower_case(@spelling.core) }
 
 pub fn is_mostly_in_capitals(words: [Word]) -> Bool {
-  words.count(word => is_in_capitals(word.text)) > words.count(word => has_lower_case(word.text))
+  lower = words.count(word => has_lower_case(word.text))
+  2 * lower < words.size and words.count(word => is_in_capitals(word.text)) > lower
 }
 
 // Reports whether a word is written in capitals, as "ER" and "US" are.
