@@ -33,6 +33,10 @@ fn main() {
   check("[coughs],", size, first: "not")
   check("uh; uh;", 1, first: "so")
   check("um!:", 1, first: "so")
+  check("not... “yet” so—uh, go, I mean, go", size)
+  check("I, uh, I [coughs] W—", size / 5 * 4)
+  check("“Um.", 1, last: "go")
+  check("( uh,", size / 2 + 1, last: "go")
 
   check("the", size, rulings: many(:keep))
   check("uh,", size, rulings: many(:keep))
@@ -45,6 +49,11 @@ fn main() {
   check("my father |Um, |right, |I |see.", size / 3 + 3, listed: listed)
   check("so |right", size, rulings: many(:keep), listed: listed)
   check("|I |see", 2, first: "we", last: "left", listed: listed)
+  check(
+    "we {"(a uh, ".repeat(size / 4 - 1)}{"b) um ".repeat(size / 4 - 1)}|I |see left",
+    size / 2,
+    listed: listed,
+  )
   check("|uh,", 2, first: "we", last: "left", listed: listed)
   check(
     "we {"[a ".repeat(size / 2 - 2)}{"b] ".repeat(size / 2 - 2)}|I |see left",
