@@ -57,8 +57,36 @@ said. NOTES.md has the details. These are known limits:
 - Only square brackets make a note, so `(coughs)` and `<laughs>` count as spoken words.
 - A note that's written inside a word is part of that spoken word, so "Bos[inaudible]ton" can go
   with an abandoned start.
-- A number in a restart ends at a note, a long silence or a listener's turn, so `medium` makes "It's
-  twenty, it's twenty [coughs] five" into "It's twenty [coughs] five".
+- A number in a restart ends at a note, a quotation mark, a long silence or a listener's turn, so
+  `medium` makes "It's twenty, it's twenty [coughs] five" into "It's twenty [coughs] five".
+- A correction that may take back a negation stays, as in "I don't think he was, I mean, he was". But
+  a negation isn't seen if it's over twelve words back, in a note, or before a comma. So `medium`
+  makes "I don't think, frankly, he was, I mean, he was" into "I don't think, frankly, he was", with
+  no query. Unless the restart repeats all of the start, only a negation right before that is seen,
+  though the cut is queried.
+- Some true slips stay in. Every strength leaves "I don't want the, I mean, the bus". And a repeat with
+  a number in it and no sign of a break, such as "we had two we had two cars", waits for `strong`,
+  since it could be like "ten feet by ten feet by eight feet".
+- A title's period never ends a sentence, so "Mulholland Dr." doesn't, and a reply to it can be
+  dropped. In capitals a title is an acronym ("She has MS."), unless most of the transcript is in
+  capitals.
+
+These findings of two reviews (REVIEWS.md) also stand. Each can change the meaning, with no query:
+- A meant repeat is shortened: "my great great grandfather", "World War I, I think", and two
+  sentences that only a dash or an ellipsis parts ("He hit Tom... Tom hit him").
+- A word is taken for a piece or a filler: "a B- because", "Dr. Um", "share, like, and subscribe".
+- A filler takes a needed comma with it: "Let's eat, um, Grandma".
+- Some spellings of yes and no lose one word or both: "Uh, uh.", "Unh uh.", "Uh- huh." And "uh-uh" or
+  "mm-mm" isn't protected as a negation if it has a typeset hyphen or a mark in front.
+- A sentence end is missed, so that its reply or a word can be lost, if an invisible character, a
+  no-break space or a rare closing mark ("›", "*") follows the stop. So is a rare stop ("‽"), one in
+  a note ("there[.]"), and one that's listed as a word after an abbreviation ("U.S. .").
+- Nothing is repaired where a turn was dropped, so "I was twenty / Mm-hm. / five of us went" runs
+  together. A speaker's own "right" can go too, if it's a turn by itself.
+- A minus sign that's listed as a word is lost at the start of a turn.
+- A strike can leave the question mark of "I hit him, you know?", or take the "and a" of a number
+  that was interrupted.
+- A moved capital ignores Turkish rules, so "iyi" becomes "Iyi".
 
 A day of speech (240,000 words) takes about 0.15 s, or 0.2 s at `strong`, and twice that if it has
 no punctuation and is often interrupted. 10,000 rulings add about 0.03 s, however long they are.
@@ -115,17 +143,18 @@ Every strength drops a turn where all of these hold of the transcript as it was 
 - It has no question mark.
 - The turns just before and after it belong to one speaker.
 - The turn before it has a spoken word, and no sentence end follows its last one. Marks inside a
-  note don't count.
+  note don't count. That's still so without any fillers, and asides in round brackets, that end it.
 
 Words that would go anyway keep their reasons. The rest have the reason `acknowledgment`, which
 raises no query. These are the limits:
-- A real answer goes too if it comes in mid-sentence, or in a transcript with no punctuation. Even a
-  filler begins a new sentence, as in "Were you there? Um,".
+- A real answer goes too if it comes in mid-sentence, or in a transcript with no punctuation. Any word
+  but a listed filler begins a new sentence, as in "Were you there? So,". That includes a broken-off
+  piece, and a filler with a mark joined to its front ("...uh").
 - A repeat across the join stays, with no query: "to the / Right. / the mill" gives "to the the
   mill".
 - A turn stays if it has a negation, a number, a listed double, a note, a quotation mark or a
-  bracket. In the English lists "oh" is a number and "uh huh" is a double, so "Oh, I see" and "Uh
-  huh" only go if you take them off those lists.
+  bracket. In the English lists "oh" is a number, and "uh huh", "um hum" and "um hmm" are doubles. So
+  those and "Oh, I see" only go if you take them off those lists.
 
 ## A round of review
 The result's `queries` are the places to check. To overrule it, tidy the same words again with
@@ -204,9 +233,9 @@ words with no sentence end, quotation mark, bracket or long silence inside it.
 The rules share two gaps:
 - They go by the package's own reading of the text, which is only tested: which spellings are the
   same word, where a sentence or a clause ends, and that speech isn't taken for a note. That reading
-  misses some sentence ends, such as the one in "She has MS." (see REVIEWS.md).
+  misses some sentence ends, such as the one in "I lived on Mulholland Dr."
 - They can't tell a meant repeat from a slip. So a number counts as said again in "ten feet by ten
-  feet by eight feet", which `medium` shortens.
+  feet by eight feet", which `strong` shortens.
 
 Whatever an editor rules:
 - `tidy` never panics or loops forever, though it could run out of memory.
@@ -233,9 +262,10 @@ Of the automatic tidying, before any rulings:
 - A word that's deleted as an acknowledgment is a word of an entry on that list, so with no list
   there's none. It had no other reason to go, and the rest of its turn is deleted too. That turn has
   no question mark, and lies between two turns of one speaker, the first with a spoken word.
-- No word is deleted as an acknowledgment if the last spoken word of the turn before ends a
-  sentence. This is only tested where that word holds a "[", or where a note or a quotation mark
-  listed as a word comes between it and the stop.
+- No word is deleted as an acknowledgment if a spoken word of the turn before ends a sentence, and
+  any spoken after it are fillers. That covers each filler that's deleted, and each listed one of one
+  word that isn't ambiguous. This is only tested where that word holds a "[", or where a note or a
+  quotation mark listed as a word comes between it and the stop.
 - Every other deletion rests on words in its own passage, and so never on another speaker's:
   - A filler or a correction phrase is on its list, and all of its words were said.
   - Any deleted word but a filler or punctuation names its restart. It's in an unbroken stretch of
@@ -258,9 +288,10 @@ Of the automatic tidying, before any rulings:
   character.
 
 Those last two rules don't cover a negation (or two words that stay as one), a number or a word in a
-note. Nor do they cover any word that appears on the lists of doubles or correction phrases, even
-where it's said alone. So with the English lists, which have "uh huh", "I mean" and "more and more",
-it's only tested that "uh" goes and that "I I" and "and and" are shortened.
+note. Nor do they cover a word of a listed double in a passage that has all of that double's words.
+So with the English lists, they hold of "um" in a passage with no "hum" or "hmm". And they leave out
+any word of a correction phrase, even where it's said alone, so it's only tested that "I I" is
+shortened.
 
 The rules that keep negations, numbers, doubles, notes and starts before a semicolon or a colon are
 checked on every call: a cut that would break one isn't made. Each strike and each dropped turn is
@@ -277,9 +308,14 @@ copy, are proved of each cut as it's made (src/cuts.stet).
   still miss some.
 - Looking up which two words a hyphen would make a negation, and which marks set them off.
 - That a correction stays if it may take back a negation or part of a number before its start, even
-  past a note, a long silence or another speaker's turn.
+  past a note, a long silence, another speaker's turn, a dash, an ellipsis, a quotation mark or a
+  bracket.
+- That a repeat with a number in it and no sign of a break stays below `strong`.
 - That an ambiguous filler stays where it's ordinary speech, even after a listener's turn, and that
-  acronyms and spelled letters stay.
+  acronyms stay, and a title in capitals is taken for one.
+- That spelled letters stay, even past fillers, notes, long silences and other speakers' turns. A
+  sentence end or any other word, even "(coughs)", ends a spelling.
+- That a reply stays after an aside in round brackets, or after any other filler that stays.
 - That no clause is lost to a repeat with a semicolon or a colon inside it.
 - Finding a double that has a filler, a fragment, a stutter or punctuation listed as a word inside
   it.

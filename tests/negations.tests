@@ -181,3 +181,8 @@ test "a known limit: a true slip stays in after a negation" {
   script = "I don't want the, I mean, the bus."
   expect tidied(script, each(Strength.all)) == script
 }
+
+test "a known limit: a negation before a comma isn't seen" {
+  expect tidied("I don't think, frankly, he was, I mean, he was")
+    == "I don't think, frankly, he was"
+}

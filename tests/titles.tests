@@ -66,3 +66,8 @@ test "a title in capitals is tidied as any acronym is, or as a title among capit
     expect tried(capitals, acronym, strength) == tried(capitals, title, strength)
   }
 }
+
+test "a known limit: a title's period doesn't end a sentence" {
+  expect heard("You lived on Mulholland Dr. | Right. | For how long?", :light).text()
+    == "Ann: You lived on Mulholland Dr. For how long?"
+}
