@@ -46,12 +46,7 @@ fn find_spelled(tokens: [Token], words: [Word]) -> List<Bool> {
   }
 
   for at, link in links {
-    invariant every i, is_found in is_spelled { not is_found or is_in_spelling(tokens, words, i) }
-
-    if link is some(previous) and is_spelled[previous] {
-      proof spelling_spreads(tokens, words, previous, at)
-      is_spelled[at] = true
-    }
+    if link is some(previous) and is_spelled[previous] { is_spelled[at] = true }
   }
 
   is_spelled

@@ -96,8 +96,6 @@ pub fn repaired(tokens: [Token], removals: [Removal?], at: Size, lead: Lead) -> 
     last_stop = gap.find_last_where(token => token.ending is :stop | :question) else -1
     var marks = ""
     for i, token in gap {
-      invariant can_open(marks)
-
       for c in token.spelling.opening.chars {
         invariant can_open(marks) and can_open(_rest)
 

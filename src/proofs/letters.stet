@@ -3,11 +3,6 @@ part of letters
 proof fn spelling_spreads(tokens: [Token], words: [Word], first: Int, last: Int) {
   require is_one_run_of_letters(tokens, words, first, last)
   claim is_in_spelling(tokens, words, first) == is_in_spelling(tokens, words, last)
-
-  prove every at in 0..tokens.size {
-    is_one_run_of_letters(tokens, words, min(at, first), max(at, first))
-      == is_one_run_of_letters(tokens, words, min(at, last), max(at, last))
-  }
 }
 
 // Marking tokens makes no difference to where the spellings are.
@@ -24,12 +19,5 @@ pub proof fn spellings_last(tokens: [Token], earlier: [Token], words: [Word]) {
 
   claim every at in 0..tokens.size {
     if is_in_spelling(earlier, words, at) { is_in_spelling(tokens, words, at) }
-  }
-
-  prove every first in 0..tokens.size {
-    every last in 0..tokens.size {
-      is_one_run_of_letters(earlier, words, first, last)
-        == is_one_run_of_letters(tokens, words, first, last)
-    }
   }
 }

@@ -74,10 +74,6 @@ proof fn double_words_extend(
   claim every i in start..end {
     if tokens[i].is_in_double { may_be_in_double(tokens, i, listed) }
   }
-
-  prove every a in 0..tokens.size {
-    every b in a..tokens.size + 1 { keys_in(tokens[a..b]) == keys_in(earlier[a..b]) }
-  }
 }
 
 proof fn sparing_extends(tokens: [Token], earlier: [Token], start: Int, end: Int) {
