@@ -1,13 +1,18 @@
 # tidier
-Removes fillers, stutters and abandoned starts from a verbatim transcript. Each word that's kept
-stays tied to its speaker and its time, and each that's deleted comes with a reason. It also
-shows an editor what to check, and lets them overrule it.
+This package makes a verbatim transcript readable, by removing its fillers, stutters and abandoned
+starts. Each word that's kept stays tied to its speaker and its time, and each that's deleted comes
+with a reason. It also shows an editor what to check, and lets them overrule it. It turns the first
+of these lines into the second:
 
     We went to, uh, we went to the, I mean, to a meeting.
     We went to a meeting.
 
+It matches words and doesn't parse sentences, so it can make mistakes, and some of those change the
+meaning. Read [its limits](#limits) before you rely on it.
+
 ## Using it
-Add the package to a Stet program with `stet add PATH/TO/tidier speech/tidier`.
+Add the package to a Stet program with `stet add PATH/TO/tidier speech/tidier`. Then pass `tidy`
+the words of a transcript and a strength.
 
 ```stet
 import speech/tidier { Vocabulary, Word, tidy }
@@ -20,7 +25,7 @@ fn main() {
   }
 
   tidied = tidy(words, :medium, Vocabulary { fillers: ["uh", "um"], corrections: ["I mean"] })
-  Console.print(tidied.text())  // Ann: We went to a meeting.
+  Console.print(tidied.text())
   for word in tidied.kept { Console.print("{word.start} {word.speaker} {word.text}") }
   for deletion in tidied.deletions {
     Console.print("{deletion.word.text} was {deletion.reason.description}")
@@ -28,9 +33,34 @@ fn main() {
 }
 ```
 
+That prints the tidy text, the words that were kept, and the reason for each deletion:
+
+    Ann: We went to a meeting.
+    1.2s Ann We
+    1.5s Ann went
+    3s Ann to
+    3.3s Ann a
+    3.6s Ann meeting.
+    We was part of a phrase that was said again
+    went was part of a phrase that was said again
+    to, was part of a phrase that was said again
+    uh, was a filler
+    to was part of a start that the speaker replaced
+    the, was part of a start that the speaker replaced
+    I was part of the phrase that announced a restart
+    mean, was part of the phrase that announced a restart
+
 `stet build demo/main.stet -o tmp/demo` builds a demo. It tidies a short interview at each strength,
 or a sentence of yours, as in `tmp/demo "I, uh, I agree."` For Python,
 `stet build --lib python tidier.stet -o dist/python` builds a wheel, which demo/demo.py uses.
+
+A day of speech (240,000 words) takes about 0.15 s, or 0.2 s at `strong`, and twice that if it has
+no punctuation and is often interrupted. 10,000 rulings add about 0.03 s, however long they are.
+
+## What it removes
+A *start* is the words that a speaker abandoned, and its *restart* is what they said instead. A
+*piece* is a word that they broke off, such as "th-". Each strength removes all that the one before
+it does, and more.
 
 | Strength | What it adds | Before | After |
 |-|-|-|-|
@@ -38,71 +68,37 @@ or a sentence of yours, as in `tmp/demo "I, uh, I agree."` For Python,
 | `medium` | Repeated phrases, and starts taken back by a correction phrase | We flew, we flew to Boston, sorry, to Reno. | We flew to Reno. |
 | `strong` | Starts broken off with no such phrase, and repeats and corrected starts that might have been meant | I was go- I went to New York, New York. | I went to New York. |
 
-A `Vocabulary` holds the fillers, correction phrases, doubles, negations and numbers, and a few
-lists that tell hesitation from grammar. Any of these that you leave out is English (english.stet),
-so for another language give them all. If a filler of yours is also an ordinary word, as "like" is,
-put it in `ambiguous` too. `Limits` says how long an abandoned start may be (12 words), and how
-long a silence a match may cross (3 s). tidier.stet documents each field.
+When in doubt it leaves the words in, so "at three, I mean, at four" comes back as it was said.
 
-It matches words and doesn't parse sentences, so it can take a meant repeat for a slip, most often
-at `strong`. When in doubt it leaves the words in: "at three, I mean, at four" comes back as it was
-said. NOTES.md has the details. These are known limits:
-- Every strength shortens "Who did you talk to to get it?" to "Who did you talk to get it?".
-- From `medium` up, "When I say now, I mean now" becomes "When I say now".
-- A start that ends on a lead-in counts as unfinished, so `medium` makes "I had to, I mean, I quit"
-  into "I quit".
-- "Uh uh" stays as a no only with a mark or the turn's edge on each side. Where it isn't set off, as
-  in "I said uh uh to him", it's deleted.
-- Below `strong`, only a hyphen marks a broken-off piece, so "yester— yesterday" waits for `strong`.
-- Only square brackets make a note, so `(coughs)` and `<laughs>` count as spoken words.
-- A note that's written inside a word is part of that spoken word, so "Bos[inaudible]ton" can go
-  with an abandoned start.
-- A number in a restart ends at a note, a quotation mark, a long silence or a listener's turn, so
-  `medium` makes "It's twenty, it's twenty [coughs] five" into "It's twenty [coughs] five".
-- A correction that may take back a negation stays, as in "I don't think he was, I mean, he was". But
-  a negation isn't seen if it's over twelve words back, in a note, or before a comma. So `medium`
-  makes "I don't think, frankly, he was, I mean, he was" into "I don't think, frankly, he was", with
-  no query. Unless the restart repeats all of the start, only a negation right before that is seen,
-  though the cut is queried.
-- Some true slips stay in. Every strength leaves "I don't want the, I mean, the bus". And a repeat with
-  a number in it and no sign of a break, such as "we had two we had two cars", waits for `strong`,
-  since it could be like "ten feet by ten feet by eight feet".
-- A title's period never ends a sentence, so "Mulholland Dr." doesn't, and a reply to it can be
-  dropped. In capitals a title is an acronym ("She has MS."), unless most of the transcript is in
-  capitals.
+A `Vocabulary` has the lists below. Any that you leave out is English (english.stet), so for another
+language give them all.
 
-These findings of two reviews (REVIEWS.md) also stand. Each can change the meaning, with no query:
-- A meant repeat is shortened: "my great great grandfather", "World War I, I think", and two
-  sentences that only a dash or an ellipsis parts ("He hit Tom... Tom hit him").
-- A word is taken for a piece or a filler: "a B- because", "Dr. Um", "share, like, and subscribe".
-- A filler takes a needed comma with it: "Let's eat, um, Grandma".
-- Some spellings of yes and no lose one word or both: "Uh, uh.", "Unh uh.", "Uh- huh." And "uh-uh" or
-  "mm-mm" isn't protected as a negation if it has a typeset hyphen or a mark in front.
-- A sentence end is missed, so that its reply or a word can be lost, if an invisible character, a
-  no-break space or a rare closing mark ("›", "*") follows the stop. So is a rare stop ("‽"), one in
-  a note ("there[.]"), and one that's listed as a word after an abbreviation ("U.S. .").
-- Nothing is repaired where a turn was dropped, so "I was twenty / Mm-hm. / five of us went" runs
-  together. A speaker's own "right" can go too, if it's a turn by itself.
-- A minus sign that's listed as a word is lost at the start of a turn.
-- A strike can leave the question mark of "I hit him, you know?", or take the "and a" of a number
-  that was interrupted.
-- A moved capital ignores Turkish rules, so "iyi" becomes "Iyi".
+| List | What it holds |
+|-|-|
+| `fillers` | Words and phrases that add nothing, such as "uh" and "you know" |
+| `corrections` | Correction phrases, which come between a mistake and its repair, such as "I mean" |
+| `doubles` | Phrases that look like stutters but stay, such as "had had" |
+| `negations`, `numbers` | Words that are removed only if the restart says them again |
+| `ambiguous` | Fillers and correction phrases that are also ordinary speech, such as "like". These only count where punctuation sets them off |
+| `lead_ins` | Words on which a clause seldom ends, such as "the" and "to" |
+| `hinges` | Words that can end one clause and begin the next, as in "I told you you would win" |
+| `titles` | Words whose period doesn't end a sentence, such as "Dr" |
+| `joiners` | Words that can stand inside a number, as in "two and a half" |
 
-A day of speech (240,000 words) takes about 0.15 s, or 0.2 s at `strong`, and twice that if it has
-no punctuation and is often interrupted. 10,000 rulings add about 0.03 s, however long they are.
+A start is *unfinished* if it ends on a lead-in ("We went to the") or is cut off with a hyphen.
+Otherwise it's *finished*, and may be a statement that the speaker meant. A title counts as a
+lead-in. In capitals ("She has MS.") it's an acronym instead, so it's no lead-in and its period ends
+the sentence, unless most of the transcript is in capitals.
 
-Text in square brackets is the transcriber's note. It never loses a word or gains a capital, and one
-that opens a sentence never gains a mark, so "Um, [laughs] we left" becomes "[laughs] We left".
+Words are only matched within a *passage*, which is a stretch of one speaker's words with no
+sentence end, quotation mark, bracket or long silence inside it. `Limits` says how long a silence a
+match may cross (3 s), and how long an abandoned start may be (12 words).
 
-People say "I mean" and "sorry" to add something as well as to correct it, and words alone can't
-always tell which. That sets a limit on each of two strengths:
-- `medium` removes a finished start only if it's said again, whole or with one word changed. So it
-  leaves some true corrections in, such as "Fly to Boston, sorry, to Denver on Friday", and it still
-  shortens "I was scared, I mean, I was shaking" to "I was shaking".
-- `strong` guesses more boldly, so **its result needs reading over**. It can drop a finished
-  statement: "I quit, I mean, I had to" becomes "I had to". It can also garble a sentence: "I love
-  the city, I mean, the food is great" becomes "I love the food is great", and "Thank you— your
-  help mattered" becomes "Thank your help mattered".
+Text in square brackets is the transcriber's *note*. It never loses a word or gains a capital, and
+one that opens a sentence never gains a mark, so "Um, [laughs] we left" becomes "[laughs] We left".
+Text in round brackets is an *aside*, and its words count as spoken.
+
+tidier.stet documents each field, and NOTES.md has the finer rules.
 
 ## A listener's "Mm-hm"
 List your interviewer's *acknowledgments* to drop them from the middle of a sentence. The list is
@@ -143,18 +139,11 @@ Every strength drops a turn where all of these hold of the transcript as it was 
 - It has no question mark.
 - The turns just before and after it belong to one speaker.
 - The turn before it has a spoken word, and no sentence end follows its last one. Marks inside a
-  note don't count. That's still so without any fillers, and asides in round brackets, that end it.
+  note don't count. That's still so without any fillers and asides that end it.
+- It has no negation, number, listed double, note, quotation mark or bracket.
 
 Words that would go anyway keep their reasons. The rest have the reason `acknowledgment`, which
-raises no query. These are the limits:
-- A real answer goes too if it comes in mid-sentence, or in a transcript with no punctuation. Any word
-  but a listed filler begins a new sentence, as in "Were you there? So,". That includes a broken-off
-  piece, and a filler with a mark joined to its front ("...uh").
-- A repeat across the join stays, with no query: "to the / Right. / the mill" gives "to the the
-  mill".
-- A turn stays if it has a negation, a number, a listed double, a note, a quotation mark or a
-  bracket. In the English lists "oh" is a number, and "uh huh", "um hum" and "um hmm" are doubles. So
-  those and "Oh, I see" only go if you take them off those lists.
+raises no query.
 
 ## A round of review
 The result's `queries` are the places to check. To overrule it, tidy the same words again with
@@ -218,22 +207,92 @@ overlaps any of it, so a keep of words that are already kept just marks them as 
   strike that overlaps a valid keep, or would delete any part of a negation, a number, a listed
   double or a note, or a quotation mark or bracket.
 
-Review has limits of its own:
-- Queries miss some mistakes. "Who did you talk to to get it?" loses a "to" with no query.
+## Limits
+### Those that can change the meaning
+People say "I mean" and "sorry" to add something as well as to correct it, and words alone can't
+always tell which. So a statement can be taken for a start:
+- `strong` guesses boldly, so **its result needs reading over**. It can drop a finished statement:
+  "I quit, I mean, I had to" becomes "I had to". It can also garble a sentence: "I love the city, I
+  mean, the food is great" becomes "I love the food is great", and "Thank you— your help mattered"
+  becomes "Thank your help mattered".
+- `medium` removes a finished start only if it's said again, whole or with one word changed. But
+  that still shortens "I was scared, I mean, I was shaking" to "I was shaking", and "When I say now,
+  I mean now" to "When I say now".
+- A start that ends on a lead-in counts as unfinished, so `medium` makes "I had to, I mean, I quit"
+  into "I quit".
+
+A correction stays if it may take back a negation earlier in its clause, as in "I don't think he
+was, I mean, he was". But from `medium` up, a negation that isn't seen can reverse a statement:
+- It isn't seen if it's over twelve words back, in a note, or before a comma. So "I don't think,
+  frankly, he was, I mean, he was" becomes "I don't think, frankly, he was", with no query.
+- A comma or a stop hides it even from inside an aside. So "He was not (coughs, sighs) guilty, I
+  mean, guilty" becomes "He was not (coughs, sighs) guilty", with no query.
+- Unless the restart repeats all of the start, only a negation right before that start is seen. A
+  piece doesn't count as repeated, so "I don't think he wa-, I mean, he was drunk" becomes "I don't
+  think he was drunk". Such a cut is queried.
+
+A word or a mark that was meant can be lost, with no query:
+- A meant repeat can be taken for a slip, most often at `strong`. Every strength shortens "Who did
+  you talk to to get it?" to "Who did you talk to get it?". The same goes for "my great great
+  grandfather", "World War I, I think", and two sentences that only a dash or an ellipsis parts ("He
+  hit Tom... Tom hit him").
+- A word can be taken for a piece or a filler, as in "a B- because", "Dr. Um" and "share, like, and
+  subscribe".
+- A filler can take a needed comma with it, as in "Let's eat, um, Grandma".
+- "Uh uh" stays as a no only with a mark or the turn's edge on each side. Where it isn't set off, as
+  in "I said uh uh to him", it's deleted.
+- Some ways of writing yes and no lose one word or both, such as "Uh, uh.", "Unh uh." and "Uh- huh."
+  And "uh-uh" or "mm-mm" isn't protected as a negation if it has a typeset hyphen or a mark in front.
+- A stop on a filler ends a spelling, and so does any other word, even "(coughs)". So "It's H A W,
+  uh. A I I." becomes "It's H A W. A I."
+- A number in a restart ends at a note, a quotation mark, a long silence or a listener's turn, so
+  `medium` makes "It's twenty, it's twenty [coughs] five" into "It's twenty [coughs] five".
+- A minus sign that's listed as a word is lost at the start of a turn.
+
+An answer can be dropped as an acknowledgment, also with no query:
+- A real answer goes if it comes in mid-sentence, or in a transcript with no punctuation. Any word
+  but a listed filler begins a new sentence, as in "Were you there? So,". That includes a piece, and
+  a filler with a mark joined to its front ("...uh").
+- A title's period never ends a sentence, so a reply to "I lived on Mulholland Dr." can be dropped.
+- A sentence end is missed, so that its reply or a word can be lost, if an invisible character, a
+  no-break space or a rare closing mark ("›", "*") follows the stop. So is a rare stop ("‽"), one in
+  a note ("there[.]"), and one that's listed as a word after an abbreviation ("U.S. .").
+- Nothing is repaired where a turn was dropped, so "I was twenty / Mm-hm. / five of us went" runs
+  together. A speaker's own "right" can go too, if it's a turn by itself.
+
+These can change the meaning too:
+- Only square brackets make a note, so `(coughs)` and `<laughs>` count as spoken words. So does a
+  note that's written inside a word, so "Bos[inaudible]ton" can go with an abandoned start.
+- A strike can leave the question mark of "I hit him, you know?", or take the "and a" of a number
+  that was interrupted.
+- A ruling on part of a guess drops the whole query, so read all of it before you rule.
+- A moved capital ignores Turkish rules, so "iyi" becomes "Iyi".
+
+### Those that leave the text untidy
+- `medium` leaves some true corrections in, such as "Fly to Boston, sorry, to Denver on Friday".
+  Every strength leaves "I don't want the, I mean, the bus", because of its negation.
+- A repeat with a number in it and no sign of a break, such as "we had two we had two cars", waits
+  for `strong`, since it could be like "ten feet by ten feet by eight feet".
+- Below `strong`, only a hyphen marks a piece, so "yester— yesterday" waits for `strong`.
+- A stutter on "I" or "a" is taken for part of a spelling if it follows a single letter, even past a
+  filler. So "We took plan B, um, I, I think" becomes "We took plan B I, I think", with a query.
+- A repeat across a dropped turn stays, with no query, so "to the / Right. / the mill" gives "to the
+  the mill".
+- In the English lists "oh" is a number, and "uh huh", "um hum" and "um hmm" are doubles. So those
+  and "Oh, I see" are only dropped as acknowledgments if you take them off those lists. The "um" of
+  "Um, hmm, maybe" stays for the same reason.
 - A corrected number can't be struck, so the "three" of "at three, I mean, at four" has to stay.
+- A word such as "goin'" can't be struck, since its apostrophe could be a quotation mark.
 - A kept correction phrase is queried even where it corrects nothing, as in "Sorry, I'm late" and
   "you know what I mean".
-- A ruling on part of a guess drops the whole query, so read all of it before you rule.
-- A word such as "goin'" can't be struck, since its apostrophe could be a quotation mark.
 
 ## What's proved
-These hold for every transcript, vocabulary and strength. A *passage* is a stretch of one speaker's
-words with no sentence end, quotation mark, bracket or long silence inside it.
+These hold for every transcript, vocabulary and strength.
 
 The rules share two gaps:
-- They go by the package's own reading of the text, which is only tested: which spellings are the
-  same word, where a sentence or a clause ends, and that speech isn't taken for a note. That reading
-  misses some sentence ends, such as the one in "I lived on Mulholland Dr."
+- They go by the package's own reading of the text, which is only tested: which written forms are
+  the same word, where a sentence or a clause ends, and that speech isn't taken for a note. That
+  reading misses some sentence ends, such as the one in "I lived on Mulholland Dr."
 - They can't tell a meant repeat from a slip. So a number counts as said again in "ten feet by ten
   feet by eight feet", which `strong` shortens.
 
@@ -302,7 +361,8 @@ src/queries.stet. The rules for `medium` and for semicolons and colons, and the 
 copy, are proved of each cut as it's made (src/cuts.stet).
 
 ## What's only tested
-- The reading of spellings, marks and notes on which the rules above rest.
+The tests check these on examples and on generated transcripts, but they aren't proved:
+- The reading of words, marks and notes on which the rules above rest.
 - Recognizing a negation or a number that isn't listed as it stands, such as "didn't", "21st" or
   "twenty-one", and that a number of several words is repeated in full. The English lists may
   still miss some.
@@ -313,12 +373,10 @@ copy, are proved of each cut as it's made (src/cuts.stet).
 - That a repeat with a number in it and no sign of a break stays below `strong`.
 - That an ambiguous filler stays where it's ordinary speech, even after a listener's turn, and that
   acronyms stay, and a title in capitals is taken for one.
-- That spelled letters stay, even past fillers, notes, long silences and other speakers' turns. A
-  sentence end or any other word, even "(coughs)", ends a spelling.
-- That a reply stays after an aside in round brackets, or after any other filler that stays.
+- That spelled letters stay, even past fillers, notes, long silences and other speakers' turns.
+- That a reply stays after an aside, or after any other filler that stays.
 - That no clause is lost to a repeat with a semicolon or a colon inside it.
-- Finding a double that has a filler, a fragment, a stutter or punctuation listed as a word inside
-  it.
+- Finding a double that has a filler, a piece, a stutter or punctuation listed as a word inside it.
 - Finding any other note, such as "[laughs]," or one inside another, and where a note ends. Also
   that a spoken word which begins in brackets gains no capital.
 - That any other filler, stutter or false start is removed, that the right start is chosen, and that
