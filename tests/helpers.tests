@@ -62,6 +62,11 @@ pub fn expect_as_said(script: Str, outcome: Tidied) {
   expect outcome.kept.map(word => word.text) == spoken(script).map(word => word.text)
 }
 
+// `queries` is written as `queries_in` lists them.
+pub fn expect_outcome(outcome: Tidied, words: Str, queries: Str = "") {
+  expect words_in(outcome) == words and queries_in(outcome) == queries
+}
+
 pub fn words_in(outcome: Tidied) -> Text { outcome.kept.map(word => word.text).join(" ") }
 
 // Lists the queries, as in "guess 0-4, guess 7-8".

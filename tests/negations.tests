@@ -1,7 +1,7 @@
 // A tidy version mustn't affirm what the speaker denied, or deny what they affirmed.
 
 import tidier { Strength, Vocabulary, tidy }
-import ./helpers { expect_as_said, heard, queries_in, spoken, tidied }
+import ./helpers { expect_as_said, expect_outcome, heard, queries_in, spoken, tidied }
 
 test "a correction that leaves out the negation before its start is left in" {
   denial = each("It is not", "It isn't", "It was never", "It is, uh, hardly")
@@ -185,4 +185,16 @@ test "a known limit: a true slip stays in after a negation" {
 test "a known limit: a negation before a comma isn't seen" {
   expect tidied("I don't think, frankly, he was, I mean, he was")
     == "I don't think, frankly, he was"
+}
+
+test "a known limit: a negation isn't seen from a start that has a piece" {
+  script = "I don't think he wa-, I mean, he was drunk."
+  outcome = tidy(spoken(script), each(:medium, :strong))
+  expect_outcome(outcome, "I don't think he was drunk.", "guess 3-6")
+}
+
+test "a known limit: a comma inside an aside hides a negation" {
+  script = "He was not (coughs, sighs) guilty, I mean, guilty."
+  outcome = tidy(spoken(script), each(:medium, :strong))
+  expect_outcome(outcome, "He was not (coughs, sighs) guilty.")
 }

@@ -1,6 +1,6 @@
 import random
 import tidier { Limits, Strength, tidy }
-import ./helpers { expect_as_said, heard, interruptions, pauses, spoken, tidied }
+import ./helpers { expect_as_said, expect_outcome, heard, interruptions, pauses, spoken, tidied }
 
 test "stutters go at every strength" {
   strength = each(Strength.all)
@@ -227,6 +227,15 @@ test "a stutter on a word of one letter goes unless it's part of a spelling" {
   expect tidied("Take plan B. I I would.", :light) == "Take plan B. I would."
   expect tidied("I I like plan B.", :light) == "I like plan B."
   expect tidied("我 我 去", :light) == "我 去"
+}
+
+test "a known limit: a stop on a filler ends a spelling" {
+  expect_outcome(tidy(spoken("It's H A W, uh. A I I."), each(Strength.all)), "It's H A W. A I.")
+}
+
+test "a known limit: a stutter after a letter and a filler is taken for a spelling" {
+  outcome = tidy(spoken("We took plan B, um, I, I think."), each(Strength.all))
+  expect_outcome(outcome, "We took plan B I, I think.", "repeat_left_in 5-6")
 }
 
 test "a dash after a sentence's end doesn't join it to the next" {
