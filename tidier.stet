@@ -254,7 +254,7 @@ export fn tidy(
     }
   }
 
-  // A listed double survives, and so does any that was found around a filler or a fragment.
+  // A listed double survives, and so does any that was found around a filler or a piece.
   claim every double in keys_of_each(vocabulary.doubles) {
     every at in 0..words.size {
       if is_said_at(marked, at, double) {

@@ -4,6 +4,7 @@ part proofs/letters
 
 import unicode
 import ../tidier { Word }
+import ./pieces { is_letter_a_piece }
 import ./tokens { Token, lie_in }
 
 pub fn mark(edit tokens: [Token], words: [Word]) {
@@ -27,11 +28,12 @@ fn find_spelled(tokens: [Token], words: [Word]) -> List<Bool> {
 
   links = link_letters(tokens, words)
   var is_spelled = List.filled(tokens.size, false)
-  var next_word: Size? = none  // The next in this passage that's neither a letter nor a filler.
+  var next_word: Str = ""  // The next in this passage that's neither a letter nor a filler.
   for at, token in reverse tokens {
     invariant every i, is_found in is_spelled { not is_found or is_in_spelling(tokens, words, i) }
 
-    if shows_spelling(token) and not may_be_piece(tokens, at, links[at], next_word) {
+    if shows_spelling(token)
+        and not is_letter_a_piece(token, next_word, is_beside_capital(tokens, at, links[at])) {
       prove is_one_run_of_letters(tokens, words, at, at)
       is_spelled[at] = true
     }
@@ -41,8 +43,8 @@ fn find_spelled(tokens: [Token], words: [Word]) -> List<Bool> {
       is_spelled[previous] = true
     }
 
-    if is_other_word(token) { next_word = at }
-    if token.starts_passage { next_word = none }
+    if is_other_word(token) { next_word = token.key }
+    if token.starts_passage { next_word = "" }
   }
 
   for at, link in links {
@@ -125,19 +127,15 @@ fn shows_spelling(token: Token) -> Bool {
   is_letter(token) and token.key != "i" and not token.is_lead_in and not token.spelling.is_cut_off()
 }
 
-// A small letter before a dash is likelier to be broken off than spelled if it's beside a capital
-// or begins the next word, as in "I I w— went".
-fn may_be_piece(tokens: [Token], at: Size, previous: Size?, next_word: Size?) -> Bool {
-  require at < tokens.size, (previous else at) < tokens.size, (next_word else at) < tokens.size
+// `previous` is the position of the letter before this one in its run.
+fn is_beside_capital(tokens: [Token], at: Size, previous: Size?) -> Bool {
+  require at < tokens.size, (previous else at) < tokens.size
 
-  letter = tokens[at]
-  if not letter.spelling.touches_dash() or letter.spelling.is_capitalized() { return false }
   (previous is some(before) and tokens[before].spelling.is_capitalized())
     or (tokens.get(at + 1) is some(after)
       and not after.starts_passage
       and is_letter(after)
       and after.spelling.is_capitalized())
-    or (next_word is some(whole) and tokens[whole].key.starts_with(letter.key))
 }
 
 fn is_other_word(token: Token) -> Bool {

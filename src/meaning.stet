@@ -4,6 +4,7 @@
 
 import ./cuts { has_colon_after, keeps_clauses_apart, takes_end_of }
 import ./draft { Removal }
+import ./pieces { has_piece_mark, is_stumble_before_dash }
 import ./tokens { Token, ends_clause, is_followed_by_filler, lie_in }
 
 // "Two and a half" has two joiners in a row.
@@ -111,8 +112,8 @@ fn number_distance(tokens: [Token], earlier: [Size]) -> Distance {
   if between.size == 1 { :near } else { :far }
 }
 
-// Returns the keys of each run of number words, with any joiners that stand inside it. What may be
-// a piece before a dash doesn't end a run, as in "twenty f— five".
+// Returns the keys of each run of number words, with any joiners that stand inside it. A stumble
+// before a dash doesn't end a run.
 fn numbers_in(tokens: [Token], positions: [Size]) -> List<List<Text>> {
   require lie_in(positions, tokens)
   claim result.is_empty() or any index in positions { tokens[index].is_number }
@@ -126,10 +127,10 @@ fn numbers_in(tokens: [Token], positions: [Size]) -> List<List<Text>> {
     } else if token.is_joiner and not run.is_empty() {
       joiners.push(token.key)
     } else if not run.is_empty() {
-      may_be_piece = token.spelling.touches_dash()
-        and positions.get(at + 1) is some(next)
-        and token.is_echoed_by(tokens[next], :strong)
-      if may_be_piece { continue }
+      if positions.get(at + 1) is some(next) and is_stumble_before_dash(token, tokens[next]) {
+        continue
+      }
+
       numbers.push(replace(edit run, []))
       joiners.clear()
     }
@@ -185,9 +186,7 @@ fn was_said_whole(tokens: [Token], previous: Size?, index: Size) -> Bool {
 
   if tokens[index].spelling.is_cut_off() { return false }
   for at in (previous else -1) + 1..index {
-    if tokens[at].key == tokens[index].key and not tokens[at].spelling.may_be_piece() {
-      return true
-    }
+    if tokens[at].key == tokens[index].key and not has_piece_mark(tokens[at]) { return true }
   }
 
   false

@@ -2,6 +2,7 @@
 
 import ../tidier { Objection }
 import ./draft { Removal }
+import ./pieces { is_piece_before }
 import ./spelling { has_quote_or_bracket }
 import ./tokens { Token }
 
@@ -65,8 +66,7 @@ fn previous_part(tokens: [Token], removals: [Removal?], from: Size) -> Size? {
     if tokens[at + 1].starts_passage { break }
     if removals[at] is not none or token.is_filler { continue }
     if token.is_number { return at }
-    is_piece = token.spelling.is_cut_off() or token.is_fragment_of(tokens[next], :strong)
-    if is_piece { continue }
+    if is_piece_before(tokens, at, next, :hyphen_or_dash) { continue }
     if not token.is_joiner { break }
     next = at
   }

@@ -1,7 +1,7 @@
 // Finds the vocabulary's phrases in a passage.
 
-import ../tidier { Strength }
 import ./lexicon { Lexicon, Phrase, Phrases }
+import ./pieces { PieceMarks, is_piece_before }
 import ./tokens { Token, follows_pause, lie_in }
 
 // What the rest of the transcript says about a passage.
@@ -40,12 +40,12 @@ pub fn mark(edit passage: [Token], lexicon: Lexicon, context: Context) {
   // The strengths differ on whether a word before a dash is whole. A double that either reading
   // shows is kept by all of them, so that each removes all that a lesser one does.
   has_dash = passage.any(token => token.spelling.touches_dash())
-  reclaim_fillers(edit passage, lexicon, context, :strong)
-  if has_dash { reclaim_fillers(edit passage, lexicon, context, :medium) }
+  reclaim_fillers(edit passage, lexicon, context, :hyphen_or_dash)
+  if has_dash { reclaim_fillers(edit passage, lexicon, context, :hyphen) }
   mark_corrections(edit passage, lexicon.corrections)
   prove misses_no_filler(passage, lexicon.fillers)
-  mark_spread_doubles(edit passage, lexicon.doubles, :strong)
-  if has_dash { mark_spread_doubles(edit passage, lexicon.doubles, :medium) }
+  mark_spread_doubles(edit passage, lexicon.doubles, :hyphen_or_dash)
+  if has_dash { mark_spread_doubles(edit passage, lexicon.doubles, :hyphen) }
 
   // The doubles that were marked first are still marked.
   prove keeps_doubles(passage, earlier)
@@ -92,14 +92,14 @@ fn begins_with(tokens: [Token], phrase: Phrase) -> Bool {
   true
 }
 
-fn mark_spread_doubles(edit passage: [Token], doubles: Phrases, strength: Strength) {
+fn mark_spread_doubles(edit passage: [Token], doubles: Phrases, marks: PieceMarks) {
   claim keys_in(passage) == keys_in(old passage)
   claim keeps_doubles(passage, old passage)
   claim if are_doubles_listed(old passage, doubles.listed) {
     are_doubles_listed(passage, doubles.listed)
   }
 
-  fluent = fluent_positions(passage, strength, (_, _) => false)
+  fluent = fluent_positions(passage, marks, (_, _) => false)
   mark_doubles(edit passage, fluent, doubles)
 
   // Removing a stutter can uncover a double too, as in "on and, and on".
@@ -109,7 +109,7 @@ fn mark_spread_doubles(edit passage: [Token], doubles: Phrases, strength: Streng
 
 // A double can both hold a filler and be spread out, as "uh, um, huh" is. Its own is then no
 // filler, but another double's still is.
-fn reclaim_fillers(edit passage: [Token], lexicon: Lexicon, context: Context, strength: Strength) {
+fn reclaim_fillers(edit passage: [Token], lexicon: Lexicon, context: Context, marks: PieceMarks) {
   proved require are_fillers_listed(passage, keys_in(passage), lexicon.fillers.listed)
   claim keys_in(passage) == keys_in(old passage)
   claim are_fillers_listed(passage, keys_in(passage), lexicon.fillers.listed)
@@ -124,7 +124,7 @@ fn reclaim_fillers(edit passage: [Token], lexicon: Lexicon, context: Context, st
 
   if not passage.any(token => token.is_filler) { return }
   positions =
-    fluent_positions(passage, strength, (filler, next) => lexicon.fits_double(filler.key, next))
+    fluent_positions(passage, marks, (filler, next) => lexicon.fits_double(filler.key, next))
   if positions.size == passage.size or not positions.any(at => passage[at].is_filler) { return }
 
   mark_doubles(edit passage, positions, lexicon.doubles)
@@ -316,23 +316,20 @@ inline fn is_said_whole(passage: [Token], positions: [Size], at: Size, phrase: P
   true
 }
 
-// Returns the positions of the words that aren't fragments, without the fillers that don't count.
+// Returns the positions of the words that aren't pieces, without the fillers that don't count.
 // `counts` is given a filler and the key of the next word that does.
 fn fluent_positions(
   passage: [Token],
-  strength: Strength,
+  marks: PieceMarks,
   counts: fn(Token, Str) -> Bool,
 ) -> List<Size> {
   claim lie_in(result, passage)
 
   var fluent = List<Size>()
   for index, token in reverse passage {
-    is_fragment = token.spelling.is_cut_off()
-      or (fluent.last() is some(next) and token.is_fragment_of(passage[next], strength))
-
     next_key = if fluent.last() is some(next) { passage[next].key[..] } else { "" }
     is_word = not token.is_noise() or (token.is_filler and counts(token, next_key))
-    if is_word and not is_fragment { fluent.push(index) }
+    if is_word and not is_piece_before(passage, index, fluent.last(), marks) { fluent.push(index) }
   }
 
   fluent.reversed()

@@ -258,7 +258,7 @@ fn starts_over(tokens: [Token], at: Size, next_at: Size) -> Bool {
   for second in reverse max(at - short_phrase_size + 2, 1)..at + 1 {
     if tokens[second].starts_passage { return false }
     if tokens[second - 1].key == tokens[next_at].key
-        and tokens[next_at + 1].is_echoed_by(tokens[second], :strong) {
+        and tokens[next_at + 1].is_echoed_by(tokens[second], :hyphen_or_dash) {
       return true
     }
   }

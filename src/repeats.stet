@@ -5,6 +5,7 @@ import ../tidier { Strength }
 import ./cuts { is_repeat, takes_end_of }
 import ./draft { Removal }
 import ./letters { are_spelled, is_spelled_letter }
+import ./pieces { PieceMarks }
 import ./tokens { Token, follows_pause, is_followed_by_filler, lie_in }
 
 // Which repeats may be removed. Each case allows all that the one before it does.
@@ -16,8 +17,12 @@ pub type Scope =
   | all_repeats
 
 // Returns the least strength that has this scope.
-fn Scope.strength(self) -> Strength {
+spec fn Scope.strength(self) -> Strength {
   if self == :clear_repeats { :light } else { :strong }
+}
+
+fn Scope.piece_marks(self) -> PieceMarks {
+  if self == :clear_repeats { :hyphen } else { :hyphen_or_dash }
 }
 
 // Proposes to remove `abandoned` if `restart` says it again. Both hold positions in the passage.
@@ -38,7 +43,7 @@ pub fn propose(
     or (takes_end_of(result, abandoned) and is_repeat(result, passage, restart, scope.strength()))
 
   for i, index in abandoned {
-    if not passage[index].is_echoed_by(passage[restart[i]], scope.strength()) { return [] }
+    if not passage[index].is_echoed_by(passage[restart[i]], scope.piece_marks()) { return [] }
   }
 
   if is_dictation(passage, abandoned, restart) or may_be_meant(passage, abandoned, restart, scope) {
@@ -97,9 +102,9 @@ fn may_be_meant(passage: [Token], abandoned: [Size], restart: [Size], scope: Sco
 
   last_at = abandoned[abandoned.size - 1]
   last = passage[last_at]
-  is_fragment = last.spelling.is_cut_off() or last.key != passage[restart[restart.size - 1]].key
+  ends_in_piece = last.spelling.is_cut_off() or last.key != passage[restart[restart.size - 1]].key
   first_at = abandoned[0]
-  if is_fragment or follows_pause(passage, first_at) { return false }
+  if ends_in_piece or follows_pause(passage, first_at) { return false }
 
   // One word before the repeat seldom makes a clause of it, as in "so where, where" and
   // "and it, it". The exception is one like "thank you, you".

@@ -8,6 +8,7 @@ import ./cuts {
 }
 import ./draft { Removal }
 import ./letters { are_spelled }
+import ./pieces { PieceMarks }
 import ./tokens { Token, ends_clause, is_followed_by_filler, is_rising, lie_in }
 
 // How many words a restart may add before it has covered the same ground, as "really" does in
@@ -24,8 +25,12 @@ pub type Scope =
   | all_breaks
 
 // Returns the least strength that has this scope.
-fn Scope.strength(self) -> Strength {
+spec fn Scope.strength(self) -> Strength {
   if self == :clear_corrections { :medium } else { :strong }
+}
+
+fn Scope.piece_marks(self) -> PieceMarks {
+  if self == :clear_corrections { :hyphen } else { :hyphen_or_dash }
 }
 
 // What shows that the speaker broke off.
@@ -71,7 +76,7 @@ pub fn propose(
     abandoned = said.last_items(size)
     first = abandoned[0]
     if passage[first].is_correction or (size > 1 and ends_clause(passage, first)) { break }
-    if not passage[first].is_echoed_by(passage[restart], scope.strength()) { continue }
+    if not passage[first].is_echoed_by(passage[restart], scope.piece_marks()) { continue }
 
     // A word that's just said twice has already been judged as a stutter.
     if size == 1 and sign != :correction { continue }

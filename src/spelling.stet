@@ -159,8 +159,6 @@ pub fn Spelling.has_dash(self) -> Bool {
   )
 }
 
-pub fn Spelling.may_be_piece(self) -> Bool { @is_cut_off() or @touches_dash() }
-
 pub fn Spelling.has_word(self) -> Bool { not @core.is_empty() }
 
 pub fn Spelling.is_capitalized(self) -> Bool {

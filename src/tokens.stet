@@ -6,7 +6,7 @@
 part proofs/tokens
 
 import unicode
-import ../tidier { Strength, Word }
+import ../tidier { Word }
 import ./letters { are_spellings_borne_out, spellings_last }
 import ./lexicon { Lexicon }
 import ./negations { halves_last, has_split_negations_marked }
@@ -15,6 +15,7 @@ import ./phrases {
   Context, are_doubles_listed, has_doubles_marked, has_possible_fillers_marked, is_in_phrase,
   is_missed_filler, is_phrase, is_said_at, is_word_of, is_word_of_said, keys_in,
 }
+import ./pieces { PieceMarks, is_piece_of }
 import ./spelling { Ending, Spelling, is_colon, is_only_punctuation, key_of, marks_after_note }
 import ./openings
 
@@ -340,25 +341,12 @@ pub fn Token.pauses_speech(self) -> Bool {
 // Reports whether a semicolon or a colon is among the marks after the word.
 pub fn Token.has_colon(self) -> Bool { @ending != :open and @spelling.closing.chars.any(is_colon) }
 
-// Reports whether `later` is this word again, or is the whole of which this is a cut-off start.
-pub fn Token.is_echoed_by(self, later: Token, strength: Strength) -> Bool {
-  if @key != later.key { return @is_fragment_of(later, strength) }
+// Reports whether `later` is this word again, or is the whole of which this is a piece.
+pub fn Token.is_echoed_by(self, later: Token, marks: PieceMarks) -> Bool {
+  if @key != later.key { return is_piece_of(self, later, marks) }
 
   // "tell us US law" and "you and I, I mean, we"
   @is_in_capitals() == later.is_in_capitals() and @is_correction == later.is_correction
-}
-
-pub fn Token.is_fragment_of(self, whole: Token, strength: Strength) -> Bool {
-  rest = whole.key.strip_prefix(@key) else return false
-  if rest.is_empty() { return false }
-
-  // A dash may be ordinary punctuation, so only strong guesses that it isn't, and never in
-  // "try it— it's good" or "I do— don't you?".
-  @spelling.is_cut_off()
-    or (strength == :strong
-      and @spelling.touches_dash()
-      and not rest.starts_with("'")
-      and not whole.is_negation)
 }
 
 pub fn Token.is_in_capitals(self) -> Bool { is_in_capitals(@spelling.core) }
