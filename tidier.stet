@@ -7,7 +7,9 @@ part src/rules
 
 import ./english
 import ./src/acknowledgments { drop_turns, find_dropped_turns, is_in_listeners_turn, is_in_reply }
+import ./src/doubles { is_said_at, may_be_in_double }
 import ./src/draft { Removal }
+import ./src/fillers { has_possible_fillers_marked, may_be_spared }
 import ./src/grounds { has_grounds, kept_flags, reasons_are_automatic }
 import ./src/interruptions { carried_protections }
 import ./src/letters { are_spellings_borne_out }
@@ -15,17 +17,15 @@ import ./src/lexicon { Lexicon, keys_of_each }
 import ./src/meaning { Protection }
 import ./src/negations { has_split_negations_marked }
 import ./src/notes { has_notes_marked }
-import ./src/phrases { has_possible_fillers_marked, is_said_at, is_word_of }
+import ./src/phrases { is_listed, is_word_of }
 import ./src/punctuation { find_leads, opens_sentence, repaired }
 import ./src/queries { find_queries, guess_lasts, is_guess, is_run_ruled_on, unsettled }
+import ./src/reading { describe, describe_breaks, listed_word_is_on_list, read_tokens }
 import ./src/repeats { is_plain_stutter }
 import ./src/rulings { Review, apply_rulings, is_refused }
 import ./src/search { are_sound, find_removals, last_copy }
 import ./src/spelling { Spelling, is_only_punctuation, is_same_but_for_capital, key_of }
-import ./src/tokens {
-  Token, describe, describe_breaks, is_listed, is_mostly_in_capitals, listed_word_is_on_list,
-  may_be_in_double, may_be_spared, read_tokens,
-}
+import ./src/tokens { Token, is_mostly_in_capitals }
 
 // One spoken word, with its punctuation attached, as in "to,". The times are measured from any
 // point that the caller likes, such as the start of the recording.

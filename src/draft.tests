@@ -1,7 +1,7 @@
 import ../tidier { Vocabulary }
 import ../tests/helpers { spoken }
 import ./lexicon { Lexicon }
-import ./tokens { read_tokens }
+import ./reading { read_tokens }
 
 test "a cut is refused whole unless the restart repeats its negation" {
   tokens = read_tokens(spoken("not I not I am not"), Lexicon(Vocabulary {}), 3s)

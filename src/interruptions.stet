@@ -12,9 +12,10 @@ must not panic
 import ../tidier { Limits, Word }
 import ./lexicon { Lexicon }
 import ./meaning { Distance, Protection, negation_reach }
+import ./reading { read_tokens }
 import ./search { without_repeats }
 import ./spelling { Spelling, is_inverted_mark, key_of, marks_after_note, split_at_dashes }
-import ./tokens { Token, lie_in, passage_end, read_tokens }
+import ./tokens { Token, lie_in, passage_end }
 
 // Returns, for each word, what would protect a start that began there if nothing had interrupted
 // its speaker. The entry is left empty where the search can see all of that for itself.

@@ -1,4 +1,4 @@
-part of tokens
+part of reading
 
 proof fn doubles_extend(
   tokens: [Token],
