@@ -2,7 +2,8 @@
 
 import ./lexicon { Phrase, Phrases }
 import ./phrases {
-  Context, is_in_phrase, is_interjected, is_phrase, is_set_off, keys_in, lies_between_marks,
+  Context, begins_with, is_in_phrase, is_interjected, is_phrase, is_set_off, keys_in,
+  lies_between_marks,
 }
 import ./tokens { Token }
 
@@ -52,18 +53,15 @@ pub fn measure_corrections(edit passage: [Token], corrections: Phrases, context:
 fn may_correct(passage: [Token], at: Size, phrase: Phrase, context: Context) -> Bool {
   require at < passage.size
 
-  said = passage[at..].first_items(phrase.keys.size)
-  if said.size < phrase.keys.size { return false }
-  for i, token in said {
-    if token.key != phrase.keys[i] or token.is_in_note { return false }
+  if not begins_with(passage[at..], phrase) { return false }
+  last = at + phrase.keys.size - 1
 
-    // "No, wait" is one phrase, but "I, mean" isn't.
-    if i > 0 and said[i - 1].ending != :open and not said[i - 1].is_essential() { return false }
-  }
-
-  not phrase.is_ambiguous
-    or (lies_between_marks(passage, at, at + said.size - 1)
-      and (at > 0 or is_set_off(passage, context)))
+  // "No, wait" is one phrase, but "I, mean" isn't.
+  is_unbroken = passage[at..last].all(token => token.ending == :open or token.is_essential())
+  is_unbroken
+    and not passage[at..=last].any(token => token.is_in_note)
+    and (not phrase.is_ambiguous
+      or (lies_between_marks(passage, at, last) and (at > 0 or is_set_off(passage, context))))
 }
 
 pub spec fn are_corrections_listed(passage: [Token], said: [Text], listed: [List<Text>]) -> Bool {

@@ -14,6 +14,7 @@ pub data Context {
   precedes_lone_quote: Bool,
 }
 
+// Reports whether the first few tokens are the phrase's words, within one passage.
 pub fn begins_with(tokens: [Token], phrase: Phrase) -> Bool {
   claim if result { phrase.keys.size <= tokens.size }
   claim if result {
@@ -35,8 +36,7 @@ pub fn is_set_off(passage: [Token], context: Context) -> Bool {
   context.follows_mark or (passage.first()?.spelling.opens_quote() else false)
 }
 
-// Reports whether the phrase is said at this position as an aside, which the sentence can do
-// without.
+// Reports whether the phrase is said at this position in a way that the sentence can do without.
 pub fn is_interjected(passage: [Token], at: Size, phrase: Phrase) -> Bool {
   require at < passage.size
   claim if result { at + phrase.keys.size <= passage.size }
@@ -45,14 +45,11 @@ pub fn is_interjected(passage: [Token], at: Size, phrase: Phrase) -> Bool {
     result or passage[at].is_essential() or passage[at].must_stay()
   }
 
-  said = passage[at..].first_items(phrase.keys.size)
-  if said.size < phrase.keys.size { return false }
-  for i, token in said {
-    if token.key != phrase.keys[i] or token.is_essential() or token.must_stay() { return false }
-    if i > 0 and said[i - 1].ending != :open { return false }
-  }
-
-  not phrase.is_ambiguous or lies_between_marks(passage, at, at + said.size - 1)
+  if not begins_with(passage[at..], phrase) { return false }
+  last = at + phrase.keys.size - 1
+  not passage[at..=last].any(token => token.is_essential() or token.must_stay())
+    and passage[at..last].all(token => token.ending == :open)
+    and (not phrase.is_ambiguous or lies_between_marks(passage, at, last))
 }
 
 pub fn lies_between_marks(passage: [Token], first: Size, last: Size) -> Bool {
