@@ -1,43 +1,64 @@
 // Finds the listed doubles in a passage, such as "had had".
 
-import ./fillers { are_fillers_listed, mark_fillers, misses_no_filler }
+import ./fillers { Finding }
 import ./lexicon { Lexicon, Phrase, Phrases }
-import ./phrases { Context, keys_in }
+import ./phrases { keys_in }
 import ./pieces { PieceMarks, is_piece_before }
 import ./tokens { Token, is_one_passage, lie_in }
 
-// A double can both hold a filler and be spread out, as "uh, um, huh" is. Its own is then no
-// filler, but another double's still is.
-pub fn reclaim_fillers(
-  edit passage: [Token],
-  lexicon: Lexicon,
-  context: Context,
-  marks: PieceMarks,
-) {
-  proved require are_fillers_listed(passage, keys_in(passage), lexicon.fillers.listed)
+// Marks the doubles whose words are said in a row, even if one is a filler too, as in "uh huh".
+pub fn mark_unbroken_doubles(edit passage: [Token], doubles: Phrases) {
   claim keys_in(passage) == keys_in(old passage)
-  claim are_fillers_listed(passage, keys_in(passage), lexicon.fillers.listed)
+  claim has_doubles_marked(passage, passage.size, doubles.listed)
+  claim if are_doubles_listed(old passage, doubles.listed) {
+    are_doubles_listed(passage, doubles.listed)
+  }
+
+  positions = List.filled_by(passage.size, index => Size(index))
+  prove every at in 0..passage.size {
+    every keys in doubles.listed {
+      if is_said_at(passage, at, keys) { is_said_along(passage, positions, at, keys) }
+    }
+  }
+
+  mark_doubles(edit passage, positions, doubles)
+}
+
+// Marks the doubles that both hold a filler and are spread out, as "uh, um, huh" is. Reports
+// whether one of them took a word that was found to be a filler.
+pub fn mark_doubles_with_fillers(
+  edit passage: [Token],
+  fillers: [Finding],
+  lexicon: Lexicon,
+  marks: PieceMarks,
+) -> Bool {
+  require fillers.size == passage.size
+  claim keys_in(passage) == keys_in(old passage)
   claim keeps_doubles(passage, old passage)
   claim if are_doubles_listed(old passage, lexicon.doubles.listed) {
     are_doubles_listed(passage, lexicon.doubles.listed)
   }
 
-  claim if misses_no_filler(old passage, lexicon.fillers) {
-    misses_no_filler(passage, lexicon.fillers)
+  if not fillers.any(finding => finding.is_filler) { return false }
+  positions = fluent_positions(
+    passage,
+    marks,
+    (at, next_key) => not fillers[at].is_filler or lexicon.fits_double(passage[at].key, next_key),
+  )
+  if positions.size == passage.size or not positions.any(at => fillers[at].is_filler) {
+    return false
   }
-
-  if not passage.any(token => token.is_filler) { return }
-  positions =
-    fluent_positions(passage, marks, (filler, next) => lexicon.fits_double(filler.key, next))
-  if positions.size == passage.size or not positions.any(at => passage[at].is_filler) { return }
 
   mark_doubles(edit passage, positions, lexicon.doubles)
-  if passage.any(token => token.is_filler and token.is_in_double) {
-    for edit token in passage { token.is_filler = false }
-    mark_fillers(edit passage, lexicon.fillers, context)
+  for at, token in passage {
+    if fillers[at].is_filler and token.is_in_double { return true }
   }
+
+  false
 }
 
+// Marks the doubles that have a filler, a piece or a stutter inside them, as "had, uh, h- had"
+// does.
 pub fn mark_spread_doubles(edit passage: [Token], doubles: Phrases, marks: PieceMarks) {
   claim keys_in(passage) == keys_in(old passage)
   claim keeps_doubles(passage, old passage)
@@ -45,7 +66,7 @@ pub fn mark_spread_doubles(edit passage: [Token], doubles: Phrases, marks: Piece
     are_doubles_listed(passage, doubles.listed)
   }
 
-  fluent = fluent_positions(passage, marks, (_, _) => false)
+  fluent = fluent_positions(passage, marks, (at, _) => not passage[at].is_filler)
   mark_doubles(edit passage, fluent, doubles)
 
   // Removing a stutter can uncover a double too, as in "on and, and on".
@@ -53,7 +74,7 @@ pub fn mark_spread_doubles(edit passage: [Token], doubles: Phrases, marks: Piece
   if unstuttered.size < fluent.size { mark_doubles(edit passage, unstuttered, doubles) }
 }
 
-pub fn mark_doubles(edit passage: [Token], positions: [Size], doubles: Phrases) {
+fn mark_doubles(edit passage: [Token], positions: [Size], doubles: Phrases) {
   require lie_in(positions, passage)
   claim keys_in(passage) == keys_in(old passage)
   claim keeps_doubles(passage, old passage)
@@ -124,19 +145,19 @@ inline fn is_said_whole(passage: [Token], positions: [Size], at: Size, phrase: P
   true
 }
 
-// Returns the positions of the words that aren't pieces, without the fillers that don't count.
-// `counts` is given a filler and the key of the next word that does.
-fn fluent_positions(
+// Returns the positions of the words that aren't pieces, and that `counts` accepts. That's given a
+// word's position, and the key of the next one that counts.
+inline fn fluent_positions(
   passage: [Token],
   marks: PieceMarks,
-  counts: fn(Token, Str) -> Bool,
+  counts: fn(Size, Str) -> Bool,
 ) -> List<Size> {
   claim lie_in(result, passage)
 
   var fluent = List<Size>()
   for index, token in reverse passage {
     next_key = if fluent.last() is some(next) { passage[next].key[..] } else { "" }
-    is_word = not token.is_noise() or (token.is_filler and counts(token, next_key))
+    is_word = token.spelling.has_word() and counts(index, next_key)
     if is_word and not is_piece_before(passage, index, fluent.last(), marks) { fluent.push(index) }
   }
 
@@ -175,7 +196,7 @@ pub spec fn has_doubles_marked(tokens: [Token], end: Int, listed: [List<Text>]) 
   }
 }
 
-pub spec fn is_said_along(passage: [Token], positions: [Size], at: Int, keys: [Text]) -> Bool {
+spec fn is_said_along(passage: [Token], positions: [Size], at: Int, keys: [Text]) -> Bool {
   0 <= at <= positions.size - keys.size and every i in at..at + keys.size {
     positions[i] < passage.size and is_whole_word(passage[positions[i]], keys[i - at])
   }

@@ -1,10 +1,24 @@
 // Finds the fillers, such as "uh" and "you know".
 
-import ./lexicon { Phrases }
+import ./lexicon { Lexicon, Phrases }
 import ./phrases {
   Context, begins_with, is_in_phrase, is_interjected, is_phrase, is_set_off, is_word_of, keys_in,
 }
 import ./tokens { Token, follows_pause, is_one_passage }
+
+// What was found at one word of a passage. `size` is that of the filler which begins there.
+pub data Finding { is_filler: Bool = false, size: Size = 0 }
+
+// Where in a passage an ambiguous filler may begin.
+type AmbiguousPlaces = anywhere | after_first_word | nowhere
+
+fn AmbiguousPlaces.has(self, at: Size) -> Bool {
+  match self {
+    :anywhere => true
+    :after_first_word => at > 0
+    :nowhere => false
+  }
+}
 
 // This is given the whole transcript, before any passage is marked. An ambiguous filler that runs
 // on from an ordinary word is left out, as in "I like".
@@ -31,50 +45,85 @@ fn runs_on(tokens: [Token], at: Size) -> Bool {
   not (follows_pause(tokens, at) or tokens[at].starts_passage or tokens[at - 1].may_be_filler)
 }
 
-pub fn mark_fillers(edit passage: [Token], fillers: Phrases, context: Context) {
-  proved require are_fillers_listed(passage, keys_in(passage), fillers.listed)
-  claim keys_in(passage) == keys_in(old passage)
-  claim are_fillers_listed(passage, keys_in(old passage), fillers.listed)
-  claim misses_no_filler(passage, fillers)
+// Returns an entry for each word. The fillers aren't marked yet, since a double may still take one.
+pub fn find_fillers(passage: [Token], lexicon: Lexicon, context: Context) -> List<Finding> {
+  claim are_findings_sound(result, passage, lexicon.fillers)
 
-  ambiguous_from: Size = if is_set_off(passage, context) { 0 } else { 1 }
-  mark_asides(edit passage, fillers, context, ambiguous_from)
-  if not passage.all(token => token.is_noise()) { return }
+  usual = find_with(
+    passage,
+    lexicon,
+    if is_set_off(passage, context) { :anywhere } else { :after_first_word },
+  )
+  for at, token in passage {
+    if token.spelling.has_word() and not usual[at].is_filler { return usual }
+  }
 
-  // An ambiguous filler may be a whole answer, as in "Uh, yeah." And with all of its words gone, a
-  // passage would have nowhere to keep its quotation marks, unless the quotation goes on.
-  for edit token in passage { token.is_filler = false }
+  // There's nothing but fillers, so an ambiguous one may be the whole answer, as in "Uh, yeah."
+  if is_quoted_alone(passage, context) { return List.filled(passage.size, Finding {}) }
+  find_with(passage, lexicon, :nowhere)
+}
+
+pub fn mark_fillers(edit passage: [Token], found: [Finding]) {
+  require found.size == passage.size
+  claim every at, token in passage { token.is_filler == found[at].is_filler }
+
+  for at, edit token in passage {
+    token.is_filler = found[at].is_filler
+    token.filler_size = found[at].size
+  }
+}
+
+// With all of its words gone, such a passage would have nowhere to keep its quotation marks.
+fn is_quoted_alone(passage: [Token], context: Context) -> Bool {
   is_quoted = passage.any(token => token.spelling.opens_quote() or token.spelling.closes_quote())
     or (context.precedes_lone_quote and passage.any(token => token.follows_lone_quote))
   goes_on = passage.first()?.begins_longer_quote else false
-  if goes_on or not is_quoted { mark_asides(edit passage, fillers, context, passage.size) }
+  is_quoted and not goes_on
 }
 
-// Marks the fillers, but no ambiguous one that begins before the position `ambiguous_from`.
-fn mark_asides(edit passage: [Token], fillers: Phrases, context: Context, ambiguous_from: Size) {
-  proved require are_fillers_listed(passage, keys_in(passage), fillers.listed)
-  claim keys_in(passage) == keys_in(old passage)
-  claim are_fillers_listed(passage, keys_in(old passage), fillers.listed)
-  claim misses_no_filler(passage, fillers)
+fn find_with(passage: [Token], lexicon: Lexicon, ambiguous: AmbiguousPlaces) -> List<Finding> {
+  claim are_findings_sound(result, passage, lexicon.fillers)
 
-  has_lower_case = not context.is_in_capitals or passage.any(token => token.has_lower_case())
+  has_lower_case = not lexicon.is_for_capitals or passage.any(token => token.has_lower_case())
+  var found = List.filled(passage.size, Finding {})
   for at in 0..passage.size {
-    invariant (any token in passage { token.may_spare_fillers() })
-      or every i in 0..at { not is_missed_filler(passage[i], fillers) }
+    invariant found.size == passage.size
+    invariant every i, finding in found {
+      if finding.is_filler { is_in_phrase(keys_in(passage), i, lexicon.fillers.listed) }
+    }
 
-    size = fillers.longest(
+    invariant (any token in passage { token.may_spare_fillers() }) or every i in 0..at {
+      found[i].is_filler or not is_plain_filler(passage[i], lexicon.fillers)
+    }
+
+    size = lexicon.fillers.longest(
       passage[at].key,
       phrase => is_interjected(passage, at, phrase)
-        and (at >= ambiguous_from or not phrase.is_ambiguous),
+        and (ambiguous.has(at) or not phrase.is_ambiguous),
     )
-    prove keys_in(passage) == keys_in(old passage)
-    prove size == 0 or is_phrase(keys_in(old passage), at, at + size, fillers.listed)
+    prove size == 0 or is_phrase(keys_in(passage), at, at + size, lexicon.fillers.listed)
 
     // "ER" is a place and not a filler, unless the transcript is in capitals.
     if has_lower_case and passage[at..at + size].any(token => token.is_in_capitals()) { continue }
-    for edit token in passage[at..at + size] { token.is_filler = true }
-    passage[at].filler_size = size
+    for edit finding in found[at..at + size] { finding.is_filler = true }
+    found[at].size = size
   }
+
+  found
+}
+
+// Only listed fillers are found, and every plain one is, unless the passage may spare it.
+pub spec fn are_findings_sound(found: [Finding], passage: [Token], fillers: Phrases) -> Bool {
+  found.size == passage.size
+    and (every i, finding in found {
+      if finding.is_filler { is_in_phrase(keys_in(passage), i, fillers.listed) }
+    })
+    and ((any token in passage { token.may_spare_fillers() })
+      or every i, token in passage { found[i].is_filler or not is_plain_filler(token, fillers) })
+}
+
+spec fn is_plain_filler(token: Token, fillers: Phrases) -> Bool {
+  fillers.has_plain_word(token.key) and not (token.is_essential() or token.must_stay())
 }
 
 pub spec fn are_fillers_listed(passage: [Token], said: [Text], listed: [List<Text>]) -> Bool {

@@ -6,8 +6,6 @@ import ./tokens { Token, follows_pause, is_one_passage }
 
 // What the rest of the transcript says about a passage.
 pub data Context {
-  // Most of the transcript is written in capitals.
-  is_in_capitals: Bool,
   // Its speaker's earlier words ended with a mark, or there were none.
   follows_mark: Bool,
   // The turn goes on with a quotation mark or a bracket that's listed as a word.

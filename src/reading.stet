@@ -5,12 +5,12 @@ part proofs/reading
 import ../tidier { Word }
 import ./corrections { are_corrections_listed, mark_corrections, measure_corrections }
 import ./doubles {
-  are_doubles_listed, has_doubles_marked, is_said_along, is_said_at, keeps_doubles, mark_doubles,
-  mark_spread_doubles, may_be_in_double, reclaim_fillers,
+  are_doubles_listed, has_doubles_marked, is_said_at, keeps_doubles, mark_doubles_with_fillers,
+  mark_spread_doubles, mark_unbroken_doubles, may_be_in_double,
 }
 import ./fillers {
-  are_fillers_listed, has_possible_fillers_marked, is_missed_filler, mark_fillers,
-  mark_possible_fillers, may_be_spared, misses_no_filler,
+  are_fillers_listed, are_findings_sound, find_fillers, has_possible_fillers_marked,
+  is_missed_filler, mark_fillers, mark_possible_fillers, may_be_spared, misses_no_filler,
 }
 import ./letters { are_spellings_borne_out, spellings_last }
 import ./lexicon { Lexicon }
@@ -18,6 +18,7 @@ import ./negations { halves_last, has_split_negations_marked }
 import ./notes { has_notes_marked }
 import ./openings
 import ./phrases { Context, is_in_phrase, is_listed, is_phrase, is_word_of, keys_in }
+import ./pieces { PieceMarks }
 import ./spelling { Spelling, is_only_punctuation, key_of }
 import ./tokens { Token, is_in_capitals, is_one_passage, passage_end }
 
@@ -82,7 +83,7 @@ pub fn read_tokens(words: [Word], lexicon: Lexicon, longest_pause: Duration) -> 
     follows_mark = has_paused.get(speaker) else true
     precedes_lone_quote =
       tokens.get(end) is some(next) and not next.starts_turn and next.spelling.is_lone_quote()
-    context = Context { is_in_capitals: lexicon.is_for_capitals, follows_mark, precedes_lone_quote }
+    context = Context { follows_mark, precedes_lone_quote }
     spec earlier = tokens
     mark_passage(edit tokens[start..end], lexicon, context)
     proof doubles_extend(tokens, earlier, start, end, lexicon.doubles.listed)
@@ -107,30 +108,38 @@ fn mark_passage(edit passage: [Token], lexicon: Lexicon, context: Context) {
   claim are_fillers_listed(passage, keys_in(passage), lexicon.fillers.listed)
   claim are_corrections_listed(passage, keys_in(passage), lexicon.corrections.listed)
 
-  measure_corrections(edit passage, lexicon.corrections, context)
-
-  // A double can hold a filler, as "uh huh" does, or be spread around one, as "had, uh, h- had" is.
-  positions = List.filled_by(passage.size, index => Size(index))
-  prove every at in 0..passage.size {
-    every keys in lexicon.doubles.listed {
-      if is_said_at(passage, at, keys) { is_said_along(passage, positions, at, keys) }
-    }
-  }
-
-  mark_doubles(edit passage, positions, lexicon.doubles)
-  prove has_doubles_marked(passage, passage.size, lexicon.doubles.listed)
-  spec earlier = passage
-  mark_fillers(edit passage, lexicon.fillers, context)
-
   // The strengths differ on whether a word before a dash is whole. A double that either reading
   // shows is kept by all of them, so that each removes all that a lesser one does.
   has_dash = passage.any(token => token.spelling.touches_dash())
-  reclaim_fillers(edit passage, lexicon, context, :hyphen_or_dash)
-  if has_dash { reclaim_fillers(edit passage, lexicon, context, :hyphen) }
+  readings: [PieceMarks] = if has_dash { [:hyphen_or_dash, :hyphen] } else { [:hyphen] }
+
+  // A word of a double is no filler, so the doubles that can hold one come first.
+  mark_unbroken_doubles(edit passage, lexicon.doubles)
+  spec earlier = passage
+  var fillers = find_fillers(passage, lexicon, context)
+  for marks in readings {
+    invariant are_findings_sound(fillers, passage, lexicon.fillers)
+    invariant keeps_doubles(passage, earlier) and keys_in(passage) == keys_in(earlier)
+    invariant are_doubles_listed(passage, lexicon.doubles.listed)
+
+    took_filler = mark_doubles_with_fillers(edit passage, fillers, lexicon, marks)
+    if took_filler { fillers = find_fillers(passage, lexicon, context) }
+  }
+
+  mark_fillers(edit passage, fillers)
+
+  // A correction phrase needs a word before it that's no filler.
   mark_corrections(edit passage, lexicon.corrections)
+  measure_corrections(edit passage, lexicon.corrections, context)
   prove misses_no_filler(passage, lexicon.fillers)
-  mark_spread_doubles(edit passage, lexicon.doubles, :hyphen_or_dash)
-  if has_dash { mark_spread_doubles(edit passage, lexicon.doubles, :hyphen) }
+
+  // Any other double is found by looking past the fillers, but not past a correction phrase.
+  for marks in readings {
+    invariant keeps_doubles(passage, earlier) and keys_in(passage) == keys_in(earlier)
+    invariant are_doubles_listed(passage, lexicon.doubles.listed)
+
+    mark_spread_doubles(edit passage, lexicon.doubles, marks)
+  }
 
   // The doubles that were marked first are still marked.
   prove keeps_doubles(passage, earlier)
