@@ -17,10 +17,11 @@ import ./src/lexicon { Lexicon, keys_of_each }
 import ./src/meaning { Protection }
 import ./src/negations { has_split_negations_marked }
 import ./src/notes { has_notes_marked }
+import ./src/passages { listed_word_is_on_list }
 import ./src/phrases { is_listed, is_word_of }
 import ./src/punctuation { find_leads, opens_sentence, repaired }
 import ./src/queries { find_queries, guess_lasts, is_guess, is_run_ruled_on, unsettled }
-import ./src/reading { describe, describe_breaks, listed_word_is_on_list, read_tokens }
+import ./src/reading { describe, describe_breaks, read_tokens }
 import ./src/repeats { is_plain_stutter }
 import ./src/rulings { Review, apply_rulings, is_refused }
 import ./src/search { are_sound, find_removals, last_copy }

@@ -1,26 +1,19 @@
-// Reads each word of a transcript into a token.
-
-part proofs/reading
+// Reads each word of a transcript into a token, in passes that each set a few of its fields.
 
 import ../tidier { Word }
-import ./corrections { are_corrections_listed, mark_corrections, measure_corrections }
-import ./doubles {
-  are_doubles_listed, has_doubles_marked, is_said_at, keeps_doubles, mark_doubles_with_fillers,
-  mark_spread_doubles, mark_unbroken_doubles, may_be_in_double,
-}
+import ./doubles { has_doubles_marked, may_be_in_double }
 import ./fillers {
-  are_fillers_listed, are_findings_sound, find_fillers, has_possible_fillers_marked,
-  is_missed_filler, mark_fillers, mark_possible_fillers, may_be_spared, misses_no_filler,
+  has_possible_fillers_marked, is_missed_filler, mark_possible_fillers, may_be_spared,
 }
 import ./letters { are_spellings_borne_out, spellings_last }
 import ./lexicon { Lexicon }
 import ./negations { halves_last, has_split_negations_marked }
 import ./notes { has_notes_marked }
 import ./openings
-import ./phrases { Context, is_in_phrase, is_listed, is_phrase, is_word_of, keys_in }
-import ./pieces { PieceMarks }
+import ./passages { mark_phrases }
+import ./phrases { is_listed }
 import ./spelling { Spelling, is_only_punctuation, key_of }
-import ./tokens { Token, is_in_capitals, is_one_passage, passage_end }
+import ./tokens { Token, is_in_capitals }
 
 pub fn read_tokens(words: [Word], lexicon: Lexicon, longest_pause: Duration) -> List<Token> {
   claim result.size == words.size
@@ -47,112 +40,29 @@ pub fn read_tokens(words: [Word], lexicon: Lexicon, longest_pause: Duration) -> 
     if token.is_correction { is_listed(result, at, lexicon.corrections.listed) }
   }
 
-  var tokens = read_each_word(words, lexicon, longest_pause), start: Size = 0
+  var tokens = read_each_word(words, lexicon, longest_pause)
+
+  // These two need only the words themselves.
   mark_possible_fillers(edit tokens, lexicon.fillers)
   notes.mark(edit tokens, words)
+
+  // Whether a quotation has more than fillers depends on both of those.
   openings.mark(edit tokens, words)
+
+  // The marks that set off an "uh uh" are looked for past notes.
   negations.mark(edit tokens, lexicon)
   spec with_negations = tokens
   prove describe(tokens, words, lexicon, longest_pause)
+
+  // A run of letters goes on past notes, possible fillers and the brackets around those.
   letters.mark(edit tokens, words)
   spec with_letters = tokens
-  var has_paused = Map<Text, Bool>()  // Whether each speaker's words so far end with a mark.
-  while start < tokens.size {
-    invariant start == 0 or start >= tokens.size or tokens[start].starts_passage
-    invariant has_doubles_marked(tokens, start, lexicon.doubles.listed)
-    invariant every at, token in tokens {
-      if token.is_in_double { may_be_in_double(tokens, at, lexicon.doubles.listed) }
-    }
 
-    invariant every at in 0..start {
-      if is_missed_filler(tokens[at], lexicon.fillers) { may_be_spared(tokens, at) }
-    }
-
-    invariant every at in start..tokens.size { tokens[at].is_unmarked() }
-
-    invariant every at, token in tokens {
-      if token.is_filler { is_listed(tokens, at, lexicon.fillers.listed) }
-    }
-
-    invariant every at, token in tokens {
-      if token.is_correction { is_listed(tokens, at, lexicon.corrections.listed) }
-    }
-
-    end = passage_end(tokens, start)
-    speaker = words[start].speaker
-    follows_mark = has_paused.get(speaker) else true
-    precedes_lone_quote =
-      tokens.get(end) is some(next) and not next.starts_turn and next.spelling.is_lone_quote()
-    context = Context { follows_mark, precedes_lone_quote }
-    spec earlier = tokens
-    mark_passage(edit tokens[start..end], lexicon, context)
-    proof doubles_extend(tokens, earlier, start, end, lexicon.doubles.listed)
-    proof listings_extend(tokens, earlier, start, end, lexicon.fillers.listed)
-    proof listings_extend(tokens, earlier, start, end, lexicon.corrections.listed)
-    proof double_words_extend(tokens, earlier, start, end, lexicon.doubles.listed)
-    proof sparing_extends(tokens, earlier, start, end)
-    has_paused[speaker] = ends_with_mark(tokens[start..end]) else follows_mark
-    start = end
-  }
-
+  // This comes last, since a word in a note or an "uh uh" is no filler, and a quoted one may stay.
+  mark_phrases(edit tokens, words, lexicon)
   proof halves_last(tokens, with_negations, lexicon)
   proof spellings_last(tokens, with_letters, words)
   tokens
-}
-
-fn mark_passage(edit passage: [Token], lexicon: Lexicon, context: Context) {
-  proved require every token in passage { token.is_unmarked() }
-  claim misses_no_filler(passage, lexicon.fillers)
-  claim are_doubles_listed(passage, lexicon.doubles.listed)
-  claim has_doubles_marked(passage, passage.size, lexicon.doubles.listed)
-  claim are_fillers_listed(passage, keys_in(passage), lexicon.fillers.listed)
-  claim are_corrections_listed(passage, keys_in(passage), lexicon.corrections.listed)
-
-  // The strengths differ on whether a word before a dash is whole. A double that either reading
-  // shows is kept by all of them, so that each removes all that a lesser one does.
-  has_dash = passage.any(token => token.spelling.touches_dash())
-  readings: [PieceMarks] = if has_dash { [:hyphen_or_dash, :hyphen] } else { [:hyphen] }
-
-  // A word of a double is no filler, so the doubles that can hold one come first.
-  mark_unbroken_doubles(edit passage, lexicon.doubles)
-  spec earlier = passage
-  var fillers = find_fillers(passage, lexicon, context)
-  for marks in readings {
-    invariant are_findings_sound(fillers, passage, lexicon.fillers)
-    invariant keeps_doubles(passage, earlier) and keys_in(passage) == keys_in(earlier)
-    invariant are_doubles_listed(passage, lexicon.doubles.listed)
-
-    took_filler = mark_doubles_with_fillers(edit passage, fillers, lexicon, marks)
-    if took_filler { fillers = find_fillers(passage, lexicon, context) }
-  }
-
-  mark_fillers(edit passage, fillers)
-
-  // A correction phrase needs a word before it that's no filler.
-  mark_corrections(edit passage, lexicon.corrections)
-  measure_corrections(edit passage, lexicon.corrections, context)
-  prove misses_no_filler(passage, lexicon.fillers)
-
-  // Any other double is found by looking past the fillers, but not past a correction phrase.
-  for marks in readings {
-    invariant keeps_doubles(passage, earlier) and keys_in(passage) == keys_in(earlier)
-    invariant are_doubles_listed(passage, lexicon.doubles.listed)
-
-    mark_spread_doubles(edit passage, lexicon.doubles, marks)
-  }
-
-  // The doubles that were marked first are still marked.
-  prove keeps_doubles(passage, earlier)
-}
-
-// Reports whether a mark follows the last spoken word. It's none if there's neither.
-fn ends_with_mark(passage: [Token]) -> Bool? {
-  for token in reverse passage {
-    if token.pauses_speech() { return true }
-    if token.is_spoken() and not token.spelling.is_lone_quote() { return false }
-  }
-
-  none
 }
 
 fn read_each_word(words: [Word], lexicon: Lexicon, longest_pause: Duration) -> List<Token> {

@@ -1,5 +1,6 @@
 import ../tidier { Vocabulary }
 import ../tests/helpers { spoken }
+import ./tokens { passage_end }
 
 fn tokens_of(words: [Word]) -> List<Token> { read_tokens(words, Lexicon(Vocabulary {}), 3s) }
 

@@ -8,7 +8,10 @@ import ../tidier { Word }
 import ./pieces { PieceMarks, is_piece_of }
 import ./spelling { Ending, Spelling, is_colon, marks_after_note }
 
+// The fields are grouped by the pass that sets them, in the order in which `read_tokens` runs
+// those. No pass changes what an earlier one has set.
 pub data Token {
+  // `read_each_word` sets these, from the word, its neighbors and the vocabulary.
   spelling: Spelling,
   key: Text,
   ending: Ending,
@@ -21,27 +24,39 @@ pub data Token {
   starts_passage: Bool,
   // The word before this one in its turn is a quotation mark or a bracket, and nothing else.
   follows_lone_quote: Bool,
-  // This word is such a mark, and it opens.
-  is_lone_opener: Bool = false,
-  // An opening mark comes just before this word, and what it opens has more than fillers.
-  begins_longer_quote: Bool = false,
   // Whether the end of the sentence or the turn, or a long silence, comes right after this word.
   // A passage can also end at a quotation mark or a bracket, where the speech may go on.
   ends_speech: Bool,
-  is_filler: Bool = false,
-  // It's a word of a listed filler, though that may stay, as "You know," does by itself.
+
+  // `mark_possible_fillers` sets this on each word of a listed filler, even one that will stay, as
+  // "You know," does by itself.
   may_be_filler: Bool = false,
+
+  // `notes.mark` sets these.
+  is_in_note: Bool = false,
+  ends_note: Bool = false,
+
+  // `openings.mark` sets these.
+  // This word is nothing but a quotation mark or a bracket, and it opens.
+  is_lone_opener: Bool = false,
+  // An opening mark comes just before this word, and what it opens has more than fillers.
+  begins_longer_quote: Bool = false,
+
+  // `negations.mark` sets this on both words of a no such as "Uh uh."
+  is_in_split_negation: Bool = false,
+
+  // `letters.mark` sets this on each letter of a word that's spelled out.
+  is_spelled: Bool = false,
+
+  // `mark_phrases` sets the rest.
+  is_in_double: Bool = false,
+  is_filler: Bool = false,
   // The size of the filler that begins here.
   filler_size: Size = 0,
   is_correction: Bool = false,
   // The size of the longest correction phrase that begins here, even one that can't go with a
   // start.
   correction_size: Size = 0,
-  is_in_double: Bool = false,
-  is_in_split_negation: Bool = false,
-  is_spelled: Bool = false,
-  is_in_note: Bool = false,
-  ends_note: Bool = false,
 }
 
 pub spec fn is_one_passage(tokens: [Token], first: Int, last: Int) -> Bool {

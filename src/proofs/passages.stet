@@ -1,4 +1,4 @@
-part of reading
+part of passages
 
 proof fn doubles_extend(
   tokens: [Token],
