@@ -11,10 +11,9 @@ must not panic
 
 import ../tidier { Limits, Word }
 import ./lexicon { Lexicon }
-import ./meaning { Distance, Protection, negation_reach }
-import ./reading { read_tokens }
-import ./search { without_repeats }
-import ./spelling { Spelling, is_inverted_mark, key_of, marks_after_note, split_at_dashes }
+import ./meaning { Protection }
+import ./rereading { protections_in_one_breath }
+import ./spelling { key_of, marks_after_note }
 import ./tokens { Token, lie_in, passage_end }
 
 // Returns, for each word, what would protect a start that began there if nothing had interrupted
@@ -33,77 +32,20 @@ pub fn carried_protections(
     protected_sentences(words, tokens).filter(sentence => needs_rereading(tokens, sentence))
   if sentences.is_empty() { return carried }
 
+  // With this, an "uh uh" is read as two fillers.
   doubting = lexicon.without_split_negations()
   for sentence in sentences {
-    texts = sentence.map(index => spoken_part(words[index].text, tokens[index], lexicon))
-    speech = read_speech(texts, doubting)
-    (origins, parts) = without_dashes(sentence, speech)
-    protect(edit carried, sentence, speech, limits)
-    protect(edit carried, origins, read_speech(parts, doubting), limits)
-  }
+    spoken = sentence.map(index => Word {
+      ..words[index],
+      text: spoken_part(words[index].text, tokens[index], lexicon),
+    })
 
-  carried
-}
-
-fn read_speech(texts: [Text], lexicon: Lexicon) -> List<Token> {
-  claim result.size == texts.size
-
-  read_tokens(texts.map(text => Word { text, speaker: "", start: 0s, end: 0s }), lexicon, 0s)
-}
-
-// A dash can set a filler off, but it can also hide one, as in "not—uh," and "you... know". So a
-// sentence that has any is also read without them. Returns the origins and texts for that reading.
-fn without_dashes(sentence: [Size], speech: [Token]) -> (List<Size>, List<Text>) {
-  require sentence.size == speech.size
-  claim result.0.size == result.1.size and every index in result.0 { sentence.has(index) }
-
-  var origins = List<Size>(), parts = List<Text>()
-  if not speech.any(token => token.spelling.has_dash()) { return (origins, parts) }
-  for at, token in speech {
-    if token.spelling.has_word() { parts += split_at_dashes(token.spelling.text()) }
-    origins.grow_to(parts.size, sentence[at])
-  }
-
-  (origins, parts)
-}
-
-// Adds the protections that one reading of a sentence shows. `origins` has the position in the
-// transcript of the word that each of its tokens came from.
-fn protect(edit carried: [Protection], origins: [Size], take speech: List<Token>, limits: Limits) {
-  require origins.size == speech.size, origins.all(index => index < carried.size)
-
-  for at, found in protections_in(without_quotes(speech), limits) {
-    // A start can't begin in the middle of a word.
-    if at > 0 and origins[at - 1] == origins[at] { continue }
-    edit known = carried[origins[at]]
-    known.negation = nearer(known.negation, found.negation)
-    known.number = nearer(known.number, found.number)
-  }
-}
-
-fn nearer(first: Distance, second: Distance) -> Distance {
-  if first == :adjacent or second == :far { first } else { second }
-}
-
-// Makes each sentence one passage. A quotation mark that's listed as a word becomes a blank, and
-// leaves its ending to the word before it.
-fn without_quotes(take speech: List<Token>) -> List<Token> {
-  claim result.size == (old speech).size
-
-  var last: Size = 0
-  for at in 1..speech.size {
-    speech[at].starts_passage = speech[at].starts_passage
-      and (speech[last].ending is (:stop | :question)
-        or speech[at].spelling.text().chars.any(is_inverted_mark))
-    if speech[at].spelling.is_lone_quote() {
-      if speech[at].ending is not (:open | :dash) { speech[last].ending = speech[at].ending }
-      speech[at].spelling = Spelling("")
-    } else if speech[at].spelling.has_word() {
-      last = at
+    for at, protection in protections_in_one_breath(spoken, doubting, limits) {
+      carried[sentence[at]] = protection
     }
   }
 
-  speech
+  carried
 }
 
 // Returns the positions of the speaker's own words and marks in each sentence that has a negation
@@ -142,6 +84,7 @@ fn protected_sentences(words: [Word], tokens: [Token]) -> List<List<Size>> {
   sentences
 }
 
+// Reports whether a second reading could show a protection that the search can't see.
 fn needs_rereading(tokens: [Token], sentence: [Size]) -> Bool {
   require lie_in(sentence, tokens)
 
@@ -151,8 +94,18 @@ fn needs_rereading(tokens: [Token], sentence: [Size]) -> Bool {
 
   for at, index in sentence {
     token = tokens[index]
-    is_interrupted = at > 0 and token.starts_passage
-    if is_interrupted or token.spelling.touches_dash() or token.is_in_split_negation { return true }
+
+    // The search doesn't look back past the start of a passage, as in "not [coughs] guilty".
+    if at > 0 and token.starts_passage { return true }
+
+    // It counts a piece before a dash as a word for as long as that's kept, as in "not g— guilty".
+    if token.spelling.touches_dash() { return true }
+
+    // It does the same with an "uh uh" that stays, and takes its commas for the end of the clause.
+    if token.is_in_split_negation { return true }
+
+    // Any other dash or ellipsis may hide a filler, as in "not—uh,". The rule on those is only
+    // about corrected starts.
     if is_corrected and token.spelling.has_dash() { return true }
   }
 
@@ -196,33 +149,4 @@ fn spoken_part(text: Str, token: Token, lexicon: Lexicon) -> Text {
 
   outside = (if inside is none { "" } else { before }) + (after else "")
   if token.is_negation and not lexicon.is_negation(key_of(outside)) { text } else { outside }
-}
-
-// As in the search, fillers, stutters and repeats don't count toward the distance.
-fn protections_in(tokens: [Token], limits: Limits) -> List<Protection> {
-  claim result.size == tokens.size
-
-  var protections = List.filled(tokens.size, Protection {}), start: Size = 0
-  while start < tokens.size {
-    end = passage_end(tokens, start)
-    passage = tokens[start..end]
-    draft = without_repeats(passage, limits)
-    var kept = List<Size>(), protection = Protection {}
-    for at, removal in draft.removals {
-      protections[start + at] = protection
-      if removal is none {
-        kept.push(at)
-        protection = Protection(passage, kept.last_items(negation_reach))
-      }
-    }
-
-    // An interruption may have left a repeat in, and then its words need what their copies have.
-    for at, removal in reverse draft.removals {
-      if removal?.repeated_at is some(echo) { protections[start + at] = protections[start + echo] }
-    }
-
-    start = end
-  }
-
-  protections
 }

@@ -29,6 +29,15 @@ pub fn Protection.new(tokens: [Token], earlier: [Size]) -> Protection {
   }
 }
 
+// Returns the protection that the two give together.
+pub fn Protection.joined_with(self, other: Protection) -> Protection {
+  Protection { negation: nearer(@negation, other.negation), number: nearer(@number, other.number) }
+}
+
+fn nearer(first: Distance, second: Distance) -> Distance {
+  if first == :adjacent or second == :far { first } else { second }
+}
+
 // How many words on each side of the restart can bear on a cut of this size.
 pub fn reach(size: Size) -> Int { 2 * size + negation_reach }
 
