@@ -147,30 +147,58 @@ fn is_unfinished(turn: [Token]) -> Bool {
   }
 
   aside_starts = find_asides(turn)
-  var end = turn.size, aside = turn.size
-  for at, token in reverse turn {
-    invariant every last in 0..turn.size {
-      if finishes_turn(turn, last, turn.size) { last < at and last < end }
-    }
+  var end = turn.size
+  loop {
+    invariant end <= turn.size
+    invariant end == turn.size
+      or every at in 0..turn.size { not finishes_turn(turn, at, turn.size) }
+    decreases end
 
-    if at >= end { continue }
-    aside = min(aside, aside_starts[at] else aside)
-    if not is_spoken_word(token) { continue }
-    if ends_sentence(turn[at..end]) { return false }
+    last = last_open_word(turn[..end]) else return false
+    aside = aside_around(last, aside_starts[..end]) else return true
+    if word_before_bracket(turn[aside]) is some(word) { return not word.ends_sentence() }
+    end = aside
+  }
+}
 
-    if token.is_filler or token.may_be_filler {
-      end = at
-    } else if at < aside {
-      return true
-    } else {
-      // An aside may be joined to the word before it, as in "there?(pause)".
-      (joined, _) = turn[aside].spelling.text().cut('(')
-      if joined.chars.any(is_letter_or_digit) { return not Spelling(joined).ends_sentence() }
-      end = aside
-    }
+// Returns the position of the last spoken word that's no filler. It's none if there isn't one, or
+// if a sentence end follows it or any of those fillers.
+fn last_open_word(said: [Token]) -> Size? {
+  claim if result is some(last) { last < said.size and said[last].is_spoken() }
+  claim every at in 0..said.size {
+    if finishes_turn(said, at, said.size) { result is none }
   }
 
-  false
+  var end = said.size
+  for at, token in reverse said {
+    invariant at <= end <= said.size
+    invariant every last in 0..said.size {
+      if finishes_turn(said, last, said.size) { last < at }
+    }
+
+    if not is_spoken_word(token) { continue }
+    if ends_sentence(said[at..end]) { return none }
+    if not (token.is_filler or token.may_be_filler) { return at }
+    end = at
+  }
+
+  none
+}
+
+// Returns where the outermost aside that holds this position begins, if it's in one.
+fn aside_around(at: Size, aside_starts: [Size?]) -> Size? {
+  require at < aside_starts.size
+  claim (result else at) <= at
+
+  var first = at + 1
+  for start in aside_starts[at..] { first = min(first, start else first) }
+  if first <= at { first } else { none }
+}
+
+// An aside may be joined to the word before it, as in "there?(pause)".
+fn word_before_bracket(token: Token) -> Spelling? {
+  (joined, _) = token.spelling.text().cut('(')
+  if joined.chars.any(is_letter_or_digit) { Spelling(joined) } else { none }
 }
 
 // Returns, for each token that ends an aside in round brackets, the position at which that began.
