@@ -11,6 +11,10 @@ import ./tokens { Token, passage_end }
 // No silence is longer than this.
 const any_pause = Duration.from_ms(Int.max_value())
 
+// A sentence's words, split at each dash and ellipsis. For each word, `firsts` has the position of
+// its first part, if it has any.
+data Parts { words: List<Word>, firsts: List<Size?> }
+
 // Returns an entry for each word. They're all one speaker's, and have no notes.
 pub fn protections_in_one_breath(
   sentence: [Word],
@@ -20,87 +24,48 @@ pub fn protections_in_one_breath(
   claim result.size == sentence.size
 
   tokens = read_tokens(sentence, lexicon, any_pause)
-  as_written = protections_in(across_quotes(tokens), limits)
-  if not tokens.any(token => token.spelling.has_dash()) { return as_written }
+  if not tokens.any(token => token.spelling.has_dash()) { return protections_in(tokens, limits) }
 
   // A dash can set a filler off, but it can also hide one, as in "not—uh," and "you... know". So
   // the sentence is read both ways, and either one may protect a start.
-  undashed = protections_without_dashes(sentence, tokens, lexicon, limits)
-  List.filled_by(sentence.size, at => as_written[at].joined_with(undashed[at]))
-}
-
-// A start can't begin in the middle of a word, so each word gets the protection of its first part.
-fn protections_without_dashes(
-  sentence: [Word],
-  tokens: [Token],
-  lexicon: Lexicon,
-  limits: Limits,
-) -> List<Protection> {
-  require sentence.size == tokens.size
-  claim result.size == sentence.size
-
-  var parts = List<Word>(), first_parts = List<Size?>()
-  for at, token in tokens {
-    invariant first_parts.size == at and every first in first_parts { (first else -1) < parts.size }
-
-    texts = if token.spelling.has_word() { split_at_dashes(token.spelling.text()) } else { [] }
-    first_parts.push(if texts.is_empty() { none } else { parts.size })
-    for text in take texts { parts.push(Word { ..sentence[at], text }) }
-  }
-
-  found = protections_in(across_quotes(read_tokens(parts, lexicon, any_pause)), limits)
-  first_parts.map(first => if first is some(part) { found[part] } else { Protection {} })
-}
-
-// Returns tokens in which only a sentence end divides passages, and a quotation mark or a bracket
-// that's listed as a word is a blank. These marks bear on which words are fillers, so they can't be
-// left out before the reading.
-fn across_quotes(tokens: [Token]) -> List<Token> {
-  claim result.size == tokens.size
-
-  var joined = List<Token>(), ending_so_far = Ending.open
-  joined.reserve(tokens.size)
-  for at, token in tokens {
-    is_blank = at > 0 and token.spelling.is_lone_quote()
-    is_word = at == 0 or (token.spelling.has_word() and not is_blank)
-    joined.push(Token {
-      ..token,
-      spelling: if is_blank { Spelling("") } else { token.spelling },
-      ending: if is_word { ending_past_quotes(token, tokens[at + 1..]) } else { token.ending },
-      starts_passage: at == 0 or starts_sentence(token, ending_so_far),
-    })
-
-    if is_word or (is_blank and passes_ending_back(token)) { ending_so_far = token.ending }
-  }
-
-  joined
-}
-
-// In "“ guilty ” ,", the comma ends the clause at "guilty".
-fn ending_past_quotes(word: Token, later: [Token]) -> Ending {
-  var ending = word.ending
-  for token in later {
-    if token.spelling.is_lone_quote() {
-      if passes_ending_back(token) { ending = token.ending }
-    } else if token.spelling.has_word() {
-      break
+  parts = without_dashes(sentence, tokens)
+  var protections = protections_in(tokens, limits)
+  undashed = protections_in(read_tokens(parts.words, lexicon, any_pause), limits)
+  for at, first in parts.firsts {
+    // A start can't begin in the middle of a word, so the later parts don't matter.
+    if first is some(part) {
+      protections[at] = protections[at].joined_with(undashed[part])
     }
   }
 
-  ending
+  protections
 }
 
-// A dash ends no protection, so it mustn't replace a comma or a stop that does.
-fn passes_ending_back(quote: Token) -> Bool { quote.ending is not (:open | :dash) }
+fn without_dashes(sentence: [Word], tokens: [Token]) -> Parts {
+  require sentence.size == tokens.size
+  claim result.firsts.size == sentence.size
+  claim every first in result.firsts { (first else -1) < result.words.size }
 
-fn starts_sentence(token: Token, ending_before: Ending) -> Bool {
-  token.starts_passage
-    and (ending_before is (:stop | :question) or token.spelling.text().chars.any(is_inverted_mark))
+  var words = List<Word>(), firsts = List<Size?>()
+  for at, token in tokens {
+    invariant firsts.size == at and every first in firsts { (first else -1) < words.size }
+
+    texts = if token.spelling.has_word() { split_at_dashes(token.spelling.text()) } else { [] }
+    firsts.push(if texts.is_empty() { none } else { words.size })
+    for text in take texts { words.push(Word { ..sentence[at], text }) }
+  }
+
+  Parts { words, firsts }
 }
 
 // As in the search, fillers, stutters and repeats don't count toward the distance.
-fn protections_in(tokens: [Token], limits: Limits) -> List<Protection> {
-  claim result.size == tokens.size
+fn protections_in(take tokens: List<Token>, limits: Limits) -> List<Protection> {
+  claim result.size == (old tokens).size
+
+  // Quotation marks and brackets bear on which words are fillers, so it's only now that they can be
+  // passed over.
+  join_passages(edit tokens)
+  blank_lone_quotes(edit tokens)
 
   var protections = List.filled(tokens.size, Protection {}), start: Size = 0
   while start < tokens.size {
@@ -125,4 +90,39 @@ fn protections_in(tokens: [Token], limits: Limits) -> List<Protection> {
   }
 
   protections
+}
+
+// Leaves passages divided only where a sentence ends, or a "¿" or a "¡" begins one.
+fn join_passages(edit tokens: [Token]) {
+  var ending = Ending.open  // That of the speech so far.
+  for at, edit token in tokens {
+    if at > 0 and token.starts_passage and ending is not (:stop | :question) {
+      token.starts_passage = token.spelling.text().chars.any(is_inverted_mark)
+    }
+
+    if at == 0 or is_word(token) or ends_word_before(token) { ending = token.ending }
+  }
+}
+
+// A quotation mark or a bracket that's listed as a word mustn't count toward a distance.
+fn blank_lone_quotes(edit tokens: [Token]) {
+  var last_word: Size = 0
+  for at in 1..tokens.size {
+    if is_word(tokens[at]) {
+      last_word = at
+    } else if tokens[at].spelling.has_word() {
+      if ends_word_before(tokens[at]) { tokens[last_word].ending = tokens[at].ending }
+      tokens[at].spelling = Spelling("")
+    }
+  }
+}
+
+fn is_word(token: Token) -> Bool {
+  token.spelling.has_word() and not token.spelling.is_lone_quote()
+}
+
+// In "“ guilty ” ,", the comma after the lone mark ends the clause at "guilty". A dash ends no
+// protection, so it mustn't replace a comma or a stop that does.
+fn ends_word_before(token: Token) -> Bool {
+  token.ending is not (:open | :dash) and token.spelling.is_lone_quote()
 }
