@@ -161,7 +161,8 @@ inline fn fluent_positions(
     if is_word and not is_piece_before(passage, index, fluent.last(), marks) { fluent.push(index) }
   }
 
-  fluent.reversed()
+  fluent.reverse()
+  fluent
 }
 
 // Returns these positions, with only the last of any run that holds the same word.

@@ -84,7 +84,8 @@ pub fn Lexicon.new(vocabulary: Vocabulary, is_for_capitals: Bool = false) -> Lex
 }
 
 pub fn Lexicon.is_negation(self, key: Str) -> Bool {
-  key.contains("n't") or has_listed_part(key, @negations)
+  // Looking for one character is quicker, and few words have it.
+  (key.has('\'') and key.contains("n't")) or has_listed_part(key, @negations)
 }
 
 // Reports whether a hyphen would join two words into a listed negation. They may be in single

@@ -77,18 +77,23 @@ fn read_each_word(words: [Word], lexicon: Lexicon, longest_pause: Duration) -> L
   tokens.reserve(words.size)
   for at, word in words {
     (spelling, key) = read_word(words, at, lexicon)
+    ending = spelling.ending()
     starts_turn = at == 0 or words[at - 1].speaker != word.speaker
+    follows_lone_quote = not starts_turn and tokens[at - 1].spelling.is_lone_quote()
     starts_passage = starts_turn
-      or is_divided(tokens[at - 1].spelling, spelling)
-      or silence_between(words[at - 1], word) > longest_pause
+      or tokens[at - 1].ends_speech
+      or tokens[at - 1].spelling.closes_quote()
+      or follows_lone_quote
+      or spelling.opens_quote()
+      or spelling.is_lone_quote()
 
-    ends_speech = spelling.ends_sentence()
+    ends_speech = ending is (:stop | :question)
       or at + 1 == words.size
       or words[at + 1].speaker != word.speaker
       or silence_between(word, words[at + 1]) > longest_pause
 
     tokens.push(Token {
-      ending: spelling.ending(),
+      ending,
       is_negation: lexicon.is_negation(key),
       is_number: lexicon.is_number(key),
       is_joiner: lexicon.is_joiner(key),
@@ -96,7 +101,7 @@ fn read_each_word(words: [Word], lexicon: Lexicon, longest_pause: Duration) -> L
       is_hinge: lexicon.is_hinge(key),
       starts_turn,
       starts_passage,
-      follows_lone_quote: not starts_turn and tokens[at - 1].spelling.is_lone_quote(),
+      follows_lone_quote,
       ends_speech,
       spelling,
       key,
@@ -125,14 +130,6 @@ fn read_word(words: [Word], at: Size, lexicon: Lexicon) -> (Spelling, Text) {
 
   if lexicon.is_title(key, is_in_capitals(words[at].text)) { spelling.absorb_period() }
   (spelling, key)
-}
-
-fn is_divided(first: Spelling, second: Spelling) -> Bool {
-  first.ends_sentence()
-    or first.closes_quote()
-    or second.opens_quote()
-    or first.is_lone_quote()
-    or second.is_lone_quote()
 }
 
 // Time may also jump backward, as it does where two recordings were joined.
@@ -190,4 +187,12 @@ pub spec fn describe_breaks(
 
 spec fn is_read_from(spelling: Spelling, said: Spelling) -> Bool {
   spelling.core == said.core or spelling.core == said.core + "."
+}
+
+spec fn is_divided(first: Spelling, second: Spelling) -> Bool {
+  first.ends_sentence()
+    or first.closes_quote()
+    or second.opens_quote()
+    or first.is_lone_quote()
+    or second.is_lone_quote()
 }
