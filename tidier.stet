@@ -25,8 +25,8 @@ import ./src/reading { describe, describe_breaks, read_tokens }
 import ./src/repeats { is_plain_stutter }
 import ./src/rulings { Review, apply_rulings, is_refused }
 import ./src/search { are_sound, find_removals, last_copy }
-import ./src/spelling { Spelling, is_only_punctuation, is_same_but_for_capital, key_of }
 import ./src/tokens { Token, is_mostly_in_capitals }
+import ./src/written { Written, is_only_punctuation, is_same_but_for_capital, key_of }
 
 // One spoken word, with its punctuation attached, as in "to,". The times are measured from any
 // point that the caller likes, such as the start of the recording.
@@ -446,7 +446,7 @@ fn compare_with_medium(
 fn kept_words(words: [Word], tokens: [Token], removals: [Removal?]) -> List<KeptWord> {
   require words.size == tokens.size == removals.size
   claim every word in result { word.is_from(words) and removals[word.index] is none }
-  claim every word in result { is_repair_of(word.text, tokens[word.index].spelling) }
+  claim every word in result { is_repair_of(word.text, tokens[word.index].written) }
   claim every word in result { word.keeps_any_note(tokens, kept_flags(removals)) }
   claim every at in 1..result.size { result[at - 1].index < result[at].index }
   claim every index in 0..words.size {
@@ -459,8 +459,8 @@ fn kept_words(words: [Word], tokens: [Token], removals: [Removal?]) -> List<Kept
     invariant every other in kept { other.index < index and removals[other.index] is none }
 
     if removals[index] is not none { continue }
-    spelling = repaired(tokens, removals, index, leads[index])
-    text = spelling.text()
+    written = repaired(tokens, removals, index, leads[index])
+    text = written.text()
     kept.push(KeptWord { index, text, speaker: word.speaker, start: word.start, end: word.end })
   }
 

@@ -7,8 +7,8 @@ import ./draft { Removal }
 import ./lexicon { Phrases }
 import ./notes { is_letter_or_digit, without_notes }
 import ./phrases { is_word_of }
-import ./spelling { Spelling, has_quote_or_bracket }
 import ./tokens { Token }
+import ./written { Written, has_quote_or_bracket }
 
 // Reports, for each word, whether its turn is dropped.
 pub fn find_dropped_turns(words: [Word], tokens: [Token], acknowledgments: Phrases) -> List<Bool> {
@@ -111,7 +111,7 @@ fn read_on(readings: [List<Text>], token: Token, acknowledgments: Phrases) -> Li
 
   var next = List<List<Text>>()
   if token.is_noise() { next.extend(readings) }
-  if token.spelling.is_cut_off() { return next }
+  if token.written.is_cut_off() { return next }
 
   for lacking in readings {
     if lacking.is_empty() {
@@ -127,12 +127,12 @@ fn read_on(readings: [List<Text>], token: Token, acknowledgments: Phrases) -> Li
 // The rules on negations, numbers, doubles and notes outrank the list. And with all of its words
 // gone, a turn would have nowhere to keep a quotation mark.
 fn keeps_its_turn(token: Token) -> Bool {
-  spelling = token.spelling
-  spelling.has_question_mark()
+  written = token.written
+  written.has_question_mark()
     or token.is_essential()
     or token.must_stay()
-    or spelling.is_lone_quote()
-    or has_quote_or_bracket(spelling.opening + spelling.closing)
+    or written.is_lone_quote()
+    or has_quote_or_bracket(written.opening + written.closing)
 }
 
 // Reports whether the turn has a spoken word, and no sentence end follows its last one. That also
@@ -196,9 +196,9 @@ fn aside_around(at: Size, aside_starts: [Size?]) -> Size? {
 }
 
 // An aside may be joined to the word before it, as in "there?(pause)".
-fn word_before_bracket(token: Token) -> Spelling? {
-  (joined, _) = token.spelling.text().cut('(')
-  if joined.chars.any(is_letter_or_digit) { Spelling(joined) } else { none }
+fn word_before_bracket(token: Token) -> Written? {
+  (joined, _) = token.written.text().cut('(')
+  if joined.chars.any(is_letter_or_digit) { Written(joined) } else { none }
 }
 
 // Returns, for each token that ends an aside in round brackets, the position at which that began.
@@ -206,12 +206,12 @@ fn find_asides(turn: [Token]) -> List<Size?> {
   claim result.size == turn.size
 
   var starts = List<Size?>.filled(turn.size, none), unclosed = List<Size>()
-  if not turn.any(token => token.spelling.closing.has(')') or token.spelling.core.has(')')) {
+  if not turn.any(token => token.written.closing.has(')') or token.written.core.has(')')) {
     return starts
   }
 
   for at, token in turn {
-    for c in token.spelling.text().chars {
+    for c in token.written.text().chars {
       if c == '(' { unclosed.push(at) }
       if c == ')' and unclosed.pop() is some(start) { starts[at] = start }
       if starts[at] is not none and is_letter_or_digit(c) { starts[at] = none }  // "(un)happy"
@@ -224,19 +224,19 @@ fn find_asides(turn: [Token]) -> List<Size?> {
 // Reports whether a sentence end follows the first of these tokens, which is the only spoken word.
 fn ends_sentence(said: [Token]) -> Bool {
   require said.size > 0
-  claim result or not said[0].spelling.ends_sentence() or said[0].spelling.text().has('[')
+  claim result or not said[0].written.ends_sentence() or said[0].written.text().has('[')
 
   // A word that has a note in it has to be read again, as in "left.[laughs]" and "left[laughs.]".
-  holds_note = said[0].spelling.text().has('[')
-  if not holds_note and said[0].spelling.ends_sentence() { return true }
+  holds_note = said[0].written.text().has('[')
+  if not holds_note and said[0].written.ends_sentence() { return true }
 
   speech = without_notes(if holds_note { said } else { said[1..] })
   (_, marks) = unicode.split_suffix_where(speech, c => not is_letter_or_digit(c))
-  marks.words().any(mark => Spelling(mark).ends_sentence())
+  marks.words().any(mark => Written(mark).ends_sentence())
 }
 
 fn is_spoken_word(token: Token) -> Bool {
-  token.is_spoken() and token.spelling.core.chars.any(is_letter_or_digit)
+  token.is_spoken() and token.written.core.chars.any(is_letter_or_digit)
 }
 
 pub spec fn is_in_listeners_turn(words: [Word], tokens: [Token], index: Int) -> Bool {
@@ -260,7 +260,7 @@ spec fn is_listeners_turn(
     and (every at in previous + 1..end + 1 { tokens[at].starts_turn == (at == start or at == end) })
     and words[previous].speaker == words[end].speaker
     and (any at in previous..start { tokens[at].is_spoken() })
-    and every at in start..end { not tokens[at].spelling.has_question_mark() }
+    and every at in start..end { not tokens[at].written.has_question_mark() }
 }
 
 // This word's turn comes just after a finished question or statement.
@@ -275,8 +275,8 @@ pub spec fn is_in_reply(tokens: [Token], index: Int) -> Bool {
 // This spoken word ends a sentence, and has no note in it. Any others before `end` are fillers.
 spec fn finishes_turn(tokens: [Token], last: Int, end: Int) -> Bool {
   0 <= last < end <= tokens.size
-    and tokens[last].spelling.ends_sentence()
-    and not tokens[last].spelling.text().has('[')
+    and tokens[last].written.ends_sentence()
+    and not tokens[last].written.text().has('[')
     and is_spoken_word(tokens[last])
     and every at in last + 1..end {
       tokens[at].is_filler or tokens[at].may_be_filler or not is_spoken_word(tokens[at])

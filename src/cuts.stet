@@ -93,7 +93,7 @@ pub spec fn is_clear_correction(cut: [Removal], tokens: [Token], restart: [Size]
   if start.is_empty() or start.size == cut.size { return false }
   last = tokens.get(start[start.size - 1].index) else return false
   last.is_lead_in
-    or last.spelling.is_cut_off()
+    or last.written.is_cut_off()
     or (every removal in start { removal.repeated_at is not none })
     or has_one_word_changed(start, tokens, restart)
 }
@@ -121,7 +121,7 @@ pub spec fn is_same_word(tokens: [Token], index: Int, later: Int) -> Bool {
 pub spec fn comes_again(tokens: [Token], index: Int, later: Int, strength: Strength) -> Bool {
   word = tokens.get(index) else return false
   again = tokens.get(later) else return false
-  is_broken_off = word.spelling.is_cut_off()
-    or (strength == :strong and word.spelling.touches_dash() and not again.is_negation)
+  is_broken_off = word.written.is_cut_off()
+    or (strength == :strong and word.written.touches_dash() and not again.is_negation)
   word.key == again.key or (is_broken_off and again.key.starts_with(word.key))
 }

@@ -139,7 +139,7 @@ inline fn is_said_whole(passage: [Token], positions: [Size], at: Size, phrase: P
   if positions.size < at + phrase.keys.size { return false }
   for i, key in phrase.keys {
     token = passage[positions[at + i]]
-    if token.key != key or token.spelling.is_cut_off() { return false }
+    if token.key != key or token.written.is_cut_off() { return false }
   }
 
   true
@@ -157,7 +157,7 @@ inline fn fluent_positions(
   var fluent = List<Size>()
   for index, token in reverse passage {
     next_key = if fluent.last() is some(next) { passage[next].key[..] } else { "" }
-    is_word = token.spelling.has_word() and counts(index, next_key)
+    is_word = token.written.has_word() and counts(index, next_key)
     if is_word and not is_piece_before(passage, index, fluent.last(), marks) { fluent.push(index) }
   }
 
@@ -204,7 +204,7 @@ spec fn is_said_along(passage: [Token], positions: [Size], at: Int, keys: [Text]
 }
 
 spec fn is_whole_word(token: Token, key: Str) -> Bool {
-  token.key == key and not token.spelling.is_cut_off()
+  token.key == key and not token.written.is_cut_off()
 }
 
 spec fn are_in_double(passage: [Token], positions: [Size], at: Int, size: Int) -> Bool {

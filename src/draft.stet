@@ -38,10 +38,7 @@ fn noise_removal(tokens: [Token], index: Size) -> Removal? {
   require index < tokens.size
 
   token = tokens[index]
-  removal = Removal {
-    index,
-    reason: if token.spelling.has_word() { :filler } else { :punctuation },
-  }
+  removal = Removal { index, reason: if token.written.has_word() { :filler } else { :punctuation } }
 
   if token.is_noise() and removal.is_safe(tokens) { removal } else { none }
 }

@@ -55,7 +55,7 @@ pub fn find_fillers(passage: [Token], lexicon: Lexicon, context: Context) -> Lis
     if is_set_off(passage, context) { :anywhere } else { :after_first_word },
   )
   for at, token in passage {
-    if token.spelling.has_word() and not usual[at].is_filler { return usual }
+    if token.written.has_word() and not usual[at].is_filler { return usual }
   }
 
   // There's nothing but fillers, so an ambiguous one may be the whole answer, as in "Uh, yeah."
@@ -75,7 +75,7 @@ pub fn mark_fillers(edit passage: [Token], found: [Finding]) {
 
 // With all of its words gone, such a passage would have nowhere to keep its quotation marks.
 fn is_quoted_alone(passage: [Token], context: Context) -> Bool {
-  is_quoted = passage.any(token => token.spelling.opens_quote() or token.spelling.closes_quote())
+  is_quoted = passage.any(token => token.written.opens_quote() or token.written.closes_quote())
     or (context.precedes_lone_quote and passage.any(token => token.follows_lone_quote))
   goes_on = passage.first()?.begins_longer_quote else false
   is_quoted and not goes_on

@@ -31,7 +31,7 @@ pub spec fn fits_reason(removal: Removal, tokens: [Token], strength: Strength) -
   index = removal.index
   token = tokens.get(index) else return false
   restart = removal.restart else {
-    return if token.spelling.has_word() {
+    return if token.written.has_word() {
       removal.reason == :filler and token.is_filler
     } else {
       removal.reason == :punctuation

@@ -13,8 +13,8 @@ import ../tidier { Limits, Word }
 import ./lexicon { Lexicon }
 import ./meaning { Protection }
 import ./rereading { protections_in_one_breath }
-import ./spelling { key_of, marks_after_note }
 import ./tokens { Token, lie_in, passage_end }
+import ./written { key_of, marks_after_note }
 
 // Returns, for each word, what would protect a start that began there if nothing had interrupted
 // its speaker. The entry is left empty where the search can see all of that for itself.
@@ -99,14 +99,14 @@ fn needs_rereading(tokens: [Token], sentence: [Size]) -> Bool {
     if at > 0 and token.starts_passage { return true }
 
     // It counts a piece before a dash as a word for as long as that's kept, as in "not g— guilty".
-    if token.spelling.touches_dash() { return true }
+    if token.written.touches_dash() { return true }
 
     // It does the same with an "uh uh" that stays, and takes its commas for the end of the clause.
     if token.is_in_split_negation { return true }
 
     // Any other dash or ellipsis may hide a filler, as in "not—uh,". The rule on those is only
     // about corrected starts.
-    if is_corrected and token.spelling.has_dash() { return true }
+    if is_corrected and token.written.has_dash() { return true }
   }
 
   false
@@ -134,7 +134,7 @@ fn has_ended(tokens: [Token], last: Size, next: Size) -> Bool {
 
   tokens[last].is_spoken()
     and tokens[last].ending is (:stop | :question)
-    and not tokens[last].spelling.closing.has(']')
+    and not tokens[last].written.closing.has(']')
     and (tokens[next].is_spoken() or tokens[next].ending is (:stop | :question))
 }
 

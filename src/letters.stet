@@ -76,7 +76,7 @@ fn link_letters(tokens: [Token], words: [Word]) -> List<Size?> {
     speaker = words[at].speaker
     if token.starts_passage { passage_start = at }
     if is_letter(token) and not token.is_in_note {
-      if not token.spelling.opens_quote() { links[at] = latest.get(speaker) }
+      if not token.written.opens_quote() { links[at] = latest.get(speaker) }
       latest[speaker] = at
     }
 
@@ -92,11 +92,11 @@ fn link_letters(tokens: [Token], words: [Word]) -> List<Size?> {
 
 // The marks on fillers that are a passage by themselves, as "Um." and "(uh)" are, don't count.
 fn ends_run(token: Token, passage_has_letter: Bool) -> Bool {
-  if not token.spelling.has_word() { return false }
+  if not token.written.has_word() { return false }
 
   has_stop = token.ending is :stop | :question
   if token.is_in_note { return has_stop and token.pauses_speech() }
-  is_other_word(token) or (passage_has_letter and (has_stop or token.spelling.closes_quote()))
+  is_other_word(token) or (passage_has_letter and (has_stop or token.written.closes_quote()))
 }
 
 // Reports whether this is a mark that's listed as a word beside its filler, as in "( uh )".
@@ -104,7 +104,7 @@ fn encloses_filler(tokens: [Token], at: Size) -> Bool {
   require at < tokens.size
 
   inside = if tokens[at].is_lone_opener { at + 1 } else { at - 1 }
-  tokens[at].spelling.is_lone_quote() and (tokens.get(inside)?.may_be_filler else false)
+  tokens[at].written.is_lone_quote() and (tokens.get(inside)?.may_be_filler else false)
 }
 
 // Any letter but "I" and the article "a" is taken for a spelled one, even when it stands alone.
@@ -112,7 +112,7 @@ pub fn is_spelled_letter(token: Token) -> Bool {
   token.is_spelled
     or (is_letter(token)
       and token.key != "i"
-      and (token.spelling.is_capitalized() or not token.is_lead_in))
+      and (token.written.is_capitalized() or not token.is_lead_in))
 }
 
 // Reports whether these words are letters of a spelling, apart from any fillers that stayed.
@@ -124,22 +124,22 @@ pub fn are_spelled(tokens: [Token], positions: [Size]) -> Bool {
 }
 
 fn shows_spelling(token: Token) -> Bool {
-  is_letter(token) and token.key != "i" and not token.is_lead_in and not token.spelling.is_cut_off()
+  is_letter(token) and token.key != "i" and not token.is_lead_in and not token.written.is_cut_off()
 }
 
 // `previous` is the position of the letter before this one in its run.
 fn is_beside_capital(tokens: [Token], at: Size, previous: Size?) -> Bool {
   require at < tokens.size, (previous else at) < tokens.size
 
-  (previous is some(before) and tokens[before].spelling.is_capitalized())
+  (previous is some(before) and tokens[before].written.is_capitalized())
     or (tokens.get(at + 1) is some(after)
       and not after.starts_passage
       and is_letter(after)
-      and after.spelling.is_capitalized())
+      and after.written.is_capitalized())
 }
 
 fn is_other_word(token: Token) -> Bool {
-  token.spelling.has_word() and not is_letter(token) and not token.may_be_filler
+  token.written.has_word() and not is_letter(token) and not token.may_be_filler
 }
 
 // In a script with no capitals, one character is often a whole word.
@@ -177,7 +177,7 @@ spec fn keeps_spelling(tokens: [Token], words: [Word], first: Int, end: Int) -> 
   0 <= first and end <= tokens.size == words.size and every at in first..end {
     if words[at].speaker == words[first].speaker and tokens[at].is_spoken() {
       tokens[at].may_be_filler
-        or tokens[at].spelling.is_lone_quote()
+        or tokens[at].written.is_lone_quote()
         or (tokens[at].key.char_count() == 1 and tokens[at].ending is not (:stop | :question))
     }
   }

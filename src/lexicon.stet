@@ -2,7 +2,7 @@
 
 import unicode
 import ../tidier { Vocabulary }
-import ./spelling { key_of }
+import ./written { key_of }
 
 pub type Lexicon {
   pub readonly fillers: Phrases,

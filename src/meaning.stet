@@ -162,7 +162,7 @@ fn ends_protection(tokens: [Token], index: Size) -> Bool {
   require index < tokens.size
 
   token = tokens[index]
-  ends_clause(tokens, index) and (token.ending != :dash or token.spelling.has_comma_or_colon())
+  ends_clause(tokens, index) and (token.ending != :dash or token.written.has_comma_or_colon())
 }
 
 // Reports whether a correction may be taking back a negation that comes before its start, as in
@@ -182,7 +182,7 @@ fn may_lose_quote(tokens: [Token], cut: [Removal], removed: [Size]) -> Bool {
 
   for i, removal in cut {
     is_lost = removal.reason == :abandoned_start and removal.repeated_at is none
-    if is_lost and tokens[removed[i]].spelling.may_bear_quote() { return true }
+    if is_lost and tokens[removed[i]].written.may_bear_quote() { return true }
   }
 
   false
@@ -193,7 +193,7 @@ fn may_lose_quote(tokens: [Token], cut: [Removal], removed: [Size]) -> Bool {
 fn was_said_whole(tokens: [Token], previous: Size?, index: Size) -> Bool {
   require index < tokens.size
 
-  if tokens[index].spelling.is_cut_off() { return false }
+  if tokens[index].written.is_cut_off() { return false }
   for at in (previous else -1) + 1..index {
     if tokens[at].key == tokens[index].key and not has_piece_mark(tokens[at]) { return true }
   }

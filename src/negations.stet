@@ -51,7 +51,7 @@ fn next_word(tokens: [Token], at: Size) -> Size? {
 
   for next in at + 1..tokens.size {
     if tokens[next].starts_passage { return none }
-    if tokens[next].spelling.has_word() { return next }
+    if tokens[next].written.has_word() { return next }
   }
 
   none
@@ -85,8 +85,8 @@ fn is_set_off_after(tokens: [Token], at: Size) -> Bool {
 fn has_break(token: Token, next: Token) -> Bool {
   next.starts_turn
     or token.pauses_speech()
-    or (not token.is_in_note and token.spelling.may_end_in_quote())
-    or (not next.is_in_note and next.spelling.may_begin_with_quote())
+    or (not token.is_in_note and token.written.may_end_in_quote())
+    or (not next.is_in_note and next.written.may_begin_with_quote())
 }
 
 // The words of each split negation are marked, and no others are.
@@ -116,7 +116,7 @@ spec fn is_split_negation(tokens: [Token], first: Int, second: Int, lexicon: Lex
 spec fn are_neighbors(tokens: [Token], first: Int, second: Int) -> Bool {
   first < second
     and is_one_passage(tokens, first, second)
-    and every at in first + 1..second + 1 { tokens[at].spelling.has_word() == (at == second) }
+    and every at in first + 1..second + 1 { tokens[at].written.has_word() == (at == second) }
 }
 
 spec fn follows_break(tokens: [Token], at: Int) -> Bool {

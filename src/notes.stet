@@ -92,8 +92,8 @@ pub fn without_notes(tokens: [Token]) -> Text {
   var text = "", set_aside = List<Text>()
   for token in tokens {
     // Punctuation that's listed as a word is already attached to the word before it.
-    if not token.spelling.has_word() { continue }
-    for c in " {token.spelling.text()}".chars {
+    if not token.written.has_word() { continue }
+    for c in " {token.written.text()}".chars {
       if c == '[' { set_aside.push(replace(edit text, "")) }
       text.push_char(c)
       if c == ']' and set_aside.pop() is some(before) { text = before + " " }

@@ -3,8 +3,8 @@
 import ../tidier { Objection }
 import ./draft { Removal }
 import ./pieces { is_piece_before }
-import ./spelling { has_quote_or_bracket }
 import ./tokens { Token }
+import ./written { has_quote_or_bracket }
 
 pub data Obstacle { index: Size, objection: Objection }
 
@@ -37,7 +37,7 @@ fn objection_to_losing(token: Token, is_joining: Bool) -> Objection? {
   if token.is_negation or token.is_in_split_negation { return :negation }
   if token.is_number or is_joining { return :number }
   if token.is_in_double { return :double }
-  if has_quote_or_bracket(token.spelling.text()) { return :quote_or_bracket }
+  if has_quote_or_bracket(token.written.text()) { return :quote_or_bracket }
   none
 }
 

@@ -1,8 +1,8 @@
 // Finds where quotations open. A bracket counts as a quotation mark.
 
 import ../tidier { Word }
-import ./spelling { is_inverted_mark, is_opener }
 import ./tokens { Token }
+import ./written { is_inverted_mark, is_opener }
 
 pub fn mark(edit tokens: [Token], words: [Word]) {
   require tokens.size == words.size
@@ -19,15 +19,15 @@ fn mark_lone_openers(edit tokens: [Token], words: [Word]) {
 
   var unclosed = Map<Text, List<Char>>()
   for at in 0..tokens.size {
-    spelling = tokens[at].spelling
-    is_lone = spelling.is_lone_quote()
-    if not (is_lone or spelling.opens_quote() or spelling.closes_quote()) { continue }
+    written = tokens[at].written
+    is_lone = written.is_lone_quote()
+    if not (is_lone or written.opens_quote() or written.closes_quote()) { continue }
 
     edit open = unclosed.get_or_insert(words[at].speaker, [])
     may_open = tokens[at].ending is (:open | :dash) and tokens.get(at + 1)?.starts_turn == false
     var opens = false
-    for c in spelling.opening.chars { open.push_unique(c) }
-    for c in (if is_lone { spelling.core[..] } else { spelling.closing[..] }).chars {
+    for c in written.opening.chars { open.push_unique(c) }
+    for c in (if is_lone { written.core[..] } else { written.closing[..] }).chars {
       opens = not close(edit open, c) and is_lone and may_open and can_open_alone(c)
       if opens { open.push_unique(c) }
     }
@@ -61,17 +61,17 @@ fn mark_longer_quotes(edit tokens: [Token]) {
   var leads_to_word = false, passes_stop = false
   for at in reverse 0..tokens.size {
     token = tokens[at]
-    spelling = token.spelling
+    written = token.written
     if token.may_be_filler and not token.is_in_note {
-      leads_to_word = leads_to_word and not spelling.closes_quote()
+      leads_to_word = leads_to_word and not written.closes_quote()
       passes_stop = passes_stop or token.ending is (:stop | :question)
-    } else if spelling.has_word() and not token.is_lone_opener {
-      leads_to_word = not spelling.is_lone_quote()
+    } else if written.has_word() and not token.is_lone_opener {
+      leads_to_word = not written.is_lone_quote()
       passes_stop = false
     }
 
-    is_first = spelling.opens_quote() or (at > 0 and tokens[at - 1].is_lone_opener)
-    is_closed = passes_stop and spelling.opening.chars.any(is_inverted_mark)
+    is_first = written.opens_quote() or (at > 0 and tokens[at - 1].is_lone_opener)
+    is_closed = passes_stop and written.opening.chars.any(is_inverted_mark)
     tokens[at].begins_longer_quote = is_first and leads_to_word and not is_closed
     if tokens[at].starts_turn { leads_to_word = false }
   }

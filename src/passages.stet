@@ -90,7 +90,7 @@ fn mark_passage(edit passage: [Token], lexicon: Lexicon, context: Context) {
 
   // The strengths differ on whether a word before a dash is whole. A double that either reading
   // shows is kept by all of them, so that each removes all that a lesser one does.
-  has_dash = passage.any(token => token.spelling.touches_dash())
+  has_dash = passage.any(token => token.written.touches_dash())
   readings: [PieceMarks] = if has_dash { [:hyphen_or_dash, :hyphen] } else { [:hyphen] }
 
   // A word of a double is no filler, so the doubles that can hold one come first.
@@ -126,14 +126,14 @@ fn mark_passage(edit passage: [Token], lexicon: Lexicon, context: Context) {
 }
 
 fn continues_with_lone_quote(tokens: [Token], at: Size) -> Bool {
-  tokens.get(at) is some(next) and not next.starts_turn and next.spelling.is_lone_quote()
+  tokens.get(at) is some(next) and not next.starts_turn and next.written.is_lone_quote()
 }
 
 // Reports whether a mark follows the last spoken word. It's none if there's neither.
 fn ends_with_mark(passage: [Token]) -> Bool? {
   for token in reverse passage {
     if token.pauses_speech() { return true }
-    if token.is_spoken() and not token.spelling.is_lone_quote() { return false }
+    if token.is_spoken() and not token.written.is_lone_quote() { return false }
   }
 
   none

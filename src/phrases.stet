@@ -31,7 +31,7 @@ pub fn begins_with(tokens: [Token], phrase: Phrase) -> Bool {
 
 // A silence or a note begins a passage, but doesn't set off the words after it.
 pub fn is_set_off(passage: [Token], context: Context) -> Bool {
-  context.follows_mark or (passage.first()?.spelling.opens_quote() else false)
+  context.follows_mark or (passage.first()?.written.opens_quote() else false)
 }
 
 // Reports whether the phrase is said at this position in a way that the sentence can do without.

@@ -15,9 +15,9 @@ pub fn is_piece_of(word: Token, whole: Token, marks: PieceMarks) -> Bool {
   if rest.is_empty() { return false }
 
   // The dash is only punctuation in "try it— it's good" and "I do— don't you?".
-  word.spelling.is_cut_off()
+  word.written.is_cut_off()
     or (marks == :hyphen_or_dash
-      and word.spelling.touches_dash()
+      and word.written.touches_dash()
       and not rest.starts_with("'")
       and not whole.is_negation)
 }
@@ -27,7 +27,7 @@ pub fn is_piece_of(word: Token, whole: Token, marks: PieceMarks) -> Bool {
 pub fn is_piece_before(tokens: [Token], at: Size, next: Size?, marks: PieceMarks) -> Bool {
   require at < tokens.size, (next else at) < tokens.size
 
-  tokens[at].spelling.is_cut_off()
+  tokens[at].written.is_cut_off()
     or (next is some(whole) and is_piece_of(tokens[at], tokens[whole], marks))
 }
 
@@ -35,19 +35,19 @@ pub fn is_piece_before(tokens: [Token], at: Size, next: Size?, marks: PieceMarks
 // doesn't go by a hyphen, since the search has already judged those. A whole word before a dash
 // counts too, if it's said again.
 pub fn is_stumble_before_dash(word: Token, next: Token) -> Bool {
-  word.spelling.touches_dash() and word.is_echoed_by(next, :hyphen_or_dash)
+  word.written.touches_dash() and word.is_echoed_by(next, :hyphen_or_dash)
 }
 
 // Reports whether a letter before a dash is likelier to be a piece than spelled, as in "I I w—
 // went". This deletes nothing, so any word that it begins will do, even a negation. So will a
 // capital letter beside it, since one spelling is written in one case.
 pub fn is_letter_a_piece(letter: Token, next_word: Str, is_beside_capital: Bool) -> Bool {
-  letter.spelling.touches_dash()
-    and not letter.spelling.is_capitalized()
+  letter.written.touches_dash()
+    and not letter.written.is_capitalized()
     and (is_beside_capital or next_word.starts_with(letter.key))
 }
 
 // Reports whether a word has either mark. One that has neither was surely said whole.
 pub fn has_piece_mark(word: Token) -> Bool {
-  word.spelling.is_cut_off() or word.spelling.touches_dash()
+  word.written.is_cut_off() or word.written.touches_dash()
 }

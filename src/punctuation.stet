@@ -3,8 +3,8 @@
 
 import ./draft { Removal }
 import ./grounds { kept_flags }
-import ./spelling { Spelling, can_open, is_inverted_mark, is_same_but_for_capital }
 import ./tokens { Token }
+import ./written { Written, can_open, is_inverted_mark, is_same_but_for_capital }
 
 // How many words back a reader would still notice an echo.
 const short_phrase_size = 5
@@ -40,46 +40,46 @@ pub fn find_leads(tokens: [Token], removals: [Removal?]) -> List<Lead> {
       lead.opens_sentence or tokens[at].starts_turn
     }
 
-    spelling = token.spelling
+    written = token.written
     if token.starts_turn { lead = Lead { opens_sentence: true } }
     if at > 0 and token.is_in_note and not lead.opens_sentence {
       starts_note = not tokens[at - 1].is_in_note or tokens[at - 1].ends_note
-      lead = Lead { opens_sentence: starts_note and spelling.opens_quote_before_note() }
+      lead = Lead { opens_sentence: starts_note and written.opens_quote_before_note() }
     }
 
     leads.push(lead)
     if token.is_in_note {
       // A capital passes over "[Door slams.]", but not over "[laughs].", whose stop is the
       // speaker's.
-      if token.ends_note and spelling.ends_sentence() {
+      if token.ends_note and written.ends_sentence() {
         lead.open_sentence()
-        if not spelling.closing.ends_with("]") { lead.has_capital = false }
+        if not written.closing.ends_with("]") { lead.has_capital = false }
       }
     } else if removals[at] is none {
       if token.is_lone_opener and not lead.opens_sentence { lead = Lead { opens_sentence: true } }
-      if spelling.is_lone_quote() and not spelling.ends_sentence() { continue }
-      lead = Lead { opens_sentence: spelling.ends_sentence() }
+      if written.is_lone_quote() and not written.ends_sentence() { continue }
+      lead = Lead { opens_sentence: written.ends_sentence() }
     } else {
-      if spelling.opens_quote() { lead.open_sentence() }
-      if spelling.is_capitalized() and not lead.is_under_way { lead.has_capital = true }
+      if written.opens_quote() { lead.open_sentence() }
+      if written.is_capitalized() and not lead.is_under_way { lead.has_capital = true }
       if not token.is_noise() { lead.is_under_way = true }
-      if spelling.ends_sentence() { lead.open_sentence() }
+      if written.ends_sentence() { lead.open_sentence() }
     }
   }
 
   leads
 }
 
-// Returns the spelling of a kept word.
-pub fn repaired(tokens: [Token], removals: [Removal?], at: Size, lead: Lead) -> Spelling {
+// Returns a kept word as it should now be written.
+pub fn repaired(tokens: [Token], removals: [Removal?], at: Size, lead: Lead) -> Written {
   require at < tokens.size == removals.size
   claim is_same_but_for_capital(
     result.core.chars.remaining(),
-    tokens[at].spelling.core.chars.remaining(),
+    tokens[at].written.core.chars.remaining(),
   )
   claim if tokens[at].is_in_note {
-    result.core == tokens[at].spelling.core
-      and (not lead.opens_sentence or result.has_no_new_mark(tokens[at].spelling))
+    result.core == tokens[at].written.core
+      and (not lead.opens_sentence or result.has_no_new_mark(tokens[at].written))
   }
 
   var start = at, end = at + 1
@@ -89,38 +89,38 @@ pub fn repaired(tokens: [Token], removals: [Removal?], at: Size, lead: Lead) -> 
 
   while continues_turn(tokens, end) and removals[end] is not none { end += 1 }
 
-  var spelling = copy tokens[at].spelling
+  var written = copy tokens[at].written
   if start < at {
     // A struck sentence takes its "¿" with it.
     gap = tokens[start..at]
     last_stop = gap.find_last_where(token => token.ending is :stop | :question) else -1
     var marks = ""
     for i, token in gap {
-      for c in token.spelling.opening.chars {
+      for c in token.written.opening.chars {
         invariant can_open(marks) and can_open(_rest)
 
         if i > last_stop or not is_inverted_mark(c) { marks.push_char(c) }
       }
     }
 
-    spelling.open_with(marks)
+    written.open_with(marks)
   }
 
   is_note = tokens[at].is_in_note
-  if lead.opens_sentence and lead.has_capital and not is_note { spelling.capitalize() }
+  if lead.opens_sentence and lead.has_capital and not is_note { written.capitalize() }
   if end > at + 1 {
     is_opening = if is_note { lead.opens_sentence } else { tokens[at].is_lone_opener }
-    repair_closing(edit spelling, tokens, removals, at, end, is_opening)
+    repair_closing(edit written, tokens, removals, at, end, is_opening)
   }
 
-  spelling
+  written
 }
 
 // Gives a word the marks in the gap after it that the sentence still needs, and drops those that
 // only set a filler off. `is_opening` says that it's an opening mark, or a note that opens a
 // sentence.
 fn repair_closing(
-  edit spelling: Spelling,
+  edit written: Written,
   tokens: [Token],
   removals: [Removal?],
   at: Size,
@@ -128,12 +128,12 @@ fn repair_closing(
   is_opening: Bool,
 ) {
   require at < end <= tokens.size == removals.size
-  claim if is_opening { spelling.has_no_new_mark(old spelling) }
+  claim if is_opening { written.has_no_new_mark(old written) }
 
-  if spelling.ends_sentence() { return }
+  if written.ends_sentence() { return }
 
   // The marks in "[trails off...]" are the note's own, and no filler's.
-  if is_opening and spelling.closing.ends_with("]") { return }
+  if is_opening and written.closing.ends_with("]") { return }
 
   stop = end_of_asides(tokens, removals, at + 1, end)
   var asides = List<Size>()
@@ -142,7 +142,7 @@ fn repair_closing(
   }
 
   last = tokens[asides.last() else return]
-  closers = asides.filter(index => closes_clause(tokens[index].spelling))
+  closers = asides.filter(index => closes_clause(tokens[index].written))
 
   if not closers.is_empty() {
     for i, index in closers {
@@ -150,20 +150,20 @@ fn repair_closing(
 
       // Each colon would only replace the one before it.
       is_replaced = closer.ending == :colon and i + 1 < closers.size
-      if is_replaced and not closer.spelling.closes_quote() { continue }
-      spelling.replace_pause(marks_left_by(closer, is_opening))
-      if closer.spelling.ends_sentence() { break }
+      if is_replaced and not closer.written.closes_quote() { continue }
+      written.replace_pause(marks_left_by(closer, is_opening))
+      if closer.written.ends_sentence() { break }
     }
   } else if not continues_turn(tokens, end) {
-    spelling.replace_pause(marks_left_by(last, is_opening))
-  } else if spelling.ending() != :colon
+    written.replace_pause(marks_left_by(last, is_opening))
+  } else if written.ending() != :colon
       and asides.first_where(index => trails_off(tokens[index], tokens[index + 1..stop + 1]))
         is some(trailing) {
-    spelling.replace_pause(marks_left_by(tokens[trailing], is_opening))
+    written.replace_pause(marks_left_by(tokens[trailing], is_opening))
   } else if not is_opening and needs_pause(tokens, removals, at, end) {
-    if spelling.ending() == :open { spelling.replace_pause(last.spelling.closing) }
+    if written.ending() == :open { written.replace_pause(last.written.closing) }
   } else if only_sets_off(tokens[at], last) {
-    spelling.replace_pause("")
+    written.replace_pause("")
   }
 }
 
@@ -177,7 +177,7 @@ fn end_of_asides(tokens: [Token], removals: [Removal?], start: Size, end: Size) 
   struck_size = (removals[start..end].find_last_where(is_struck) else -1) + 1
   for at in start..end {
     if is_struck(removals[at]) { continue }
-    if tokens[at].spelling.opens_quote() { return at }
+    if tokens[at].written.opens_quote() { return at }
     if not tokens[at].is_noise() and at - start >= struck_size { return at }
   }
 
@@ -187,8 +187,8 @@ fn end_of_asides(tokens: [Token], removals: [Removal?], start: Size, end: Size) 
 // Reports whether an aside's dash or ellipsis may end a sentence, since a capital comes next.
 fn trails_off(aside: Token, later: [Token]) -> Bool {
   aside.ending == :dash
-    and later.first_where(token => token.spelling.has_word()) is some(next)
-    and next.spelling.is_capitalized()
+    and later.first_where(token => token.written.has_word()) is some(next)
+    and next.written.is_capitalized()
     and not next.is_in_capitals()
 }
 
@@ -199,11 +199,11 @@ fn is_struck(entry: Removal?) -> Bool { entry?.reason is some(:struck | :acknowl
 
 // An opening mark or note has no speech before it for a comma or a stop to end.
 fn marks_left_by(filler: Token, is_opening: Bool) -> Text {
-  if is_opening { filler.spelling.closing_quotes() } else { filler.spelling.closing }
+  if is_opening { filler.written.closing_quotes() } else { filler.written.closing }
 }
 
-fn closes_clause(spelling: Spelling) -> Bool {
-  spelling.ends_sentence() or spelling.closes_quote() or spelling.ending() == :colon
+fn closes_clause(written: Written) -> Bool {
+  written.ends_sentence() or written.closes_quote() or written.ending() == :colon
 }
 
 // Reports whether the mark after a word is there for the filler's sake, as in "to, uh, the".
@@ -241,7 +241,7 @@ fn starts_clause(tokens: [Token], removals: [Removal?], at: Size) -> Bool {
     if is_aside(token, removals[earlier]) {
       follows_aside = true
       follows_strike = follows_strike or is_struck(removals[earlier])
-    } else if token.spelling.has_word() and (removals[earlier] is none or not follows_strike) {
+    } else if token.written.has_word() and (removals[earlier] is none or not follows_strike) {
       return token.ending != :open and not follows_aside
     }
   }
@@ -276,11 +276,11 @@ pub spec fn opens_sentence(tokens: [Token], is_kept: [Bool], at: Int) -> Bool {
 
   if not (0 < at < tokens.size) or tokens[at].starts_turn { return true }
   previous = tokens[at - 1]
-  if previous.spelling.ends_sentence() and (previous.ends_note or not previous.is_in_note) {
+  if previous.written.ends_sentence() and (previous.ends_note or not previous.is_in_note) {
     return true
   }
 
   is_passed_over =
-    previous.is_in_note or previous.spelling.is_lone_quote() or is_kept.get(at - 1) == false
+    previous.is_in_note or previous.written.is_lone_quote() or is_kept.get(at - 1) == false
   is_passed_over and opens_sentence(tokens, is_kept, at - 1)
 }

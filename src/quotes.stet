@@ -6,8 +6,8 @@ import ../tidier { Ruling }
 import ./coverage { Coverage, is_valid }
 import ./draft { Removal }
 import ./runs { Span }
-import ./spelling { has_quote_or_bracket }
 import ./tokens { Token, passage_end }
+import ./written { has_quote_or_bracket }
 
 // Returns, for each position, the first one that a strike from there may not reach. `strikes` has
 // those that nothing else stands against.
@@ -39,10 +39,10 @@ fn find_carriers(tokens: [Token], removals: [Removal?]) -> List<Span> {
     end = passage_end(tokens, start)
     var kept: Span? = none
     for at in start..end {
-      spelling = tokens[at].spelling
+      written = tokens[at].written
       if removals[at] is none {
         kept = Span { first: kept?.first else at, last: at }
-      } else if has_quote_or_bracket(spelling.opening) or has_quote_or_bracket(spelling.closing) {
+      } else if has_quote_or_bracket(written.opening) or has_quote_or_bracket(written.closing) {
         has_moved_mark = true
       }
     }

@@ -12,8 +12,8 @@ import ./notes { has_notes_marked }
 import ./openings
 import ./passages { mark_phrases }
 import ./phrases { is_listed }
-import ./spelling { Spelling, is_only_punctuation, key_of }
 import ./tokens { Token, is_in_capitals }
+import ./written { Written, is_only_punctuation, key_of }
 
 pub fn read_tokens(words: [Word], lexicon: Lexicon, longest_pause: Duration) -> List<Token> {
   claim result.size == words.size
@@ -76,16 +76,16 @@ fn read_each_word(words: [Word], lexicon: Lexicon, longest_pause: Duration) -> L
   var tokens = List<Token>()
   tokens.reserve(words.size)
   for at, word in words {
-    (spelling, key) = read_word(words, at, lexicon)
-    ending = spelling.ending()
+    (written, key) = read_word(words, at, lexicon)
+    ending = written.ending()
     starts_turn = at == 0 or words[at - 1].speaker != word.speaker
-    follows_lone_quote = not starts_turn and tokens[at - 1].spelling.is_lone_quote()
+    follows_lone_quote = not starts_turn and tokens[at - 1].written.is_lone_quote()
     starts_passage = starts_turn
       or tokens[at - 1].ends_speech
-      or tokens[at - 1].spelling.closes_quote()
+      or tokens[at - 1].written.closes_quote()
       or follows_lone_quote
-      or spelling.opens_quote()
-      or spelling.is_lone_quote()
+      or written.opens_quote()
+      or written.is_lone_quote()
 
     ends_speech = ending is (:stop | :question)
       or at + 1 == words.size
@@ -103,7 +103,7 @@ fn read_each_word(words: [Word], lexicon: Lexicon, longest_pause: Duration) -> L
       starts_passage,
       follows_lone_quote,
       ends_speech,
-      spelling,
+      written,
       key,
     })
   }
@@ -111,25 +111,25 @@ fn read_each_word(words: [Word], lexicon: Lexicon, longest_pause: Duration) -> L
   tokens
 }
 
-// Returns a word's spelling and its key. Some transcripts list punctuation as words of its own, and
-// any that follows this word is attached to it.
-fn read_word(words: [Word], at: Size, lexicon: Lexicon) -> (Spelling, Text) {
+// Returns a word as written, and its key. Some transcripts list punctuation as words of its own,
+// and any that follows this word is attached to it.
+fn read_word(words: [Word], at: Size, lexicon: Lexicon) -> (Written, Text) {
   require at < words.size
   claim key_of(words[at].text) returns _ and result.1 == key_of(words[at].text)
   claim result.0.has_word() == not is_only_punctuation(words[at].text)
-  claim is_read_from(result.0, Spelling(words[at].text))
+  claim is_read_from(result.0, Written(words[at].text))
 
-  var spelling = Spelling(words[at].text)
-  key = spelling.key()
-  if not spelling.has_word() { return (spelling, key) }
+  var written = Written(words[at].text)
+  key = written.key()
+  if not written.has_word() { return (written, key) }
 
   for next in words[at + 1..] {
     if next.speaker != words[at].speaker or not is_only_punctuation(next.text) { break }
-    spelling.attach(next.text)
+    written.attach(next.text)
   }
 
-  if lexicon.is_title(key, is_in_capitals(words[at].text)) { spelling.absorb_period() }
-  (spelling, key)
+  if lexicon.is_title(key, is_in_capitals(words[at].text)) { written.absorb_period() }
+  (written, key)
 }
 
 // Time may also jump backward, as it does where two recordings were joined.
@@ -147,17 +147,17 @@ pub spec fn describe(
 
   every at, token in tokens {
     read_word(words, at, lexicon) returns _
-      and (token.spelling, token.key) == read_word(words, at, lexicon)
+      and (token.written, token.key) == read_word(words, at, lexicon)
       and key_of(words[at].text) returns _
       and token.key == key_of(words[at].text)
       and token.is_negation == lexicon.is_negation(token.key)
       and token.is_number == lexicon.is_number(token.key)
       and token.starts_turn == (at == 0 or words[at - 1].speaker != words[at].speaker)
       and token.follows_lone_quote
-        == (not token.starts_turn and tokens[at - 1].spelling.is_lone_quote())
+        == (not token.starts_turn and tokens[at - 1].written.is_lone_quote())
       and token.starts_passage
         == (token.starts_turn
-          or is_divided(tokens[at - 1].spelling, token.spelling)
+          or is_divided(tokens[at - 1].written, token.written)
           or silence_between(words[at - 1], words[at]) > longest_pause)
   }
 }
@@ -176,7 +176,7 @@ pub spec fn describe_breaks(
         == (lexicon.is_lead_in(token.key)
           or lexicon.is_title(token.key, is_in_capitals(words[at].text)))
       and token.is_hinge == lexicon.is_hinge(token.key)
-      and token.ending == token.spelling.ending()
+      and token.ending == token.written.ending()
       and token.ends_speech
         == (token.ending is (:stop | :question)
           or at + 1 == words.size
@@ -185,11 +185,11 @@ pub spec fn describe_breaks(
   }
 }
 
-spec fn is_read_from(spelling: Spelling, said: Spelling) -> Bool {
-  spelling.core == said.core or spelling.core == said.core + "."
+spec fn is_read_from(written: Written, said: Written) -> Bool {
+  written.core == said.core or written.core == said.core + "."
 }
 
-spec fn is_divided(first: Spelling, second: Spelling) -> Bool {
+spec fn is_divided(first: Written, second: Written) -> Bool {
   first.ends_sentence()
     or first.closes_quote()
     or second.opens_quote()

@@ -18,9 +18,9 @@ test "a pause divides words only when it is over the limit, forward or backward"
 
 test "loose punctuation is attached to its own speaker's word" {
   tokens = tokens_of(spoken("so -- yes ? ! well | ..."))
-  expect tokens[0].spelling.closing == " --" and tokens[0].ending == :dash
-  expect tokens[2].spelling.closing == "?!"
-  expect tokens[5].spelling.closing == ""
+  expect tokens[0].written.closing == " --" and tokens[0].ending == :dash
+  expect tokens[2].written.closing == "?!"
+  expect tokens[5].written.closing == ""
 }
 
 test "a word in capitals has at least two" {

@@ -89,7 +89,7 @@ fn may_be_measurement(passage: [Token], abandoned: [Size], restart: Size) -> Boo
   require abandoned.size > 0, lie_in(abandoned, passage), restart < passage.size
 
   last = abandoned[abandoned.size - 1]
-  precedes_piece = last + 1 < restart and passage[last + 1].spelling.is_cut_off()
+  precedes_piece = last + 1 < restart and passage[last + 1].written.is_cut_off()
   abandoned.any(index => passage[index].is_number)
     and not (passage[last].is_paused() or is_followed_by_filler(passage, last) or precedes_piece)
 }
@@ -102,7 +102,7 @@ fn may_be_meant(passage: [Token], abandoned: [Size], restart: [Size], scope: Sco
 
   last_at = abandoned[abandoned.size - 1]
   last = passage[last_at]
-  ends_in_piece = last.spelling.is_cut_off() or last.key != passage[restart[restart.size - 1]].key
+  ends_in_piece = last.written.is_cut_off() or last.key != passage[restart[restart.size - 1]].key
   first_at = abandoned[0]
   if ends_in_piece or follows_pause(passage, first_at) { return false }
 

@@ -5,8 +5,8 @@ import ./lexicon { Lexicon }
 import ./meaning { Protection, negation_reach }
 import ./reading { read_tokens }
 import ./search { without_repeats }
-import ./spelling { Ending, Spelling, is_inverted_mark, split_at_dashes }
 import ./tokens { Token, passage_end }
+import ./written { Ending, Written, is_inverted_mark, split_at_dashes }
 
 // No silence is longer than this.
 const any_pause = Duration.from_ms(Int.max_value())
@@ -24,7 +24,7 @@ pub fn protections_in_one_breath(
   claim result.size == sentence.size
 
   tokens = read_tokens(sentence, lexicon, any_pause)
-  if not tokens.any(token => token.spelling.has_dash()) { return protections_in(tokens, limits) }
+  if not tokens.any(token => token.written.has_dash()) { return protections_in(tokens, limits) }
 
   // A dash can set a filler off, but it can also hide one, as in "not—uh," and "you... know". So
   // the sentence is read both ways, and either one may protect a start.
@@ -50,7 +50,7 @@ fn without_dashes(sentence: [Word], tokens: [Token]) -> Parts {
   for at, token in tokens {
     invariant firsts.size == at and every first in firsts { (first else -1) < words.size }
 
-    texts = if token.spelling.has_word() { split_at_dashes(token.spelling.text()) } else { [] }
+    texts = if token.written.has_word() { split_at_dashes(token.written.text()) } else { [] }
     firsts.push(if texts.is_empty() { none } else { words.size })
     for text in take texts { words.push(Word { ..sentence[at], text }) }
   }
@@ -97,7 +97,7 @@ fn join_passages(edit tokens: [Token]) {
   var ending = Ending.open  // That of the speech so far.
   for at, edit token in tokens {
     if at > 0 and token.starts_passage and ending is not (:stop | :question) {
-      token.starts_passage = token.spelling.text().chars.any(is_inverted_mark)
+      token.starts_passage = token.written.text().chars.any(is_inverted_mark)
     }
 
     if at == 0 or is_word(token) or ends_word_before(token) { ending = token.ending }
@@ -110,19 +110,19 @@ fn blank_lone_quotes(edit tokens: [Token]) {
   for at in 1..tokens.size {
     if is_word(tokens[at]) {
       last_word = at
-    } else if tokens[at].spelling.has_word() {
+    } else if tokens[at].written.has_word() {
       if ends_word_before(tokens[at]) { tokens[last_word].ending = tokens[at].ending }
-      tokens[at].spelling = Spelling("")
+      tokens[at].written = Written("")
     }
   }
 }
 
 fn is_word(token: Token) -> Bool {
-  token.spelling.has_word() and not token.spelling.is_lone_quote()
+  token.written.has_word() and not token.written.is_lone_quote()
 }
 
 // In "“ guilty ” ,", the comma after the lone mark ends the clause at "guilty". A dash ends no
 // protection, so it mustn't replace a comma or a stop that does.
 fn ends_word_before(token: Token) -> Bool {
-  token.ending is not (:open | :dash) and token.spelling.is_lone_quote()
+  token.ending is not (:open | :dash) and token.written.is_lone_quote()
 }

@@ -117,7 +117,7 @@ fn sign_of_break(passage: [Token], last_at: Size, is_corrected: Bool) -> Sign? {
 
   last = passage[last_at]
   if is_corrected { return :correction }
-  if last.spelling.is_cut_off() or (last.ending == :dash and last.is_lead_in) { return :cut_off }
+  if last.written.is_cut_off() or (last.ending == :dash and last.is_lead_in) { return :cut_off }
   if last.ending == :dash { return :hesitation }
 
   is_paused = last.is_paused() or is_followed_by_filler(passage, last_at)
@@ -187,7 +187,7 @@ fn is_convincing(passage: [Token], cut: [Removal], replacement: [Size], sign: Si
   }
 }
 
-fn is_unfinished(last: Token) -> Bool { last.is_lead_in or last.spelling.is_cut_off() }
+fn is_unfinished(last: Token) -> Bool { last.is_lead_in or last.written.is_cut_off() }
 
 // Reports whether the restart repeats the whole start, or is the start with one word changed and
 // nothing added.

@@ -7,10 +7,10 @@ spec fn KeptWord.is_from(self, words: [Word]) -> Bool {
   @speaker == word.speaker and @start == word.start and @end == word.end
 }
 
-// A Spelling has only punctuation outside its word.
+// A `Written` has only punctuation outside its word.
 spec fn is_same_word(text: Str, said: Str) -> Bool {
-  any spelling: Spelling {
-    spelling.spells(text) and spelling.has_word_of(Spelling(said))
+  any written: Written {
+    written.has_text(text) and written.has_word_of(Written(said))
   }
 }
 
@@ -40,10 +40,10 @@ spec fn Deletion.reports(self, entry: Removal?) -> Bool {
   @reason == removal.reason and @restart == removal.restart and @repeated_at == removal.repeated_at
 }
 
-spec fn is_repair_of(text: Str, said: Spelling) -> Bool {
-  any spelling: Spelling {
-    spelling.spells(text)
-      and is_same_but_for_capital(spelling.core.chars.remaining(), said.core.chars.remaining())
+spec fn is_repair_of(text: Str, said: Written) -> Bool {
+  any written: Written {
+    written.has_text(text)
+      and is_same_but_for_capital(written.core.chars.remaining(), said.core.chars.remaining())
   }
 }
 
@@ -68,10 +68,10 @@ spec fn is_ordinary(tokens: [Token], index: Int, lexicon: Lexicon) -> Bool {
 
 spec fn KeptWord.keeps_any_note(self, tokens: [Token], is_kept: [Bool]) -> Bool {
   token = tokens.get(@index) else return false
-  not token.is_in_note or any spelling: Spelling {
-    spelling.spells(@text)
-      and spelling.core == token.spelling.core
-      and (spelling.has_no_new_mark(token.spelling) or not opens_sentence(tokens, is_kept, @index))
+  not token.is_in_note or any written: Written {
+    written.has_text(@text)
+      and written.core == token.written.core
+      and (written.has_no_new_mark(token.written) or not opens_sentence(tokens, is_kept, @index))
   }
 }
 

@@ -14,7 +14,7 @@ pub data Review { removals: List<Removal?>, accepted: List<Ruling>, refusals: Li
 pub fn apply_rulings(tokens: [Token], automatic: [Removal?], rulings: [Ruling]) -> Review {
   require automatic.size == tokens.size
   proved require every at, entry in automatic {
-    if entry?.reason is some(:punctuation | :struck) { not tokens[at].spelling.has_word() }
+    if entry?.reason is some(:punctuation | :struck) { not tokens[at].written.has_word() }
   }
 
   claim result.removals.size == tokens.size
@@ -37,7 +37,7 @@ pub fn apply_rulings(tokens: [Token], automatic: [Removal?], rulings: [Ruling]) 
   claim every ruling in rulings {
     if ruling.kind == :keep and is_valid(ruling, tokens.size) {
       every at in ruling.first..ruling.last + 1 {
-        result.removals[at] is none or not tokens[at].spelling.has_word()
+        result.removals[at] is none or not tokens[at].written.has_word()
       }
     }
   }

@@ -151,7 +151,7 @@ fn remove_dashed_pieces(edit draft: Draft, carried: [Protection], longest: WordC
   proved require draft.strength == :strong
   claim removes_as_much(draft.removals, old draft.removals)
 
-  if draft.tokens.any(token => token.spelling.touches_dash()) {
+  if draft.tokens.any(token => token.written.touches_dash()) {
     remove_repeats(edit draft, carried, longest, :dashed_pieces)
   }
 }

@@ -6,13 +6,13 @@
 import unicode
 import ../tidier { Word }
 import ./pieces { PieceMarks, is_piece_of }
-import ./spelling { Ending, Spelling, is_colon, marks_after_note }
+import ./written { Ending, Written, is_colon, marks_after_note }
 
 // The fields are grouped by the pass that sets them, in the order in which `read_tokens` runs
 // those. No pass changes what an earlier one has set.
 pub data Token {
   // `read_each_word` sets these, from the word, its neighbors and the vocabulary.
-  spelling: Spelling,
+  written: Written,
   key: Text,
   ending: Ending,
   is_negation: Bool,
@@ -106,7 +106,7 @@ pub fn follows_pause(passage: [Token], at: Size) -> Bool {
 pub fn is_followed_by_filler(passage: [Token], at: Size) -> Bool {
   require at < passage.size
 
-  passage[at + 1..].first_where(token => token.spelling.has_word())?.is_filler else false
+  passage[at + 1..].first_where(token => token.written.has_word())?.is_filler else false
 }
 
 // Reports whether losing the word would change what the speaker claimed.
@@ -114,7 +114,7 @@ pub fn Token.is_essential(self) -> Bool { @is_negation or @is_number }
 
 // Reports whether the word stays even if it looks like a filler, or is said again.
 pub fn Token.must_stay(self) -> Bool {
-  @is_in_double or @is_in_split_negation or (@is_in_note and @spelling.has_word())
+  @is_in_double or @is_in_split_negation or (@is_in_note and @written.has_word())
 }
 
 pub spec fn Token.is_unmarked(self) -> Bool { not (@is_filler or @is_correction or @is_in_double) }
@@ -122,24 +122,24 @@ pub spec fn Token.is_unmarked(self) -> Bool { not (@is_filler or @is_correction 
 // A filler may stay if its passage has a word in capitals, or has or follows a quotation mark or a
 // bracket.
 pub spec fn Token.may_spare_fillers(self) -> Bool {
-  @spelling.opens_quote() or @spelling.closes_quote() or @follows_lone_quote or @is_in_capitals()
+  @written.opens_quote() or @written.closes_quote() or @follows_lone_quote or @is_in_capitals()
 }
 
-pub fn Token.is_spoken(self) -> Bool { @spelling.has_word() and not @is_in_note }
+pub fn Token.is_spoken(self) -> Bool { @written.has_word() and not @is_in_note }
 
-pub fn Token.is_noise(self) -> Bool { @is_filler or not @spelling.has_word() }
+pub fn Token.is_noise(self) -> Bool { @is_filler or not @written.has_word() }
 
 // Reports whether the transcriber marked any kind of break after the word.
-pub fn Token.is_paused(self) -> Bool { @ending != :open or @spelling.is_cut_off() }
+pub fn Token.is_paused(self) -> Bool { @ending != :open or @written.is_cut_off() }
 
 // Reports whether there's such a break, and it isn't inside a note.
 pub fn Token.pauses_speech(self) -> Bool {
   if not @is_in_note { return @is_paused() }
-  @ends_note and not marks_after_note(@spelling.text()).is_empty()
+  @ends_note and not marks_after_note(@written.text()).is_empty()
 }
 
 // Reports whether a semicolon or a colon is among the marks after the word.
-pub fn Token.has_colon(self) -> Bool { @ending != :open and @spelling.closing.chars.any(is_colon) }
+pub fn Token.has_colon(self) -> Bool { @ending != :open and @written.closing.chars.any(is_colon) }
 
 // Reports whether `later` is this word again, or is the whole of which this is a piece.
 pub fn Token.is_echoed_by(self, later: Token, marks: PieceMarks) -> Bool {
@@ -149,9 +149,9 @@ pub fn Token.is_echoed_by(self, later: Token, marks: PieceMarks) -> Bool {
   @is_in_capitals() == later.is_in_capitals() and @is_correction == later.is_correction
 }
 
-pub fn Token.is_in_capitals(self) -> Bool { is_in_capitals(@spelling.core) }
+pub fn Token.is_in_capitals(self) -> Bool { is_in_capitals(@written.core) }
 
-pub fn Token.has_lower_case(self) -> Bool { has_lower_case(@spelling.core) }
+pub fn Token.has_lower_case(self) -> Bool { has_lower_case(@written.core) }
 
 pub fn is_mostly_in_capitals(words: [Word]) -> Bool {
   lower = words.count(word => has_lower_case(word.text))

@@ -91,6 +91,6 @@ pub proof fn reasons_are_automatic(removals: [Removal?], tokens: [Token], streng
   require every at, entry in removals { (entry?.index else at) == at }
   claim every at, entry in removals {
     entry?.reason is not some(:struck | :acknowledgment)
-      and (entry?.reason != :punctuation or not tokens[at].spelling.has_word())
+      and (entry?.reason != :punctuation or not tokens[at].written.has_word())
   }
 }

@@ -9,7 +9,7 @@ proof fn spelling_spreads(tokens: [Token], words: [Word], first: Int, last: Int)
 pub proof fn spellings_last(tokens: [Token], earlier: [Token], words: [Word]) {
   require tokens.size == earlier.size
   require every i, token in tokens {
-    token.spelling == earlier[i].spelling
+    token.written == earlier[i].written
       and token.key == earlier[i].key
       and token.ending == earlier[i].ending
       and token.is_lead_in == earlier[i].is_lead_in

@@ -4,7 +4,7 @@ part of negations
 pub proof fn halves_last(tokens: [Token], earlier: [Token], lexicon: Lexicon) {
   require tokens.size == earlier.size
   require every i, token in tokens {
-    token.spelling == earlier[i].spelling
+    token.written == earlier[i].written
       and token.key == earlier[i].key
       and token.ending == earlier[i].ending
       and token.starts_turn == earlier[i].starts_turn

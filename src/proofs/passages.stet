@@ -79,7 +79,7 @@ proof fn double_words_extend(
 proof fn sparing_extends(tokens: [Token], earlier: [Token], start: Int, end: Int) {
   require is_one_passage(tokens, start, end - 1), tokens.size == earlier.size
   require every i, token in tokens {
-    token.spelling == earlier[i].spelling
+    token.written == earlier[i].written
       and token.follows_lone_quote == earlier[i].follows_lone_quote
       and token.starts_passage == earlier[i].starts_passage
   }

@@ -1,6 +1,6 @@
 // Takes a written word apart, into the word itself and the punctuation around it.
 
-part proofs/spelling
+part proofs/written
 
 import unicode
 
@@ -8,7 +8,8 @@ import unicode
 // ellipsis as a dash, and an exclamation mark as a stop.
 pub type Ending = open | comma | dash | colon | stop | question
 
-pub type Spelling {
+// A word as it's written, with its marks.
+pub type Written {
   // The quotation marks and brackets before the word.
   pub readonly opening: Text,
   // The word, with any marks that belong to it, as in "$5", "goin'" and the cut-off "th-". It's
@@ -18,12 +19,12 @@ pub type Spelling {
 }
   claim can_open(@opening) and can_close(@closing)
 
-pub fn Spelling.new(text: Str) -> Spelling {
-  claim result.spells(unicode.trim(text))
+pub fn Written.new(text: Str) -> Written {
+  claim result.has_text(unicode.trim(text))
   claim result.has_word() == not is_only_punctuation(text)
 
   trimmed = unicode.trim(text)
-  if is_only_punctuation(text) { return Spelling { opening: "", core: "", closing: trimmed } }
+  if is_only_punctuation(text) { return Written { opening: "", core: "", closing: trimmed } }
 
   var opening = "", word = "", closing = ""
   for c in trimmed.chars {
@@ -41,22 +42,22 @@ pub fn Spelling.new(text: Str) -> Spelling {
     }
   }
 
-  if word.is_empty() { return Spelling { opening: "", core: trimmed, closing: "" } }
+  if word.is_empty() { return Written { opening: "", core: trimmed, closing: "" } }
 
   for mark in ["-", "'", "’"] {
     if closing.strip_prefix(mark) is some(others) and not closing.starts_with("--") {
-      return Spelling { opening, core: word + mark, closing: others }
+      return Written { opening, core: word + mark, closing: others }
     }
   }
 
-  Spelling { opening, core: word, closing }
+  Written { opening, core: word, closing }
 }
 
-pub fn Spelling.text(self) -> Text { @opening + @core + @closing }
+pub fn Written.text(self) -> Text { @opening + @core + @closing }
 
 // Returns the form in which words are compared, which ignores case, punctuation and characters
 // that can't be seen.
-pub fn Spelling.key(self) -> Text {
+pub fn Written.key(self) -> Text {
   word = @core.trim_suffix("-")
   if word.is_ascii() and not word.has('`') { return word.lower_ascii() }
 
@@ -74,9 +75,9 @@ pub fn Spelling.key(self) -> Text {
   key
 }
 
-pub fn key_of(text: Str) -> Text { Spelling(text).key() }
+pub fn key_of(text: Str) -> Text { Written(text).key() }
 
-pub fn Spelling.ending(self) -> Ending {
+pub fn Written.ending(self) -> Ending {
   closing = if @closing.is_empty() and @is_lone_quote() { @core[..] } else { @closing[..] }
   (marks, _) = unicode.split_suffix_where(closing, is_closer)
   last = last_ending(marks)
@@ -97,13 +98,13 @@ fn last_ending(marks: Str) -> Ending {
   ending_of(marks.chars.last() else return :open)
 }
 
-pub fn Spelling.ends_sentence(self) -> Bool { @ending() is :stop | :question }
+pub fn Written.ends_sentence(self) -> Bool { @ending() is :stop | :question }
 
-pub fn Spelling.has_question_mark(self) -> Bool {
+pub fn Written.has_question_mark(self) -> Bool {
   @text().chars.any(c => ending_of(c) == :question or c == '¿')
 }
 
-pub fn Spelling.has_comma_or_colon(self) -> Bool {
+pub fn Written.has_comma_or_colon(self) -> Bool {
   @closing.chars.any(c => ending_of(c) is :comma | :colon)
 }
 
@@ -111,33 +112,33 @@ pub fn Spelling.has_comma_or_colon(self) -> Bool {
 pub fn is_inverted_mark(c: Char) -> Bool { c is '¿' | '¡' }
 
 // A bracket counts as a quotation mark.
-pub fn Spelling.closes_quote(self) -> Bool { @closing.chars.any(is_closer) }
+pub fn Written.closes_quote(self) -> Bool { @closing.chars.any(is_closer) }
 
-pub fn Spelling.opens_quote(self) -> Bool { not @opening.is_empty() }
+pub fn Written.opens_quote(self) -> Bool { not @opening.is_empty() }
 
 // Reports whether this is a quotation mark or a bracket that was listed as a word of its own.
-pub fn Spelling.is_lone_quote(self) -> Bool { @has_word() and @core.chars.all(is_mark) }
+pub fn Written.is_lone_quote(self) -> Bool { @has_word() and @core.chars.all(is_mark) }
 
 // Reports whether the word begins or ends with an apostrophe, which could be a quotation mark.
-pub fn Spelling.may_bear_quote(self) -> Bool {
+pub fn Written.may_bear_quote(self) -> Bool {
   @core.starts_with("'") or @core.ends_with("'") or @core.ends_with("’")
 }
 
-pub fn Spelling.may_begin_with_quote(self) -> Bool {
+pub fn Written.may_begin_with_quote(self) -> Bool {
   @opens_quote() or @is_lone_quote() or @core.starts_with("'")
 }
 
-pub fn Spelling.may_end_in_quote(self) -> Bool {
+pub fn Written.may_end_in_quote(self) -> Bool {
   @closes_quote() or @is_lone_quote() or @core.ends_with("'") or @core.ends_with("’")
 }
 
 // Reports whether something else opens before a square bracket does, as in "“[laughs]".
-pub fn Spelling.opens_quote_before_note(self) -> Bool {
+pub fn Written.opens_quote_before_note(self) -> Bool {
   @opens_quote() and not @opening.starts_with("[")
 }
 
 // Returns the quotation marks and brackets after the word, without the other marks.
-pub fn Spelling.closing_quotes(self) -> Text {
+pub fn Written.closing_quotes(self) -> Text {
   claim are_closers(result)
 
   var quotes = ""
@@ -148,25 +149,25 @@ pub fn Spelling.closing_quotes(self) -> Text {
   quotes
 }
 
-pub fn Spelling.is_cut_off(self) -> Bool { @core.ends_with("-") }
+pub fn Written.is_cut_off(self) -> Bool { @core.ends_with("-") }
 
-pub fn Spelling.touches_dash(self) -> Bool { @closing.chars.first() is some('-' | '–' | '—') }
+pub fn Written.touches_dash(self) -> Bool { @closing.chars.first() is some('-' | '–' | '—') }
 
 // An ellipsis counts, and so does one that's before the word or inside it.
-pub fn Spelling.has_dash(self) -> Bool {
+pub fn Written.has_dash(self) -> Bool {
   [@core[..], @closing[..]].any(
     text => text.chars.any(c => ending_of(c) == :dash) or text.contains("..")
   )
 }
 
-pub fn Spelling.has_word(self) -> Bool { not @core.is_empty() }
+pub fn Written.has_word(self) -> Bool { not @core.is_empty() }
 
-pub fn Spelling.is_capitalized(self) -> Bool {
+pub fn Written.is_capitalized(self) -> Bool {
   @core.chars.first() is some(first) and unicode.is_upper(first)
 }
 
 // Makes a period after the word a part of it, as in "Dr.".
-pub fn Spelling.absorb_period(edit self) {
+pub fn Written.absorb_period(edit self) {
   claim @core == old @core or @core == old @core + "."
 
   if @closing.strip_prefix(".") is some(others) and not others.starts_with(".") {
@@ -176,7 +177,7 @@ pub fn Spelling.absorb_period(edit self) {
 }
 
 // Adds punctuation that was listed as a word of its own.
-pub fn Spelling.attach(edit self, text: Str) {
+pub fn Written.attach(edit self, text: Str) {
   proved require is_only_punctuation(text)
 
   marks = unicode.trim(text)
@@ -189,7 +190,7 @@ pub fn Spelling.attach(edit self, text: Str) {
 }
 
 // Takes over the quotation marks and brackets of the removed words before this one.
-pub fn Spelling.open_with(edit self, marks: Str) {
+pub fn Written.open_with(edit self, marks: Str) {
   proved require can_open(marks)
 
   @opening = marks + @opening
@@ -197,7 +198,7 @@ pub fn Spelling.open_with(edit self, marks: Str) {
 
 // A word that already has a capital, such as "iPhone", is left as it is. So is one whose first
 // letter the transcriber supplied, such as "[un]believable" or the last in "[long pause]—we".
-pub fn Spelling.capitalize(edit self) {
+pub fn Written.capitalize(edit self) {
   claim is_same_but_for_capital(@core.chars.remaining(), (old @core).chars.remaining())
 
   first = @core.chars.first() else return
@@ -208,7 +209,7 @@ pub fn Spelling.capitalize(edit self) {
 
 // Drops the commas, dashes and colons after the word, and adds `marks` in their place. A closing
 // quote stays, and so does the period of an abbreviation, which also serves to end a sentence.
-pub fn Spelling.replace_pause(edit self, marks: Str) {
+pub fn Written.replace_pause(edit self, marks: Str) {
   proved require can_close(marks)
   claim if are_closers(marks) { @has_no_new_mark(old self) }
 
@@ -309,10 +310,10 @@ pub spec fn can_close(marks: Str) -> Bool {
   every c in marks.chars { is_closing_mark(c) or c == ' ' }
 }
 
-pub spec fn Spelling.spells(self, text: Str) -> Bool { @opening + @core + @closing == text }
+pub spec fn Written.has_text(self, text: Str) -> Bool { @opening + @core + @closing == text }
 
 // This is the word that was said, though it may have gained a first capital or a title's period.
-pub spec fn Spelling.has_word_of(self, said: Spelling) -> Bool {
+pub spec fn Written.has_word_of(self, said: Written) -> Bool {
   word = said.core.chars.remaining()
   is_same_but_for_capital(@core.chars.remaining(), word)
     or is_same_but_for_capital(@core.chars.remaining(), word + ['.'])
@@ -323,7 +324,7 @@ pub spec fn is_same_but_for_capital(word: [Char], said: [Char]) -> Bool {
 }
 
 // Any comma, dash, colon or stop after the word was there already.
-pub spec fn Spelling.has_no_new_mark(self, said: Spelling) -> Bool {
+pub spec fn Written.has_no_new_mark(self, said: Written) -> Bool {
   every c in @closing.chars { is_closer(c) or said.closing.chars.remaining().has(c) }
 }
 

@@ -1,4 +1,4 @@
-part of spelling
+part of written
 
 proof fn dropping_periods_adds_nothing(marks: Str, periods: Str, others: Str) {
   require periods == ".." or periods == "...", others == marks.replace(periods, "")

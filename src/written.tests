@@ -1,6 +1,6 @@
 fn parts(text: Str) -> Text {
-  spelling = Spelling(text)
-  "{spelling.opening}|{spelling.core}|{spelling.closing}"
+  written = Written(text)
+  "{written.opening}|{written.core}|{written.closing}"
 }
 
 test "punctuation is split from the word" {
@@ -15,27 +15,27 @@ test "marks that belong to the word stay in it" {
 }
 
 test "punctuation alone has no word, unless it is a quotation mark or a bracket" {
-  expect not Spelling(each("--", ",", "...", "", " ")).has_word()
+  expect not Written(each("--", ",", "...", "", " ")).has_word()
   expect parts("(") == "|(|"
 }
 
 test "keys ignore case, punctuation and how a letter was typed" {
-  expect Spelling("“DON’T!”").key() == "don't"
-  expect Spelling("Th-").key() == "th"
-  expect Spelling("CAFE\u{301}").key() == "café"
+  expect Written("“DON’T!”").key() == "don't"
+  expect Written("Th-").key() == "th"
+  expect Written("CAFE\u{301}").key() == "café"
 }
 
 test "the last mark that isn't a quote gives the ending" {
-  expect Spelling(each("so", "so-", "so)")).ending() == :open
-  expect Spelling(each("so,", "p.m.,", "so,”")).ending() == :comma
-  expect Spelling(each("so--", "so—", "so...", "so…")).ending() == :dash
-  expect Spelling(each("so.", "so!)")).ending() == :stop
-  expect Spelling("so?").ending() == :question
+  expect Written(each("so", "so-", "so)")).ending() == :open
+  expect Written(each("so,", "p.m.,", "so,”")).ending() == :comma
+  expect Written(each("so--", "so—", "so...", "so…")).ending() == :dash
+  expect Written(each("so.", "so!)")).ending() == :stop
+  expect Written("so?").ending() == :question
 }
 
 test "no character is lost" (text: Text) {
-  spelling = Spelling(text)
-  expect spelling.opening + spelling.core + spelling.closing == unicode.trim(text)
+  written = Written(text)
+  expect written.opening + written.core + written.closing == unicode.trim(text)
 }
 
 test "only punctuation counts as a mark" {
