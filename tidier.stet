@@ -186,7 +186,7 @@ export fn tidy(
   }
 
   // A kept word's text is the word that was said, with nothing but punctuation around it.
-  claim every word in result.kept { is_same_word(word.text, words[word.index].text) }
+  claim every word in result.kept { is_as_said(word.text, words[word.index].text) }
 
   // Each word is either kept or deleted.
   claim every index in 0..words.size {

@@ -52,7 +52,7 @@ pub fn find_dropped_turns(words: [Word], tokens: [Token], acknowledgments: Phras
         and words[previous].speaker == words[end].speaker
         and only_acknowledges(tokens[start..end], acknowledgments)
         and not tokens[start..end].any(keeps_its_turn)
-        and is_unfinished(tokens[previous..start]) {
+        and ends_mid_sentence(tokens[previous..start]) {
       prove is_listeners_turn(words, tokens, previous, start, end)
       prove every at in start..end { not is_in_reply(tokens, at) }
       for at in start..end { is_dropped[at] = true }
@@ -137,7 +137,7 @@ fn keeps_its_turn(token: Token) -> Bool {
 
 // Reports whether the turn has a spoken word, and no sentence end follows its last one. That also
 // has to hold as each filler and each aside in round brackets is taken off its end.
-fn is_unfinished(turn: [Token]) -> Bool {
+fn ends_mid_sentence(turn: [Token]) -> Bool {
   claim if result {
     any token in turn { token.is_spoken() }
   }

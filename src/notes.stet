@@ -88,19 +88,19 @@ pub fn is_letter_or_digit(c: Char) -> Bool { unicode.is_letter(c) or unicode.is_
 
 // Returns the text of some tokens of one turn, with a space in place of each note.
 pub fn without_notes(tokens: [Token]) -> Text {
-  // For each bracket that's still open, `set_aside` has the text before it.
-  var text = "", set_aside = List<Text>()
+  // For each bracket that's still open, `earlier_texts` has the text before it.
+  var text = "", earlier_texts = List<Text>()
   for token in tokens {
     // Punctuation that's listed as a word is already attached to the word before it.
     if not token.written.has_word() { continue }
     for c in " {token.written.text()}".chars {
-      if c == '[' { set_aside.push(replace(edit text, "")) }
+      if c == '[' { earlier_texts.push(replace(edit text, "")) }
       text.push_char(c)
-      if c == ']' and set_aside.pop() is some(before) { text = before + " " }
+      if c == ']' and earlier_texts.pop() is some(before) { text = before + " " }
     }
   }
 
-  set_aside.join("") + text
+  earlier_texts.join("") + text
 }
 
 // Each note that's made of whole words, and has no other inside it, is marked.

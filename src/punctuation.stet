@@ -1,5 +1,6 @@
 // Repairs the punctuation on each side of a gap, which is a run of removed words in one turn.
-// An aside is a filler, or a word that an editor struck. What's said here of fillers holds of both.
+// An omission is a word that goes with no restart in its place: a filler, an acknowledgment or a
+// struck word. What's said here of fillers holds of all three.
 
 import ./draft { Removal }
 import ./grounds { kept_flags }
@@ -135,14 +136,14 @@ fn repair_closing(
   // The marks in "[trails off...]" are the note's own, and no filler's.
   if is_opening and written.closing.ends_with("]") { return }
 
-  stop = end_of_asides(tokens, removals, at + 1, end)
-  var asides = List<Size>()
+  stop = end_of_omissions(tokens, removals, at + 1, end)
+  var omissions = List<Size>()
   for index in at + 1..stop {
-    if is_aside(tokens[index], removals[index]) { asides.push(index) }
+    if is_omission(tokens[index], removals[index]) { omissions.push(index) }
   }
 
-  last = tokens[asides.last() else return]
-  closers = asides.filter(index => closes_clause(tokens[index].written))
+  last = tokens[omissions.last() else return]
+  closers = omissions.filter(index => closes_clause(tokens[index].written))
 
   if not closers.is_empty() {
     for i, index in closers {
@@ -157,7 +158,7 @@ fn repair_closing(
   } else if not continues_turn(tokens, end) {
     written.replace_pause(marks_left_by(last, is_opening))
   } else if written.ending() != :colon
-      and asides.first_where(index => trails_off(tokens[index], tokens[index + 1..stop + 1]))
+      and omissions.first_where(index => trails_off(tokens[index], tokens[index + 1..stop + 1]))
         is some(trailing) {
     written.replace_pause(marks_left_by(tokens[trailing], is_opening))
   } else if not is_opening and needs_pause(tokens, removals, at, end) {
@@ -170,13 +171,13 @@ fn repair_closing(
 // Returns where the part of a gap ends whose marks may pass to the word before it. Those in a
 // quotation stay inside it, and those in an abandoned start go with it unless its restart is
 // struck.
-fn end_of_asides(tokens: [Token], removals: [Removal?], start: Size, end: Size) -> Size {
+fn end_of_omissions(tokens: [Token], removals: [Removal?], start: Size, end: Size) -> Size {
   require start <= end <= tokens.size == removals.size
   claim start <= result <= end
 
-  struck_size = (removals[start..end].find_last_where(is_struck) else -1) + 1
+  struck_size = (removals[start..end].find_last_where(is_struck_or_dropped) else -1) + 1
   for at in start..end {
-    if is_struck(removals[at]) { continue }
+    if is_struck_or_dropped(removals[at]) { continue }
     if tokens[at].written.opens_quote() { return at }
     if not tokens[at].is_noise() and at - start >= struck_size { return at }
   }
@@ -184,18 +185,22 @@ fn end_of_asides(tokens: [Token], removals: [Removal?], start: Size, end: Size) 
   end
 }
 
-// Reports whether an aside's dash or ellipsis may end a sentence, since a capital comes next.
-fn trails_off(aside: Token, later: [Token]) -> Bool {
-  aside.ending == :dash
+// Reports whether an omission's dash or ellipsis may end a sentence, since a capital comes next.
+fn trails_off(omission: Token, later: [Token]) -> Bool {
+  omission.ending == :dash
     and later.first_where(token => token.written.has_word()) is some(next)
     and next.written.is_capitalized()
     and not next.is_in_capitals()
 }
 
-fn is_aside(token: Token, entry: Removal?) -> Bool { token.is_filler or is_struck(entry) }
+fn is_omission(token: Token, entry: Removal?) -> Bool {
+  token.is_filler or is_struck_or_dropped(entry)
+}
 
-// An acknowledgment goes just as if an editor had struck it.
-fn is_struck(entry: Removal?) -> Bool { entry?.reason is some(:struck | :acknowledgment) }
+// A word of a dropped turn goes just as if an editor had struck it.
+fn is_struck_or_dropped(entry: Removal?) -> Bool {
+  entry?.reason is some(:struck | :acknowledgment)
+}
 
 // An opening mark or note has no speech before it for a comma or a stop to end.
 fn marks_left_by(filler: Token, is_opening: Bool) -> Text {
@@ -229,20 +234,20 @@ fn needs_pause(tokens: [Token], removals: [Removal?], at: Size, next_at: Size) -
     or starts_clause(tokens, removals, at)
 }
 
-// Reports whether a word is the first of its passage or follows a break in the sentence. Asides
+// Reports whether a word is the first of its passage or follows a break in the sentence. Omissions
 // don't count, and nor do the marks around them or a start whose restart was struck.
 fn starts_clause(tokens: [Token], removals: [Removal?], at: Size) -> Bool {
   require at < tokens.size == removals.size
 
-  var follows_aside = false, follows_strike = false
+  var follows_omission = false, follows_strike = false
   for earlier in reverse 0..at {
     token = tokens[earlier]
     if tokens[earlier + 1].starts_passage { break }
-    if is_aside(token, removals[earlier]) {
-      follows_aside = true
-      follows_strike = follows_strike or is_struck(removals[earlier])
+    if is_omission(token, removals[earlier]) {
+      follows_omission = true
+      follows_strike = follows_strike or is_struck_or_dropped(removals[earlier])
     } else if token.written.has_word() and (removals[earlier] is none or not follows_strike) {
-      return token.ending != :open and not follows_aside
+      return token.ending != :open and not follows_omission
     }
   }
 

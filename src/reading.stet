@@ -9,9 +9,9 @@ import ./letters { are_spellings_borne_out, spellings_last }
 import ./lexicon { Lexicon }
 import ./negations { halves_last, has_split_negations_marked }
 import ./notes { has_notes_marked }
-import ./openings
 import ./passages { mark_phrases }
 import ./phrases { is_listed }
+import ./quotations
 import ./tokens { Token, is_in_capitals }
 import ./written { Written, is_only_punctuation, key_of }
 
@@ -47,7 +47,7 @@ pub fn read_tokens(words: [Word], lexicon: Lexicon, longest_pause: Duration) -> 
   notes.mark(edit tokens, words)
 
   // Whether a quotation has more than fillers depends on both of those.
-  openings.mark(edit tokens, words)
+  quotations.mark(edit tokens, words)
 
   // The marks that set off an "uh uh" are looked for past notes.
   negations.mark(edit tokens, lexicon)

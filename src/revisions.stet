@@ -101,7 +101,7 @@ pub fn propose(
   // Only the best start is judged, since removing a worse one in its place could leave half of the
   // real one behind.
   if scope == :clear_corrections
-      and not is_unfinished(passage[last])
+      and not leaves_start_unfinished(passage[last])
       and not is_said_again(passage, best, after.first_items(best.size + 1)) {
     return []
   }
@@ -175,7 +175,7 @@ fn is_convincing(passage: [Token], cut: [Removal], replacement: [Size], sign: Si
 
   last = passage[cut[cut.size - 1].index]
   match sign {
-    :correction if not is_unfinished(last) => 2 * repeated_count(cut) >= cut.size
+    :correction if not leaves_start_unfinished(last) => 2 * repeated_count(cut) >= cut.size
     :correction | :cut_off => 3 * repeated_count(cut) >= cut.size
     // Only the last word may differ, and one shared word could be chance: "as it is, it works".
     :hesitation => {
@@ -187,7 +187,7 @@ fn is_convincing(passage: [Token], cut: [Removal], replacement: [Size], sign: Si
   }
 }
 
-fn is_unfinished(last: Token) -> Bool { last.is_lead_in or last.written.is_cut_off() }
+fn leaves_start_unfinished(last: Token) -> Bool { last.is_lead_in or last.written.is_cut_off() }
 
 // Reports whether the restart repeats the whole start, or is the start with one word changed and
 // nothing added.

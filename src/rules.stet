@@ -8,7 +8,7 @@ spec fn KeptWord.is_from(self, words: [Word]) -> Bool {
 }
 
 // A `Written` has only punctuation outside its word.
-spec fn is_same_word(text: Str, said: Str) -> Bool {
+spec fn is_as_said(text: Str, said: Str) -> Bool {
   any written: Written {
     written.has_text(text) and written.has_word_of(Written(said))
   }

@@ -1,11 +1,11 @@
 // Judges an editor's rulings, and applies those that are accepted to the automatic removals.
 
 import ../tidier { Objection, Refusal, Ruling }
+import ./carriers { strike_limits }
 import ./coverage { Coverage, covers, is_valid }
 import ./draft { Removal }
 import ./keeps { restored }
 import ./obstacles { Obstacle, may_be_struck, next_obstacles }
-import ./quotes { strike_limits }
 import ./tokens { Token }
 
 // `removals` has an entry for each token, which is none if that token is kept in the end.

@@ -36,7 +36,7 @@ pub data Token {
   is_in_note: Bool = false,
   ends_note: Bool = false,
 
-  // `openings.mark` sets these.
+  // `quotations.mark` sets these.
   // This word is nothing but a quotation mark or a bracket, and it opens.
   is_lone_opener: Bool = false,
   // An opening mark comes just before this word, and what it opens has more than fillers.

@@ -1,5 +1,5 @@
 // Checks which turns are dropped against a slow model, on generated conversations. The model knows
-// each generated word by its spelling, and calls none of the package's helpers.
+// each generated word by its letters, and calls none of the package's helpers.
 
 import random
 import tidier { Deletion, Strength, Vocabulary, Word, tidy }
@@ -59,12 +59,12 @@ fn are_entries(texts: [Text]) -> Bool {
 }
 
 // The turn also has to be unfinished without any filler or aside that ends it.
-fn is_unfinished(texts: [Text]) -> Bool {
+fn ends_mid_sentence(texts: [Text]) -> Bool {
   last = texts.find_last_where(text => bare(text) is not ("" | "nods")) else return false
   not texts[last..].any(has_stop) and match bare(texts[last]) {
-    "um" | "pause" => is_unfinished(texts[..last])
-    "reno" => is_unfinished(texts[..last - 1])
-    "sigh" => is_unfinished(texts[..last - 3])
+    "um" | "pause" => ends_mid_sentence(texts[..last])
+    "reno" => ends_mid_sentence(texts[..last - 1])
+    "sigh" => ends_mid_sentence(texts[..last - 3])
     else => true
   }
 }
@@ -75,7 +75,7 @@ fn goes(turns: [Turn], at: Int) -> Bool {
   are_entries(turns[at].texts)
     and not turns[at].texts.join("").chars.any(c => c is '?' | '“')
     and before.speaker == after.speaker
-    and is_unfinished(before.texts)
+    and ends_mid_sentence(before.texts)
 }
 
 test "the model's turns go whole, and nothing else changes" (seed: u64, strength: Strength) {

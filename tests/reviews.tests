@@ -1,5 +1,5 @@
 // Checks queries and rulings against a slow model, on generated transcripts. The model starts from
-// the automatic deletions, and knows each generated word by its spelling.
+// the automatic deletions, and knows each generated word by its letters.
 
 import random
 import tidier { Objection, Reason, Refusal, Ruling, Strength, Tidied, Vocabulary, Word, tidy }

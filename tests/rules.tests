@@ -111,10 +111,10 @@ test "a turn is tidied the same whatever the other speaker says" (seed: u64, str
   var rng = random.new(seed)
   for _ in 0..10 {
     words = rambling(edit rng)
-    var alone = List<Text>(), is_unfinished = Map<Text, Bool>()
+    var alone = List<Text>(), lacks_final_mark = Map<Text, Bool>()
     for turn in words.chunks_by(word => word.speaker == "Ann") {
       speaker = turn[0].speaker
-      before: List<Word> = if is_unfinished.get(speaker) == true {
+      before: List<Word> = if lacks_final_mark.get(speaker) == true {
         [Word { ..turn[0], text: "so" }, Word { ..turn[0], text: "Yes.", speaker: "Cal" }]
       } else {
         []
@@ -122,7 +122,7 @@ test "a turn is tidied the same whatever the other speaker says" (seed: u64, str
 
       alone += tidy(before + turn, strength).kept[before.size..].map(word => word.text)
       last = turn[turn.size - 1].text.trim_suffix(")").trim_suffix("”")
-      is_unfinished[speaker] = not letters(last.last_bytes(1)).is_empty()
+      lacks_final_mark[speaker] = not letters(last.last_bytes(1)).is_empty()
     }
 
     expect tidy(words, strength).kept.map(word => word.text) == alone

@@ -1,6 +1,6 @@
 // A removed word's quotation mark or bracket moves to a kept word of its passage, as in "“Um, go,
-// uh”", or else of the next that has one. This module stops strikes from taking all of those words,
-// which would lose the mark.
+// uh”", or else of the next that has one. Those words are its carriers. This module stops strikes
+// from taking all of them, which would lose the mark.
 
 import ../tidier { Ruling }
 import ./coverage { Coverage, is_valid }
