@@ -3,24 +3,26 @@
 
 pub module
 
-part src/rules
+part src/rules, src/proofs/tidy
 
 import ./english
-import ./src/acknowledgments { drop_turns, find_dropped_turns, is_in_listeners_turn, is_in_reply }
+import ./src/acknowledgments {
+  drop_turns, find_dropped_turns, is_in_listeners_turn, is_in_reply, stays_in_turn,
+}
 import ./src/doubles { is_said_at, may_be_in_double }
 import ./src/draft { Removal }
 import ./src/fillers { has_possible_fillers_marked, may_be_spared }
-import ./src/grounds { has_grounds, kept_flags, reasons_are_automatic }
+import ./src/grounds { has_grounds, have_grounds, kept_flags, reasons_are_automatic }
 import ./src/interruptions { carried_protections }
 import ./src/letters { are_spellings_borne_out }
 import ./src/lexicon { Lexicon, keys_of_each }
 import ./src/meaning { Protection }
 import ./src/negations { has_split_negations_marked }
 import ./src/notes { has_notes_marked }
-import ./src/passages { listed_word_is_on_list }
+import ./src/passages { listed_words_are_on_list }
 import ./src/phrases { is_listed, is_word_of }
 import ./src/punctuation { find_leads, opens_sentence, repaired }
-import ./src/queries { find_queries, guess_lasts, is_guess, is_run_ruled_on, unsettled }
+import ./src/queries { find_queries, guesses_last, is_guess, is_run_ruled_on, unsettled }
 import ./src/reading { describe, describe_breaks, read_tokens }
 import ./src/repeats { is_plain_stutter }
 import ./src/rulings { Review, apply_rulings, is_refused }
@@ -175,131 +177,63 @@ export fn tidy(
   limits: Limits = Limits {},
   rulings: [Ruling] = [],
 ) -> Tidied {
+  // The claims follow "What's proved" in README.md, and use the same names as `tidy_in_steps`.
+  spec lexicon = Lexicon(vocabulary, is_mostly_in_capitals(words))
+  spec tokens = read_tokens(words, lexicon, limits.longest_pause)
+  spec carried = carried_protections(words, tokens, lexicon, limits)
+  spec searched = find_removals(tokens, carried, strength, limits)
+  spec is_dropped = find_dropped_turns(words, tokens, lexicon.acknowledgments)
+  spec automatic = drop_turns(searched, is_dropped)
+  spec at_medium = drop_turns(find_removals(tokens, carried, :medium, limits), is_dropped)
+
+  // What the other claims read from the tokens is true of the words.
+  claim tokens.size == words.size and describe(tokens, words, lexicon, limits.longest_pause)
+  claim describe_breaks(tokens, words, lexicon, limits.longest_pause)
+  claim has_split_negations_marked(tokens, lexicon)
+  claim has_notes_marked(tokens, words)
+  claim has_possible_fillers_marked(tokens, tokens.size, lexicon.fillers)
+  claim are_spellings_borne_out(tokens, words)
+
+  // This first group holds whatever an editor rules.
   claim never panics
   claim terminates
 
-  // The kept words have their own speakers and times, and both lists are in the original order.
+  // Each word is either kept or deleted, in the original order, with its own speaker and times.
+  claim every index in 0..words.size { result.keeps(index) != result.deletes(index) }
+  claim result.is_in_order()
   claim every word in result.kept { word.is_from(words) }
-  claim every at in 1..result.kept.size { result.kept[at - 1].index < result.kept[at].index }
-  claim every at in 1..result.deletions.size {
-    result.deletions[at - 1].index < result.deletions[at].index
-  }
+  claim every deletion in result.deletions { deletion.is_from(words) }
 
   // A kept word's text is the word that was said, with nothing but punctuation around it.
   claim every word in result.kept { is_as_said(word.text, words[word.index].text) }
 
-  // Each word is either kept or deleted.
-  claim every index in 0..words.size {
-    result.kept.any(word => word.index == index)
-      != result.deletions.any(deletion => deletion.index == index)
-  }
-
-  // The other claims speak of the words' tokens. A new speaker always starts a new passage.
-  spec lexicon = Lexicon(vocabulary, is_mostly_in_capitals(words))
-  spec marked = read_tokens(words, lexicon, limits.longest_pause)
-  claim marked.size == words.size and describe(marked, words, lexicon, limits.longest_pause)
-  claim describe_breaks(marked, words, lexicon, limits.longest_pause)
-
-  claim every deletion in result.deletions {
-    deletion.is_from(words) and deletion.stays_in_turn(words)
-  }
-
-  // `unruled` has the automatic deletions, and with no rulings there are just those. `searched` has
-  // all but the acknowledgments.
-  spec protections = carried_protections(words, marked, lexicon, limits)
-  spec searched = find_removals(marked, protections, strength, limits)
-  spec dropped = find_dropped_turns(words, marked, lexicon.acknowledgments)
-  spec unruled = drop_turns(searched, dropped)
-  claim if rulings.is_empty() { result.kept_flags(words.size) == kept_flags(unruled) }
-
-  // An acknowledgment is a listener's word that's on the list, and that wouldn't go anyway.
-  claim every deletion in result.deletions {
-    if deletion.reason == :acknowledgment {
-      is_word_of(marked[deletion.index].key, keys_of_each(vocabulary.acknowledgments))
-        and is_in_listeners_turn(words, marked, deletion.index)
-        and searched[deletion.index] is none
-    }
-  }
-
-  // With no rulings, it takes its whole turn with it.
-  claim every deletion in result.deletions {
-    if rulings.is_empty() and deletion.reason == :acknowledgment {
-      every word in result.kept {
-        not is_one_turn(words, min(word.index, deletion.index), max(word.index, deletion.index))
-      }
-    }
-  }
-
-  // A reply to a finished question or statement is never dropped as an acknowledgment, even if
-  // fillers come between them.
-  claim has_possible_fillers_marked(marked, marked.size, lexicon.fillers)
-  claim every deletion in result.deletions {
-    if is_in_reply(marked, deletion.index) { deletion.reason != :acknowledgment }
-  }
-
-  // Each other automatic reason is borne out by the speaker's own words in that passage.
-  claim every deletion in result.deletions {
-    deletion.reason is (:struck | :acknowledgment)
-      or has_grounds(deletion.removal(), marked, kept_flags(searched), strength)
-  }
-
-  claim every deletion in result.deletions {
-    if deletion.reason == :filler {
-      is_listed(marked, deletion.index, keys_of_each(vocabulary.fillers))
-    }
-  }
-
-  claim every deletion in result.deletions {
-    if deletion.reason == :correction_phrase {
-      is_listed(marked, deletion.index, keys_of_each(vocabulary.corrections))
-    }
-  }
-
-  // A listed double survives, and so does any that was found around a filler or a piece.
-  claim every double in keys_of_each(vocabulary.doubles) {
-    every at in 0..words.size {
-      if is_said_at(marked, at, double) {
-        every deletion in result.deletions { not (at <= deletion.index < at + double.size) }
-      }
-    }
-  }
-
-  claim every deletion in result.deletions { not marked[deletion.index].is_in_double }
-
+  // A negation or a number goes only if the restart repeats it, and a copy is kept in that turn.
   claim every deletion in result.deletions {
     key = key_of(deletion.word.text)
     if lexicon.is_negation(key) or lexicon.is_number(key) { deletion.is_repeated_in_restart(words) }
   }
 
-  // However often the speaker restarts, a copy of each negation and number is kept in that turn.
   claim every index in 0..words.size {
-    if marked[index].is_essential() {
-      result.kept.any(
-        word => marked[word.index].key == marked[index].key
-          and is_one_turn(words, index, word.index)
-      )
-    }
+    if tokens[index].is_essential() { keeps_copy(result.kept, words, tokens, index) }
   }
 
   // Both words of a negation such as "Uh uh." stay.
-  claim has_split_negations_marked(marked, lexicon)
-  claim every deletion in result.deletions { not marked[deletion.index].is_in_split_negation }
+  claim every deletion in result.deletions { not tokens[deletion.index].is_in_split_negation }
 
-  // A note never gains a capital, and one that opens a sentence never gains a mark.
-  claim has_notes_marked(marked, words)
-  claim every word in result.kept { word.keeps_any_note(marked, result.kept_flags(words.size)) }
+  // A listed double survives, and so does any that was found around a filler or a piece.
+  claim every double in keys_of_each(vocabulary.doubles) { result.spares(double, tokens) }
+  claim every deletion in result.deletions { not tokens[deletion.index].is_in_double }
 
-  // A note loses no word.
+  // A note loses no word and gains no capital, and one that opens a sentence gains no mark.
+  claim every word in result.kept { word.keeps_any_note(tokens, result.kept_flags(words.size)) }
   claim every deletion in result.deletions {
-    if marked[deletion.index].is_in_note { is_only_punctuation(deletion.word.text) }
+    if tokens[deletion.index].is_in_note { is_only_punctuation(deletion.word.text) }
   }
 
   // A valid keep leaves only punctuation deleted.
   claim every ruling in rulings {
     if ruling.kind == :keep and 0 <= ruling.first <= ruling.last < words.size {
-      every deletion in result.deletions {
-        if ruling.covers(deletion.index) { is_only_punctuation(deletion.word.text) }
-      }
+      result.deletes_only_punctuation_in(ruling)
     }
   }
 
@@ -310,94 +244,106 @@ export fn tidy(
   }
 
   // A word that strong deletes and medium would keep is queried, until its run is ruled on.
-  spec at_medium = drop_turns(find_removals(marked, protections, :medium, limits), dropped)
   claim every index in 0..words.size {
-    if strength == :strong and unruled[index] is not none and at_medium[index] is none {
+    if strength == :strong and automatic[index] is not none and at_medium[index] is none {
       is_guess(result.queries, index)
-        or is_run_ruled_on(marked, unruled, index, rulings, result.refusals)
+        or is_run_ruled_on(tokens, automatic, index, rulings, result.refusals)
     }
   }
 
-  // With no rulings, a plain filler is always deleted, and a plain stutter is never left in.
+  // The rest are about the automatic tidying. With no rulings, that's all there is.
+  claim if rulings.is_empty() { result.kept_flags(words.size) == kept_flags(automatic) }
+
+  // An acknowledgment is a listener's word that's on the list, and that wouldn't go anyway. It
+  // takes its whole turn with it.
+  claim every deletion in result.deletions {
+    if deletion.reason == :acknowledgment {
+      is_word_of(tokens[deletion.index].key, keys_of_each(vocabulary.acknowledgments))
+        and is_in_listeners_turn(words, tokens, deletion.index)
+        and searched[deletion.index] is none
+        and (not rulings.is_empty() or result.deletes_whole_turn(words, deletion.index))
+    }
+  }
+
+  // A reply to a finished question or statement is never one, even if fillers come between them.
+  claim every deletion in result.deletions {
+    if is_in_reply(tokens, deletion.index) { deletion.reason != :acknowledgment }
+  }
+
+  // Each other reason is borne out by the speaker's own words in that passage, at this strength.
+  claim every deletion in result.deletions { deletion.stays_in_turn(words) }
+  claim every deletion in result.deletions {
+    if deletion.reason == :filler {
+      is_listed(tokens, deletion.index, keys_of_each(vocabulary.fillers))
+    } else if deletion.reason == :correction_phrase {
+      is_listed(tokens, deletion.index, keys_of_each(vocabulary.corrections))
+    }
+  }
+
+  claim every deletion in result.deletions {
+    deletion.reason is (:struck | :acknowledgment)
+      or has_grounds(deletion.removal(), tokens, kept_flags(searched), strength)
+  }
+
+  // A plain filler is always deleted.
   claim every word in result.kept {
-    token = marked[word.index]
     if rulings.is_empty()
-        and is_ordinary(marked, word.index, lexicon)
-        and keys_of_each(vocabulary.fillers).has([token.key])
-        and not keys_of_each(vocabulary.ambiguous).has([token.key]) {
-      may_be_spared(marked, word.index)
+        and is_ordinary(tokens, word.index, lexicon)
+        and keys_of_each(vocabulary.fillers).has([tokens[word.index].key])
+        and not keys_of_each(vocabulary.ambiguous).has([tokens[word.index].key]) {
+      may_be_spared(tokens, word.index)
     }
   }
 
-  claim are_spellings_borne_out(marked, words)
+  // A plain stutter always loses a copy.
   claim every at in 1..words.size {
     if rulings.is_empty()
-        and is_ordinary(marked, at - 1, lexicon)
-        and is_plain_stutter(marked[at - 1], marked[at]) {
+        and is_ordinary(tokens, at - 1, lexicon)
+        and is_plain_stutter(tokens[at - 1], tokens[at]) {
       result.deletions.any(deletion => at - 1 <= deletion.index <= at)
     }
   }
 
-  indexed = Lexicon(vocabulary, is_mostly_in_capitals(words))
-  tokens = read_tokens(words, indexed, limits.longest_pause)
-  carried = carried_protections(words, tokens, indexed, limits)
-  found = find_removals(tokens, carried, strength, limits)
-  proof reasons_are_automatic(found, tokens, strength)
-  is_dropped = find_dropped_turns(words, tokens, indexed.acknowledgments)
-  prove every first in 0..words.size {
-    every last in 0..words.size {
-      if is_one_turn(words, first, last) { is_dropped[first] == is_dropped[last] }
-    }
-  }
+  tidy_in_steps(words, strength, vocabulary, limits, rulings)
+}
 
-  automatic = drop_turns(found, is_dropped)
-  prove every at, entry in automatic {
-    (entry?.reason != :filler or tokens[at].is_filler)
-      and (entry?.reason != :correction_phrase or tokens[at].is_correction)
-      and (entry?.reason != :acknowledgment or is_dropped[at])
-      and entry?.reason != :struck
-  }
+// This is inline so that the claims of `tidy` are proved of these steps, and needn't be repeated.
+inline fn tidy_in_steps(
+  words: [Word],
+  strength: Strength,
+  vocabulary: Vocabulary,
+  limits: Limits,
+  rulings: [Ruling],
+) -> Tidied {
+  // Read the words, and decide what goes automatically.
+  lexicon = Lexicon(vocabulary, is_mostly_in_capitals(words))
+  tokens = read_tokens(words, lexicon, limits.longest_pause)
+  carried = carried_protections(words, tokens, lexicon, limits)
+  searched = find_removals(tokens, carried, strength, limits)
+  is_dropped = find_dropped_turns(words, tokens, lexicon.acknowledgments)
+  spec before_dropping = searched
+  automatic = drop_turns(searched, is_dropped)
+  proof automatic_is_sound(tokens, before_dropping, is_dropped, automatic, strength)
 
-  exceeds_medium = compare_with_medium(tokens, carried, is_dropped, automatic, strength, limits)
-  prove are_sound(automatic, tokens)
+  // Apply the editor's rulings, and keep the queries that they don't settle.
   Review { removals, accepted, refusals } = apply_rulings(tokens, automatic, rulings)
-  prove are_sound(removals, tokens)
+  exceeds_medium = compare_with_medium(tokens, carried, is_dropped, automatic, strength, limits)
   raised = find_queries(words, tokens, automatic, exceeds_medium)
   queries = unsettled(raised, accepted, words.size)
-  prove every index in 0..words.size {
-    if automatic[index] is not none and exceeds_medium[index] {
-      is_guess(queries, index) or is_run_ruled_on(tokens, automatic, index, rulings, refusals)
-    }
-  } by {
-    guess_lasts(tokens, automatic, index, raised, queries, rulings, accepted, refusals)
-  }
 
+  // Write out the words that are left, and the reasons for the others.
   kept = kept_words(words, tokens, removals)
-
-  prove every at, token in tokens {
-    if token.is_correction { is_word_of(token.key, lexicon.corrections.listed) }
-  } by {
-    listed_word_is_on_list(tokens, at, lexicon.corrections.listed)
-  }
-
-  prove every at, word in words { tokens[at].key == key_of(word.text) }
-  prove every index in 0..words.size {
-    if tokens[index].is_essential() {
-      kept.any(
-        word => tokens[word.index].key == tokens[index].key
-          and is_one_turn(words, index, word.index)
-      )
-    }
-  } by {
-    spec last = last_copy(removals, tokens, index)
-    prove is_one_turn(words, index, last)
-    prove if tokens[index].is_essential() { removals[last] is none }
-    prove if tokens[index].is_essential() { kept.any(word => word.index == last) }
-  }
-
   tidied = Tidied { kept, deletions: deleted_words(words, removals), queries, refusals }
+
+  // The rest only guides the prover.
+  prove are_sound(removals, tokens)
+  prove every at, word in words { tokens[at].key == key_of(word.text) }
   prove tidied.kept_flags(words.size) == kept_flags(removals)
   prove every deletion in tidied.deletions { removals[deletion.index] == deletion.removal() }
+  proof turns_go_whole(words, tokens, is_dropped)
+  proof copies_are_kept(words, tokens, removals, tidied.kept)
+  proof listed_words_are_on_list(tokens, lexicon.corrections.listed)
+  proof guesses_last(tokens, automatic, raised, tidied.queries, rulings, accepted, tidied.refusals)
   tidied
 }
 

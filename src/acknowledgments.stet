@@ -283,7 +283,7 @@ spec fn finishes_turn(tokens: [Token], last: Int, end: Int) -> Bool {
     }
 }
 
-spec fn stays_in_turn(tokens: [Token], first: Int, end: Int) -> Bool {
+pub spec fn stays_in_turn(tokens: [Token], first: Int, end: Int) -> Bool {
   0 <= first and end <= tokens.size and every at in first + 1..end { not tokens[at].starts_turn }
 }
 

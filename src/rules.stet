@@ -2,6 +2,47 @@
 
 part of tidier
 
+spec fn Tidied.keeps(self, index: Int) -> Bool { @kept.any(word => word.index == index) }
+
+spec fn Tidied.deletes(self, index: Int) -> Bool {
+  @deletions.any(deletion => deletion.index == index)
+}
+
+spec fn Tidied.is_in_order(self) -> Bool {
+  (every at in 1..@kept.size { @kept[at - 1].index < @kept[at].index })
+    and every at in 1..@deletions.size { @deletions[at - 1].index < @deletions[at].index }
+}
+
+// This word is kept, or else the same word is, later in its turn.
+spec fn keeps_copy(kept: [KeptWord], words: [Word], tokens: [Token], index: Int) -> Bool {
+  0 <= index < tokens.size and any word in kept {
+    word.index < tokens.size
+      and tokens[word.index].key == tokens[index].key
+      and is_one_turn(words, index, word.index)
+  }
+}
+
+// No word of this double is deleted, wherever it's said.
+spec fn Tidied.spares(self, double: [Text], tokens: [Token]) -> Bool {
+  every at in 0..tokens.size {
+    if is_said_at(tokens, at, double) {
+      every deletion in @deletions { not (at <= deletion.index < at + double.size) }
+    }
+  }
+}
+
+spec fn Tidied.deletes_only_punctuation_in(self, ruling: Ruling) -> Bool {
+  every deletion in @deletions {
+    if ruling.covers(deletion.index) { is_only_punctuation(deletion.word.text) }
+  }
+}
+
+spec fn Tidied.deletes_whole_turn(self, words: [Word], index: Int) -> Bool {
+  every word in @kept {
+    not is_one_turn(words, min(word.index, index), max(word.index, index))
+  }
+}
+
 spec fn KeptWord.is_from(self, words: [Word]) -> Bool {
   word = words.get(@index) else return false
   @speaker == word.speaker and @start == word.start and @end == word.end

@@ -95,7 +95,8 @@ proof fn sparing_extends(tokens: [Token], earlier: [Token], start: Int, end: Int
   }
 }
 
-pub proof fn listed_word_is_on_list(tokens: [Token], index: Int, listed: [List<Text>]) {
-  require 0 <= index < tokens.size
-  claim if is_listed(tokens, index, listed) { is_word_of(tokens[index].key, listed) }
+pub proof fn listed_words_are_on_list(tokens: [Token], listed: [List<Text>]) {
+  claim every at, token in tokens {
+    if is_listed(tokens, at, listed) { is_word_of(token.key, listed) }
+  }
 }

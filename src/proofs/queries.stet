@@ -1,10 +1,9 @@
 part of queries
 
 // A guess is only dropped for a ruling on its run.
-pub proof fn guess_lasts(
+pub proof fn guesses_last(
   tokens: [Token],
   removals: [Removal?],
-  index: Int,
   raised: [Query],
   left: [Query],
   rulings: [Ruling],
@@ -16,7 +15,9 @@ pub proof fn guess_lasts(
   }
 
   require every ruling in accepted { rulings.has(ruling) and not is_refused(ruling, refusals) }
-  claim if is_in_guessed_run(raised, tokens, removals, index) {
-    is_guess(left, index) or is_run_ruled_on(tokens, removals, index, rulings, refusals)
+  claim every index in 0..tokens.size {
+    if is_in_guessed_run(raised, tokens, removals, index) {
+      is_guess(left, index) or is_run_ruled_on(tokens, removals, index, rulings, refusals)
+    }
   }
 }
