@@ -1,7 +1,7 @@
 // Two clauses aren't run together just because one ends as the next begins.
 
-import tidier { Strength, tidy }
-import ./helpers { spoken, tidied }
+import tidier { Strength }
+import ./helpers { outcome_of, tidied }
 
 test "a repeat stays across a semicolon or a colon" {
   strength = each(Strength.all)
@@ -28,7 +28,7 @@ test "no kind of start goes across a semicolon or a colon, wherever that's writt
 
   mark = each(";", ":", "；", "：")
   between = each("_", " _", " uh_", ", uh _", "_ uh,", ", um_ uh,", ", you know_", "_—", " _ --")
-  deletions = tidy(spoken("{start}{between.replace("_", mark)} {restart}."), strength).deletions
+  deletions = outcome_of("{start}{between.replace("_", mark)} {restart}.", strength).deletions
   expect deletions.all(deletion => deletion.reason is :filler | :punctuation)
   expect tidied("{start}, {restart}.", :strong).words().count() <= restart.words().count() + 1
 }

@@ -1,6 +1,6 @@
 import random
-import tidier { Strength, Vocabulary, tidy }
-import ./helpers { expect_as_said, heard, spoken, tidied }
+import tidier { Strength, Vocabulary }
+import ./helpers { expect_as_said, listening, outcome_of, tidied }
 
 test "a listed double survives at every strength" {
   script = each(
@@ -24,7 +24,7 @@ test "a double survives a stumble in its middle" {
 
 test "a double that holds a filler survives a stumble too" {
   stumble = each(",", "--", "h-", "um", ", um, h-")
-  kept = tidy(spoken("uh {stumble} huh"), each(Strength.all)).kept
+  kept = outcome_of("uh {stumble} huh", each(Strength.all)).kept
   expect kept.map(word => word.index) == [0, stumble.words().count() + 1]
 }
 
@@ -44,7 +44,7 @@ test "every English double survives any stumbles inside it" (seed: u64, strength
       script += " {part}"
     }
 
-    deleted = tidy(spoken(script), strength).deletions.map(deletion => deletion.word.text)
+    deleted = outcome_of(script, strength).deletions.map(deletion => deletion.word.text)
     lost = deleted.filter(text => parts.has(text.trim_chars(ascii_set(",."))))
     expect "{script} loses {lost.join(" ")}" == "{script} loses "
   }
@@ -99,7 +99,7 @@ test "a double survives though its last word could be a piece before a dash" {
 
 test "a yes that begins with “um” stays whole" {
   script = "Were you there? | {each("Um hum.", "Um hmm.")}"
-  expect_as_said(script, heard(script, each(Strength.all)))
+  expect_as_said(script, outcome_of(script, each(Strength.all), listening()))
 }
 
 const yeses: List<(Text, Text)> = [("uh", "huh"), ("um", "hum"), ("um", "hmm")]

@@ -1,5 +1,5 @@
 import tidier { Deletion, KeptWord, Strength, Vocabulary, Word, tidy }
-import ./helpers { interruptions, spoken, tidied }
+import ./helpers { interruptions, outcome_of, spoken, tidied }
 
 test "a filler is deleted with its reason, and the other words keep their speakers and times" {
   words = spoken("we um left | good")
@@ -15,14 +15,14 @@ test "a filler is deleted with its reason, and the other words keep their speake
 }
 
 test "the text has a line for each turn that has words left" {
-  expect tidy(spoken("We left. | Um. | At noon. | Good."), :light).text()
+  expect outcome_of("We left. | Um. | At noon. | Good.", :light).text()
     == "Ann: We left. At noon.\nBob: Good."
   expect tidy([Word { text: "Hi.", speaker: "", start: 0s, end: 1s }], :light).text() == "Hi."
-  expect tidy(spoken(each("", "uh, um")), :light).text() == ""
+  expect outcome_of(each("", "uh, um"), :light).text() == ""
 }
 
 test "a filler that is also ordinary speech has to be set off" {
-  expect tidy(spoken("It was, you know, like, big."), :light).deletions.map(word => word.index)
+  expect outcome_of("It was, you know, like, big.", :light).deletions.map(word => word.index)
     == [2, 3, 4]
 
   script = each(
@@ -69,12 +69,11 @@ const dividers: List<Text> = [". ", "? ", " | ", " ~ ", " [coughs] ", " (so) ", 
 test "a filler in capitals goes only from a transcript that's in capitals" {
   acronyms = each("ER", "UM, ER", "ER, ICU")
   script = "we took her in{each(dividers)}{acronyms}{each(dividers)}they let her go"
-  expect tidy(spoken(script), :light).deletions.is_empty()
+  expect outcome_of(script, :light).deletions.is_empty()
 
   // Notes and names can have lower case even there.
   capitals = script.upper_ascii().replace("COUGHS", "coughs").replace("HER GO", "McCOY GO")
-  expect tidy(spoken(capitals), :light).deletions.size
-    == acronyms.count("ER") + acronyms.count("UM")
+  expect outcome_of(capitals, :light).deletions.size == acronyms.count("ER") + acronyms.count("UM")
 }
 
 test "an ambiguous filler stays if only a note or a silence comes between it and its clause" {
@@ -103,7 +102,7 @@ test "an interruption makes no difference to whether an ambiguous filler goes" {
   )
 
   gap = each([""] + interruptions)
-  deletions = tidy(spoken("{before} {gap} you know, today."), :light).deletions
+  deletions = outcome_of("{before} {gap} you know, today.", :light).deletions
   expect deletions.any(deletion => deletion.word.text == "know,") == goes
 }
 

@@ -1,5 +1,5 @@
 import random
-import tidier { Ruling, Strength, Tidied, Vocabulary, Word, tidy }
+import tidier { Limits, Ruling, Strength, Tidied, Vocabulary, Word, tidy }
 
 // What can come between two words of a script without adding to what their speaker said.
 pub const interruptions: List<Text> = [
@@ -37,26 +37,32 @@ pub fn spoken(script: Str) -> List<Word> {
   words
 }
 
-// Returns the kept words of a script on one line, without their speakers.
+// Tidies a script. The other arguments are those of `tidy`.
+pub fn outcome_of(
+  script: Str,
+  strength: Strength = :medium,
+  vocabulary: Vocabulary = Vocabulary {},
+  limits: Limits = Limits {},
+  rulings: [Ruling] = [],
+) -> Tidied {
+  tidy(spoken(script), strength, vocabulary, limits, rulings)
+}
+
+// Returns just the kept words of that outcome.
 pub fn tidied(
   script: Str,
   strength: Strength = :medium,
   vocabulary: Vocabulary = Vocabulary {},
+  limits: Limits = Limits {},
+  rulings: [Ruling] = [],
 ) -> Text {
-  words_in(tidy(spoken(script), strength, vocabulary))
+  words_in(outcome_of(script, strength, vocabulary, limits, rulings))
 }
 
 pub const usual: List<Text> = ["mm-hm", "right", "yes", "I see"]
 
-// Tidies a script with a list of acknowledgments.
-pub fn heard(
-  script: Str,
-  strength: Strength,
-  listed: [Text] = usual,
-  rulings: [Ruling] = [],
-) -> Tidied {
-  tidy(spoken(script), strength, Vocabulary { acknowledgments: listed }, rulings: rulings)
-}
+// Returns the English vocabulary with a list of acknowledgments.
+pub fn listening(listed: [Text] = usual) -> Vocabulary { Vocabulary { acknowledgments: listed } }
 
 pub fn expect_as_said(script: Str, outcome: Tidied) {
   expect outcome.kept.map(word => word.text) == spoken(script).map(word => word.text)
@@ -67,15 +73,12 @@ pub fn expect_outcome(outcome: Tidied, words: Str, queries: Str = "") {
   expect words_in(outcome) == words and queries_in(outcome) == queries
 }
 
+// Puts the kept words on one line, without their speakers.
 pub fn words_in(outcome: Tidied) -> Text { outcome.kept.map(word => word.text).join(" ") }
 
 // Lists the queries, as in "guess 0-4, guess 7-8".
 pub fn queries_in(outcome: Tidied) -> Text {
   outcome.queries.map(query => "{query.kind.name} {query.first}-{query.last}").join(", ")
-}
-
-pub fn ruled(script: Str, rulings: [Ruling], strength: Strength = :medium) -> Tidied {
-  tidy(spoken(script), strength, rulings: rulings)
 }
 
 pub fn keep(first: Int, last: Int) -> Ruling { Ruling { kind: :keep, first, last } }

@@ -3,7 +3,7 @@
 
 import random
 import tidier { Strength, tidy }
-import ./helpers { interruptions, pauses, spoken, tidied }
+import ./helpers { interruptions, outcome_of, pauses, spoken, tidied }
 
 test "a negation or a number that's taken back past an interruption doesn't return" {
   gap = each("[coughs]", "[Door slams.]", "~", "| Mm-hm. |")
@@ -12,7 +12,7 @@ test "a negation or a number that's taken back past an interruption doesn't retu
     "It was twenty {gap} two cars, I mean, two cars.",
   )
 
-  expect tidy(spoken(script), each(Strength.all)).deletions.is_empty()
+  expect outcome_of(script, each(Strength.all)).deletions.is_empty()
 }
 
 test "a silence of 5 seconds doesn't end the protection" {
@@ -40,7 +40,7 @@ test "a note that's joined to a negation doesn't end its protection" {
 
 test "a bracket that's never matched doesn't end the protection" {
   script = each("He was not] guilty, I mean, guilty.", "He was [not ~ guilty, I mean, guilty.")
-  expect tidy(spoken(script), :strong).deletions.is_empty()
+  expect outcome_of(script, :strong).deletions.is_empty()
 }
 
 test "a note doesn't make a sentence end of an abbreviation's period" {

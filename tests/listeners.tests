@@ -2,8 +2,8 @@
 // each generated word by its letters, and calls none of the package's helpers.
 
 import random
-import tidier { Deletion, Strength, Vocabulary, Word, tidy }
-import ./helpers { spoken }
+import tidier { Deletion, Strength, Word, tidy }
+import ./helpers { listening, spoken }
 
 const listed: List<Text> = ["right", "I see", "I", "see you", "um yes", "no", "two", "ha", "nods"]
 
@@ -104,7 +104,7 @@ test "the model's turns go whole, and nothing else changes" (seed: u64, strength
     expected.queries.retain(query => not is_dropped[query.first])
 
     // The model in reviews.tests has the queries on a dropped turn.
-    var outcome = tidy(words, strength, Vocabulary { acknowledgments: listed })
+    var outcome = tidy(words, strength, listening(listed))
     outcome.queries.retain(query => not is_dropped[query.first])
     expect outcome == expected
   }

@@ -1,7 +1,9 @@
 // A tidy version mustn't affirm what the speaker denied, or deny what they affirmed.
 
 import tidier { Strength, Vocabulary, tidy }
-import ./helpers { expect_as_said, expect_outcome, heard, queries_in, spoken, tidied }
+import ./helpers {
+  expect_as_said, expect_outcome, listening, outcome_of, queries_in, spoken, tidied,
+}
 
 test "a correction that leaves out the negation before its start is left in" {
   denial = each("It is not", "It isn't", "It was never", "It is, uh, hardly")
@@ -30,7 +32,7 @@ test "a statement isn't reversed by a start that's unfinished, far off or past a
     "It was twenty... two cars, I mean, two cars.",
   )
 
-  outcome = heard(script, each(Strength.all))
+  outcome = outcome_of(script, each(Strength.all))
   expect_as_said(script, outcome)
 
   at = script.cut_text("I mean").0.words().count()
@@ -38,7 +40,8 @@ test "a statement isn't reversed by a start that's unfinished, far off or past a
 }
 
 test "a negation protects past a dash and a listener" {
-  expect heard("He was not— | Mm-hm. | guilty, I mean, guilty.", each(Strength.all)).text()
+  script = "He was not— | Mm-hm. | guilty, I mean, guilty."
+  expect outcome_of(script, each(Strength.all), listening()).text()
     == "Ann: He was not— guilty, I mean, guilty."
 }
 
@@ -50,7 +53,7 @@ test "a start that's all said again goes if its clause has no negation" {
 
 test "a negation doesn't hold up a correction that's about something else" {
   expect tidied("I didn't fly to Boston, sorry, to Reno.") == "I didn't fly to Reno."
-  expect queries_in(heard("I didn't fly to Boston, sorry, to Reno.", :medium)) == "guess 3-5"
+  expect queries_in(outcome_of("I didn't fly to Boston, sorry, to Reno.", :medium)) == "guess 3-5"
   expect tidied("I don't go to a, I mean, to the bar.") == "I don't go to the bar."
   expect tidied("No, we left, I mean, we left early.") == "No, we left early."
   expect tidied("It's not my fault, uh, my fault.") == "It's not my fault."
@@ -189,12 +192,12 @@ test "a known limit: a negation before a comma isn't seen" {
 
 test "a known limit: a negation isn't seen from a start that has a piece" {
   script = "I don't think he wa-, I mean, he was drunk."
-  outcome = tidy(spoken(script), each(:medium, :strong))
+  outcome = outcome_of(script, each(:medium, :strong))
   expect_outcome(outcome, "I don't think he was drunk.", "guess 3-6")
 }
 
 test "a known limit: a comma inside an aside hides a negation" {
   script = "He was not (coughs, sighs) guilty, I mean, guilty."
-  outcome = tidy(spoken(script), each(:medium, :strong))
+  outcome = outcome_of(script, each(:medium, :strong))
   expect_outcome(outcome, "He was not (coughs, sighs) guilty.")
 }

@@ -2,7 +2,7 @@
 
 import random
 import tidier { Strength, Vocabulary }
-import ./helpers { heard, queries_in, tidied, words_in }
+import ./helpers { outcome_of, queries_in, tidied, words_in }
 
 // No two are equal, and most share words.
 const amounts: List<Text> = [
@@ -89,7 +89,7 @@ test "a measurement that repeats itself goes only at strong, with a query" {
   expect tidied(script, each(:light, :medium)) == script
   expect tidied("The room was ten feet by ten feet, uh, ten feet by eight feet.") == script
 
-  outcome = heard(script, :strong)
+  outcome = outcome_of(script, :strong)
   expect words_in(outcome) == "The room was ten feet by eight feet."
   expect queries_in(outcome) == "guess 3-5"
 }
@@ -127,7 +127,7 @@ test "a repeat that holds a number goes unqueried only if something parts it fro
 
     expect (script, tidied(script)) == (script, "{phrase} {phrase} hand")
 
-    outcome = heard(script, :strong)
+    outcome = outcome_of(script, :strong)
     expect words_in(outcome) == "{phrase} hand" and queries_in(outcome).starts_with("guess 0-")
   }
 }

@@ -1,5 +1,5 @@
-import tidier { Strength, tidy }
-import ./helpers { spoken, tidied }
+import tidier { Strength }
+import ./helpers { outcome_of, tidied }
 
 test "the marks that set a filler off go with it" {
   expect tidied("We bought, uh, a car.") == "We bought a car."
@@ -98,7 +98,7 @@ test "punctuation never moves to another speaker's word" {
 
 test "punctuation that's listed as a word joins the word before it" {
   expect tidied("We bought , uh , a car -- a red one .") == "We bought a car -- a red one."
-  expect tidy(spoken("Yes ."), :light).deletions.map(deletion => deletion.reason) == [:punctuation]
+  expect outcome_of("Yes .", :light).deletions.map(deletion => deletion.reason) == [:punctuation]
 }
 
 test "one number, or an echo from another sentence, doesn't hold a filler's comma" {

@@ -1,6 +1,8 @@
 import random
 import tidier { Limits, Strength, tidy }
-import ./helpers { expect_as_said, expect_outcome, heard, interruptions, pauses, spoken, tidied }
+import ./helpers {
+  expect_as_said, expect_outcome, interruptions, listening, outcome_of, pauses, spoken, tidied,
+}
 
 test "stutters go at every strength" {
   strength = each(Strength.all)
@@ -17,7 +19,7 @@ test "a repeated phrase goes from medium up, even with stutters inside it" {
 }
 
 test "a deletion says where the speaker restarted and which word repeats it" {
-  deletions = tidy(spoken("Hi. | we went, we went h- home"), :medium).deletions
+  deletions = outcome_of("Hi. | we went, we went h- home", :medium).deletions
   expect deletions.map(word => (word.index, word.reason, word.restart, word.repeated_at)) == [
     (1, :repetition, some(3), some(3)),
     (2, :repetition, some(3), some(4)),
@@ -36,7 +38,7 @@ test "nothing is matched across speakers, sentences, quotes or a long pause" {
     "( go ) ( go )",
     "okay ~ okay",
   )
-  expect tidy(spoken(script), :strong).deletions.is_empty()
+  expect outcome_of(script, :strong).deletions.is_empty()
 }
 
 test "words that only look repeated stay" {
@@ -142,7 +144,7 @@ test "a spelling goes on past a filler, a note, a silence or a listener" {
     ("Um, I, uh, I think so.", "I think so."),
   )
 
-  expect heard(script, strength).text() == "Ann: {expected}"
+  expect outcome_of(script, strength, listening()).text() == "Ann: {expected}"
 
   var words = spoken("It's H A W A I I.")
   for edit word in words[4..] {
@@ -181,7 +183,7 @@ test "no hesitation or interruption costs a spelling a letter" (seed: u64, stren
       if rng.below(3) == 0 { script += hesitations[rng.below(hesitations.size)] }
     }
 
-    lost = heard(script, strength).deletions
+    lost = outcome_of(script, strength, listening()).deletions
       .map(deletion => deletion.word.text)
       .filter(text => alphabet.has(text.first_bytes(1)))
     expect "{script} loses {lost.join(" ")}" == "{script} loses "
@@ -230,11 +232,11 @@ test "a stutter on a word of one letter goes unless it's part of a spelling" {
 }
 
 test "a known limit: a stop on a filler ends a spelling" {
-  expect_outcome(tidy(spoken("It's H A W, uh. A I I."), each(Strength.all)), "It's H A W. A I.")
+  expect_outcome(outcome_of("It's H A W, uh. A I I.", each(Strength.all)), "It's H A W. A I.")
 }
 
 test "a known limit: a stutter after a letter and a filler is taken for a spelling" {
-  outcome = tidy(spoken("We took plan B, um, I, I think."), each(Strength.all))
+  outcome = outcome_of("We took plan B, um, I, I think.", each(Strength.all))
   expect_outcome(outcome, "We took plan B I, I think.", "repeat_left_in 5-6")
 }
 

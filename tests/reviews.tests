@@ -3,7 +3,7 @@
 
 import random
 import tidier { Objection, Reason, Refusal, Ruling, Strength, Tidied, Vocabulary, Word, tidy }
-import ./helpers { queries_in, random_rulings, spoken, strike }
+import ./helpers { listening, queries_in, random_rulings, spoken, strike }
 
 const sayings: List<Text> = [
   "we", "we", "go", "it", "it", "the", "th-", "we go", "um", "you know", "I mean", "I mean",
@@ -214,7 +214,7 @@ test "they're the model's where a listener acknowledges too" (seed: u64, strengt
 
     words = spoken(script) + rambling(edit rng)
     rulings = random_rulings(edit rng, words.size)
-    expect_as_modeled(words, strength, Vocabulary { acknowledgments: listed }, rulings)
+    expect_as_modeled(words, strength, listening(listed), rulings)
   }
 }
 

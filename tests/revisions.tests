@@ -1,12 +1,12 @@
-import tidier { Strength, Vocabulary, tidy }
-import ./helpers { spoken, tidied }
+import tidier { Strength, Vocabulary }
+import ./helpers { outcome_of, tidied }
 
 const meeting = "we went to, uh, we went to the, I mean, to a meeting."
 
 test "the spec's example" {
   expect tidied(meeting, :light) == "we went to, we went to the, I mean, to a meeting."
   expect tidied(meeting, each(:medium, :strong)) == "we went to a meeting."
-  expect tidy(spoken(meeting), :medium).deletions.map(word => (word.index, word.reason)) == [
+  expect outcome_of(meeting, :medium).deletions.map(word => (word.index, word.reason)) == [
     (0, :repetition),
     (1, :repetition),
     (2, :repetition),
@@ -34,13 +34,13 @@ test "a finished statement isn't taken for a false start at medium" {
   )
 
   expect tidied(script) == script
-  expect tidy(spoken(script), :medium).deletions.is_empty()
+  expect outcome_of(script, :medium).deletions.is_empty()
 }
 
 test "only the filler goes between a finished statement and a correction phrase" {
   script = "I love the city, uh, I mean, the food is great."
   expect tidied(script) == "I love the city, I mean, the food is great."
-  expect tidy(spoken(script), :medium).deletions.map(word => (word.index, word.reason))
+  expect outcome_of(script, :medium).deletions.map(word => (word.index, word.reason))
     == [(4, :filler)]
 }
 
@@ -153,7 +153,7 @@ test "a phrase in both lists is a filler only where it has nothing to correct" {
 
 test "one speaker can't correct another" {
   script = each("to the, | I mean, to a show", "to the, I mean, | to a show")
-  expect tidy(spoken(script), :strong).deletions.is_empty()
+  expect outcome_of(script, :strong).deletions.is_empty()
 }
 
 test "a correction phrase doesn't make a stutter of the word before it" {

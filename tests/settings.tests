@@ -1,7 +1,7 @@
 // What a caller changes by giving a list or a limit of their own.
 
 import tidier { Limits, Strength, Vocabulary, tidy }
-import ./helpers { expect_outcome, spoken }
+import ./helpers { expect_outcome, outcome_of, spoken }
 
 test "the caller sets how long a silence a match may cross" {
   strength = each(Strength.medium, Strength.strong)
@@ -20,37 +20,37 @@ test "the caller sets how long a silence a match may cross" {
 test "the caller's titles are used" {
   strength = each(Strength.medium, Strength.strong)
   script = "Ask Hr. Berg, I mean, Hr. Lund."
-  expect_outcome(tidy(spoken(script), strength), script, "correction_left_in 3-4")
+  expect_outcome(outcome_of(script, strength), script, "correction_left_in 3-4")
 
-  outcome = tidy(spoken(script), strength, Vocabulary { titles: ["Hr"] })
+  outcome = outcome_of(script, strength, Vocabulary { titles: ["Hr"] })
   expect_outcome(outcome, "Ask Hr. Lund.", "guess 1-4")
 }
 
 test "the caller's hinges are used" {
   strength = each(Strength.all)
   script = "I told you you would win."
-  expect_outcome(tidy(spoken(script), strength), script, "repeat_left_in 2-3")
-  expect_outcome(tidy(spoken(script), strength, Vocabulary { hinges: [] }), "I told you would win.")
+  expect_outcome(outcome_of(script, strength), script, "repeat_left_in 2-3")
+  expect_outcome(outcome_of(script, strength, Vocabulary { hinges: [] }), "I told you would win.")
 }
 
 test "the caller's lead-ins are used" {
   script = "We walked to, I mean, we drove home."
-  outcome = tidy(spoken(script), :medium, Vocabulary { lead_ins: [] })
+  outcome = outcome_of(script, :medium, Vocabulary { lead_ins: [] })
   expect_outcome(outcome, script, "correction_left_in 3-4")
 }
 
 test "a caller's filler has to be set off only if it's listed as ambiguous" {
   strength = each(Strength.all)
   script = "It was so big."
-  expect_outcome(tidy(spoken(script), strength, Vocabulary { fillers: ["so"] }), script)
+  expect_outcome(outcome_of(script, strength, Vocabulary { fillers: ["so"] }), script)
 
-  outcome = tidy(spoken(script), strength, Vocabulary { fillers: ["so"], ambiguous: [] })
+  outcome = outcome_of(script, strength, Vocabulary { fillers: ["so"], ambiguous: [] })
   expect_outcome(outcome, "It was big.")
 }
 
 test "a filler stays in a double only while that double is listed" {
   strength = each(Strength.all)
   script = "Um, hmm, maybe."
-  expect_outcome(tidy(spoken(script), strength), script)
-  expect_outcome(tidy(spoken(script), strength, Vocabulary { doubles: [] }), "Hmm, maybe.")
+  expect_outcome(outcome_of(script, strength), script)
+  expect_outcome(outcome_of(script, strength, Vocabulary { doubles: [] }), "Hmm, maybe.")
 }

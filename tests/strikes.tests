@@ -1,19 +1,19 @@
 import tidier { Objection, Refusal, Ruling, Strength }
-import ./helpers { keep, queries_in, ruled, strike, words_in }
+import ./helpers { keep, outcome_of, queries_in, strike, tidied, words_in }
 
 fn expect_refusal(script: Str, ruling: Ruling, reason: Objection, others: List<Ruling> = []) {
-  var expected = ruled(script, others)
+  var expected = outcome_of(script, rulings: others)
   expected.refusals = [Refusal { ruling, reason }]
-  expect ruled(script, others + [ruling]) == expected
+  expect outcome_of(script, rulings: others + [ruling]) == expected
 }
 
 test "a strike deletes its words with its own reason, and drops the query" {
-  outcome = ruled("We left on Tuesday, I mean, Wednesday.", [strike(3, 5)])
+  outcome = outcome_of("We left on Tuesday, I mean, Wednesday.", rulings: [strike(3, 5)])
   expect words_in(outcome) == "We left on Wednesday." and outcome.queries.is_empty()
   expect outcome.deletions.map(deletion => deletion.reason) == [:struck, :struck, :struck]
   expect outcome.deletions[0].reason.description == "struck by the editor"
 
-  repeat = ruled("Where were you on, on the night?", [strike(3, 3)])
+  repeat = outcome_of("Where were you on, on the night?", rulings: [strike(3, 3)])
   expect words_in(repeat) == "Where were you on the night?" and repeat.queries.is_empty()
 }
 
@@ -24,23 +24,23 @@ test "words that are already deleted keep their reasons, and can't get a strike 
     ("“Um, go.”", strike(0, 0)),
   )
 
-  var expected = ruled(script, [])
+  var expected = outcome_of(script)
   expected.queries = []
-  expect ruled(script, [ruling]) == expected
+  expect outcome_of(script, rulings: [ruling]) == expected
 }
 
 test "a strike causes no further matching, and raises no query" {
   script = "I never talked to, | Okay. | I never talked to anybody."
-  expect words_in(ruled(script, [strike(4, 4)], each(Strength.all)))
+  expect tidied(script, each(Strength.all), rulings: [strike(4, 4)])
     == "I never talked to, I never talked to anybody."
 
-  outcome = ruled("We saw the big the dog.", [strike(3, 3)], :light)
+  outcome = outcome_of("We saw the big the dog.", :light, rulings: [strike(3, 3)])
   expect words_in(outcome) == "We saw the the dog." and outcome.queries.is_empty()
 }
 
 test "a refused ruling doesn't stop the others" {
-  outcome =
-    ruled("Basically, we left, honestly.", [strike(0, 0), strike(3, 3), keep(3, 9), strike(2, 1)])
+  rulings = [strike(0, 0), strike(3, 3), keep(3, 9), strike(2, 1)]
+  outcome = outcome_of("Basically, we left, honestly.", rulings: rulings)
   expect words_in(outcome) == "We left."
   expect outcome.refusals == [
     Refusal { ruling: strike(2, 1), reason: :backward },
@@ -52,13 +52,13 @@ test "a keep beats a strike that overlaps it, in any order" {
   var rulings: List<Ruling> = [strike(0, 0)]
   rulings.insert(each(0..2), strike(3, 3))
   rulings.insert(each(0..3), keep(2, 3))
-  outcome = ruled("Basically, we left, honestly.", rulings)
+  outcome = outcome_of("Basically, we left, honestly.", rulings: rulings)
   expect words_in(outcome) == "We left, honestly."
   expect outcome.refusals == [Refusal { ruling: strike(3, 3), reason: :overlaps_keep }]
 }
 
 test "a strike applies to the words that a keep restored from outside its range" {
-  expect words_in(ruled("He gave in, I mean, he was tired.", [strike(3, 4), keep(1, 1)]))
+  expect tidied("He gave in, I mean, he was tired.", rulings: [strike(3, 4), keep(1, 1)])
     == "He gave in he was tired."
   expect_refusal("I did not, I did not go.", strike(2, 2), :negation, [keep(0, 0)])
 }
@@ -77,13 +77,13 @@ test "a negation, a double, a note, a quotation mark or a bracket can't be struc
 
 test "a word with an apostrophe inside it can be struck" {
   word = each("it's", "it’s", "it‘s", "U.S.'s")
-  expect words_in(ruled("So then {word} we left.", [strike(2, 2)])) == "So then we left."
+  expect tidied("So then {word} we left.", rulings: [strike(2, 2)]) == "So then we left."
 }
 
 test "a corrected number can't be struck, and its query stays" {
   script = "We met at three, I mean, at four."
   expect_refusal(script, strike(2, 5), :number)
-  expect queries_in(ruled(script, [strike(2, 5)])) == "correction_left_in 4-5"
+  expect queries_in(outcome_of(script, rulings: [strike(2, 5)])) == "correction_left_in 4-5"
 }
 
 test "a joiner can't be struck from inside a number" {
@@ -91,7 +91,7 @@ test "a joiner can't be struck from inside a number" {
   expect_refusal(script, strike(2, 2), :number, each([], [keep(3, 3)]))
 
   outside = each("Add two and stir five times.", "Add two and ~ five.", "Add two. And five.")
-  expect ruled(outside, [strike(2, 2)]).refusals.is_empty()
+  expect outcome_of(outside, rulings: [strike(2, 2)]).refusals.is_empty()
 }
 
 test "punctuation and capitals are repaired around struck words" {
@@ -108,13 +108,13 @@ test "punctuation and capitals are repaired around struck words" {
     ("¿Qué tal? Vamos.", strike(0, 1), "Vamos."),
   )
 
-  expect words_in(ruled(script, [ruling])) == expected
+  expect tidied(script, rulings: [ruling]) == expected
 }
 
 test "a quotation keeps a word to carry the marks of its deleted words" {
   script = "He said, “Um, go home, uh,” and left."
-  expect words_in(ruled(script, [strike(3, 3)])) == "He said, “Home,” and left."
-  expect words_in(ruled(script, [strike(4, 4)])) == "He said, “Go,” and left."
+  expect tidied(script, rulings: [strike(3, 3)]) == "He said, “Home,” and left."
+  expect tidied(script, rulings: [strike(4, 4)]) == "He said, “Go,” and left."
 
   expect_refusal(
     script,

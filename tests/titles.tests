@@ -2,7 +2,7 @@
 
 import random
 import tidier { Strength, Vocabulary }
-import ./helpers { expect_as_said, heard, tidied }
+import ./helpers { expect_as_said, listening, outcome_of, tidied }
 
 test "the period of a title in capitals ends the sentence" {
   strength = each(Strength.all)
@@ -11,15 +11,16 @@ test "the period of a title in capitals ends the sentence" {
     "So you were diagnosed with MS. | Right. | When was that?",
   )
 
-  expect_as_said(script, heard(script, strength))
+  expect_as_said(script, outcome_of(script, strength, listening()))
   expect tidied("She has MS. Um, it got worse.", strength) == "She has MS. It got worse."
 }
 
 test "a title is still one in lower case, or in a transcript that's in capitals" {
   strength = each(Strength.all)
   script = "We met Ms. | Right. | Jones there."
-  expect heard(script, strength).text() == "Ann: We met Ms. Jones there."
-  expect heard(script.upper_ascii(), strength).text() == "Ann: WE MET MS. JONES THERE."
+  expect outcome_of(script, strength, listening()).text() == "Ann: We met Ms. Jones there."
+  expect outcome_of(script.upper_ascii(), strength, listening()).text()
+    == "Ann: WE MET MS. JONES THERE."
 }
 
 // "_" stands for the word that's being tried.
@@ -45,7 +46,7 @@ fn rambling(edit rng: random.Rng) -> Text {
 
 // Tidies the script with a word in place of each "_", and then takes that word out again.
 fn tried(script: Str, word: Str, strength: Strength) -> Text {
-  "{script} gives {heard(script.replace("_", word), strength).text().replace(word, "_")}"
+  "{script} gives {outcome_of(script.replace("_", word), strength, listening()).text().replace(word, "_")}"
 }
 
 test "a title in capitals is tidied as any acronym is, or as a title among capitals" (
@@ -68,6 +69,7 @@ test "a title in capitals is tidied as any acronym is, or as a title among capit
 }
 
 test "a known limit: a title's period doesn't end a sentence" {
-  expect heard("You lived on Mulholland Dr. | Right. | For how long?", :light).text()
+  expect outcome_of("You lived on Mulholland Dr. | Right. | For how long?", :light, listening())
+      .text()
     == "Ann: You lived on Mulholland Dr. For how long?"
 }
