@@ -1,5 +1,6 @@
 import random
 import tidier { Strength, Vocabulary }
+import ./drawing { pick }
 import ./helpers { expect_as_said, listening, outcome_of, tidied }
 
 test "a listed double survives at every strength" {
@@ -37,9 +38,7 @@ test "every English double survives any stumbles inside it" (seed: u64, strength
     filler = if parts.has("um") { "uh" } else { "um" }
     var script = "yes"
     for part in parts {
-      for _ in 0..rng.below(3) {
-        script += stumbles[rng.below(stumbles.size)].replace("um", filler)
-      }
+      for _ in 0..rng.below(3) { script += pick(edit rng, stumbles).replace("um", filler) }
 
       script += " {part}"
     }
@@ -76,7 +75,7 @@ test "every English double survives a stutter on any of its words" (seed: u64, s
     parts = double.words().list()
     var script = "yes"
     for part in parts {
-      for _ in 0..rng.below(3) { script += " {part}{["", ",", "-", ", um,"][rng.below(4)]}" }
+      for _ in 0..rng.below(3) { script += " {part}{pick(edit rng, ["", ",", "-", ", um,"])}" }
       script += " {part}"
     }
 
@@ -110,9 +109,9 @@ test "each yes keeps both of its words, and the fillers around it go" (
 ) {
   var rng = random.new(seed), script = "so", expected = "so"
   for _ in 0..rng.below(5) {
-    (first, second) = yeses[rng.below(yeses.size)]
+    (first, second) = pick(edit rng, yeses)
     for word in [first, second] {
-      for _ in 0..rng.below(3) { script += [" uh", " um", " er", " --"][rng.below(4)] }
+      for _ in 0..rng.below(3) { script += pick(edit rng, [" uh", " um", " er", " --"]) }
       script += " {word}"
       expected += " {word}"
     }

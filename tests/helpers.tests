@@ -1,4 +1,3 @@
-import random
 import tidier { Limits, Ruling, Strength, Tidied, Vocabulary, Word, tidy }
 
 // What can come between two words of a script without adding to what their speaker said.
@@ -85,14 +84,7 @@ pub fn keep(first: Int, last: Int) -> Ruling { Ruling { kind: :keep, first, last
 
 pub fn strike(first: Int, last: Int) -> Ruling { Ruling { kind: :strike, first, last } }
 
-// Most are short, and a few are backward or reach outside a transcript of this size.
-pub fn random_rulings(edit rng: random.Rng, size: Size) -> List<Ruling> {
-  var rulings = List<Ruling>()
-  for _ in 0..rng.below(8) {
-    first = rng.below(size + 1) - 1
-    last = first + if rng.below(2) == 0 { 0 } else { rng.below(6) - 1 }
-    rulings.push(if rng.below(3) == 0 { keep(first, last) } else { strike(first, last) })
-  }
-
-  rulings
+// Returns a word's letters and digits, in lower case.
+pub fn bare(text: Str) -> Text {
+  text.lower_ascii().bytes.filter(byte => byte.is_letter() or byte.is_digit()).utf8_lossy()
 }

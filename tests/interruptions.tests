@@ -3,6 +3,7 @@
 
 import random
 import tidier { Strength, tidy }
+import ./drawing { pick }
 import ./helpers { interruptions, outcome_of, pauses, spoken, tidied }
 
 test "a negation or a number that's taken back past an interruption doesn't return" {
@@ -73,7 +74,7 @@ const starts: List<(Text, Text)> = [
 fn random_middle(edit rng: random.Rng) -> Text {
   var said = ""
   for _ in 0..rng.below(6) {
-    middle = middles[rng.below(middles.size)]
+    middle = pick(edit rng, middles)
     if middle.starts_with(" ") or not said.ends_with(",") { said += middle }
   }
 
@@ -92,8 +93,8 @@ test "interruptions after a negation or a number make no difference to whether a
 ) {
   var rng = random.new(seed)
   for _ in 0..10 {
-    opening = openings[rng.below(openings.size)]
-    (stumble, start) = starts[rng.below(starts.size)]
+    opening = pick(edit rng, openings)
+    (stumble, start) = pick(edit rng, starts)
     var fluent = opening + random_middle(edit rng)
     if rng.below(3) == 0 { fluent += stumble }
 
@@ -101,7 +102,7 @@ test "interruptions after a negation or a number make no difference to whether a
     for word in fluent.words() {
       interrupted += "{word} "
       if interrupted.size > opening.size and rng.below(3) == 0 {
-        interrupted += "{interruptions[rng.below(interruptions.size)]} "
+        interrupted += "{pick(edit rng, interruptions)} "
       }
     }
 
@@ -116,8 +117,8 @@ test "interruptions after a negation or a number make no difference to whether a
 test "a dash or an ellipsis never lets a corrected start go" (seed: u64, strength: Strength) {
   var rng = random.new(seed)
   for _ in 0..20 {
-    opening = openings[rng.below(openings.size - 1)]
-    (stumble, start) = starts[rng.below(starts.size - 1)]
+    opening = pick(edit rng, openings[..openings.size - 1])
+    (stumble, start) = pick(edit rng, starts[..starts.size - 1])
     middle = random_middle(edit rng) + if rng.below(3) == 0 { stumble } else { "" }
     size = start.words().count()
     if losses("{opening}{middle} {start}", size, strength) > 0 { continue }
@@ -125,12 +126,10 @@ test "a dash or an ellipsis never lets a corrected start go" (seed: u64, strengt
     var script = copy opening
     parts = middle.split(' ').list()
     for at, part in parts {
-      pause = if rng.below(2) == 0 { pauses[rng.below(pauses.size)] } else { "" }
+      pause = if rng.below(2) == 0 { pick(edit rng, pauses) } else { "" }
       is_joined = pause is not ("" | " -" | " . . .") and at + 1 < parts.size and rng.below(3) == 0
       script += "{part}{pause}{if is_joined { "" } else { " " }}"
-      if not is_joined and rng.below(5) == 0 {
-        script += "{interruptions[rng.below(interruptions.size)]} "
-      }
+      if not is_joined and rng.below(5) == 0 { script += "{pick(edit rng, interruptions)} " }
     }
 
     script += start
@@ -161,21 +160,21 @@ test "a start that's all said again stays just if its clause has a negation twel
   for _ in 0..20 {
     between = adjectives.first_items(rng.below(14))
     end = rng.below(30)
-    var script = copy ["He is not", "He isn't", "He is[n't]", "He is “not”"][rng.below(4)]
+    var script = copy pick(edit rng, ["He is not", "He isn't", "He is[n't]", "He is “not”"])
     for at, word in between {
-      (opening, closing) = quotes[rng.below(quotes.size)]
+      (opening, closing) = pick(edit rng, quotes)
       script += match rng.below(8) {
-        _ if at == end => " {clause_ends[rng.below(clause_ends.size)].replace("_", word)}"
-        0 => " {word}{pauses[rng.below(pauses.size)]}"
+        _ if at == end => " {pick(edit rng, clause_ends).replace("_", word)}"
+        0 => " {word}{pick(edit rng, pauses)}"
         1 => " {opening}{word}{closing}"
         2 => " {word} {opening}{word}"
         3 => " {word}, uh,"
-        4 => " {word} {interruptions[rng.below(interruptions.size)]}"
+        4 => " {word} {pick(edit rng, interruptions)}"
         else => " {word}"
       }
     }
 
-    start = ["guilty", "he did it", "he was", "the", "in the"][rng.below(5)]
+    start = pick(edit rng, ["guilty", "he did it", "he was", "the", "in the"])
     script += " {start}, I mean, {start} then."
     size = start.words().count() + 2
     expected = if between.size < 12 and end >= between.size { 0 } else { size }

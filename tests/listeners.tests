@@ -3,7 +3,8 @@
 
 import random
 import tidier { Deletion, Strength, Word, tidy }
-import ./helpers { listening, spoken }
+import ./drawing { pick, punctuated }
+import ./helpers { bare, listening, spoken }
 
 const listed: List<Text> = ["right", "I see", "I", "see you", "um yes", "no", "two", "ha", "nods"]
 
@@ -21,12 +22,11 @@ type Turn { speaker: Text, texts: List<Text> }
 fn conversation(edit rng: random.Rng) -> List<Turn> {
   var turns = List<Turn>(), speaker = 0, step = 1
   for _ in 0..rng.below(12) {
-    var script = ""
-    for _ in 0..1 + rng.below(3) {
-      choices = if rng.below(3) == 0 { sayings } else { replies }
-      script += " {choices[rng.below(choices.size)]}"
-      if rng.below(2) == 0 { script += marks[rng.below(marks.size)] }
-    }
+    said = List.filled_by(
+      1 + rng.below(3),
+      _ => pick(edit rng, if rng.below(3) == 0 { sayings } else { replies }),
+    )
+    script = punctuated(edit rng, said, marks, one_in: 2)
 
     // Of the three speakers, it's usually the last but one who speaks next.
     if rng.below(5) > 0 { step = 3 - step }
@@ -35,10 +35,6 @@ fn conversation(edit rng: random.Rng) -> List<Turn> {
   }
 
   turns
-}
-
-fn bare(text: Str) -> Text {
-  text.lower_ascii().bytes.filter(byte => byte.is_letter()).utf8_lossy()
 }
 
 fn has_stop(text: Str) -> Bool { text.chars.last() is some('.' | '!' | '?') }

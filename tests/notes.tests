@@ -1,5 +1,6 @@
 import random
 import tidier { Strength, tidy }
+import ./drawing { pick, picks, punctuated }
 import ./helpers { spoken, tidied }
 
 test "a note that opens a sentence takes nothing from a filler" {
@@ -96,15 +97,15 @@ test "where notes and fillers open a sentence, the notes stay as written and the
 ) {
   var rng = random.new(seed)
   for _ in 0..20 {
-    (before, kept_before) = earlier[rng.below(earlier.size)]
+    (before, kept_before) = pick(edit rng, earlier)
     var script = copy before, expected = copy kept_before, has_capital = false
     for _ in 0..1 + rng.below(5) {
       if rng.below(2) == 0 {
-        note = notes[rng.below(notes.size)]
+        note = pick(edit rng, notes)
         script += "{note} "
         expected += "{note} "
       } else {
-        filler = fillers[rng.below(fillers.size)]
+        filler = pick(edit rng, fillers)
         is_capitalized = rng.below(3) == 0
         has_capital = has_capital or is_capitalized
         script += if is_capitalized {
@@ -136,14 +137,8 @@ const marks: List<Text> = [",", ",", ".", "?", "â€”", " ,", " |", " ~", ")", ".â
 test "a note never gains a capital, wherever it stands" (seed: u64, strength: Strength) {
   var rng = random.new(seed)
   for _ in 0..20 {
-    var script = ""
-    for _ in 0..rng.below(12) {
-      script += sayings[rng.below(sayings.size)]
-      if rng.below(3) == 0 { script += marks[rng.below(marks.size)] }
-      script += " "
-    }
-
-    words = spoken(script)
+    said = picks(edit rng, sayings, rng.below(12))
+    words = spoken(punctuated(edit rng, said, marks))
     for word in tidy(words, strength).kept {
       for noted in ["laughs", "long", "pause"] {
         if words[word.index].text.contains(noted) { expect word.text.contains(noted) }

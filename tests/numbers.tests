@@ -2,6 +2,7 @@
 
 import random
 import tidier { Strength, Vocabulary }
+import ./drawing { pick }
 import ./helpers { outcome_of, queries_in, tidied, words_in }
 
 // No two are equal, and most share words.
@@ -111,13 +112,13 @@ test "a repeat that holds a number goes unqueried only if something parts it fro
   var rng = random.new(seed)
   for _ in 0..10 {
     var words: List<Text> = ["rooms", "were", "built", "some", "feet", "by"]
-    words.insert(1 + rng.below(words.size - 2), amounts[rng.below(amounts.size)])
+    words.insert(1 + rng.below(words.size - 2), pick(edit rng, amounts))
     phrase = words.join(" ")
-    parting = partings[rng.below(partings.size)]
+    parting = pick(edit rng, partings)
     expect tidied("{phrase}{parting} {phrase} hand") == "{phrase} hand"
 
     // A stumble anywhere else is no sign that the first copy was abandoned.
-    stumble = ["", "uh ", "f- ", "feet by, uh, "][rng.below(4)]
+    stumble = pick(edit rng, ["", "uh ", "f- ", "feet by, uh, "])
     stumbling = phrase.replace("feet", "{stumble}feet")
     script = if rng.below(2) == 0 {
       "{stumbling} {phrase} hand"

@@ -1,5 +1,6 @@
 import random
 import tidier { Limits, Strength, tidy }
+import ./drawing { pick, picks }
 import ./helpers {
   expect_as_said, expect_outcome, interruptions, listening, outcome_of, pauses, spoken, tidied,
 }
@@ -124,10 +125,10 @@ test "a spelled letter stays though it's also a word, or isn't in the English al
 test "any name that's spelled out keeps all of its letters" (seed: u64, strength: Strength) {
   var rng = random.new(seed)
   for _ in 0..20 {
-    alphabet = ["A I S", "a i s", "A I Ä", "a i ж"][rng.below(4)].words().list()
-    var letters = List.filled_by(rng.below(10), _ => copy alphabet[rng.below(alphabet.size)])
+    alphabet = pick(edit rng, ["A I S", "a i s", "A I Ä", "a i ж"]).words().list()
+    var letters = picks(edit rng, alphabet, rng.below(10))
     letters.insert(rng.below(letters.size + 1), copy alphabet[alphabet.size - 1])
-    separator = [" ", ", ", " , "][rng.below(3)]
+    separator = pick(edit rng, [" ", ", ", " , "])
     script = "it's spelled {letters.join(separator)} here"
     expect tidied(script, strength) == script.replace(" ,", ",")
   }
@@ -173,14 +174,14 @@ const hesitations: List<Text> = pauses + interruptions.map(gap => " {gap}") + [
 test "no hesitation or interruption costs a spelling a letter" (seed: u64, strength: Strength) {
   var rng = random.new(seed)
   for _ in 0..20 {
-    alphabet = ["A I S", "a i s"][rng.below(2)].words().list()
-    var letters = List.filled_by(rng.below(10), _ => copy alphabet[rng.below(alphabet.size)])
+    alphabet = pick(edit rng, ["A I S", "a i s"]).words().list()
+    var letters = picks(edit rng, alphabet, rng.below(10))
     letters.insert(rng.below(letters.size + 1), copy alphabet[alphabet.size - 1])
 
     var script = "so that name is then spelled"
     for letter in letters {
       script += " {letter}"
-      if rng.below(3) == 0 { script += hesitations[rng.below(hesitations.size)] }
+      if rng.below(3) == 0 { script += pick(edit rng, hesitations) }
     }
 
     lost = outcome_of(script, strength, listening()).deletions

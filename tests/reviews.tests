@@ -3,7 +3,8 @@
 
 import random
 import tidier { Objection, Reason, Refusal, Ruling, Strength, Tidied, Vocabulary, Word, tidy }
-import ./helpers { listening, queries_in, random_rulings, spoken, strike }
+import ./drawing { picks, punctuated, random_rulings }
+import ./helpers { bare, listening, queries_in, spoken, strike }
 
 const sayings: List<Text> = [
   "we", "we", "go", "it", "it", "the", "th-", "we go", "um", "you know", "I mean", "I mean",
@@ -13,18 +14,8 @@ const sayings: List<Text> = [
 const marks: List<Text> = [",", ",", ",", ",", ".", "—", ":", " ,", " |", " ~", ")"]
 
 fn rambling(edit rng: random.Rng) -> List<Word> {
-  var script = ""
-  for _ in 0..rng.below(20) {
-    script += sayings[rng.below(sayings.size)]
-    if rng.below(3) == 0 { script += marks[rng.below(marks.size)] }
-    script += " "
-  }
-
-  spoken(script)
-}
-
-fn bare(word: Word) -> Text {
-  word.text.bytes.filter(byte => byte.is_letter()).utf8_lossy()
+  said = picks(edit rng, sayings, rng.below(20))
+  spoken(punctuated(edit rng, said, marks))
 }
 
 fn range(first: Int, last: Int) -> List<Int> { List.filled_by(last + 1 - first, at => first + at) }
@@ -60,8 +51,8 @@ fn Model.is_of_start(self, at: Int) -> Bool {
 fn Model.is_left_after_keeps(self, at: Int) -> Bool {
   match @automatic[at] else return true {
     :punctuation => false
-    :filler if bare(@words[at]) == "you" => overlaps(@keeps, at, at + 1)
-    :filler if bare(@words[at]) == "know" => overlaps(@keeps, at - 1, at)
+    :filler if bare(@words[at].text) == "you" => overlaps(@keeps, at, at + 1)
+    :filler if bare(@words[at].text) == "know" => overlaps(@keeps, at - 1, at)
     :filler => overlaps(@keeps, at, at)
     else => range(0, @words.size - 1).any(
       other => overlaps(@keeps, other, other)
@@ -77,7 +68,7 @@ fn Model.objection_to(self, ruling: Ruling) -> Objection? {
   if ruling.kind == :keep { return none }
   if overlaps(@keeps, ruling.first, ruling.last) { return :overlaps_keep }
   for at in range(ruling.first, ruling.last).filter(at => @is_left_after_keeps(at)) {
-    match bare(@words[at]) {
+    match bare(@words[at].text) {
       "not" | "uh" => return :negation
       "two" | "and" | "a" | "half" => return :number
       "had" => return :double
@@ -129,7 +120,7 @@ fn Model.is_repeat(self, first: Int, last: Int) -> Bool {
   @automatic[first] is none
     and @automatic[last] is none
     and range(first, last)
-      .all(at => @automatic[at] is not none or bare(@words[at]) == bare(@words[first]))
+      .all(at => @automatic[at] is not none or bare(@words[at].text) == bare(@words[first].text))
     and @is_one_passage(first, last)
 }
 
@@ -141,12 +132,12 @@ fn Model.query_at(self, first: Int, last: Int, unrepeated: [Int]) -> Str? {
     return "guess"
   }
 
-  word = bare(@words[first])
+  word = bare(@words[first].text)
   if @automatic[first] is not none or first == last or word is "had" | "uh" | "knock" {
     return none
   }
 
-  if word == "I" and last == first + 1 { return "correction_left_in" }
+  if word == "i" and last == first + 1 { return "correction_left_in" }
   is_whole_repeat = @is_repeat(first, last)
     and not range(0, first - 1).any(earlier => @is_repeat(earlier, last))
     and not range(last + 1, @words.size - 1).any(later => @is_repeat(first, later))
@@ -207,12 +198,8 @@ test "they're the model's where a listener acknowledges too" (seed: u64, strengt
   var rng = random.new(seed)
   listed: List<Text> = ["right", "we see", "we do", "I mean", "um"]
   for _ in 0..10 {
-    var script = "we go |"
-    for _ in 0..1 + rng.below(5) {
-      script += " {listed[rng.below(listed.size)]}{if rng.below(2) == 0 { "," } else { "" }}"
-    }
-
-    words = spoken(script) + rambling(edit rng)
+    replies = picks(edit rng, listed, 1 + rng.below(5))
+    words = spoken("we go | {punctuated(edit rng, replies, [","], one_in: 2)}") + rambling(edit rng)
     rulings = random_rulings(edit rng, words.size)
     expect_as_modeled(words, strength, listening(listed), rulings)
   }
@@ -221,16 +208,17 @@ test "they're the model's where a listener acknowledges too" (seed: u64, strengt
 test "a struck word leaves the text that it would as a filler" (seed: u64) {
   var rng = random.new(seed)
   for _ in 0..20 {
-    var script = ""
-    for text in ["So", "we", "left", "the", "no", "two", "[sighs]", "five", "Ann", "go"] {
-      script += if rng.below(3) > 0 { text } else if script.is_empty() { "Hmm" } else { "hmm" }
-      if rng.below(2) == 0 { script += marks[rng.below(marks.size - 1)] }
-      script += " "
+    var said: List<Text> = ["So", "we", "left", "the", "no", "two", "[sighs]", "five", "Ann", "go"]
+    for at, edit text in said {
+      if rng.below(3) == 0 {
+        text = if at == 0 { "Hmm" } else { "hmm" }
+      }
     }
 
+    script = punctuated(edit rng, said, marks[..marks.size - 1], one_in: 2)
     words = spoken(script)
     strikes = range(0, words.size - 1)
-      .filter(at => bare(words[at]).ends_with("mm"))
+      .filter(at => bare(words[at].text).ends_with("mm"))
       .map(at => strike(at, at))
     as_struck = tidy(words, :light, rulings: strikes).text()
     as_fillers = tidy(words, :light, Vocabulary { fillers: ["hmm"] }).text()

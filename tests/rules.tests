@@ -3,7 +3,8 @@
 
 import random
 import tidier { Ruling, Strength, Tidied, Vocabulary, Word, tidy }
-import ./helpers { keep, random_rulings, spoken, strike }
+import ./drawing { pick, punctuated, random_rulings }
+import ./helpers { bare, keep, spoken, strike }
 
 // There are few words, so that they often repeat.
 const sayings: List<Text> = [
@@ -19,27 +20,18 @@ const marks: List<Text> = [
 
 // The speaker often goes back a few words, and then says them again with slips.
 fn rambling(edit rng: random.Rng) -> List<Word> {
-  var said = List<Text>(), script = "", back = 0
+  var said = List<Text>(), back = 0
   for _ in 0..rng.below(30) {
     if rng.below(4) == 0 { back = rng.below(min(said.size, 5) + 1) }
-    saying = if back > 0 and rng.below(4) > 0 {
-      copy said[said.size - back]
-    } else {
-      copy sayings[rng.below(sayings.size)]
-    }
-
-    if rng.below(30) == 0 { script += "“" }
-    script += saying
-    if rng.below(3) == 0 { script += marks[rng.below(marks.size)] }
-    script += " "
-    said.push(saying)
+    is_repeat = back > 0 and rng.below(4) > 0
+    said.push(if is_repeat { copy said[said.size - back] } else { pick(edit rng, sayings) })
   }
 
-  spoken(script)
-}
+  for edit saying in said {
+    if rng.below(30) == 0 { saying = "“{saying}" }
+  }
 
-fn letters(text: Str) -> List<u8> {
-  text.lower_ascii().bytes.filter(byte => byte.is_letter() or byte.is_digit())
+  spoken(punctuated(edit rng, said, marks))
 }
 
 fn expect_every_word_accounted_for(words: [Word], tidied: Tidied) {
@@ -52,20 +44,20 @@ fn expect_every_word_accounted_for(words: [Word], tidied: Tidied) {
   for word in tidied.kept {
     said = words[word.index]
     expect word.speaker == said.speaker and word.start == said.start and word.end == said.end
-    expect letters(word.text) == letters(said.text)
+    expect bare(word.text) == bare(said.text)
   }
 }
 
 fn expect_restarts_to_repeat(words: [Word], tidied: Tidied) {
   for deletion in tidied.deletions {
-    said = letters(deletion.word.text)
-    if essential.any(word => word.bytes == said) { expect deletion.repeated_at is not none }
+    said = bare(deletion.word.text)
+    if essential.has(said) { expect deletion.repeated_at is not none }
     expect (deletion.restart is none) == (deletion.reason is :filler | :punctuation)
 
     expect said.is_empty() == (deletion.reason == :punctuation)
 
     restart = deletion.restart else continue
-    if deletion.repeated_at is some(echo) { expect letters(words[echo].text) == said }
+    if deletion.repeated_at is some(echo) { expect bare(words[echo].text) == said }
     last = deletion.repeated_at else restart
     expect deletion.index < restart <= last
     expect words[deletion.index..=last].all(word => word.speaker == deletion.word.speaker)
@@ -122,7 +114,7 @@ test "a turn is tidied the same whatever the other speaker says" (seed: u64, str
 
       alone += tidy(before + turn, strength).kept[before.size..].map(word => word.text)
       last = turn[turn.size - 1].text.trim_suffix(")").trim_suffix("”")
-      lacks_final_mark[speaker] = not letters(last.last_bytes(1)).is_empty()
+      lacks_final_mark[speaker] = not bare(last.last_bytes(1)).is_empty()
     }
 
     expect tidy(words, strength).kept.map(word => word.text) == alone
@@ -179,8 +171,7 @@ test "the rules hold whatever is ruled, in any order" (seed: u64, strength: Stre
     said = words.map(word => word.text)
     expect (said, quotes(tidied.kept.map(word => word.text))) == (said, quotes(said))
     for deletion in tidied.deletions {
-      is_essential = essential.any(word => word.bytes == letters(deletion.word.text))
-      if is_essential { expect deletion.repeated_at is not none }
+      if essential.has(bare(deletion.word.text)) { expect deletion.repeated_at is not none }
     }
   }
 }
@@ -189,7 +180,7 @@ test "a keep of everything leaves only punctuation deleted" (seed: u64, strength
   var rng = random.new(seed)
   words = rambling(edit rng)
   tidied = tidy(words, strength, rulings: [keep(0, words.size - 1)])
-  expect tidied.deletions.all(deletion => letters(deletion.word.text).is_empty())
+  expect tidied.deletions.all(deletion => bare(deletion.word.text).is_empty())
   expect tidied.queries.is_empty()
 }
 

@@ -4,6 +4,7 @@
 
 import random
 import tidier { tidy }
+import ./drawing { pick }
 import ./helpers { spoken }
 
 // None of these is a lead-in, so a start that ends on one is finished.
@@ -82,9 +83,9 @@ test "at medium, a finished start goes only if it's said again, whole or with on
   for _ in 0..20 {
     start = start_words[..2 + rng.below(4)]
     restart = reworded(edit rng, start)
-    (sequel, ends) = sequels[rng.below(sequels.size)]
-    opening = openings[rng.below(openings.size)]
-    phrase = phrases[rng.below(phrases.size)]
+    (sequel, ends) = pick(edit rng, sequels)
+    opening = pick(edit rng, openings)
+    phrase = pick(edit rng, phrases)
     script = "{opening}{stumbling(edit rng, start)}{phrase} {stumbling(edit rng, restart)}{sequel}"
 
     // Light takes out just the fillers and stutters.

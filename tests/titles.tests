@@ -2,6 +2,7 @@
 
 import random
 import tidier { Strength, Vocabulary }
+import ./drawing { picks }
 import ./helpers { expect_as_said, listening, outcome_of, tidied }
 
 test "the period of a title in capitals ends the sentence" {
@@ -40,9 +41,7 @@ const sayings: List<Text> = [
   "| Right. |",
 ]
 
-fn rambling(edit rng: random.Rng) -> Text {
-  List.filled_by(rng.below(8), _ => copy sayings[rng.below(sayings.size)]).join(" ")
-}
+fn rambling(edit rng: random.Rng) -> Text { picks(edit rng, sayings, rng.below(8)).join(" ") }
 
 // Tidies the script with a word in place of each "_", and then takes that word out again.
 fn tried(script: Str, word: Str, strength: Strength) -> Text {
