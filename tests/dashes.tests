@@ -1,5 +1,6 @@
 // Below strong, a word before a dash is whole.
 
+import tidier { Strength }
 import ./helpers { tidied }
 
 test "only strong takes a word before a dash for a broken-off piece" {
@@ -48,7 +49,8 @@ test "strong doesn't take the last copy of a whole word for a piece" {
   expect tidied("I saw To— To— Toronto.", :strong) == "I saw Toronto."
 }
 
-test "a letter before a dash can be part of a spelling" {
-  script = each("It's H A W A I I— yes.", "It's H— A— W— A— I— I.", "I was at I I T— yes.")
-  expect tidied(script, each(:light, :medium, :strong)) == script
+test "a word before a dash isn't the broken-off start of its own negation" {
+  script = each("I do— don't you?", "It was-- wasn't it?", "I said I could— couldn't I?")
+  expect tidied(script, each(Strength.all)) == script
+  expect tidied("I di- didn't go.", :light) == "I didn't go."
 }

@@ -201,3 +201,48 @@ test "a known limit: a comma inside an aside hides a negation" {
   outcome = outcome_of(script, each(:medium, :strong))
   expect_outcome(outcome, "He was not (coughs, sighs) guilty.")
 }
+
+test "a correction that drops or changes a negation or a number is left whole" {
+  script = each(
+    "I did not go, I mean, I did go.",
+    "I can't come, I mean, I won't come.",
+    "I don't mind, I mean, I mind, don't you?",
+    "It is not fair not to, I mean, it is not fair to ask.",
+    "Meet at three, I mean, at four.",
+    "We sold 20 cars, I mean, we sold 20 thousand cars.",
+    "It went from two to six, I mean, it went from six to two.",
+  )
+
+  expect tidied(script, :strong) == script
+  expect tidied("At three, uh, I mean, uh, at four.") == "At three, I mean, at four."
+}
+
+test "a correction that repeats a negation or a number is made" {
+  expect tidied("I don't think, I mean, I really don't know.", :strong) == "I really don't know."
+  expect tidied("We sold two cars, I mean, we bought two cars.") == "We bought two cars."
+}
+
+test "a negation stays however its apostrophe was typed" {
+  mark = each("'", "’", "‘", "ʼ", "`", "´", "′", "＇")
+  script = each("I didn{mark}t go, I mean, I did go.", "It is nobody{mark}s, I mean, it is ours.")
+  expect tidied(script, :strong) == script
+}
+
+test "a correction phrase with a negation in it is never removed" {
+  script = "Fly to Boston, no wait, to Denver."
+  expect tidied(script, :strong, Vocabulary { corrections: ["no wait"] }) == script
+}
+
+test "a correction that may take back a negation is left whole" {
+  script = each(
+    "We find him not guilty, I mean, guilty.",
+    "It is not a problem, sorry, a feature.",
+    "I don't really like it, I mean, like it.",
+  )
+
+  expect tidied(script, each(:medium, :strong)) == script
+}
+
+test "a negation or a number goes when the restart repeats it" {
+  expect tidied("I don't, I don't have two, have two cars.", :strong) == "I don't have two cars."
+}

@@ -1,4 +1,5 @@
-// Corrects each of many numbers to each other one. The check only asks whether they're the same.
+// A number goes only if the restart says all of it again. The first few tests correct each of many
+// numbers to each other one, and only ask whether they're the same.
 
 import random
 import tidier { Strength, Vocabulary }
@@ -131,4 +132,39 @@ test "a repeat that holds a number goes unqueried only if something parts it fro
     outcome = outcome_of(script, :strong)
     expect words_in(outcome) == "{phrase} hand" and queries_in(outcome).starts_with("guess 0-")
   }
+}
+
+test "a number stays if the restart repeats only the end of it" {
+  number = each("twenty", "minus", "two point", "a hundred and")
+  script = "It rose {number} five percent, I mean, five percent."
+  expect tidied(script, each(:medium, :strong)) == script
+  expect tidied("I sold twenty two cars, two cars.", :strong) == "I sold twenty two cars, two cars."
+}
+
+test "another number nearby doesn't keep a false start in" {
+  expect tidied("In 2020, two men, I mean, two boys.") == "In 2020, two boys."
+  expect tidied("It's one of two things, uh, two things.") == "It's one of two things."
+}
+
+test "a number of several words stays unless the restart repeats all of it" {
+  script = each(
+    "It was one point five, I mean, it was one to five.",
+    "It was negative five, I mean, it was positive five.",
+    "It costs a hundred, it costs a hundred and five.",
+    "It took two and a half hours, I mean, half an hour.",
+  )
+
+  expect tidied(script, :strong) == script
+}
+
+test "numbers that may be dictated, or that change, stay" {
+  script = each(
+    "Dial five, five, five, one.",
+    "Dial 555- 555- 1212.",
+    "In twenty twenty.",
+    "Two by two by four.",
+    "Six- sixteen.",
+    "It costs twenty, it costs twenty five.",
+  )
+  expect tidied(script, :strong) == script
 }

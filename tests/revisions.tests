@@ -83,11 +83,6 @@ test "the start that fits best is chosen, and not just the nearest or the longes
     == "The cat sat on the mat."
 }
 
-test "the period of a title doesn't end the sentence" {
-  expect tidied("Ask Dr. Lee, I mean, Dr. Shah.") == "Ask Dr. Shah."
-  expect tidied("Mr. uh, Smith, uh, was tired.") == "Mr. Smith was tired."
-}
-
 test "a phrase that corrects nothing stays" {
   script = each(
     "I love this town, I mean, I grew up here.",
@@ -100,49 +95,6 @@ test "a phrase that corrects nothing stays" {
   )
 
   expect tidied(script, each(:medium, :strong)) == script
-}
-
-test "a correction that drops or changes a negation or a number is left whole" {
-  script = each(
-    "I did not go, I mean, I did go.",
-    "I can't come, I mean, I won't come.",
-    "I don't mind, I mean, I mind, don't you?",
-    "It is not fair not to, I mean, it is not fair to ask.",
-    "Meet at three, I mean, at four.",
-    "We sold 20 cars, I mean, we sold 20 thousand cars.",
-    "It went from two to six, I mean, it went from six to two.",
-  )
-
-  expect tidied(script, :strong) == script
-  expect tidied("At three, uh, I mean, uh, at four.") == "At three, I mean, at four."
-}
-
-test "a negation stays however its apostrophe was typed" {
-  mark = each("'", "’", "‘", "ʼ", "`", "´", "′", "＇")
-  script = each("I didn{mark}t go, I mean, I did go.", "It is nobody{mark}s, I mean, it is ours.")
-  expect tidied(script, :strong) == script
-}
-
-test "a number stays if the restart repeats only the end of it" {
-  number = each("twenty", "minus", "two point", "a hundred and")
-  script = "It rose {number} five percent, I mean, five percent."
-  expect tidied(script, each(:medium, :strong)) == script
-  expect tidied("I sold twenty two cars, two cars.", :strong) == "I sold twenty two cars, two cars."
-}
-
-test "another number nearby doesn't keep a false start in" {
-  expect tidied("In 2020, two men, I mean, two boys.") == "In 2020, two boys."
-  expect tidied("It's one of two things, uh, two things.") == "It's one of two things."
-}
-
-test "a correction that repeats a negation or a number is made" {
-  expect tidied("I don't think, I mean, I really don't know.", :strong) == "I really don't know."
-  expect tidied("We sold two cars, I mean, we bought two cars.") == "We bought two cars."
-}
-
-test "a correction phrase with a negation in it is never removed" {
-  script = "Fly to Boston, no wait, to Denver."
-  expect tidied(script, :strong, Vocabulary { corrections: ["no wait"] }) == script
 }
 
 test "a phrase in both lists is a filler only where it has nothing to correct" {
@@ -204,27 +156,6 @@ test "a corrected start can be one word" {
 test "a quotation mark that's listed as a word is no part of a start or a restart" {
   script = each("We saw ” I mean, we saw it.", "We saw it, I mean, we saw “")
   expect tidied(script, :medium) == script
-}
-
-test "a number of several words stays unless the restart repeats all of it" {
-  script = each(
-    "It was one point five, I mean, it was one to five.",
-    "It was negative five, I mean, it was positive five.",
-    "It costs a hundred, it costs a hundred and five.",
-    "It took two and a half hours, I mean, half an hour.",
-  )
-
-  expect tidied(script, :strong) == script
-}
-
-test "a correction that may take back a negation is left whole" {
-  script = each(
-    "We find him not guilty, I mean, guilty.",
-    "It is not a problem, sorry, a feature.",
-    "I don't really like it, I mean, like it.",
-  )
-
-  expect tidied(script, each(:medium, :strong)) == script
 }
 
 test "the limits that README.md gives" {

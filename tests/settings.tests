@@ -54,3 +54,10 @@ test "a filler stays in a double only while that double is listed" {
   expect_outcome(outcome_of(script, strength), script)
   expect_outcome(outcome_of(script, strength, Vocabulary { doubles: [] }), "Hmm, maybe.")
 }
+
+test "the caller sets how long a start may be" {
+  words = spoken("we all went, we all went home")
+  expect tidy(words, :medium, limits: Limits { longest_start: 2 }).deletions.is_empty()
+  expect tidy(words, :medium, limits: Limits { longest_start: each(3, 1 << 56) }).deletions.size
+    == 3
+}

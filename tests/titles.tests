@@ -1,4 +1,5 @@
-// A title in capitals is an acronym, unless most of the transcript is in capitals.
+// A title's period doesn't end a sentence. But a title in capitals is an acronym, unless most of
+// the transcript is in capitals.
 
 import random
 import tidier { Strength, Vocabulary }
@@ -71,4 +72,9 @@ test "a known limit: a title's period doesn't end a sentence" {
   expect outcome_of("You lived on Mulholland Dr. | Right. | For how long?", :light, listening())
       .text()
     == "Ann: You lived on Mulholland Dr. For how long?"
+}
+
+test "the period of a title doesn't end the sentence" {
+  expect tidied("Ask Dr. Lee, I mean, Dr. Shah.") == "Ask Dr. Shah."
+  expect tidied("Mr. uh, Smith, uh, was tired.") == "Mr. Smith was tired."
 }

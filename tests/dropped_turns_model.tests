@@ -99,7 +99,7 @@ test "the model's turns go whole, and nothing else changes" (seed: u64, strength
     expected.kept.retain(word => not is_dropped[word.index])
     expected.queries.retain(query => not is_dropped[query.first])
 
-    // The model in reviews.tests has the queries on a dropped turn.
+    // The model in queries_and_rulings_model.tests has the queries on a dropped turn.
     var outcome = tidy(words, strength, listening(listed))
     outcome.queries.retain(query => not is_dropped[query.first])
     expect outcome == expected
