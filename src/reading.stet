@@ -76,6 +76,9 @@ fn read_each_word(words: [Word], lexicon: Lexicon, longest_pause: Duration) -> L
   var tokens = List<Token>()
   tokens.reserve(words.size)
   for at, word in words {
+    invariant tokens.size == at and describe(tokens, words, lexicon, longest_pause)
+    invariant describe_breaks(tokens, words, lexicon, longest_pause)
+
     (written, key) = read_word(words, at, lexicon)
     ending = written.ending()
     starts_turn = at == 0 or words[at - 1].speaker != word.speaker
