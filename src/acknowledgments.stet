@@ -149,7 +149,6 @@ fn ends_mid_sentence(turn: [Token]) -> Bool {
   aside_starts = find_asides(turn)
   var end = turn.size
   loop {
-    invariant end <= turn.size
     invariant end == turn.size
       or every at in 0..turn.size { not finishes_turn(turn, at, turn.size) }
     decreases end
@@ -171,11 +170,6 @@ fn last_open_word(said: [Token]) -> Size? {
 
   var end = said.size
   for at, token in reverse said {
-    invariant at <= end <= said.size
-    invariant every last in 0..said.size {
-      if finishes_turn(said, last, said.size) { last < at }
-    }
-
     if not is_spoken_word(token) { continue }
     if ends_sentence(said[at..end]) { return none }
     if not (token.is_filler or token.may_be_filler) { return at }

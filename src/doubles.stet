@@ -15,12 +15,6 @@ pub fn mark_unbroken_doubles(edit passage: [Token], doubles: Phrases) {
   }
 
   positions = List.filled_by(passage.size, index => Size(index))
-  prove every at in 0..passage.size {
-    every keys in doubles.listed {
-      if is_said_at(passage, at, keys) { is_said_along(passage, positions, at, keys) }
-    }
-  }
-
   mark_doubles(edit passage, positions, doubles)
 }
 

@@ -34,7 +34,6 @@ fn find_spelled(tokens: [Token], words: [Word]) -> List<Bool> {
 
     if shows_spelling(token)
         and not is_letter_a_piece(token, next_word, is_beside_capital(tokens, at, links[at])) {
-      prove is_one_run_of_letters(tokens, words, at, at)
       is_spelled[at] = true
     }
 

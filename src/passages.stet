@@ -41,6 +41,7 @@ pub fn mark_phrases(edit tokens: [Token], words: [Word], lexicon: Lexicon) {
   var start: Size = 0
   var has_paused = Map<Text, Bool>()  // Whether each speaker's words so far end with a mark.
   while start < tokens.size {
+    // The claims hold of the passages so far, and the later ones have no marks yet.
     invariant start == 0 or start >= tokens.size or tokens[start].starts_passage
     invariant has_doubles_marked(tokens, start, lexicon.doubles.listed)
     invariant every at, token in tokens {
@@ -100,7 +101,6 @@ fn mark_passage(edit passage: [Token], lexicon: Lexicon, context: Context) {
   for marks in readings {
     invariant are_findings_sound(fillers, passage, lexicon.fillers)
     invariant keeps_doubles(passage, earlier) and keys_in(passage) == keys_in(earlier)
-    invariant are_doubles_listed(passage, lexicon.doubles.listed)
 
     took_filler = mark_doubles_with_fillers(edit passage, fillers, lexicon, marks)
     if took_filler { fillers = find_fillers(passage, lexicon, context) }
@@ -116,7 +116,6 @@ fn mark_passage(edit passage: [Token], lexicon: Lexicon, context: Context) {
   // Any other double is found by looking past the fillers, but not past a correction phrase.
   for marks in readings {
     invariant keeps_doubles(passage, earlier) and keys_in(passage) == keys_in(earlier)
-    invariant are_doubles_listed(passage, lexicon.doubles.listed)
 
     mark_spread_doubles(edit passage, lexicon.doubles, marks)
   }

@@ -192,6 +192,7 @@ spec fn is_read_from(written: Written, said: Written) -> Bool {
   written.core == said.core or written.core == said.core + "."
 }
 
+// `read_each_word` works this out its own way, from what it already knows of the word before.
 spec fn is_divided(first: Written, second: Written) -> Bool {
   first.ends_sentence()
     or first.closes_quote()

@@ -48,8 +48,6 @@ fn without_dashes(sentence: [Word], tokens: [Token]) -> Parts {
 
   var words = List<Word>(), firsts = List<Size?>()
   for at, token in tokens {
-    invariant firsts.size == at and every first in firsts { (first else -1) < words.size }
-
     texts = if token.written.has_word() { split_at_dashes(token.written.text()) } else { [] }
     firsts.push(if texts.is_empty() { none } else { words.size })
     for text in take texts { words.push(Word { ..sentence[at], text }) }

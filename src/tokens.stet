@@ -9,7 +9,7 @@ import ./pieces { PieceMarks, is_piece_of }
 import ./written { Ending, Written, is_colon, marks_after_note }
 
 // The fields are grouped by the pass that sets them, in the order in which `read_tokens` runs
-// those. No pass changes what an earlier one has set.
+// those. None of them changes what an earlier one has set.
 pub data Token {
   // `read_each_word` sets these, from the word, its neighbors and the vocabulary.
   written: Written,

@@ -31,6 +31,7 @@ proof fn automatic_is_sound(
       and entry?.reason != :struck
   }
 
+  // The search never gives the reason `acknowledgment`, so only a dropped turn can.
   reasons_are_automatic(searched, tokens, strength)
 }
 
