@@ -231,7 +231,7 @@ was, I mean, he was". But from `medium` up, a negation that isn't seen can rever
   piece doesn't count as repeated, so "I don't think he wa-, I mean, he was drunk" becomes "I don't
   think he was drunk". Such a cut is queried.
 
-A word or a mark that was meant can be lost, with no query:
+A word or a mark that was meant can be lost, and none of these examples raises a query:
 - A meant repeat can be taken for a slip, most often at `strong`. Every strength shortens "Who did
   you talk to to get it?" to "Who did you talk to get it?". The same goes for "my great great
   grandfather", "World War I, I think", and two sentences that only a dash or an ellipsis parts ("He
@@ -356,9 +356,9 @@ The rules that keep negations, numbers, doubles, notes and starts before a semic
 checked on every call: a cut that would break one isn't made. Each strike and each dropped turn is
 checked for negations, numbers, doubles and notes in the same way.
 
-The claims are at the top of `tidy`, in the terms of src/rules.stet, src/grounds.stet and
-src/queries.stet. The rules for `medium` and for semicolons and colons, and the exact place of a
-copy, are proved of each cut as it's made (src/cuts.stet).
+The claims are at the top of `tidy`, in this order, and in the terms of src/rules.stet,
+src/grounds.stet and src/queries.stet. The rules for `medium` and for semicolons and colons, and the
+exact place of a copy, are proved of each cut as it's made (src/cuts.stet).
 
 ## What's only tested
 The tests check these on examples and on generated transcripts, but they aren't proved:
